@@ -1,0 +1,116 @@
+// The record of every grain. Other modules can only move grains by these methods, so none can be
+// lost, doubled or recolored, whatever the physics does.
+import ./grain { Column, Grain, bed_depth, grain_count, tank_width }
+import ./motion { Motion }
+import ./pigment { Pigment }
+
+pub data Loose { grain: Grain, motion: Motion }
+
+// `pigments` has each grain's color. A grain either rests in one of the `columns`, which are
+// stacked from the floor up, or is `loose`.
+pub type Bed {
+  pub readonly pigments: List<Pigment>,
+  pub readonly columns: List<List<Grain>>,
+  pub readonly loose: List<Loose>,
+} where pigments.size == grain_count and columns.size == tank_width
+  // Every grain is in exactly one place.
+  claim every grain: Grain {
+    @columns.sum(stack => stack.count_of(grain)) + @loose.count(it => it.grain == grain) == 1
+  }
+  claim @columns.sum(stack => stack.size) + @loose.size == grain_count
+  // There are as many grains of each color as were poured.
+  claim every color: Pigment {
+    @columns.sum(stack => stack.count(it => @pigments[it] == color))
+        + @loose.count(it => @pigments[it.grain] == color)
+      == @pigments.count_of(color)
+  }
+
+// A level bed, with every grain at its home.
+pub fn Bed.pour(take pigments: List<Pigment>) -> Bed {
+  require pigments.size == grain_count
+  claim result.pigments == pigments and result.loose.is_empty()
+  claim every it: Grain {
+    result.columns[grain.home_column(it)].get(grain.home_row(it)) == it
+  }
+
+  var columns = List.filled(tank_width, List<Grain>())
+  for next in 0..grain_count {
+    invariant columns.size == tank_width and columns.sum(stack => stack.size) == next
+    invariant every column: Column {
+      columns[column].size == (next + tank_width - 1 - column) / tank_width
+    }
+
+    invariant every it in 0..next { columns[it % tank_width].get(it / tank_width) == it }
+    invariant every it: Grain {
+      columns.sum(stack => stack.count_of(it)) == if it < next { 1 } else { 0 }
+    }
+
+    invariant every color: Pigment {
+      columns.sum(stack => stack.count(it => pigments[it] == color))
+        == pigments[..next].count_of(color)
+    }
+
+    columns[grain.home_column(next)].push(next)
+  }
+
+  Bed { pigments, columns, loose: [] }
+}
+
+pub fn Bed.height(self, column: Column) -> Size { @columns[column].size }
+
+// Sets the top grain of a column loose, if it has one.
+pub fn Bed.lift(edit self, column: Column, motion: Motion) {
+  claim @pigments == old @pigments
+
+  top = @columns[column].pop() else return
+  @loose.push(Loose { grain: top, motion })
+}
+
+// Lays a loose grain on top of a column. The last loose grain takes its index.
+pub fn Bed.land(edit self, index: Size, column: Column) {
+  require index < @loose.size
+  claim @pigments == old @pigments
+  claim @columns[column] == old @columns[column] + [old @loose[index].grain]
+
+  landed = @loose.swap_remove(index)
+  @columns[column].push(landed.grain)
+}
+
+// Tips the top grain of one column, if it has one, onto another.
+pub fn Bed.tip(edit self, from: Column, to: Column) {
+  claim @pigments == old @pigments
+
+  top = @columns[from].pop() else return
+  @columns[to].push(top)
+}
+
+// Lets `change` move each loose grain.
+pub fn Bed.steer(edit self, change: fn(Grain, edit Motion)) {
+  claim @pigments == old @pigments
+
+  for edit it in @loose { change(it.grain, edit it.motion) }
+}
+
+// Orders the loose grains from the highest to the lowest.
+pub fn Bed.sort_loose(edit self) {
+  claim @pigments == old @pigments
+
+  @loose.sort_by(it => -it.motion.y)
+}
+
+pub data Tally { resting: Int, moving: Int }
+
+// Counts the grains where they are now.
+pub fn Bed.tally(self) -> Tally {
+  claim result.resting + result.moving == 96_000
+
+  Tally { resting: @columns.sum(stack => stack.size), moving: @loose.size }
+}
+
+// Counts the grains of one color where they are now, and always finds as many as were poured.
+pub fn Bed.count(self, pigment: Pigment) -> Int {
+  claim result == @pigments.count_of(pigment)
+
+  @columns.sum(stack => stack.count(it => @pigments[it] == pigment))
+    + @loose.count(it => @pigments[it.grain] == pigment)
+}
