@@ -1,2 +1,33 @@
-// Where something is, and how far it moves in a tick, which is a sixtieth of a second.
-pub data Motion { x: F64, y: F64, vx: F64 = 0.0, vy: F64 = 0.0 }
+// How grains and stones move through the air. Time is counted in ticks, 60 to a second, and gravity
+// is weak, so that an impact plays like a slow-motion film.
+import ./grain { Column, tank_width }
+
+pub const gravity = 0.05
+
+// How much of its speed something keeps when it bounces off the glass.
+const wall_bounce = 0.55
+
+// An impact's flow carries sand while it's `flowing`, and may fling it out to go `flying`. Sand
+// that comes down on ground that's still moving is `riding`, and isn't flung again.
+pub type Phase = flowing | flying | riding
+
+// Where something is, and how far it moves in a tick.
+pub data Motion { x: F64, y: F64, vx: F64 = 0.0, vy: F64 = 0.0, phase: Phase = :flowing }
+
+pub fn Motion.in_cell(column: Int, row: Int) -> Motion {
+  Motion { x: F64(column) + 0.5, y: F64(row) + 0.5 }
+}
+
+pub fn column_at(x: F64) -> Column { x.to_int_clamped(0, tank_width - 1) }
+
+pub fn Motion.column(self) -> Column { column_at(@x) }
+
+pub fn Motion.fall(edit self) {
+  @vy -= gravity
+  @x += @vx
+  @y += @vy
+  if @x < 0.0 or @x > tank_width {
+    @x = @x.clamp(0.0, tank_width)
+    @vx *= -wall_bounce
+  }
+}
