@@ -99,7 +99,7 @@ fn Impact.fling(self, edit moving: Motion, seed: u32, rest_of_tick: F64) -> Bool
   here = flow.current_at(across / @radius, (moving.y - @y) / @radius, @lean)
   if here.streamline <= hinge_streamline { return false }
 
-  beyond = landing_distance(here.streamline) * (1.0 + 0.1 * scatter(seed *% 2))
+  beyond = landing_distance(here.streamline, scatter(seed *% 2))
   range = max((hinge + beyond) * @radius - across.abs(), 0.0)
   loft = 1.0 + 0.05 * beyond * scatter(seed *% 2 +% 1)
   moving.vy = (0.9 * gravity * (range + 0.03 * @radius)).sqrt() * loft
@@ -110,11 +110,14 @@ fn Impact.fling(self, edit moving: Motion, seed: u32, rest_of_tick: F64) -> Bool
   true
 }
 
-// How many radii past the hinge a streamline's sand lands.
-fn landing_distance(streamline: F64) -> F64 {
+// How many radii past the hinge a streamline's sand lands. It holds together as a sheet for the
+// first radius, and after that breaks up into spray.
+fn landing_distance(streamline: F64, luck: F64) -> F64 {
   inside = streamline - hinge_streamline
-  distance = inside * (0.9 + 0.35 * inside)
-  distance / (1.0 + distance / 10.0)
+  unchecked = inside * (1.05 + 0.4 * inside)
+  distance = unchecked / (1.0 + unchecked / 3.2)
+  distance * (1.0 + 0.08 * luck) - max(distance - 1.0, 0.0) * (0.45 - 0.7 * luck)
 }
 
+// A number from -0.5 to 0.5.
 fn scatter(seed: u32) -> F64 { F64(shading.random(seed)) - 0.5 }

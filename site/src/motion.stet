@@ -5,7 +5,7 @@ import ./grain { Column, tank_width }
 pub const gravity = 0.05
 
 // How much of its speed something keeps when it bounces off the glass.
-const wall_bounce = 0.55
+const wall_bounce = 0.75
 
 // An impact's flow carries sand while it's `flowing`, and may fling it out to go `flying`. Sand
 // that comes down on ground that's still moving is `riding`, and isn't flung again.

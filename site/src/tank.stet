@@ -1,0 +1,100 @@
+// The tank of sand, and all that happens in it from one tick to the next. It uses no chance, so
+// the same throws always give the same craters.
+import ./bed { Bed }
+import ./grain { tank_width }
+import ./impact { Impact }
+import ./motion { Motion }
+import ./settling
+import ./stone { Stone }
+
+// One impact digs at a time, so thrown stones wait their turn in `incoming`. `stones` has those
+// that have struck, and `impacts` what each of them did. `surface` is the height of the sand in
+// each column, including any that's flowing.
+pub type Tank {
+  pub readonly bed: Bed,
+  pub readonly incoming: List<Stone> = [],
+  pub readonly stones: List<Stone> = [],
+  pub readonly impacts: List<Impact> = [],
+  pub readonly surface: List<F64>,
+  pub readonly ticks_since_strike: Int = 0,
+  is_sliding: Bool = false,
+}
+
+pub fn Tank.new(take bed: Bed) -> Tank {
+  surface = heights(bed)
+  Tank { bed, surface }
+}
+
+fn heights(bed: Bed) -> List<F64> { bed.columns.map(stack => F64(stack.size)) }
+
+pub fn Tank.throw(edit self, stone: Stone) { @incoming.push(stone) }
+
+pub fn Tank.is_still(self) -> Bool {
+  @incoming.is_empty() and @bed.loose.is_empty() and not @is_sliding
+}
+
+fn Tank.is_digging(self) -> Bool {
+  @impacts.last() is some(impact) and @ticks_since_strike < impact.duration
+}
+
+pub fn Tank.step(edit self) {
+  claim @bed.pigments == old @bed.pigments
+
+  if not @is_digging() { @fly_next_stone() }
+  if @is_digging() { @dig() } else if not @is_still() { @settle() }
+  for edit stone in @stones { stone.sink(@surface) }
+  @ticks_since_strike += 1
+}
+
+fn Tank.fly_next_stone(edit self) {
+  if @incoming.is_empty() { return }
+  @incoming[0].fly()
+  if @incoming[0].touches(@surface) { @strike(@incoming.remove(0)) }
+}
+
+// Sets loose every grain that the impact can reach.
+fn Tank.strike(edit self, stone: Stone) {
+  impact = stone.impact_on(@surface)
+  @bed.steer((_, edit moving) => moving.phase = :flying)
+  for column in 0..tank_width {
+    floor = impact.floor_under(column) else continue
+    while F64(@bed.height(column)) > floor {
+      @bed.lift(column, Motion.in_cell(column, @bed.height(column) - 1))
+    }
+  }
+
+  @impacts.push(impact)
+  @stones.push(stone)
+  @ticks_since_strike = 0
+}
+
+fn Tank.dig(edit self) {
+  impact = @impacts[@impacts.size - 1]
+  tick = @ticks_since_strike
+  var surface = heights(@bed)
+  @bed.steer((grain, edit moving) => {
+    impact.move(edit moving, tick, u32(grain))
+    column = moving.column()
+    if moving.phase == :flying and moving.vy < 0.0 and moving.y < @surface[column] {
+      moving = Motion { ..moving, y: @surface[column] + 0.5, vx: 0.0, vy: 0.0, phase: :riding }
+    }
+
+    if moving.phase != :flying { surface[column] = max(surface[column], moving.y + 0.5) }
+  })
+
+  @surface = surface
+  if tick + 1 == impact.duration { @bed.sort_loose() }
+}
+
+fn Tank.settle(edit self) {
+  @bed.steer((_, edit moving) => moving.fall())
+
+  // The lowest grains are last in the list, and have to land first.
+  for index in reverse 0..@bed.loose.size {
+    if not settling.has_landed(@bed, @bed.loose[index].motion) { continue }
+    @bed.land(index, settling.resting_column(@bed, @bed.loose[index].motion))
+  }
+
+  for _ in 0..3 { @is_sliding = settling.slide(edit @bed) }
+  @surface = heights(@bed)
+}
