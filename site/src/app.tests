@@ -1,0 +1,96 @@
+import test_tabs { BrowserTab, TestColor, css, open_blank_tab, open_tab, wait }
+
+with test_tabs
+
+// At this width a pixel is a millimeter, and the tank's left wall is 26 pixels in.
+fn open_page(width: Int = 692, height: Int = 560) -> BrowserTab {
+  tab = open_blank_tab()
+  tab.add_gpu()
+  tab.resize(width, height)
+  tab.visit("/")
+  tab.set_gpu_drawing(false)
+  wait(50ms)
+  tab
+}
+
+// Drawing in software is slow, so it's only turned on while `check` runs.
+fn look(tab: BrowserTab, check: fn()) {
+  tab.set_gpu_drawing(true)
+  wait(35ms)
+  check()
+  tab.set_gpu_drawing(false)
+}
+
+// The pixel of the canvas that shows a place in the tank, whose floor is 14 pixels up.
+fn pixel_of(tab: BrowserTab, x: F64, y: F64) -> (F64, F64) {
+  (x + 26.0, tab.bounding_box(css("canvas")).height - 14.0 - y)
+}
+
+fn touch(tab: BrowserTab, x: F64, y: F64) {
+  (across, down) = pixel_of(tab, x, y)
+  tab.point_at(css("canvas"), across, down)
+  tab.pointer_down()
+  tab.pointer_up()
+  wait(50ms)
+}
+
+fn color_at(tab: BrowserTab, x: F64, y: F64) -> TestColor {
+  (across, down) = pixel_of(tab, x, y)
+  tab.color_at(css("canvas"), across, down)
+}
+
+type Hue = dark | gray | white | red | yellow | green | blue | purple
+
+// What a person would call the color at a place in the tank.
+fn hue_at(tab: BrowserTab, x: F64, y: F64) -> Hue {
+  TestColor { r, g, b, .. } = color_at(tab, x, y)
+  (most, least) = (max(r, max(g, b)), min(r, min(g, b)))
+  if r < 62 and g < 62 and b < 90 { return :dark }
+  if (most - least) * 10 < most * 3 {
+    return if most > 180 { :white } else { :gray }
+  }
+
+  if g == most { return :green }
+  if g == least and b > g + 25 { return :purple }
+  if b == most { return :blue }
+  if g * 10 > r * 6 { :yellow } else { :red }
+}
+
+test "the bed is drawn in its layers" {
+  set_time_limit(120s)
+  tab = open_page()
+  look(tab, () => {
+    hues = [170.0, 148.0, 143.0, 136.0, 128.0, 118.0, 106.0].map(y => hue_at(tab, 320.0, y))
+    expect hues == [:dark, :white, :red, :yellow, :green, :blue, :purple]
+  })
+}
+
+test "a dropped stone falls, throws a curtain, and leaves a bowl with reversed layers beside it" {
+  set_time_limit(120s)
+  tab = open_page()
+  touch(tab, 320.0, 280.0)
+  wait(1200ms)
+  look(tab, () => expect hue_at(tab, 222.0, 205.0) != :dark and hue_at(tab, 418.0, 205.0) != :dark)
+
+  wait(4s)
+  look(tab, () => {
+    expect hue_at(tab, 320.0, 135.0) == :dark
+    expect hue_at(tab, 318.0, 114.0) is :gray | :white
+    expect [143.0, 149.0, 163.0].map(y => hue_at(tab, 455.0, y)) == [:red, :white, :green]
+  })
+}
+
+test "the craters are still there after the GPU is lost" {
+  set_time_limit(120s)
+  tab = open_page()
+  touch(tab, 320.0, 280.0)
+  wait(2s)
+  tab.lose_gpu(1s)
+  wait(3s)
+  look(tab, () => expect (hue_at(tab, 320.0, 143.0), hue_at(tab, 60.0, 143.0)) == (:dark, :red))
+}
+
+test "a browser with no GPU is told so" {
+  tab = open_tab("/")
+  expect tab.is_visible("This page needs a browser with WebGPU.")
+}

@@ -1,0 +1,67 @@
+// Draws every grain, each as a tiny lit ball.
+import gpu
+import graphics as g
+import math { tau }
+import shading {
+  Rgb, Rgba, Vec2, Vec4, direction, mix, random, saturate, smoothstep, sqrt, srgb, vec2,
+}
+import ../grain { grain_count }
+import ../pigment { Pigment }
+import ../snapshot
+import ../world { World }
+import ./room
+
+const palette: List<Rgb> = Pigment.all.map(pigment => srgb(pigment.hex))
+
+// `spot` runs to a length of 1.0 at the grain's edge.
+data Corner { spot: Vec2, color: Rgb }
+
+pub fn draw(edit pass: g.RenderPass, world: World, pixel: F32) {
+  (before, after) = (gpu.Buffer.of(world.before.grains), gpu.Buffer.of(world.after.grains))
+  (camera, blend) = (pass.camera, F32(world.blend))
+
+  // From afar, grains overlap into a solid color. Close up, there are gaps between them.
+  radius = 0.62 + min(pixel, 1.2) * 0.5
+  pass.draw(
+    :triangles,
+    grain_count * 3,
+    1,
+    :alpha,
+    (vertex, _) => {
+      (grain, corner) = (u32.wrap(vertex) / 3, u32.wrap(vertex) % 3)
+      (was, now) = (try before.items().get(grain), try after.items().get(grain))
+      (from, to) = (snapshot.place_in(was), snapshot.place_in(now))
+      center = from.mix(to, blend) + nudge(grain)
+
+      // This triangle just holds a circle.
+      spot = direction(F32(corner) * tau / 3) * 2
+      color = (try palette.get(snapshot.pigment_in(now))) * room.light_at(center) * shade(grain)
+      (camera.project(center + streak(spot, to - from) * radius), Corner { spot, color })
+    },
+    (_, corner, _) => ball(corner, pixel),
+  )
+}
+
+// Each grain sits a little off its cell's middle, and has its own shade, which hides the grid.
+fn nudge(grain: u32) -> Vec2 {
+  (vec2(random(grain *% 3), random(grain *% 3 +% 1)) - 0.5) * 0.4
+}
+
+fn shade(grain: u32) -> F32 {
+  luck = random(grain *% 3 +% 2)
+  0.68 + 0.5 * luck + 0.6 * smoothstep(0.985, 1, luck)
+}
+
+// Stretches a grain along the way that it's going, as a camera would blur it.
+fn streak(spot: Vec2, velocity: Vec2) -> Vec2 {
+  heading = velocity.normalize_or_zero()
+  blur = min(velocity.length(), 2)
+  (spot + heading * (spot.dot(heading) * blur)) / (1 + blur * 0.3)
+}
+
+fn ball(corner: Corner, pixel: F32) -> Rgba {
+  distance = corner.spot.length()
+  facing = sqrt(saturate(1 - distance * distance)) * 0.55 + corner.spot.dot(vec2(-0.2, 0.3))
+  relief = mix(1, 0.55 + facing, smoothstep(0.6, 0.15, pixel))
+  (corner.color * relief).with_alpha(saturate((1 - distance) / min(pixel * 1.4, 0.9) + 0.3))
+}
