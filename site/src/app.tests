@@ -53,7 +53,7 @@ fn hue_at(tab: BrowserTab, x: F64, y: F64) -> Hue {
   if g == most { return :green }
   if g == least and b > g + 25 { return :purple }
   if b == most { return :blue }
-  if g * 10 > r * 6 { :yellow } else { :red }
+  if g - b > r - g { :yellow } else { :red }
 }
 
 test "the bed is drawn in its layers" {
@@ -70,13 +70,22 @@ test "a dropped stone falls, throws a curtain, and leaves a bowl with reversed l
   tab = open_page()
   touch(tab, 320.0, 280.0)
   wait(1200ms)
-  look(tab, () => expect hue_at(tab, 222.0, 205.0) != :dark and hue_at(tab, 418.0, 205.0) != :dark)
+  look(tab, () => {
+    // Each side's curtain has its deeper, yellow sand on the inside.
+    for side in [-1.0, 1.0] {
+      outward = List.filled_by(25, step => hue_at(tab, 320.0 + side * F64(76 + step * 2), 185.0))
+      expect outward[0] == :dark
+      expect outward.find(:yellow) is some(yellow) and outward[yellow..].has(:red)
+    }
+  })
 
   wait(4s)
   look(tab, () => {
     expect hue_at(tab, 320.0, 135.0) == :dark
     expect hue_at(tab, 318.0, 114.0) is :gray | :white
-    expect [143.0, 149.0, 163.0].map(y => hue_at(tab, 455.0, y)) == [:red, :white, :green]
+    blanket = List.filled_by(18, step => hue_at(tab, 455.0, F64(150 + step)))
+    heights = [Hue.white, :red, :yellow, :green].filter_map(hue => blanket.find(hue))
+    expect heights.size == 4 and heights == heights.sorted()
   })
 }
 

@@ -5,17 +5,21 @@ import ./flow
 import ./grain { Column, tank_width }
 import ./motion { Motion, gravity }
 
-// These three are in crater radii: how deep the flow's source is, how far the ground swells before
-// sand breaks free of it, and how far out the rim folds over.
+// How deep the flow's source is, and how far the ground swells before sand breaks free of it, in
+// crater radii.
 const source_depth = 0.18
-const swelling = 0.085
-const hinge = 0.98
+const swelling = 0.11
+
+// The first sand to be thrown lands beyond this many radii. Later sand falls shorter, until the
+// last of it drapes over the rim.
+const first_hinge = 1.12
+const last_hinge = 0.7
 
 // How long the flow runs for, in its own units.
 const total_flow = 0.195
 
 // Sand on streamlines outside this one is only heaved up, and never thrown.
-const hinge_streamline = 0.06
+const hinge_streamline = 0.02
 
 // (x, y) is the flow's source. It digs for `duration` ticks, and `ground` has the height of each
 // column beforehand.
@@ -54,12 +58,14 @@ pub fn Impact.move(self, edit moving: Motion, tick: Int, seed: u32) {
   // The flow eases in and out.
   time = (F64(tick) + 0.5) / F64(@duration)
   share = total_flow * 6.0 * time * (1.0 - time) / F64(@duration)
-  swell = swelling * @radius * time * time * (3.0 - 2.0 * time)
+  progress = time * time * (3.0 - 2.0 * time)
+  swell = swelling * @radius * progress
+  hinge = first_hinge + (last_hinge - first_hinge) * progress
   var left = share
   while left > 0.0 {
     left -= @carry(edit moving, left)
     if moving.phase == :flowing and moving.y > @ground[moving.column()] + swell {
-      if @fling(edit moving, seed, left / share) { return }
+      if @fling(edit moving, seed, hinge, left / share) { return }
     }
   }
 }
@@ -94,7 +100,7 @@ inline fn Impact.velocity_at(self, x: F64, y: F64) -> (F64, F64) {
 // Launches something that has surfaced, with a fraction of the tick still to go, unless it's
 // outside the hinge. All the sand on one streamline is aimed at one spot. The shallowest surfaces
 // first and so lands first, which is what reverses the layers.
-fn Impact.fling(self, edit moving: Motion, seed: u32, rest_of_tick: F64) -> Bool {
+fn Impact.fling(self, edit moving: Motion, seed: u32, hinge: F64, rest_of_tick: F64) -> Bool {
   across = moving.x - @x
   here = flow.current_at(across / @radius, (moving.y - @y) / @radius, @lean)
   if here.streamline <= hinge_streamline { return false }
@@ -102,7 +108,7 @@ fn Impact.fling(self, edit moving: Motion, seed: u32, rest_of_tick: F64) -> Bool
   beyond = landing_distance(here.streamline, scatter(seed *% 2))
   range = max((hinge + beyond) * @radius - across.abs(), 0.0)
   loft = 1.0 + 0.05 * beyond * scatter(seed *% 2 +% 1)
-  moving.vy = (0.9 * gravity * (range + 0.03 * @radius)).sqrt() * loft
+  moving.vy = (0.75 * gravity * (range + 0.03 * @radius)).sqrt() * loft
   moving.vx = (if across < 0.0 { -range } else { range }) * gravity / (2.0 * moving.vy)
   moving.x = (moving.x + moving.vx * rest_of_tick).clamp(0.0, tank_width)
   moving.y += moving.vy * rest_of_tick
@@ -110,13 +116,14 @@ fn Impact.fling(self, edit moving: Motion, seed: u32, rest_of_tick: F64) -> Bool
   true
 }
 
-// How many radii past the hinge a streamline's sand lands. It holds together as a sheet for the
-// first radius, and after that breaks up into spray.
+// How many radii past the hinge a streamline's sand lands. It holds together as a sheet near
+// the rim, and farther out breaks up into spray.
 fn landing_distance(streamline: F64, luck: F64) -> F64 {
   inside = streamline - hinge_streamline
   unchecked = inside * (1.05 + 0.4 * inside)
   distance = unchecked / (1.0 + unchecked / 3.2)
-  distance * (1.0 + 0.08 * luck) - max(distance - 1.0, 0.0) * (0.45 - 0.7 * luck)
+  spray = max(distance - 0.6, 0.0)
+  distance * (1.0 + 0.08 * luck) - spray * spray * (0.22 - 0.3 * luck)
 }
 
 // A number from -0.5 to 0.5.

@@ -25,7 +25,7 @@ pub fn Stone.fly(edit self) {
 
 // Where its middle is when it lies on sand of this height.
 fn Stone.resting_height(self, ground: [F64]) -> F64 {
-  ground[@motion.column()] + @weight.radius * 0.7
+  ground[@motion.column()] + @weight.radius * 0.5
 }
 
 pub fn Stone.touches(self, ground: [F64]) -> Bool { @motion.y <= @resting_height(ground) }

@@ -27,6 +27,19 @@ pub fn Tank.new(take bed: Bed) -> Tank {
 
 fn heights(bed: Bed) -> List<F64> { bed.columns.map(stack => F64(stack.size)) }
 
+// Flowing grains don't line up in columns, so each counts toward its neighbors too.
+fn flowing_heights(bed: Bed) -> List<F64> {
+  var counts = heights(bed)
+  for it in bed.loose {
+    if it.motion.phase != :flying { counts[it.motion.column()] += 1.0 }
+  }
+
+  List.filled_by(tank_width, column => {
+    nearby = counts[max(column - 2, 0)..min(column + 3, tank_width)]
+    nearby.sum() / F64(nearby.size)
+  })
+}
+
 pub fn Tank.throw(edit self, stone: Stone) { @incoming.push(stone) }
 
 pub fn Tank.is_still(self) -> Bool {
@@ -71,18 +84,15 @@ fn Tank.strike(edit self, stone: Stone) {
 fn Tank.dig(edit self) {
   impact = @impacts[@impacts.size - 1]
   tick = @ticks_since_strike
-  var surface = heights(@bed)
   @bed.steer((grain, edit moving) => {
     impact.move(edit moving, tick, u32(grain))
     column = moving.column()
     if moving.phase == :flying and moving.vy < 0.0 and moving.y < @surface[column] {
       moving = Motion { ..moving, y: @surface[column] + 0.5, vx: 0.0, vy: 0.0, phase: :riding }
     }
-
-    if moving.phase != :flying { surface[column] = max(surface[column], moving.y + 0.5) }
   })
 
-  @surface = surface
+  @surface = flowing_heights(@bed)
   if tick + 1 == impact.duration { @bed.sort_loose() }
 }
 
