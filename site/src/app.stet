@@ -2,8 +2,8 @@
 import browser
 import gpu
 import graphics
-import ./camera { Point }
 import ./draw/scene
+import ./places { Point }
 import ./world { World }
 
 var has_gpu: Bool? = none

@@ -1,8 +1,6 @@
 // Which part of the tank the window shows.
 import ./grain { tank_width }
-
-// A place in the tank, in millimeters, or in the window, in CSS pixels from its top left corner.
-pub data Point { x: F64, y: F64 }
+import ./places { Point }
 
 // The whole scene is the tank, with some air over it and a strip of the bench.
 const margin = 26.0

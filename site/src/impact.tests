@@ -4,7 +4,7 @@ fn level_impact(x: F64 = 320.0, slant: F64 = 0.0) -> Impact {
 
 // Follows a grain until the flow has stopped and it's no longer over the ground.
 fn follow(impact: Impact, column: Int, row: Int) -> Motion {
-  var moving = Motion.in_cell(column, row), tick = 0
+  var moving = Motion.setting_out(motion.Trip { column, row }), tick = 0
   while if moving.phase == :flying { moving.y > 150.0 } else { tick < impact.duration } {
     impact.move(edit moving, tick, 1)
     tick += 1

@@ -10,8 +10,9 @@ const packing_gap = 4.0
 const steepest_drop = 4
 
 pub fn has_landed(bed: Bed, moving: Motion) -> Bool {
-  gap = moving.y - F64(bed.height(moving.column()))
-  if moving.phase == :flying { gap < 0.5 and moving.vy <= 0.0 } else { gap < packing_gap }
+  height = F64(bed.height(moving.column()))
+  moving.has_fallen_to(height + 0.5)
+    or (moving.phase != :flying and moving.y < height + packing_gap)
 }
 
 // A grain that lands rolls into a nearby hollow, which keeps the layers smooth.

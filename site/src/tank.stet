@@ -3,7 +3,8 @@
 import ./bed { Bed }
 import ./grain { tank_width }
 import ./impact { Impact }
-import ./motion { Motion }
+import ./journal { Journal }
+import ./motion { Motion, Trip }
 import ./settling
 import ./stone { Stone }
 
@@ -15,6 +16,7 @@ pub type Tank {
   pub readonly incoming: List<Stone> = [],
   pub readonly stones: List<Stone> = [],
   pub readonly impacts: List<Impact> = [],
+  pub readonly journal: Journal = Journal(),
   pub readonly surface: List<F64>,
   pub readonly ticks_since_strike: Int = 0,
   is_sliding: Bool = false,
@@ -53,10 +55,13 @@ fn Tank.is_digging(self) -> Bool {
 pub fn Tank.step(edit self) {
   claim @bed.pigments == old @bed.pigments
 
-  if not @is_digging() { @fly_next_stone() }
-  if @is_digging() { @dig() } else if not @is_still() { @settle() }
+  was_digging = @is_digging()
+  if was_digging { @dig() } else if not @is_still() { @settle() }
   for edit stone in @stones { stone.sink(@surface) }
   @ticks_since_strike += 1
+
+  // The last crater's sand has to be laid down before the next stone can strike it.
+  if not was_digging { @fly_next_stone() }
 }
 
 fn Tank.fly_next_stone(edit self) {
@@ -72,7 +77,8 @@ fn Tank.strike(edit self, stone: Stone) {
   for column in 0..tank_width {
     floor = impact.floor_under(column) else continue
     while F64(@bed.height(column)) > floor {
-      @bed.lift(column, Motion.in_cell(column, @bed.height(column) - 1))
+      trip = Trip { impact: @impacts.size, column, row: @bed.height(column) - 1 }
+      @bed.lift(column, Motion.setting_out(trip))
     }
   }
 
@@ -82,14 +88,18 @@ fn Tank.strike(edit self, stone: Stone) {
 }
 
 fn Tank.dig(edit self) {
-  impact = @impacts[@impacts.size - 1]
-  tick = @ticks_since_strike
+  (latest, tick) = (@impacts.size - 1, @ticks_since_strike)
+  impact = @impacts[latest]
   @bed.steer((grain, edit moving) => {
     impact.move(edit moving, tick, u32(grain))
+    moving.trip.ticks += 1
     column = moving.column()
-    if moving.phase == :flying and moving.vy < 0.0 and moving.y < @surface[column] {
-      moving = Motion { ..moving, y: @surface[column] + 0.5, vx: 0.0, vy: 0.0, phase: :riding }
-    }
+    if not moving.has_fallen_to(@surface[column]) { return }
+
+    // Nothing can rest while the ground flows, so it rides along on a new trip.
+    @journal.add(grain, moving.trip)
+    row = @surface[column].round().to_int_clamped()
+    moving = Motion.setting_out(Trip { impact: latest, column, row, first_tick: tick + 1 })
   })
 
   @surface = flowing_heights(@bed)
@@ -97,14 +107,24 @@ fn Tank.dig(edit self) {
 }
 
 fn Tank.settle(edit self) {
-  @bed.steer((_, edit moving) => moving.fall())
+  @bed.steer((_, edit moving) => {
+    moving.fall()
+    moving.trip.ticks += 1
+  })
 
   // The lowest grains are last in the list, and have to land first.
   for index in reverse 0..@bed.loose.size {
-    if not settling.has_landed(@bed, @bed.loose[index].motion) { continue }
-    @bed.land(index, settling.resting_column(@bed, @bed.loose[index].motion))
+    if settling.has_landed(@bed, @bed.loose[index].motion) { @land(index) }
   }
 
   for _ in 0..3 { @is_sliding = settling.slide(edit @bed) }
   @surface = heights(@bed)
+}
+
+fn Tank.land(edit self, index: Size) {
+  landing = @bed.loose[index]
+  (trip, column) = (landing.motion.trip, settling.resting_column(@bed, landing.motion))
+  has_moved = column != trip.column or @bed.height(column) != trip.row
+  if has_moved { @journal.add(landing.grain, trip) }
+  @bed.land(index, column)
 }

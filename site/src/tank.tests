@@ -63,3 +63,8 @@ test "stones that keep striking one spot by the glass never reach the floor" {
   tank = tank_after(List.filled(12, Stone(:boulder, 0.0, 300.0, vy: -10.0)))
   expect tank.surface.all(height => height > 10.0)
 }
+
+test "a stone that's already touching the sand doesn't scramble the crater before it" {
+  tank = tank_after([boulder, Stone(:pebble, 30.0, 150.0)])
+  expect tank.bed.columns[320][..90].all(it => grain.home_depth(it) > 40)
+}

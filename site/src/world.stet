@@ -1,7 +1,8 @@
 // Everything that the page shows, and how it changes with time and touch. It's all kept on the
 // CPU, so losing the GPU loses nothing.
-import ./camera { Camera, Point }
+import ./camera { Camera }
 import ./layers { Layers }
+import ./places { Point }
 import ./snapshot { Snapshot }
 import ./stone { Stone }
 import ./tank { Tank }

@@ -2,7 +2,8 @@
 import browser
 import graphics as g
 import shading { Camera2d, black, vec2 }
-import ../camera { Camera, Point }
+import ../camera { Camera }
+import ../places { Point }
 import ../world { World }
 import ./room
 import ./sand

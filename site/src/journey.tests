@@ -1,0 +1,53 @@
+import ./helpers { tank_after }
+import ./stone { Stone }
+
+test "a touch finds the very grain that's there, and none in the air or outside the glass" {
+  tank = tank_after([])
+  expect grain_near(point(10.9, 140.2), tank) == grain.poured_at(10, 9)
+  expect grain_near(point(639.5, 152.0), tank) == grain.poured_at(639, 0)
+  expect grain_near(point(10.0, 160.0), tank) is none
+  expect grain_near(point(-9.0, 100.0), tank) is none
+}
+
+test "a grain that never moved has a journey that goes nowhere" {
+  journey = Journey.of(grain.poured_at(10, 100), tank_after([Stone(:cobble, 320.0, 250.0)]))
+  expect journey.path == [point(10.5, 49.5), point(10.5, 49.5)] and journey.thrown_by.is_empty()
+}
+
+test "a grain in the blanket came from inside the bowl, through the air" {
+  tank = tank_after([Stone(:boulder, 320.0, 250.0)])
+  journey = Journey.of(tank.bed.columns[450][158], tank)
+  expect 320.0 < journey.start().x < 400.0 and 115.0 < journey.start().y < 145.0
+  expect journey.end() == point(450.5, 158.5)
+  expect journey.path.any(place => place.y > 175.0) and journey.thrown_by == [0]
+}
+
+test "a grain can be picked out of the air, and its journey ends where it is" {
+  var tank = tank_after([])
+  tank.throw(Stone(:boulder, 320.0, 250.0))
+  for _ in 0..70 { tank.step() }
+  flying = tank.bed.loose.first_where(it => it.motion.y > 220.0) else panic("no curtain")
+  expect grain_near(flying.motion.place(), tank) == flying.grain
+  expect Journey.of(flying.grain, tank).end() == flying.motion.place()
+}
+
+// The stones come in quick succession, so some sand lands in a crater that's still being dug.
+test "a journey has every place in the air where the grain was really seen, and no others" {
+  set_time_limit(120s)
+  var tank = tank_after([])
+  for x in [250.0, 360.0, 200.0, 30.0] { tank.throw(Stone(:cobble, x, 200.0)) }
+  var seen = Map<Grain, List<Point>>()
+  while not tank.is_still() {
+    tank.step()
+    for it in tank.bed.loose {
+      if it.grain % 23 != 0 or it.motion.y < 195.0 { continue }
+      seen.get_or_insert(it.grain, []).push(it.motion.place())
+    }
+  }
+
+  for traveler, places in seen {
+    expect Journey.of(traveler, tank).path.filter(place => place.y >= 195.0) == places
+  }
+
+  expect seen.count((traveler, _) => Journey.of(traveler, tank).thrown_by.size > 1) > 10
+}
