@@ -26,9 +26,13 @@ fn pixel_of(tab: BrowserTab, x: F64, y: F64) -> (F64, F64) {
   (x + 26.0, tab.bounding_box(css("canvas")).height - 14.0 - y)
 }
 
-fn touch(tab: BrowserTab, x: F64, y: F64) {
+fn hover(tab: BrowserTab, x: F64, y: F64) {
   (across, down) = pixel_of(tab, x, y)
   tab.point_at(css("canvas"), across, down)
+}
+
+fn touch(tab: BrowserTab, x: F64, y: F64) {
+  hover(tab, x, y)
   tab.pointer_down()
   tab.pointer_up()
   wait(50ms)
@@ -56,6 +60,10 @@ fn hue_at(tab: BrowserTab, x: F64, y: F64) -> Hue {
   if g - b > r - g { :yellow } else { :red }
 }
 
+fn hues_up(tab: BrowserTab, x: F64, from: Int, to: Int) -> List<Hue> {
+  List.filled_by(to - from, step => hue_at(tab, x, F64(from + step)))
+}
+
 test "the bed is drawn in its layers" {
   set_time_limit(120s)
   tab = open_page()
@@ -68,6 +76,7 @@ test "the bed is drawn in its layers" {
 test "a dropped stone falls, throws a curtain, and leaves a bowl with reversed layers beside it" {
   set_time_limit(120s)
   tab = open_page()
+  tab.click("Boulder")
   touch(tab, 320.0, 280.0)
   wait(1200ms)
   look(tab, () => {
@@ -83,7 +92,7 @@ test "a dropped stone falls, throws a curtain, and leaves a bowl with reversed l
   look(tab, () => {
     expect hue_at(tab, 320.0, 135.0) == :dark
     expect hue_at(tab, 318.0, 114.0) is :gray | :white
-    blanket = List.filled_by(18, step => hue_at(tab, 455.0, F64(150 + step)))
+    blanket = hues_up(tab, 455.0, 150, 168)
     heights = [Hue.white, :red, :yellow, :green].filter_map(hue => blanket.find(hue))
     expect heights.size == 4 and heights == heights.sorted()
   })
@@ -102,4 +111,26 @@ test "the craters are still there after the GPU is lost" {
 test "a browser with no GPU is told so" {
   tab = open_tab("/")
   expect tab.is_visible("This page needs a browser with WebGPU.")
+}
+
+test "a held stone is drawn with the width of its crater, and the tally counts what it moves" {
+  set_time_limit(120s)
+  tab = open_page()
+  expect tab.texts(css(".total")) == ["96,000 at rest + 0 moving = 96,000 grains"]
+  tab.click("Pebble")
+  hover(tab, 200.0, 250.0)
+  tab.pointer_down()
+  look(tab, () => {
+    expect hue_at(tab, 199.0, 251.0) is :gray | :white
+    expect hue_at(tab, 199.0, 257.0) == :dark
+    expect hues_up(tab, 240.0, 153, 170).has(:white)
+    expect hues_up(tab, 252.0, 153, 170).all(hue => hue == :dark)
+  })
+
+  tab.pointer_up()
+  wait(600ms)
+  words = tab.texts(css(".total"))[0].replace(",", "")
+  [resting, moving, total] =
+    words.words().list().filter_map(word => word.to_int()) else panic("no sum")
+  expect moving > 3000 and resting + moving == 96_000 and total == 96_000
 }

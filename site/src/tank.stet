@@ -5,6 +5,7 @@ import ./grain { tank_width }
 import ./impact { Impact }
 import ./journal { Journal }
 import ./motion { Motion, Trip }
+import ./places { Point }
 import ./settling
 import ./stone { Stone }
 
@@ -46,6 +47,10 @@ pub fn Tank.throw(edit self, stone: Stone) { @incoming.push(stone) }
 
 pub fn Tank.is_still(self) -> Bool {
   @incoming.is_empty() and @bed.loose.is_empty() and not @is_sliding
+}
+
+pub fn Tank.is_air_at(self, place: Point) -> Bool {
+  place.y > @surface[motion.column_at(place.x)] + 3.0
 }
 
 fn Tank.is_digging(self) -> Bool {

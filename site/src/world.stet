@@ -1,37 +1,45 @@
-// Everything that the page shows, and how it changes with time and touch. It's all kept on the
-// CPU, so losing the GPU loses nothing.
+// Everything that the page shows, and how it changes with time. It's all kept on the CPU, so
+// losing the GPU loses nothing.
+import ./aim
 import ./camera { Camera }
-import ./layers { Layers }
+import ./film { Film, Pace }
 import ./places { Point }
-import ./snapshot { Snapshot }
-import ./stone { Stone }
+import ./layers { Layers }
+import ./stone { Stone, Weight }
 import ./tank { Tank }
 
-// A frame shows things `blend` of the way from `before` to `after`, which are a tick apart.
-pub type World {
-  pub readonly tank: Tank,
-  pub camera: Camera,
-  pub readonly before: Snapshot,
-  pub readonly after: Snapshot,
-  pub readonly blend: F64 = 0.25,
+// What a press is doing, for as long as it's held.
+pub type Grip = open | aiming(from: Point)
+
+// The choices that a person makes with the page's buttons.
+pub data Settings { weight: Weight = :cobble, pace: Pace = :normal }
+
+// `pointer` is in the window's pixels.
+pub data World {
+  tank: Tank,
+  film: Film,
+  camera: Camera = Camera(),
+  settings: Settings = Settings {},
+  pointer: Point? = none,
+  grip: Grip = :open,
 }
 
 pub fn World.new() -> World {
   tank = Tank(Layers.of(:rainbow).pour())
-  still = Snapshot.of(tank)
-  World { tank, camera: Camera(), before: still, after: still }
-}
-
-pub fn World.drop_at(edit self, pixel: Point) {
-  place = @camera.to_tank(pixel)
-  @tank.throw(Stone(:boulder, place.x, place.y))
+  World { film: Film(tank), tank }
 }
 
 pub fn World.advance(edit self, seconds: F64) {
-  @blend += seconds * 60.0
-  while @blend >= 1.0 {
-    @tank.step()
-    @before = replace(edit @after, Snapshot.of(@tank))
-    @blend -= 1.0
-  }
+  _ = @film.roll(edit @tank, seconds, @settings.pace)
+}
+
+// The stone that letting go would throw.
+pub fn World.held_stone(self) -> Stone? {
+  :aiming(from) = @grip else return none
+  aim.stone_for(@settings.weight, from, @camera.to_tank(try @pointer))
+}
+
+pub fn World.throw(edit self, stone: Stone) {
+  @tank.throw(stone)
+  if @settings.pace == :paused { @settings.pace = :normal }
 }

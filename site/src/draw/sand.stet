@@ -17,8 +17,9 @@ const palette: List<Rgb> = Pigment.all.map(pigment => srgb(pigment.hex))
 data Corner { spot: Vec2, color: Rgb }
 
 pub fn draw(edit pass: g.RenderPass, world: World, pixel: F32) {
-  (before, after) = (gpu.Buffer.of(world.before.grains), gpu.Buffer.of(world.after.grains))
-  (camera, blend) = (pass.camera, F32(world.blend))
+  (before, after) =
+    (gpu.Buffer.of(world.film.before.grains), gpu.Buffer.of(world.film.after.grains))
+  (camera, blend) = (pass.camera, F32(world.film.blend))
 
   // From afar, grains overlap into a solid color. Close up, there are gaps between them.
   radius = 0.62 + min(pixel, 1.2) * 0.5

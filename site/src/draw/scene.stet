@@ -5,8 +5,10 @@ import shading { Camera2d, black, vec2 }
 import ../camera { Camera }
 import ../places { Point }
 import ../world { World }
+import ./marks
 import ./room
 import ./sand
+import ./sights
 import ./stones
 
 pub fn draw(world: World, canvas: HTMLCanvasElement) {
@@ -20,6 +22,7 @@ pub fn draw(world: World, canvas: HTMLCanvasElement) {
     // Stones go behind the sand, so that they never hide a grain.
     stones.draw(edit pass, world, pixel)
     sand.draw(edit pass, world, pixel)
+    marks.draw(edit pass, sights.marks_for(world), F32(1.0 / world.camera.scale()))
   })
 }
 

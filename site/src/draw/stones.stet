@@ -10,10 +10,11 @@ data Rock { center: Vec2, radius: F32, turn: F32, seed: F32 }
 
 pub fn draw(edit pass: g.RenderPass, world: World, pixel: F32) {
   var rocks = List<Rock>()
-  for index, now in world.after.stones {
-    rocks.push(between(world.before.stones.get(index) else now, now, world.blend, index))
+  for index, now in world.film.after.stones {
+    rocks.push(between(world.film.before.stones.get(index) else now, now, world.film.blend, index))
   }
 
+  if world.held_stone() is some(held) { rocks.push(between(held, held, 0.0, rocks.size)) }
   pass.draw_quads(
     gpu.Buffer.of(rocks),
     :alpha,

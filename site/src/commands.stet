@@ -1,0 +1,36 @@
+// Everything that a person can do to the world.
+import ./film { Pace }
+import ./places { Point }
+import ./stone { Weight }
+import ./world { World }
+
+// Points are in the window's pixels.
+pub type Command =
+  | press(Point)
+  | point_at(Point)
+  | release
+  | leave
+  | choose_weight(Weight)
+  | choose_pace(Pace)
+
+pub fn obey(edit world: World, command: Command) {
+  match command {
+    :press(pixel) => press(edit world, pixel)
+    :point_at(pixel) => world.pointer = pixel
+    :release => release(edit world)
+    :leave => (world.pointer, world.grip) = (none, :open)
+    :choose_weight(weight) => world.settings.weight = weight
+    :choose_pace(pace) => world.settings.pace = pace
+  }
+}
+
+fn press(edit world: World, pixel: Point) {
+  place = world.camera.to_tank(pixel)
+  world.pointer = pixel
+  if world.tank.is_air_at(place) { world.grip = :aiming(place) }
+}
+
+fn release(edit world: World) {
+  if world.held_stone() is some(stone) { world.throw(stone) }
+  world.grip = :open
+}

@@ -1,0 +1,48 @@
+import ./places { point }
+
+fn drag(edit world: World, from: Point, to: Point) {
+  obey(edit world, :press(world.camera.to_window(from)))
+  obey(edit world, :point_at(world.camera.to_window(to)))
+  obey(edit world, :release)
+}
+
+fn tap(edit world: World, x: F64, y: F64) { drag(edit world, point(x, y), point(x, y)) }
+
+fn run_for(edit world: World, seconds: Int) {
+  for _ in 0..seconds * 20 { world.advance(0.05) }
+}
+
+test "a tap in the air drops the chosen stone there, and a tap in the sand drops none" {
+  var world = World()
+  obey(edit world, :choose_weight(:pebble))
+  tap(edit world, 400.0, 100.0)
+  tap(edit world, 200.0, 250.0)
+  run_for(edit world, 1)
+  expect world.tank.stones.map(stone => (stone.weight, stone.motion.x.round()))
+    == [(:pebble, 200.0)]
+}
+
+test "a drag throws the stone its way" {
+  var world = World()
+  drag(edit world, point(200.0, 250.0), point(280.0, 190.0))
+  run_for(edit world, 1)
+  expect 300.0 < world.tank.impacts[0].x < 334.0
+}
+
+test "a pause holds a stone in the air, and slow motion lets it creep" {
+  var world = World()
+  tap(edit world, 200.0, 250.0)
+  obey(edit world, :choose_pace(:paused))
+  run_for(edit world, 1)
+  expect world.tank.incoming[0].motion.y.round() == 250.0
+
+  obey(edit world, :choose_pace(:slow))
+  run_for(edit world, 1)
+  expect 160.0 < world.tank.incoming[0].motion.y < 200.0
+}
+
+test "a press that's canceled throws nothing" {
+  var world = World()
+  for command in [Command.press(point(400.0, 50.0)), :leave, :release] { obey(edit world, command) }
+  expect world.tank.is_still()
+}

@@ -1,0 +1,25 @@
+// Shows where a held stone will go, and how wide a crater it will dig.
+import shading { rgba }
+import ../aim
+import ../places { point }
+import ../world { World }
+import ./marks { Mark, dot, line }
+
+const chalk = rgba(0.9, 0.85, 0.7, 0.85)
+
+pub fn marks_for(world: World) -> List<Mark> {
+  held = world.held_stone() else return []
+  flight = aim.flight_of(held, world.tank.surface)
+  var drawn = List<Mark>()
+  for tick in 2..flight.size by 2 { drawn.push(dot(flight[tick].motion.place(), 4, chalk)) }
+
+  striking = flight[flight.size - 1]
+  half = point(striking.impact_on(world.tank.surface).radius, 0.0)
+  (middle, notch) = (striking.motion.place() + point(0.0, 8.0), point(0.0, 3.0))
+  drawn.push(line(middle - half, middle + half, 1, chalk))
+  for end in [middle - half, middle + half] {
+    drawn.push(line(end - notch, end + notch, 1.5, chalk))
+  }
+
+  drawn
+}

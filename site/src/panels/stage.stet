@@ -1,0 +1,26 @@
+// The canvas, and the words that lie over it.
+import browser
+import ../places { point }
+import ../session { send }
+
+pub view Stage() {
+  <div class="stage">
+    <canvas
+      role="img"
+      aria-label="A glass tank of layered sand, seen from the side."
+      on.mount={await session.play(element)}
+      on.pointerdown={if event.button == 0 { send(:press(point(event.x, event.y))) }}
+      on.pointermove={send(:point_at(point(event.x, event.y)))}
+      on.pointerup={send(:release)}
+      on.pointercancel={send(:leave)}
+      on.pointerleave={send(:leave)}
+    ></canvas>
+    <hgroup>
+      <h1>"Craters in Colored Sand"</h1>
+      <p>"Tap the air to drop a stone, or drag to throw one."</p>
+    </hgroup>
+    if session.has_gpu == false {
+      <p class="notice" role="alert">"This page needs a browser with WebGPU."</p>
+    }
+  </div>
+}

@@ -1,0 +1,48 @@
+// Runs the world. Views send it commands, and show its readout.
+import browser
+import gpu
+import graphics
+import ./commands { Command }
+import ./draw/scene
+import ./readout { Readout }
+import ./world { World }
+
+pub var has_gpu: Bool? = none
+pub var shown = Readout {}
+var waiting: List<Command> = []
+
+pub fn send(command: Command) {
+  if @has_gpu == true { @waiting.push(command) }
+}
+
+// A browser may take its GPU away, as after a long sleep, and then have none for a while.
+task find_gpu {
+  loop {
+    @has_gpu = await gpu.start()
+    if @has_gpu == true {
+      await gpu.lost()
+      @has_gpu = none
+    }
+
+    await sleep(2s)
+  }
+}
+
+// The world is a local, since moving its grains took twice as long in a var.
+pub fn play(canvas: HTMLCanvasElement) {
+  var world = World(), last_frame = await Window.next_frame()
+  loop {
+    now = await Window.next_frame()
+
+    // A hidden tab gets no frames, and a slow computer few, so the gap is limited.
+    seconds = min(now - replace(edit last_frame, now), 50.0) / 1000.0
+    if @has_gpu != true { continue }
+
+    graphics.resize_to_display(canvas)
+    world.camera.resize(F64(canvas.client_width), F64(canvas.client_height))
+    for command in replace(edit @waiting, []) { commands.obey(edit world, command) }
+    world.advance(seconds)
+    scene.draw(world, canvas)
+    @shown = Readout.of(world)
+  }
+}
