@@ -7,7 +7,19 @@ main { display: grid; grid-template: minmax(0, 1fr) auto / minmax(0, 1fr); heigh
 .stage { position: relative; overflow: hidden; user-select: none; }
 canvas { position: absolute; inset: 0; width: 100%; height: 100%; touch-action: none; cursor: crosshair; }
 .notice { position: absolute; inset: 40% 1rem auto; text-align: center; }
-hgroup { position: absolute; top: 1rem; left: max(1rem, 5.2%); right: 1rem; pointer-events: none; text-shadow: 0 1px 6px #0e0f1a; }
+.pin { position: absolute; translate: -50% -50%; pointer-events: none; }
+.ruler { font-size: 0.7rem; color: #9a9cb5; }
+
+.stage > header {
+  position: absolute; inset: 1rem max(1rem, 5.2%) auto; pointer-events: none;
+  display: flex; flex-wrap: wrap; justify-content: space-between; align-items: start; gap: 0.6rem 2rem;
+}
+.caption { padding: 0.55rem 0.85rem; border: 1px solid #ffffff22; border-radius: 0.6rem; background: #12131fcc; color: #f4ead5; }
+.caption strong { display: flex; align-items: center; gap: 0.45rem; }
+.caption p { margin: 0.1rem 0 0; font-size: 0.85rem; color: #b4b6cf; font-variant-numeric: tabular-nums; }
+.swatch { display: inline-block; flex: none; width: 0.85em; height: 0.85em; border-radius: 50%; box-shadow: 0 0 0 1px #ffffff33; }
+
+hgroup { text-shadow: 0 1px 6px #0e0f1a; }
 hgroup h1 { margin: 0; font: 500 clamp(1.25rem, 2.2vw, 1.9rem)/1.2 Georgia, "Iowan Old Style", serif; color: #f4ead5; }
 hgroup p { margin: 0.3rem 0 0; font-size: 0.9rem; color: #b4b6cf; }
 

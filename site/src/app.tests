@@ -1,4 +1,7 @@
 import test_tabs { BrowserTab, TestColor, css, open_blank_tab, open_tab, wait }
+import ./helpers { tank_after }
+import ./journey { Journey }
+import ./stone { Stone }
 
 with test_tabs
 
@@ -133,4 +136,25 @@ test "a held stone is drawn with the width of its crater, and the tally counts w
   [resting, moving, total] =
     words.words().list().filter_map(word => word.to_int()) else panic("no sum")
   expect moving > 3000 and resting + moving == 96_000 and total == 96_000
+}
+
+test "touching a grain draws its journey from its original depth, and tells of it" {
+  set_time_limit(120s)
+  tab = open_page()
+  tab.click("Boulder")
+  touch(tab, 320.0, 280.0)
+  wait(5s)
+  touch(tab, 450.4, 159.4)
+  wait(1s)
+  expect tab.texts(css(".caption > *"))
+    == ["Jade grain, from 21 mm down", "Thrown once, it's now 89 mm right and 31 mm higher."]
+
+  tank = tank_after([Stone(:boulder, 320.0, 280.0)])
+  journey = Journey.of(tank.bed.columns[450][159], tank)
+  peak = journey.path.max_by(place => place.y) else panic("no path")
+  look(tab, () => {
+    expect hue_at(tab, peak.x, peak.y) == :white and hue_at(tab, peak.x, peak.y + 6.0) == :dark
+    expect hue_at(tab, journey.start().x, journey.start().y - 6.0) == :white
+    expect hue_at(tab, 450.5, 156.0) == :green and hue_at(tab, 450.5, 165.5) == :white
+  })
 }

@@ -16,7 +16,7 @@ pub type Command =
 pub fn obey(edit world: World, command: Command) {
   match command {
     :press(pixel) => press(edit world, pixel)
-    :point_at(pixel) => world.pointer = pixel
+    :point_at(pixel) => point_at(edit world, pixel)
     :release => release(edit world)
     :leave => (world.pointer, world.grip) = (none, :open)
     :choose_weight(weight) => world.settings.weight = weight
@@ -27,7 +27,20 @@ pub fn obey(edit world: World, command: Command) {
 fn press(edit world: World, pixel: Point) {
   place = world.camera.to_tank(pixel)
   world.pointer = pixel
-  if world.tank.is_air_at(place) { world.grip = :aiming(place) }
+
+  // At full speed, a grain that happens to be flying past mustn't spoil a throw.
+  is_air = world.tank.is_air_at(place)
+  world.traced = none
+  if (not is_air or world.settings.pace != :normal) and world.trace_at(place) {
+    world.grip = :tracing
+  } else if is_air {
+    world.grip = :aiming(place)
+  }
+}
+
+fn point_at(edit world: World, pixel: Point) {
+  world.pointer = pixel
+  if world.grip == :tracing { world.trace_at(world.camera.to_tank(pixel)) }
 }
 
 fn release(edit world: World) {

@@ -46,3 +46,23 @@ test "a press that's canceled throws nothing" {
   for command in [Command.press(point(400.0, 50.0)), :leave, :release] { obey(edit world, command) }
   expect world.tank.is_still()
 }
+
+test "a drag through the sand traces the grain where it ends, and a hover doesn't change that" {
+  var world = World()
+  drag(edit world, point(100.5, 140.5), point(300.5, 100.5))
+  obey(edit world, :point_at(world.camera.to_window(point(20.0, 20.0))))
+  expect world.traced?.journey.start() == point(300.5, 100.5)
+}
+
+test "a flying grain that's touched during a pause is followed until it lands" {
+  var world = World()
+  tap(edit world, 320.0, 200.0)
+  run_for(edit world, 1)
+  obey(edit world, :choose_pace(:paused))
+  flying = copy (world.tank.bed.loose.max_by(it => it.motion.y) else panic("no curtain"))
+  tap(edit world, flying.motion.x, flying.motion.y)
+  obey(edit world, :choose_pace(:normal))
+  run_for(edit world, 5)
+  expect world.tank.stones.size == 1 and world.traced?.journey.grain == flying.grain
+  expect flying.motion.y > 200.0 and world.traced is some(traced) and traced.journey.end().y < 170.0
+}

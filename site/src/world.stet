@@ -3,13 +3,17 @@
 import ./aim
 import ./camera { Camera }
 import ./film { Film, Pace }
-import ./places { Point }
+import ./journey { Journey }
 import ./layers { Layers }
+import ./places { Point }
 import ./stone { Stone, Weight }
 import ./tank { Tank }
 
 // What a press is doing, for as long as it's held.
-pub type Grip = open | aiming(from: Point)
+pub type Grip = open | aiming(from: Point) | tracing
+
+// The journey of the grain that was last touched, and how long it has been on show.
+pub data Trace { journey: Journey, seconds: F64 = 0.0 }
 
 // The choices that a person makes with the page's buttons.
 pub data Settings { weight: Weight = :cobble, pace: Pace = :normal }
@@ -22,6 +26,7 @@ pub data World {
   settings: Settings = Settings {},
   pointer: Point? = none,
   grip: Grip = :open,
+  traced: Trace? = none,
 }
 
 pub fn World.new() -> World {
@@ -30,7 +35,11 @@ pub fn World.new() -> World {
 }
 
 pub fn World.advance(edit self, seconds: F64) {
-  _ = @film.roll(edit @tank, seconds, @settings.pace)
+  has_moved = @film.roll(edit @tank, seconds, @settings.pace)
+  if edit @traced is some(traced) {
+    traced.seconds += seconds
+    if has_moved { traced.journey = Journey.of(traced.journey.grain, @tank) }
+  }
 }
 
 // The stone that letting go would throw.
@@ -42,4 +51,11 @@ pub fn World.held_stone(self) -> Stone? {
 pub fn World.throw(edit self, stone: Stone) {
   @tank.throw(stone)
   if @settings.pace == :paused { @settings.pace = :normal }
+}
+
+// Traces the grain at a place, and says whether there was one.
+pub fn World.trace_at(edit self, place: Point) -> ignorable Bool {
+  touched = journey.grain_near(place, @tank) else return false
+  @traced = Trace { journey: Journey.of(touched, @tank), seconds: @traced?.seconds else 0.0 }
+  true
 }

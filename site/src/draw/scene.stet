@@ -10,6 +10,7 @@ import ./room
 import ./sand
 import ./sights
 import ./stones
+import ./trail
 
 pub fn draw(world: World, canvas: HTMLCanvasElement) {
   frame = g.Frame.new(canvas)
@@ -22,7 +23,11 @@ pub fn draw(world: World, canvas: HTMLCanvasElement) {
     // Stones go behind the sand, so that they never hide a grain.
     stones.draw(edit pass, world, pixel)
     sand.draw(edit pass, world, pixel)
-    marks.draw(edit pass, sights.marks_for(world), F32(1.0 / world.camera.scale()))
+    marks.draw(
+      edit pass,
+      trail.marks_for(world) + sights.marks_for(world),
+      F32(1.0 / world.camera.scale()),
+    )
   })
 }
 

@@ -2,6 +2,7 @@
 import browser
 import ../places { point }
 import ../session { send }
+import ./swatch { Swatch }
 
 pub view Stage() {
   <div class="stage">
@@ -15,10 +16,28 @@ pub view Stage() {
       on.pointercancel={send(:leave)}
       on.pointerleave={send(:leave)}
     ></canvas>
-    <hgroup>
-      <h1>"Craters in Colored Sand"</h1>
-      <p>"Tap the air to drop a stone, or drag to throw one."</p>
-    </hgroup>
+    for label in session.shown.ruler {
+      <span
+        class="pin ruler"
+        aria-hidden="true"
+        style.left="{label.at.x}px"
+        style.top="{label.at.y}px"
+      >
+        {label.text}
+      </span>
+    }
+    <header>
+      <hgroup>
+        <h1>"Craters in Colored Sand"</h1>
+        <p>"Tap the air to drop a stone, or drag to throw one. Touch any grain to trace it."</p>
+      </hgroup>
+      if session.shown.caption is some(caption) {
+        <div class="caption">
+          <strong><Swatch pigment={caption.pigment}/>{caption.title}</strong>
+          <p>{caption.story}</p>
+        </div>
+      }
+    </header>
     if session.has_gpu == false {
       <p class="notice" role="alert">"This page needs a browser with WebGPU."</p>
     }

@@ -1,0 +1,40 @@
+// Puts what a person is looking at into words.
+import ./grain
+import ./journey { Journey }
+import ./pigment { Pigment }
+import ./world { World }
+
+pub data Caption { pigment: Pigment, title: Text, story: Text }
+
+pub fn for_world(world: World) -> Caption? {
+  if world.traced is some(traced) { return for_journey(traced.journey, world) }
+  none
+}
+
+fn for_journey(journey: Journey, world: World) -> Caption {
+  pigment = world.tank.bed.pigments[journey.grain]
+  depth = grain.home_depth(journey.grain)
+  Caption {
+    pigment,
+    title: "{pigment.label} grain, from {if depth == 0 { "the surface" } else { "{depth} mm down" }}",
+    story: story_of(journey),
+  }
+}
+
+fn story_of(journey: Journey) -> Text {
+  moved = journey.end() - journey.start()
+  ways = [way(moved.x, "right", "left"), way(moved.y, "higher", "lower")].filter_map(it => it)
+  place = if ways.is_empty() { "where it was poured" } else { ways.join(" and ") }
+  match journey.thrown_by.size {
+    0 if ways.is_empty() => "It lies {place}."
+    0 => "Pushed but never thrown, it's now {place}."
+    1 => "Thrown once, it's now {place}."
+    times => "Thrown {times} times, it's now {place}."
+  }
+}
+
+fn way(distance: F64, forward: Str, back: Str) -> Text? {
+  whole = distance.round().to_int_clamped()
+  if whole == 0 { return none }
+  "{whole.abs()} mm {if whole > 0 { forward } else { back }}"
+}
