@@ -27,5 +27,7 @@ hgroup p { margin: 0.3rem 0 0; font-size: 0.9rem; color: #b4b6cf; }
 .controls, .tally { display: flex; flex-wrap: wrap; align-items: center; gap: 0.5rem 1rem; }
 
 .tally { font-size: 0.82rem; font-variant-numeric: tabular-nums; }
+.colors { display: flex; flex-wrap: wrap; }
+.colors button { padding-inline: 0.55rem; font-size: inherit; }
 .total { margin: 0 0 0 auto; color: #a3a5bd; }
 .total strong { color: #f4ead5; }

@@ -1,4 +1,5 @@
 // The page: the tank, with its controls and its tally below.
+import widgets/tooltips
 import ./panels/stage { Stage }
 import ./panels/tally { Tally }
 import ./panels/throwing { Throwing }
@@ -10,5 +11,6 @@ view Page() {
       <div class="controls"><Throwing/></div>
       <Tally/>
     </div>
+    <tooltips.Tooltips/>
   </main>
 }

@@ -158,3 +158,19 @@ test "touching a grain draws its journey from its original depth, and tells of i
     expect hue_at(tab, 450.5, 156.0) == :green and hue_at(tab, 450.5, 165.5) == :white
   })
 }
+
+test "the tally counts each color, and choosing one dims the rest" {
+  set_time_limit(120s)
+  tab = open_page()
+  expect tab.texts(css(".colors button")) == [
+    "Chalk 3,840", "Coral 5,120", "Saffron 5,760", "Jade 7,040", "Cobalt 7,680", "Orchid 7,680",
+    "Plum 26,880", "Slate 32,000",
+  ]
+
+  tab.click("Jade 7,040")
+  look(tab, () => expect [143.0, 128.0].map(y => hue_at(tab, 320.0, y)) == [:dark, :green])
+  expect tab.texts(css(".caption p")) == ["0 grains lie above the original surface."]
+
+  tab.click("Jade 7,040")
+  look(tab, () => expect hue_at(tab, 320.0, 143.0) == :red)
+}

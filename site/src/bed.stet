@@ -114,3 +114,15 @@ pub fn Bed.count(self, pigment: Pigment) -> Int {
   @columns.sum(stack => stack.count(it => @pigments[it] == pigment))
     + @loose.count(it => @pigments[it.grain] == pigment)
 }
+
+pub data Stock { key pigment: Pigment, grains: Int }
+
+// The count of each color that the bed has.
+pub fn Bed.stock(self) -> List<Stock> {
+  claim every line in result { line.grains == @pigments.count_of(line.pigment) }
+  claim every color in @pigments { result.any(line => line.pigment == color) }
+
+  Pigment.all
+    .map(pigment => Stock { pigment, grains: @count(pigment) })
+    .filter(line => line.grains > 0)
+}

@@ -1,5 +1,6 @@
 // Puts what a person is looking at into words.
-import ./grain
+import ./bed { Bed }
+import ./grain { bed_depth }
 import ./journey { Journey }
 import ./pigment { Pigment }
 import ./world { World }
@@ -8,7 +9,18 @@ pub data Caption { pigment: Pigment, title: Text, story: Text }
 
 pub fn for_world(world: World) -> Caption? {
   if world.traced is some(traced) { return for_journey(traced.journey, world) }
-  none
+  for_spotlight(try world.settings.spotlight, world.tank.bed)
+}
+
+fn for_spotlight(pigment: Pigment, bed: Bed) -> Caption {
+  raised = bed.columns.sum(
+    stack => stack[min(bed_depth, stack.size)..].count(it => bed.pigments[it] == pigment)
+  )
+  Caption {
+    pigment,
+    title: "Where the {pigment.name} went",
+    story: "{raised.with_noun("grain lies", "grains lie")} above the original surface.",
+  }
 }
 
 fn for_journey(journey: Journey, world: World) -> Caption {

@@ -1,5 +1,6 @@
 // Everything that a person can do to the world.
 import ./film { Pace }
+import ./pigment { Pigment }
 import ./places { Point }
 import ./stone { Weight }
 import ./world { World }
@@ -12,6 +13,7 @@ pub type Command =
   | leave
   | choose_weight(Weight)
   | choose_pace(Pace)
+  | spotlight(Pigment?)
 
 pub fn obey(edit world: World, command: Command) {
   match command {
@@ -21,6 +23,7 @@ pub fn obey(edit world: World, command: Command) {
     :leave => (world.pointer, world.grip) = (none, :open)
     :choose_weight(weight) => world.settings.weight = weight
     :choose_pace(pace) => world.settings.pace = pace
+    :spotlight(pigment) => (world.settings.spotlight, world.traced) = (pigment, none)
   }
 }
 

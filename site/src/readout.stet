@@ -1,5 +1,5 @@
 // The little that the page's text and buttons need to know of the world.
-import ./bed { Tally }
+import ./bed { Stock, Tally }
 import ./captions { Caption }
 import ./grain { bed_depth, grain_count }
 import ./places { Point, point }
@@ -11,6 +11,7 @@ pub data Label { key text: Text, at: Point }
 pub data Readout {
   settings: Settings = Settings {},
   tally: Tally = Tally { resting: grain_count, moving: 0 },
+  stock: List<Stock> = [],
   caption: Caption? = none,
   ruler: List<Label> = [],
 }
@@ -19,6 +20,7 @@ pub fn Readout.of(world: World) -> Readout {
   Readout {
     settings: world.settings,
     tally: world.tank.bed.tally(),
+    stock: world.stock,
     caption: captions.for_world(world),
     ruler: [0, 50, 100].map(depth => ruler_label(depth, world)),
   }

@@ -11,7 +11,15 @@ import ../snapshot
 import ../world { World }
 import ./room
 
-const palette: List<Rgb> = Pigment.all.map(pigment => srgb(pigment.hex))
+fn color_of(pigment: Pigment, spotlight: Pigment?) -> Rgb {
+  color = srgb(pigment.hex)
+  lit = spotlight else return color
+  if lit == pigment {
+    color / sqrt(max(color.r, max(color.g, color.b)))
+  } else {
+    color * 0.035 + 0.006
+  }
+}
 
 // `spot` runs to a length of 1.0 at the grain's edge.
 data Corner { spot: Vec2, color: Rgb }
@@ -20,6 +28,8 @@ pub fn draw(edit pass: g.RenderPass, world: World, pixel: F32) {
   (before, after) =
     (gpu.Buffer.of(world.film.before.grains), gpu.Buffer.of(world.film.after.grains))
   (camera, blend) = (pass.camera, F32(world.film.blend))
+
+  palette = gpu.Buffer.of(Pigment.all.map(pigment => color_of(pigment, world.settings.spotlight)))
 
   // From afar, grains overlap into a solid color. Close up, there are gaps between them.
   radius = 0.62 + min(pixel, 1.2) * 0.5
@@ -36,7 +46,8 @@ pub fn draw(edit pass: g.RenderPass, world: World, pixel: F32) {
 
       // This triangle just holds a circle.
       spot = direction(F32(corner) * tau / 3) * 2
-      color = (try palette.get(snapshot.pigment_in(now))) * room.light_at(center) * shade(grain)
+      color =
+        (try palette.items().get(snapshot.pigment_in(now))) * room.light_at(center) * shade(grain)
       (camera.project(center + streak(spot, to - from) * radius), Corner { spot, color })
     },
     (_, corner, _) => ball(corner, pixel),
