@@ -26,6 +26,8 @@ hgroup p { margin: 0.3rem 0 0; font-size: 0.9rem; color: #b4b6cf; }
 .dock { display: grid; gap: 0.55rem; padding: 0.7rem max(0.75rem, 3.6%); background: #12131f; color: #e6e3ee; }
 .controls, .tally { display: flex; flex-wrap: wrap; align-items: center; gap: 0.5rem 1rem; }
 
+.actions { display: flex; flex-wrap: wrap; }
+
 .tally { font-size: 0.82rem; font-variant-numeric: tabular-nums; }
 .colors { display: flex; flex-wrap: wrap; }
 .colors button { padding-inline: 0.55rem; font-size: inherit; }

@@ -174,3 +174,15 @@ test "the tally counts each color, and choosing one dims the rest" {
   tab.click("Jade 7,040")
   look(tab, () => expect hue_at(tab, 320.0, 143.0) == :red)
 }
+
+test "smoothing fills a crater with its own layers again" {
+  set_time_limit(120s)
+  tab = open_page()
+  expect tab.is_disabled("Smooth") and tab.is_disabled("Replay")
+  touch(tab, 320.0, 200.0)
+  wait(1s)
+  tab.click("Smooth")
+  look(tab, () => expect hue_at(tab, 320.0, 143.0) == :dark)
+  wait(1200ms)
+  look(tab, () => expect hue_at(tab, 320.0, 143.0) == :red)
+}

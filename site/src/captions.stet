@@ -5,6 +5,14 @@ import ./journey { Journey }
 import ./pigment { Pigment }
 import ./world { World }
 
+pub fn hint(world: World) -> Text {
+  if world.tank.is_full() {
+    return "That's all the stones. Smooth the bed to get them back."
+  }
+
+  "Tap the air to drop a stone, or drag to throw one. Touch any grain to trace it."
+}
+
 pub data Caption { pigment: Pigment, title: Text, story: Text }
 
 pub fn for_world(world: World) -> Caption? {

@@ -14,6 +14,9 @@ pub type Command =
   | choose_weight(Weight)
   | choose_pace(Pace)
   | spotlight(Pigment?)
+  | replay
+  | undo
+  | smooth
 
 pub fn obey(edit world: World, command: Command) {
   match command {
@@ -22,8 +25,11 @@ pub fn obey(edit world: World, command: Command) {
     :release => release(edit world)
     :leave => (world.pointer, world.grip) = (none, :open)
     :choose_weight(weight) => world.settings.weight = weight
-    :choose_pace(pace) => world.settings.pace = pace
+    :choose_pace(pace) => world.set_pace(pace)
     :spotlight(pigment) => (world.settings.spotlight, world.traced) = (pigment, none)
+    :replay => world.replay()
+    :undo => world.undo()
+    :smooth => world.smooth()
   }
 }
 

@@ -1,3 +1,4 @@
+import ./captions
 import ./places { point }
 
 fn drag(edit world: World, from: Point, to: Point) {
@@ -65,4 +66,40 @@ test "a flying grain that's touched during a pause is followed until it lands" {
   run_for(edit world, 5)
   expect world.tank.stones.size == 1 and world.traced?.journey.grain == flying.grain
   expect flying.motion.y > 200.0 and world.traced is some(traced) and traced.journey.end().y < 170.0
+}
+
+test "a replay is slow, keeps its traced grain, and puts every grain in the same place again" {
+  var world = World()
+  tap(edit world, 300.0, 200.0)
+  run_for(edit world, 6)
+  tap(edit world, 400.0, 153.0)
+  (columns, traced) = (copy world.tank.bed.columns, copy world.traced)
+
+  obey(edit world, :replay)
+  run_for(edit world, 6)
+  expect not world.tank.is_still()
+  run_for(edit world, 20)
+  expect world.tank.bed.columns == columns and world.settings.pace == :normal
+  expect traced is not none and world.traced?.journey == traced?.journey
+}
+
+test "undo takes back one stone, and smoothing takes back all" {
+  var world = World()
+  tap(edit world, 300.0, 200.0)
+  run_for(edit world, 6)
+  after_one = copy world.tank.bed.columns
+  tap(edit world, 100.0, 200.0)
+  run_for(edit world, 1)
+
+  obey(edit world, :undo)
+  expect world.tank.bed.columns == after_one
+  obey(edit world, :smooth)
+  expect world.tank == World().tank
+}
+
+test "a tank takes a hundred stones, and then says that it's full" {
+  var world = World()
+  for _ in 0..105 { tap(edit world, 300.0, 200.0) }
+  expect world.tank.incoming.size == 100
+  expect captions.hint(world) == "That's all the stones. Smooth the bed to get them back."
 }

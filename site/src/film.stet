@@ -8,11 +8,15 @@ pub table Pace | label: Str | ticks_per_second: F64 {
   normal       | "Play"     | 60.0
 }
 
+const glide_seconds = 1.1
+
 // A frame shows things `blend` of the way from `before` to `after`, which are a tick apart.
+// While it `is_gliding`, they're of two different tanks, and time stands still.
 pub type Film {
   pub readonly before: Snapshot,
   pub readonly after: Snapshot,
   pub readonly blend: F64 = 0.25,
+  pub readonly is_gliding: Bool = false,
 }
 
 pub fn Film.new(tank: Tank) -> Film {
@@ -20,8 +24,20 @@ pub fn Film.new(tank: Tank) -> Film {
   Film { before: still, after: still }
 }
 
+// Lets each grain glide from where it was shown to its place in this tank.
+pub fn Film.glide_to(edit self, tank: Tank) {
+  @before = replace(edit @after, Snapshot.of(tank))
+  (@blend, @is_gliding) = (0.0, true)
+}
+
 // Runs the tank for a while, and says whether anything in it moved.
 pub fn Film.roll(edit self, edit tank: Tank, seconds: F64, pace: Pace) -> Bool {
+  if @is_gliding {
+    @blend += seconds / glide_seconds
+    if @blend >= 1.0 { self = Film(tank) }
+    return false
+  }
+
   var has_moved = false
   @blend += seconds * pace.ticks_per_second
   while @blend >= 1.0 {

@@ -12,6 +12,9 @@ pub data Readout {
   settings: Settings = Settings {},
   tally: Tally = Tally { resting: grain_count, moving: 0 },
   stock: List<Stock> = [],
+  has_stones: Bool = false,
+  can_undo: Bool = false,
+  hint: Text = "",
   caption: Caption? = none,
   ruler: List<Label> = [],
 }
@@ -21,6 +24,9 @@ pub fn Readout.of(world: World) -> Readout {
     settings: world.settings,
     tally: world.tank.bed.tally(),
     stock: world.stock,
+    has_stones: not world.film.after.stones.is_empty(),
+    can_undo: world.last_throw is not none,
+    hint: captions.hint(world),
     caption: captions.for_world(world),
     ruler: [0, 50, 100].map(depth => ruler_label(depth, world)),
   }

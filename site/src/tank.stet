@@ -9,6 +9,9 @@ import ./places { Point }
 import ./settling
 import ./stone { Stone }
 
+// Each stone adds to the journal, so this bounds the memory that a tank uses.
+const most_stones = 100
+
 // One impact digs at a time, so thrown stones wait their turn in `incoming`. `stones` has those
 // that have struck, and `impacts` what each of them did. `surface` is the height of the sand in
 // each column, including any that's flowing.
@@ -43,7 +46,11 @@ fn flowing_heights(bed: Bed) -> List<F64> {
   })
 }
 
-pub fn Tank.throw(edit self, stone: Stone) { @incoming.push(stone) }
+pub fn Tank.is_full(self) -> Bool { @stones.size + @incoming.size >= most_stones }
+
+pub fn Tank.throw(edit self, stone: Stone) {
+  if not @is_full() { @incoming.push(stone) }
+}
 
 pub fn Tank.is_still(self) -> Bool {
   @incoming.is_empty() and @bed.loose.is_empty() and not @is_sliding

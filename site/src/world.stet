@@ -21,8 +21,12 @@ pub data Trace { journey: Journey, seconds: F64 = 0.0 }
 // the others are dimmed.
 pub data Settings { weight: Weight = :cobble, pace: Pace = :normal, spotlight: Pigment? = none }
 
+// The latest stone, and the tank as it was before.
+pub data LastThrow { tank: Tank, stone: Stone }
+
 // `stock` is counted again whenever the sand stops. `pointer` is in the window's pixels.
 pub data World {
+  layers: Layers,
   tank: Tank,
   film: Film,
   stock: List<Stock>,
@@ -31,16 +35,23 @@ pub data World {
   pointer: Point? = none,
   grip: Grip = :open,
   traced: Trace? = none,
+  last_throw: LastThrow? = none,
+  is_replaying: Bool = false,
 }
 
 pub fn World.new() -> World {
-  tank = Tank(Layers.of(:rainbow).pour())
-  World { film: Film(tank), stock: tank.bed.stock(), tank }
+  layers = Layers.of(:rainbow)
+  tank = Tank(layers.pour())
+  World { layers, film: Film(tank), stock: tank.bed.stock(), tank }
 }
 
 pub fn World.advance(edit self, seconds: F64) {
   has_moved = @film.roll(edit @tank, seconds, @settings.pace)
-  if has_moved and @tank.is_still() { @stock = @tank.bed.stock() }
+  if has_moved and @tank.is_still() {
+    @stock = @tank.bed.stock()
+    if @is_replaying { @set_pace(:normal) }
+  }
+
   if edit @traced is some(traced) {
     traced.seconds += seconds
     if has_moved { traced.journey = Journey.of(traced.journey.grain, @tank) }
@@ -53,9 +64,39 @@ pub fn World.held_stone(self) -> Stone? {
   aim.stone_for(@settings.weight, from, @camera.to_tank(try @pointer))
 }
 
+pub fn World.set_pace(edit self, pace: Pace) { (@settings.pace, @is_replaying) = (pace, false) }
+
 pub fn World.throw(edit self, stone: Stone) {
+  if @tank.is_full() { return }
+  @last_throw = LastThrow { tank: @tank, stone }
   @tank.throw(stone)
-  if @settings.pace == :paused { @settings.pace = :normal }
+  if @settings.pace == :paused or @is_replaying { @set_pace(:normal) }
+}
+
+// Puts another tank on show.
+pub fn World.show(edit self, take tank: Tank) {
+  @film.glide_to(tank)
+  @stock = tank.bed.stock()
+  (@tank, @last_throw, @traced) = (tank, none, none)
+  if @is_replaying { @set_pace(:normal) }
+}
+
+pub fn World.smooth(edit self) { @show(Tank(@layers.pour())) }
+
+// A grain that's being traced still is.
+pub fn World.undo(edit self) {
+  last = @last_throw.take() else return
+  followed = @traced?.journey.grain
+  @show(last.tank)
+  if followed is some(it) { @traced = Trace { journey: Journey.of(it, @tank) } }
+}
+
+// Throws the last stone again, in slow motion until the sand stops.
+pub fn World.replay(edit self) {
+  stone = @last_throw?.stone else return
+  @undo()
+  @throw(stone)
+  (@settings.pace, @is_replaying) = (:slow, true)
 }
 
 // Traces the grain at a place, and says whether there was one.

@@ -27,7 +27,7 @@ data Corner { spot: Vec2, color: Rgb }
 pub fn draw(edit pass: g.RenderPass, world: World, pixel: F32) {
   (before, after) =
     (gpu.Buffer.of(world.film.before.grains), gpu.Buffer.of(world.film.after.grains))
-  (camera, blend) = (pass.camera, F32(world.film.blend))
+  (camera, blend, is_gliding) = (pass.camera, F32(world.film.blend), world.film.is_gliding)
 
   palette = gpu.Buffer.of(Pigment.all.map(pigment => color_of(pigment, world.settings.spotlight)))
 
@@ -42,16 +42,28 @@ pub fn draw(edit pass: g.RenderPass, world: World, pixel: F32) {
       (grain, corner) = (u32.wrap(vertex) / 3, u32.wrap(vertex) % 3)
       (was, now) = (try before.items().get(grain), try after.items().get(grain))
       (from, to) = (snapshot.place_in(was), snapshot.place_in(now))
-      center = from.mix(to, blend) + nudge(grain)
+      (place, velocity) = if is_gliding {
+        (glide(from, to, blend, grain), Vec2.zero())
+      } else {
+        (from.mix(to, blend), to - from)
+      }
+
+      center = place + nudge(grain)
 
       // This triangle just holds a circle.
       spot = direction(F32(corner) * tau / 3) * 2
       color =
         (try palette.items().get(snapshot.pigment_in(now))) * room.light_at(center) * shade(grain)
-      (camera.project(center + streak(spot, to - from) * radius), Corner { spot, color })
+      (camera.project(center + streak(spot, velocity) * radius), Corner { spot, color })
     },
     (_, corner, _) => ball(corner, pixel),
   )
+}
+
+// Grains set off at slightly different times, and those with far to go take a high arc.
+fn glide(from: Vec2, to: Vec2, blend: F32, grain: u32) -> Vec2 {
+  progress = smoothstep(0, 0.88, blend - 0.12 * random(grain))
+  from.mix(to, progress) + vec2(0, (to.x - from.x).abs() * progress * (1 - progress) * 1.4)
 }
 
 // Each grain sits a little off its cell's middle, and has its own shade, which hides the grid.

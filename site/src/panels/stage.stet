@@ -29,7 +29,7 @@ pub view Stage() {
     <header>
       <hgroup>
         <h1>"Craters in Colored Sand"</h1>
-        <p>"Tap the air to drop a stone, or drag to throw one. Touch any grain to trace it."</p>
+        <p>{session.shown.hint}</p>
       </hgroup>
       if session.shown.caption is some(caption) {
         <div class="caption">

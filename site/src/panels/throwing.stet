@@ -1,4 +1,5 @@
 // The buttons for throwing stones.
+import icons { Icon }
 import ../film { Pace }
 import ../session { send }
 import ../stone { Weight }
@@ -23,5 +24,26 @@ pub view Throwing() {
         {pace.label}
       </button>
     }
+  </div>
+  <div class="actions">
+    <button
+      class="ghost"
+      disabled={not session.shown.can_undo}
+      data-tip="Watch the last stone again, slowly"
+      on.click={send(:replay)}
+    >
+      <Icon name={icons.rewind}/>"Replay"
+    </button>
+    <button class="ghost" disabled={not session.shown.can_undo} on.click={send(:undo)}>
+      <Icon name={icons.undo_2}/>"Undo"
+    </button>
+    <button
+      class="ghost"
+      disabled={not session.shown.has_stones}
+      data-tip="Send every grain home"
+      on.click={send(:smooth)}
+    >
+      <Icon name={icons.layers}/>"Smooth"
+    </button>
   </div>
 }
