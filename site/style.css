@@ -24,8 +24,13 @@ hgroup h1 { margin: 0; font: 500 clamp(1.25rem, 2.2vw, 1.9rem)/1.2 Georgia, "Iow
 hgroup p { margin: 0.3rem 0 0; font-size: 0.9rem; color: #b4b6cf; }
 
 .dock { display: grid; gap: 0.55rem; padding: 0.7rem max(0.75rem, 3.6%); background: #12131f; color: #e6e3ee; }
-.controls, .tally { display: flex; flex-wrap: wrap; align-items: center; gap: 0.5rem 1rem; }
+.controls, [role="tabpanel"], .tally { display: flex; flex-wrap: wrap; align-items: center; gap: 0.5rem 1rem; }
 
+[role="tablist"] { flex: none; margin: 0 0.75rem 0 0; }
+[role="tabpanel"] { flex: 1 1 20rem; min-height: 2.5rem; margin: 0; padding: 0; }
+.paints { display: flex; flex-wrap: wrap; gap: 0.3rem; }
+.paints button { display: flex; padding: 3px; border: 2px solid transparent; border-radius: 50%; font-size: 1.7rem; }
+.paints [aria-pressed="true"] { border-color: #f4ead5; }
 .actions { display: flex; flex-wrap: wrap; }
 
 .tally { font-size: 0.82rem; font-variant-numeric: tabular-nums; }

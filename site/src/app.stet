@@ -1,14 +1,34 @@
 // The page: the tank, with its controls and its tally below.
+import widgets/tabs
 import widgets/tooltips
+import ./panels/painting { Painting }
 import ./panels/stage { Stage }
 import ./panels/tally { Tally }
 import ./panels/throwing { Throwing }
+import ./session
+import ./world { Mode }
 
 view Page() {
   <main class="dark">
     <Stage/>
     <div class="dock">
-      <div class="controls"><Throwing/></div>
+      <div class="controls">
+        <tabs.Tabs
+          id="modes"
+          aria-label="Mode"
+          items={Mode.all}
+          selected={session.shown.settings.mode}
+          on.select={session.send(:enter(value))}
+        >
+          view label(mode) { {mode.label} }
+        </tabs.Tabs>
+        <tabs.Panel id="modes">
+          match session.shown.settings.mode {
+            :throwing => <Throwing/>
+            :painting => <Painting/>
+          }
+        </tabs.Panel>
+      </div>
       <Tally/>
     </div>
     <tooltips.Tooltips/>

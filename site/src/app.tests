@@ -29,6 +29,12 @@ fn pixel_of(tab: BrowserTab, x: F64, y: F64) -> (F64, F64) {
   (x + 26.0, tab.bounding_box(css("canvas")).height - 14.0 - y)
 }
 
+// The page answers a click on its next frame.
+fn click(tab: BrowserTab, label: Str) {
+  tab.click(label)
+  wait(50ms)
+}
+
 fn hover(tab: BrowserTab, x: F64, y: F64) {
   (across, down) = pixel_of(tab, x, y)
   tab.point_at(css("canvas"), across, down)
@@ -185,4 +191,20 @@ test "smoothing fills a crater with its own layers again" {
   look(tab, () => expect hue_at(tab, 320.0, 143.0) == :dark)
   wait(1200ms)
   look(tab, () => expect hue_at(tab, 320.0, 143.0) == :red)
+}
+
+test "painted layers are drawn, and are still there to throw at" {
+  set_time_limit(120s)
+  tab = open_page()
+  click(tab, "Paint")
+  click(tab, "Pinstripes")
+  click(tab, "Paint with saffron")
+  touch(tab, 100.0, 60.5)
+  click(tab, "Throw")
+  look(tab, () => {
+    expect [147.5, 142.5, 137.5, 60.5].map(y => hue_at(tab, 400.0, y))
+      == [:blue, :white, :red, :yellow]
+  })
+
+  expect tab.is_visible("Saffron 1,920") and tab.is_visible("Boulder")
 }

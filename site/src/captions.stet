@@ -6,6 +6,10 @@ import ./pigment { Pigment }
 import ./world { World }
 
 pub fn hint(world: World) -> Text {
+  if world.settings.mode == :painting {
+    return "Choose a color, and drag up or down in the bed to paint its layers."
+  }
+
   if world.tank.is_full() {
     return "That's all the stones. Smooth the bed to get them back."
   }

@@ -1,9 +1,10 @@
 // Everything that a person can do to the world.
 import ./film { Pace }
+import ./layers { Layers, Pattern }
 import ./pigment { Pigment }
 import ./places { Point }
 import ./stone { Weight }
-import ./world { World }
+import ./world { Mode, World }
 
 // Points are in the window's pixels.
 pub type Command =
@@ -17,6 +18,9 @@ pub type Command =
   | replay
   | undo
   | smooth
+  | enter(Mode)
+  | choose_paint(Pigment)
+  | choose_pattern(Pattern)
 
 pub fn obey(edit world: World, command: Command) {
   match command {
@@ -30,12 +34,16 @@ pub fn obey(edit world: World, command: Command) {
     :replay => world.replay()
     :undo => world.undo()
     :smooth => world.smooth()
+    :enter(mode) => world.enter(mode)
+    :choose_paint(pigment) => world.settings.paint = pigment
+    :choose_pattern(pattern) => world.pour(Layers.of(pattern))
   }
 }
 
 fn press(edit world: World, pixel: Point) {
   place = world.camera.to_tank(pixel)
   world.pointer = pixel
+  if world.settings.mode == :painting { return paint(edit world) }
 
   // At full speed, a grain that happens to be flying past mustn't spoil a throw.
   is_air = world.tank.is_air_at(place)
@@ -50,6 +58,14 @@ fn press(edit world: World, pixel: Point) {
 fn point_at(edit world: World, pixel: Point) {
   world.pointer = pixel
   if world.grip == :tracing { world.trace_at(world.camera.to_tank(pixel)) }
+  if world.grip is :painting(_) { paint(edit world) }
+}
+
+fn paint(edit world: World) {
+  depth = world.pointer_depth() else return
+  from = if world.grip is :painting(last) { last } else { depth }
+  world.pour(world.layers.painted(from, depth, world.settings.paint))
+  world.grip = :painting(depth)
 }
 
 fn release(edit world: World) {

@@ -103,3 +103,19 @@ test "a tank takes a hundred stones, and then says that it's full" {
   expect world.tank.incoming.size == 100
   expect captions.hint(world) == "That's all the stones. Smooth the bed to get them back."
 }
+
+test "a quick stroke paints every depth that it crosses, right across the tank" {
+  var world = World()
+  obey(edit world, :enter(:painting))
+  obey(edit world, :choose_paint(:clay))
+  drag(edit world, point(50.0, 129.5), point(60.0, 109.5))
+  expect world.layers.colors[19..=41].all(color => color == :clay)
+  expect world.tank.bed.count(:clay) == 23 * 640 and world.tank.is_still()
+}
+
+test "painting the air changes nothing" {
+  var world = World()
+  obey(edit world, :enter(:painting))
+  tap(edit world, 50.0, 200.0)
+  expect world.tank == World().tank
+}

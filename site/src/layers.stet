@@ -38,6 +38,18 @@ pub fn Layers.of(pattern: Pattern) -> Layers {
   Layers { colors: List.filled_by(bed_depth, depth => colors[depth % colors.size]) }
 }
 
+// Paints all the depths from one to the other, and one more on each side.
+pub fn Layers.painted(self, from: Int, to: Int, paint: Pigment) -> Layers {
+  (top, bottom) = (min(from, to) - 1, max(from, to) + 1)
+  Layers {
+    colors: List.filled_by(bed_depth, depth => if top <= depth <= bottom {
+      paint
+    } else {
+      @colors[depth]
+    }),
+  }
+}
+
 pub fn Layers.pour(self) -> Bed {
   claim every it in 0..grain_count { result.pigments[it] == @colors[grain.home_depth(it)] }
 

@@ -4,6 +4,7 @@ import ./aim
 import ./bed { Stock }
 import ./camera { Camera }
 import ./film { Film, Pace }
+import ./grain { bed_depth }
 import ./journey { Journey }
 import ./layers { Layers }
 import ./pigment { Pigment }
@@ -11,15 +12,26 @@ import ./places { Point }
 import ./stone { Stone, Weight }
 import ./tank { Tank }
 
+pub table Mode | label: Str {
+  throwing     | "Throw"
+  painting     | "Paint"
+}
+
 // What a press is doing, for as long as it's held.
-pub type Grip = open | aiming(from: Point) | tracing
+pub type Grip = open | aiming(from: Point) | tracing | painting(depth: Int)
 
 // The journey of the grain that was last touched, and how long it has been on show.
 pub data Trace { journey: Journey, seconds: F64 = 0.0 }
 
 // The choices that a person makes with the page's buttons. A color in the `spotlight` is lit, while
 // the others are dimmed.
-pub data Settings { weight: Weight = :cobble, pace: Pace = :normal, spotlight: Pigment? = none }
+pub data Settings {
+  weight: Weight = :cobble,
+  pace: Pace = :normal,
+  spotlight: Pigment? = none,
+  paint: Pigment = :coral,
+  mode: Mode = :throwing,
+}
 
 // The latest stone, and the tank as it was before.
 pub data LastThrow { tank: Tank, stone: Stone }
@@ -82,6 +94,25 @@ pub fn World.show(edit self, take tank: Tank) {
 }
 
 pub fn World.smooth(edit self) { @show(Tank(@layers.pour())) }
+
+// Painting never recolors a grain. It pours a fresh bed.
+pub fn World.pour(edit self, take layers: Layers) {
+  if layers == @layers { return }
+  @layers = layers
+  @smooth()
+  @film = Film(@tank)
+}
+
+// How far the pointer is below the surface of a level bed.
+pub fn World.pointer_depth(self) -> Int? {
+  (bed_depth - @camera.to_tank(try @pointer).y).floor().to_int_clamped(-1000, 1000)
+}
+
+pub fn World.enter(edit self, mode: Mode) {
+  @settings = Settings { ..@settings, mode, spotlight: none }
+  (@grip, @traced) = (:open, none)
+  if mode == :painting { @smooth() }
+}
 
 // A grain that's being traced still is.
 pub fn World.undo(edit self) {

@@ -1,6 +1,7 @@
-// Shows where a held stone will go, and how wide a crater it will dig.
-import shading { rgba }
+// Shows where the brush will paint, or where a held stone will go and how wide it will dig.
+import shading { rgba, srgb }
 import ../aim
+import ../grain { bed_depth, tank_width }
 import ../places { point }
 import ../world { World }
 import ./marks { Mark, dot, line }
@@ -8,6 +9,19 @@ import ./marks { Mark, dot, line }
 const chalk = rgba(0.9, 0.85, 0.7, 0.85)
 
 pub fn marks_for(world: World) -> List<Mark> {
+  if world.settings.mode == :painting { brush(world) } else { aim_of_stone(world) }
+}
+
+fn brush(world: World) -> List<Mark> {
+  depth = world.pointer_depth() else return []
+  if depth < 0 or depth >= bed_depth { return [] }
+  y = F64(bed_depth - depth) - 0.5
+  (left, right) = (point(-6.0, y), point(tank_width + 6.0, y))
+  paint = srgb(world.settings.paint.hex).opaque()
+  [line(left, right, 1, chalk), dot(left, 14, paint), dot(right, 14, paint)]
+}
+
+fn aim_of_stone(world: World) -> List<Mark> {
   held = world.held_stone() else return []
   flight = aim.flight_of(held, world.tank.surface)
   var drawn = List<Mark>()
