@@ -18,6 +18,13 @@ pub fn Stone.new(weight: Weight, x: F64, y: F64, vx: F64 = 0.0, vy: F64 = -5.0) 
   Stone { weight, motion: Motion { x, y, vx, vy, phase: :flying } }
 }
 
+// A stone that falls straight onto sand of this height, just fast enough to dig this radius.
+pub fn Stone.to_dig(x: F64, radius: F64, height: F64) -> Stone {
+  weight = if radius < 60.0 { Weight.pebble } else { :cobble }
+  (speed, drop) = (usual_speed * (radius / weight.crater).powi(2), 130.0)
+  Stone(weight, x, height + drop, vy: -max(speed * speed - 2.0 * motion.gravity * drop, 0.0).sqrt())
+}
+
 pub fn Stone.fly(edit self) {
   @motion.fall()
   @turn += 0.03 + @motion.vx * 0.03

@@ -1,0 +1,62 @@
+import ./journey { Journey }
+import ./quiz { Quiz }
+
+fn made(count: CraterCount, seed: Int) -> (Secret, Tank) {
+  var chance = random.new(seed)
+  secret = Secret(count, edit chance)
+  var tank = Tank(secret.pour())
+  while not secret.is_made_in(tank) {
+    secret.throw_next(edit tank)
+    tank.step()
+  }
+
+  (secret, tank)
+}
+
+test "most neighbors can be asked about, and the debris that's cited really came from them" {
+  set_time_limit(120s)
+  count = each(3, 4, 5)
+  var total = 0
+  for seed in 0..10 {
+    (secret, tank) = made(count, seed)
+    for asked in Quiz(tank.bed, secret.craters).questions {
+      expect first_thrower(tank, asked.from, asked.older)
+        < first_thrower(tank, asked.from, asked.younger)
+      total += 1
+    }
+  }
+
+  expect total >= 7 * (count - 1)
+}
+
+// The impact that first threw a column's grains of this crater's color, which has to be its own.
+fn first_thrower(tank: Tank, column: Int, crater: Crater) -> Int {
+  debris = tank.bed.columns[column].filter(it => tank.bed.pigments[it] == crater.pigment)
+  impact = Journey.of(debris[debris.size / 2], tank).thrown_by[0]
+  expect tank.impacts[impact].x == F64(crater.middle)
+  impact
+}
+
+test "any crater may be the oldest, and letters go from left to right" {
+  var chance = random.new(1), oldest = Set<Text>()
+  for _ in 0..40 {
+    secret = Secret(4, edit chance)
+    oldest.add(secret.letter_of(secret.craters[0]))
+    expect secret.craters.sorted_by(it => it.middle).map(it => secret.letter_of(it)).join("")
+      == "ABCD"
+  }
+
+  expect oldest.size == 4
+}
+
+test "only a question's first answer counts, and it can't be skipped" {
+  (secret, tank) = made(3, 1)
+  var quiz = Quiz(tank.bed, secret.craters)
+  quiz.move_on()
+  quiz.answer(quiz.questions[0].younger)
+  quiz.answer(quiz.questions[0].older)
+  quiz.move_on()
+  quiz.answer(quiz.questions[1].older)
+  quiz.move_on()
+  expect quiz.marks == [false, true] and quiz.question() is none
+}
