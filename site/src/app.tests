@@ -208,3 +208,19 @@ test "painted layers are drawn, and are still there to throw at" {
 
   expect tab.is_visible("Saffron 1,920") and tab.is_visible("Boulder")
 }
+
+test "zooming in thickens the layers, and a pinch throws no stone" {
+  set_time_limit(120s)
+  tab = open_page()
+  click(tab, "Zoom in")
+  wait(2s)
+  look(tab, () => expect 17 <= hues_up(tab, 320.0, 100, 170).count(hue => hue == :green) <= 19)
+
+  for (finger, x) in [(1, 300.0), (2, 400.0)] {
+    tab.finger_down(css("canvas"), x, 60.0, finger: finger)
+  }
+
+  for finger in [1, 2] { tab.finger_up(finger: finger) }
+  wait(50ms)
+  expect tab.is_disabled("Undo")
+}

@@ -1,4 +1,5 @@
 // Everything that a person can do to the world.
+import extra/gestures
 import ./film { Pace }
 import ./layers { Layers, Pattern }
 import ./pigment { Pigment }
@@ -12,6 +13,8 @@ pub type Command =
   | point_at(Point)
   | release
   | leave
+  | move_camera(gestures.Motion)
+  | zoom_by(F64)
   | choose_weight(Weight)
   | choose_pace(Pace)
   | spotlight(Pigment?)
@@ -28,6 +31,8 @@ pub fn obey(edit world: World, command: Command) {
     :point_at(pixel) => point_at(edit world, pixel)
     :release => release(edit world)
     :leave => (world.pointer, world.grip) = (none, :open)
+    :move_camera(gesture) => world.camera.follow(gesture)
+    :zoom_by(factor) => world.camera.zoom_by(factor)
     :choose_weight(weight) => world.settings.weight = weight
     :choose_pace(pace) => world.set_pace(pace)
     :spotlight(pigment) => (world.settings.spotlight, world.traced) = (pigment, none)

@@ -58,6 +58,7 @@ pub fn World.new() -> World {
 }
 
 pub fn World.advance(edit self, seconds: F64) {
+  @camera.ease(seconds)
   has_moved = @film.roll(edit @tank, seconds, @settings.pace)
   if has_moved and @tank.is_still() {
     @stock = @tank.bed.stock()
@@ -111,6 +112,7 @@ pub fn World.pointer_depth(self) -> Int? {
 pub fn World.enter(edit self, mode: Mode) {
   @settings = Settings { ..@settings, mode, spotlight: none }
   (@grip, @traced) = (:open, none)
+  @camera.pull_back()
   if mode == :painting { @smooth() }
 }
 

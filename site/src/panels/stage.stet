@@ -1,45 +1,90 @@
 // The canvas, and the words that lie over it.
 import browser
-import ../places { point }
+import extra/gestures
+import extra/zoomable/buttons
+import ../commands { Command }
+import ../grain { bed_depth }
+import ../places { Point, point }
 import ../session { send }
 import ./swatch { Swatch }
 
 pub view Stage() {
   <div class="stage">
-    <canvas
-      role="img"
-      aria-label="A glass tank of layered sand, seen from the side."
-      on.mount={await session.play(element)}
-      on.pointerdown={if event.button == 0 { send(:press(point(event.x, event.y))) }}
-      on.pointermove={send(:point_at(point(event.x, event.y)))}
-      on.pointerup={send(:release)}
-      on.pointercancel={send(:leave)}
-      on.pointerleave={send(:leave)}
-    ></canvas>
-    for label in session.shown.ruler {
-      <span
-        class="pin ruler"
-        aria-hidden="true"
-        style.left="{label.at.x}px"
-        style.top="{label.at.y}px"
-      >
-        {label.text}
-      </span>
+    <Glass/>
+    for depth in [0, 50, 100] {
+      <Pin place={point(-18.0, F64(bed_depth - depth))} class="ruler" aria-hidden="true">
+        "{depth}"
+      </Pin>
     }
-    <header>
-      <hgroup>
-        <h1>"Craters in Colored Sand"</h1>
-        <p>{session.shown.hint}</p>
-      </hgroup>
-      if session.shown.caption is some(caption) {
-        <div class="caption">
-          <strong><Swatch pigment={caption.pigment}/>{caption.title}</strong>
-          <p>{caption.story}</p>
-        </div>
-      }
-    </header>
+    <Heading/>
+    <buttons.Buttons
+      can_zoom_in={session.shown.camera.can_zoom_in()}
+      can_zoom_out={session.shown.camera.is_zoomed_in()}
+      on.zoom={send(:zoom_by(value))}
+    />
     if session.has_gpu == false {
       <p class="notice" role="alert">"This page needs a browser with WebGPU."</p>
     }
   </div>
+}
+
+// One finger touches the world. Two fingers, the wheel or the other mouse buttons move the camera.
+view Glass() {
+  var pointers = gestures.Pointers()
+  var is_panning = false
+
+  fn press(event: PointerEvent) {
+    @pointers.press(event)
+    @is_panning = @pointers.count() > 1 or event.button != 0
+    send(if @is_panning { :leave } else { :press(point(event.x, event.y)) })
+  }
+
+  fn move(event: PointerEvent) {
+    gesture = @pointers.move(event)
+    if not @is_panning { return send(:point_at(point(event.x, event.y))) }
+    if gesture is some(moved) { send(:move_camera(moved)) }
+  }
+
+  fn let_go(event: PointerEvent, command: Command) {
+    @pointers.cancel(event)
+    if @pointers.count() == 0 { @is_panning = false }
+    send(command)
+  }
+
+  <canvas
+    role="img"
+    aria-label="A glass tank of layered sand, seen from the side."
+    on.mount={await session.play(element)}
+    on.pointerdown={press(event)}
+    on.pointermove={move(event)}
+    on.pointerup={let_go(event, :release)}
+    on.pointercancel={let_go(event, :leave)}
+    on.pointerleave={send(:leave)}
+    on.wheel.prevent={send(
+      :move_camera(gestures.wheel(event, always_zooms: event.dx.abs() <= event.dy.abs()))
+    )}
+    on.contextmenu={event.prevent_default()}
+  ></canvas>
+}
+
+view Heading() {
+  <header>
+    <hgroup>
+      <h1>"Craters in Colored Sand"</h1>
+      <p>{session.shown.hint}</p>
+    </hgroup>
+    if session.shown.caption is some(caption) {
+      <div class="caption">
+        <strong><Swatch pigment={caption.pigment}/>{caption.title}</strong>
+        <p>{caption.story}</p>
+      </div>
+    }
+  </header>
+}
+
+// Keeps its children over a place in the tank.
+view Pin(place: Point, children: view(), ...span) {
+  live at = session.shown.camera.to_window(place)
+
+  <span class="pin" style.left="{@at.x}px" style.top="{@at.y}px" ...>children()</span>
 }
