@@ -26,6 +26,7 @@ view Page() {
           match session.shown.settings.mode {
             :throwing => <Throwing/>
             :painting => <Painting/>
+            :challenge => "Which crater came first?"
           }
         </tabs.Panel>
       </div>

@@ -224,3 +224,26 @@ test "zooming in thickens the layers, and a pinch throws no stone" {
   wait(50ms)
   expect tab.is_disabled("Undo")
 }
+
+test "a curtain hides the challenge's impacts, and rises on their craters" {
+  set_time_limit(180s)
+  tab = open_page()
+  click(tab, "Challenge")
+  wait(1s)
+  look(tab, () => {
+    for y in [20.0, 140.0, 200.0] {
+      cloth = color_at(tab, 320.0, y)
+      expect cloth.r > 40 and cloth.r > cloth.g * 3
+    }
+  })
+
+  wait(4s)
+  click(tab, "Show all")
+  wait(2s)
+  look(
+    tab,
+    () => expect [120.0, 320.0, 520.0].all(
+      x => hue_at(tab, x, 145.0) == :dark and hue_at(tab, x, 103.0) != :dark
+    ),
+  )
+}

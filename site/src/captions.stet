@@ -10,6 +10,11 @@ pub fn hint(world: World) -> Text {
     return "Choose a color, and drag up or down in the bed to paint its layers."
   }
 
+  if world.is_hidden() { return "No peeking." }
+  if world.challenge is not none {
+    return "Each crater threw out a color of its own. Touch any grain to see where it came from."
+  }
+
   if world.tank.is_full() {
     return "That's all the stones. Smooth the bed to get them back."
   }
@@ -20,6 +25,7 @@ pub fn hint(world: World) -> Text {
 pub data Caption { pigment: Pigment, title: Text, story: Text }
 
 pub fn for_world(world: World) -> Caption? {
+  if world.is_hidden() { return none }
   if world.traced is some(traced) { return for_journey(traced.journey, world) }
   for_spotlight(try world.settings.spotlight, world.tank.bed)
 }

@@ -1,7 +1,9 @@
 // Everything that a person can do to the world.
 import extra/gestures
+import ./evidence { Crater }
 import ./film { Pace }
 import ./layers { Layers, Pattern }
+import ./lesson
 import ./pigment { Pigment }
 import ./places { Point }
 import ./stone { Weight }
@@ -24,8 +26,14 @@ pub type Command =
   | enter(Mode)
   | choose_paint(Pigment)
   | choose_pattern(Pattern)
+  | answer(older: Crater)
+  | move_on
+  | next_round
 
 pub fn obey(edit world: World, command: Command) {
+  // Only the page may move a challenge's sand.
+  if world.challenge is not none and command is :smooth | :choose_pattern(_) { return }
+
   match command {
     :press(pixel) => press(edit world, pixel)
     :point_at(pixel) => point_at(edit world, pixel)
@@ -42,12 +50,16 @@ pub fn obey(edit world: World, command: Command) {
     :enter(mode) => world.enter(mode)
     :choose_paint(pigment) => world.settings.paint = pigment
     :choose_pattern(pattern) => world.pour(Layers.of(pattern))
+    :answer(older) => lesson.answer(edit world, older)
+    :move_on => lesson.move_on(edit world)
+    :next_round => if world.challenge is not none { lesson.start_round(edit world) }
   }
 }
 
 fn press(edit world: World, pixel: Point) {
   place = world.camera.to_tank(pixel)
   world.pointer = pixel
+  if world.is_hidden() { return }
   if world.settings.mode == :painting { return paint(edit world) }
 
   // At full speed, a grain that happens to be flying past mustn't spoil a throw.
@@ -55,7 +67,7 @@ fn press(edit world: World, pixel: Point) {
   world.traced = none
   if (not is_air or world.settings.pace != :normal) and world.trace_at(place) {
     world.grip = :tracing
-  } else if is_air {
+  } else if is_air and world.settings.mode == :throwing {
     world.grip = :aiming(place)
   }
 }

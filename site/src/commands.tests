@@ -1,17 +1,6 @@
 import ./captions
+import ./helpers { drag, run_for, tap }
 import ./places { point }
-
-fn drag(edit world: World, from: Point, to: Point) {
-  obey(edit world, :press(world.camera.to_window(from)))
-  obey(edit world, :point_at(world.camera.to_window(to)))
-  obey(edit world, :release)
-}
-
-fn tap(edit world: World, x: F64, y: F64) { drag(edit world, point(x, y), point(x, y)) }
-
-fn run_for(edit world: World, seconds: Int) {
-  for _ in 0..seconds * 20 { world.advance(0.05) }
-}
 
 test "a tap in the air drops the chosen stone there, and a tap in the sand drops none" {
   var world = World()

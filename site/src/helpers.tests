@@ -1,6 +1,9 @@
+import ./commands { obey }
 import ./layers { Layers }
+import ./places { Point, point }
 import ./stone { Stone }
 import ./tank { Tank }
+import ./world { World }
 
 // A tank of rainbow layers, once these stones have struck and the sand has stopped.
 pub fn tank_after(stones: [Stone]) -> Tank {
@@ -9,4 +12,16 @@ pub fn tank_after(stones: [Stone]) -> Tank {
   for _ in 0..600 * (stones.size + 1) { tank.step() }
   expect tank.is_still()
   tank
+}
+
+pub fn drag(edit world: World, from: Point, to: Point) {
+  obey(edit world, :press(world.camera.to_window(from)))
+  obey(edit world, :point_at(world.camera.to_window(to)))
+  obey(edit world, :release)
+}
+
+pub fn tap(edit world: World, x: F64, y: F64) { drag(edit world, point(x, y), point(x, y)) }
+
+pub fn run_for(edit world: World, seconds: Int) {
+  for _ in 0..seconds * 20 { world.advance(0.05) }
 }

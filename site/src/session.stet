@@ -30,7 +30,7 @@ task find_gpu {
 
 // The world is a local, since moving its grains took twice as long in a var.
 pub fn play(canvas: HTMLCanvasElement) {
-  var world = World(), last_frame = await Window.next_frame()
+  var world = World(Random.below(1_000_000_000)), last_frame = await Window.next_frame()
   loop {
     now = await Window.next_frame()
 

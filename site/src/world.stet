@@ -1,12 +1,15 @@
 // Everything that the page shows, and how it changes with time. It's all kept on the CPU, so
 // losing the GPU loses nothing.
+import random
 import ./aim
 import ./bed { Stock }
 import ./camera { Camera }
+import ./challenge { Challenge }
 import ./film { Film, Pace }
 import ./grain { bed_depth }
 import ./journey { Journey }
 import ./layers { Layers }
+import ./lesson
 import ./pigment { Pigment }
 import ./places { Point }
 import ./stone { Stone, Weight }
@@ -15,6 +18,7 @@ import ./tank { Tank }
 pub table Mode | label: Str {
   throwing     | "Throw"
   painting     | "Paint"
+  challenge    | "Challenge"
 }
 
 // What a press is doing, for as long as it's held.
@@ -36,7 +40,8 @@ pub data Settings {
 // The latest stone, and the tank as it was before.
 pub data LastThrow { tank: Tank, stone: Stone }
 
-// `stock` is counted again whenever the sand stops. `pointer` is in the window's pixels.
+// `stock` is counted again whenever the sand stops. `pointer` is in the window's pixels. The
+// person's own tank is `set_aside` during a challenge.
 pub data World {
   layers: Layers,
   tank: Tank,
@@ -49,16 +54,22 @@ pub data World {
   traced: Trace? = none,
   last_throw: LastThrow? = none,
   is_replaying: Bool = false,
+  challenge: Challenge? = none,
+  set_aside: Tank? = none,
+  chance: random.Rng,
 }
 
-pub fn World.new() -> World {
+pub fn World.new(seed: Int = 1) -> World {
   layers = Layers.of(:rainbow)
   tank = Tank(layers.pour())
-  World { layers, film: Film(tank), stock: tank.bed.stock(), tank }
+  World { layers, film: Film(tank), stock: tank.bed.stock(), tank, chance: random.new(seed) }
 }
 
 pub fn World.advance(edit self, seconds: F64) {
   @camera.ease(seconds)
+  lesson.advance(edit self, seconds)
+  if @is_hidden() and not @film.is_gliding { return }
+
   has_moved = @film.roll(edit @tank, seconds, @settings.pace)
   if has_moved and @tank.is_still() {
     @stock = @tank.bed.stock()
@@ -70,6 +81,8 @@ pub fn World.advance(edit self, seconds: F64) {
     if has_moved { traced.journey = Journey.of(traced.journey.grain, @tank) }
   }
 }
+
+pub fn World.is_hidden(self) -> Bool { @challenge?.is_hidden() == true }
 
 // The stone that letting go would throw.
 pub fn World.held_stone(self) -> Stone? {
@@ -94,14 +107,17 @@ pub fn World.show(edit self, take tank: Tank) {
   if @is_replaying { @set_pace(:normal) }
 }
 
+// Shows the tank just as it is, with no glide.
+pub fn World.cut(edit self) { (@film, @stock) = (Film(@tank), @tank.bed.stock()) }
+
 pub fn World.smooth(edit self) { @show(Tank(@layers.pour())) }
 
 // Painting never recolors a grain. It pours a fresh bed.
 pub fn World.pour(edit self, take layers: Layers) {
   if layers == @layers { return }
   @layers = layers
-  @smooth()
-  @film = Film(@tank)
+  (@tank, @last_throw, @traced) = (Tank(@layers.pour()), none, none)
+  @cut()
 }
 
 // How far the pointer is below the surface of a level bed.
@@ -110,10 +126,19 @@ pub fn World.pointer_depth(self) -> Int? {
 }
 
 pub fn World.enter(edit self, mode: Mode) {
+  if mode == @settings.mode { return }
   @settings = Settings { ..@settings, mode, spotlight: none }
-  (@grip, @traced) = (:open, none)
+  (@grip, @traced, @challenge) = (:open, none, none)
   @camera.pull_back()
-  if mode == :painting { @smooth() }
+  own = @set_aside.take()
+  match mode {
+    :throwing => if own is some(tank) { @show(tank) }
+    :painting => @smooth()
+    :challenge => {
+      @set_aside = @tank
+      lesson.start_round(edit self)
+    }
+  }
 }
 
 // A grain that's being traced still is.

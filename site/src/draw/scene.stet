@@ -5,6 +5,7 @@ import shading { Camera2d, black, vec2 }
 import ../camera { Camera }
 import ../places { Point }
 import ../world { World }
+import ./curtain
 import ./marks
 import ./room
 import ./sand
@@ -28,6 +29,7 @@ pub fn draw(world: World, canvas: HTMLCanvasElement) {
       trail.marks_for(world) + sights.marks_for(world),
       F32(1.0 / world.camera.scale()),
     )
+    curtain.draw(edit pass, world)
   })
 }
 

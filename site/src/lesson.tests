@@ -1,0 +1,71 @@
+import ./commands { obey }
+import ./captions
+import ./helpers { run_for, tap }
+
+fn wait_for_curtain(edit world: World) {
+  while world.is_hidden() { world.advance(0.05) }
+  run_for(edit world, 1)
+}
+
+fn answer_all(edit world: World) {
+  while world.challenge?.question() is some(asked) {
+    obey(edit world, :answer(asked.older))
+    obey(edit world, :move_on)
+  }
+}
+
+test "no stone falls until the curtain is down, and nothing behind it can be traced" {
+  var world = World()
+  obey(edit world, :enter(:challenge))
+  while world.tank.stones.is_empty() {
+    expect world.tank.is_still() or world.challenge?.curtain == 1.0
+    world.advance(0.05)
+  }
+
+  obey(edit world, :spotlight(:chalk))
+  tap(edit world, 320.0, 50.0)
+  expect captions.for_world(world) is none
+}
+
+test "a pupil can trace grains, but can't disturb the evidence" {
+  var world = World()
+  obey(edit world, :enter(:challenge))
+  wait_for_curtain(edit world)
+  bed = copy world.tank.bed
+  for command in [commands.Command.smooth, :undo, :replay, :choose_pattern(:moon), :move_on] {
+    obey(edit world, command)
+  }
+
+  tap(edit world, 320.0, 220.0)
+  tap(edit world, 320.0, 50.0)
+  run_for(edit world, 3)
+  expect world.tank.bed == bed and world.traced is not none
+}
+
+test "after the last answer, the same craters are made again in the open" {
+  var world = World()
+  obey(edit world, :enter(:challenge))
+  wait_for_curtain(edit world)
+  bed = copy world.tank.bed
+  answer_all(edit world)
+  expect world.tank.stones.is_empty()
+  run_for(edit world, 20)
+  expect world.tank.bed == bed
+}
+
+test "rounds have more craters as they go, and leaving brings back the person's own" {
+  set_time_limit(120s)
+  var world = World(each(0..4))
+  tap(edit world, 200.0, 220.0)
+  run_for(edit world, 6)
+  own = copy world.tank.bed
+  obey(edit world, :enter(:challenge))
+  for craters in [3, 4, 5, 4] {
+    wait_for_curtain(edit world)
+    expect world.tank.stones.size == craters
+    obey(edit world, :next_round)
+  }
+
+  obey(edit world, :enter(:throwing))
+  expect world.tank.bed == own and world.challenge is none
+}
