@@ -10,6 +10,13 @@ canvas { position: absolute; inset: 0; width: 100%; height: 100%; touch-action: 
 .pin { position: absolute; translate: -50% -50%; pointer-events: none; }
 .ruler { font-size: 0.7rem; color: #9a9cb5; }
 
+.letter {
+  display: flex; align-items: center; gap: 0.4rem; padding: 0.15rem 0.7rem; border: 1px solid #ffffff33; border-radius: 1rem;
+  background: #12131fcc; color: #f4ead5; font-size: 1.1rem; font-weight: 700; transition: opacity 0.4s;
+}
+.letter small { font-weight: 400; }
+.letter.aside { opacity: 0.35; }
+
 .stage > header {
   position: absolute; inset: 1rem max(1rem, 5.2%) auto; pointer-events: none;
   display: flex; flex-wrap: wrap; justify-content: space-between; align-items: start; gap: 0.6rem 2rem;
@@ -31,6 +38,13 @@ hgroup p { margin: 0.3rem 0 0; font-size: 0.9rem; color: #b4b6cf; }
 .paints { display: flex; flex-wrap: wrap; gap: 0.3rem; }
 .paints button { display: flex; padding: 3px; border: 2px solid transparent; border-radius: 50%; font-size: 1.7rem; }
 .paints [aria-pressed="true"] { border-color: #f4ead5; }
+.prompt { margin: 0; font-size: 1.05rem; color: #f4ead5; }
+.progress { display: flex; align-items: center; gap: 0.4rem; margin-left: auto; color: #a3a5bd; }
+.progress i { width: 1.2rem; height: 1.2rem; border-radius: 50%; background: #ffffff1c; color: #12131f; font: 700 0.8rem/1.2rem sans-serif; text-align: center; }
+.progress .right { background: #22b39a; }
+.progress .wrong { background: #ee5a40; }
+.progress .right::after { content: "✓"; }
+.progress .wrong::after { content: "×"; }
 .actions { display: flex; flex-wrap: wrap; }
 
 .tally { font-size: 0.82rem; font-variant-numeric: tabular-nums; }

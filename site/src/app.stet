@@ -2,6 +2,7 @@
 import widgets/tabs
 import widgets/tooltips
 import ./panels/painting { Painting }
+import ./panels/questions { Questions }
 import ./panels/stage { Stage }
 import ./panels/tally { Tally }
 import ./panels/throwing { Throwing }
@@ -26,7 +27,7 @@ view Page() {
           match session.shown.settings.mode {
             :throwing => <Throwing/>
             :painting => <Painting/>
-            :challenge => "Which crater came first?"
+            :challenge => <Questions/>
           }
         </tabs.Panel>
       </div>

@@ -243,7 +243,48 @@ test "a curtain hides the challenge's impacts, and rises on their craters" {
   look(
     tab,
     () => expect [120.0, 320.0, 520.0].all(
-      x => hue_at(tab, x, 145.0) == :dark and hue_at(tab, x, 103.0) != :dark
+      x => hue_at(tab, x, 145.0) == :dark and hue_at(tab, x, 111.0) is not :dark | :gray
     ),
   )
+}
+
+// The colors of the debris between two craters, from the bottom up.
+fn debris_at(tab: BrowserTab, x: F64) -> List<Hue> {
+  hues_up(tab, x, 154, 175).filter(hue => hue is not :dark | :gray | :white)
+}
+
+test "a pupil who reads the picture is marked right, and one who reads it upside down is wrong" {
+  set_time_limit(240s)
+  tab = open_page()
+  click(tab, "Challenge")
+  expect tab.texts(css(".prompt")) == ["Stones are falling behind the curtain…"]
+  expect tab.count(css(".letter")) == 0
+  wait(5s)
+  expect tab.texts(css(".letter")) == ["A", "B", "C"]
+  click(tab, "Show all")
+  wait(2s)
+
+  var is_left_older = List<Bool>()
+  look(tab, () => {
+    // The overlap isn't framed until it has been read.
+    expect not hues_up(tab, 220.0, 171, 178).has(:white)
+    for left in [120.0, 320.0] {
+      is_left_older.push(debris_at(tab, left + 100.0)[1] == hue_at(tab, left, 111.0))
+    }
+  })
+
+  expect tab.texts(css(".prompt")) == ["Which crater is older?"]
+  click(tab, if is_left_older[0] { "Crater A" } else { "Crater B" })
+  expect tab.texts(css(".prompt")) == ["Right! Orchid lies on saffron in the frame, so B is older."]
+  click(tab, "Show all")
+  wait(1s)
+  look(tab, () => expect hues_up(tab, 220.0, 171, 178).has(:white))
+
+  click(tab, "Go on")
+  click(tab, if is_left_older[1] { "Crater C" } else { "Crater B" })
+  expect tab.has_text(css(".prompt"), "Not quite.")
+  click(tab, "Go on")
+  expect tab.texts(css(".prompt"))
+    == ["You read 1 of 2 right. The stones fell in the order B, C, A."]
+  expect tab.texts(css(".letter")) == ["A 3rd", "B 1st", "C 2nd"]
 }

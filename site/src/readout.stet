@@ -2,6 +2,7 @@
 import ./bed { Stock, Tally }
 import ./camera { Camera }
 import ./captions { Caption }
+import ./challenge { Challenge }
 import ./grain { grain_count }
 import ./world { Settings, World }
 
@@ -10,6 +11,7 @@ pub data Readout {
   tally: Tally = Tally { resting: grain_count, moving: 0 },
   stock: List<Stock> = [],
   camera: Camera = Camera(),
+  challenge: Challenge? = none,
   has_stones: Bool = false,
   can_undo: Bool = false,
   hint: Text = "",
@@ -22,6 +24,7 @@ pub fn Readout.of(world: World) -> Readout {
     tally: world.tank.bed.tally(),
     stock: world.stock,
     camera: world.camera,
+    challenge: world.challenge,
     has_stones: not world.film.after.stones.is_empty(),
     can_undo: world.last_throw is not none,
     hint: captions.hint(world),

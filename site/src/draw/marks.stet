@@ -1,8 +1,10 @@
 // Lines, dots and rings that are drawn over the tank. They stay the same width at any zoom.
 import gpu
 import graphics as g
-import shading { Quad, Rgba, Vec2, abs, saturate }
+import shading { Quad, Rgba, Vec2, abs, rgba, saturate, white }
 import ../places { Point }
+
+pub const outline = rgba(0.004, 0.004, 0.01, 1)
 
 // A mark covers what's within half its `width` of a line, or if it's a ring, what's `radius` from
 // the line. Both are in CSS pixels.
@@ -16,6 +18,14 @@ pub fn dot(at: Point, width: F32, color: Rgba) -> Mark { line(at, at, width, col
 
 pub fn ring(at: Point, radius: F32, width: F32, color: Rgba) -> Mark {
   Mark { ..dot(at, width, color), radius }
+}
+
+// A white line with dark edges, which shows against any color.
+pub fn outlined_path(path: [Point]) -> List<Mark> {
+  var drawn = List<Mark>()
+  for at in 1..path.size { drawn.push(line(path[at - 1], path[at], 5, outline)) }
+  for at in 1..path.size { drawn.push(line(path[at - 1], path[at], 2, white.opaque())) }
+  drawn
 }
 
 // `unit` is the width of a CSS pixel, in millimeters.

@@ -7,6 +7,7 @@ import ../places { Point }
 import ../world { World }
 import ./curtain
 import ./marks
+import ./outcrop
 import ./room
 import ./sand
 import ./sights
@@ -26,7 +27,7 @@ pub fn draw(world: World, canvas: HTMLCanvasElement) {
     sand.draw(edit pass, world, pixel)
     marks.draw(
       edit pass,
-      trail.marks_for(world) + sights.marks_for(world),
+      outcrop.marks_for(world) + trail.marks_for(world) + sights.marks_for(world),
       F32(1.0 / world.camera.scale()),
     )
     curtain.draw(edit pass, world)

@@ -2,9 +2,8 @@
 import shading { rgba, srgb, white }
 import ../places { Point, point }
 import ../world { World }
-import ./marks { Mark, dot, line, ring }
+import ./marks { Mark, dot, line, outline, ring }
 
-const outline = rgba(0.004, 0.004, 0.01, 1)
 const seconds_to_draw = 0.6
 const seconds_per_lap = 3.0
 
@@ -13,10 +12,7 @@ pub fn marks_for(world: World) -> List<Mark> {
   journey = traced.journey
   color = srgb(world.tank.bed.pigments[journey.grain].hex).opaque()
   path = journey.path[..=index_along(journey.path, traced.seconds / seconds_to_draw)]
-  var drawn = depth_line(journey.start())
-  for (width, ink) in [(F32(5), outline), (F32(2), white.opaque())] {
-    for at in 1..path.size { drawn.push(line(path[at - 1], path[at], width, ink)) }
-  }
+  var drawn = depth_line(journey.start()) + marks.outlined_path(path)
 
   // A bead runs along the path again and again, to show which way the grain went.
   laps = traced.seconds / seconds_per_lap

@@ -3,19 +3,15 @@ import browser
 import extra/gestures
 import extra/zoomable/buttons
 import ../commands { Command }
-import ../grain { bed_depth }
-import ../places { Point, point }
+import ../places { point }
 import ../session { send }
+import ./labels { Labels }
 import ./swatch { Swatch }
 
 pub view Stage() {
   <div class="stage">
     <Glass/>
-    for depth in [0, 50, 100] {
-      <Pin place={point(-18.0, F64(bed_depth - depth))} class="ruler" aria-hidden="true">
-        "{depth}"
-      </Pin>
-    }
+    <Labels/>
     <Heading/>
     <buttons.Buttons
       can_zoom_in={session.shown.camera.can_zoom_in()}
@@ -80,11 +76,4 @@ view Heading() {
       </div>
     }
   </header>
-}
-
-// Keeps its children over a place in the tank.
-view Pin(place: Point, children: view(), ...span) {
-  live at = session.shown.camera.to_window(place)
-
-  <span class="pin" style.left="{@at.x}px" style.top="{@at.y}px" ...>children()</span>
 }
