@@ -6,13 +6,14 @@ import ./stone { Stone }
 with test_tabs
 
 // At this width a pixel is a millimeter, and the tank's left wall is 26 pixels in.
-fn open_page(width: Int = 692, height: Int = 560) -> BrowserTab {
+fn open_page(width: Int = 692, height: Int = 560, has_demo: Bool = false) -> BrowserTab {
   tab = open_blank_tab()
   tab.add_gpu()
   tab.resize(width, height)
   tab.visit("/")
   tab.set_gpu_drawing(false)
   wait(50ms)
+  if not has_demo { click(tab, "Demo") }
   tab
 }
 
@@ -287,4 +288,11 @@ test "a pupil who reads the picture is marked right, and one who reads it upside
   expect tab.texts(css(".prompt"))
     == ["You read 1 of 2 right. The stones fell in the order B, C, A."]
   expect tab.texts(css(".letter")) == ["A 3rd", "B 1st", "C 2nd"]
+}
+
+test "left alone, the page digs a crater by itself" {
+  set_time_limit(120s)
+  tab = open_page(has_demo: true)
+  wait(3s)
+  look(tab, () => expect (hue_at(tab, 320.0, 143.0), hue_at(tab, 60.0, 143.0)) == (:dark, :red))
 }

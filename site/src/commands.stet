@@ -1,5 +1,6 @@
 // Everything that a person can do to the world.
 import extra/gestures
+import ./demo { Demo }
 import ./evidence { Crater }
 import ./film { Pace }
 import ./layers { Layers, Pattern }
@@ -23,6 +24,7 @@ pub type Command =
   | replay
   | undo
   | smooth
+  | demonstrate(Bool)
   | enter(Mode)
   | choose_paint(Pigment)
   | choose_pattern(Pattern)
@@ -32,7 +34,13 @@ pub type Command =
 
 pub fn obey(edit world: World, command: Command) {
   // Only the page may move a challenge's sand.
-  if world.challenge is not none and command is :smooth | :choose_pattern(_) { return }
+  if world.challenge is not none and command is :smooth | :choose_pattern(_) | :demonstrate(_) {
+    return
+  }
+
+  if command is :press(_) | :replay | :undo | :smooth | :enter(_) | :move_camera(_) | :zoom_by(_) {
+    world.demo = none
+  }
 
   match command {
     :press(pixel) => press(edit world, pixel)
@@ -47,6 +55,7 @@ pub fn obey(edit world: World, command: Command) {
     :replay => world.replay()
     :undo => world.undo()
     :smooth => world.smooth()
+    :demonstrate(is_on) => world.demo = if is_on { Demo {} } else { none }
     :enter(mode) => world.enter(mode)
     :choose_paint(pigment) => world.settings.paint = pigment
     :choose_pattern(pattern) => world.pour(Layers.of(pattern))

@@ -12,6 +12,7 @@ pub data Readout {
   stock: List<Stock> = [],
   camera: Camera = Camera(),
   challenge: Challenge? = none,
+  is_demonstrating: Bool = false,
   has_stones: Bool = false,
   can_undo: Bool = false,
   hint: Text = "",
@@ -25,6 +26,7 @@ pub fn Readout.of(world: World) -> Readout {
     stock: world.stock,
     camera: world.camera,
     challenge: world.challenge,
+    is_demonstrating: world.demo is not none,
     has_stones: not world.film.after.stones.is_empty(),
     can_undo: world.last_throw is not none,
     hint: captions.hint(world),

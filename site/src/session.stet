@@ -9,7 +9,7 @@ import ./world { World }
 
 pub var has_gpu: Bool? = none
 pub var shown = Readout {}
-var waiting: List<Command> = []
+var waiting: List<Command> = [:demonstrate(true)]
 
 pub fn send(command: Command) {
   if @has_gpu == true { @waiting.push(command) }

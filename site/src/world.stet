@@ -5,6 +5,7 @@ import ./aim
 import ./bed { Stock }
 import ./camera { Camera }
 import ./challenge { Challenge }
+import ./demo { Demo }
 import ./film { Film, Pace }
 import ./grain { bed_depth }
 import ./journey { Journey }
@@ -56,6 +57,7 @@ pub data World {
   is_replaying: Bool = false,
   challenge: Challenge? = none,
   set_aside: Tank? = none,
+  demo: Demo? = none,
   chance: random.Rng,
 }
 
@@ -67,6 +69,7 @@ pub fn World.new(seed: Int = 1) -> World {
 
 pub fn World.advance(edit self, seconds: F64) {
   @camera.ease(seconds)
+  demo.advance(edit self, seconds)
   lesson.advance(edit self, seconds)
   if @is_hidden() and not @film.is_gliding { return }
 

@@ -45,5 +45,13 @@ pub view Throwing() {
     >
       <Icon name={icons.layers}/>"Smooth"
     </button>
+    <button
+      class="ghost"
+      aria-pressed={session.shown.is_demonstrating}
+      data-tip="Let the page throw"
+      on.click={send(:demonstrate(not session.shown.is_demonstrating))}
+    >
+      <Icon name={icons.sparkles}/>"Demo"
+    </button>
   </div>
 }
