@@ -296,3 +296,22 @@ test "left alone, the page digs a crater by itself" {
   wait(3s)
   look(tab, () => expect (hue_at(tab, 320.0, 143.0), hue_at(tab, 60.0, 143.0)) == (:dark, :red))
 }
+
+test "a strike sends a ring of light through the sand, and its curtain trails dust" {
+  set_time_limit(240s)
+  tab = open_page()
+  click(tab, "Boulder")
+  var unlit = 0, clear = 0
+  look(tab, () => (unlit, clear) = (color_at(tab, 320.0, 69.0).b, color_at(tab, 395.0, 190.0).r))
+
+  // The ring takes seven ticks to run 65 mm down from the source.
+  touch(tab, 320.0, 160.0)
+  wait(50ms)
+  look(tab, () => expect color_at(tab, 320.0, 69.0).b > unlit + 15)
+
+  tab.set_frame_rate(20)
+  look(tab, () => {
+    wait(1s)
+    expect color_at(tab, 395.0, 190.0).r > clear + 15
+  })
+}

@@ -11,12 +11,14 @@ pub table Pace | label: Str | ticks_per_second: F64 {
 const glide_seconds = 1.1
 
 // A frame shows things `blend` of the way from `before` to `after`, which are a tick apart.
-// While it `is_gliding`, they're of two different tanks, and time stands still.
+// While it `is_gliding`, they're of two different tanks, and the tank waits. `ticks_rolled`
+// is how much the latest frame has aged the dust, which a glide hurries away.
 pub type Film {
   pub readonly before: Snapshot,
   pub readonly after: Snapshot,
   pub readonly blend: F64 = 0.25,
   pub readonly is_gliding: Bool = false,
+  pub readonly ticks_rolled: F64 = 0.0,
 }
 
 pub fn Film.new(tank: Tank) -> Film {
@@ -32,6 +34,8 @@ pub fn Film.glide_to(edit self, tank: Tank) {
 
 // Runs the tank for a while, and says whether anything in it moved.
 pub fn Film.roll(edit self, edit tank: Tank, seconds: F64, pace: Pace) -> Bool {
+  @ticks_rolled =
+    seconds * (if @is_gliding { 4.0 * Pace.normal.ticks_per_second } else { pace.ticks_per_second })
   if @is_gliding {
     @blend += seconds / glide_seconds
     if @blend >= 1.0 { self = Film(tank) }
@@ -39,7 +43,7 @@ pub fn Film.roll(edit self, edit tank: Tank, seconds: F64, pace: Pace) -> Bool {
   }
 
   var has_moved = false
-  @blend += seconds * pace.ticks_per_second
+  @blend += @ticks_rolled
   while @blend >= 1.0 {
     @blend -= 1.0
     if tank.is_still() and @before == @after { continue }

@@ -1,15 +1,51 @@
 // Draws every grain, each as a tiny lit ball.
 import gpu
 import graphics as g
-import math { tau }
+import math { pi, tau }
 import shading {
-  Rgb, Rgba, Vec2, Vec4, direction, mix, random, saturate, smoothstep, sqrt, srgb, vec2,
+  Rgb, Rgba, Vec2, direction, mix, random, saturate, sin, smoothstep, sqrt, srgb, vec2,
 }
 import ../grain { grain_count }
 import ../pigment { Pigment }
 import ../snapshot
 import ../world { World }
 import ./room
+import ./shock { Shock }
+
+// What all the grains of a frame share. `pixel` is the width of a pixel, in millimeters.
+data Exposure { blend: F32, is_gliding: Bool, pixel: F32, wave: Shock }
+
+// A corner of a grain's triangle. `spot` runs to a length of 1.0 at the grain's edge.
+data Corner { at: Vec2, spot: Vec2, color: Rgb }
+
+pub fn draw(edit pass: g.RenderPass, world: World, pixel: F32) {
+  film = world.film
+  camera = pass.camera
+  (before, after) = (gpu.Buffer.of(film.before.grains), gpu.Buffer.of(film.after.grains))
+  palette = gpu.Buffer.of(Pigment.all.map(pigment => color_of(pigment, world.settings.spotlight)))
+  exposure = Exposure {
+    blend: F32(film.blend),
+    is_gliding: film.is_gliding,
+    pixel,
+    wave: Shock.of(world),
+  }
+
+  pass.draw(
+    :triangles,
+    grain_count * 3,
+    1,
+    :alpha,
+    (vertex, _) => {
+      grain = u32.wrap(vertex) / 3
+      (was, now) = (try before.items().get(grain), try after.items().get(grain))
+      color = try palette.items().get(snapshot.pigment_in(now))
+      corner =
+        exposure.corner(u32.wrap(vertex), snapshot.place_in(was), snapshot.place_in(now), color)
+      (camera.project(corner.at), corner)
+    },
+    (_, corner, _) => ball(corner, pixel),
+  )
+}
 
 fn color_of(pigment: Pigment, spotlight: Pigment?) -> Rgb {
   color = srgb(pigment.hex)
@@ -21,43 +57,21 @@ fn color_of(pigment: Pigment, spotlight: Pigment?) -> Rgb {
   }
 }
 
-// `spot` runs to a length of 1.0 at the grain's edge.
-data Corner { spot: Vec2, color: Rgb }
-
-pub fn draw(edit pass: g.RenderPass, world: World, pixel: F32) {
-  (before, after) =
-    (gpu.Buffer.of(world.film.before.grains), gpu.Buffer.of(world.film.after.grains))
-  (camera, blend, is_gliding) = (pass.camera, F32(world.film.blend), world.film.is_gliding)
-
-  palette = gpu.Buffer.of(Pigment.all.map(pigment => color_of(pigment, world.settings.spotlight)))
+fn Exposure.corner(self, vertex: u32, from: Vec2, to: Vec2, color: Rgb) -> Corner {
+  grain = vertex / 3
+  place = if @is_gliding { glide(from, to, @blend, grain) } else { from.mix(to, @blend) }
+  velocity = if @is_gliding { Vec2.zero() } else { to - from }
 
   // From afar, grains overlap into a solid color. Close up, there are gaps between them.
-  radius = 0.62 + min(pixel, 1.2) * 0.5
-  pass.draw(
-    :triangles,
-    grain_count * 3,
-    1,
-    :alpha,
-    (vertex, _) => {
-      (grain, corner) = (u32.wrap(vertex) / 3, u32.wrap(vertex) % 3)
-      (was, now) = (try before.items().get(grain), try after.items().get(grain))
-      (from, to) = (snapshot.place_in(was), snapshot.place_in(now))
-      (place, velocity) = if is_gliding {
-        (glide(from, to, blend, grain), Vec2.zero())
-      } else {
-        (from.mix(to, blend), to - from)
-      }
+  radius = 0.62 + min(@pixel, 1.2) * 0.5
 
-      center = place + nudge(grain)
-
-      // This triangle just holds a circle.
-      spot = direction(F32(corner) * tau / 3) * 2
-      color =
-        (try palette.items().get(snapshot.pigment_in(now))) * room.light_at(center) * shade(grain)
-      (camera.project(center + streak(spot, velocity) * radius), Corner { spot, color })
-    },
-    (_, corner, _) => ball(corner, pixel),
-  )
+  // This triangle just holds a circle.
+  spot = direction(F32(vertex % 3) * tau / 3) * 2
+  Corner {
+    at: place + nudge(grain, place) + streak(spot, velocity) * radius,
+    spot,
+    color: color * room.light_at(place) * (shade(grain) * @wave.brightness_at(place)),
+  }
 }
 
 // Grains set off at slightly different times, and those with far to go take a high arc.
@@ -66,9 +80,10 @@ fn glide(from: Vec2, to: Vec2, blend: F32, grain: u32) -> Vec2 {
   from.mix(to, progress) + vec2(0, (to.x - from.x).abs() * progress * (1 - progress) * 1.4)
 }
 
-// Each grain sits a little off its cell's middle, and has its own shade, which hides the grid.
-fn nudge(grain: u32) -> Vec2 {
-  (vec2(random(grain *% 3), random(grain *% 3 +% 1)) - 0.5) * 0.4
+// Rows are staggered like bricks, and each grain sits a little off its place, which hides the grid.
+fn nudge(grain: u32, place: Vec2) -> Vec2 {
+  jitter = vec2(random(grain *% 3), random(grain *% 3 +% 1)) - 0.5
+  vec2(sin(place.y * pi) * 0.25, 0) + jitter * 0.4
 }
 
 fn shade(grain: u32) -> F32 {

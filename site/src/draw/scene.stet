@@ -6,6 +6,7 @@ import ../camera { Camera }
 import ../places { Point }
 import ../world { World }
 import ./curtain
+import ./dust
 import ./marks
 import ./outcrop
 import ./room
@@ -15,12 +16,16 @@ import ./stones
 import ./trail
 
 pub fn draw(world: World, canvas: HTMLCanvasElement) {
-  frame = g.Frame.new(canvas)
+  var frame = g.Frame.new(canvas)
+  haze = dust.stir(edit frame, world)
   whole = view_of(world.camera)
   pixel = whole.size.x / F32(frame.width)
   frame.render_to_screen(black, (edit pass) => {
     pass.camera = whole
-    pass.fill(fragment => room.color_at(fragment.position_2d(), pixel))
+    pass.fill(fragment => {
+      at = fragment.position_2d()
+      room.color_at(at, pixel) + dust.glow_at(haze, at)
+    })
 
     // Stones go behind the sand, so that they never hide a grain.
     stones.draw(edit pass, world, pixel)

@@ -40,7 +40,8 @@ fn Rock.color_at(self, at: Vec2, pixel: F32) -> Rgba {
   distance = spot.length() + (noise(on_rock * 1.4) - 0.5) * 0.16
   bulge = sqrt(saturate(1 - distance * distance))
   lit = saturate(bulge * 0.6 + spot.dot(vec2(-0.4, 0.6)))
-  granite = rgb(0.2, 0.2, 0.23).mix(rgb(0.62, 0.58, 0.55), smoothstep(0.2, 0.6, noise(on_rock * 6)))
+  flecks = noise(on_rock * 4) * 0.5 + noise(on_rock.rotate(vec2(11, 8))) * 0.5
+  granite = rgb(0.2, 0.2, 0.23).mix(rgb(0.62, 0.58, 0.55), smoothstep(0.1, 0.7, flecks))
   color = granite * (0.1 + lit * lit * 1.3) * room.light_at(at)
   color.with_alpha(saturate((1 - distance) * @radius / pixel))
 }
