@@ -60,12 +60,11 @@ pub fn Impact.move(self, edit moving: Motion, tick: Int, seed: u32) {
   share = total_flow * 6.0 * time * (1.0 - time) / F64(@duration)
   progress = time * time * (3.0 - 2.0 * time)
   swell = swelling * @radius * progress
-  hinge = first_hinge + (last_hinge - first_hinge) * progress
   var left = share
   while left > 0.0 {
     left -= @carry(edit moving, left)
     if moving.phase == :flowing and moving.y > @ground[moving.column()] + swell {
-      if @fling(edit moving, seed, hinge, left / share) { return }
+      if @fling(edit moving, seed, progress, left / share) { return }
     }
   }
 }
@@ -100,15 +99,18 @@ inline fn Impact.velocity_at(self, x: F64, y: F64) -> (F64, F64) {
 // Launches something that has surfaced, with a fraction of the tick still to go, unless it's
 // outside the hinge. All the sand on one streamline is aimed at one spot. The shallowest surfaces
 // first and so lands first, which is what reverses the layers.
-fn Impact.fling(self, edit moving: Motion, seed: u32, hinge: F64, rest_of_tick: F64) -> Bool {
+fn Impact.fling(self, edit moving: Motion, seed: u32, progress: F64, rest_of_tick: F64) -> Bool {
   across = moving.x - @x
   here = flow.current_at(across / @radius, (moving.y - @y) / @radius, @lean)
   if here.streamline <= hinge_streamline { return false }
 
   beyond = landing_distance(here.streamline, scatter(seed *% 2))
+  hinge = first_hinge + (last_hinge - first_hinge) * progress
   range = max((hinge + beyond) * @radius - across.abs(), 0.0)
-  loft = 1.0 + 0.05 * beyond * scatter(seed *% 2 +% 1)
-  moving.vy = (0.75 * gravity * (range + 0.03 * @radius)).sqrt() * loft
+
+  // The first sand leaves at a low angle, so the curtain flares ahead of the growing bowl.
+  loft = (0.68 + 0.32 * progress.sqrt()) * (1.0 + 0.13 * beyond * scatter(seed *% 2 +% 1))
+  moving.vy = (gravity * (range + 0.03 * @radius)).sqrt() * loft
   moving.vx = (if across < 0.0 { -range } else { range }) * gravity / (2.0 * moving.vy)
   moving.x = (moving.x + moving.vx * rest_of_tick).clamp(0.0, tank_width)
   moving.y += moving.vy * rest_of_tick
