@@ -77,7 +77,7 @@ fn press(edit world: World, pixel: Point) {
   if (not is_air or world.settings.pace != :normal) and world.trace_at(place) {
     world.grip = :tracing
   } else if is_air and world.settings.mode == :throwing {
-    world.grip = :aiming(place)
+    world.grip = :aiming(pixel)
   }
 }
 

@@ -1,6 +1,9 @@
+import random
 import ./captions
 import ./helpers { drag, run_for, tap }
 import ./places { point }
+import ./readout { Readout }
+import ./snapshot { Snapshot }
 
 test "a tap in the air drops the chosen stone there, and a tap in the sand drops none" {
   var world = World()
@@ -107,4 +110,58 @@ test "painting the air changes nothing" {
   obey(edit world, :enter(:painting))
   tap(edit world, 50.0, 200.0)
   expect world.tank == World().tank
+}
+
+test "a tap drops a stone straight, even while the camera is moving" {
+  var world = World()
+  obey(edit world, :zoom_by(3.0))
+  obey(edit world, :press(point(100.0, 50.0)))
+  world.advance(0.05)
+  obey(edit world, :release)
+  expect world.tank.incoming[0].motion.vx == 0.0
+}
+
+test "new layers aren't left dimmed for a color that they don't have" {
+  var world = World()
+  for command in [Command.enter(:painting), :spotlight(:jade), :choose_pattern(:moon)] {
+    obey(edit world, command)
+  }
+
+  expect world.settings.spotlight is none
+}
+
+fn any_command(world: World, edit chance: random.Rng) -> Command {
+  pixel = point(chance.float() * 1100.0 - 70.0, chance.float() * 600.0 - 50.0)
+  choices: List<Command> = [
+    :press(pixel),
+    :press(pixel),
+    :point_at(pixel),
+    :release,
+    :release,
+    :leave,
+    :zoom_by(chance.float() * 2.0),
+    :choose_weight(Weight.all[chance.below(3)]),
+    :choose_pace(Pace.all[chance.below(3)]),
+    :spotlight(:jade),
+    :replay,
+    :undo,
+    :smooth,
+    :demonstrate(true),
+    :enter(Mode.all[chance.below(3)]),
+    :choose_pattern(Pattern.all[chance.below(4)]),
+    :move_on,
+    if world.challenge?.question() is some(asked) { :answer(asked.younger) } else { :leave },
+  ]
+  choices[chance.below(choices.size)]
+}
+
+test "whatever a person does, nothing panics, and the picture is of the tank as it is" {
+  set_time_limit(180s)
+  var world = World(), chance = random.new(each(0..6))
+  for _ in 0..150 {
+    obey(edit world, any_command(world, edit chance))
+    for _ in 0..chance.below(12) { world.advance(0.05) }
+    expect world.is_hidden() or world.film.after.grains == Snapshot.of(world.tank).grains
+    expect Readout.of(world).stock.sum(line => line.grains) == 96_000
+  }
 }

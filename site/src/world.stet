@@ -22,7 +22,7 @@ pub table Mode | label: Str {
   challenge    | "Challenge"
 }
 
-// What a press is doing, for as long as it's held.
+// What a press is doing, for as long as it's held. `from` is in the window's pixels.
 pub type Grip = open | aiming(from: Point) | tracing | painting(depth: Int)
 
 // The journey of the grain that was last touched, and how long it has been on show.
@@ -90,7 +90,7 @@ pub fn World.is_hidden(self) -> Bool { @challenge?.is_hidden() == true }
 // The stone that letting go would throw.
 pub fn World.held_stone(self) -> Stone? {
   :aiming(from) = @grip else return none
-  aim.stone_for(@settings.weight, from, @camera.to_tank(try @pointer))
+  aim.stone_for(@settings.weight, @camera.to_tank(from), @camera.to_tank(try @pointer))
 }
 
 pub fn World.set_pace(edit self, pace: Pace) { (@settings.pace, @is_replaying) = (pace, false) }
@@ -118,7 +118,7 @@ pub fn World.smooth(edit self) { @show(Tank(@layers.pour())) }
 // Painting never recolors a grain. It pours a fresh bed.
 pub fn World.pour(edit self, take layers: Layers) {
   if layers == @layers { return }
-  @layers = layers
+  (@layers, @settings.spotlight) = (layers, none)
   (@tank, @last_throw, @traced) = (Tank(@layers.pour()), none, none)
   @cut()
 }
