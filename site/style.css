@@ -4,7 +4,7 @@
 html, body { height: 100%; margin: 0; overflow: hidden; background: #0e0f1a; }
 main { display: grid; grid-template: minmax(0, 1fr) auto / minmax(0, 1fr); height: 100dvh; }
 
-.stage { position: relative; overflow: hidden; user-select: none; }
+.stage { position: relative; overflow: hidden; user-select: none; container-type: size; }
 canvas { position: absolute; inset: 0; width: 100%; height: 100%; touch-action: none; cursor: crosshair; }
 .notice { position: absolute; inset: 40% 1rem auto; text-align: center; }
 .pin { position: absolute; translate: -50% -50%; pointer-events: none; }
@@ -17,8 +17,9 @@ canvas { position: absolute; inset: 0; width: 100%; height: 100%; touch-action: 
 .letter small { font-weight: 400; }
 .letter.aside { opacity: 0.35; }
 
+/* The heading stays between the tank's walls, whichever way the window limits the tank's size. */
 .stage > header {
-  position: absolute; inset: 1rem max(1rem, 5.2%) auto; pointer-events: none;
+  position: absolute; inset: 1rem max(1rem, 5.2%, 50% - 103cqh) auto; pointer-events: none;
   display: flex; flex-wrap: wrap; justify-content: space-between; align-items: start; gap: 0.6rem 2rem;
 }
 .caption { padding: 0.55rem 0.85rem; border: 1px solid #ffffff22; border-radius: 0.6rem; background: #12131fcc; color: #f4ead5; }
@@ -30,7 +31,7 @@ hgroup { text-shadow: 0 1px 6px #0e0f1a; }
 hgroup h1 { margin: 0; font: 500 clamp(1.25rem, 2.2vw, 1.9rem)/1.2 Georgia, "Iowan Old Style", serif; color: #f4ead5; }
 hgroup p { margin: 0.3rem 0 0; font-size: 0.9rem; color: #b4b6cf; }
 
-.dock { display: grid; gap: 0.55rem; padding: 0.7rem max(0.75rem, 3.6%); background: #12131f; color: #e6e3ee; }
+.dock { display: grid; grid-template-columns: minmax(0, 1fr); gap: 0.55rem; padding: 0.7rem max(0.75rem, 3.6%); background: #12131f; color: #e6e3ee; }
 .controls, [role="tabpanel"], .tally { display: flex; flex-wrap: wrap; align-items: center; gap: 0.5rem 1rem; }
 
 [role="tablist"] { flex: none; margin: 0 0.75rem 0 0; }
@@ -52,3 +53,15 @@ hgroup p { margin: 0.3rem 0 0; font-size: 0.9rem; color: #b4b6cf; }
 .colors button { padding-inline: 0.55rem; font-size: inherit; }
 .total { margin: 0 0 0 auto; color: #a3a5bd; }
 .total strong { color: #f4ead5; }
+
+/* On a small screen the dock gives up what room it can, and the colors scroll sideways. */
+@media (max-width: 40rem), (max-height: 30rem) {
+  .ruler { display: none; }
+  hgroup p, .caption { font-size: 0.8rem; }
+  .dock { gap: 0.3rem; padding-block: 0.4rem; }
+  .controls, [role="tabpanel"], .tally { gap: 0.3rem 0.4rem; }
+  .segmented button, .actions button { padding-inline: 0.45rem; font-size: 0.8rem; }
+  .paints button { font-size: 1.5rem; }
+  .colors { flex: 1 1 18rem; flex-wrap: nowrap; overflow-x: auto; scrollbar-width: none; }
+  .colors button { flex: none; }
+}

@@ -315,3 +315,11 @@ test "a strike sends a ring of light through the sand, and its curtain trails du
     expect color_at(tab, 395.0, 190.0).r > clear + 15
   })
 }
+
+test "on a phone, the tank keeps most of the screen, and no control is cut off" {
+  set_time_limit(120s)
+  (width, height) = each((390, 800), (800, 390))
+  tab = open_page(width, height)
+  expect tab.bounding_box(css("canvas")).height > F64(height) * 0.65
+  expect not tab.overflows_horizontally(css(".dock"))
+}
