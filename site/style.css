@@ -62,6 +62,7 @@ hgroup p { margin: 0.3rem 0 0; font-size: 0.9rem; color: #b4b6cf; }
   .controls, [role="tabpanel"], .tally { gap: 0.3rem 0.4rem; }
   .segmented button, .actions button { padding-inline: 0.45rem; font-size: 0.8rem; }
   .paints button { font-size: 1.5rem; }
+  .prompt { min-width: 18rem; font-size: 0.95rem; }
   .colors { flex: 1 1 18rem; flex-wrap: nowrap; overflow-x: auto; scrollbar-width: none; }
   .colors button { flex: none; }
 }
