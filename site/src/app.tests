@@ -265,6 +265,11 @@ test "a pupil who reads the picture is marked right, and one who reads it upside
   click(tab, "Show all")
   wait(2s)
 
+  for (letter, x) in [("A", 120.0), ("C", 520.0)] {
+    pinned = tab.bounding_box(css(".letter", text: letter))
+    expect (pinned.x + pinned.width / 2.0 - pixel_of(tab, x, 0.0).0).abs() < 4.0
+  }
+
   var is_left_older = List<Bool>()
   look(tab, () => {
     // The overlap isn't framed until it has been read.
@@ -322,4 +327,28 @@ test "on a phone, the tank keeps most of the screen, and no control is cut off" 
   tab = open_page(width, height)
   expect tab.bounding_box(css("canvas")).height > F64(height) * 0.65
   expect not tab.overflows_horizontally(css(".dock"))
+}
+
+test "a falling stone is drawn on its way down" {
+  set_time_limit(120s)
+  tab = open_page()
+  click(tab, "Slow")
+  touch(tab, 500.0, 280.0)
+  wait(700ms)
+  look(tab, () => {
+    expect hues_up(tab, 499.0, 210, 245).count(hue => hue is :gray | :white) >= 10
+    expect hues_up(tab, 499.0, 270, 290).all(hue => hue == :dark)
+  })
+}
+
+test "the brush shows its color at the pointer's depth, beside the ruler's number for it" {
+  set_time_limit(120s)
+  tab = open_page()
+  click(tab, "Paint")
+  click(tab, "Paint with jade")
+  hover(tab, 300.0, 99.7)
+  look(tab, () => expect (hue_at(tab, -6.0, 97.0), hue_at(tab, -6.0, 85.0)) == (:green, :dark))
+
+  number = tab.bounding_box(css(".ruler", text: "50"))
+  expect (number.y + number.height / 2.0 - pixel_of(tab, 0.0, 100.0).1).abs() < 1.0
 }
