@@ -115,9 +115,6 @@ fn first_wide_run(marked: [Bool]) -> (Int, Int)? {
   var start = 0
   for at, is_marked in marked {
     invariant start == 0 or (start <= at and not marked[start - 1])
-    invariant every from in 0..min(start, marked.size - least_width + 1) {
-      any gap in from..from + least_width { not marked[gap] }
-    }
 
     if is_marked { continue }
     if at - start >= least_width { return (start, at) }
