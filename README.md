@@ -27,7 +27,7 @@ These are only tested.
 
 - A stone opens a bowl, raises a rim, throws a curtain and reverses the layers beside it, and the sand then comes to rest.
 - A touch finds the grain under it, and its journey follows the path that it really flew. A slide down a slope is drawn as a straight line.
-- The colored debris that a question rests on came from those two craters, which were made in that order. A pupil can't move it, or see behind the curtain.
+- Most neighboring craters do overlap enough to be asked about. The colored debris that a question rests on came from those two craters, which were made in that order. A pupil can't move it, or see behind the curtain.
 - A replay puts every grain in the same place again.
 - The picture and the page's words match the sand. app.tests reads them in a tab with a GPU, which is drawn in software. The page hasn't been run on a real GPU.
 

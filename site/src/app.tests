@@ -162,6 +162,8 @@ test "touching a grain draws its journey from its original depth, and tells of i
   look(tab, () => {
     expect hue_at(tab, peak.x, peak.y) == :white and hue_at(tab, peak.x, peak.y + 6.0) == :dark
     expect hue_at(tab, journey.start().x, journey.start().y - 6.0) == :white
+    dashes = List.filled_by(12, step => color_at(tab, F64(20 + step), journey.start().y).r)
+    expect dashes.count(red => red > 150) >= 4
     expect hue_at(tab, 450.5, 156.0) == :green and hue_at(tab, 450.5, 165.5) == :white
   })
 }
@@ -280,6 +282,7 @@ test "a pupil who reads the picture is marked right, and one who reads it upside
   })
 
   expect tab.texts(css(".prompt")) == ["Which crater is older?"]
+  expect tab.texts(css("[role=tabpanel] button")) == ["Crater A", "Crater B"]
   click(tab, if is_left_older[0] { "Crater A" } else { "Crater B" })
   expect tab.texts(css(".prompt")) == ["Right! Orchid lies on saffron in the frame, so B is older."]
   click(tab, "Show all")
