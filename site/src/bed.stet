@@ -25,6 +25,27 @@ pub type Bed {
       == @pigments.count_of(color)
   }
 
+// A grain that rests in one cell is in no other, and isn't loose.
+pub proof fn rests_only_at(bed: Bed, column: Column, row: Size) {
+  require row < bed.columns[column].size
+  claim every other, stack in bed.columns {
+    every level, it in stack {
+      if it == bed.columns[column][row] { other == column and level == row }
+    }
+  }
+
+  claim every it in bed.loose { it.grain != bed.columns[column][row] }
+}
+
+// A loose grain is in no column, and is listed once.
+pub proof fn is_loose_once(bed: Bed, index: Size) {
+  require index < bed.loose.size
+  claim every stack in bed.columns { not stack.has(bed.loose[index].grain) }
+  claim every other, it in bed.loose {
+    if it.grain == bed.loose[index].grain { other == index }
+  }
+}
+
 // A level bed, with every grain at its home.
 pub fn Bed.pour(take pigments: List<Pigment>) -> Bed {
   require pigments.size == grain_count
