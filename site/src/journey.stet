@@ -1,4 +1,5 @@
 // Finds the grain under a finger, and the way that it came there.
+import ./bed { Bed }
 import ./grain { Grain, tank_width }
 import ./motion { Motion, Trip }
 import ./places { Point, point }
@@ -8,7 +9,33 @@ import ./tank { Tank }
 // that sent it through the air.
 pub data Journey { grain: Grain, path: List<Point>, thrown_by: List<Int> = [] }
 
+// It begins in the middle of the cell where its grain was poured, and ends where this bed has it.
+pub spec fn Journey.runs_from_home_to(self, bed: Bed) -> Bool {
+  opaque
+  @path.size >= 2
+    and is_middle_of(@start(), grain.home_column(@grain), grain.home_row(@grain))
+    and (rests_at(bed, @grain, @end()) or is_loose_at(bed, @grain, @end()))
+}
+
+spec fn is_middle_of(place: Point, column: Int, row: Int) -> Bool {
+  identical(place.x, F64(column) + 0.5) and identical(place.y, F64(row) + 0.5)
+}
+
+spec fn rests_at(bed: Bed, traveler: Grain, place: Point) -> Bool {
+  any column, stack in bed.columns {
+    any row, it in stack { it == traveler and is_middle_of(place, column, row) }
+  }
+}
+
+spec fn is_loose_at(bed: Bed, traveler: Grain, place: Point) -> Bool {
+  any it in bed.loose {
+    it.grain == traveler and identical(place.x, it.motion.x) and identical(place.y, it.motion.y)
+  }
+}
+
 pub fn Journey.of(traveler: Grain, tank: Tank) -> Journey {
+  claim result.grain == traveler and result.runs_from_home_to(tank.bed)
+
   home = middle_of(grain.home_column(traveler), grain.home_row(traveler))
   var journey = Journey { grain: traveler, path: [home] }
   for trip in tank.journal.trips_of(traveler) { journey.retrace(trip, tank) }
@@ -27,6 +54,9 @@ pub fn Journey.start(self) -> Point { @path[0] }
 pub fn Journey.end(self) -> Point { @path[@path.size - 1] }
 
 fn Journey.retrace(edit self, trip: Trip, tank: Tank) {
+  claim @grain == old @grain and @path.size > old @path.size
+  claim every at, place in old @path { identical(@path[at], place) }
+
   var moving = Motion.setting_out(trip)
   @path.push(moving.place())
   for tick in trip.first_tick..trip.first_tick + trip.ticks {
@@ -38,10 +68,17 @@ fn Journey.retrace(edit self, trip: Trip, tank: Tank) {
 }
 
 fn resting_place(traveler: Grain, tank: Tank) -> Point {
+  proved require every it in tank.bed.loose { it.grain != traveler }
+  claim rests_at(tank.bed, traveler, result)
+  claim never panics
+
   for column, stack in tank.bed.columns {
     if stack.find(traveler) is some(row) { return middle_of(column, row) }
   }
 
+  prove every stack in tank.bed.columns { stack.count_of(traveler) == 0 }
+  prove tank.bed.columns.sum(stack => stack.count_of(traveler)) == 0
+  prove tank.bed.loose.count(it => it.grain == traveler) == 0
   panic("a grain that isn't loose is in a column")
 }
 
