@@ -1,5 +1,5 @@
 import ./helpers { tank_after }
-import ./stone { Stone }
+import ./stone { Stone, Weight }
 
 test "a touch finds the very grain that's there, and none in the air or outside the glass" {
   tank = tank_after([])
@@ -50,4 +50,66 @@ test "a journey has every place in the air where the grain was really seen, and 
   }
 
   expect seen.count((traveler, _) => Journey.of(traveler, tank).thrown_by.size > 1) > 10
+}
+
+// How a grain was seen to move at each tick, from when an impact took it until it came down.
+data Leg { impact: Int, seen: List<Motion> = [] }
+
+// The last place is never seen, since a grain falls to it and lands within one tick.
+fn Leg.places(self) -> List<Point> {
+  var landing = copy @seen[@seen.size - 1]
+  landing.fall()
+  (@seen + [landing]).map(it => it.place())
+}
+
+fn Leg.is_thrown(self) -> Bool { @seen.any(it => it.phase == :flying and it.vy > 0.0) }
+
+fn Leg.is_a_jostle(self) -> Bool {
+  not @is_thrown() and @places().all(place => (place - @seen[0].place()).length() < 2.0)
+}
+
+fn expect_journey(traveler: Grain, tank: Tank, legs: [Leg]) {
+  journey = Journey.of(traveler, tank)
+  var at = 1
+  for leg in legs {
+    places = leg.places()
+    if journey.path[at..min(at + places.size, journey.path.size)] == places {
+      at += places.size
+    } else {
+      expect leg.is_a_jostle()
+    }
+  }
+
+  expect at == journey.path.size - 1
+  expect journey.thrown_by == legs.filter(leg => leg.is_thrown()).map(leg => leg.impact)
+}
+
+test "a journey has each tick's real place, underground too, and leaves out only jostles and slides" {
+  set_time_limit(240s)
+  (weight, slant) = each((Weight.boulder, 0.0), (Weight.cobble, 4.0), (Weight.pebble, -7.0))
+  var tank = tank_after([]), watched = Map<Grain, List<Leg>>(), tick = 0
+  for x in [250.0, 360.0, 200.0, 30.0, 620.0] { tank.throw(Stone(weight, x, 200.0, vx: slant)) }
+  while not tank.is_still() {
+    tank.step()
+    tick += 1
+    for it in tank.bed.loose {
+      if it.grain % 7 != 0 { continue }
+      edit legs = watched.get_or_insert(it.grain, [])
+      if it.motion.trip.ticks == 0 { legs.push(Leg { impact: tank.impacts.size - 1 }) }
+      legs[legs.size - 1].seen.push(it.motion)
+
+      // A few grains are traced on their way, and different ones at each tick.
+      if it.grain % 499 != tick % 499 { continue }
+      so_far = legs[legs.size - 1].seen.map(seen => seen.place()) + [it.motion.place()]
+      path = Journey.of(it.grain, tank).path
+      expect path[path.size - so_far.size..] == so_far
+    }
+  }
+
+  for traveler, legs in watched { expect_journey(traveler, tank, legs) }
+
+  all_legs = watched.values().flat_map(legs => legs).filter(leg => not leg.is_a_jostle())
+  expect all_legs.count(leg => leg.is_thrown()) > 100
+  expect all_legs.count(leg => leg.seen.all(it => it.phase == :flowing)) > 100
+  expect all_legs.any(leg => leg.seen[0].phase == :riding)
 }

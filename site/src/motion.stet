@@ -43,6 +43,12 @@ pub fn Motion.setting_out(trip: Trip) -> Motion {
 
 pub fn Motion.place(self) -> Point { point(@x, @y) }
 
+// Whether it has been flung, or is a whole grain's width from where its trip began.
+pub fn Motion.has_strayed(self) -> Bool {
+  (across, up) = (@x - F64(@trip.column) - 0.5, @y - F64(@trip.row) - 0.5)
+  @phase == :flying or across * across + up * up >= 1.0
+}
+
 pub fn column_at(x: F64) -> Column { x.to_int_clamped(0, tank_width - 1) }
 
 pub fn Motion.column(self) -> Column { column_at(@x) }

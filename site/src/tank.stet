@@ -136,7 +136,9 @@ fn Tank.settle(edit self) {
 fn Tank.land(edit self, index: Size) {
   landing = @bed.loose[index]
   (trip, column) = (landing.motion.trip, settling.resting_column(@bed, landing.motion))
-  has_moved = column != trip.column or @bed.height(column) != trip.row
-  if has_moved { @journal.add(landing.grain, trip) }
+
+  // Deep sand is only jostled, and drops back into its cell, which isn't worth a record.
+  is_back = column == trip.column and @bed.height(column) == trip.row
+  if not is_back or landing.motion.has_strayed() { @journal.add(landing.grain, trip) }
   @bed.land(index, column)
 }
