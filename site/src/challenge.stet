@@ -1,6 +1,8 @@
 // One round of the challenge: a curtain falls, stones are thrown behind it, and it rises on a quiz.
 import random
+import ./bed { Bed }
 import ./evidence { Crater, Question }
+import ./impact { Impact }
 import ./quiz { Quiz }
 import ./secret { CraterCount, Secret }
 import ./tank { Tank }
@@ -15,6 +17,47 @@ pub type Challenge {
   pub readonly secret: Secret,
   pub readonly quiz: Quiz? = none,
   pub readonly curtain: F64 = 0.0,
+}
+
+// Stones have struck inside both rims, and all those in the first before any in the second.
+pub spec fn was_dug_before(first: Crater, second: Crater, impacts: [Impact]) -> Bool {
+  impacts.any(it => is_inside(it, first))
+    and impacts.any(it => is_inside(it, second))
+    and every early, one in impacts {
+      every late, other in impacts {
+        if is_inside(one, first) and is_inside(other, second) { early < late }
+      }
+    }
+}
+
+spec fn is_inside(impact: Impact, crater: Crater) -> Bool {
+  F64(crater.middle - crater.radius) <= impact.x <= F64(crater.middle + crater.radius)
+}
+
+// The overlap is there to see, nothing points the other way, and the stones really fell that way.
+pub spec fn is_fair(asked: Question, bed: Bed, impacts: [Impact]) -> Bool {
+  opaque
+  asked.is_visible_in(bed)
+    and not evidence.is_misleading(bed, asked.older, asked.younger)
+    and was_dug_before(asked.older, asked.younger, impacts)
+}
+
+// Until the last question is left behind, the sand is still, and every question is fair.
+pub spec fn Challenge.is_staged_in(self, tank: Tank) -> Bool {
+  @secret.is_followed_in(tank)
+    and if @quiz is some(open) and open.question() is not none {
+      tank.is_still() and every asked in open.questions { is_fair(asked, tank.bed, tank.impacts) }
+    }
+}
+
+proof fn stones_fell_in_order(secret: Secret, tank: Tank, asked: Question) {
+  require secret.is_followed_in(tank), secret.is_made_in(tank), asked.follows(secret.craters)
+  claim was_dug_before(asked.older, asked.younger, tank.impacts)
+
+  prove every turn, impact in tank.impacts { impact.x == F64(secret.craters[turn].middle) }
+  prove every turn, impact in tank.impacts {
+    every other, crater in secret.craters { is_inside(impact, crater) == (turn == other) }
+  }
 }
 
 pub fn Challenge.new(round: Size, edit chance: random.Rng) -> Challenge {
@@ -38,22 +81,32 @@ pub fn Challenge.prepare(edit self, edit tank: Tank, seconds: F64, edit chance: 
 
   // This is the only place where a challenge gets its questions.
   claim if @quiz is some(made) {
-    made.questions.size >= 2 and every asked in made.questions {
+    made.questions.size >= 2 and made.marks.is_empty() and every asked in made.questions {
       asked.is_visible_in(tank.bed)
         and not evidence.is_misleading(tank.bed, asked.older, asked.younger)
     }
   }
 
+  claim if old @is_staged_in(tank) { @is_staged_in(tank) }
+
   @curtain = min(@curtain + seconds / curtain_seconds, 1.0)
   if @curtain < 1.0 { return }
 
   for _ in 0..(seconds * hidden_ticks_per_second).to_int_clamped(1, 10) {
+    invariant if old @is_staged_in(tank) { @secret.is_followed_in(tank) }
+
     @secret.throw_next(edit tank)
     tank.step()
   }
 
   if not @secret.is_made_in(tank) { return }
   fair = Quiz(tank.bed, @secret.craters)
+  prove every asked in fair.questions {
+    if @secret.is_followed_in(tank) { is_fair(asked, tank.bed, tank.impacts) }
+  } by {
+    stones_fell_in_order(@secret, tank, asked)
+  }
+
   if fair.questions.size >= fewest_questions {
     @quiz = fair
   } else {

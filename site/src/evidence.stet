@@ -41,15 +41,16 @@ pub spec fn is_misleading(bed: Bed, older: Crater, younger: Crater) -> Bool {
   any column in 0..tank_width { is_stacked(bed, column, younger, older) }
 }
 
+// Its older crater comes before its younger one in this list.
+pub spec fn Question.follows(self, craters: [Crater]) -> Bool {
+  any later in 0..craters.size { craters[later] == @younger and craters[..later].has(@older) }
+}
+
 // The questions that are fair to ask about these craters, which are listed oldest first.
 pub fn questions(bed: Bed, craters: [Crater]) -> List<Question> {
   claim every asked in result { asked.is_visible_in(bed) }
   claim every asked in result { not is_misleading(bed, asked.older, asked.younger) }
-  claim every asked in result {
-    any later in 0..craters.size {
-      craters[later] == asked.younger and craters[..later].has(asked.older)
-    }
-  }
+  claim every asked in result { asked.follows(craters) }
 
   var found = List<Question>()
   for later in 0..craters.size {

@@ -17,6 +17,9 @@ pub fn Quiz.new(bed: Bed, craters: [Crater]) -> Quiz {
     asked.is_visible_in(bed) and not evidence.is_misleading(bed, asked.older, asked.younger)
   }
 
+  claim every asked in result.questions { asked.follows(craters) }
+  claim result.marks.is_empty()
+
   Quiz {
     questions: evidence.questions(bed, craters)
       .sorted_by(it => it.older.middle + it.younger.middle),

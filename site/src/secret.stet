@@ -11,6 +11,22 @@ pub type CraterCount = Int where 3 <= it <= 5
 
 // The craters are listed oldest first.
 pub type Secret { pub readonly craters: List<Crater> }
+  claim 3 <= @craters.size <= 5
+  // No two craters share a color, and their rims don't meet.
+  claim every turn, one in @craters {
+    every other_turn, other in @craters { turn == other_turn or are_apart(one, other) }
+  }
+
+spec fn are_apart(one: Crater, other: Crater) -> Bool {
+  one.pigment != other.pigment and (one.middle - other.middle).abs() > one.radius + other.radius
+}
+
+// The tank has had no stones but the secret's, each dropped on its crater's middle in its turn.
+pub spec fn Secret.is_followed_in(self, tank: Tank) -> Bool {
+  tank.has_only_drops()
+    and tank.throws() <= @craters.size
+    and every turn in 0..tank.throws() { tank.x_of(turn) == F64(@craters[turn].middle) }
+}
 
 // The craters stand in a row, near enough for each one's blanket to reach its neighbors'. Their
 // places, sizes and colors say nothing of their ages.
@@ -18,11 +34,25 @@ pub fn Secret.new(count: CraterCount, edit chance: random.Rng) -> Secret {
   var pigments = [Pigment.coral, :saffron, :jade, :cobalt, :orchid]
   chance.shuffle(edit pigments)
   spacing = min(tank_width / count, 200)
-  var craters = List.filled_by(count, place => Crater {
-    pigment: pigments[place],
-    middle: (tank_width + (2 * place + 1 - count) * spacing) / 2 + chance.between(-3, 3),
-    radius: spacing * chance.between(35, 38) / 100,
-  })
+  prove every later in 0..5 {
+    every earlier in 0..later { pigments[earlier] != pigments[later] }
+  }
+
+  var craters = List<Crater>()
+  for place in 0..count {
+    invariant craters.size == place
+    invariant every at, one in craters {
+      one.pigment == pigments[at]
+        and one.middle + one.radius < (tank_width + (2 * place - count) * spacing) / 2
+        and every earlier in 0..at { are_apart(craters[earlier], one) }
+    }
+
+    craters.push(Crater {
+      pigment: pigments[place],
+      middle: (tank_width + (2 * place + 1 - count) * spacing) / 2 + chance.between(-3, 3),
+      radius: spacing * chance.between(35, 38) / 100,
+    })
+  }
 
   chance.shuffle(edit craters)
   Secret { craters }
@@ -45,6 +75,9 @@ fn Secret.pigment_of(self, it: Grain) -> Pigment {
 
 // Throws the next stone, once the sand from the last has stopped.
 pub fn Secret.throw_next(self, edit tank: Tank) {
+  claim identical(tank.bed, old tank.bed)
+  claim if @is_followed_in(old tank) { @is_followed_in(tank) }
+
   crater = @craters.get(tank.stones.size) else return
   if not tank.is_still() { return }
   tank.throw(Stone.to_dig(F64(crater.middle), F64(crater.radius), tank.surface[crater.middle]))

@@ -1,4 +1,5 @@
 // The stones that are thrown at the sand.
+import ./grain { tank_width }
 import ./impact { Impact }
 import ./motion { Motion }
 
@@ -20,12 +21,19 @@ pub fn Stone.new(weight: Weight, x: F64, y: F64, vx: F64 = 0.0, vy: F64 = -5.0) 
 
 // A stone that falls straight onto sand of this height, just fast enough to dig this radius.
 pub fn Stone.to_dig(x: F64, radius: F64, height: F64) -> Stone {
+  claim if 0.0 <= x <= tank_width { result.is_dropping() and result.motion.x == x }
+
   weight = if radius < 60.0 { Weight.pebble } else { :cobble }
   (speed, drop) = (usual_speed * (radius / weight.crater).powi(2), 130.0)
   Stone(weight, x, height + drop, vy: -max(speed * speed - 2.0 * motion.gravity * drop, 0.0).sqrt())
 }
 
+// It's inside the glass, and moving neither left nor right.
+pub spec fn Stone.is_dropping(self) -> Bool { @motion.vx == 0.0 and 0.0 <= @motion.x <= tank_width }
+
 pub fn Stone.fly(edit self) {
+  claim if old @is_dropping() { @is_dropping() and @motion.x == old @motion.x }
+
   @motion.fall()
   @turn += 0.03 + @motion.vx * 0.03
 }
@@ -39,6 +47,8 @@ pub fn Stone.touches(self, ground: [F64]) -> Bool { @motion.y <= @resting_height
 
 // A faster stone digs a wider crater, but no stone digs through to the tank's floor.
 pub fn Stone.impact_on(self, ground: [F64]) -> Impact {
+  claim identical(result.x, @motion.x)
+
   speed = max((@motion.vx * @motion.vx + @motion.vy * @motion.vy).sqrt(), 1.0)
   widest = max(ground[@motion.column()] / 1.3, 8.0)
   radius = min(@weight.crater * (speed / usual_speed).sqrt(), widest)

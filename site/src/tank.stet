@@ -1,7 +1,7 @@
 // The tank of sand, and all that happens in it from one tick to the next. It uses no chance, so
 // the same throws always give the same craters.
 import ./bed { Bed }
-import ./grain { tank_width }
+import ./grain { Column, tank_width }
 import ./impact { Impact }
 import ./journal { Journal }
 import ./motion { Motion, Trip }
@@ -25,8 +25,25 @@ pub type Tank {
   pub readonly ticks_since_strike: Int = 0,
   is_sliding: Bool = false,
 }
+  claim @stones.size == @impacts.size
+  claim every method { @bed.pigments == old @bed.pigments }
+
+pub spec fn Tank.throws(self) -> Int { @impacts.size + @incoming.size }
+
+// How far along the tank a stone struck, or else is now. Turns count the stones as they're thrown.
+pub spec fn Tank.x_of(self, turn: Int) -> F64 {
+  require 0 <= turn < @throws()
+
+  if turn < @impacts.size { @impacts[turn].x } else { @incoming[turn - @impacts.size].motion.x }
+}
+
+pub spec fn Tank.has_only_drops(self) -> Bool {
+  every stone in @incoming { stone.is_dropping() }
+}
 
 pub fn Tank.new(take bed: Bed) -> Tank {
+  claim identical(result.bed, bed) and result.throws() == 0
+
   surface = heights(bed)
   Tank { bed, surface }
 }
@@ -65,7 +82,20 @@ fn Tank.is_digging(self) -> Bool {
 }
 
 pub fn Tank.step(edit self) {
-  claim @bed.pigments == old @bed.pigments
+  // Sand that has stopped stays just as it is.
+  claim if old @is_still() {
+    @is_still() and identical(@bed, old @bed) and identical(@impacts, old @impacts)
+  }
+
+  // Stones that are dropped strike in their turns, each just below where it was let go.
+  claim @throws() == old @throws()
+  claim if old @has_only_drops() {
+    @has_only_drops() and every turn in 0..@throws() {
+      every column: Column {
+        if old @x_of(turn) == F64(column) { @x_of(turn) == F64(column) }
+      }
+    }
+  }
 
   was_digging = @is_digging()
   if was_digging { @dig() } else if not @is_still() { @settle() }
