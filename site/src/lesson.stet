@@ -23,7 +23,14 @@ pub fn advance(edit world: World, seconds: F64) {
     return
   }
 
+  planned = copy round.secret
   round.prepare(edit world.tank, seconds, edit world.chance)
+
+  // Craters that give too few questions are planned again, in a bed of other colors.
+  if round.secret != planned {
+    (world.stock, world.settings.spotlight) = (world.tank.bed.stock(), none)
+  }
+
   if round.is_hidden() { return }
   world.cut()
   frame_question(edit world)

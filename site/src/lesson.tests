@@ -1,6 +1,7 @@
 import ./commands { obey }
 import ./captions
 import ./helpers { run_for, tap }
+import ./readout { Readout }
 
 fn wait_for_curtain(edit world: World) {
   while world.is_hidden() { world.advance(0.05) }
@@ -68,4 +69,19 @@ test "rounds have more craters as they go, and leaving brings back the person's 
 
   obey(edit world, :enter(:throwing))
   expect world.tank.bed == own and world.challenge is none
+}
+
+// This seed's first craters give too few questions.
+test "when a bed is poured again behind the curtain, the tally is of the new one" {
+  var world = World(26)
+  obey(edit world, :enter(:challenge))
+  obey(edit world, :spotlight(world.challenge?.secret.craters[0].pigment))
+  first = copy world.challenge?.secret
+  while world.challenge?.secret == first {
+    expect world.is_hidden()
+    world.advance(0.05)
+  }
+
+  expect Readout.of(world).stock == world.tank.bed.stock()
+  expect world.settings.spotlight is none
 }
