@@ -85,3 +85,15 @@ test "when a bed is poured again behind the curtain, the tally is of the new one
   expect Readout.of(world).stock == world.tank.bed.stock()
   expect world.settings.spotlight is none
 }
+
+test "a finger that's still down when the next round starts traces nothing behind its curtain" {
+  var world = World()
+  obey(edit world, :enter(:challenge))
+  wait_for_curtain(edit world)
+  obey(edit world, :press(world.camera.to_window(point(320.0, 50.0))))
+  expect world.traced is not none
+
+  obey(edit world, :next_round)
+  obey(edit world, :point_at(world.camera.to_window(point(320.0, 140.0))))
+  expect world.traced is none
+}

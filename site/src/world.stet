@@ -162,6 +162,7 @@ pub fn World.replay(edit self) {
 
 // Traces the grain at a place, and says whether there was one.
 pub fn World.trace_at(edit self, place: Point) -> ignorable Bool {
+  if @is_hidden() { return false }
   touched = journey.grain_near(place, @tank) else return false
   @traced = Trace { journey: Journey.of(touched, @tank), seconds: @traced?.seconds else 0.0 }
   true
