@@ -4,7 +4,6 @@ import ./demo { Demo }
 import ./evidence { Crater }
 import ./film { Pace }
 import ./layers { Layers, Pattern }
-import ./lesson
 import ./pigment { Pigment }
 import ./places { Point }
 import ./stone { Weight }
@@ -33,11 +32,7 @@ pub type Command =
   | next_round
 
 pub fn obey(edit world: World, command: Command) {
-  // Only the page may move a challenge's sand.
-  if world.challenge is not none and command is :smooth | :choose_pattern(_) | :demonstrate(_) {
-    return
-  }
-
+  if world.challenge is not none and command is :demonstrate(_) { return }
   if command is :press(_) | :replay | :undo | :smooth | :enter(_) | :move_camera(_) | :zoom_by(_) {
     world.demo = none
   }
@@ -51,7 +46,10 @@ pub fn obey(edit world: World, command: Command) {
     :zoom_by(factor) => world.camera.zoom_by(factor)
     :choose_weight(weight) => world.settings.weight = weight
     :choose_pace(pace) => world.set_pace(pace)
-    :spotlight(pigment) => (world.settings.spotlight, world.traced) = (pigment, none)
+    :spotlight(pigment) => {
+      world.settings.spotlight = pigment
+      world.stop_tracing()
+    }
     :replay => world.replay()
     :undo => world.undo()
     :smooth => world.smooth()
@@ -59,9 +57,9 @@ pub fn obey(edit world: World, command: Command) {
     :enter(mode) => world.enter(mode)
     :choose_paint(pigment) => world.settings.paint = pigment
     :choose_pattern(pattern) => world.pour(Layers.of(pattern))
-    :answer(older) => lesson.answer(edit world, older)
-    :move_on => lesson.move_on(edit world)
-    :next_round => if world.challenge is not none { lesson.start_round(edit world) }
+    :answer(older) => world.answer(older)
+    :move_on => world.move_on()
+    :next_round => if world.challenge is not none { world.start_round() }
   }
 }
 
@@ -73,7 +71,7 @@ fn press(edit world: World, pixel: Point) {
 
   // At full speed, a grain that happens to be flying past mustn't spoil a throw.
   is_air = world.tank.is_air_at(place)
-  world.traced = none
+  world.stop_tracing()
   if (not is_air or world.settings.pace != :normal) and world.trace_at(place) {
     world.grip = :tracing
   } else if is_air and world.settings.mode == :throwing {

@@ -39,7 +39,7 @@ fn throw(edit world: World) -> Demo {
       Stone(weight, x - vx * 48.0, 400.0, vx, -4.0)
     }
   )
-  world.traced = none
+  world.stop_tracing()
   world.camera.pull_back()
   Demo { cue: :trace, pause: 0.3 }
 }

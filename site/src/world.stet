@@ -6,15 +6,17 @@ import ./bed { Stock }
 import ./camera { Camera }
 import ./challenge { Challenge }
 import ./demo { Demo }
+import ./evidence { Crater }
 import ./film { Film, Pace }
 import ./grain { bed_depth }
 import ./journey { Journey }
 import ./layers { Layers }
-import ./lesson
 import ./pigment { Pigment }
-import ./places { Point }
+import ./places { Point, point }
 import ./stone { Stone, Weight }
 import ./tank { Tank }
+
+part lesson
 
 pub table Mode | label: Str {
   throwing     | "Throw"
@@ -43,22 +45,22 @@ pub data LastThrow { tank: Tank, stone: Stone }
 
 // `stock` is counted again whenever the sand stops. `pointer` is in the window's pixels. The
 // person's own tank is `set_aside` during a challenge.
-pub data World {
-  layers: Layers,
-  tank: Tank,
-  film: Film,
-  stock: List<Stock>,
-  camera: Camera = Camera(),
-  settings: Settings = Settings {},
-  pointer: Point? = none,
-  grip: Grip = :open,
-  traced: Trace? = none,
-  last_throw: LastThrow? = none,
+pub type World {
+  pub readonly layers: Layers,
+  pub readonly tank: Tank,
+  pub readonly film: Film,
+  pub readonly stock: List<Stock>,
+  pub camera: Camera = Camera(),
+  pub settings: Settings = Settings {},
+  pub pointer: Point? = none,
+  pub grip: Grip = :open,
+  pub readonly traced: Trace? = none,
+  pub readonly last_throw: LastThrow? = none,
   is_replaying: Bool = false,
-  challenge: Challenge? = none,
-  set_aside: Tank? = none,
-  demo: Demo? = none,
-  chance: random.Rng,
+  pub readonly challenge: Challenge? = none,
+  pub readonly set_aside: Tank? = none,
+  pub demo: Demo? = none,
+  pub chance: random.Rng,
 }
 
 pub fn World.new(seed: Int = 1) -> World {
@@ -70,18 +72,18 @@ pub fn World.new(seed: Int = 1) -> World {
 pub fn World.advance(edit self, seconds: F64) {
   @camera.ease(seconds)
   demo.advance(edit self, seconds)
-  lesson.advance(edit self, seconds)
+  @advance_round(seconds)
   if @is_hidden() and not @film.is_gliding { return }
 
   has_moved = @film.roll(edit @tank, seconds, @settings.pace)
-  if has_moved and @tank.is_still() {
-    @stock = @tank.bed.stock()
-    if @is_replaying { @set_pace(:normal) }
-  }
-
   if edit @traced is some(traced) {
     traced.seconds += seconds
     if has_moved { traced.journey = Journey.of(traced.journey.grain, @tank) }
+  }
+
+  if has_moved and @tank.is_still() {
+    @stock = @tank.bed.stock()
+    if @is_replaying { @set_pace(:normal) }
   }
 }
 
@@ -95,32 +97,35 @@ pub fn World.held_stone(self) -> Stone? {
 
 pub fn World.set_pace(edit self, pace: Pace) { (@settings.pace, @is_replaying) = (pace, false) }
 
+// Only the page may move a challenge's sand, so this does nothing there. Nor do `smooth` and
+// `pour`.
 pub fn World.throw(edit self, stone: Stone) {
-  if @tank.is_full() { return }
+  if @challenge is not none or @tank.is_full() { return }
   @last_throw = LastThrow { tank: @tank, stone }
   @tank.throw(stone)
   if @settings.pace == :paused or @is_replaying { @set_pace(:normal) }
 }
 
-// Puts another tank on show.
-pub fn World.show(edit self, take tank: Tank) {
+// Puts another tank on show, which is a round's or else the person's own.
+fn World.show(edit self, take tank: Tank, take round: Challenge? = none) {
   @film.glide_to(tank)
   @stock = tank.bed.stock()
-  (@tank, @last_throw, @traced) = (tank, none, none)
+  outgoing = replace(edit @tank, tank)
+  if round is none { @set_aside = none } else if @challenge is none { @set_aside = outgoing }
+  (@challenge, @last_throw, @traced) = (round, none, none)
   if @is_replaying { @set_pace(:normal) }
 }
 
-// Shows the tank just as it is, with no glide.
-pub fn World.cut(edit self) { (@film, @stock) = (Film(@tank), @tank.bed.stock()) }
-
-pub fn World.smooth(edit self) { @show(Tank(@layers.pour())) }
+pub fn World.smooth(edit self) {
+  if @challenge is none { @show(Tank(@layers.pour())) }
+}
 
 // Painting never recolors a grain. It pours a fresh bed.
 pub fn World.pour(edit self, take layers: Layers) {
-  if layers == @layers { return }
+  if @challenge is not none or layers == @layers { return }
   (@layers, @settings.spotlight) = (layers, none)
   (@tank, @last_throw, @traced) = (Tank(@layers.pour()), none, none)
-  @cut()
+  (@film, @stock) = (Film(@tank), @tank.bed.stock())
 }
 
 // How far the pointer is below the surface of a level bed.
@@ -131,16 +136,12 @@ pub fn World.pointer_depth(self) -> Int? {
 pub fn World.enter(edit self, mode: Mode) {
   if mode == @settings.mode { return }
   @settings = Settings { ..@settings, mode, spotlight: none }
-  (@grip, @traced, @challenge) = (:open, none, none)
+  (@grip, @traced) = (:open, none)
   @camera.pull_back()
-  own = @set_aside.take()
   match mode {
-    :throwing => if own is some(tank) { @show(tank) }
+    :throwing => if @set_aside is some(own) { @show(own) }
     :painting => @smooth()
-    :challenge => {
-      @set_aside = @tank
-      lesson.start_round(edit self)
-    }
+    :challenge => @start_round()
   }
 }
 
@@ -167,3 +168,5 @@ pub fn World.trace_at(edit self, place: Point) -> ignorable Bool {
   @traced = Trace { journey: Journey.of(touched, @tank), seconds: @traced?.seconds else 0.0 }
   true
 }
+
+pub fn World.stop_tracing(edit self) { @traced = none }
