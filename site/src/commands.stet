@@ -1,5 +1,6 @@
 // Everything that a person can do to the world.
 import extra/gestures
+import ./challenge { was_dug_before }
 import ./demo { Demo }
 import ./evidence { Crater }
 import ./film { Pace }
@@ -32,6 +33,16 @@ pub type Command =
   | next_round
 
 pub fn obey(edit world: World, command: Command) {
+  // Either answer that's offered is marked right just if that crater's stone really fell first.
+  claim if command is :answer(chosen) and old world.open_question() is some(asked) {
+    if chosen == asked.older or chosen == asked.younger {
+      other = if chosen == asked.older { asked.younger } else { asked.older }
+      world.challenge?.quiz?.mark() == was_dug_before(chosen, other, world.tank.impacts)
+    }
+  }
+
+  claim if command is not :enter(_) | :next_round { world.keeps_evidence_of(old world) }
+
   if world.challenge is not none and command is :demonstrate(_) { return }
   if command is :press(_) | :replay | :undo | :smooth | :enter(_) | :move_camera(_) | :zoom_by(_) {
     world.demo = none

@@ -34,6 +34,10 @@ pub fn Film.glide_to(edit self, tank: Tank) {
 
 // Runs the tank for a while, and says whether anything in it moved.
 pub fn Film.roll(edit self, edit tank: Tank, seconds: F64, pace: Pace) -> Bool {
+  claim result or identical(tank, old tank)
+  claim tank.stays_still_from(old tank)
+  claim tank.keeps_aim_of(old tank)
+
   @ticks_rolled =
     seconds * (if @is_gliding { 4.0 * Pace.normal.ticks_per_second } else { pace.ticks_per_second })
   if @is_gliding {
@@ -45,6 +49,10 @@ pub fn Film.roll(edit self, edit tank: Tank, seconds: F64, pace: Pace) -> Bool {
   var has_moved = false
   @blend += @ticks_rolled
   while @blend >= 1.0 {
+    invariant has_moved or identical(tank, old tank)
+    invariant tank.stays_still_from(old tank)
+    invariant tank.keeps_aim_of(old tank)
+
     @blend -= 1.0
     if tank.is_still() and @before == @after { continue }
     tank.step()

@@ -1,6 +1,22 @@
 // Stages a challenge in the world: which tank is on show, and where the camera looks.
 part of world
 
+// The question that's waiting for its first answer.
+pub spec fn World.open_question(self) -> Question? {
+  open = try @challenge?.quiz
+  if open.mark() is none { open.question() } else { none }
+}
+
+// A round keeps its craters and its questions, and no grain moves while one of those is asked.
+pub spec fn World.keeps_evidence_of(self, was: World) -> Bool {
+  if was.challenge is some(before) and before.quiz is some(open) {
+    @challenge is some(round)
+      and round.secret == before.secret
+      and round.quiz?.questions == open.questions
+      and if round.question() is not none { identical(@tank.bed, was.tank.bed) }
+  }
+}
+
 pub fn World.start_round(edit self) {
   next = Challenge((@challenge?.round else 0) + 1, edit @chance)
   @show(Tank(next.secret.pour()), next)

@@ -81,21 +81,29 @@ fn Tank.is_digging(self) -> Bool {
   @impacts.last() is some(impact) and @ticks_since_strike < impact.duration
 }
 
-pub fn Tank.step(edit self) {
-  // Sand that has stopped stays just as it is.
-  claim if old @is_still() {
-    @is_still() and identical(@bed, old @bed) and identical(@impacts, old @impacts)
+// If the sand had stopped, it's just as it was.
+pub spec fn Tank.stays_still_from(self, was: Tank) -> Bool {
+  if was.is_still() {
+    @is_still() and identical(@bed, was.bed) and identical(@impacts, was.impacts)
   }
+}
 
-  // Stones that are dropped strike in their turns, each just below where it was let go.
-  claim @throws() == old @throws()
-  claim if old @has_only_drops() {
-    @has_only_drops() and every turn in 0..@throws() {
-      every column: Column {
-        if old @x_of(turn) == F64(column) { @x_of(turn) == F64(column) }
+// It has the same stones. Those that were dropped strike in turn, just below where they were let
+// go.
+pub spec fn Tank.keeps_aim_of(self, was: Tank) -> Bool {
+  @throws() == was.throws()
+    and if was.has_only_drops() {
+      @has_only_drops() and every turn in 0..@throws() {
+        every column: Column {
+          if was.x_of(turn) == F64(column) { @x_of(turn) == F64(column) }
+        }
       }
     }
-  }
+}
+
+pub fn Tank.step(edit self) {
+  claim @stays_still_from(old self)
+  claim @keeps_aim_of(old self)
 
   was_digging = @is_digging()
   if was_digging { @dig() } else if not @is_still() { @settle() }
@@ -107,6 +115,8 @@ pub fn Tank.step(edit self) {
 }
 
 fn Tank.fly_next_stone(edit self) {
+  claim @keeps_aim_of(old self)
+
   if @incoming.is_empty() { return }
   @incoming[0].fly()
   if @incoming[0].touches(@surface) { @strike(@incoming.remove(0)) }

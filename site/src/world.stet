@@ -6,7 +6,7 @@ import ./bed { Stock }
 import ./camera { Camera }
 import ./challenge { Challenge }
 import ./demo { Demo }
-import ./evidence { Crater }
+import ./evidence { Crater, Question }
 import ./film { Film, Pace }
 import ./grain { bed_depth }
 import ./journey { Journey }
@@ -62,6 +62,8 @@ pub type World {
   pub demo: Demo? = none,
   pub chance: random.Rng,
 }
+  // For as long as a question is asked, the sand on show is still, and the question is fair in it.
+  claim if @challenge is some(round) { round.is_staged_in(@tank) and @last_throw is none }
 
 pub fn World.new(seed: Int = 1) -> World {
   layers = Layers.of(:rainbow)
@@ -70,6 +72,8 @@ pub fn World.new(seed: Int = 1) -> World {
 }
 
 pub fn World.advance(edit self, seconds: F64) {
+  claim @keeps_evidence_of(old self)
+
   @camera.ease(seconds)
   demo.advance(edit self, seconds)
   @advance_round(seconds)
@@ -108,6 +112,8 @@ pub fn World.throw(edit self, stone: Stone) {
 
 // Puts another tank on show, which is a round's or else the person's own.
 fn World.show(edit self, take tank: Tank, take round: Challenge? = none) {
+  proved require if round is some(staged) { staged.is_staged_in(tank) }
+
   @film.glide_to(tank)
   @stock = tank.bed.stock()
   outgoing = replace(edit @tank, tank)
