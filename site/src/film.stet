@@ -1,4 +1,5 @@
 // Turns the tank's ticks into smooth motion, at any speed and any frame rate.
+import ./bed { Bed }
 import ./snapshot { Snapshot }
 import ./tank { Tank }
 
@@ -21,6 +22,11 @@ pub type Film {
   pub readonly ticks_rolled: F64 = 0.0,
 }
 
+// Each frame is of just this bed, whatever its blend.
+pub spec fn Film.rests_on(self, bed: Bed) -> Bool {
+  @before.shows(bed) and @after.shows(bed) and not @is_gliding
+}
+
 pub fn Film.new(tank: Tank) -> Film {
   still = Snapshot.of(tank)
   Film { before: still, after: still }
@@ -37,6 +43,8 @@ pub fn Film.roll(edit self, edit tank: Tank, seconds: F64, pace: Pace) -> Bool {
   claim result or identical(tank, old tank)
   claim tank.stays_still_from(old tank)
   claim tank.keeps_aim_of(old tank)
+  claim if old @after.shows(tank.bed) { @after.shows(tank.bed) }
+  claim if old (tank.is_still() and @rests_on(tank.bed)) { @rests_on(tank.bed) }
 
   @ticks_rolled =
     seconds * (if @is_gliding { 4.0 * Pace.normal.ticks_per_second } else { pace.ticks_per_second })
@@ -52,6 +60,8 @@ pub fn Film.roll(edit self, edit tank: Tank, seconds: F64, pace: Pace) -> Bool {
     invariant has_moved or identical(tank, old tank)
     invariant tank.stays_still_from(old tank)
     invariant tank.keeps_aim_of(old tank)
+    invariant if old @after.shows(tank.bed) { @after.shows(tank.bed) }
+    invariant if old (tank.is_still() and @rests_on(tank.bed)) { @rests_on(tank.bed) }
 
     @blend -= 1.0
     if tank.is_still() and @before == @after { continue }

@@ -12,9 +12,10 @@ pub data Journey { grain: Grain, path: List<Point>, thrown_by: List<Int> = [] }
 // It begins in the middle of the cell where its grain was poured, and ends where this bed has it.
 pub spec fn Journey.runs_from_home_to(self, bed: Bed) -> Bool {
   opaque
-  @path.size >= 2
-    and is_middle_of(@start(), grain.home_column(@grain), grain.home_row(@grain))
-    and (rests_at(bed, @grain, @end()) or is_loose_at(bed, @grain, @end()))
+  @path.first() is some(first)
+    and is_middle_of(first, grain.home_column(@grain), grain.home_row(@grain))
+    and @path.last() is some(last)
+    and (rests_at(bed, @grain, last) or is_loose_at(bed, @grain, last))
 }
 
 spec fn is_middle_of(place: Point, column: Int, row: Int) -> Bool {

@@ -64,6 +64,14 @@ pub type World {
 }
   // For as long as a question is asked, the sand on show is still, and the question is fair in it.
   claim if @challenge is some(round) { round.is_staged_in(@tank) and @last_throw is none }
+  // The picture is of this bed, unless the craters are being made in secret. While a question is
+  // asked, it has nothing of any other bed in it.
+  claim @challenge?.is_hidden() == true or @film.after.shows(@tank.bed)
+  claim if @challenge?.question() is not none { @film.rests_on(@tank.bed) }
+  // The journey on show is up to date, and there's none while the craters are being made in secret.
+  claim if @traced is some(traced) {
+    traced.journey.runs_from_home_to(@tank.bed) and @challenge?.is_hidden() != true
+  }
 
 pub fn World.new(seed: Int = 1) -> World {
   layers = Layers.of(:rainbow)
@@ -112,7 +120,9 @@ pub fn World.throw(edit self, stone: Stone) {
 
 // Puts another tank on show, which is a round's or else the person's own.
 fn World.show(edit self, take tank: Tank, take round: Challenge? = none) {
-  proved require if round is some(staged) { staged.is_staged_in(tank) }
+  proved require if round is some(staged) {
+    staged.is_staged_in(tank) and staged.question() is none
+  }
 
   @film.glide_to(tank)
   @stock = tank.bed.stock()
