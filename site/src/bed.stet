@@ -138,10 +138,21 @@ pub fn Bed.count(self, pigment: Pigment) -> Int {
 
 pub data Stock { key pigment: Pigment, grains: Int }
 
+// There's one line for each of these colors, with its true count, and no other line.
+pub spec fn is_stock_of(lines: [Stock], pigments: [Pigment]) -> Bool {
+  opaque
+  every line in lines {
+    line.grains == pigments.count_of(line.pigment) and line.grains > 0
+  }
+    and every color in pigments { lines.any(line => line.pigment == color) }
+    and every later, line in lines {
+      every earlier in 0..later { lines[earlier].pigment != line.pigment }
+    }
+}
+
 // The count of each color that the bed has.
 pub fn Bed.stock(self) -> List<Stock> {
-  claim every line in result { line.grains == @pigments.count_of(line.pigment) }
-  claim every color in @pigments { result.any(line => line.pigment == color) }
+  claim is_stock_of(result, @pigments)
 
   Pigment.all
     .map(pigment => Stock { pigment, grains: @count(pigment) })

@@ -88,11 +88,13 @@ pub fn Challenge.prepare(edit self, edit tank: Tank, seconds: F64, edit chance: 
   }
 
   claim if old @is_staged_in(tank) { @is_staged_in(tank) }
+  claim if old @secret.gives(tank.bed.pigments) { @secret.gives(tank.bed.pigments) }
 
   @curtain = min(@curtain + seconds / curtain_seconds, 1.0)
   if @curtain < 1.0 { return }
 
   for _ in 0..(seconds * hidden_ticks_per_second).to_int_clamped(1, 10) {
+    invariant tank.bed.pigments == old tank.bed.pigments
     invariant if old @is_staged_in(tank) { @secret.is_followed_in(tank) }
 
     @secret.throw_next(edit tank)

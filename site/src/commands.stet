@@ -32,6 +32,15 @@ pub type Command =
   | move_on
   | next_round
 
+spec fn paints(command: Command, world: World) -> Bool {
+  match command {
+    :choose_pattern(_) => true
+    :press(_) => world.settings.mode == :painting
+    :point_at(_) => world.grip is :painting(_)
+    else => false
+  }
+}
+
 pub fn obey(edit world: World, command: Command) {
   // Either answer that's offered is marked right just if that crater's stone really fell first.
   claim if command is :answer(chosen) and old world.open_question() is some(asked) {
@@ -42,6 +51,20 @@ pub fn obey(edit world: World, command: Command) {
   }
 
   claim if command is not :enter(_) | :next_round { world.keeps_evidence_of(old world) }
+
+  // Only painting changes the person's colors, and a challenge's are only on show during it.
+  claim if not paints(command, old world) {
+    world.own_tank().bed.pigments == old world.own_tank().bed.pigments
+  }
+
+  claim if not paints(command, old world) and command is not :enter(_) | :next_round {
+    world.tank.bed.pigments == old world.tank.bed.pigments
+  }
+
+  // A visit to the challenge leaves their tank just as it was, unless they go on to paint.
+  claim if command == :enter(:challenge) or old world.challenge is not none {
+    command == :enter(:painting) or identical(world.own_tank(), old world.own_tank())
+  }
 
   if world.challenge is not none and command is :demonstrate(_) { return }
   if command is :press(_) | :replay | :undo | :smooth | :enter(_) | :move_camera(_) | :zoom_by(_) {

@@ -15,6 +15,10 @@ pub type Cue = throw | trace | smooth | repaint
 pub data Demo { cue: Cue = :throw, pause: F64 = 0.8 }
 
 pub fn advance(edit world: World, seconds: F64) {
+  claim identical(world.challenge, old world.challenge)
+  claim identical(world.set_aside, old world.set_aside)
+  claim world.challenge is none or identical(world.tank, old world.tank)
+
   edit running = world.demo else return
   if not world.tank.is_still() or world.settings.pace == :paused { return }
   running.pause -= seconds

@@ -43,6 +43,7 @@ pub fn Film.roll(edit self, edit tank: Tank, seconds: F64, pace: Pace) -> Bool {
   claim result or identical(tank, old tank)
   claim tank.stays_still_from(old tank)
   claim tank.keeps_aim_of(old tank)
+  claim tank.bed.pigments == old tank.bed.pigments
   claim if old @after.shows(tank.bed) { @after.shows(tank.bed) }
   claim if old (tank.is_still() and @rests_on(tank.bed)) { @rests_on(tank.bed) }
 
@@ -60,6 +61,7 @@ pub fn Film.roll(edit self, edit tank: Tank, seconds: F64, pace: Pace) -> Bool {
     invariant has_moved or identical(tank, old tank)
     invariant tank.stays_still_from(old tank)
     invariant tank.keeps_aim_of(old tank)
+    invariant tank.bed.pigments == old tank.bed.pigments
     invariant if old @after.shows(tank.bed) { @after.shows(tank.bed) }
     invariant if old (tank.is_still() and @rests_on(tank.bed)) { @rests_on(tank.bed) }
 

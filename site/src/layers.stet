@@ -50,8 +50,13 @@ pub fn Layers.painted(self, from: Int, to: Int, paint: Pigment) -> Layers {
   }
 }
 
+// Each grain has the color of the layer that it was poured in.
+pub spec fn Layers.give(self, pigments: [Pigment]) -> Bool {
+  every it in 0..grain_count { pigments.get(it) == @colors[grain.home_depth(it)] }
+}
+
 pub fn Layers.pour(self) -> Bed {
-  claim every it in 0..grain_count { result.pigments[it] == @colors[grain.home_depth(it)] }
+  claim @give(result.pigments)
 
   Bed.pour(List.filled_by(grain_count, it => @colors[grain.home_depth(it)]))
 }

@@ -20,6 +20,18 @@ pub data Readout {
 }
 
 pub fn Readout.of(world: World) -> Readout {
+  claim result.tally.resting + result.tally.moving == 96_000
+  claim result.tally.moving == world.tank.bed.loose.size
+  claim bed.is_stock_of(result.stock, world.tank.bed.pigments)
+
+  // The question that the page is given is fair in the sand that it's given to draw.
+  claim if result.challenge?.question() is some(asked) {
+    challenge.is_fair(asked, world.tank.bed, world.tank.impacts)
+      and world.tank.is_still()
+      and result.tally.moving == 0
+      and world.film.rests_on(world.tank.bed)
+  }
+
   Readout {
     settings: world.settings,
     tally: world.tank.bed.tally(),

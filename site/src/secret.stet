@@ -58,8 +58,17 @@ pub fn Secret.new(count: CraterCount, edit chance: random.Rng) -> Secret {
   Secret { craters }
 }
 
+// Each grain has the color that the secret pours at its home.
+pub spec fn Secret.gives(self, pigments: [Pigment]) -> Bool {
+  every it in 0..grain_count { pigments.get(it) == @pigment_of(it) }
+}
+
 // Drab layers under a crust of chalk, with a pocket of bright sand where each stone will fall.
-pub fn Secret.pour(self) -> Bed { Bed.pour(List.filled_by(grain_count, it => @pigment_of(it))) }
+pub fn Secret.pour(self) -> Bed {
+  claim @gives(result.pigments)
+
+  Bed.pour(List.filled_by(grain_count, it => @pigment_of(it)))
+}
 
 fn Secret.pigment_of(self, it: Grain) -> Pigment {
   depth = grain.home_depth(it)

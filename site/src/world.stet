@@ -62,6 +62,16 @@ pub type World {
   pub demo: Demo? = none,
   pub chance: random.Rng,
 }
+  // In every tank that's on show or can come back, each grain has the color poured at its home.
+  claim if @challenge is some(round) {
+    round.secret.gives(@tank.bed.pigments)
+  } else {
+    @layers.give(@tank.bed.pigments)
+  }
+  claim if @last_throw is some(last) { @layers.give(last.tank.bed.pigments) }
+  claim if @set_aside is some(own) { @layers.give(own.bed.pigments) }
+  claim (@set_aside is none) == (@challenge is none)
+  claim bed.is_stock_of(@stock, @tank.bed.pigments)
   // For as long as a question is asked, the sand on show is still, and the question is fair in it.
   claim if @challenge is some(round) { round.is_staged_in(@tank) and @last_throw is none }
   // The picture is of this bed, unless the craters are being made in secret. While a question is
@@ -81,6 +91,10 @@ pub fn World.new(seed: Int = 1) -> World {
 
 pub fn World.advance(edit self, seconds: F64) {
   claim @keeps_evidence_of(old self)
+  claim identical(@set_aside, old @set_aside)
+
+  // Time only brings other colors when the demo, or a hidden challenge, pours a fresh bed.
+  claim if old (@demo is none and not @is_hidden()) { @tank.bed.pigments == old @tank.bed.pigments }
 
   @camera.ease(seconds)
   demo.advance(edit self, seconds)
@@ -100,6 +114,9 @@ pub fn World.advance(edit self, seconds: F64) {
 }
 
 pub fn World.is_hidden(self) -> Bool { @challenge?.is_hidden() == true }
+
+// The tank that the person throws at, whether or not it's on show.
+pub spec fn World.own_tank(self) -> Tank { @set_aside else @tank }
 
 // The stone that letting go would throw.
 pub fn World.held_stone(self) -> Stone? {
@@ -121,7 +138,11 @@ pub fn World.throw(edit self, stone: Stone) {
 // Puts another tank on show, which is a round's or else the person's own.
 fn World.show(edit self, take tank: Tank, take round: Challenge? = none) {
   proved require if round is some(staged) {
-    staged.is_staged_in(tank) and staged.question() is none
+    staged.is_staged_in(tank)
+      and staged.question() is none
+      and staged.secret.gives(tank.bed.pigments)
+  } else {
+    @layers.give(tank.bed.pigments)
   }
 
   @film.glide_to(tank)
