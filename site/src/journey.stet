@@ -88,8 +88,16 @@ fn middle_of(column: Int, row: Int) -> Point { point(F64(column) + 0.5, F64(row)
 // A touch that misses by up to this many millimeters still finds a grain.
 const reach = 3.0
 
+spec fn is_within(length: F64, cell: Int) -> Bool { length >= 0.0 and length.to_int() == cell }
+
 // The grain at a place, or else one that's close to it, whether it's resting or moving.
 pub fn grain_near(place: Point, tank: Tank) -> Grain? {
+  claim every column, stack in tank.bed.columns {
+    every row, it in stack {
+      if is_within(place.x, column) and is_within(place.y, row) { result == it }
+    }
+  }
+
   if place.x < -reach or place.x > tank_width + reach or place.y < -reach { return none }
   stack = tank.bed.columns[motion.column_at(place.x)]
   if stack.get(max(place.y, 0.0).to_int_clamped()) is some(found) { return found }

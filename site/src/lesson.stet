@@ -7,12 +7,14 @@ pub spec fn World.open_question(self) -> Question? {
   if open.mark() is none { open.question() } else { none }
 }
 
-// A round keeps its craters and its questions, and no grain moves while one of those is asked.
+// A round keeps its craters, questions and marks, and no grain moves while a question is asked.
 pub spec fn World.keeps_evidence_of(self, was: World) -> Bool {
   if was.challenge is some(before) and before.quiz is some(open) {
     @challenge is some(round)
       and round.secret == before.secret
-      and round.quiz?.questions == open.questions
+      and round.quiz is some(now)
+      and now.questions == open.questions
+      and open.marks.is_prefix_of(now.marks)
       and if round.question() is not none { identical(@tank.bed, was.tank.bed) }
   }
 }
