@@ -1,5 +1,6 @@
 import random
 import ./captions
+import ./evidence { Question }
 import ./helpers { drag, run_for, tap }
 import ./places { point }
 import ./readout { Readout }
@@ -150,6 +151,9 @@ fn any_command(world: World, edit chance: random.Rng) -> Command {
     :enter(Mode.all[chance.below(3)]),
     :choose_pattern(Pattern.all[chance.below(4)]),
     :move_on,
+    :next_round,
+    :choose_paint(Pigment.all[chance.below(9)]),
+    :move_camera(gestures.Motion { x: pixel.x, y: pixel.y, dx: 40.0, scale: 0.5 + chance.float() }),
     if world.challenge?.question() is some(asked) { :answer(asked.younger) } else { :leave },
   ]
   choices[chance.below(choices.size)]
@@ -163,5 +167,80 @@ test "whatever a person does, nothing panics, and the picture is of the tank as 
     for _ in 0..chance.below(12) { world.advance(0.05) }
     expect world.is_hidden() or world.film.after.grains == Snapshot.of(world.tank).grains
     expect Readout.of(world).stock.sum(line => line.grains) == 96_000
+    expect_rules(world)
   }
+}
+
+// Random commands seldom wait for the curtain, so these runs do, and don't often leave the round.
+test "whatever a pupil does, the evidence for each question stays in the picture" {
+  set_time_limit(300s)
+  seed = each(0..4)
+  var world = World(seed), chance = random.new(seed), checked = 0
+  for _ in 0..300 {
+    if world.challenge?.question() is none and chance.below(8) == 0 {
+      obey(edit world, if world.challenge is none { :enter(:challenge) } else { :next_round })
+      while world.is_hidden() { world.advance(0.05) }
+    }
+
+    command = any_command(world, edit chance)
+    if command is :enter(_) | :next_round and chance.below(5) > 0 { continue }
+    obey(edit world, command)
+    expect_rules(world)
+    for _ in 0..chance.below(6) { world.advance(0.05) }
+    expect_rules(world)
+    if world.challenge?.question() is not none { checked += 1 }
+  }
+
+  expect checked > 100
+}
+
+// This goes by what the page is given to show, and uses none of the code that judges the evidence.
+fn expect_rules(world: World) {
+  shown = Readout.of(world)
+  if world.is_hidden() {
+    expect world.traced is none
+      and (world.tank.stones.is_empty() or shown.challenge?.curtain == 1.0)
+    return
+  }
+
+  words = world.film.after.grains
+  var counts = List.filled(Pigment.all.size, 0)
+  for word in words { counts[snapshot.pigment_in(word)] += 1 }
+  expect shown.stock.all(line => line.grains == counts[Int(line.pigment)])
+
+  if world.traced?.journey is some(journey) {
+    expect journey.start() == point(F64(journey.grain % 640) + 0.5, F64(journey.grain / 640) + 0.5)
+    drawn = snapshot.place_in(words[journey.grain])
+    expect (journey.end() - point(F64(drawn.x), F64(drawn.y))).length() < 0.1
+  }
+
+  if shown.challenge?.question() is some(asked) {
+    expect shown.tally.moving == 0 and world.film.before.grains == words
+    expect_overlap(words, asked)
+    middles = [asked.older, asked.younger].map(crater => F64(crater.middle))
+    expect world.tank.impacts.map(it => it.x).filter(x => middles.has(x)) == middles
+  }
+}
+
+fn expect_overlap(words: [u32], asked: Question) {
+  expect asked.to - asked.from >= 10
+  for crater in [asked.older, asked.younger] {
+    expect asked.to <= crater.middle - crater.radius or asked.from > crater.middle + crater.radius
+  }
+
+  framed = words.filter(word => F32(asked.from) < snapshot.place_in(word).x < F32(asked.to))
+  for column in asked.from..asked.to {
+    lower = heights_of(framed, column, asked.older.pigment)
+    upper = heights_of(framed, column, asked.younger.pigment)
+    expect lower.size >= 3 and upper.size >= 3
+    expect lower.all(low => upper.all(high => low < high))
+  }
+}
+
+fn heights_of(words: [u32], column: Int, pigment: Pigment) -> List<F32> {
+  words
+    .filter(word => Pigment.all[snapshot.pigment_in(word)] == pigment)
+    .map(word => snapshot.place_in(word))
+    .filter(place => place.x == F32(column) + 0.5)
+    .map(place => place.y)
 }
