@@ -184,6 +184,27 @@ test "the tally counts each color, and choosing one dims the rest" {
   look(tab, () => expect hue_at(tab, 320.0, 143.0) == :red)
 }
 
+test "each color's count lasts through a throw, a replay, an undo and a visit to the challenge" {
+  set_time_limit(240s)
+  tab = open_page()
+  counts = tab.texts(css(".colors button"))
+  touch(tab, 320.0, 160.0)
+  for label in ["Replay", "Undo", "Challenge"] {
+    wait(300ms)
+    expect tab.texts(css(".colors button")) == counts
+    click(tab, label)
+  }
+
+  // A first round has chalk, clay and slate, and a color for each of its three craters.
+  expect (counts.size, tab.count(css(".colors button"))) == (8, 6)
+  click(tab, "Throw")
+  expect tab.texts(css(".colors button")) == counts
+  wait(1200ms)
+  look(tab, () => {
+    expect [143.0, 136.0, 128.0].map(y => hue_at(tab, 320.0, y)) == [:red, :yellow, :green]
+  })
+}
+
 test "smoothing fills a crater with its own layers again" {
   set_time_limit(120s)
   tab = open_page()

@@ -20,8 +20,10 @@ test "most neighbors can be asked about, and the debris that's cited really came
   for seed in 0..10 {
     (secret, tank) = made(count, seed)
     for asked in Quiz(tank.bed, secret.craters).questions {
-      expect first_thrower(tank, asked.from, asked.older)
-        < first_thrower(tank, asked.from, asked.younger)
+      for column in asked.from..asked.to {
+        expect first_thrower(tank, column, asked.older) < first_thrower(tank, column, asked.younger)
+      }
+
       total += 1
     }
   }
