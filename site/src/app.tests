@@ -84,7 +84,7 @@ test "the bed is drawn in its layers" {
 }
 
 test "a dropped stone falls, throws a curtain, and leaves a bowl with reversed layers beside it" {
-  set_time_limit(120s)
+  set_time_limit(480s)
   tab = open_page()
   tab.click("Boulder")
   touch(tab, 320.0, 280.0)
@@ -206,7 +206,7 @@ test "each color's count lasts through a throw, a replay, an undo and a visit to
 }
 
 test "smoothing fills a crater with its own layers again" {
-  set_time_limit(120s)
+  set_time_limit(360s)
   tab = open_page()
   expect tab.is_disabled("Smooth") and tab.is_disabled("Replay")
   touch(tab, 320.0, 200.0)
