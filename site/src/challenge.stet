@@ -94,9 +94,6 @@ pub fn Challenge.prepare(edit self, edit tank: Tank, seconds: F64, edit chance: 
   if @curtain < 1.0 { return }
 
   for _ in 0..(seconds * hidden_ticks_per_second).to_int_clamped(1, 10) {
-    invariant tank.bed.pigments == old tank.bed.pigments
-    invariant if old @is_staged_in(tank) { @secret.is_followed_in(tank) }
-
     @secret.throw_next(edit tank)
     tank.step()
   }

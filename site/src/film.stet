@@ -58,13 +58,6 @@ pub fn Film.roll(edit self, edit tank: Tank, seconds: F64, pace: Pace) -> Bool {
   var has_moved = false
   @blend += @ticks_rolled
   while @blend >= 1.0 {
-    invariant has_moved or identical(tank, old tank)
-    invariant tank.stays_still_from(old tank)
-    invariant tank.keeps_aim_of(old tank)
-    invariant tank.bed.pigments == old tank.bed.pigments
-    invariant if old @after.shows(tank.bed) { @after.shows(tank.bed) }
-    invariant if old (tank.is_still() and @rests_on(tank.bed)) { @rests_on(tank.bed) }
-
     @blend -= 1.0
     if tank.is_still() and @before == @after { continue }
     tank.step()

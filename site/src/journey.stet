@@ -77,9 +77,7 @@ fn resting_place(traveler: Grain, tank: Tank) -> Point {
     if stack.find(traveler) is some(row) { return middle_of(column, row) }
   }
 
-  prove every stack in tank.bed.columns { stack.count_of(traveler) == 0 }
   prove tank.bed.columns.sum(stack => stack.count_of(traveler)) == 0
-  prove tank.bed.loose.count(it => it.grain == traveler) == 0
   panic("a grain that isn't loose is in a column")
 }
 

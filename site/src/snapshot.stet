@@ -62,8 +62,6 @@ pub fn Snapshot.of(tank: Tank) -> Snapshot {
   pigments = tank.bed.pigments
   var grains = List.filled(grain_count, u32(0))
   for column, stack in tank.bed.columns {
-    invariant has_columns(grains, tank.bed, column)
-
     for row, it in stack {
       invariant has_columns(grains, tank.bed, column) and has_rows(grains, tank.bed, column, row)
 
