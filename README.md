@@ -14,22 +14,28 @@ A glass tank holds 96,000 grains in colored layers, seen from the side. Throw a 
 
 ## The rules
 
-These are proved.
+These are proved. The rules about what's on show are claims on `World` itself, so they hold after any command and any frame, including commands that are added later.
 
-- **No grain is lost or doubled.** Each is in exactly one place, at rest or moving. The tally always comes to 96,000, and finds as many of each color as were poured (bed.stet).
-- **A grain keeps its color.** Nothing that moves sand changes one (bed.stet, tank.stet).
+- **No grain is lost or doubled.** Each is in exactly one place, at rest or moving. The tally that the page is given always comes to 96,000, and has one line for each color in the tank, with as many grains as were poured (bed.stet, readout.stet).
+- **A grain keeps its color,** which is the one that was poured at its home. Nothing that moves sand changes it, and nor does undo, replay or smoothing. Painting, the demo and a challenge pour fresh beds. A visit to the challenge leaves your own tank just as it was, unless you go on to Paint (world.stet, commands.stet).
 - **A grain keeps its original position.** Its number is that position, and a new bed has every grain there (grain.stet, bed.stet).
-- **A challenge asks about two craters only if their deposits visibly overlap** in the bed when its quiz is made. That means ten columns in a row, outside both rims, each with at least three grains of the younger crater's color, all of them above at least three of the older's (evidence.stet, challenge.stet).
+- **A journey begins at its grain's original position, and ends where the grain is now,** for as long as it's on show. There's none while a challenge's craters are being made. Tracing a place inside a resting grain finds that grain (journey.stet, world.stet).
+- **The latest snapshot for drawing has each grain's own color and place,** except while a challenge's craters are being made. A place is right to a sixteenth of a millimeter, if it's between 0 and 1,000 mm (snapshot.stet, world.stet).
+- **A challenge asks about two craters only while their deposits visibly overlap.** That means ten columns in a row, outside both rims, each with at least three grains of the younger crater's color, all of them above at least three of the older's. For as long as a question is asked, no grain moves, and the snapshots for drawing are of that bed alone (evidence.stet, lesson.stet, readout.stet).
 - **The evidence never points both ways.** If even one column shows such a stack the other way up, the pair isn't asked about.
-- **Only the first answer to a question counts,** and it's marked right just if it names the question's older crater (quiz.stet).
+- **Of a question's two craters, the one that's marked right is the one whose stone really struck first,** and the other is marked wrong. Only the first answer counts (challenge.stet, quiz.stet, commands.stet).
 
-These are only tested.
+The proofs stop at the values that the views and the shaders are given. These are only tested.
 
-- A stone opens a bowl, raises a rim, throws a curtain and reverses the layers beside it, and the sand then comes to rest.
-- A touch finds the grain under it, and its journey follows the path that it really flew. A slide down a slope is drawn as a straight line.
-- Most neighboring craters do overlap enough to be asked about. The colored debris that a question rests on came from those two craters, which were made in that order. A pupil can't move it, or see behind the curtain.
-- A replay puts every grain in the same place again.
-- The picture and the page's words match the sand. app.tests reads them in a tab with a GPU, which is drawn in software. The page hasn't been run on a real GPU.
+- The picture and the page's words match those values, including a crater's letter and the button for it. A frame is drawn between the last two snapshots, so it's up to a tick behind, or is gliding from one bed to another. app.tests reads it in a tab with a GPU, which is drawn in software. The page hasn't been run on a real GPU.
+- A stone opens a bowl, raises a rim, throws a curtain and reverses the layers beside it, and the sand then comes to rest. No grain leaves the range that a snapshot keeps.
+- A touch is turned into the right place in the tank, and finds a grain that's moving or that it just misses.
+- Between its ends, a journey has the grain's real place at each tick that it flowed or flew, underground too. It leaves out a jostle of under 2 mm that puts the grain back in its cell. Slides aren't recorded, so one straight line joins the end of a trip to the start of the next, or to where the grain is now. Beside a tall heap, that can miss the real slide by more than 15 mm.
+- Most neighboring craters do overlap enough to be asked about, so a round does get its quiz. The colored debris that a question rests on came from those two craters.
+- The curtain is down before a stone falls, and rises as the first question is asked.
+- Undo and smoothing put the grains back, and a replay puts every grain in the same place again.
+
+commands.tests also gives random commands, and checks the questions, the journeys and the counts against the snapshot after each. Indexes, sums, and a few sizes and preconditions are checked as the page runs, wherever they aren't proved.
 
 The impact is a model, and grains don't collide. Underground, sand follows a flow based on Maxwell's Z-model of cratering. The speeds at which it's thrown were tuned by eye, and gravity is weak, so don't take measurements from it. The dust and the shock wave are only light.
 
@@ -42,7 +48,7 @@ It's all in site/src.
 | The record of the grains | grain, bed, layers |
 | The physics | tank, and then impact, flow, stone and settling |
 | Journeys | journal, journey |
-| The challenge | evidence, secret, quiz, challenge, lesson |
+| The challenge | evidence, secret, quiz, challenge, and lesson, which is a part of world |
 | Time and input | world, commands, film, camera, demo |
 | The picture | draw/, from scene |
 | The page | app, session, panels/ |
