@@ -97,3 +97,15 @@ test "a finger that's still down when the next round starts traces nothing behin
   obey(edit world, :point_at(world.camera.to_window(point(320.0, 140.0))))
   expect world.traced is none
 }
+
+test "going straight from a question to Paint ends the round, and a stroke then paints" {
+  var world = World()
+  obey(edit world, :enter(:challenge))
+  wait_for_curtain(edit world)
+  obey(edit world, :enter(:painting))
+  expect world.challenge is none and world.tank == World().tank
+
+  obey(edit world, :choose_paint(:clay))
+  tap(edit world, 320.0, 100.5)
+  expect world.tank.bed.count(:clay) == 3 * 640
+}
