@@ -41,6 +41,10 @@ spec fn paints(command: Command, world: World) -> Bool {
   }
 }
 
+spec fn shows_its_mode(world: World) -> Bool {
+  (world.settings.mode == :challenge) == (world.challenge is not none)
+}
+
 pub fn obey(edit world: World, command: Command) {
   // Either answer that's offered is marked right just if that crater's stone really fell first.
   claim if command is :answer(chosen) and old world.open_question() is some(asked) {
@@ -51,6 +55,14 @@ pub fn obey(edit world: World, command: Command) {
   }
 
   claim if command is not :enter(_) | :next_round { world.keeps_evidence_of(old world) }
+
+  // A round is on show for just as long as its tab is open.
+  claim if old shows_its_mode(world) { shows_its_mode(world) }
+
+  // Painting isn't refused.
+  claim if command is :choose_pattern(pattern) and old shows_its_mode(world) {
+    world.settings.mode != :painting or world.layers == Layers.of(pattern)
+  }
 
   // Only painting changes the person's colors, and a challenge's are only on show during it.
   claim if not paints(command, old world) {
