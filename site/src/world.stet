@@ -177,7 +177,7 @@ pub fn World.enter(edit self, mode: Mode) {
   @camera.pull_back()
   match mode {
     :throwing => if @set_aside is some(own) { @show(own) }
-    :painting => @smooth()
+    :painting => @show(Tank(@layers.pour()))
     :challenge => @start_round()
   }
 }
