@@ -376,3 +376,17 @@ test "the brush shows its color at the pointer's depth, beside the ruler's numbe
   number = tab.bounding_box(css(".ruler", text: "50"))
   expect (number.y + number.height / 2.0 - pixel_of(tab, 0.0, 100.0).1).abs() < 1.0
 }
+
+test "the arrow keys pass through Paint on the way to the challenge, and the craters outlast that" {
+  set_time_limit(120s)
+  tab = open_page()
+  touch(tab, 320.0, 160.0)
+  tab.focus("Throw")
+  for label in ["Paint", "Challenge", "Throw"] {
+    tab.press("right")
+    wait(50ms)
+    expect tab.texts(css("[aria-selected=true]")) == [label]
+  }
+
+  expect not tab.is_disabled("Smooth") and not tab.is_disabled("Replay")
+}
