@@ -73,9 +73,10 @@ pub fn obey(edit world: World, command: Command) {
     world.tank.bed.pigments == old world.tank.bed.pigments
   }
 
-  // A visit to the challenge leaves their tank just as it was, unless they go on to paint.
-  claim if command == :enter(:challenge) or old world.challenge is not none {
-    command == :enter(:painting) or identical(world.own_tank(), old world.own_tank())
+  // Neither changing tabs nor anything in a challenge disturbs their tank, or what they can undo.
+  claim if command is :enter(_) or old world.challenge is not none {
+    identical(world.own_tank(), old world.own_tank())
+      and identical(world.own_last_throw(), old world.own_last_throw())
   }
 
   if world.challenge is not none and command is :demonstrate(_) { return }

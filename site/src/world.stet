@@ -118,6 +118,8 @@ pub fn World.is_hidden(self) -> Bool { @challenge?.is_hidden() == true }
 // The tank that the person throws at, whether or not it's on show.
 pub spec fn World.own_tank(self) -> Tank { @set_aside else @tank }
 
+pub spec fn World.own_last_throw(self) -> LastThrow? { @last_throw }
+
 // The stone that letting go would throw.
 pub fn World.held_stone(self) -> Stone? {
   :aiming(from) = @grip else return none
