@@ -8,7 +8,7 @@ A glass tank holds 96,000 grains in colored layers, seen from the side. Throw a 
 
 - **Throw.** Tap the air to drop a stone, or drag to aim one. Slow it down, pause, replay, undo, or smooth the bed to send every grain home. A bed takes 100 stones.
 - **Trace.** Touch any grain to draw its journey from its original depth. To catch one in the air, slow down or pause first. Choose a color in the tally to see where all of it went.
-- **Paint** your own layers, or pour a pattern. Opening Paint smooths the bed, and each stroke pours a fresh one.
+- **Paint** your own layers, or pour a pattern. Paint shows a level bed, and each stroke pours a fresh one. Your craters come back if you leave the layers as they were.
 - **Challenge.** Three to five stones fall behind a curtain, each onto a pocket of its own color. Say which of two craters is older from how their blankets lie, and then watch what really happened. Craters whose debris doesn't meet aren't asked about, so the answers may settle only part of the order.
 - **Look closer** with the wheel, a pinch or the buttons. Pan with two fingers or the right mouse button.
 
@@ -17,7 +17,7 @@ A glass tank holds 96,000 grains in colored layers, seen from the side. Throw a 
 These are proved. The rules about what's on show are claims on `World` itself, so they hold after any command and any frame, including commands that are added later.
 
 - **No grain is lost or doubled.** Each is in exactly one place, at rest or moving. The tally that the page is given always comes to 96,000, and has one line for each color in the tank, with as many grains as were poured (bed.stet, readout.stet).
-- **A grain keeps its color,** which is the one that was poured at its home. Nothing that moves sand changes it, and nor does undo, replay or smoothing. Painting, the demo and a challenge pour fresh beds. A visit to the challenge leaves your own tank just as it was, unless you go on to Paint (world.stet, commands.stet).
+- **A grain keeps its color,** which is the one that was poured at its home. Nothing that moves sand changes it, and nor does undo, replay or smoothing. Painting, the demo and a challenge pour fresh beds. Changing tabs, and whatever you do in a challenge, leaves your own tank just as it was, along with the throw that you can undo (world.stet, commands.stet).
 - **A grain keeps its original position.** Its number is that position, and a new bed has every grain there (grain.stet, bed.stet).
 - **A journey begins at its grain's original position, and ends where the grain is now,** for as long as it's on show. There's none while a challenge's craters are being made. Tracing a place inside a resting grain finds that grain (journey.stet, world.stet).
 - **The latest snapshot for drawing has each grain's own color and place,** except while a challenge's craters are being made. A place is right to a sixteenth of a millimeter, if it's between 0 and 1,000 mm (snapshot.stet, world.stet).

@@ -18,13 +18,13 @@ view Page() {
           id="modes"
           aria-label="Mode"
           items={Mode.all}
-          selected={session.shown.settings.mode}
+          selected={session.shown.mode}
           on.select={session.send(:enter(value))}
         >
           view label(mode) { {mode.label} }
         </tabs.Tabs>
         <tabs.Panel id="modes">
-          match session.shown.settings.mode {
+          match session.shown.mode {
             :throwing => <Throwing/>
             :painting => <Painting/>
             :challenge => <Questions/>

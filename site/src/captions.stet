@@ -6,7 +6,7 @@ import ./pigment { Pigment }
 import ./world { World }
 
 pub fn hint(world: World) -> Text {
-  if world.settings.mode == :painting {
+  if world.mode() == :painting {
     return "Choose a color, and drag up or down in the bed to paint its layers."
   }
 

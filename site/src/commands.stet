@@ -35,14 +35,10 @@ pub type Command =
 spec fn paints(command: Command, world: World) -> Bool {
   match command {
     :choose_pattern(_) => true
-    :press(_) => world.settings.mode == :painting
+    :press(_) => world.mode() == :painting
     :point_at(_) => world.grip is :painting(_)
     else => false
   }
-}
-
-spec fn shows_its_mode(world: World) -> Bool {
-  (world.settings.mode == :challenge) == (world.challenge is not none)
 }
 
 pub fn obey(edit world: World, command: Command) {
@@ -56,12 +52,12 @@ pub fn obey(edit world: World, command: Command) {
 
   claim if command is not :enter(_) | :next_round { world.keeps_evidence_of(old world) }
 
-  // A round is on show for just as long as its tab is open.
-  claim if old shows_its_mode(world) { shows_its_mode(world) }
+  // Choosing a tab opens it, and nothing else does.
+  claim world.mode() == if command is :enter(chosen) { chosen } else { old world.mode() }
 
   // Painting isn't refused.
-  claim if command is :choose_pattern(pattern) and old shows_its_mode(world) {
-    world.settings.mode != :painting or world.layers == Layers.of(pattern)
+  claim if command is :choose_pattern(pattern) and world.mode() == :painting {
+    world.layers == Layers.of(pattern)
   }
 
   // Only painting changes the person's colors, and a challenge's are only on show during it.
@@ -79,7 +75,7 @@ pub fn obey(edit world: World, command: Command) {
       and identical(world.own_last_throw(), old world.own_last_throw())
   }
 
-  if world.challenge is not none and command is :demonstrate(_) { return }
+  if world.mode() != :throwing and command is :demonstrate(_) { return }
   if command is :press(_) | :replay | :undo | :smooth | :enter(_) | :move_camera(_) | :zoom_by(_) {
     world.demo = none
   }
@@ -114,14 +110,14 @@ fn press(edit world: World, pixel: Point) {
   place = world.camera.to_tank(pixel)
   world.pointer = pixel
   if world.is_hidden() { return }
-  if world.settings.mode == :painting { return paint(edit world) }
+  if world.mode() == :painting { return paint(edit world) }
 
   // At full speed, a grain that happens to be flying past mustn't spoil a throw.
   is_air = world.tank.is_air_at(place)
   world.stop_tracing()
   if (not is_air or world.settings.pace != :normal) and world.trace_at(place) {
     world.grip = :tracing
-  } else if is_air and world.settings.mode == :throwing {
+  } else if is_air and world.mode() == :throwing {
     world.grip = :aiming(pixel)
   }
 }

@@ -113,6 +113,21 @@ test "painting the air changes nothing" {
   expect world.tank == World().tank
 }
 
+test "Paint shows a level bed, and the craters come back unless other layers were painted" {
+  (has_painted, by_way_of) = (each(false, true), each(Mode.painting, :challenge))
+  var world = World()
+  tap(edit world, 300.0, 200.0)
+  run_for(edit world, 3)
+  cratered = copy world.tank
+  obey(edit world, :enter(:painting))
+  expect world.tank == World().tank
+
+  if has_painted { obey(edit world, :choose_pattern(:moon)) }
+  for mode in [by_way_of, :throwing] { obey(edit world, :enter(mode)) }
+  expect world.tank.bed == if has_painted { Layers.of(:moon).pour() } else { cratered.bed }
+  expect Readout.of(world).can_undo == not has_painted
+}
+
 test "a tap drops a stone straight, even while the camera is moving" {
   var world = World()
   obey(edit world, :zoom_by(3.0))

@@ -20,6 +20,8 @@ pub spec fn World.keeps_evidence_of(self, was: World) -> Bool {
 }
 
 pub fn World.start_round(edit self) {
+  proved require @set_aside?.layers == @layers
+
   next = Challenge((@challenge?.round else 0) + 1, edit @chance)
   @show(Tank(next.secret.pour()), next)
   @settings.spotlight = none

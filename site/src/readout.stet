@@ -4,9 +4,10 @@ import ./camera { Camera }
 import ./captions { Caption }
 import ./challenge { Challenge }
 import ./grain { grain_count }
-import ./world { Settings, World }
+import ./world { Mode, Settings, World }
 
 pub data Readout {
+  mode: Mode = :throwing,
   settings: Settings = Settings {},
   tally: Tally = Tally { resting: grain_count, moving: 0 },
   stock: List<Stock> = [],
@@ -33,6 +34,7 @@ pub fn Readout.of(world: World) -> Readout {
   }
 
   Readout {
+    mode: world.mode(),
     settings: world.settings,
     tally: world.tank.bed.tally(),
     stock: world.stock,

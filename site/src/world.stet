@@ -37,14 +37,15 @@ pub data Settings {
   pace: Pace = :normal,
   spotlight: Pigment? = none,
   paint: Pigment = :coral,
-  mode: Mode = :throwing,
 }
 
 // The latest stone, and the tank as it was before.
 pub data LastThrow { tank: Tank, stone: Stone }
 
-// `stock` is counted again whenever the sand stops. `pointer` is in the window's pixels. The
-// person's own tank is `set_aside` during a challenge.
+// The person's own tank while another is on show, and the layers that it was poured in.
+pub data SetAside { layers: Layers, tank: Tank, last_throw: LastThrow? }
+
+// `stock` is counted again whenever the sand stops. `pointer` is in the window's pixels.
 pub type World {
   pub readonly layers: Layers,
   pub readonly tank: Tank,
@@ -58,7 +59,7 @@ pub type World {
   pub readonly last_throw: LastThrow? = none,
   is_replaying: Bool = false,
   pub readonly challenge: Challenge? = none,
-  pub readonly set_aside: Tank? = none,
+  pub readonly set_aside: SetAside? = none,
   pub demo: Demo? = none,
   pub chance: random.Rng,
 }
@@ -69,8 +70,12 @@ pub type World {
     @layers.give(@tank.bed.pigments)
   }
   claim if @last_throw is some(last) { @layers.give(last.tank.bed.pigments) }
-  claim if @set_aside is some(own) { @layers.give(own.bed.pigments) }
-  claim (@set_aside is none) == (@challenge is none)
+  claim if @set_aside is some(own) {
+    own.layers.give(own.tank.bed.pigments)
+      and if own.last_throw is some(last) { own.layers.give(last.tank.bed.pigments) }
+  }
+  // The person's own tank is waiting for them when a challenge ends.
+  claim @challenge is none or @set_aside?.layers == @layers
   claim bed.is_stock_of(@stock, @tank.bed.pigments)
   // For as long as a question is asked, the sand on show is still, and the question is fair in it.
   claim if @challenge is some(round) { round.is_staged_in(@tank) and @last_throw is none }
@@ -115,10 +120,26 @@ pub fn World.advance(edit self, seconds: F64) {
 
 pub fn World.is_hidden(self) -> Bool { @challenge?.is_hidden() == true }
 
-// The tank that the person throws at, whether or not it's on show.
-pub spec fn World.own_tank(self) -> Tank { @set_aside else @tank }
+// The open tab follows from what's on show, so the two can't disagree.
+pub fn World.mode(self) -> Mode {
+  if @challenge is not none {
+    :challenge
+  } else if @set_aside is not none {
+    :painting
+  } else {
+    :throwing
+  }
+}
 
-pub spec fn World.own_last_throw(self) -> LastThrow? { @last_throw }
+// The tank that the person throws at, whether or not it's on show. Once they've painted other
+// layers, it's the fresh bed of those.
+pub spec fn World.own_tank(self) -> Tank {
+  if @set_aside is some(own) and own.layers == @layers { own.tank } else { @tank }
+}
+
+pub spec fn World.own_last_throw(self) -> LastThrow? {
+  if @set_aside is some(own) and own.layers == @layers { own.last_throw } else { @last_throw }
+}
 
 // The stone that letting go would throw.
 pub fn World.held_stone(self) -> Stone? {
@@ -143,15 +164,14 @@ fn World.show(edit self, take tank: Tank, take round: Challenge? = none) {
     staged.is_staged_in(tank)
       and staged.question() is none
       and staged.secret.gives(tank.bed.pigments)
+      and @set_aside?.layers == @layers
   } else {
     @layers.give(tank.bed.pigments)
   }
 
   @film.glide_to(tank)
   @stock = tank.bed.stock()
-  outgoing = replace(edit @tank, tank)
-  if round is none { @set_aside = none } else if @challenge is none { @set_aside = outgoing }
-  (@challenge, @last_throw, @traced) = (round, none, none)
+  (@tank, @challenge, @last_throw, @traced) = (tank, round, none, none)
   if @is_replaying { @set_pace(:normal) }
 }
 
@@ -172,16 +192,28 @@ pub fn World.pointer_depth(self) -> Int? {
   (bed_depth - @camera.to_tank(try @pointer).y).floor().to_int_clamped(-1000, 1000)
 }
 
+// The person's craters come back when they do, unless they've painted other layers meanwhile.
 pub fn World.enter(edit self, mode: Mode) {
-  if mode == @settings.mode { return }
-  @settings = Settings { ..@settings, mode, spotlight: none }
-  (@grip, @traced) = (:open, none)
+  if mode == @mode() { return }
+  if @set_aside?.layers != @layers {
+    @set_aside = SetAside { layers: @layers, tank: @tank, last_throw: @last_throw }
+  }
+
+  (@grip, @settings.spotlight) = (:open, none)
   @camera.pull_back()
   match mode {
-    :throwing => if @set_aside is some(own) { @show(own) }
+    :throwing => @bring_back_own()
     :painting => @show(Tank(@layers.pour()))
     :challenge => @start_round()
   }
+}
+
+fn World.bring_back_own(edit self) {
+  proved require @set_aside?.layers == @layers
+
+  own = copy (@set_aside else panic("a tank was set aside"))
+  @show(own.tank)
+  (@set_aside, @last_throw) = (none, own.last_throw)
 }
 
 // A grain that's being traced still is.

@@ -9,7 +9,7 @@ import ./marks { Mark, dot, line }
 const chalk = rgba(0.9, 0.85, 0.7, 0.85)
 
 pub fn marks_for(world: World) -> List<Mark> {
-  if world.settings.mode == :painting { brush(world) } else { aim_of_stone(world) }
+  if world.mode() == :painting { brush(world) } else { aim_of_stone(world) }
 }
 
 fn brush(world: World) -> List<Mark> {
