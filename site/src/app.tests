@@ -390,3 +390,27 @@ test "the arrow keys pass through Paint on the way to the challenge, and the cra
 
   expect not tab.is_disabled("Smooth") and not tab.is_disabled("Replay")
 }
+
+fn pinch(tab: BrowserTab, y: F64) {
+  for (finger, x) in [(1, 300.0), (2, 400.0)] {
+    (across, down) = pixel_of(tab, x, y)
+    tab.finger_down(css("canvas"), across, down, finger: finger)
+    wait(50ms)
+  }
+
+  for finger in [1, 2] { tab.finger_up(finger: finger) }
+  wait(50ms)
+}
+
+test "a pinch keeps the journey that's on show, and paints nothing" {
+  set_time_limit(120s)
+  tab = open_page()
+  touch(tab, 100.0, 128.5)
+  pinch(tab, 60.0)
+  expect tab.texts(css(".caption strong")) == ["Jade grain, from 21 mm down"]
+
+  click(tab, "Paint")
+  counts = tab.texts(css(".colors button"))
+  pinch(tab, 60.0)
+  expect tab.texts(css(".colors button")) == counts
+}
