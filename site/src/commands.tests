@@ -146,8 +146,12 @@ test "new layers aren't left dimmed for a color that they don't have" {
   expect world.settings.spotlight is none
 }
 
+fn any_pixel(edit chance: random.Rng) -> Point {
+  point(chance.float() * 1100.0 - 70.0, chance.float() * 600.0 - 50.0)
+}
+
 fn any_command(world: World, edit chance: random.Rng) -> Command {
-  pixel = point(chance.float() * 1100.0 - 70.0, chance.float() * 600.0 - 50.0)
+  pixel = any_pixel(edit chance)
   choices: List<Command> = [
     :press(pixel),
     :press(pixel),
@@ -183,6 +187,34 @@ test "whatever a person does, nothing panics, and the picture is of the tank as 
     expect world.is_hidden() or world.film.after.grains == Snapshot.of(world.tank).grains
     expect Readout.of(world).stock.sum(line => line.grains) == 96_000
     expect_rules(world)
+  }
+}
+
+test "wherever a press goes, canceling it leaves the layers, the craters and the journey alone" {
+  set_time_limit(180s)
+  (mode, pace) = (each(Mode.throwing, :painting, :challenge), each(Pace.normal, :paused))
+  var start = World(), chance = random.new(Int(mode))
+  tap(edit start, 300.0, 200.0)
+  run_for(edit start, 1)
+  for command in [Command.choose_pace(pace), :enter(mode)] { obey(edit start, command) }
+  while start.is_hidden() { start.advance(0.05) }
+
+  for _ in 0..20 {
+    var world = copy start
+    if chance.below(3) > 0 {
+      for command in [Command.press(any_pixel(edit chance)), :release] { obey(edit world, command) }
+    }
+
+    var untouched = copy world
+    obey(edit world, :press(any_pixel(edit chance)))
+    for _ in 0..chance.below(3) { obey(edit world, :point_at(any_pixel(edit chance))) }
+    for command in [Command.leave, :release] { obey(edit world, command) }
+    expect world.layers == untouched.layers
+    expect world.traced?.journey == untouched.traced?.journey
+
+    obey(edit world, :enter(:throwing))
+    obey(edit untouched, :enter(:throwing))
+    expect world.tank == untouched.tank
   }
 }
 
