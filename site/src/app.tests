@@ -233,6 +233,19 @@ test "painted layers are drawn, and are still there to throw at" {
   expect tab.is_visible("Saffron 1,920") and tab.is_visible("Boulder")
 }
 
+test "a stroke that's let go below the canvas is kept" {
+  set_time_limit(120s)
+  tab = open_page()
+  click(tab, "Paint")
+  click(tab, "Paint with clay")
+  hover(tab, 300.0, 8.5)
+  tab.pointer_down()
+  hover(tab, 300.0, -50.0)
+  tab.pointer_up()
+  wait(50ms)
+  expect tab.is_visible("Clay 6,400")
+}
+
 test "zooming in thickens the layers, and a pinch throws no stone" {
   set_time_limit(120s)
   tab = open_page()

@@ -8,9 +8,9 @@ import ./layers { Layers, Pattern }
 import ./pigment { Pigment }
 import ./places { Point }
 import ./stone { Weight }
-import ./world { Mode, World }
+import ./world { BeforePress, Mode, World }
 
-// Points are in the window's pixels.
+// Points are in the window's pixels. `leave` cancels any press, as when it turns into a pinch.
 pub type Command =
   | press(Point)
   | point_at(Point)
@@ -36,7 +36,7 @@ spec fn paints(command: Command, world: World) -> Bool {
   match command {
     :choose_pattern(_) => true
     :press(_) => world.mode() == :painting
-    :point_at(_) => world.grip is :painting(_)
+    :point_at(_) | :leave => world.grip is :painting(_)
     else => false
   }
 }
@@ -84,7 +84,7 @@ pub fn obey(edit world: World, command: Command) {
     :press(pixel) => press(edit world, pixel)
     :point_at(pixel) => point_at(edit world, pixel)
     :release => release(edit world)
-    :leave => (world.pointer, world.grip) = (none, :open)
+    :leave => leave(edit world)
     :move_camera(gesture) => world.camera.follow(gesture)
     :zoom_by(factor) => world.camera.zoom_by(factor)
     :choose_weight(weight) => world.settings.weight = weight
@@ -109,6 +109,7 @@ pub fn obey(edit world: World, command: Command) {
 fn press(edit world: World, pixel: Point) {
   place = world.camera.to_tank(pixel)
   world.pointer = pixel
+  world.before_press = BeforePress { layers: world.layers, traced: world.traced?.journey.grain }
   if world.is_hidden() { return }
   if world.mode() == :painting { return paint(edit world) }
 
@@ -137,5 +138,14 @@ fn paint(edit world: World) {
 
 fn release(edit world: World) {
   if world.held_stone() is some(stone) { world.throw(stone) }
-  world.grip = :open
+  (world.grip, world.before_press) = (:open, none)
+}
+
+fn leave(edit world: World) {
+  if world.before_press.take() is some(before) {
+    if world.grip is :painting(_) { world.pour(before.layers) }
+    if before.traced is some(it) { world.trace(it) } else { world.stop_tracing() }
+  }
+
+  (world.pointer, world.grip) = (none, :open)
 }

@@ -8,7 +8,7 @@ import ./challenge { Challenge }
 import ./demo { Demo }
 import ./evidence { Crater, Question }
 import ./film { Film, Pace }
-import ./grain { bed_depth }
+import ./grain { Grain, bed_depth }
 import ./journey { Journey }
 import ./layers { Layers }
 import ./pigment { Pigment }
@@ -26,6 +26,9 @@ pub table Mode | label: Str {
 
 // What a press is doing, for as long as it's held. `from` is in the window's pixels.
 pub type Grip = open | aiming(from: Point) | tracing | painting(depth: Int)
+
+// What a press that's held may have changed, for putting back if it's canceled.
+pub data BeforePress { layers: Layers, traced: Grain? }
 
 // The journey of the grain that was last touched, and how long it has been on show.
 pub data Trace { journey: Journey, seconds: F64 = 0.0 }
@@ -55,6 +58,7 @@ pub type World {
   pub settings: Settings = Settings {},
   pub pointer: Point? = none,
   pub grip: Grip = :open,
+  pub before_press: BeforePress? = none,
   pub readonly traced: Trace? = none,
   pub readonly last_throw: LastThrow? = none,
   is_replaying: Bool = false,
@@ -199,7 +203,7 @@ pub fn World.enter(edit self, mode: Mode) {
     @set_aside = SetAside { layers: @layers, tank: @tank, last_throw: @last_throw }
   }
 
-  (@grip, @settings.spotlight) = (:open, none)
+  (@grip, @before_press, @settings.spotlight) = (:open, none, none)
   @camera.pull_back()
   match mode {
     :throwing => @bring_back_own()
@@ -221,7 +225,7 @@ pub fn World.undo(edit self) {
   last = @last_throw.take() else return
   followed = @traced?.journey.grain
   @show(last.tank)
-  if followed is some(it) { @traced = Trace { journey: Journey.of(it, @tank) } }
+  if followed is some(it) { @trace(it) }
 }
 
 // Throws the last stone again, in slow motion until the sand stops.
@@ -235,9 +239,13 @@ pub fn World.replay(edit self) {
 // Traces the grain at a place, and says whether there was one.
 pub fn World.trace_at(edit self, place: Point) -> ignorable Bool {
   if @is_hidden() { return false }
-  touched = journey.grain_near(place, @tank) else return false
-  @traced = Trace { journey: Journey.of(touched, @tank), seconds: @traced?.seconds else 0.0 }
+  @trace(journey.grain_near(place, @tank) else return false)
   true
+}
+
+pub fn World.trace(edit self, traveler: Grain) {
+  if @is_hidden() { return }
+  @traced = Trace { journey: Journey.of(traveler, @tank), seconds: @traced?.seconds else 0.0 }
 }
 
 pub fn World.stop_tracing(edit self) { @traced = none }

@@ -55,7 +55,7 @@ view Glass() {
     on.pointermove={move(event)}
     on.pointerup={let_go(event, :release)}
     on.pointercancel={let_go(event, :leave)}
-    on.pointerleave={send(:leave)}
+    on.pointerleave={if @pointers.count() == 0 { send(:leave) }}
     on.wheel.prevent={send(
       :move_camera(gestures.wheel(event, always_zooms: event.dx.abs() <= event.dy.abs()))
     )}
