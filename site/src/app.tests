@@ -246,6 +246,20 @@ test "a stroke that's let go below the canvas is kept" {
   expect tab.is_visible("Clay 6,400")
 }
 
+test "a level stroke in a new color paints one thin layer, on a laptop's screen" {
+  set_time_limit(120s)
+  tab = open_page(1280, 720)
+  click(tab, "Paint")
+  click(tab, "Paint with clay")
+  tab.point_at(css("canvas"), 200.0, 500.0)
+  tab.pointer_down()
+  wait(100ms)
+  tab.point_at(css("canvas"), 300.0, 500.0)
+  tab.pointer_up()
+  wait(50ms)
+  expect tab.texts(css(".colors button")).filter(it => it.starts_with("Clay")) == ["Clay 1,920"]
+}
+
 test "zooming in thickens the layers, and a pinch throws no stone" {
   set_time_limit(120s)
   tab = open_page()
