@@ -380,6 +380,37 @@ test "on a phone, the tank keeps most of the screen, and no control is cut off" 
   expect not tab.overflows_horizontally(css(".dock"))
 }
 
+fn canvas_heights(tab: BrowserTab) -> List<F64> {
+  var heights = List<F64>()
+  for width in 340..1600 by 45 {
+    tab.resize(width, 560)
+    heights.push(tab.bounding_box(css("canvas")).height)
+  }
+
+  tab.resize(692, 560)
+  wait(50ms)
+  heights
+}
+
+test "at any width, the tank stays put whatever the tally says" {
+  set_time_limit(240s)
+  tab = open_page()
+  at_rest = canvas_heights(tab)
+  click(tab, "Boulder")
+  touch(tab, 320.0, 160.0)
+  click(tab, "Pause")
+  expect not tab.has_text(css(".total"), " 0 moving")
+  expect canvas_heights(tab) == at_rest
+
+  click(tab, "Paint")
+  click(tab, "Paint with clay")
+  with_eight_colors = canvas_heights(tab)
+  touch(tab, 320.0, 60.0)
+  expect tab.count(css(".colors button")) == 9 and canvas_heights(tab) == with_eight_colors
+  click(tab, "Pinstripes")
+  expect tab.count(css(".colors button")) == 3 and canvas_heights(tab) == with_eight_colors
+}
+
 test "a falling stone is drawn on its way down" {
   set_time_limit(120s)
   tab = open_page()
