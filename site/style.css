@@ -32,7 +32,7 @@ hgroup h1 { margin: 0; font: 500 clamp(1.25rem, 2.2vw, 1.9rem)/1.2 Georgia, "Iow
 hgroup p { margin: 0.3rem 0 0; font-size: 0.9rem; color: #b4b6cf; }
 
 .dock { display: grid; grid-template-columns: minmax(0, 1fr); gap: 0.55rem; padding: 0.7rem max(0.75rem, 3.6%); background: #12131f; color: #e6e3ee; }
-.controls, [role="tabpanel"], .tally { display: flex; flex-wrap: wrap; align-items: center; gap: 0.5rem 1rem; }
+.controls, [role="tabpanel"] { display: flex; flex-wrap: wrap; align-items: center; gap: 0.5rem 1rem; }
 
 [role="tablist"] { flex: none; margin: 0 0.75rem 0 0; }
 [role="tabpanel"] { flex: 1 1 20rem; min-height: 2.5rem; margin: 0; padding: 0; }
@@ -48,10 +48,15 @@ hgroup p { margin: 0.3rem 0 0; font-size: 0.9rem; color: #b4b6cf; }
 .progress .wrong::after { content: "×"; }
 .actions { display: flex; flex-wrap: wrap; }
 
-.tally { font-size: 0.82rem; font-variant-numeric: tabular-nums; }
-.colors { display: flex; flex-wrap: wrap; }
-.colors button { padding-inline: 0.55rem; font-size: inherit; }
-.total { margin: 0 0 0 auto; color: #a3a5bd; }
+/* The tally's height depends only on the window, or painting would move the tank under the brush. */
+.tally {
+  display: grid; grid-template-columns: repeat(auto-fill, minmax(7.2rem, 1fr)); align-items: center;
+  font-size: 0.82rem; font-variant-numeric: tabular-nums; white-space: nowrap;
+}
+.colors { display: contents; }
+.colors > * { height: 1.75rem; min-height: 0; }
+.colors button { justify-content: start; padding-block: 0; padding-inline: 0.4rem 0; font-size: inherit; }
+.total { grid-column: span 3 / -1; margin: 0; text-align: right; color: #a3a5bd; }
 .total strong { color: #f4ead5; }
 
 /* On a small screen the dock gives up what room it can, and the colors scroll sideways. */
@@ -63,6 +68,8 @@ hgroup p { margin: 0.3rem 0 0; font-size: 0.9rem; color: #b4b6cf; }
   .segmented button, .actions button { padding-inline: 0.45rem; font-size: 0.8rem; }
   .paints button { font-size: 1.5rem; }
   .prompt { min-width: 18rem; font-size: 0.95rem; }
-  .colors { flex: 1 1 18rem; flex-wrap: nowrap; overflow-x: auto; scrollbar-width: none; }
-  .colors button { flex: none; }
+  .tally { display: flex; flex-wrap: wrap; justify-content: end; }
+  .colors { display: flex; flex: 1 1 18rem; overflow-x: auto; scrollbar-width: none; }
+  .colors button { flex: none; padding-inline: 0.55rem; }
+  .total { width: 19.5rem; }
 }

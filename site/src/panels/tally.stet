@@ -1,4 +1,5 @@
 // The count of the grains, in all and by color.
+import ../pigment { Pigment }
 import ../session
 import ./swatch { Swatch }
 
@@ -19,6 +20,9 @@ pub view Tally() {
           "{line.pigment.label} {line.grains.with_commas()}"
         </button>
       }
+
+      // These keep room for the colors that the bed doesn't have.
+      for _ in session.shown.stock.size..Pigment.all.size { <span></span> }
     </div>
     <p class="total">
       "{@counted.resting.with_commas()} at rest + {@counted.moving.with_commas()} moving = "
