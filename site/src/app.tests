@@ -118,6 +118,27 @@ test "the craters are still there after the GPU is lost" {
   look(tab, () => expect (hue_at(tab, 320.0, 143.0), hue_at(tab, 60.0, 143.0)) == (:dark, :red))
 }
 
+test "a brush that's let go while the GPU is lost paints no more" {
+  set_time_limit(120s)
+  tab = open_page()
+  click(tab, "Paint")
+  hover(tab, 300.0, 120.0)
+  let_go_without_gpu(tab)
+  counts = tab.texts(css(".colors button"))
+  hover(tab, 300.0, 20.0)
+  wait(50ms)
+  expect tab.texts(css(".colors button")) == counts
+}
+
+fn let_go_without_gpu(tab: BrowserTab) {
+  tab.pointer_down()
+  wait(50ms)
+  tab.lose_gpu(1s)
+  wait(100ms)
+  tab.pointer_up()
+  wait(3s)
+}
+
 test "a browser with no GPU is told so" {
   tab = open_tab("/")
   expect tab.is_visible("This page needs a browser with WebGPU.")
