@@ -130,6 +130,20 @@ test "a brush that's let go while the GPU is lost paints no more" {
   expect tab.texts(css(".colors button")) == counts
 }
 
+test "no kind of press outlasts a lost GPU" {
+  set_time_limit(240s)
+  (mode, y) = each(("Throw", 250.0), ("Throw", 120.0), ("Paint", 120.0))
+  tab = open_page()
+  click(tab, mode)
+  before = tab.screen()
+  hover(tab, 300.0, y)
+  let_go_without_gpu(tab)
+  hover(tab, 200.0, 20.0)
+  wait(50ms)
+  expect tab.screen() == before
+  if y > 150.0 { look(tab, () => expect hue_at(tab, 299.0, y + 1.0) == :dark) }
+}
+
 fn let_go_without_gpu(tab: BrowserTab) {
   tab.pointer_down()
   wait(50ms)
