@@ -36,11 +36,15 @@ pub fn play(canvas: HTMLCanvasElement) {
 
     // A hidden tab gets no frames, and a slow computer few, so the gap is limited.
     seconds = min(now - replace(edit last_frame, now), 50.0) / 1000.0
-    if @has_gpu != true { continue }
-
-    graphics.resize_to_display(canvas)
     world.camera.resize(F64(canvas.client_width), F64(canvas.client_height))
     for command in replace(edit @waiting, []) { commands.obey(edit world, command) }
+    if @has_gpu != true {
+      // Nothing is sent while there's no picture, so the end of a press would never be heard.
+      commands.obey(edit world, :leave)
+      continue
+    }
+
+    graphics.resize_to_display(canvas)
     world.advance(seconds)
     scene.draw(world, canvas)
     @shown = Readout.of(world)
