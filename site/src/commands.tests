@@ -1,6 +1,7 @@
 import random
 import ./captions
 import ./evidence { Question }
+import ./grain { Grain }
 import ./helpers { drag, run_for, tap }
 import ./places { point }
 import ./readout { Readout }
@@ -59,6 +60,27 @@ test "a flying grain that's touched during a pause is followed until it lands" {
   run_for(edit world, 5)
   expect world.tank.stones.size == 1 and world.traced?.journey.grain == flying.grain
   expect flying.motion.y > 200.0 and world.traced is some(traced) and traced.journey.end().y < 170.0
+}
+
+// Where the shader puts a grain in this frame.
+fn drawn_place(world: World, it: Grain) -> Point {
+  film = world.film
+  (from, to) = (snapshot.place_in(film.before.grains[it]), snapshot.place_in(film.after.grains[it]))
+  place = from.mix(to, F32(film.blend))
+  point(F64(place.x), F64(place.y))
+}
+
+test "during a pause, a flying grain is traced by touching it where it's drawn" {
+  var world = World()
+  tap(edit world, 320.0, 200.0)
+  run_for(edit world, 1)
+  obey(edit world, :choose_pace(:paused))
+  world.advance(0.05)
+  flying = copy (world.tank.bed.loose.first_where(it => 180.0 < it.motion.y < 190.0)
+    else panic("no curtain"))
+  drawn = drawn_place(world, flying.grain)
+  tap(edit world, drawn.x, drawn.y)
+  expect world.traced?.journey.grain == flying.grain
 }
 
 test "a replay is slow, keeps its traced grain, and puts every grain in the same place again" {

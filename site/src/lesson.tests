@@ -54,6 +54,17 @@ test "after the last answer, the same craters are made again in the open" {
   expect world.tank.bed == bed
 }
 
+test "as the stones are thrown again, a grain can be caught in the air" {
+  var world = World()
+  obey(edit world, :enter(:challenge))
+  wait_for_curtain(edit world)
+  answer_all(edit world)
+  while not world.tank.bed.loose.any(it => it.motion.y > 200.0) { world.advance(0.05) }
+  flying = copy (world.tank.bed.loose.max_by(it => it.motion.y) else panic("no curtain"))
+  tap(edit world, flying.motion.x, flying.motion.y)
+  expect world.traced?.journey.grain == flying.grain
+}
+
 test "rounds have more craters as they go, and leaving brings back the person's own" {
   set_time_limit(120s)
   var world = World(each(0..4))
