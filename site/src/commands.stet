@@ -4,6 +4,7 @@ import ./challenge { was_dug_before }
 import ./demo { Demo }
 import ./evidence { Crater }
 import ./film { Pace }
+import ./journey
 import ./layers { Layers, Pattern }
 import ./pigment { Pigment }
 import ./places { Point }
@@ -107,6 +108,12 @@ pub fn obey(edit world: World, command: Command) {
 }
 
 fn press(edit world: World, pixel: Point) {
+  // Once the curtain is up, nothing in a challenge keeps a touch from tracing the grain that's
+  // there.
+  claim if old (world.mode() == :challenge and not world.is_hidden()) {
+    world.traced?.journey.grain == old journey.grain_near(world.camera.to_tank(pixel), world.tank)
+  }
+
   place = world.camera.to_tank(pixel)
   world.pointer = pixel
   world.before_press = BeforePress { layers: world.layers, traced: world.traced?.journey.grain }

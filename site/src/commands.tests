@@ -83,6 +83,26 @@ test "during a pause, a flying grain is traced by touching it where it's drawn" 
   expect world.traced?.journey.grain == flying.grain
 }
 
+test "whenever the sand is paused, a touch traces the grain that's drawn there, and marks it there" {
+  set_time_limit(120s)
+  var world = World(), chance = random.new(1)
+  for x in [250.0, 400.0] { tap(edit world, x, 200.0) }
+  while not world.tank.is_still() {
+    obey(edit world, :choose_pace(if chance.below(3) == 0 { :slow } else { :normal }))
+    for _ in 0..8 { world.advance(chance.float() * 0.05) }
+    obey(edit world, :choose_pace(:paused))
+    world.advance(0.02)
+    for _ in 0..min(world.tank.bed.loose.size, 10) {
+      touch =
+        drawn_place(world, world.tank.bed.loose[chance.below(world.tank.bed.loose.size)].grain)
+      tap(edit world, touch.x, touch.y)
+      traced = world.traced?.journey else panic("nothing was traced")
+      expect (drawn_place(world, traced.grain) - touch).length() < 0.75
+      expect (drawn_place(world, traced.grain) - traced.end()).length() < 0.1
+    }
+  }
+}
+
 test "a replay is slow, keeps its traced grain, and puts every grain in the same place again" {
   var world = World()
   tap(edit world, 300.0, 200.0)
