@@ -7,7 +7,7 @@ A glass tank holds 96,000 grains in colored layers, seen from the side. Throw a 
     stet test     # runs the tests, some of them in Chromium
 
 - **Throw.** Tap the air to drop a stone, or drag to aim one. Slow it down, pause, replay, undo, or smooth the bed to send every grain home. A bed takes 100 stones.
-- **Trace.** Touch any grain to draw its journey from its original depth. To catch one in the air, slow down or pause first. Choose a color in the tally to see where all of it went.
+- **Trace.** Touch any grain to draw its journey from its original depth. To catch one in the air under Throw, slow down or pause first. Choose a color in the tally to see where all of it went.
 - **Paint** your own layers, or pour a pattern. Paint shows a level bed, and each stroke pours a fresh one. Your craters come back if you leave the layers as they were.
 - **Challenge.** Three to five stones fall behind a curtain, each onto a pocket of its own color. Say which of two craters is older from how their blankets lie, and then watch what really happened. Craters whose debris doesn't meet aren't asked about, so the answers may settle only part of the order.
 - **Look closer** with the wheel, a pinch or the buttons. Pan with two fingers or the right mouse button. A pinch takes back whatever its first finger painted or traced.

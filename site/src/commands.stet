@@ -121,11 +121,11 @@ fn press(edit world: World, pixel: Point) {
   if world.mode() == :painting { return paint(edit world) }
 
   // At full speed, a grain that happens to be flying past mustn't spoil a throw.
-  is_air = world.tank.is_air_at(place)
+  can_throw = world.mode() == :throwing and world.tank.is_air_at(place)
   world.stop_tracing()
-  if (not is_air or world.settings.pace != :normal) and world.trace_at(place) {
+  if (not can_throw or world.settings.pace != :normal) and world.trace_at(place) {
     world.grip = :tracing
-  } else if is_air and world.mode() == :throwing {
+  } else if can_throw {
     world.grip = :aiming(pixel)
   }
 }

@@ -55,6 +55,12 @@ pub fn Film.roll(edit self, edit tank: Tank, seconds: F64, pace: Pace) -> Bool {
     return false
   }
 
+  // A pause shows the end of its tick, which is where a touch looks for a grain.
+  if pace == :paused {
+    @blend = 1.0
+    return false
+  }
+
   var has_moved = false
   @blend += @ticks_rolled
   while @blend >= 1.0 {
