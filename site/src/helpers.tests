@@ -1,7 +1,8 @@
+import random
 import ./commands { obey }
 import ./layers { Layers }
 import ./places { Point, point }
-import ./stone { Stone }
+import ./stone { Stone, Weight }
 import ./tank { Tank }
 import ./world { World }
 
@@ -12,6 +13,11 @@ pub fn tank_after(stones: [Stone]) -> Tank {
   for _ in 0..600 * (stones.size + 1) { tank.step() }
   expect tank.is_still()
   tank
+}
+
+pub fn wild_throw(edit chance: random.Rng) -> Stone {
+  (vx, vy) = (F64(chance.between(-10, 10)), F64(chance.between(-10, 5)))
+  Stone(Weight.all[chance.below(3)], chance.float() * 640.0, 240.0, vx, vy)
 }
 
 pub fn drag(edit world: World, from: Point, to: Point) {

@@ -1,8 +1,7 @@
 import random
-import ./helpers { tank_after }
+import ./helpers { tank_after, wild_throw }
 import ./grain
 import ./layers { Layers }
-import ./stone { Weight }
 
 const boulder = Stone(:boulder, 320.0, 260.0)
 
@@ -42,11 +41,6 @@ test "a heavier or a faster stone digs deeper" {
     stone => tank_after([stone]).bed.height(320)
   )
   expect floors[0] > floors[1] > floors[2]
-}
-
-fn wild_throw(edit chance: random.Rng) -> Stone {
-  (vx, vy) = (F64(chance.between(-10, 10)), F64(chance.between(-10, 5)))
-  Stone(Weight.all[chance.below(3)], chance.float() * 640.0, 240.0, vx, vy)
 }
 
 test "after a volley of wild throws the sand comes to rest, with no cliffs" {
