@@ -507,3 +507,13 @@ test "a pinch keeps the journey that's on show, and paints nothing" {
   pinch(tab, 60.0)
   expect tab.texts(css(".colors button")) == counts
 }
+
+test "a stone can be dropped with only the keyboard" {
+  set_time_limit(120s)
+  tab = open_page()
+  tab.focus("Zoom in")
+  tab.press("shift+tab")
+  tab.press("space")
+  wait(600ms)
+  expect not tab.is_disabled("Undo") and not tab.has_text(css(".total"), " 0 moving")
+}
