@@ -517,3 +517,52 @@ test "a stone can be dropped with only the keyboard" {
   wait(600ms)
   expect not tab.is_disabled("Undo") and not tab.has_text(css(".total"), " 0 moving")
 }
+
+// The crosshair starts in the middle, a quarter of the way down, and an arrow moves it 10 pixels.
+fn drag_by_keys(tab: BrowserTab, down_before: Int, down: Int, right: Int) {
+  tab.focus(css("canvas"))
+  for _ in 0..down_before { tab.press("down") }
+  tab.key_down("space")
+  for _ in 0..down { tab.press("down") }
+  for _ in 0..right { tab.press("right") }
+  tab.key_up("space")
+}
+
+fn drag_by_mouse(tab: BrowserTab, down_before: Int, down: Int, right: Int) {
+  box = tab.bounding_box(css("canvas"))
+  (x, y) = (box.width / 2.0, (box.height / 4.0).floor() + F64(down_before * 10))
+  tab.point_at(css("canvas"), x, y)
+  tab.pointer_down()
+  tab.point_at(css("canvas"), x + F64(right * 10), y + F64(down * 10))
+  tab.pointer_up()
+}
+
+test "the keyboard aims, traces and paints just as the mouse does" {
+  set_time_limit(360s)
+  (mode, down_before) = each(("Throw", 2), ("Throw", 14), ("Paint", 14))
+  var screens = List<Text>()
+  for by_keys in [true, false] {
+    tab = open_page()
+    click(tab, mode)
+    untouched = tab.screen()
+    if by_keys {
+      drag_by_keys(tab, down_before, 3, 4)
+    } else {
+      drag_by_mouse(tab, down_before, 3, 4)
+    }
+
+    wait(50ms)
+    expect tab.screen() != untouched
+
+    // The count of chalk that was thrown up tells one crater from another.
+    if not tab.is_visible(css(".caption")) and mode == "Throw" {
+      wait(5s)
+      click(tab, "Chalk 3,840")
+    }
+
+    screens.push(tab.texts(css(".caption, .tally")).join(" "))
+    tab.close()
+  }
+
+  expect screens[0] == screens[1]
+}
