@@ -11,6 +11,7 @@ A glass tank holds 96,000 grains in colored layers, seen from the side. Throw a 
 - **Paint** your own layers, or pour a pattern. Paint shows a level bed, and each stroke pours a fresh one. Your craters come back if you leave the layers as they were.
 - **Challenge.** Three to five stones fall behind a curtain, each onto a pocket of its own color. Say which of two craters is older from how their blankets lie, and then watch what really happened. Craters whose debris doesn't meet aren't asked about, so the answers may settle only part of the order.
 - **Look closer** with the wheel, a pinch or the buttons. Pan with two fingers or the right mouse button. A pinch takes back whatever its first finger painted or traced.
+- **By keyboard,** Tab to the tank. The arrows move a crosshair, finely with Shift, and pan at the window's edge. Space or Enter touches, or drags while it's held, and Escape takes that back.
 
 ## The rules
 

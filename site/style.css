@@ -10,6 +10,15 @@ canvas { position: absolute; inset: 0; width: 100%; height: 100%; touch-action: 
 .pin { position: absolute; translate: -50% -50%; pointer-events: none; }
 .ruler { font-size: 0.7rem; color: #9a9cb5; }
 
+/* The keyboard's pointer shows only while the keyboard has the tank. */
+.crosshair {
+  display: none; position: absolute; translate: -50% -50%; pointer-events: none; width: 20px; height: 20px; filter: drop-shadow(0 0 1px #000) drop-shadow(0 0 1px #000);
+  background: linear-gradient(#fff 0 0) center / 2px 100% no-repeat, linear-gradient(#fff 0 0) center / 100% 2px no-repeat;
+}
+.crosshair small { position: absolute; top: 100%; left: 50%; translate: -50% 0.3rem; white-space: nowrap; color: #f4ead5; }
+canvas:focus-visible { outline-offset: -3px; }
+canvas:focus-visible + .crosshair { display: block; }
+
 .letter {
   display: flex; align-items: center; gap: 0.4rem; padding: 0.15rem 0.7rem; border: 1px solid #ffffff33; border-radius: 1rem;
   background: #12131fcc; color: #f4ead5; font-size: 1.1rem; font-weight: 700; transition: opacity 0.4s;

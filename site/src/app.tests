@@ -566,3 +566,26 @@ test "the keyboard aims, traces and paints just as the mouse does" {
 
   expect screens[0] == screens[1]
 }
+
+test "the crosshair pans at the window's edge, and Escape takes back a stroke" {
+  set_time_limit(180s)
+  tab = open_page()
+  click(tab, "Paint")
+  click(tab, "Zoom in")
+  wait(2s)
+  ruler_before = tab.bounding_box(css(".ruler", text: "50")).x
+  tab.focus(css("canvas"))
+  for _ in 0..40 { tab.press("left") }
+  wait(50ms)
+  expect (tab.bounding_box(css(".ruler", text: "50")).x - ruler_before - 60.0).abs() < 1.0
+
+  counts = tab.texts(css(".colors button"))
+  tab.key_down("enter")
+  for _ in 0..20 { tab.press("down") }
+  wait(50ms)
+  expect tab.texts(css(".colors button")) != counts
+  tab.press("escape")
+  tab.key_up("enter")
+  wait(50ms)
+  expect tab.texts(css(".colors button")) == counts
+}

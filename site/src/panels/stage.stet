@@ -5,12 +5,14 @@ import extra/zoomable/buttons
 import ../commands { Command }
 import ../places { point }
 import ../session { send }
+import ./crosshair { Crosshair }
 import ./labels { Labels }
 import ./swatch { Swatch }
 
 pub view Stage() {
   <div class="stage">
     <Glass/>
+    <Crosshair/>
     <Labels/>
     <Heading/>
     <buttons.Buttons
@@ -48,8 +50,9 @@ view Glass() {
   }
 
   <canvas
-    role="img"
-    aria-label="A glass tank of layered sand, seen from the side."
+    role="application"
+    aria-label="A glass tank of layered sand, seen from the side. The arrows move a crosshair, and Space touches."
+    tabindex="0"
     on.mount={await session.play(element)}
     on.pointerdown={press(event)}
     on.pointermove={move(event)}
@@ -60,6 +63,9 @@ view Glass() {
       :move_camera(gestures.wheel(event, always_zooms: event.dx.abs() <= event.dy.abs()))
     )}
     on.contextmenu={event.prevent_default()}
+    on.keydown={crosshair.key_down(event)}
+    on.keyup={crosshair.key_up(event)}
+    on.blur={crosshair.cancel()}
   ></canvas>
 }
 
