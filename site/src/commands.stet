@@ -108,8 +108,7 @@ pub fn obey(edit world: World, command: Command) {
 }
 
 fn press(edit world: World, pixel: Point) {
-  // Once the curtain is up, nothing in a challenge keeps a touch from tracing the grain that's
-  // there.
+  // Once a challenge's curtain is up, a touch always traces the grain that's there.
   claim if old (world.mode() == :challenge and not world.is_hidden()) {
     world.traced?.journey.grain == old journey.grain_near(world.camera.to_tank(pixel), world.tank)
   }

@@ -56,7 +56,9 @@ pub fn Stone.impact_on(self, ground: [F64]) -> Impact {
 }
 
 // A speed has to reach nothing, or the film would never find the tank at rest.
-fn slowed(speed: F64) -> F64 { if speed.abs() < 0.01 { 0.0 } else { speed * 0.9 } }
+fn slowed(speed: F64) -> F64 {
+  if speed.abs() < 0.01 { 0.0 } else { speed * 0.9 }
+}
 
 // A stone that has struck follows the ground down, and stays where it is if sand buries it.
 pub fn Stone.sink(edit self, ground: [F64]) {

@@ -236,13 +236,13 @@ pub fn World.replay(edit self) {
   (@settings.pace, @is_replaying) = (:slow, true)
 }
 
-// Traces the grain at a place, and says whether there was one.
+// Traces the grain at a place, and says whether one is there.
 pub fn World.trace_at(edit self, place: Point) -> ignorable Bool {
-  if @is_hidden() { return false }
   @trace(journey.grain_near(place, @tank) else return false)
   true
 }
 
+// Nothing is traced behind the curtain.
 pub fn World.trace(edit self, traveler: Grain) {
   if @is_hidden() { return }
   @traced = Trace { journey: Journey.of(traveler, @tank), seconds: @traced?.seconds else 0.0 }

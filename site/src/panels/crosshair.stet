@@ -58,6 +58,8 @@ fn move_by(offset: Point) {
 
 pub view Crosshair() {
   <span class="crosshair" aria-hidden="true" style.left="{@at.x}px" style.top="{@at.y}px">
-    if @moved_to is none { <small>"Arrows move. Space touches, or hold it to drag."</small> }
+    if @moved_to is none {
+      <small>"Arrows move. Space touches, or hold it to drag."</small>
+    }
   </span>
 }
