@@ -13,25 +13,36 @@ A glass tank holds 96,000 grains in colored layers, seen from the side. Throw a 
 - **Look closer** with the wheel, a pinch or the buttons. Pan with two fingers or the right mouse button. A pinch takes back whatever its first finger painted or traced.
 - **By keyboard,** Tab to the tank. The arrows move a crosshair, finely with Shift, and pan at the window's edge. Space or Enter touches, or drags while it's held, and Escape takes that back.
 
+## Questions for the owner
+
+The spec doesn't settle these.
+
+1. **Should painted layers be kept?** A reload loses them and the craters, and a pattern's button replaces them. Smooth and the demo erase the craters. Undo takes back none of those. The layers could be saved in the browser, but a shared computer would then open on the last person's.
+2. **Is the model good enough for a stone that lands in an old crater?** Flying sand passes through a steep wall, and is then put on top of it. A second boulder on the same spot lifts about 1,000 grains by 20 to 35 mm in one tick. Dozens of boulders can raise brief spires, and leave a heap over 300 mm tall, whose top a wide window can't show. Making the sand collide would mean tuning every crater again.
+3. **Should a journey follow a slide?** It's drawn as a straight line. That's within 5 mm after one boulder, but after a second on the same spot it misses by 5 to 35 mm for a tenth of the grains that moved. Recording slides takes up to four times the memory for journeys.
+4. **Should a question be dropped if a bowl seems to disagree?** Older debris slides or is thrown again, so in about one question in ten it lies over the younger color in ten columns or more. The blankets that a question rests on are still in the right order. Dropping those would mean fewer questions, and longer waits behind the curtain.
+
 ## The rules
 
 These are proved. The rules about what's on show are claims on `World` itself, so they hold after any command and any frame, including commands that are added later.
 
 - **No grain is lost or doubled.** Each is in exactly one place, at rest or moving. The tally that the page is given always comes to 96,000, and has one line for each color in the tank, with as many grains as were poured (bed.stet, readout.stet).
-- **A grain keeps its color,** which is the one that was poured at its home. Nothing that moves sand changes it, and nor does undo, replay or smoothing. Painting, the demo and a challenge pour fresh beds. Changing tabs, and whatever you do in a challenge, leaves your own tank just as it was, along with the throw that you can undo (world.stet, commands.stet).
+- **A grain keeps its color,** which is the one that was poured at its home. Nothing that moves sand changes it, and nor does undo, replay or smoothing. Painting, the demo and a challenge pour fresh beds (world.stet, commands.stet).
+- **Changing tabs leaves your own tank just as it was,** along with the throw that you can undo, and so does anything that you do in a challenge. Under Paint, choosing a pattern always gives its layers (commands.stet).
 - **A grain keeps its original position.** Its number is that position, and a new bed has every grain there (grain.stet, bed.stet).
 - **A journey begins at its grain's original position, and ends where the grain is now,** for as long as it's on show. There's none while a challenge's craters are being made. Tracing a place inside a resting grain finds that grain (journey.stet, world.stet).
 - **The latest snapshot for drawing has each grain's own color and place,** except while a challenge's craters are being made. A place is right to a sixteenth of a millimeter, if it's between 0 and 1,000 mm (snapshot.stet, world.stet).
-- **A challenge asks about two craters only while their deposits visibly overlap.** That means ten columns in a row, outside both rims, each with at least three grains of the younger crater's color, all of them above at least three of the older's. For as long as a question is asked, no grain moves, and the snapshots for drawing are of that bed alone (evidence.stet, lesson.stet, readout.stet).
-- **The evidence never points both ways.** If even one column shows such a stack the other way up, the pair isn't asked about.
+- **A challenge asks about two craters only while their deposits visibly overlap.** That means ten columns in a row, outside both rims, each with at least three grains of the younger crater's color, all of them above at least three of the older's. Those columns may be inside a third crater. For as long as a question is asked, no grain moves, and the snapshots for drawing are of that bed alone (evidence.stet, lesson.stet, readout.stet).
+- **No such stack lies the other way up** in any column, or the pair isn't asked about. This doesn't cover the two bowls, or places where the colors are mixed.
 - **Of a question's two craters, the one that's marked right is the one whose stone really struck first,** and the other is marked wrong. Only the first answer counts (challenge.stet, quiz.stet, commands.stet).
 
-The proofs stop at the values that the views and the shaders are given. These are only tested.
+The proofs stop at the values that the views and the shaders are given, and say nothing of where the camera looks. These are only tested.
 
-- The picture and the page's words match those values, including a crater's letter and the button for it. A frame is drawn between the last two snapshots, so it's up to a tick behind, or is gliding from one bed to another. app.tests reads it in a tab with a GPU, which is drawn in software. The page hasn't been run on a real GPU.
-- A stone opens a bowl, raises a rim, throws a curtain and reverses the layers beside it, and the sand then comes to rest. No grain leaves the range that a snapshot keeps.
-- A touch is turned into the right place in the tank, and finds a grain that's moving or that it just misses.
-- Between its ends, a journey has the grain's real place at each tick that it flowed or flew, underground too. It leaves out a jostle of under 2 mm that puts the grain back in its cell. Slides aren't recorded, so one straight line joins the end of a trip to the start of the next, or to where the grain is now. Beside a tall heap, that can miss the real slide by more than 15 mm.
+- The picture and the page's words match those values, including a crater's letter and the button for it. A frame is drawn between the last two snapshots, so it's up to a tick behind unless it's paused, or is gliding from one bed to another. app.tests reads it in a tab with a GPU, which is drawn in software. The page hasn't been run on a real GPU.
+- A stone opens a bowl, raises a rim, throws a curtain and reverses the layers beside it, and the sand then comes to rest. A few of the hardest throws send no grain out of the range that a snapshot keeps.
+- A touch is turned into the right place in the tank, and finds a grain that's moving or that it just misses. The keyboard does the same.
+- A stroke paints the depths that it crosses. A press that's canceled, by a pinch, Escape or a lost GPU, leaves the layers, the craters and the journey as they were.
+- Between its ends, a journey has the grain's real place at each tick that it flowed or flew, underground too. It leaves out a jostle of under 2 mm that puts the grain back in its cell. Slides aren't recorded, so one straight line joins the end of a trip to the start of the next, or to where the grain is now.
 - Most neighboring craters do overlap enough to be asked about, so a round does get its quiz. The colored debris that a question rests on came from those two craters.
 - The curtain is down before a stone falls, and rises as the first question is asked.
 - Undo and smoothing put the grains back, and a replay puts every grain in the same place again.
