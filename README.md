@@ -13,15 +13,6 @@ A glass tank holds 96,000 grains in colored layers, seen from the side. Throw a 
 - **Look closer** with the wheel, a pinch or the buttons. Pan with two fingers or the right mouse button. A pinch takes back whatever its first finger painted or traced.
 - **By keyboard,** Tab to the tank. The arrows move a crosshair, finely with Shift, and pan at the window's edge. Space or Enter touches, or drags while it's held, and Escape takes that back.
 
-## Questions for the owner
-
-The spec doesn't settle these.
-
-1. **Should painted layers be kept?** A reload loses them and the craters, and a pattern's button replaces them. Smooth and the demo erase the craters. Undo takes back none of those. The layers could be saved in the browser, but a shared computer would then open on the last person's.
-2. **Is the model good enough for a stone that lands in an old crater?** Flying sand passes through a steep wall, and is then put on top of it. A second boulder on the same spot lifts about 1,000 grains by 20 to 35 mm in one tick. Dozens of boulders can raise brief spires, and leave a heap over 300 mm tall, whose top a wide window can't show. Making the sand collide would mean tuning every crater again.
-3. **Should a journey follow a slide?** It's drawn as a straight line. That's within 5 mm after one boulder, but after a second on the same spot it misses by 5 to 35 mm for a tenth of the grains that moved. Recording slides takes up to four times the memory for journeys.
-4. **Should a question be dropped if a bowl seems to disagree?** Older debris slides or is thrown again, so in about one question in ten it lies over the younger color in ten columns or more. The blankets that a question rests on are still in the right order. Dropping those would mean fewer questions, and longer waits behind the curtain.
-
 ## The rules
 
 These are proved. The rules about what's on show are claims on `World` itself, so they hold after any command and any frame, including commands that are added later.
@@ -49,7 +40,14 @@ The proofs stop at the values that the views and the shaders are given, and say 
 
 commands.tests also gives random commands, and checks the questions, the journeys and the counts against the snapshot after each. Indexes, sums, and a few sizes and preconditions are checked as the page runs, wherever they aren't proved.
 
+## Limits
+
 The impact is a model, and grains don't collide. Underground, sand follows a flow based on Maxwell's Z-model of cratering. The speeds at which it's thrown were tuned by eye, and gravity is weak, so don't take measurements from it. The dust and the shock wave are only light.
+
+- **Flying sand passes through a steep wall,** and is then put on top of it. A second boulder on the same spot lifts about 1,000 grains by 20 to 35 mm in one tick.
+- **Dozens of boulders can raise brief spires,** which then slide down into heaps.
+- **A slide is drawn as a straight line** in a journey. That's within 5 mm after one boulder, but after a second on the same spot it misses by 5 to 35 mm for a tenth of the grains that moved.
+- **Older debris gets mixed into a bowl,** as it slides or is thrown again. In about one question in ten it lies over the younger color in ten columns or more. Such a question is still asked, since the blankets that it rests on are in the right order.
 
 ## The code
 
