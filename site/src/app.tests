@@ -589,3 +589,32 @@ test "the crosshair pans at the window's edge, and Escape takes back a stroke" {
   wait(50ms)
   expect tab.texts(css(".colors button")) == counts
 }
+
+// It covers all of Rainbow's cobalt.
+fn paint_coral_band(tab: BrowserTab) {
+  hover(tab, 300.0, 150.0 - 19.5)
+  tab.pointer_down()
+  hover(tab, 300.0, 150.0 - 39.5)
+  tab.pointer_up()
+  wait(50ms)
+}
+
+fn coral_and_cobalt(tab: BrowserTab) -> List<Text> {
+  tab.texts(css(".colors button")).filter(it => it.starts_with("Co"))
+}
+
+test "Paint's Undo takes back a pattern, and then the stroke that it replaced" {
+  set_time_limit(120s)
+  tab = open_page()
+  click(tab, "Paint")
+  paint_coral_band(tab)
+  expect coral_and_cobalt(tab) == ["Coral 19,840"]
+  click(tab, "Canyon")
+  expect coral_and_cobalt(tab) == ["Coral 23,040"]
+
+  click(tab, "Undo")
+  expect coral_and_cobalt(tab) == ["Coral 19,840"]
+  look(tab, () => expect hue_at(tab, 320.0, 118.0) == :red)
+  click(tab, "Undo")
+  expect coral_and_cobalt(tab) == ["Coral 5,120", "Cobalt 7,680"] and tab.is_disabled("Undo")
+}
