@@ -1,0 +1,78 @@
+import ./commands { obey }
+import ./helpers { drag, run_for, tap }
+import ./layers { Pattern }
+import ./readout { Readout }
+
+// Some depths are in the air or under the floor, where a stroke changes nothing.
+data Stroke { paint: Pigment, from: Int, to: Int } where -9 <= from <= 159 and -9 <= to <= 159
+
+// A stroke that's `held` is still going when the next thing is done, as with two hands.
+type Brushwork =
+  | stroke(Stroke)
+  | held(Stroke)
+  | canceled(Stroke)
+  | pattern(Pattern)
+  | undo
+  | reopen(by_way_of_challenge: Bool)
+
+fn hold(edit world: World, stroke: Stroke) {
+  pixels = [stroke.from, (stroke.from + stroke.to) / 2, stroke.to].map(
+    depth => world.camera.to_window(point(300.0, 149.5 - F64(depth)))
+  )
+  obey(edit world, :choose_paint(stroke.paint))
+  obey(edit world, :press(pixels[0]))
+  for pixel in pixels { obey(edit world, :point_at(pixel)) }
+}
+
+fn perform(edit world: World, work: Brushwork) {
+  if work is :stroke(stroke) | :held(stroke) | :canceled(stroke) { hold(edit world, stroke) }
+  match work {
+    :stroke(_) => obey(edit world, :release)
+    :held(_) => {}
+    :canceled(_) => obey(edit world, :leave)
+    :pattern(pattern) => obey(edit world, :choose_pattern(pattern))
+    :undo => obey(edit world, :undo)
+    :reopen(by_way_of_challenge) => {
+      obey(edit world, :enter(if by_way_of_challenge { :challenge } else { :throwing }))
+      obey(edit world, :enter(:painting))
+    }
+  }
+}
+
+test "whatever is painted, Undo goes back through each change since Paint was opened" (
+  works: List<Brushwork>,
+) {
+  set_time_limit(120s)
+  var world = World(), history: List<Layers> = [Layers.of(:rainbow)]
+  obey(edit world, :enter(:painting))
+  for work in works + List.filled(works.size, Brushwork.undo) {
+    perform(edit world, work)
+    latest = copy history[history.size - 1]
+    painted = match work {
+      :stroke(it) | :held(it) => latest.painted(it.from, it.to, it.paint)
+      :pattern(pattern) => Layers.of(pattern)
+      else => latest
+    }
+
+    if painted != latest { history.push(painted) }
+    if work == :undo and history.size > 1 { history.truncate(history.size - 1) }
+    if work is :reopen(_) { history = [latest] }
+    expect world.layers == history[history.size - 1]
+    if work is not :held(_) { expect Readout.of(world).can_undo == (history.size > 1) }
+  }
+}
+
+test "strokes that are all taken back leave the crater, and its stone can still be undone" {
+  var world = World()
+  obey(edit world, :choose_weight(:boulder))
+  tap(edit world, 300.0, 200.0)
+  run_for(edit world, 5)
+  cratered = copy world.tank
+  obey(edit world, :enter(:painting))
+  for y in [130.0, 60.0] { drag(edit world, point(50.0, y), point(50.0, y - 10.0)) }
+  for command in [commands.Command.undo, :undo, :enter(:throwing)] { obey(edit world, command) }
+  expect world.tank == cratered
+
+  obey(edit world, :undo)
+  expect world.tank == World().tank
+}
