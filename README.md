@@ -8,7 +8,7 @@ A glass tank holds 96,000 grains in colored layers, seen from the side. Throw a 
 
 - **Throw.** Tap the air to drop a stone, or drag to aim one. Slow it down, pause, replay, undo, or smooth the bed to send every grain home. A bed takes 100 stones.
 - **Trace.** Touch any grain to draw its journey from its original depth. To catch one in the air under Throw, slow down or pause first. Choose a color in the tally to see where all of it went.
-- **Paint** your own layers, or pour a pattern. Paint shows a level bed, and each stroke pours a fresh one. Your craters come back if you leave the layers as they were.
+- **Paint** your own layers, or pour a pattern. Paint shows a level bed, and each stroke pours a fresh one. Undo takes back a whole stroke or a pattern at each press, as far as when you opened Paint. One that changed nothing isn't a step. Your craters come back if you leave the layers as they were.
 - **Challenge.** Three to five stones fall behind a curtain, each onto a pocket of its own color. Say which of two craters is older from how their blankets lie, and then watch what really happened. Craters whose debris doesn't meet aren't asked about, so the answers may settle only part of the order.
 - **Look closer** with the wheel, a pinch or the buttons. Pan with two fingers or the right mouse button. A pinch takes back whatever its first finger painted or traced.
 - **By keyboard,** Tab to the tank. The arrows move a crosshair, finely with Shift, and pan at the window's edge. Space or Enter touches, or drags while it's held, and Escape takes that back.
@@ -32,7 +32,7 @@ The proofs stop at the values that the views and the shaders are given, and say 
 - The picture and the page's words match those values, including a crater's letter and the button for it. A frame is drawn between the last two snapshots, so it's up to a tick behind unless it's paused, or is gliding from one bed to another. app.tests reads it in a tab with a GPU, which is drawn in software. The page hasn't been run on a real GPU.
 - A stone opens a bowl, raises a rim, throws a curtain and reverses the layers beside it, and the sand then comes to rest. A few of the hardest throws send no grain out of the range that a snapshot keeps.
 - A touch is turned into the right place in the tank, and finds a grain that's moving or that it just misses. The keyboard does the same.
-- A stroke paints the depths that it crosses. A press that's canceled, by a pinch, Escape or a lost GPU, leaves the layers, the craters and the journey as they were.
+- A stroke paints the depths that it crosses, and Paint's Undo goes back through each change. A stroke that's still held ends at another press, a pattern, Undo or a change of tab. A press that's canceled, by a pinch, Escape or a lost GPU, leaves the layers, the craters and the journey as they were.
 - Between its ends, a journey has the grain's real place at each tick that it flowed or flew, underground too. It leaves out a jostle of under 2 mm that puts the grain back in its cell. Slides aren't recorded, so one straight line joins the end of a trip to the start of the next, or to where the grain is now.
 - Most neighboring craters do overlap enough to be asked about, so a round does get its quiz. The colored debris that a question rests on came from those two craters.
 - The curtain is down before a stone falls, and rises as the first question is asked.

@@ -36,7 +36,7 @@ pub type Command =
 spec fn paints(command: Command, world: World) -> Bool {
   match command {
     :choose_pattern(_) => true
-    :press(_) => world.mode() == :painting
+    :press(_) | :undo => world.mode() == :painting
     :point_at(_) | :leave => world.grip is :painting(_)
     else => false
   }
@@ -81,6 +81,9 @@ pub fn obey(edit world: World, command: Command) {
     world.demo = none
   }
 
+  // A stroke that's still held, by the keyboard or another finger, is over before the next step.
+  if command is :release | :press(_) | :choose_pattern(_) | :undo | :enter(_) { world.end_stroke() }
+
   match command {
     :press(pixel) => press(edit world, pixel)
     :point_at(pixel) => point_at(edit world, pixel)
@@ -100,7 +103,7 @@ pub fn obey(edit world: World, command: Command) {
     :demonstrate(is_on) => world.demo = if is_on { Demo {} } else { none }
     :enter(mode) => world.enter(mode)
     :choose_paint(pigment) => world.settings.paint = pigment
-    :choose_pattern(pattern) => world.pour(Layers.of(pattern))
+    :choose_pattern(pattern) => world.choose_pattern(pattern)
     :answer(older) => world.answer(older)
     :move_on => world.move_on()
     :next_round => if world.challenge is not none { world.start_round() }

@@ -42,7 +42,7 @@ pub fn Readout.of(world: World) -> Readout {
     challenge: world.challenge,
     is_demonstrating: world.demo is not none,
     has_stones: not world.film.after.stones.is_empty(),
-    can_undo: world.last_throw is not none,
+    can_undo: world.can_undo(),
     hint: captions.hint(world),
     caption: captions.for_world(world),
   }

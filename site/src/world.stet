@@ -10,13 +10,14 @@ import ./evidence { Crater, Question }
 import ./film { Film, Pace }
 import ./grain { Grain, bed_depth }
 import ./journey { Journey }
-import ./layers { Layers }
+import ./layers { Layers, Pattern }
 import ./pigment { Pigment }
 import ./places { Point, point }
 import ./stone { Stone, Weight }
 import ./tank { Tank }
 
 part lesson
+part painting
 
 pub table Mode | label: Str {
   throwing     | "Throw"
@@ -49,8 +50,10 @@ pub data LastThrow { tank: Tank, stone: Stone }
 pub data SetAside { layers: Layers, tank: Tank, last_throw: LastThrow? }
 
 // `stock` is counted again whenever the sand stops. `pointer` is in the window's pixels.
+// `earlier_layers` has those from before each step since Paint was opened.
 pub type World {
   pub readonly layers: Layers,
+  earlier_layers: List<Layers> = [],
   pub readonly tank: Tank,
   pub readonly film: Film,
   pub readonly stock: List<Stock>,
@@ -203,7 +206,7 @@ pub fn World.enter(edit self, mode: Mode) {
     @set_aside = SetAside { layers: @layers, tank: @tank, last_throw: @last_throw }
   }
 
-  (@grip, @before_press, @settings.spotlight) = (:open, none, none)
+  (@grip, @before_press, @settings.spotlight, @earlier_layers) = (:open, none, none, [])
   @camera.pull_back()
   match mode {
     :throwing => @bring_back_own()
@@ -220,8 +223,16 @@ fn World.bring_back_own(edit self) {
   (@set_aside, @last_throw) = (none, own.last_throw)
 }
 
-// A grain that's being traced still is.
+pub fn World.can_undo(self) -> Bool {
+  if @mode() == :painting { not @earlier_layers.is_empty() } else { @last_throw is not none }
+}
+
 pub fn World.undo(edit self) {
+  if @mode() == :painting { @take_back_paint() } else { @take_back_stone() }
+}
+
+// A grain that's being traced still is.
+fn World.take_back_stone(edit self) {
   last = @last_throw.take() else return
   followed = @traced?.journey.grain
   @show(last.tank)
@@ -231,7 +242,7 @@ pub fn World.undo(edit self) {
 // Throws the last stone again, in slow motion until the sand stops.
 pub fn World.replay(edit self) {
   stone = @last_throw?.stone else return
-  @undo()
+  @take_back_stone()
   @throw(stone)
   (@settings.pace, @is_replaying) = (:slow, true)
 }

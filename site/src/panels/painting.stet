@@ -3,6 +3,7 @@ import ../layers { Pattern }
 import ../pigment { Pigment }
 import ../session { send }
 import ./swatch { Swatch }
+import ./undo { Undo }
 
 pub view Painting() {
   <div class="paints" role="group" aria-label="Paints">
@@ -23,4 +24,5 @@ pub view Painting() {
       <button class="ghost" on.click={send(:choose_pattern(pattern))}>{pattern.label}</button>
     }
   </div>
+  <div class="actions"><Undo/></div>
 }

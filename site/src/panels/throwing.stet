@@ -3,6 +3,7 @@ import icons { Icon }
 import ../film { Pace }
 import ../session { send }
 import ../stone { Weight }
+import ./undo { Undo }
 
 pub view Throwing() {
   <div class="segmented" role="group" aria-label="Stone">
@@ -34,9 +35,7 @@ pub view Throwing() {
     >
       <Icon name={icons.rewind}/>"Replay"
     </button>
-    <button class="ghost" disabled={not session.shown.can_undo} on.click={send(:undo)}>
-      <Icon name={icons.undo_2}/>"Undo"
-    </button>
+    <Undo/>
     <button
       class="ghost"
       disabled={not session.shown.has_stones}
