@@ -1,4 +1,4 @@
-import test_tabs { BrowserTab, TestColor, css, open_blank_tab, open_tab, wait }
+import test_tabs { BrowserTab, TestColor, becomes_true, css, open_blank_tab, open_tab, wait }
 import ./helpers { tank_after }
 import ./journey { Journey }
 import ./stone { Stone }
@@ -617,4 +617,43 @@ test "Paint's Undo takes back a pattern, and then the stroke that it replaced" {
   look(tab, () => expect hue_at(tab, 320.0, 118.0) == :red)
   click(tab, "Undo")
   expect coral_and_cobalt(tab) == ["Coral 5,120", "Cobalt 7,680"] and tab.is_disabled("Undo")
+}
+
+// The demo starts again with the page, but waits most of a second before it throws.
+fn reload(tab: BrowserTab) {
+  tab.reload()
+  tab.set_gpu_drawing(false)
+  wait(50ms)
+}
+
+// Takes the left-hand answer to each question, after running `check`.
+fn play_round(tab: BrowserTab, check: fn()) {
+  expect becomes_true(60s, () => tab.is_visible("Which crater is older?"))
+  while not tab.is_visible("Next round") {
+    check()
+    click(tab, tab.texts(css("[role=tabpanel] button"))[0])
+    click(tab, "Go on")
+  }
+}
+
+test "a painting outlasts a challenge and a reload, unless what's kept is damaged" {
+  set_time_limit(240s)
+  tab = open_page()
+  click(tab, "Paint")
+  paint_coral_band(tab)
+  click(tab, "Challenge")
+  play_round(tab, () => {})
+  reload(tab)
+  expect coral_and_cobalt(tab) == ["Coral 19,840"]
+  expect tab.is_disabled("Smooth") and tab.is_disabled("Undo")
+  look(
+    tab,
+    () => expect [153.0, 148.0, 118.0].map(y => hue_at(tab, 320.0, y)) == [:dark, :white, :red],
+  )
+
+  for rubbish in ["rubbish", "", `{}`, `{"colors":["coral"]}`, `{"colors":["mauve"]}`] {
+    for key in tab.stored_keys(:local) { tab.store(:local, key, rubbish) }
+    reload(tab)
+    expect coral_and_cobalt(tab) == ["Coral 5,120", "Cobalt 7,680"]
+  }
 }
