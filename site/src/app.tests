@@ -1,3 +1,4 @@
+import random
 import test_tabs { BrowserTab, TestColor, becomes_true, css, open_blank_tab, open_tab, wait }
 import ./helpers { tank_after }
 import ./journey { Journey }
@@ -655,5 +656,43 @@ test "a painting outlasts a challenge and a reload, unless what's kept is damage
     for key in tab.stored_keys(:local) { tab.store(:local, key, rubbish) }
     reload(tab)
     expect coral_and_cobalt(tab) == ["Coral 5,120", "Cobalt 7,680"]
+  }
+}
+
+fn tally_of(tab: BrowserTab) -> List<Text> { tab.texts(css(".colors button")) }
+
+// It asks a second tab, so that the first can go on.
+fn kept_tally() -> List<Text> {
+  other = open_page()
+  counts = tally_of(other)
+  other.close()
+  counts
+}
+
+test "whatever is done under Paint, a new page opens on the layers that it left" {
+  set_time_limit(360s)
+  var chance = random.new(each(0..2))
+  var deeds = ["stroke", "stroke", "pinch", "Undo", "Undo", "Canyon", "Moon", "held", "Challenge"]
+  chance.shuffle(edit deeds)
+  tab = open_page()
+  click(tab, "Paint")
+  for deed in deeds {
+    y = chance.float() * 150.0
+    match deed {
+      "stroke" => touch(tab, 300.0, y)
+      "pinch" => pinch(tab, y)
+      "held" => {
+        // The mouse's stroke is still held as the keyboard changes the tab.
+        hover(tab, 300.0, y)
+        tab.pointer_down()
+        tab.press_in("Throw", "enter")
+        tab.pointer_up()
+        wait(50ms)
+      }
+      else => if not tab.is_disabled(deed) { click(tab, deed) }
+    }
+
+    click(tab, "Paint")
+    expect kept_tally() == tally_of(tab)
   }
 }
