@@ -9,6 +9,7 @@ A glass tank holds 96,000 grains in colored layers, seen from the side. Throw a 
 - **Throw.** Tap the air to drop a stone, or drag to aim one. Slow it down, pause, replay, undo, or smooth the bed to send every grain home. A bed takes 100 stones.
 - **Trace.** Touch any grain to draw its journey from its original depth. To catch one in the air under Throw, slow down or pause first. Choose a color in the tally to see where all of it went.
 - **Paint** your own layers, or pour a pattern. Paint shows a level bed, and each stroke pours a fresh one. Undo takes back a whole stroke or a pattern at each press, as far as when you opened Paint. One that changed nothing isn't a step. Your craters come back if you leave the layers as they were.
+- **Your layers are kept** in this browser, as you last chose them under Paint, and the page opens on a level bed of them. Craters, challenges and the demo's patterns aren't kept. With nothing kept, or something damaged, it opens on Rainbow. If the browser won't save them, Paint says so. With several tabs open, the latest choice in any of them is the one that's kept.
 - **Challenge.** Three to five stones fall behind a curtain, each onto a pocket of its own color. Say which of two craters is older from how their blankets lie, and then watch what really happened. Craters whose debris doesn't meet aren't asked about, so the answers may settle only part of the order.
 - **Look closer** with the wheel, a pinch or the buttons. Pan with two fingers or the right mouse button. A pinch takes back whatever its first finger painted or traced.
 - **By keyboard,** Tab to the tank. The arrows move a crosshair, finely with Shift, and pan at the window's edge. Space or Enter touches, or drags while it's held, and Escape takes that back.
@@ -20,6 +21,7 @@ These are proved. The rules about what's on show are claims on `World` itself, s
 - **No grain is lost or doubled.** Each is in exactly one place, at rest or moving. The tally that the page is given always comes to 96,000, and has one line for each color in the tank, with as many grains as were poured (bed.stet, readout.stet).
 - **A grain keeps its color,** which is the one that was poured at its home. Nothing that moves sand changes it, and nor does undo, replay or smoothing. Painting, the demo and a challenge pour fresh beds (world.stet, commands.stet).
 - **Changing tabs leaves your own tank just as it was,** along with the throw that you can undo, and so does anything that you do in a challenge. Under Paint, choosing a pattern always gives its layers (commands.stet).
+- **Only what's done under Paint gives the page layers to keep.** The demo and a challenge never do, and nor does canceling a stroke (world.stet, commands.stet).
 - **A grain keeps its original position.** Its number is that position, and a new bed has every grain there (grain.stet, bed.stet).
 - **A journey begins at its grain's original position, and ends where the grain is now,** for as long as it's on show. There's none while a challenge's craters are being made. Tracing a place inside a resting grain finds that grain (journey.stet, world.stet).
 - **The latest snapshot for drawing has each grain's own color and place,** except while a challenge's craters are being made. A place is right to a sixteenth of a millimeter, if it's between 0 and 1,000 mm (snapshot.stet, world.stet).
@@ -33,6 +35,7 @@ The proofs stop at the values that the views and the shaders are given, and say 
 - A stone opens a bowl, raises a rim, throws a curtain and reverses the layers beside it, and the sand then comes to rest. A few of the hardest throws send no grain out of the range that a snapshot keeps.
 - A touch is turned into the right place in the tank, and finds a grain that's moving or that it just misses. The keyboard does the same.
 - A stroke paints the depths that it crosses, and Paint's Undo goes back through each change. A stroke that's still held ends at another press, a pattern, Undo or a change of tab. A press that's canceled, by a pinch, Escape or a lost GPU, leaves the layers, the craters and the journey as they were.
+- The layers that Paint leaves are saved, and a new page opens on them.
 - Between its ends, a journey has the grain's real place at each tick that it flowed or flew, underground too. It leaves out a jostle of under 2 mm that puts the grain back in its cell. Slides aren't recorded, so one straight line joins the end of a trip to the start of the next, or to where the grain is now.
 - Most neighboring craters do overlap enough to be asked about, so a round does get its quiz. The colored debris that a question rests on came from those two craters.
 - The curtain is down before a stone falls, and rises as the first question is asked.

@@ -610,6 +610,7 @@ test "Paint's Undo takes back a pattern, and then the stroke that it replaced" {
   click(tab, "Paint")
   paint_coral_band(tab)
   expect coral_and_cobalt(tab) == ["Coral 19,840"]
+  expect not tab.is_visible("This browser won't keep your layers after a reload.")
   click(tab, "Canyon")
   expect coral_and_cobalt(tab) == ["Coral 23,040"]
 
@@ -695,4 +696,35 @@ test "whatever is done under Paint, a new page opens on the layers that it left"
     click(tab, "Paint")
     expect kept_tally() == tally_of(tab)
   }
+}
+
+// The demo pours its next pattern after five stones, which takes under a minute.
+fn wait_for_pattern(tab: BrowserTab, coral: Str) {
+  tab.set_frame_rate(20)
+  expect becomes_true(90s, () => tab.is_visible(coral))
+  tab.set_frame_rate(60)
+}
+
+test "the demo's pattern isn't kept" {
+  set_time_limit(480s)
+  tab = open_page()
+  for label in ["Paint", "Moon", "Throw", "Demo"] { click(tab, label) }
+  wait_for_pattern(tab, "Coral 5,120")
+  reload(tab)
+  expect coral_and_cobalt(tab) == ["Coral 11,520", "Cobalt 3,840"]
+}
+
+test "if the browser won't keep anything, painting and its Undo still work" {
+  set_time_limit(120s)
+  tab = open_page()
+  tab.set_storage_full(true)
+  click(tab, "Paint")
+  paint_coral_band(tab)
+  expect tab.is_visible("This browser won't keep your layers after a reload.")
+  for label in ["Canyon", "Undo", "Throw"] { click(tab, label) }
+  touch(tab, 320.0, 160.0)
+  wait(1200ms)
+  expect coral_and_cobalt(tab) == ["Coral 19,840"] and not tab.is_disabled("Smooth")
+  reload(tab)
+  expect coral_and_cobalt(tab) == ["Coral 5,120", "Cobalt 7,680"]
 }

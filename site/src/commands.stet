@@ -58,7 +58,12 @@ pub fn obey(edit world: World, command: Command) {
 
   // Painting isn't refused.
   claim if command is :choose_pattern(pattern) and world.mode() == :painting {
-    world.layers == Layers.of(pattern)
+    world.layers == Layers.of(pattern) and world.chosen == Layers.of(pattern)
+  }
+
+  // Only what's done under Paint is kept, and a stroke isn't while it goes on or if it's canceled.
+  claim if old world.mode() != :painting or command is :point_at(_) | :leave {
+    world.chosen == old world.chosen
   }
 
   // Only painting changes the person's colors, and a challenge's are only on show during it.

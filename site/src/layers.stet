@@ -1,10 +1,12 @@
 // The horizontal layers that a bed is poured in.
+import json { Json }
 import ./bed { Bed }
 import ./grain { bed_depth, grain_count }
 import ./pigment { Pigment }
 
 // The color at each depth, from the surface down.
 pub type Layers { pub readonly colors: List<Pigment> } where colors.size == bed_depth
+pub Layers is Json
 
 pub table Pattern | label: Str {
   rainbow         | "Rainbow"

@@ -1,4 +1,5 @@
 // The colors that the sand comes in.
+import json { Json }
 
 pub table Pigment | label: Str | hex: u32 {
   chalk           | "Chalk"    | 0xf4ead5
@@ -11,3 +12,5 @@ pub table Pigment | label: Str | hex: u32 {
   clay            | "Clay"     | 0xa88468
   slate           | "Slate"    | 0x4d5468
 }
+
+pub Pigment is Json

@@ -2,14 +2,20 @@
 import browser
 import gpu
 import graphics
+import storage
 import ./commands { Command }
 import ./draw/scene
+import ./layers { Layers }
 import ./readout { Readout }
 import ./world { World }
 
 pub var has_gpu: Bool? = none
 pub var shown = Readout {}
 var waiting: List<Command> = [:demonstrate(true)]
+
+// The layers that a person last chose in this browser. The slot's own notice would cover buttons.
+live kept = storage.slot("layers", Layers.of(:rainbow), shows_notice: false)
+pub live is_keeping_refused = @kept.has_failed
 
 pub fn send(command: Command) {
   if @has_gpu == true { @waiting.push(command) }
@@ -30,7 +36,8 @@ task find_gpu {
 
 // The world is a local, since moving its grains took twice as long in a var.
 pub fn play(canvas: HTMLCanvasElement) {
-  var world = World(Random.below(1_000_000_000)), last_frame = await Window.next_frame()
+  var world = World(Random.below(1_000_000_000), layers: @kept.value)
+  var last_frame = await Window.next_frame()
   loop {
     now = await Window.next_frame()
 
@@ -38,6 +45,7 @@ pub fn play(canvas: HTMLCanvasElement) {
     seconds = min(now - replace(edit last_frame, now), 50.0) / 1000.0
     world.camera.resize(F64(canvas.client_width), F64(canvas.client_height))
     for command in replace(edit @waiting, []) { commands.obey(edit world, command) }
+    if world.take_chosen() is some(layers) { @kept.set(layers) }
     if @has_gpu != true {
       // Nothing is sent while there's no picture, so the end of a press would never be heard.
       commands.obey(edit world, :leave)

@@ -50,10 +50,12 @@ pub data LastThrow { tank: Tank, stone: Stone }
 pub data SetAside { layers: Layers, tank: Tank, last_throw: LastThrow? }
 
 // `stock` is counted again whenever the sand stops. `pointer` is in the window's pixels.
-// `earlier_layers` has those from before each step since Paint was opened.
+// `earlier_layers` has those from before each step since Paint was opened. `chosen` has the layers
+// that the person has just chosen there, until the page takes them to keep.
 pub type World {
   pub readonly layers: Layers,
   earlier_layers: List<Layers> = [],
+  pub readonly chosen: Layers? = none,
   pub readonly tank: Tank,
   pub readonly film: Film,
   pub readonly stock: List<Stock>,
@@ -95,8 +97,7 @@ pub type World {
     traced.journey.runs_from_home_to(@tank.bed) and @challenge?.is_hidden() != true
   }
 
-pub fn World.new(seed: Int = 1) -> World {
-  layers = Layers.of(:rainbow)
+pub fn World.new(seed: Int = 1, take layers: Layers = Layers.of(:rainbow)) -> World {
   tank = Tank(layers.pour())
   World { layers, film: Film(tank), stock: tank.bed.stock(), tank, chance: random.new(seed) }
 }
@@ -104,6 +105,9 @@ pub fn World.new(seed: Int = 1) -> World {
 pub fn World.advance(edit self, seconds: F64) {
   claim @keeps_evidence_of(old self)
   claim identical(@set_aside, old @set_aside)
+
+  // Neither the demo nor a challenge gives the page layers to keep.
+  claim @chosen == old @chosen
 
   // Time only brings other colors when the demo, or a hidden challenge, pours a fresh bed.
   claim if old (@demo is none and not @is_hidden()) { @tank.bed.pigments == old @tank.bed.pigments }

@@ -76,3 +76,16 @@ test "strokes that are all taken back leave the crater, and its stone can still 
   obey(edit world, :undo)
   expect world.tank == World().tank
 }
+
+test "layers that the demo poured are kept only once the person chooses them" {
+  var world = World()
+  world.pour(Layers.of(:canyon))
+  obey(edit world, :enter(:painting))
+  perform(edit world, :canceled(Stroke { paint: :cobalt, from: 20, to: 40 }))
+  perform(edit world, :stroke(Stroke { paint: :saffron, from: 1, to: 3 }))
+  perform(edit world, :undo)
+  expect world.take_chosen() is none
+
+  perform(edit world, :pattern(:canyon))
+  expect world.take_chosen() == Layers.of(:canyon) and world.take_chosen() is none
+}

@@ -74,6 +74,9 @@ view Heading() {
     <hgroup>
       <h1>"Craters in Colored Sand"</h1>
       <p>{session.shown.hint}</p>
+      if session.is_keeping_refused and session.shown.mode == :painting {
+        <p role="status">"This browser won't keep your layers after a reload."</p>
+      }
     </hgroup>
     if session.shown.caption is some(caption) {
       <div class="caption">
