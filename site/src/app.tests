@@ -728,3 +728,40 @@ test "if the browser won't keep anything, painting and its Undo still work" {
   reload(tab)
   expect coral_and_cobalt(tab) == ["Coral 5,120", "Cobalt 7,680"]
 }
+
+test "Undo after Smooth brings back both craters, and a grain's journey with the same words" {
+  set_time_limit(240s)
+  tab = open_page()
+  for (weight, x) in [("Boulder", 320.0), ("Pebble", 120.0)] {
+    click(tab, weight)
+    touch(tab, x, 280.0)
+    wait(5s)
+  }
+
+  touch(tab, 450.4, 159.4)
+  words = tab.texts(css(".caption > *"))
+  expect words[0] == "Jade grain, from 21 mm down"
+  click(tab, "Smooth")
+  expect not tab.is_disabled("Undo") and tab.is_disabled("Replay")
+  click(tab, "Undo")
+  wait(1200ms)
+  look(tab, () => expect [hue_at(tab, 320.0, 135.0), hue_at(tab, 135.0, 149.0)] == [:dark, :dark])
+  touch(tab, 450.4, 159.4)
+  expect tab.texts(css(".caption > *")) == words and tab.is_disabled("Undo")
+}
+
+test "Undo after Demo stops it, and brings back the layers and the crater from before" {
+  set_time_limit(480s)
+  tab = open_page()
+  click(tab, "Boulder")
+  touch(tab, 150.0, 280.0)
+  wait(5s)
+  click(tab, "Demo")
+  wait_for_pattern(tab, "Coral 23,040")
+  expect not tab.is_disabled("Undo")
+  click(tab, "Undo")
+  wait(3s)
+  expect tab.attribute("Demo", "aria-pressed") == "false" and tab.is_disabled("Undo")
+  expect coral_and_cobalt(tab) == ["Coral 5,120", "Cobalt 7,680"]
+  look(tab, () => expect (hue_at(tab, 150.0, 135.0), hue_at(tab, 500.0, 143.0)) == (:dark, :red))
+}
