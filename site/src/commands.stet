@@ -35,8 +35,7 @@ pub type Command =
 
 spec fn paints(command: Command, world: World) -> Bool {
   match command {
-    :choose_pattern(_) => true
-    :press(_) | :undo => world.mode() == :painting
+    :press(_) | :choose_pattern(_) | :undo => world.mode() == :painting
     :point_at(_) | :leave => world.grip is :painting(_)
     else => false
   }
@@ -79,6 +78,19 @@ pub fn obey(edit world: World, command: Command) {
   claim if command is :enter(_) or old world.challenge is not none {
     identical(world.own_tank(), old world.own_tank())
       and identical(world.own_last_throw(), old world.own_last_throw())
+  }
+
+  // Under Throw, nothing disturbs a person's craters unless Undo can bring them back.
+  claim if old (world.mode() == :throwing
+      and world.tank.throws() > 0
+      and not paints(command, world)) {
+    command is :undo | :replay | :enter(_)
+      or identical(world.tank, old world.tank)
+      or identical(world.tank_before_step(), some(old world.tank))
+  }
+
+  claim if command is :undo and world.mode() == :throwing {
+    identical(world.tank, old (world.tank_before_step() else world.tank))
   }
 
   if world.mode() != :throwing and command is :demonstrate(_) { return }

@@ -152,6 +152,9 @@ pub spec fn World.own_last_throw(self) -> LastThrow? {
   if @set_aside is some(own) and own.layers == @layers { own.last_throw } else { @last_throw }
 }
 
+// The tank that Undo would bring back under Throw.
+pub spec fn World.tank_before_step(self) -> Tank? { @last_throw?.tank }
+
 // The stone that letting go would throw.
 pub fn World.held_stone(self) -> Stone? {
   :aiming(from) = @grip else return none

@@ -1,4 +1,6 @@
+import random
 import ./commands { obey }
+import ./demo { Cue }
 import ./helpers { drag, run_for, tap }
 import ./layers { Pattern }
 import ./readout { Readout }
@@ -88,4 +90,55 @@ test "layers that the demo poured are kept only once the person chooses them" {
 
   perform(edit world, :pattern(:canyon))
   expect world.take_chosen() == Layers.of(:canyon) and world.take_chosen() is none
+}
+
+data Scene { layers: Layers, tank: Tank }
+
+fn scene_of(world: World) -> Scene { Scene { layers: world.layers, tank: world.tank } }
+
+type Deed = stone | smooth | start_demo | stop_demo | hurry_demo | replay | visit | wait | undo
+
+// The model has just the scene from before the latest step, and whether that's a run of the demo.
+test "whatever is done under Throw, Undo gives back all that was there before the latest step" {
+  set_time_limit(300s)
+  seed = each(0..4)
+  var world = World(seed), chance = random.new(seed), before: Scene? = none, is_run = false
+  for _ in 0..150 {
+    now = scene_of(world)
+    match Deed.all[chance.below(Deed.all.size)] {
+      :stone => {
+        obey(edit world, :choose_pace(:normal))
+        tap(edit world, chance.float() * 640.0, 270.0)
+        (before, is_run) = (now, false)
+      }
+      :smooth => {
+        obey(edit world, :smooth)
+        if now.tank.stones.size + now.tank.incoming.size > 0 { (before, is_run) = (now, false) }
+      }
+      :start_demo => {
+        obey(edit world, :demonstrate(true))
+        if not is_run { (before, is_run) = (now, true) }
+      }
+      :stop_demo => obey(edit world, :demonstrate(false))
+      :hurry_demo => for cue in Cue.all[..=chance.below(4)] {
+        if world.demo is none { break }
+        while not world.tank.is_still() { world.advance(0.05) }
+        world.demo = Demo { cue, pause: 0.0 }
+        world.advance(0.05)
+      }
+      :replay => obey(edit world, :replay)
+      :visit => for mode in [Mode.all[chance.below(3)], Mode.all[chance.below(3)], :throwing] {
+        obey(edit world, :enter(mode))
+      }
+      :wait => run_for(edit world, 2)
+      :undo => {
+        obey(edit world, :undo)
+        expect scene_of(world) == (before else now) and world.demo is none
+        (before, is_run) = (none, false)
+      }
+    }
+
+    expect Readout.of(world).can_undo == (before is not none)
+    expect world.chosen is none
+  }
 }
