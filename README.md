@@ -6,7 +6,8 @@ A glass tank holds 96,000 grains in colored layers, seen from the side. Throw a 
     stet prove    # proves the claims
     stet test     # runs the tests, some of them in Chromium
 
-- **Throw.** Tap the air to drop a stone, or drag to aim one. Slow it down, pause, replay, undo, or smooth the bed to send every grain home. A bed takes 100 stones.
+- **Throw.** Tap the air to drop a stone, or drag to aim one. Slow it down, pause, replay, or smooth the bed to send every grain home. A bed takes 100 stones.
+- **Undo** under Throw goes back one step: a stone, a Smooth, or a run of the demo that you started, with the layers that it replaced. A run lasts through stopping, restarting, Replay and changes of tab, until you throw or smooth. In the demo that the page opens with, Undo takes back just the latest stone. Painting other layers drops the step along with the craters. This Undo doesn't change the layers that are kept.
 - **Trace.** Touch any grain to draw its journey from its original depth. To catch one in the air under Throw, slow down or pause first. Choose a color in the tally to see where all of it went.
 - **Paint** your own layers, or pour a pattern. Paint shows a level bed, and each stroke pours a fresh one. Undo takes back a whole stroke or a pattern at each press, as far as when you opened Paint. One that changed nothing isn't a step. Your craters come back if you leave the layers as they were.
 - **Your layers are kept** in this browser, as you last chose them under Paint, and the page opens on a level bed of them. Craters, challenges and the demo's patterns aren't kept. With nothing kept, or something damaged, it opens on Rainbow. If the browser won't save them, Paint says so. With several tabs open, the latest choice in any of them is the one that's kept.
@@ -19,8 +20,9 @@ A glass tank holds 96,000 grains in colored layers, seen from the side. Throw a 
 These are proved. The rules about what's on show are claims on `World` itself, so they hold after any command and any frame, including commands that are added later.
 
 - **No grain is lost or doubled.** Each is in exactly one place, at rest or moving. The tally that the page is given always comes to 96,000, and has one line for each color in the tank, with as many grains as were poured (bed.stet, readout.stet).
-- **A grain keeps its color,** which is the one that was poured at its home. Nothing that moves sand changes it, and nor does undo, replay or smoothing. Painting, the demo and a challenge pour fresh beds (world.stet, commands.stet).
-- **Changing tabs leaves your own tank just as it was,** along with the throw that you can undo, and so does anything that you do in a challenge. Under Paint, choosing a pattern always gives its layers (commands.stet).
+- **A grain keeps its color,** which is the one that was poured at its home. Nothing that moves sand changes it, and nor does replay or smoothing. Painting, the demo and a challenge pour fresh beds, and Undo brings back an earlier bed with its own colors (world.stet, commands.stet).
+- **Changing tabs leaves your own tank just as it was,** along with the step that you can undo, and so does anything that you do in a challenge. Under Paint, choosing a pattern always gives its layers (commands.stet).
+- **Undo under Throw gives back the very tank that was there** before your stone or Smooth, with each grain's color, place and record of trips, and stops the demo. Pressing Demo saves the tank and its layers, unless a run has already begun, and nothing that the demo does changes what was saved (commands.stet, world.stet).
 - **Only what's done under Paint gives the page layers to keep.** The demo and a challenge never do, and nor does canceling a stroke (world.stet, commands.stet).
 - **A grain keeps its original position.** Its number is that position, and a new bed has every grain there (grain.stet, bed.stet).
 - **A journey begins at its grain's original position, and ends where the grain is now,** for as long as it's on show. There's none while a challenge's craters are being made. Tracing a place inside a resting grain finds that grain (journey.stet, world.stet).
@@ -39,7 +41,7 @@ The proofs stop at the values that the views and the shaders are given, and say 
 - Between its ends, a journey has the grain's real place at each tick that it flowed or flew, underground too. It leaves out a jostle of under 2 mm that puts the grain back in its cell. Slides aren't recorded, so one straight line joins the end of a trip to the start of the next, or to where the grain is now.
 - Most neighboring craters do overlap enough to be asked about, so a round does get its quiz. The colored debris that a question rests on came from those two craters.
 - The curtain is down before a stone falls, and rises as the first question is asked.
-- Undo and smoothing put the grains back, and a replay puts every grain in the same place again.
+- Smoothing puts the grains back, and a replay puts every grain in the same place again and isn't a step. world.tests compares both kinds of Undo with plain models.
 
 commands.tests also gives random commands, and checks the questions, the journeys and the counts against the snapshot after each. Indexes, sums, and a few sizes and preconditions are checked as the page runs, wherever they aren't proved.
 
@@ -63,6 +65,7 @@ It's all in site/src.
 | Journeys | journal, journey |
 | The challenge | evidence, secret, quiz, challenge, and lesson, which is a part of world |
 | Time and input | world, commands, film, camera, demo |
+| Steps and Undo | throwing and painting, which are parts of world |
 | The picture | draw/, from scene |
 | The page | app, session, panels/ |
 

@@ -1,7 +1,6 @@
 // Everything that a person can do to the world.
 import extra/gestures
 import ./challenge { was_dug_before }
-import ./demo { Demo }
 import ./evidence { Crater }
 import ./film { Pace }
 import ./journey
@@ -41,6 +40,10 @@ spec fn paints(command: Command, world: World) -> Bool {
   }
 }
 
+spec fn may_recolor(command: Command, world: World) -> Bool {
+  paints(command, world) or (command is :undo and world.checkpoint is some(saved) and saved.layers != world.layers)
+}
+
 pub fn obey(edit world: World, command: Command) {
   // Either answer that's offered is marked right just if that crater's stone really fell first.
   claim if command is :answer(chosen) and old world.open_question() is some(asked) {
@@ -65,12 +68,13 @@ pub fn obey(edit world: World, command: Command) {
     world.chosen == old world.chosen
   }
 
-  // Only painting changes the person's colors, and a challenge's are only on show during it.
-  claim if not paints(command, old world) {
+  // Only painting changes the person's colors, or Undo as it brings theirs back from the demo's. A
+  // challenge's are only on show during it.
+  claim if not may_recolor(command, old world) {
     world.own_tank().bed.pigments == old world.own_tank().bed.pigments
   }
 
-  claim if not paints(command, old world) and command is not :enter(_) | :next_round {
+  claim if not may_recolor(command, old world) and command is not :enter(_) | :next_round {
     world.tank.bed.pigments == old world.tank.bed.pigments
   }
 
@@ -78,6 +82,7 @@ pub fn obey(edit world: World, command: Command) {
   claim if command is :enter(_) or old world.challenge is not none {
     identical(world.own_tank(), old world.own_tank())
       and identical(world.own_last_throw(), old world.own_last_throw())
+      and identical(world.own_checkpoint(), old world.own_checkpoint())
   }
 
   // Under Throw, nothing disturbs a person's craters unless Undo can bring them back.
@@ -91,9 +96,22 @@ pub fn obey(edit world: World, command: Command) {
 
   claim if command is :undo and world.mode() == :throwing {
     identical(world.tank, old (world.tank_before_step() else world.tank))
+      and world.layers == old (world.checkpoint?.layers else world.layers)
+      and world.demo is none
   }
 
-  if world.mode() != :throwing and command is :demonstrate(_) { return }
+  // A run of the demo begins with what's there, and lasts until the person takes another step.
+  claim if command is :demonstrate(true) and old (world.mode() == :throwing and not world.is_in_run()) {
+    world.checkpoint is some(saved)
+      and saved.is_before_demo
+      and saved.layers == old world.layers
+      and identical(saved.tank, old world.tank)
+  }
+
+  claim if old world.is_in_run() and command is not :release | :smooth | :undo | :enter(_) {
+    identical(world.checkpoint, old world.checkpoint)
+  }
+
   if command is :press(_) | :replay | :undo | :smooth | :enter(_) | :move_camera(_) | :zoom_by(_) {
     world.demo = none
   }
@@ -116,8 +134,8 @@ pub fn obey(edit world: World, command: Command) {
     }
     :replay => world.replay()
     :undo => world.undo()
-    :smooth => world.smooth()
-    :demonstrate(is_on) => world.demo = if is_on { Demo {} } else { none }
+    :smooth => world.smooth_own()
+    :demonstrate(is_on) => if is_on { world.start_demo() } else { world.demo = none }
     :enter(mode) => world.enter(mode)
     :choose_paint(pigment) => world.settings.paint = pigment
     :choose_pattern(pattern) => world.choose_pattern(pattern)
@@ -163,7 +181,7 @@ fn paint(edit world: World) {
 }
 
 fn release(edit world: World) {
-  if world.held_stone() is some(stone) { world.throw(stone) }
+  if world.held_stone() is some(stone) { world.throw_own(stone) }
   (world.grip, world.before_press) = (:open, none)
 }
 

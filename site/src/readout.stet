@@ -16,6 +16,7 @@ pub data Readout {
   is_demonstrating: Bool = false,
   has_stones: Bool = false,
   can_undo: Bool = false,
+  can_replay: Bool = false,
   hint: Text = "",
   caption: Caption? = none,
 }
@@ -43,6 +44,7 @@ pub fn Readout.of(world: World) -> Readout {
     is_demonstrating: world.demo is not none,
     has_stones: not world.film.after.stones.is_empty(),
     can_undo: world.can_undo(),
+    can_replay: world.last_throw is not none,
     hint: captions.hint(world),
     caption: captions.for_world(world),
   }

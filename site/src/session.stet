@@ -4,6 +4,7 @@ import gpu
 import graphics
 import storage
 import ./commands { Command }
+import ./demo { Demo }
 import ./draw/scene
 import ./layers { Layers }
 import ./readout { Readout }
@@ -11,7 +12,7 @@ import ./world { World }
 
 pub var has_gpu: Bool? = none
 pub var shown = Readout {}
-var waiting: List<Command> = [:demonstrate(true)]
+var waiting: List<Command> = []
 
 // The layers that a person last chose in this browser. The slot's own notice would cover buttons.
 live kept = storage.slot("layers", Layers.of(:rainbow), shows_notice: false)
@@ -37,6 +38,9 @@ task find_gpu {
 // The world is a local, since moving its grains took twice as long in a var.
 pub fn play(canvas: HTMLCanvasElement) {
   var world = World(Random.below(1_000_000_000), layers: @kept.value)
+
+  // Nobody asked for this run of the demo, so it isn't a step to undo.
+  world.demo = Demo {}
   var last_frame = await Window.next_frame()
   loop {
     now = await Window.next_frame()

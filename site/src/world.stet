@@ -18,6 +18,7 @@ import ./tank { Tank }
 
 part lesson
 part painting
+part throwing
 
 pub table Mode | label: Str {
   throwing     | "Throw"
@@ -46,8 +47,12 @@ pub data Settings {
 // The latest stone, and the tank as it was before.
 pub data LastThrow { tank: Tank, stone: Stone }
 
+// What was there before a Smooth, or before a run of the demo that the person started. While
+// there's one, Undo goes back to it, whatever has been thrown since by the demo or a replay.
+pub data Checkpoint { layers: Layers, tank: Tank, is_before_demo: Bool }
+
 // The person's own tank while another is on show, and the layers that it was poured in.
-pub data SetAside { layers: Layers, tank: Tank, last_throw: LastThrow? }
+pub data SetAside { layers: Layers, tank: Tank, last_throw: LastThrow?, checkpoint: Checkpoint? }
 
 // `stock` is counted again whenever the sand stops. `pointer` is in the window's pixels.
 // `earlier_layers` has those from before each step since Paint was opened. `chosen` has the layers
@@ -66,6 +71,7 @@ pub type World {
   pub before_press: BeforePress? = none,
   pub readonly traced: Trace? = none,
   pub readonly last_throw: LastThrow? = none,
+  pub readonly checkpoint: Checkpoint? = none,
   is_replaying: Bool = false,
   pub readonly challenge: Challenge? = none,
   pub readonly set_aside: SetAside? = none,
@@ -79,10 +85,14 @@ pub type World {
     @layers.give(@tank.bed.pigments)
   }
   claim if @last_throw is some(last) { @layers.give(last.tank.bed.pigments) }
+  claim if @checkpoint is some(saved) { saved.layers.give(saved.tank.bed.pigments) }
   claim if @set_aside is some(own) {
     own.layers.give(own.tank.bed.pigments)
-      and if own.last_throw is some(last) { own.layers.give(last.tank.bed.pigments) }
+      and (if own.last_throw is some(last) { own.layers.give(last.tank.bed.pigments) })
+      and if own.checkpoint is some(saved) { saved.layers.give(saved.tank.bed.pigments) }
   }
+  // A checkpoint is set aside with its tank, so Undo can't bring it into another tab.
+  claim @set_aside is none or @checkpoint is none
   // The person's own tank is waiting for them when a challenge ends.
   claim @challenge is none or @set_aside?.layers == @layers
   claim bed.is_stock_of(@stock, @tank.bed.pigments)
@@ -108,6 +118,9 @@ pub fn World.advance(edit self, seconds: F64) {
 
   // Neither the demo nor a challenge gives the page layers to keep.
   claim @chosen == old @chosen
+
+  // However long the demo runs, the way back stays the same.
+  claim identical(@checkpoint, old @checkpoint)
 
   // Time only brings other colors when the demo, or a hidden challenge, pours a fresh bed.
   claim if old (@demo is none and not @is_hidden()) { @tank.bed.pigments == old @tank.bed.pigments }
@@ -152,8 +165,9 @@ pub spec fn World.own_last_throw(self) -> LastThrow? {
   if @set_aside is some(own) and own.layers == @layers { own.last_throw } else { @last_throw }
 }
 
-// The tank that Undo would bring back under Throw.
-pub spec fn World.tank_before_step(self) -> Tank? { @last_throw?.tank }
+pub spec fn World.own_checkpoint(self) -> Checkpoint? {
+  if @set_aside is some(own) and own.layers == @layers { own.checkpoint } else { @checkpoint }
+}
 
 // The stone that letting go would throw.
 pub fn World.held_stone(self) -> Stone? {
@@ -210,7 +224,8 @@ pub fn World.pointer_depth(self) -> Int? {
 pub fn World.enter(edit self, mode: Mode) {
   if mode == @mode() { return }
   if @set_aside?.layers != @layers {
-    @set_aside = SetAside { layers: @layers, tank: @tank, last_throw: @last_throw }
+    checkpoint = @checkpoint.take()
+    @set_aside = SetAside { layers: @layers, tank: @tank, last_throw: @last_throw, checkpoint }
   }
 
   (@grip, @before_press, @settings.spotlight, @earlier_layers) = (:open, none, none, [])
@@ -227,31 +242,16 @@ fn World.bring_back_own(edit self) {
 
   own = copy (@set_aside else panic("a tank was set aside"))
   @show(own.tank)
-  (@set_aside, @last_throw) = (none, own.last_throw)
+  (@set_aside, @last_throw, @checkpoint) = (none, own.last_throw, own.checkpoint)
 }
 
 pub fn World.can_undo(self) -> Bool {
-  if @mode() == :painting { not @earlier_layers.is_empty() } else { @last_throw is not none }
+  if @mode() == :painting { return not @earlier_layers.is_empty() }
+  @checkpoint is not none or @last_throw is not none
 }
 
 pub fn World.undo(edit self) {
-  if @mode() == :painting { @take_back_paint() } else { @take_back_stone() }
-}
-
-// A grain that's being traced still is.
-fn World.take_back_stone(edit self) {
-  last = @last_throw.take() else return
-  followed = @traced?.journey.grain
-  @show(last.tank)
-  if followed is some(it) { @trace(it) }
-}
-
-// Throws the last stone again, in slow motion until the sand stops.
-pub fn World.replay(edit self) {
-  stone = @last_throw?.stone else return
-  @take_back_stone()
-  @throw(stone)
-  (@settings.pace, @is_replaying) = (:slow, true)
+  if @mode() == :painting { @take_back_paint() } else { @take_back_step() }
 }
 
 // Traces the grain at a place, and says whether one is there.

@@ -142,3 +142,32 @@ test "whatever is done under Throw, Undo gives back all that was there before th
     expect world.chosen is none
   }
 }
+
+test "a stone that's let go after Demo was pressed stops the demo, and is the step to undo" {
+  var world = World()
+  obey(edit world, :press(world.camera.to_window(point(100.0, 250.0))))
+  obey(edit world, :demonstrate(true))
+  run_for(edit world, 2)
+  before = scene_of(world)
+  obey(edit world, :release)
+  run_for(edit world, 8)
+  obey(edit world, :undo)
+  expect before.tank.stones.size == 1 and scene_of(world) == before
+}
+
+test "a stone that a full tank refuses isn't a step" {
+  var world = World()
+  for _ in 0..100 { tap(edit world, 300.0, 200.0) }
+  obey(edit world, :demonstrate(true))
+  tap(edit world, 300.0, 200.0)
+  obey(edit world, :undo)
+  expect world.tank.incoming.size == 100
+}
+
+test "in the demo that the page opens with, Undo takes back just the latest stone" {
+  var world = World()
+  world.demo = Demo {}
+  while world.tank.stones.size < 2 { world.advance(0.05) }
+  obey(edit world, :undo)
+  expect world.tank.stones.size == 1 and not Readout.of(world).can_undo
+}

@@ -29,7 +29,7 @@ pub view Throwing() {
   <div class="actions">
     <button
       class="ghost"
-      disabled={not session.shown.can_undo}
+      disabled={not session.shown.can_replay}
       data-tip="Watch the last stone again, slowly"
       on.click={send(:replay)}
     >
