@@ -41,7 +41,8 @@ spec fn paints(command: Command, world: World) -> Bool {
 }
 
 spec fn may_recolor(command: Command, world: World) -> Bool {
-  paints(command, world) or (command is :undo and world.checkpoint is some(saved) and saved.layers != world.layers)
+  paints(command, world)
+    or (command is :undo and world.checkpoint is some(saved) and saved.layers != world.layers)
 }
 
 pub fn obey(edit world: World, command: Command) {
@@ -101,7 +102,8 @@ pub fn obey(edit world: World, command: Command) {
   }
 
   // A run of the demo begins with what's there, and lasts until the person takes another step.
-  claim if command is :demonstrate(true) and old (world.mode() == :throwing and not world.is_in_run()) {
+  claim if command is :demonstrate(true)
+      and old (world.mode() == :throwing and not world.is_in_run()) {
     world.checkpoint is some(saved)
       and saved.is_before_demo
       and saved.layers == old world.layers

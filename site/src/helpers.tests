@@ -1,4 +1,5 @@
 import random
+import ./camera { Camera }
 import ./commands { obey }
 import ./layers { Layers }
 import ./places { Point, point }
@@ -30,4 +31,9 @@ pub fn tap(edit world: World, x: F64, y: F64) { drag(edit world, point(x, y), po
 
 pub fn run_for(edit world: World, seconds: Int) {
   for _ in 0..seconds * 20 { world.advance(0.05) }
+}
+
+pub fn is_in_window(camera: Camera, place: Point) -> Bool {
+  pixel = camera.to_window(place)
+  0.0 <= pixel.x <= camera.width and 0.0 <= pixel.y <= camera.height
 }

@@ -1,7 +1,7 @@
 import random
 import ./commands { obey }
 import ./demo { Cue }
-import ./helpers { drag, run_for, tap }
+import ./helpers { drag, is_in_window, run_for, tap }
 import ./layers { Pattern }
 import ./readout { Readout }
 
@@ -170,4 +170,45 @@ test "in the demo that the page opens with, Undo takes back just the latest ston
   while world.tank.stones.size < 2 { world.advance(0.05) }
   obey(edit world, :undo)
   expect world.tank.stones.size == 1 and not Readout.of(world).can_undo
+}
+
+// This is the canvas in a window of 1280 by 720.
+fn on_laptop() -> World {
+  var world = World()
+  world.camera.resize(1280.0, 602.0)
+  world
+}
+
+fn highest_place(world: World) -> Point {
+  columns = world.tank.bed.columns
+  top = columns.map(stack => stack.size).max() else panic("no columns")
+  column = columns.find_where(stack => stack.size == top) else panic("one is the highest")
+  point(F64(column) + 0.5, F64(top) - 0.5)
+}
+
+fn expect_traceable(edit world: World, place: Point) {
+  expect is_in_window(world.camera, place)
+  tap(edit world, place.x, place.y)
+  expect world.traced?.journey.end() == place
+}
+
+test "the top of sixty boulders' heap is in the widest view, and Smooth gives a new page's view" {
+  set_time_limit(600s)
+  var world = on_laptop()
+  obey(edit world, :choose_weight(:boulder))
+  for turn in 0..60 {
+    tap(edit world, F64(20 + turn % 10 * 60), world.camera.to_tank(point(0.0, 1.0)).y)
+    while not world.tank.is_still() { world.advance(0.05) }
+  }
+
+  run_for(edit world, 3)
+  expect world.tank.stones.size == 60 and not world.camera.is_zoomed_in()
+  expect not is_in_window(on_laptop().camera, highest_place(world))
+  expect_traceable(edit world, highest_place(world))
+
+  obey(edit world, :smooth)
+  run_for(edit world, 3)
+  for corner in [point(0.0, 0.0), point(1280.0, 602.0)] {
+    expect world.camera.to_tank(corner) == on_laptop().camera.to_tank(corner)
+  }
 }
