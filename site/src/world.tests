@@ -1,4 +1,5 @@
 import random
+import extra/gestures
 import ./commands { obey }
 import ./demo { Cue }
 import ./helpers { drag, is_in_window, run_for, tap }
@@ -211,4 +212,91 @@ test "the top of sixty boulders' heap is in the widest view, and Smooth gives a 
   for corner in [point(0.0, 0.0), point(1280.0, 602.0)] {
     expect world.camera.to_tank(corner) == on_laptop().camera.to_tank(corner)
   }
+}
+
+data Canvas { width: Int, height: Int } where 300 <= width <= 2600 and 200 <= height <= 1400
+
+data Spire { column: grain.Column, top: Int } where 151 <= top <= 1000
+
+// A tank that's left alone doesn't slide, so this stands for a heap of any height.
+fn raise(edit world: World, spire: Spire) {
+  var bed = world.layers.pour()
+  for taken in 0..spire.top - bed_depth {
+    bed.tip((spire.column + 1 + taken % 600) % 640, spire.column)
+  }
+
+  world.show(Tank(bed))
+}
+
+fn expect_all_in_view(edit world: World) {
+  run_for(edit world, 3)
+  expect not world.camera.is_zoomed_in()
+  for corner in [point(0.5, 0.5), point(639.5, 0.5), highest_place(world)] {
+    expect_traceable(edit world, corner)
+  }
+}
+
+fn pan_to(edit world: World, place: Point) {
+  middle = point(world.camera.width, world.camera.height) / 2.0
+  offset = middle - world.camera.to_window(place)
+  obey(edit world, :move_camera(gestures.Motion {
+    x: middle.x,
+    y: middle.y,
+    dx: offset.x,
+    dy: offset.y,
+  }))
+}
+
+fn expect_spire_in_reach(canvas: Canvas, spire: Spire, is_paused: Bool, turned: Canvas) {
+  var world = World()
+  world.camera.resize(F64(canvas.width), F64(canvas.height))
+  new_page = copy world.camera
+  raise(edit world, spire)
+  if is_paused {
+    world.throw(Stone(:pebble, 320.0, 2000.0))
+    obey(edit world, :choose_pace(:paused))
+  }
+
+  expect_all_in_view(edit world)
+  if is_in_window(new_page, highest_place(world) + point(0.0, 0.5)) {
+    expect world.camera.to_tank(point(0.0, 0.0)) == new_page.to_tank(point(0.0, 0.0))
+  }
+
+  wheel_out = commands.Command.move_camera(gestures.Motion { x: 9.0, y: 9.0, scale: 0.01 })
+  for (zoom, way_out) in [(2.0, wheel_out), (99.0, :zoom_by(0.0))] {
+    obey(edit world, :zoom_by(zoom))
+    run_for(edit world, 3)
+    for place in [point(0.5, 0.5), highest_place(world)] {
+      pan_to(edit world, place)
+      expect_traceable(edit world, place)
+    }
+
+    obey(edit world, way_out)
+    expect_all_in_view(edit world)
+  }
+
+  world.camera.resize(F64(turned.width), F64(turned.height))
+  expect_all_in_view(edit world)
+}
+
+test "in any window, the widest view shows all the resting sand, and a close one can reach it" (
+  canvas: Canvas,
+  spire: Spire,
+  is_paused: Bool,
+  turned: Canvas,
+) {
+  set_time_limit(120s)
+  expect_spire_in_reach(canvas, spire, is_paused, turned)
+}
+
+// These windows show up to 286, 302 and 311 mm, and a phone far more.
+test "so it does for sand that only just fits, or only just doesn't" {
+  set_time_limit(120s)
+  (width, height) = each((1920, 700), (1280, 585), (1280, 602), (390, 663))
+  top = each(285, 287, 300, 301, 303, 311, 312, 400)
+  canvas = Canvas { width, height }
+  expect_spire_in_reach(canvas, Spire { column: 639, top }, false, Canvas {
+    width: 800,
+    height: 270,
+  })
 }
