@@ -79,6 +79,14 @@ pub fn Bed.pour(take pigments: List<Pigment>) -> Bed {
 
 pub fn Bed.height(self, column: Column) -> Size { @columns[column].size }
 
+// The height of the tallest column.
+pub fn Bed.peak(self) -> Size {
+  claim every stack in @columns { stack.size <= result }
+  claim any stack in @columns { stack.size == result }
+
+  @columns.map(stack => stack.size).max() else panic("a bed has columns")
+}
+
 // Sets the top grain of a column loose, if it has one.
 pub fn Bed.lift(edit self, column: Column, motion: Motion) {
   claim @pigments == old @pigments

@@ -125,6 +125,8 @@ pub fn World.advance(edit self, seconds: F64) {
   // Time only brings other colors when the demo, or a hidden challenge, pours a fresh bed.
   claim if old (@demo is none and not @is_hidden()) { @tank.bed.pigments == old @tank.bed.pigments }
 
+  // The view waits for the sand to stop, or it would chase each brief spire.
+  if @tank.is_still() or @settings.pace == :paused { @camera.make_room_for(F64(@tank.bed.peak())) }
   @camera.ease(seconds)
   demo.advance(edit self, seconds)
   @advance_round(seconds)
