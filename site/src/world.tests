@@ -300,3 +300,19 @@ test "so it does for sand that only just fits, or only just doesn't" {
     height: 270,
   })
 }
+
+test "a heap that's still sliding is in view, since the tally counts its grains as at rest" {
+  set_time_limit(120s)
+  var world = on_laptop()
+  obey(edit world, :choose_weight(:boulder))
+  for turn in 0..10 {
+    while not world.tank.is_still() { world.advance(0.05) }
+    tap(edit world, F64(20 + turn * 60), 310.0)
+  }
+
+  run_for(edit world, 2)
+  while Readout.of(world).tally.moving > 0 { world.advance(0.05) }
+  run_for(edit world, 1)
+  expect not world.tank.is_still() and not is_in_window(on_laptop().camera, highest_place(world))
+  expect_traceable(edit world, highest_place(world))
+}
