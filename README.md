@@ -12,7 +12,7 @@ A glass tank holds 96,000 grains in colored layers, seen from the side. Throw a 
 - **Paint** your own layers, or pour a pattern. Paint shows a level bed, and each stroke pours a fresh one. Undo takes back a whole stroke or a pattern at each press, as far as when you opened Paint. One that changed nothing isn't a step. Your craters come back if you leave the layers as they were.
 - **Your layers are kept** in this browser, as you last chose them under Paint, and the page opens on a level bed of them. Craters, challenges and the demo's patterns aren't kept. With nothing kept, or something damaged, it opens on Rainbow. If the browser won't save them, Paint says so. With several tabs open, the latest choice in any of them is the one that's kept.
 - **Challenge.** Three to five stones fall behind a curtain, each onto a pocket of its own color. Say which of two craters is older from how their blankets lie, and then watch what really happened. Craters whose debris doesn't meet aren't asked about, so the answers may settle only part of the order.
-- **Look closer** with the wheel, a pinch or the buttons. Pan with two fingers or the right mouse button. A pinch takes back whatever its first finger painted or traced. If a heap outgrows the window, the widest view widens to show it once the sand is still or paused, and goes back when the sand fits again.
+- **Look closer** with the wheel, a pinch or the buttons. Pan with two fingers or the right mouse button. A pinch takes back whatever its first finger painted or traced. If a heap outgrows the window, the widest view widens to show it once the sand has landed or is paused, and goes back when the sand fits again.
 - **By keyboard,** Tab to the tank. The arrows move a crosshair, finely with Shift, and pan at the window's edge. Space or Enter touches, or drags while it's held, and Escape takes that back.
 
 ## The rules
@@ -35,7 +35,7 @@ The proofs stop at the values that the views and the shaders are given, and say 
 
 - The picture and the page's words match those values, including a crater's letter and the button for it. A frame is drawn between the last two snapshots, so it's up to a tick behind unless it's paused, or is gliding from one bed to another. app.tests reads it in a tab with a GPU, which is drawn in software. The page hasn't been run on a real GPU.
 - A stone opens a bowl, raises a rim, throws a curtain and reverses the layers beside it, and the sand then comes to rest. A few of the hardest throws send no grain out of the range that a snapshot keeps.
-- Whenever the sand is still or paused, the widest view shows every resting grain, and zooming and panning reach the highest and the lowest, where a touch traces them. Under Paint a touch paints instead. While the sand fits, the view is that of a new page.
+- Whenever the sand has all landed or is paused, the widest view shows every resting grain, and zooming and panning reach the highest and the lowest, where a touch traces them. Under Paint a touch paints instead. While the sand fits, the view is that of a new page.
 - A touch is turned into the right place in the tank, and finds a grain that's moving or that it just misses. The keyboard does the same.
 - A stroke paints the depths that it crosses, and Paint's Undo goes back through each change. A stroke that's still held ends at another press, a pattern, Undo or a change of tab. A press that's canceled, by a pinch, Escape or a lost GPU, leaves the layers, the craters and the journey as they were.
 - The layers that Paint leaves are saved, and a new page opens on them.
@@ -51,7 +51,7 @@ commands.tests also gives random commands, and checks the questions, the journey
 The impact is a model, and grains don't collide. Underground, sand follows a flow based on Maxwell's Z-model of cratering. The speeds at which it's thrown were tuned by eye, and gravity is weak, so don't take measurements from it. The dust and the shock wave are only light.
 
 - **Flying sand passes through a steep wall,** and is then put on top of it. A second boulder on the same spot lifts about 1,000 grains by 20 to 35 mm in one tick.
-- **Dozens of boulders can raise brief spires,** which then slide down into heaps. The view doesn't follow one unless you pause, and nothing is drawn above 1,024 mm.
+- **Dozens of boulders can raise brief spires,** which then slide down into heaps. While other sand is flying, the view doesn't follow one unless you pause, and nothing is drawn above 1,024 mm.
 - **A slide is drawn as a straight line** in a journey. That's within 5 mm after one boulder, but after a second on the same spot it misses by 5 to 35 mm for a tenth of the grains that moved.
 - **Older debris gets mixed into a bowl,** as it slides or is thrown again. In about one question in ten it lies over the younger color in ten columns or more. Such a question is still asked, since the blankets that it rests on are in the right order.
 

@@ -125,8 +125,11 @@ pub fn World.advance(edit self, seconds: F64) {
   // Time only brings other colors when the demo, or a hidden challenge, pours a fresh bed.
   claim if old (@demo is none and not @is_hidden()) { @tank.bed.pigments == old @tank.bed.pigments }
 
-  // The view waits for the sand to stop, or it would chase each brief spire.
-  if @tank.is_still() or @settings.pace == :paused { @camera.make_room_for(F64(@tank.bed.peak())) }
+  // The view holds steady through an impact, but not through the long slide that may follow it.
+  if @tank.bed.loose.is_empty() or @settings.pace == :paused {
+    @camera.make_room_for(F64(@tank.bed.peak()))
+  }
+
   @camera.ease(seconds)
   demo.advance(edit self, seconds)
   @advance_round(seconds)
