@@ -41,6 +41,7 @@ The proofs stop at the values that the views and the shaders are given, and say 
 - The layers that Paint leaves are saved, and a new page opens on them.
 - Between its ends, a journey has the grain's real place at each tick that it flowed or flew, underground too. It leaves out a jostle of under 2 mm that puts the grain back in its cell. Slides aren't recorded, so one straight line joins the end of a trip to the start of the next, or to where the grain is now.
 - Most neighboring craters do overlap enough to be asked about, so a round does get its quiz. The colored debris that a question rests on came from those two craters.
+- As each question comes up, the view comes to rest with both craters' middles and their overlap in the window.
 - The curtain is down before a stone falls, and rises as the first question is asked.
 - Smoothing puts the grains back, and a replay puts every grain in the same place again and isn't a step. world.tests compares both kinds of Undo with plain models.
 

@@ -765,3 +765,22 @@ test "Undo after Demo stops it, and brings back the layers and the crater from b
   expect coral_and_cobalt(tab) == ["Coral 5,120", "Cobalt 7,680"]
   look(tab, () => expect (hue_at(tab, 150.0, 135.0), hue_at(tab, 500.0, 143.0)) == (:dark, :red))
 }
+
+test "in rounds 1 to 3, both letters that a question offers are in the window" {
+  set_time_limit(480s)
+  (width, height) = each((1280, 720), (390, 844))
+  tab = open_page(width, height)
+  click(tab, "Challenge")
+  for _ in 1..=3 {
+    play_round(tab, () => {
+      wait(3s)
+      canvas = tab.bounding_box(css("canvas"))
+      for choice in tab.texts(css("[role=tabpanel] button")) {
+        pin = tab.bounding_box(css(".letter", text: choice.replace("Crater ", "")))
+        expect 0.0 < pin.x < canvas.width - pin.width and 0.0 < pin.y < canvas.height - pin.height
+      }
+    })
+
+    click(tab, "Next round")
+  }
+}

@@ -37,3 +37,21 @@ pub fn is_in_window(camera: Camera, place: Point) -> Bool {
   pixel = camera.to_window(place)
   0.0 <= pixel.x <= camera.width and 0.0 <= pixel.y <= camera.height
 }
+
+// Each crater's middle, from its floor up to its letter, and every grain of the overlap.
+pub fn expect_question_in_view(world: World) {
+  asked = world.challenge?.question() else panic("no question")
+  bed = world.tank.bed
+  for crater in [asked.older, asked.younger] {
+    for y in [bed.height(crater.middle), 165] {
+      expect is_in_window(world.camera, point(F64(crater.middle), F64(y)))
+    }
+  }
+
+  for column in asked.from..asked.to {
+    for row, it in bed.columns[column] {
+      if bed.pigments[it] != asked.older.pigment and bed.pigments[it] != asked.younger.pigment { continue }
+      expect is_in_window(world.camera, point(F64(column) + 0.5, F64(row) + 0.5))
+    }
+  }
+}

@@ -1,6 +1,8 @@
+import random
+import extra/gestures
 import ./commands { obey }
 import ./captions
-import ./helpers { run_for, tap }
+import ./helpers { expect_question_in_view, run_for, tap }
 import ./readout { Readout }
 
 fn wait_for_curtain(edit world: World) {
@@ -119,4 +121,45 @@ test "going straight from a question to Paint ends the round, and a stroke then 
   obey(edit world, :choose_paint(:clay))
   tap(edit world, 320.0, 100.5)
   expect world.tank.bed.count(:clay) == 3 * 640
+}
+
+// These are the canvases in windows of 1280 by 720 and 390 by 844.
+test "in rounds 1 to 3, the view comes to rest on each question's craters and their overlap" {
+  set_time_limit(240s)
+  (width, height) = each((1280.0, 602.0), (390.0, 674.0))
+  var world = World(each(0..3))
+  world.camera.resize(width, height)
+  obey(edit world, :enter(:challenge))
+  for _ in 1..=3 {
+    while world.is_hidden() { world.advance(0.05) }
+    while world.challenge?.question() is some(asked) {
+      for _ in 0..2 {
+        run_for(edit world, 3)
+        expect_question_in_view(world)
+      }
+
+      obey(edit world, :answer(asked.younger))
+      obey(edit world, :move_on)
+    }
+
+    obey(edit world, :next_round)
+  }
+}
+
+test "wherever a pupil has moved the view, the next question is brought into it" {
+  set_time_limit(240s)
+  seed = each(0..4)
+  var world = World(seed), chance = random.new(seed)
+  world.camera.resize(F64(chance.between(320, 1920)), F64(chance.between(400, 1100)))
+  obey(edit world, :enter(:challenge))
+  for _ in 0..8 {
+    if world.challenge?.question() is some(asked) { obey(edit world, :answer(asked.older)) }
+    (x, y) = (chance.float() * world.camera.width, chance.float() * world.camera.height)
+    obey(edit world, :move_camera(gestures.Motion { x, y, scale: 1.0 + chance.float() * 8.0 }))
+    obey(edit world, :move_on)
+    if world.challenge?.is_over() == true { obey(edit world, :next_round) }
+    while world.is_hidden() { world.advance(0.05) }
+    run_for(edit world, 3)
+    expect_question_in_view(world)
+  }
 }
