@@ -22,7 +22,7 @@ These are proved. The rules about what's on show are claims on `World` itself, s
 - **No grain is lost or doubled.** Each is in exactly one place, at rest or moving. The tally that the page is given always comes to 96,000, and has one line for each color in the tank, with as many grains as were poured (bed.stet, readout.stet).
 - **A grain keeps its color,** which is the one that was poured at its home. Nothing that moves sand changes it, and nor does replay or smoothing. Painting, the demo and a challenge pour fresh beds, and Undo brings back an earlier bed with its own colors (world.stet, commands.stet).
 - **Changing tabs leaves your own tank just as it was,** along with the step that you can undo, and so does anything that you do in a challenge. Under Paint, choosing a pattern always gives its layers (commands.stet).
-- **Undo under Throw gives back the very tank that was there** before your stone or Smooth, with each grain's color, place and record of trips, and stops the demo. Pressing Demo saves the tank and its layers, unless a run has already begun, and nothing that the demo does changes what was saved (commands.stet, world.stet).
+- **Undo under Throw gives back the very tank that was there** before your stone or Smooth, however long you wait, with each grain's color, place and record of trips, and stops the demo. That a Replay in between changes nothing is only tested. Pressing Demo saves the tank and its layers, unless a run has already begun, and nothing that the demo does changes what was saved (commands.stet, world.stet).
 - **Only what's done under Paint gives the page layers to keep.** The demo and a challenge never do, and nor does canceling a stroke (world.stet, commands.stet).
 - **A grain keeps its original position.** Its number is that position, and a new bed has every grain there (grain.stet, bed.stet).
 - **A journey begins at its grain's original position, and ends where the grain is now,** for as long as it's on show. There's none while a challenge's craters are being made. Tracing a place inside a resting grain finds that grain (journey.stet, world.stet).

@@ -86,13 +86,17 @@ pub fn obey(edit world: World, command: Command) {
       and identical(world.own_checkpoint(), old world.own_checkpoint())
   }
 
-  // Under Throw, nothing disturbs a person's craters unless Undo can bring them back.
-  claim if old (world.mode() == :throwing
-      and world.tank.throws() > 0
-      and not paints(command, world)) {
+  // Under Throw, nothing disturbs a person's tank unless Undo can bring it back.
+  claim if old (world.mode() == :throwing and not paints(command, world)) {
     command is :undo | :replay | :enter(_)
       or identical(world.tank, old world.tank)
       or identical(world.tank_before_step(), some(old world.tank))
+  }
+
+  // Only another step takes that way back from them.
+  claim if command is not :release | :smooth | :demonstrate(true) | :undo | :replay | :enter(_) {
+    old (world.mode() != :throwing or paints(command, world))
+      or identical(world.tank_before_step(), old world.tank_before_step())
   }
 
   claim if command is :undo and world.mode() == :throwing {

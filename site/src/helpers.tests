@@ -50,7 +50,10 @@ pub fn expect_question_in_view(world: World) {
 
   for column in asked.from..asked.to {
     for row, it in bed.columns[column] {
-      if bed.pigments[it] != asked.older.pigment and bed.pigments[it] != asked.younger.pigment { continue }
+      if bed.pigments[it] != asked.older.pigment and bed.pigments[it] != asked.younger.pigment {
+        continue
+      }
+
       expect is_in_window(world.camera, point(F64(column) + 0.5, F64(row) + 0.5))
     }
   }

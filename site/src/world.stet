@@ -119,8 +119,9 @@ pub fn World.advance(edit self, seconds: F64) {
   // Neither the demo nor a challenge gives the page layers to keep.
   claim @chosen == old @chosen
 
-  // However long the demo runs, the way back stays the same.
+  // However long the demo runs, the way back stays the same. Without it, so does the latest stone.
   claim identical(@checkpoint, old @checkpoint)
+  claim if old @demo is none { identical(@last_throw, old @last_throw) }
 
   // Time only brings other colors when the demo, or a hidden challenge, pours a fresh bed.
   claim if old (@demo is none and not @is_hidden()) { @tank.bed.pigments == old @tank.bed.pigments }
