@@ -7,8 +7,13 @@ import ./stone { Stone }
 with test_tabs
 
 // At this width a pixel is a millimeter, and the tank's left wall is 26 pixels in.
-fn open_page(width: Int = 692, height: Int = 560, has_demo: Bool = false) -> BrowserTab {
-  tab = open_blank_tab()
+fn open_page(
+  width: Int = 692,
+  height: Int = 560,
+  has_demo: Bool = false,
+  browser: Str = "tab",
+) -> BrowserTab {
+  tab = open_blank_tab(browser: browser)
   tab.add_gpu()
   tab.resize(width, height)
   tab.visit("/")
@@ -543,7 +548,8 @@ test "the keyboard aims, traces and paints just as the mouse does" {
   (mode, down_before) = each(("Throw", 2), ("Throw", 14), ("Paint", 14))
   var screens = List<Text>()
   for by_keys in [true, false] {
-    tab = open_page()
+    // Tabs of one browser would share what was painted.
+    tab = open_page(browser: if by_keys { "keys" } else { "mouse" })
     click(tab, mode)
     untouched = tab.screen()
     if by_keys {
