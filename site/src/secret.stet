@@ -9,6 +9,8 @@ import ./tank { Tank }
 
 pub type CraterCount = Int where 3 <= it <= 5
 
+pub const pocket_colors = [Pigment.coral, :saffron, :jade, :cobalt, :orchid]
+
 // The craters are listed oldest first.
 pub type Secret { pub readonly craters: List<Crater> }
   claim 3 <= @craters.size <= 5
@@ -31,7 +33,7 @@ pub spec fn Secret.is_followed_in(self, tank: Tank) -> Bool {
 // The craters stand in a row, near enough for each one's blanket to reach its neighbors'. Their
 // places, sizes and colors say nothing of their ages.
 pub fn Secret.new(count: CraterCount, edit chance: random.Rng) -> Secret {
-  var pigments = [Pigment.coral, :saffron, :jade, :cobalt, :orchid]
+  var pigments = pocket_colors
   chance.shuffle(edit pigments)
   spacing = min(tank_width / count, 200)
   prove every later in 0..5 {
