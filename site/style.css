@@ -25,6 +25,12 @@ canvas:focus-visible + .crosshair { display: block; }
 }
 .letter small { font-weight: 400; }
 .letter.aside { opacity: 0.35; }
+.letter.chosen { border-color: #f4ead5; box-shadow: 0 0 0 1px #f4ead5; }
+
+/* In a small tank, neighbors' letters only fit with their turns beneath them. */
+@container (max-width: 40rem) or (max-height: 16rem) {
+  .letter:has(small) { flex-wrap: wrap; justify-content: center; gap: 0 0.2rem; width: 2.5rem; padding: 0.15rem 0; border-radius: 0.6rem; font-size: 0.9rem; line-height: 1.1; translate: -50% -95%; }
+}
 
 /* The heading stays between the tank's walls, whichever way the window limits the tank's size. */
 .stage > header {
@@ -39,6 +45,7 @@ canvas:focus-visible + .crosshair { display: block; }
 hgroup { text-shadow: 0 1px 6px #0e0f1a; }
 hgroup h1 { margin: 0; font: 500 clamp(1.25rem, 2.2vw, 1.9rem)/1.2 Georgia, "Iowan Old Style", serif; color: #f4ead5; }
 hgroup p { margin: 0.3rem 0 0; font-size: 0.9rem; color: #b4b6cf; }
+hgroup .refusal { width: fit-content; padding: 0.3rem 0.7rem; border-radius: 0.5rem; background: #6b1d14; color: #fff; text-shadow: none; }
 
 .dock { display: grid; grid-template-columns: minmax(0, 1fr); gap: 0.55rem; padding: 0.7rem max(0.75rem, 3.6%); background: #12131f; color: #e6e3ee; }
 .controls, [role="tabpanel"] { display: flex; flex-wrap: wrap; align-items: center; gap: 0.5rem 1rem; }

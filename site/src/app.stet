@@ -3,6 +3,7 @@ import widgets/tabs
 import widgets/tooltips
 import ./panels/painting { Painting }
 import ./panels/questions { Questions }
+import ./panels/setting { Setting }
 import ./panels/stage { Stage }
 import ./panels/tally { Tally }
 import ./panels/throwing { Throwing }
@@ -28,6 +29,7 @@ view Page() {
             :throwing => <Throwing/>
             :painting => <Painting/>
             :challenge => <Questions/>
+            :setting => <Setting/>
           }
         </tabs.Panel>
       </div>

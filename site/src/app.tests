@@ -481,7 +481,7 @@ test "the arrow keys pass through Paint on the way to the challenge, and the cra
   tab = open_page()
   touch(tab, 320.0, 160.0)
   tab.focus("Throw")
-  for label in ["Paint", "Challenge", "Throw"] {
+  for label in ["Paint", "Challenge", "Set", "Throw"] {
     tab.press("right")
     wait(50ms)
     expect tab.texts(css("[aria-selected=true]")) == [label]
@@ -789,4 +789,79 @@ test "in rounds 1 to 3, both letters that a question offers are in the window" {
 
     click(tab, "Next round")
   }
+}
+
+fn place(tab: BrowserTab, span: Str, middles: [Int]) {
+  click(tab, span)
+  for middle in middles { touch(tab, F64(middle), 140.0) }
+}
+
+const first_tally: List<Text> = [
+  "Chalk 640", "Coral 2,800", "Saffron 2,800", "Jade 2,800", "Clay 14,292", "Slate 72,668",
+]
+
+test "Set shows each crater's pocket and turn, which outlast a change of tab but not a reload" {
+  set_time_limit(120s)
+  tab = open_page()
+  click(tab, "Set")
+  height = tab.bounding_box(css("canvas")).height
+  place(tab, "Medium", [320, 500, 140])
+  expect tab.bounding_box(css("canvas")).height == height
+  for label in ["Throw", "Set"] { click(tab, label) }
+  expect tab.texts(css(".letter")) == ["A 3rd", "B 1st", "C 2nd"] and tally_of(tab) == first_tally
+  wait(1200ms)
+  look(tab, () => {
+    expect [140.0, 320.0, 500.0].map(x => hue_at(tab, x, 140.0)) == [:red, :yellow, :green]
+  })
+
+  reload(tab)
+  click(tab, "Set")
+  expect tab.count(css(".letter")) == 0 and tab.is_disabled("Undo")
+}
+
+test "Set says why it refuses a change" {
+  set_time_limit(120s)
+  tab = open_page()
+  click(tab, "Set")
+  place(tab, "Medium", [320, 200])
+  expect tab.texts(css(".refusal")) == ["Two rims would touch or cross."]
+  place(tab, "Medium", [190])
+  expect tab.count(css(".refusal")) == 0
+  place(tab, "Large", [570])
+  expect tab.texts(css(".refusal")) == ["A rim would pass the wall."]
+  place(tab, "Large", [563])
+  for label in ["Choose crater A", "Move right"] { click(tab, label) }
+  expect tab.texts(css(".refusal")) == ["Two rims would touch or cross."]
+  expect letter_places(tab) == [190.0, 320.0, 560.0]
+  click(tab, "Undo")
+  expect letter_places(tab) == [190.0, 320.0]
+}
+
+fn letter_places(tab: BrowserTab) -> List<F64> {
+  tab.bounding_boxes(css(".letter")).map(box => (box.x + box.width / 2.0 - 26.0).round())
+}
+
+test "a plan can be made and changed with only the keyboard" {
+  set_time_limit(120s)
+  tab = open_page()
+  tab.press_in("Throw", "end")
+  wait(50ms)
+  tab.press_in("Small", "enter")
+  drag_by_keys(tab, 0, 0, 0)
+  drag_by_keys(tab, 0, 0, 20)
+  for _ in 0..30 { tab.press("left") }
+  tab.press("space")
+  wait(50ms)
+  expect letter_places(tab) == [220.0, 520.0] and tab.texts(css(".letter")) == ["A 2nd", "B 1st"]
+
+  for label in ["Move left", "Choose crater B", "Later"] {
+    tab.press_in(label, "enter")
+    wait(50ms)
+  }
+
+  expect letter_places(tab) == [210.0, 520.0] and tab.texts(css(".letter")) == ["A 1st", "B 2nd"]
+  expect tab.is_disabled("Later") and not tab.is_disabled("Earlier")
+  tab.press_in("Remove", "enter")
+  wait(50ms)
+  expect letter_places(tab) == [210.0] and tab.is_disabled("Remove")
 }

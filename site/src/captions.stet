@@ -10,6 +10,10 @@ pub fn hint(world: World) -> Text {
     return "Choose a color, and drag up or down in the bed to paint its layers."
   }
 
+  if world.is_planning() {
+    return "Tap to place three to five craters, oldest first. Tap one to choose it, or drag to move it."
+  }
+
   if world.is_hidden() { return "No peeking." }
   if world.challenge is not none {
     return "Each crater threw out a color of its own. Touch any grain to see where it came from."

@@ -1,12 +1,14 @@
 // Everything that a person can do to the world.
 import extra/gestures
 import ./challenge { was_dug_before }
+import ./draft { Adjustment }
 import ./evidence { Crater }
 import ./film { Pace }
 import ./journey
 import ./layers { Layers, Pattern }
 import ./pigment { Pigment }
 import ./places { Point }
+import ./plan { Span }
 import ./stone { Weight }
 import ./world { BeforePress, Mode, World }
 
@@ -31,6 +33,9 @@ pub type Command =
   | answer(older: Crater)
   | move_on
   | next_round
+  | choose_span(Span)
+  | choose_crater(middle: Int)
+  | adjust(Adjustment)
 
 spec fn paints(command: Command, world: World) -> Bool {
   match command {
@@ -38,6 +43,10 @@ spec fn paints(command: Command, world: World) -> Bool {
     :point_at(_) | :leave => world.grip is :painting(_)
     else => false
   }
+}
+
+spec fn replans(command: Command, world: World) -> Bool {
+  world.mode() == :setting and command is :release | :adjust(_) | :undo
 }
 
 spec fn may_recolor(command: Command, world: World) -> Bool {
@@ -75,12 +84,15 @@ pub fn obey(edit world: World, command: Command) {
     world.own_tank().bed.pigments == old world.own_tank().bed.pigments
   }
 
-  claim if not may_recolor(command, old world) and command is not :enter(_) | :next_round {
+  claim if not may_recolor(command, old world)
+      and not replans(command, old world)
+      and command is not :enter(_) | :next_round {
     world.tank.bed.pigments == old world.tank.bed.pigments
   }
 
-  // Neither changing tabs nor anything in a challenge disturbs their tank, or what they can undo.
-  claim if command is :enter(_) or old world.challenge is not none {
+  // Changing tabs doesn't disturb their tank, or what they can undo, and nor does anything that's
+  // done in a challenge or under Set.
+  claim if command is :enter(_) or old world.mode() is :challenge | :setting {
     identical(world.own_tank(), old world.own_tank())
       and identical(world.own_last_throw(), old world.own_last_throw())
       and identical(world.own_checkpoint(), old world.own_checkpoint())
@@ -148,6 +160,9 @@ pub fn obey(edit world: World, command: Command) {
     :answer(older) => world.answer(older)
     :move_on => world.move_on()
     :next_round => if world.challenge is not none { world.start_round() }
+    :choose_span(span) => world.choose_span(span)
+    :choose_crater(middle) => world.choose_crater(middle)
+    :adjust(adjustment) => world.adjust(adjustment)
   }
 }
 
@@ -162,6 +177,7 @@ fn press(edit world: World, pixel: Point) {
   world.before_press = BeforePress { layers: world.layers, traced: world.traced?.journey.grain }
   if world.is_hidden() { return }
   if world.mode() == :painting { return paint(edit world) }
+  if world.is_planning() { return world.grip_plan(pixel) }
 
   // At full speed, a grain that happens to be flying past mustn't spoil a throw.
   can_throw = world.mode() == :throwing and world.tank.is_air_at(place)
@@ -188,6 +204,7 @@ fn paint(edit world: World) {
 
 fn release(edit world: World) {
   if world.held_stone() is some(stone) { world.throw_own(stone) }
+  if world.held_change() is some(change) { world.change_plan(change) }
   (world.grip, world.before_press) = (:open, none)
 }
 

@@ -156,7 +156,7 @@ test "painting the air changes nothing" {
 }
 
 test "Paint shows a level bed, and the craters come back unless other layers were painted" {
-  (has_painted, by_way_of) = (each(false, true), each(Mode.painting, :challenge))
+  (has_painted, by_way_of) = (each(false, true), each(Mode.painting, :challenge, :setting))
   var world = World()
   tap(edit world, 300.0, 200.0)
   run_for(edit world, 3)
@@ -209,7 +209,9 @@ fn any_command(world: World, edit chance: random.Rng) -> Command {
     :undo,
     :smooth,
     :demonstrate(true),
-    :enter(Mode.all[chance.below(3)]),
+    :enter(Mode.all[chance.below(4)]),
+    :choose_span(Span.all[chance.below(3)]),
+    :adjust(Adjustment.all[chance.below(5)]),
     :choose_pattern(Pattern.all[chance.below(4)]),
     :move_on,
     :next_round,
@@ -234,7 +236,7 @@ test "whatever a person does, nothing panics, and the picture is of the tank as 
 
 test "wherever a press goes, canceling it leaves the layers, the craters and the journey alone" {
   set_time_limit(180s)
-  (mode, pace) = (each(Mode.throwing, :painting, :challenge), each(Pace.normal, :paused))
+  (mode, pace) = (each(Mode.throwing, :painting, :challenge, :setting), each(Pace.normal, :paused))
   var start = World(), chance = random.new(Int(mode))
   tap(edit start, 300.0, 200.0)
   run_for(edit start, 1)
@@ -251,7 +253,7 @@ test "wherever a press goes, canceling it leaves the layers, the craters and the
     obey(edit world, :press(any_pixel(edit chance)))
     for _ in 0..chance.below(3) { obey(edit world, :point_at(any_pixel(edit chance))) }
     for command in [Command.leave, :release] { obey(edit world, command) }
-    expect world.layers == untouched.layers
+    expect world.layers == untouched.layers and world.draft.plan == untouched.draft.plan
     expect world.traced?.journey == untouched.traced?.journey
 
     obey(edit world, :enter(:throwing))

@@ -3,6 +3,7 @@ import ./camera { Camera }
 import ./commands { obey }
 import ./layers { Layers }
 import ./places { Point, point }
+import ./plan { Span }
 import ./stone { Stone, Weight }
 import ./tank { Tank }
 import ./world { World }
@@ -28,6 +29,15 @@ pub fn drag(edit world: World, from: Point, to: Point) {
 }
 
 pub fn tap(edit world: World, x: F64, y: F64) { drag(edit world, point(x, y), point(x, y)) }
+
+// Opens Set, and taps for each crater in turn.
+pub fn place(edit world: World, sites: [(Span, Int)]) {
+  obey(edit world, :enter(:setting))
+  for (span, x) in sites {
+    obey(edit world, :choose_span(span))
+    tap(edit world, F64(x), 140.0)
+  }
+}
 
 pub fn run_for(edit world: World, seconds: Int) {
   for _ in 0..seconds * 20 { world.advance(0.05) }

@@ -1,7 +1,7 @@
 // The craters that a teacher sets for a challenge, and the changes that can be made to them.
 import ./evidence { Crater }
 import ./grain { Column, tank_width }
-import ./secret
+import ./pockets
 
 pub table Span | label: Str | radius: Column {
   small        | "Small"    | 45
@@ -82,7 +82,7 @@ pub fn Plan.turn_at(self, x: F64) -> Size? {
 // The craters, oldest first. Their colors run from left to right, so they say nothing of age.
 pub fn Plan.craters(self) -> List<Crater> {
   @sites.map(site => Crater {
-    pigment: secret.pocket_colors[@sites.count(other => other.middle < site.middle)],
+    pigment: pockets.colors[@sites.count(other => other.middle < site.middle)],
     middle: site.middle,
     radius: site.span.radius,
   })

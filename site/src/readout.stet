@@ -3,8 +3,20 @@ import ./bed { Stock, Tally }
 import ./camera { Camera }
 import ./captions { Caption }
 import ./challenge { Challenge }
+import ./draft { Adjustment, Draft }
+import ./evidence { Crater }
 import ./grain { grain_count }
+import ./plan { Refusal, Span }
 import ./world { Mode, Settings, World }
+
+// The plan under Set. Its craters are listed oldest first.
+pub data Sketch {
+  craters: List<Crater>,
+  span: Span,
+  chosen: Int?,
+  adjustments: List<Adjustment>,
+  refusal: Refusal?,
+}
 
 pub data Readout {
   mode: Mode = :throwing,
@@ -13,6 +25,7 @@ pub data Readout {
   stock: List<Stock> = [],
   camera: Camera = Camera(),
   challenge: Challenge? = none,
+  sketch: Sketch? = none,
   is_demonstrating: Bool = false,
   has_stones: Bool = false,
   can_undo: Bool = false,
@@ -41,11 +54,22 @@ pub fn Readout.of(world: World) -> Readout {
     stock: world.stock,
     camera: world.camera,
     challenge: world.challenge,
+    sketch: if world.is_planning() { sketch_of(world.draft) } else { none },
     is_demonstrating: world.demo is not none,
     has_stones: not world.film.after.stones.is_empty(),
     can_undo: world.can_undo(),
     can_replay: world.last_throw is not none,
     hint: captions.hint(world),
     caption: captions.for_world(world),
+  }
+}
+
+fn sketch_of(draft: Draft) -> Sketch {
+  Sketch {
+    craters: draft.plan.craters(),
+    span: draft.span,
+    chosen: draft.chosen,
+    adjustments: Adjustment.all.filter(it => draft.change_for(it) is not none),
+    refusal: draft.refusal,
   }
 }

@@ -2,14 +2,13 @@
 import random
 import ./bed { Bed }
 import ./evidence { Crater }
-import ./grain { Grain, grain_count, tank_width }
+import ./grain { tank_width }
 import ./pigment { Pigment }
+import ./pockets
 import ./stone { Stone }
 import ./tank { Tank }
 
 pub type CraterCount = Int where 3 <= it <= 5
-
-pub const pocket_colors = [Pigment.coral, :saffron, :jade, :cobalt, :orchid]
 
 // The craters are listed oldest first.
 pub type Secret { pub readonly craters: List<Crater> }
@@ -33,7 +32,7 @@ pub spec fn Secret.is_followed_in(self, tank: Tank) -> Bool {
 // The craters stand in a row, near enough for each one's blanket to reach its neighbors'. Their
 // places, sizes and colors say nothing of their ages.
 pub fn Secret.new(count: CraterCount, edit chance: random.Rng) -> Secret {
-  var pigments = pocket_colors
+  var pigments = pockets.colors
   chance.shuffle(edit pigments)
   spacing = min(tank_width / count, 200)
   prove every later in 0..5 {
@@ -60,29 +59,9 @@ pub fn Secret.new(count: CraterCount, edit chance: random.Rng) -> Secret {
   Secret { craters }
 }
 
-// Each grain has the color that the secret pours at its home.
-pub spec fn Secret.gives(self, pigments: [Pigment]) -> Bool {
-  every it in 0..grain_count { pigments.get(it) == @pigment_of(it) }
-}
+pub spec fn Secret.gives(self, pigments: [Pigment]) -> Bool { pockets.give(@craters, pigments) }
 
-// Drab layers under a crust of chalk, with a pocket of bright sand where each stone will fall.
-pub fn Secret.pour(self) -> Bed {
-  claim @gives(result.pigments)
-
-  Bed.pour(List.filled_by(grain_count, it => @pigment_of(it)))
-}
-
-fn Secret.pigment_of(self, it: Grain) -> Pigment {
-  depth = grain.home_depth(it)
-  if depth == 0 { return :chalk }
-  for crater in @craters {
-    across = F64(grain.home_column(it) - crater.middle) / (0.92 * F64(crater.radius))
-    down = F64(depth) / (0.55 * F64(crater.radius))
-    if across * across + down * down < 1.0 { return crater.pigment }
-  }
-
-  if depth % 22 < 18 { :slate } else { :clay }
-}
+pub fn Secret.pour(self) -> Bed { pockets.pour(@craters) }
 
 // Throws the next stone, once the sand from the last has stopped.
 pub fn Secret.throw_next(self, edit tank: Tank) {
@@ -98,7 +77,4 @@ pub fn Secret.is_made_in(self, tank: Tank) -> Bool {
   tank.stones.size == @craters.size and tank.is_still()
 }
 
-// Craters are lettered from left to right.
-pub fn Secret.letter_of(self, crater: Crater) -> Text {
-  ["A", "B", "C", "D", "E"][@craters.count(other => other.middle < crater.middle)]
-}
+pub fn Secret.letter_of(self, crater: Crater) -> Text { pockets.letter_of(@craters, crater) }

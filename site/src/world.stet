@@ -6,6 +6,7 @@ import ./bed { Stock }
 import ./camera { Camera }
 import ./challenge { Challenge }
 import ./demo { Demo }
+import ./draft { Adjustment, Draft }
 import ./evidence { Crater, Question }
 import ./film { Film, Pace }
 import ./grain { Grain, bed_depth }
@@ -13,21 +14,31 @@ import ./journey { Journey }
 import ./layers { Layers, Pattern }
 import ./pigment { Pigment }
 import ./places { Point, point }
+import ./plan { Change, Site, Span }
+import ./pockets
 import ./stone { Stone, Weight }
 import ./tank { Tank }
 
 part lesson
 part painting
+part setting
 part throwing
 
 pub table Mode | label: Str {
   throwing     | "Throw"
   painting     | "Paint"
   challenge    | "Challenge"
+  setting      | "Set"
 }
 
 // What a press is doing, for as long as it's held. `from` is in the window's pixels.
-pub type Grip = open | aiming(from: Point) | tracing | painting(depth: Int)
+pub type Grip =
+  | open
+  | aiming(from: Point)
+  | tracing
+  | painting(depth: Int)
+  | placing
+  | moving(turn: Size, from: Point)
 
 // What a press that's held may have changed, for putting back if it's canceled.
 pub data BeforePress { layers: Layers, traced: Grain? }
@@ -75,12 +86,16 @@ pub type World {
   is_replaying: Bool = false,
   pub readonly challenge: Challenge? = none,
   pub readonly set_aside: SetAside? = none,
+  pub readonly draft: Draft = Draft(),
+  is_setting: Bool = false,
   pub demo: Demo? = none,
   pub chance: random.Rng,
 }
   // In every tank that's on show or can come back, each grain has the color poured at its home.
   claim if @challenge is some(round) {
     round.secret.gives(@tank.bed.pigments)
+  } else if @is_setting {
+    pockets.give(@draft.plan.craters(), @tank.bed.pigments)
   } else {
     @layers.give(@tank.bed.pigments)
   }
@@ -93,8 +108,11 @@ pub type World {
   }
   // A checkpoint is set aside with its tank, so Undo can't bring it into another tab.
   claim @set_aside is none or @checkpoint is none
-  // The person's own tank is waiting for them when a challenge ends.
-  claim @challenge is none or @set_aside?.layers == @layers
+  // The person's own tank is waiting for them when a challenge ends, or they leave Set.
+  claim if @challenge is not none or @is_setting {
+    @set_aside?.layers == @layers and @last_throw is none
+  }
+  claim @challenge is none or not @is_setting
   claim bed.is_stock_of(@stock, @tank.bed.pigments)
   // For as long as a question is asked, the sand on show is still, and the question is fair in it.
   claim if @challenge is some(round) { round.is_staged_in(@tank) and @last_throw is none }
@@ -150,10 +168,15 @@ pub fn World.advance(edit self, seconds: F64) {
 
 pub fn World.is_hidden(self) -> Bool { @challenge?.is_hidden() == true }
 
+// The bed on show is a challenge's or a plan's, and isn't poured in the person's layers.
+pub fn World.shows_pockets(self) -> Bool { @challenge is not none or @is_setting }
+
 // The open tab follows from what's on show, so the two can't disagree.
 pub fn World.mode(self) -> Mode {
   if @challenge is not none {
     :challenge
+  } else if @is_setting {
+    :setting
   } else if @set_aside is not none {
     :painting
   } else {
@@ -183,22 +206,25 @@ pub fn World.held_stone(self) -> Stone? {
 
 pub fn World.set_pace(edit self, pace: Pace) { (@settings.pace, @is_replaying) = (pace, false) }
 
-// Only the page may move a challenge's sand, so this does nothing there. Nor do `smooth` and
-// `pour`.
+// Only the page may move a challenge's or a plan's sand, so this does nothing there. Nor do
+// `smooth` and `pour`.
 pub fn World.throw(edit self, stone: Stone) {
-  if @challenge is not none or @tank.is_full() { return }
+  if @shows_pockets() or @tank.is_full() { return }
   @last_throw = LastThrow { tank: @tank, stone }
   @tank.throw(stone)
   if @settings.pace == :paused or @is_replaying { @set_pace(:normal) }
 }
 
-// Puts another tank on show, which is a round's or else the person's own.
-fn World.show(edit self, take tank: Tank, take round: Challenge? = none) {
+// Puts another tank on show, which is a round's, the plan's or else the person's own.
+fn World.show(edit self, take tank: Tank, take round: Challenge? = none, is_plan: Bool = false) {
   proved require if round is some(staged) {
     staged.is_staged_in(tank)
       and staged.question() is none
       and staged.secret.gives(tank.bed.pigments)
       and @set_aside?.layers == @layers
+      and not is_plan
+  } else if is_plan {
+    pockets.give(@draft.plan.craters(), tank.bed.pigments) and @set_aside?.layers == @layers
   } else {
     @layers.give(tank.bed.pigments)
   }
@@ -206,16 +232,17 @@ fn World.show(edit self, take tank: Tank, take round: Challenge? = none) {
   @film.glide_to(tank)
   @stock = tank.bed.stock()
   (@tank, @challenge, @last_throw, @traced) = (tank, round, none, none)
+  @is_setting = is_plan
   if @is_replaying { @set_pace(:normal) }
 }
 
 pub fn World.smooth(edit self) {
-  if @challenge is none { @show(Tank(@layers.pour())) }
+  if not @shows_pockets() { @show(Tank(@layers.pour())) }
 }
 
 // Painting never recolors a grain. It pours a fresh bed.
 pub fn World.pour(edit self, take layers: Layers) {
-  if @challenge is not none or layers == @layers { return }
+  if @shows_pockets() or layers == @layers { return }
   (@layers, @settings.spotlight) = (layers, none)
   (@tank, @last_throw, @traced) = (Tank(@layers.pour()), none, none)
   (@film, @stock) = (Film(@tank), @tank.bed.stock())
@@ -240,6 +267,7 @@ pub fn World.enter(edit self, mode: Mode) {
     :throwing => @bring_back_own()
     :painting => @show(Tank(@layers.pour()))
     :challenge => @start_round()
+    :setting => @show_plan()
   }
 }
 
@@ -253,11 +281,16 @@ fn World.bring_back_own(edit self) {
 
 pub fn World.can_undo(self) -> Bool {
   if @mode() == :painting { return not @earlier_layers.is_empty() }
+  if @is_planning() { return @draft.can_undo() }
   @checkpoint is not none or @last_throw is not none
 }
 
 pub fn World.undo(edit self) {
-  if @mode() == :painting { @take_back_paint() } else { @take_back_step() }
+  match @mode() {
+    :painting => @take_back_paint()
+    :setting => @take_back_change()
+    :throwing | :challenge => @take_back_step()
+  }
 }
 
 // Traces the grain at a place, and says whether one is there.

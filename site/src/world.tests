@@ -128,7 +128,7 @@ test "whatever is done under Throw, Undo gives back all that was there before th
         world.advance(0.05)
       }
       :replay => obey(edit world, :replay)
-      :visit => for mode in [Mode.all[chance.below(3)], Mode.all[chance.below(3)], :throwing] {
+      :visit => for mode in [Mode.all[chance.below(4)], Mode.all[chance.below(4)], :throwing] {
         obey(edit world, :enter(mode))
       }
       :wait => run_for(edit world, 2)

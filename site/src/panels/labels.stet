@@ -1,8 +1,8 @@
 // Words that are pinned to places in the tank: the ruler's depths, and the craters' letters.
-import ../challenge { Challenge }
-import ../evidence { Crater }
+import ../evidence { Crater, Question }
 import ../grain { bed_depth }
 import ../places { Point, point }
+import ../pockets
 import ../session
 import ./swatch { Swatch }
 
@@ -18,22 +18,32 @@ pub view Labels() {
     </Pin>
   }
   if session.shown.challenge is some(round) {
-    for crater in round.secret.craters.sorted_by(it => it.middle) key crater.middle {
-      <Letter crater={crater} round={round}/>
-    }
+    <Letters craters={round.secret.craters} asked={round.question()} has_turns={round.is_over()}/>
+  }
+  if session.shown.sketch is some(sketch) {
+    <Letters craters={sketch.craters} chosen={sketch.chosen}/>
   }
 }
 
-view Letter(crater: Crater, round: Challenge) {
-  is_aside = round.question() is some(asked) and crater != asked.older and crater != asked.younger
-
-  <Pin place={point(F64(crater.middle), bed_depth + 14)} class="letter" class.aside={is_aside}>
-    <Swatch pigment={crater.pigment}/>
-    {round.secret.letter_of(crater)}
-    if round.is_over() and round.secret.craters.find(crater) is some(turn) {
-      <small>" {ordinals[turn]}"</small>
-    }
-  </Pin>
+// The craters are listed oldest first.
+view Letters(
+  craters: [Crater],
+  asked: Question? = none,
+  chosen: Int? = none,
+  has_turns: Bool = true,
+) {
+  for crater in craters.sorted_by(it => it.middle) key crater.middle {
+    <Pin
+      place={point(F64(crater.middle), bed_depth + 14)}
+      class="letter"
+      class.aside={asked is some(pair) and crater != pair.older and crater != pair.younger}
+      class.chosen={crater.middle == chosen}
+    >
+      <Swatch pigment={crater.pigment}/>
+      {pockets.letter_of(craters, crater)}
+      if has_turns and craters.find(crater) is some(turn) { <small>" {ordinals[turn]}"</small> }
+    </Pin>
+  }
 }
 
 // Keeps its children over a place in the tank.

@@ -77,6 +77,9 @@ view Heading() {
       if session.is_keeping_refused and session.shown.mode == :painting {
         <p role="status">"This browser won't keep your layers after a reload."</p>
       }
+      if session.shown.sketch?.refusal is some(refusal) {
+        <p class="refusal" role="alert">{refusal.reason}</p>
+      }
     </hgroup>
     if session.shown.caption is some(caption) {
       <div class="caption">

@@ -1,0 +1,67 @@
+// The steps that a teacher takes under Set. The bed on show is always the plan's.
+part of world
+
+// A press that moves fewer pixels than this is a tap.
+const shortest_drag = 4.0
+
+pub fn World.is_planning(self) -> Bool { @is_setting }
+
+pub fn World.choose_span(edit self, span: Span) { @draft.span = span }
+
+pub fn World.choose_crater(edit self, middle: Int) {
+  if @is_planning() { @draft.choose(middle) }
+}
+
+// The plan only changes when the press is let go, so a pinch has nothing to take back.
+pub fn World.grip_plan(edit self, pixel: Point) {
+  turn = @draft.plan.turn_at(@camera.to_tank(pixel).x)
+  @grip = if turn is some(held) { :moving(held, pixel) } else { :placing }
+}
+
+// The change that letting go would ask for.
+pub fn World.held_change(self) -> Change? {
+  pixel = try @pointer
+  match @grip {
+    :placing =>
+      :place(Site { middle: plan.nearest_middle(@camera.to_tank(pixel).x), span: @draft.span })
+    :moving(turn, from) => {
+      dragged = if (pixel.x - from.x).abs() < shortest_drag { 0.0 } else { pixel.x - from.x }
+      start = F64(@draft.plan.sites[turn].middle)
+      :move(turn, plan.nearest_middle(start + dragged / @camera.scale()))
+    }
+    else => none
+  }
+}
+
+pub fn World.change_plan(edit self, change: Change) {
+  var changed = copy @draft
+  changed.make(change)
+  @redraft(changed)
+}
+
+pub fn World.adjust(edit self, adjustment: Adjustment) {
+  @change_plan(@draft.change_for(adjustment) else return)
+}
+
+fn World.take_back_change(edit self) {
+  var earlier = copy @draft
+  earlier.undo()
+  @redraft(earlier)
+}
+
+// A press that another finger still holds is dropped, since its crater may have gone.
+fn World.redraft(edit self, take next: Draft) {
+  if not @is_planning() { return }
+  if next.plan != @draft.plan {
+    (@tank, @traced, @settings.spotlight) = (Tank(pockets.pour(next.plan.craters())), none, none)
+    (@film, @stock) = (Film(@tank), @tank.bed.stock())
+  }
+
+  (@draft, @grip) = (next, :open)
+}
+
+fn World.show_plan(edit self) {
+  proved require @set_aside?.layers == @layers
+
+  @show(Tank(pockets.pour(@draft.plan.craters())), is_plan: true)
+}
