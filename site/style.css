@@ -62,6 +62,9 @@ hgroup .refusal { width: fit-content; padding: 0.3rem 0.7rem; border-radius: 0.5
 .progress .wrong { background: #ee5a40; }
 .progress .right::after { content: "✓"; }
 .progress .wrong::after { content: "×"; }
+.answers { flex: 1 1 18rem; }
+.answers ul { display: flex; flex-wrap: wrap; gap: 0.1rem 1.2rem; margin: 0; padding: 0; list-style: none; }
+.answers li { margin: 0; }
 .actions { display: flex; flex-wrap: wrap; }
 
 /* The tally's height depends only on the window, or painting would move the tank under the brush. */
@@ -84,6 +87,7 @@ hgroup .refusal { width: fit-content; padding: 0.3rem 0.7rem; border-radius: 0.5
   .segmented button, .actions button { padding-inline: 0.45rem; font-size: 0.8rem; }
   .paints button { font-size: 1.5rem; }
   .prompt { min-width: 18rem; font-size: 0.95rem; }
+  .answers { font-size: 0.8rem; }
   .tally { display: flex; flex-wrap: wrap; justify-content: end; }
   .colors { display: flex; flex: 1 1 18rem; overflow-x: auto; scrollbar-width: none; }
   .colors button { flex: none; padding-inline: 0.55rem; }

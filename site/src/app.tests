@@ -826,7 +826,7 @@ test "Set says why it refuses a change" {
   place(tab, "Medium", [320, 200])
   expect tab.texts(css(".refusal")) == ["Two rims would touch or cross."]
   place(tab, "Medium", [190])
-  expect tab.count(css(".refusal")) == 0
+  expect tab.count(css(".refusal")) == 0 and tab.is_disabled("Try it")
   place(tab, "Large", [570])
   expect tab.texts(css(".refusal")) == ["A rim would pass the wall."]
   place(tab, "Large", [563])
@@ -864,4 +864,48 @@ test "a plan can be made and changed with only the keyboard" {
   tab.press_in("Remove", "enter")
   wait(50ms)
   expect letter_places(tab) == [210.0] and tab.is_disabled("Remove")
+}
+
+// Returns the lines of the answer key.
+fn try_it(tab: BrowserTab) -> List<Text> {
+  click(tab, "Try it")
+  expect tab.is_visible("The stones are falling…")
+  tab.set_frame_rate(20)
+  expect becomes_true(60s, () => tab.count(css(".answers li")) > 0)
+  tab.set_frame_rate(60)
+  wait(50ms)
+  tab.texts(css(".answers li"))
+}
+
+test "a try gives the answer key, and a change gives another until it's undone" {
+  set_time_limit(360s)
+  tab = open_page()
+  click(tab, "Set")
+  place(tab, "Medium", [320, 500, 140])
+  first = try_it(tab)
+  expect first == ["B is older than A.", "B is older than C.", "The whole order isn't settled."]
+  expect tab.texts(css(".letter")) == ["A 3rd", "B 1st", "C 2nd"] and tally_of(tab) == first_tally
+  look(tab, () => expect [140.0, 320.0, 500.0].all(x => hue_at(tab, x, 148.0) == :dark))
+  touch(tab, 140.0, 60.0)
+  expect tab.is_visible(css(".caption"))
+
+  for label in ["Edit", "Choose crater A", "Earlier", "Earlier"] { click(tab, label) }
+  expect tab.count(css(".answers")) == 0
+  expect try_it(tab) == ["A is older than B.", "B is older than C.", "The whole order is settled."]
+
+  for label in ["Edit", "Undo", "Undo"] { click(tab, label) }
+  expect try_it(tab) == first
+}
+
+test "the answer key says why two neighbors aren't asked about" {
+  set_time_limit(240s)
+  tab = open_page()
+  click(tab, "Set")
+  place(tab, "Medium", [140, 320])
+  place(tab, "Large", [500])
+  expect try_it(tab) == [
+    "A is older than B.",
+    "B and C aren't asked about: their blankets lie the wrong way up somewhere.",
+    "The whole order isn't settled.",
+  ]
 }

@@ -15,7 +15,7 @@ pub fn hint(world: World) -> Text {
   }
 
   if world.is_hidden() { return "No peeking." }
-  if world.challenge is not none {
+  if world.shows_pockets() {
     return "Each crater threw out a color of its own. Touch any grain to see where it came from."
   }
 

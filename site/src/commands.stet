@@ -36,6 +36,8 @@ pub type Command =
   | choose_span(Span)
   | choose_crater(middle: Int)
   | adjust(Adjustment)
+  | try_plan
+  | edit_plan
 
 spec fn paints(command: Command, world: World) -> Bool {
   match command {
@@ -163,12 +165,14 @@ pub fn obey(edit world: World, command: Command) {
     :choose_span(span) => world.choose_span(span)
     :choose_crater(middle) => world.choose_crater(middle)
     :adjust(adjustment) => world.adjust(adjustment)
+    :try_plan => world.try_plan()
+    :edit_plan => world.edit_plan()
   }
 }
 
 fn press(edit world: World, pixel: Point) {
-  // Once a challenge's curtain is up, a touch always traces the grain that's there.
-  claim if old (world.mode() == :challenge and not world.is_hidden()) {
+  // In a try, and once a challenge's curtain is up, a touch always traces the grain that's there.
+  claim if old (world.trial is not none or (world.mode() == :challenge and not world.is_hidden())) {
     world.traced?.journey.grain == old journey.grain_near(world.camera.to_tank(pixel), world.tank)
   }
 

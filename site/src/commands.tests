@@ -213,6 +213,8 @@ fn any_command(world: World, edit chance: random.Rng) -> Command {
     :choose_span(Span.all[chance.below(3)]),
     :adjust(Adjustment.all[chance.below(5)]),
     :choose_pattern(Pattern.all[chance.below(4)]),
+    :try_plan,
+    :edit_plan,
     :move_on,
     :next_round,
     :choose_paint(Pigment.all[chance.below(9)]),

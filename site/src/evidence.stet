@@ -77,9 +77,15 @@ fn question_about(bed: Bed, older: Crater, younger: Crater) -> Question? {
     }
   }
 
-  if stacked_columns(bed, younger, older).has(true) { return none }
+  if lies_wrong_way_up(bed, older, younger) { return none }
   (from, to) = try first_wide_run(stacked_columns(bed, older, younger))
   Question { older, younger, from, to }
+}
+
+pub fn lies_wrong_way_up(bed: Bed, older: Crater, younger: Crater) -> Bool {
+  claim result == is_misleading(bed, older, younger)
+
+  stacked_columns(bed, younger, older).has(true)
 }
 
 fn stacked_columns(bed: Bed, lower: Crater, upper: Crater) -> List<Bool> {

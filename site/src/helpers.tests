@@ -39,6 +39,12 @@ pub fn place(edit world: World, sites: [(Span, Int)]) {
   }
 }
 
+// Tries the plan, and waits for its answer key.
+pub fn try_out(edit world: World) {
+  obey(edit world, :try_plan)
+  while world.trial is some(tried) and tried.answers is none { world.advance(0.05) }
+}
+
 pub fn run_for(edit world: World, seconds: Int) {
   for _ in 0..seconds * 20 { world.advance(0.05) }
 }

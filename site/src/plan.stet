@@ -2,6 +2,7 @@
 import ./evidence { Crater }
 import ./grain { Column, tank_width }
 import ./pockets
+import ./secret { Secret }
 
 pub table Span | label: Str | radius: Column {
   small        | "Small"    | 45
@@ -86,4 +87,10 @@ pub fn Plan.craters(self) -> List<Crater> {
     middle: site.middle,
     radius: site.span.radius,
   })
+}
+
+pub fn Plan.secret(self) -> Secret? {
+  claim (result is not none) == (@sites.size >= 3)
+
+  Secret.of(@craters())
 }

@@ -7,6 +7,7 @@ import ./draft { Adjustment, Draft }
 import ./evidence { Crater }
 import ./grain { grain_count }
 import ./plan { Refusal, Span }
+import ./trial { Trial }
 import ./world { Mode, Settings, World }
 
 // The plan under Set. Its craters are listed oldest first.
@@ -16,6 +17,7 @@ pub data Sketch {
   chosen: Int?,
   adjustments: List<Adjustment>,
   refusal: Refusal?,
+  can_try: Bool,
 }
 
 pub data Readout {
@@ -26,6 +28,7 @@ pub data Readout {
   camera: Camera = Camera(),
   challenge: Challenge? = none,
   sketch: Sketch? = none,
+  trial: Trial? = none,
   is_demonstrating: Bool = false,
   has_stones: Bool = false,
   can_undo: Bool = false,
@@ -55,6 +58,7 @@ pub fn Readout.of(world: World) -> Readout {
     camera: world.camera,
     challenge: world.challenge,
     sketch: if world.is_planning() { sketch_of(world.draft) } else { none },
+    trial: world.trial,
     is_demonstrating: world.demo is not none,
     has_stones: not world.film.after.stones.is_empty(),
     can_undo: world.can_undo(),
@@ -71,5 +75,6 @@ fn sketch_of(draft: Draft) -> Sketch {
     chosen: draft.chosen,
     adjustments: Adjustment.all.filter(it => draft.change_for(it) is not none),
     refusal: draft.refusal,
+    can_try: draft.plan.secret() is not none,
   }
 }

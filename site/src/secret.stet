@@ -12,13 +12,20 @@ pub type CraterCount = Int where 3 <= it <= 5
 
 // The craters are listed oldest first.
 pub type Secret { pub readonly craters: List<Crater> }
-  claim 3 <= @craters.size <= 5
-  // No two craters share a color, and their rims don't meet.
-  claim every turn, one in @craters {
-    every other_turn, other in @craters { turn == other_turn or are_apart(one, other) }
-  }
+  claim are_within_limits(@craters)
 
-spec fn are_apart(one: Crater, other: Crater) -> Bool {
+// No two craters share a color, their rims don't meet, and none passes a wall. The radii are those
+// that a random round can have, and a plan's lie between them.
+pub spec fn are_within_limits(craters: [Crater]) -> Bool {
+  3 <= craters.size <= 5 and every turn, one in craters {
+    pockets.colors.has(one.pigment)
+      and 44 <= one.radius <= 76
+      and one.radius <= one.middle <= 640 - one.radius
+      and every other_turn, other in craters { turn == other_turn or are_apart(one, other) }
+  }
+}
+
+fn are_apart(one: Crater, other: Crater) -> Bool {
   one.pigment != other.pigment and (one.middle - other.middle).abs() > one.radius + other.radius
 }
 
@@ -56,6 +63,21 @@ pub fn Secret.new(count: CraterCount, edit chance: random.Rng) -> Secret {
   }
 
   chance.shuffle(edit craters)
+  Secret { craters }
+}
+
+// It's none unless the craters keep to the limits.
+pub fn Secret.of(take craters: List<Crater>) -> Secret? {
+  claim (result is not none) == are_within_limits(craters)
+  claim if result is some(made) { made.craters == craters }
+
+  if CraterCount.of(craters.size) is none { return none }
+  for turn, one in craters {
+    if not pockets.colors.has(one.pigment) or one.radius is not 44..=76 { return none }
+    if one.middle < one.radius or one.middle + one.radius > tank_width { return none }
+    if not craters[..turn].all(other => are_apart(one, other)) { return none }
+  }
+
   Secret { craters }
 }
 

@@ -4,7 +4,7 @@ part of world
 // A press that moves fewer pixels than this is a tap.
 const shortest_drag = 4.0
 
-pub fn World.is_planning(self) -> Bool { @is_setting }
+pub fn World.is_planning(self) -> Bool { @is_setting and @trial is none }
 
 pub fn World.choose_span(edit self, span: Span) { @draft.span = span }
 
@@ -64,4 +64,18 @@ fn World.show_plan(edit self) {
   proved require @set_aside?.layers == @layers
 
   @show(Tank(pockets.pour(@draft.plan.craters())), is_plan: true)
+}
+
+pub fn World.try_plan(edit self) {
+  if not @is_planning() { return }
+  secret = @draft.plan.secret() else return
+  (@trial, @grip) = (Trial(secret), :open)
+  @set_pace(:normal)
+  @camera.pull_back()
+}
+
+pub fn World.edit_plan(edit self) {
+  if @trial is none { return }
+  @show_plan()
+  @grip = :open
 }

@@ -1,5 +1,5 @@
 import ./commands { Command, obey }
-import ./helpers { drag, place, run_for, tap }
+import ./helpers { drag, place, run_for, tap, try_out }
 import ./plan { Plan }
 import ./readout { Readout }
 
@@ -38,6 +38,35 @@ test "a crater that's removed while another finger holds it stays removed" {
   obey(edit world, :point_at(world.camera.to_window(point(400.0, 140.0))))
   obey(edit world, :release)
   expect middles(world) == [100]
+}
+
+test "two craters can't be tried" {
+  var world = World()
+  place(edit world, [(:medium, 320), (:medium, 190)])
+  obey(edit world, :try_plan)
+  expect world.is_planning()
+}
+
+test "a try runs though Throw was paused, can't be disturbed, and ends at Edit or another tab" {
+  set_time_limit(120s)
+  var world = World()
+  obey(edit world, :choose_pace(:paused))
+  place(edit world, [(:medium, 320), (:medium, 500), (:medium, 140)])
+  level = copy world.tank
+  try_out(edit world)
+  (bed, tried) = (copy world.tank.bed, copy world.trial)
+  for command in [Command.undo, :adjust(:remove), :smooth, :replay, :demonstrate(true), :try_plan] {
+    obey(edit world, command)
+  }
+
+  tap(edit world, 230.0, 153.0)
+  run_for(edit world, 2)
+  expect world.tank.bed == bed and world.trial == tried and middles(world) == [320, 500, 140]
+  expect world.traced?.journey.thrown_by.is_empty() == false
+
+  obey(edit world, each(Command.edit_plan, :enter(:challenge)))
+  obey(edit world, :enter(:setting))
+  expect world.is_planning() and world.tank == level
 }
 
 type Tens = Int where 0 <= it <= 64

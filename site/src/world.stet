@@ -18,6 +18,7 @@ import ./plan { Change, Site, Span }
 import ./pockets
 import ./stone { Stone, Weight }
 import ./tank { Tank }
+import ./trial { Trial }
 
 part lesson
 part painting
@@ -88,6 +89,7 @@ pub type World {
   pub readonly set_aside: SetAside? = none,
   pub readonly draft: Draft = Draft(),
   is_setting: Bool = false,
+  pub readonly trial: Trial? = none,
   pub demo: Demo? = none,
   pub chance: random.Rng,
 }
@@ -116,6 +118,12 @@ pub type World {
   claim bed.is_stock_of(@stock, @tank.bed.pigments)
   // For as long as a question is asked, the sand on show is still, and the question is fair in it.
   claim if @challenge is some(round) { round.is_staged_in(@tank) and @last_throw is none }
+  // A try is of the plan as it is now, and its answer key is fair in the sand on show.
+  claim if @trial is some(tried) {
+    @is_setting and tried.secret.craters == @draft.plan.craters() and tried.is_staged_in(@tank)
+  } else {
+    not @is_setting or (@tank.throws() == 0 and @tank.is_still())
+  }
   // The picture is of this bed, unless the craters are being made in secret. While a question is
   // asked, it has nothing of any other bed in it.
   claim @challenge?.is_hidden() == true or @film.after.shows(@tank.bed)
@@ -152,6 +160,7 @@ pub fn World.advance(edit self, seconds: F64) {
   @camera.ease(seconds)
   demo.advance(edit self, seconds)
   @advance_round(seconds)
+  if edit @trial is some(tried) { tried.advance(edit @tank) }
   if @is_hidden() and not @film.is_gliding { return }
 
   has_moved = @film.roll(edit @tank, seconds, @settings.pace)
@@ -224,7 +233,10 @@ fn World.show(edit self, take tank: Tank, take round: Challenge? = none, is_plan
       and @set_aside?.layers == @layers
       and not is_plan
   } else if is_plan {
-    pockets.give(@draft.plan.craters(), tank.bed.pigments) and @set_aside?.layers == @layers
+    pockets.give(@draft.plan.craters(), tank.bed.pigments)
+      and tank.throws() == 0
+      and tank.is_still()
+      and @set_aside?.layers == @layers
   } else {
     @layers.give(tank.bed.pigments)
   }
@@ -232,7 +244,7 @@ fn World.show(edit self, take tank: Tank, take round: Challenge? = none, is_plan
   @film.glide_to(tank)
   @stock = tank.bed.stock()
   (@tank, @challenge, @last_throw, @traced) = (tank, round, none, none)
-  @is_setting = is_plan
+  (@is_setting, @trial) = (is_plan, none)
   if @is_replaying { @set_pace(:normal) }
 }
 

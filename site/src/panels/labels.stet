@@ -23,6 +23,7 @@ pub view Labels() {
   if session.shown.sketch is some(sketch) {
     <Letters craters={sketch.craters} chosen={sketch.chosen}/>
   }
+  if session.shown.trial is some(tried) { <Letters craters={tried.secret.craters}/> }
 }
 
 // The craters are listed oldest first.

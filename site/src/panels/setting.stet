@@ -5,10 +5,23 @@ import ../plan { Span }
 import ../pockets
 import ../readout { Sketch }
 import ../session { send }
+import ./answers { Answers }
 import ./undo { Undo }
 
 pub view Setting() {
+  live is_trying = session.shown.trial is not none
+
   if session.shown.sketch is some(sketch) { <Planning sketch={sketch}/> }
+  if session.shown.trial is some(tried) { <Answers trial={tried}/> }
+
+  // It's one button, so that it keeps the keyboard's focus.
+  <button
+    class.primary={not @is_trying}
+    disabled={session.shown.sketch?.can_try == false}
+    on.click={send(if @is_trying { :edit_plan } else { :try_plan })}
+  >
+    if @is_trying { "Edit" } else { "Try it" }
+  </button>
 }
 
 // Every button is always there, or placing a crater would move the tank.

@@ -1,0 +1,25 @@
+// The answer key of a plan that's being tried.
+import ../trial { Trial }
+
+pub view Answers(trial: Trial) {
+  secret = trial.secret
+
+  <div class="answers" role="status">
+    if trial.answers is some(made) {
+      <ul aria-label="Answer key">
+        for at, asked in made.questions key at {
+          <li>
+            "{secret.letter_of(asked.older)} is older than {secret.letter_of(asked.younger)}."
+          </li>
+        }
+        for at, pair in made.omissions key at {
+          names = "{secret.letter_of(pair.left)} and {secret.letter_of(pair.right)}"
+          <li class="muted">"{names} aren't asked about: {pair.reason.words}."</li>
+        }
+        <li>"The whole order {if made.settles_order { "is" } else { "isn't" }} settled."</li>
+      </ul>
+    } else {
+      <p class="prompt">"The stones are falling…"</p>
+    }
+  </div>
+}
