@@ -1,0 +1,87 @@
+// A whole challenge, as the code that follows the # in its address. The code is these bytes in hex:
+// the fingerprint, four scrambled bytes for each crater from the oldest on, and a checksum.
+import codec
+import crc
+import splitmix
+import ./bed { Bed }
+import ./evidence { Crater, Question }
+import ./grain { Column }
+import ./pigment { Pigment }
+import ./secret { Secret }
+
+pub const fewest_questions = 2
+
+// The `fingerprint` is of the sand and the questions that its sender got. Another version of the
+// page might make something else of the same craters, and can tell from this that it has.
+pub data Link { secret: Secret, fingerprint: u32 }
+
+// The link to a challenge whose stones have all fallen, if it has enough questions.
+pub fn Link.of(secret: Secret, bed: Bed, questions: [Question]) -> Link? {
+  claim (result is not none) == (questions.size >= 2)
+  claim if result is some(made) { made.secret == secret }
+
+  if questions.size < fewest_questions { return none }
+  Link { secret, fingerprint: fingerprint_of(bed, questions) }
+}
+
+// A checksum of every resting grain's place and color, and of each question and its answer.
+pub fn fingerprint_of(bed: Bed, questions: [Question]) -> u32 {
+  var bytes = List<u8>()
+  for stack in bed.columns {
+    bytes.put_be32(u32(stack.size))
+    for it in stack { bytes.put_be32(u32(it * 16 + Int(bed.pigments[it]))) }
+  }
+
+  for asked in questions {
+    bytes.extend("{asked.older.middle} {asked.younger.middle} {asked.from} {asked.to};")
+  }
+
+  crc.crc32(0, bytes)
+}
+
+pub fn Link.code(self) -> Text { code_of(@secret.craters, @fingerprint) }
+
+fn code_of(craters: [Crater], fingerprint: u32) -> Text {
+  var bytes = List<u8>()
+  bytes.put_be32(fingerprint)
+  for turn, crater in craters { bytes.put_be32(pack(crater) ^ mask(fingerprint, turn)) }
+  bytes.put_be32(crc.crc32(0, bytes))
+  codec.hex(bytes)
+}
+
+// It's none if the code is damaged, or its craters break a limit.
+pub fn Link.read(code: Str) -> Link? {
+  // No other spelling is taken for a link.
+  claim if result is some(found) { found.code() == code }
+
+  bytes = try codec.from_hex(code)
+  fingerprint = try bytes.be32(0)
+  var craters = List<Crater>()
+  for turn in 0..bytes.size / 4 - 2 {
+    craters.push(try unpack((try bytes.be32(4 + 4 * turn)) ^ mask(fingerprint, turn)))
+  }
+
+  // Writing it again checks the checksum, and that nothing is left over.
+  found = Link { secret: try Secret.of(craters), fingerprint }
+  if found.code() == code { found } else { none }
+}
+
+fn pack(crater: Crater) -> u32 {
+  u32((Int(crater.pigment) * 1024 + crater.radius) * 1024 + crater.middle)
+}
+
+fn unpack(word: u32) -> Crater? {
+  Crater {
+    pigment: try Pigment.all.get(word / 1024 / 1024),
+    radius: try Column.of(word / 1024 % 1024),
+    middle: try Column.of(word % 1024),
+  }
+}
+
+// Another order gives another fingerprint, so two links have nothing in common to compare by eye.
+fn mask(fingerprint: u32, turn: Size) -> u32 {
+  u32.wrap(splitmix.mix((u64(fingerprint) << 32) +% u64(turn)))
+}
+
+// A link's code gives back the same craters, in the same order, and the same fingerprint.
+pub proof fn reads_back(sent: Link) { claim Link.read(sent.code()) == sent }
