@@ -65,6 +65,8 @@ hgroup .refusal { width: fit-content; padding: 0.3rem 0.7rem; border-radius: 0.5
 .answers { flex: 1 1 18rem; }
 .answers ul { display: flex; flex-wrap: wrap; gap: 0.1rem 1.2rem; margin: 0; padding: 0; list-style: none; }
 .answers li { margin: 0; }
+.share { display: flex; flex-wrap: wrap; align-items: center; gap: 0.3rem 0.5rem; }
+.share input { flex: 1 1 9rem; width: 9rem; }
 .actions { display: flex; flex-wrap: wrap; }
 
 /* The tally's height depends only on the window, or painting would move the tank under the brush. */

@@ -2,10 +2,12 @@ import ./helpers { place, try_out }
 import ./plan { Span }
 import ./world { World }
 
+// Neither of these tests' plans gives a link.
 fn key_for(sites: [(Span, Int)]) -> AnswerKey {
   var world = World()
   place(edit world, sites)
   try_out(edit world)
+  expect world.trial?.link is none
   world.trial?.answers else panic("no key")
 }
 

@@ -1,6 +1,7 @@
 // The page: the tank, with its controls and its tally below.
 import widgets/tabs
 import widgets/tooltips
+import ./copying { BrowserCopying, Copying }
 import ./panels/painting { Painting }
 import ./panels/questions { Questions }
 import ./panels/setting { Setting }
@@ -9,6 +10,8 @@ import ./panels/tally { Tally }
 import ./panels/throwing { Throwing }
 import ./session
 import ./world { Mode }
+
+with Copying = BrowserCopying {}
 
 view Page() {
   <main class="dark">

@@ -2,6 +2,7 @@ import random
 import test_tabs { BrowserTab, TestColor, becomes_true, css, open_blank_tab, open_tab, wait }
 import ./helpers { tank_after }
 import ./journey { Journey }
+import ./link { Link }
 import ./stone { Stone }
 
 with test_tabs
@@ -371,7 +372,7 @@ test "a pupil who reads the picture is marked right, and one who reads it upside
   })
 
   expect tab.texts(css(".prompt")) == ["Which crater is older?"]
-  expect tab.texts(css("[role=tabpanel] button")) == ["Crater A", "Crater B"]
+  expect tab.texts(css("[role=tabpanel] > button")) == ["Crater A", "Crater B"]
   click(tab, if is_left_older[0] { "Crater A" } else { "Crater B" })
   expect tab.texts(css(".prompt")) == ["Right! Orchid lies on saffron in the frame, so B is older."]
   click(tab, "Show all")
@@ -639,7 +640,7 @@ fn play_round(tab: BrowserTab, check: fn()) {
   expect becomes_true(60s, () => tab.is_visible("Which crater is older?"))
   while not tab.is_visible("Next round") {
     check()
-    click(tab, tab.texts(css("[role=tabpanel] button"))[0])
+    click(tab, tab.texts(css("[role=tabpanel] > button"))[0])
     click(tab, "Go on")
   }
 }
@@ -781,7 +782,7 @@ test "in rounds 1 to 3, both letters that a question offers are in the window" {
     play_round(tab, () => {
       wait(3s)
       canvas = tab.bounding_box(css("canvas"))
-      for choice in tab.texts(css("[role=tabpanel] button")) {
+      for choice in tab.texts(css("[role=tabpanel] > button")) {
         pin = tab.bounding_box(css(".letter", text: choice.replace("Crater ", "")))
         expect 0.0 < pin.x < canvas.width - pin.width and 0.0 < pin.y < canvas.height - pin.height
       }
@@ -866,6 +867,9 @@ test "a plan can be made and changed with only the keyboard" {
   expect letter_places(tab) == [210.0] and tab.is_disabled("Remove")
 }
 
+// Links that have been handed out stop opening if this changes.
+const first_address = "/#317ee42234ec327034416b2894bf278b17977e5e"
+
 // Returns the lines of the answer key.
 fn try_it(tab: BrowserTab) -> List<Text> {
   click(tab, "Try it")
@@ -877,7 +881,7 @@ fn try_it(tab: BrowserTab) -> List<Text> {
   tab.texts(css(".answers li"))
 }
 
-test "a try gives the answer key, and a change gives another until it's undone" {
+test "a try gives the answer key and a link, and a change gives others until it's undone" {
   set_time_limit(360s)
   tab = open_page()
   click(tab, "Set")
@@ -885,16 +889,22 @@ test "a try gives the answer key, and a change gives another until it's undone" 
   first = try_it(tab)
   expect first == ["B is older than A.", "B is older than C.", "The whole order isn't settled."]
   expect tab.texts(css(".letter")) == ["A 3rd", "B 1st", "C 2nd"] and tally_of(tab) == first_tally
+  link = tab.value("Link")
+  click(tab, "Copy link")
+  expect tab.copied() == link
+    and link.ends_with(first_address)
+    and tab.has_text(css(".share"), "Copied.")
   look(tab, () => expect [140.0, 320.0, 500.0].all(x => hue_at(tab, x, 148.0) == :dark))
   touch(tab, 140.0, 60.0)
   expect tab.is_visible(css(".caption"))
 
   for label in ["Edit", "Choose crater A", "Earlier", "Earlier"] { click(tab, label) }
-  expect tab.count(css(".answers")) == 0
+  expect tab.count(css(".answers, .share")) == 0
   expect try_it(tab) == ["A is older than B.", "B is older than C.", "The whole order is settled."]
+  expect tab.value("Link") != link
 
   for label in ["Edit", "Undo", "Undo"] { click(tab, label) }
-  expect try_it(tab) == first
+  expect try_it(tab) == first and tab.value("Link") == link
 }
 
 test "the answer key says why two neighbors aren't asked about" {
@@ -907,5 +917,26 @@ test "the answer key says why two neighbors aren't asked about" {
     "A is older than B.",
     "B and C aren't asked about: their blankets lie the wrong way up somewhere.",
     "The whole order isn't settled.",
+    "Two questions are needed for a link.",
   ]
+  expect tab.count(css(".share")) == 0
+}
+
+type NoClipboard {}
+
+NoClipboard is Copying {
+  fn write(self, _text: Str) -> Copying.write { :refused }
+}
+
+test "if the browser won't copy a round's link, it's shown to be copied by hand"
+    with Copying = NoClipboard {} {
+  set_time_limit(240s)
+  tab = open_page()
+  click(tab, "Challenge")
+  expect not tab.is_visible("Copy link")
+  expect becomes_true(60s, () => tab.is_visible("Copy link"))
+  expect not tab.is_visible("Link")
+  click(tab, "Copy link")
+  expect tab.is_visible("This browser won't copy the link. Select it, and copy it by hand.")
+  expect Link.read(tab.value("Link").cut('#').1 else "")?.secret.craters.size == 3
 }

@@ -3,19 +3,20 @@ import random
 import ./bed { Bed }
 import ./evidence { Crater, Question }
 import ./impact { Impact }
+import ./link { Link }
 import ./quiz { Quiz }
 import ./secret { CraterCount, Secret }
 import ./tank { Tank }
 
 const curtain_seconds = 0.7
 const hidden_ticks_per_second = 360.0
-const fewest_questions = 2
 
-// There's no `quiz` until the craters are made. `curtain` runs from 0.0, raised, to 1.0.
+// There's no `quiz` or `link` until the craters are made. `curtain` runs from 0.0, raised, to 1.0.
 pub type Challenge {
   pub readonly round: Size,
   pub readonly secret: Secret,
   pub readonly quiz: Quiz? = none,
+  pub readonly link: Link? = none,
   pub readonly curtain: F64 = 0.0,
 }
 
@@ -42,11 +43,15 @@ pub spec fn is_fair(asked: Question, bed: Bed, impacts: [Impact]) -> Bool {
     and was_dug_before(asked.older, asked.younger, impacts)
 }
 
-// Until the last question is left behind, the sand is still, and every question is fair.
+// Until the last question is left behind, the sand is still, every question is fair, and the link
+// is of just that sand and those questions.
 pub spec fn Challenge.is_staged_in(self, tank: Tank) -> Bool {
   @secret.is_followed_in(tank)
     and if @quiz is some(open) and open.question() is not none {
-      tank.is_still() and every asked in open.questions { is_fair(asked, tank.bed, tank.impacts) }
+      tank.is_still()
+        and (every asked in open.questions { is_fair(asked, tank.bed, tank.impacts) })
+        and @link is some(sent)
+        and sent.is_of(@secret, tank.bed, open.questions)
     }
 }
 
@@ -106,8 +111,8 @@ pub fn Challenge.prepare(edit self, edit tank: Tank, seconds: F64, edit chance: 
     stones_fell_in_order(@secret, tank, asked)
   }
 
-  if fair.questions.size >= fewest_questions {
-    @quiz = fair
+  if Link.of(@secret, tank.bed, fair.questions) is some(made) {
+    (@quiz, @link) = (fair, made)
   } else {
     @secret = Secret(craters_in(@round), edit chance)
     tank = Tank(@secret.pour())

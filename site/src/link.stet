@@ -9,23 +9,27 @@ import ./grain { Column }
 import ./pigment { Pigment }
 import ./secret { Secret }
 
-pub const fewest_questions = 2
+const fewest_questions = 2
 
 // The `fingerprint` is of the sand and the questions that its sender got. Another version of the
 // page might make something else of the same craters, and can tell from this that it has.
 pub data Link { secret: Secret, fingerprint: u32 }
 
+pub spec fn Link.is_of(self, secret: Secret, bed: Bed, questions: [Question]) -> Bool {
+  @secret == secret and @fingerprint == fingerprint_of(bed, questions)
+}
+
 // The link to a challenge whose stones have all fallen, if it has enough questions.
 pub fn Link.of(secret: Secret, bed: Bed, questions: [Question]) -> Link? {
   claim (result is not none) == (questions.size >= 2)
-  claim if result is some(made) { made.secret == secret }
+  claim if result is some(made) { made.is_of(secret, bed, questions) }
 
   if questions.size < fewest_questions { return none }
   Link { secret, fingerprint: fingerprint_of(bed, questions) }
 }
 
 // A checksum of every resting grain's place and color, and of each question and its answer.
-pub fn fingerprint_of(bed: Bed, questions: [Question]) -> u32 {
+fn fingerprint_of(bed: Bed, questions: [Question]) -> u32 {
   var bytes = List<u8>()
   for stack in bed.columns {
     bytes.put_be32(u32(stack.size))

@@ -1,16 +1,24 @@
 // A teacher's try of a plan: its stones are thrown in plain sight, and then it has an answer key.
 import ./answer_key { AnswerKey }
 import ./challenge { is_fair }
+import ./link { Link }
 import ./secret { Secret }
 import ./tank { Tank }
 
-// There's no `answers` until the sand is still.
-pub type Trial { pub readonly secret: Secret, pub readonly answers: AnswerKey? = none }
+// There are no `answers` until the sand is still, and no `link` unless they're enough.
+pub type Trial {
+  pub readonly secret: Secret,
+  pub readonly answers: AnswerKey? = none,
+  pub readonly link: Link? = none,
+}
+  claim (@link is not none) == (@answers is some(made) and made.questions.size >= 2)
 
 pub spec fn Trial.is_staged_in(self, tank: Tank) -> Bool {
   @secret.is_followed_in(tank)
     and if @answers is some(made) {
-      tank.is_still() and every asked in made.questions { is_fair(asked, tank.bed, tank.impacts) }
+      tank.is_still()
+        and (every asked in made.questions { is_fair(asked, tank.bed, tank.impacts) })
+        and if @link is some(sent) { sent.is_of(@secret, tank.bed, made.questions) }
     }
 }
 
@@ -22,5 +30,7 @@ pub fn Trial.advance(edit self, edit tank: Tank) {
 
   if @answers is not none { return }
   @secret.throw_next(edit tank)
-  if @secret.is_made_in(tank) { @answers = AnswerKey.of(tank.bed, @secret.craters) }
+  if not @secret.is_made_in(tank) { return }
+  made = AnswerKey.of(tank.bed, @secret.craters)
+  (@link, @answers) = (Link.of(@secret, tank.bed, made.questions), made)
 }

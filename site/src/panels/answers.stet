@@ -1,5 +1,6 @@
 // The answer key of a plan that's being tried.
 import ../trial { Trial }
+import ./share { Share }
 
 pub view Answers(trial: Trial) {
   secret = trial.secret
@@ -17,9 +18,13 @@ pub view Answers(trial: Trial) {
           <li class="muted">"{names} aren't asked about: {pair.reason.words}."</li>
         }
         <li>"The whole order {if made.settles_order { "is" } else { "isn't" }} settled."</li>
+        if trial.link is none {
+          <li class="warning">"Two questions are needed for a link."</li>
+        }
       </ul>
     } else {
       <p class="prompt">"The stones are falling…"</p>
     }
   </div>
+  if trial.link is some(sent) { <Share link={sent} is_shown={true}/> }
 }

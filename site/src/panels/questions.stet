@@ -3,6 +3,7 @@ import ../evidence { Question }
 import ../quiz { Quiz }
 import ../secret { Secret }
 import ../session { send }
+import ./share { Share }
 import ./swatch { Swatch }
 
 pub view Questions() {
@@ -26,6 +27,7 @@ pub view Questions() {
         ></i>
       }
     </span>
+    if round.link is some(sent) { <Share link={sent} key={sent.fingerprint}/> }
   } else {
     <p class="prompt">"Stones are falling behind the curtain…"</p>
   }
