@@ -1,6 +1,6 @@
 import random
 import test_tabs { BrowserTab, TestColor, becomes_true, css, open_blank_tab, open_tab, wait }
-import ./helpers { tank_after }
+import ./helpers { first_code, tank_after }
 import ./journey { Journey }
 import ./link { Link }
 import ./stone { Stone }
@@ -13,14 +13,15 @@ fn open_page(
   height: Int = 560,
   has_demo: Bool = false,
   browser: Str = "tab",
+  address: Str = "/",
 ) -> BrowserTab {
   tab = open_blank_tab(browser: browser)
   tab.add_gpu()
   tab.resize(width, height)
-  tab.visit("/")
+  tab.visit(address)
   tab.set_gpu_drawing(false)
   wait(50ms)
-  if not has_demo { click(tab, "Demo") }
+  if not has_demo and address == "/" { click(tab, "Demo") }
   tab
 }
 
@@ -867,9 +868,6 @@ test "a plan can be made and changed with only the keyboard" {
   expect letter_places(tab) == [210.0] and tab.is_disabled("Remove")
 }
 
-// Links that have been handed out stop opening if this changes.
-const first_address = "/#317ee42234ec327034416b2894bf278b17977e5e"
-
 // Returns the lines of the answer key.
 fn try_it(tab: BrowserTab) -> List<Text> {
   click(tab, "Try it")
@@ -892,7 +890,7 @@ test "a try gives the answer key and a link, and a change gives others until it'
   link = tab.value("Link")
   click(tab, "Copy link")
   expect tab.copied() == link
-    and link.ends_with(first_address)
+    and link.ends_with("/#{first_code}")
     and tab.has_text(css(".share"), "Copied.")
   look(tab, () => expect [140.0, 320.0, 500.0].all(x => hue_at(tab, x, 148.0) == :dark))
   touch(tab, 140.0, 60.0)
@@ -939,4 +937,100 @@ test "if the browser won't copy a round's link, it's shown to be copied by hand"
   click(tab, "Copy link")
   expect tab.is_visible("This browser won't copy the link. Select it, and copy it by hand.")
   expect Link.read(tab.value("Link").cut('#').1 else "")?.secret.craters.size == 3
+}
+
+fn wait_for_question(tab: BrowserTab) {
+  expect becomes_true(60s, () => tab.is_visible("Which crater is older?"))
+}
+
+fn choices(tab: BrowserTab) -> List<Text> { tab.texts(css("[role=tabpanel] > button")) }
+
+fn open_mode(tab: BrowserTab) -> Text { tab.texts(css("[aria-selected=true]"))[0] }
+
+test "a link plays on a phone as the class challenge, and leaves Throw and Set alone" {
+  set_time_limit(240s)
+  earlier = open_page(browser: "pupil")
+  for label in ["Paint", "Moon"] { click(earlier, label) }
+  earlier.close()
+
+  tab = open_page(390, 844, browser: "pupil", address: "/#{first_code}")
+  expect open_mode(tab) == "Challenge" and tab.is_visible("Stones are falling behind the curtain…")
+  wait_for_question(tab)
+  expect tally_of(tab) == first_tally and tab.texts(css(".progress")) == ["Class challenge"]
+  for offered in ["Crater A or Crater B", "Crater B or Crater C"] {
+    expect choices(tab).join(" or ") == offered
+    click(tab, "Crater B")
+    expect tab.has_text(css(".prompt"), "Right!")
+    click(tab, "Go on")
+  }
+
+  expect tab.is_visible("You read 2 of 2 right. The stones fell in the order B, C, A.")
+  click(tab, "Throw")
+  wait(3s)
+  expect coral_and_cobalt(tab) == ["Coral 11,520", "Cobalt 3,840"]
+  expect tab.is_disabled("Smooth") and tab.attribute("Demo", "aria-pressed") == "false"
+  click(tab, "Set")
+  expect tab.count(css(".letter")) == 0
+}
+
+// All that a round shows, from its first question to its end, for one who takes the left answer.
+fn transcript(tab: BrowserTab) -> List<Text> {
+  wait_for_question(tab)
+  wait(1s)  // The letters appear as the curtain rises.
+  var lines = tally_of(tab)
+  while not tab.is_visible("Next round") {
+    lines += choices(tab)
+    click(tab, choices(tab)[0])
+    lines += tab.texts(css(".prompt"))
+    click(tab, "Go on")
+  }
+
+  lines + tab.texts(css(".prompt, .letter"))
+}
+
+test "a random round's link gives the same round, and another link can follow it in that tab" {
+  set_time_limit(480s)
+  sender = open_page()
+  click(sender, "Challenge")
+  for _ in 1..=2 {
+    play_round(sender, () => {})
+    click(sender, "Next round")
+  }
+
+  sent = transcript(sender)
+  expect sender.texts(css(".progress")) == ["Round 3"] and sender.count(css(".letter")) == 5
+  click(sender, "Copy link")
+  code = (sender.copied() else "").cut('#').1 else panic("no code")
+  sender.close()
+
+  tab = open_page(browser: "pupil", address: "/#{code}")
+  expect transcript(tab) == sent
+  click(tab, "Next round")
+  wait_for_question(tab)
+  wait(1s)
+  expect tab.texts(css(".progress")) == ["Round 1"] and tab.count(css(".letter")) == 3
+  expect tab.address() == "/"
+
+  tab.visit("/#{first_code}")
+  wait(50ms)
+  expect transcript(tab).has("You read 1 of 2 right. The stones fell in the order B, C, A.")
+  expect tally_of(tab) == first_tally
+}
+
+// The last is well formed, and has Medium craters at 140 and 320 mm and a Large one at 500.
+test "a link that's damaged or has too few questions is refused, and the page opens on Throw" {
+  set_time_limit(240s)
+  code = each(
+    "{first_code[..39]}",
+    first_code.replace("ec", "eC"),
+    "%e0%",
+    "f0ac92c1f8868df6a650a68b26f6591400bceed8",
+  )
+  tab = open_page(address: "/#{code}")
+  expect becomes_true(60s, () => tab.is_visible("This link can't be opened. Ask for a new one."))
+  wait(3s)
+  expect open_mode(tab) == "Throw" and tab.is_disabled("Smooth")
+  expect coral_and_cobalt(tab) == ["Coral 5,120", "Cobalt 7,680"]
+  click(tab, "Challenge")
+  expect tab.count(css(".refusal")) == 0
 }

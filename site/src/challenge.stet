@@ -11,14 +11,20 @@ import ./tank { Tank }
 const curtain_seconds = 0.7
 const hidden_ticks_per_second = 360.0
 
+// A class challenge is one that was opened from a link.
+pub type Origin = random(round: Size) | class(Link)
+
 // There's no `quiz` or `link` until the craters are made. `curtain` runs from 0.0, raised, to 1.0.
 pub type Challenge {
-  pub readonly round: Size,
+  pub readonly origin: Origin,
   pub readonly secret: Secret,
   pub readonly quiz: Quiz? = none,
   pub readonly link: Link? = none,
   pub readonly curtain: F64 = 0.0,
 }
+  claim (@quiz is none) == (@link is none)
+  // A class challenge has its link's craters, and no quiz unless it came out as its sender's did.
+  claim if @origin is :class(sent) { @secret == sent.secret and (@link is none or @link == sent) }
 
 // Stones have struck inside both rims, and all those in the first before any in the second.
 pub spec fn was_dug_before(first: Crater, second: Crater, impacts: [Impact]) -> Bool {
@@ -66,7 +72,15 @@ proof fn stones_fell_in_order(secret: Secret, tank: Tank, asked: Question) {
 }
 
 pub fn Challenge.new(round: Size, edit chance: random.Rng) -> Challenge {
-  Challenge { round, secret: Secret(craters_in(round), edit chance) }
+  Challenge { origin: :random(round), secret: Secret(craters_in(round), edit chance) }
+}
+
+pub fn Challenge.linked(sent: Link) -> Challenge {
+  Challenge { origin: :class(sent), secret: sent.secret }
+}
+
+pub fn Challenge.next_round(self) -> Size {
+  if @origin is :random(round) { round + 1 } else { 1 }
 }
 
 // The first round has three craters, and later ones have four and five in turn.
@@ -80,9 +94,16 @@ pub fn Challenge.question(self) -> Question? { (try @quiz).question() }
 
 pub fn Challenge.is_over(self) -> Bool { not @is_hidden() and @question() is none }
 
-// Lowers the curtain, and once it's down, makes the craters as fast as a frame allows.
-pub fn Challenge.prepare(edit self, edit tank: Tank, seconds: F64, edit chance: random.Rng) {
+// Lowers the curtain, and once it's down, makes the craters as fast as a frame allows. Returns
+// false if they're a link's, and don't give the challenge that it was copied from.
+pub fn Challenge.prepare(
+  edit self,
+  edit tank: Tank,
+  seconds: F64,
+  edit chance: random.Rng,
+) -> Bool {
   require @is_hidden()
+  claim @origin == old @origin and (result or (@origin is :class(_) and @is_hidden()))
 
   // This is the only place where a challenge gets its questions.
   claim if @quiz is some(made) {
@@ -96,14 +117,14 @@ pub fn Challenge.prepare(edit self, edit tank: Tank, seconds: F64, edit chance: 
   claim if old @secret.gives(tank.bed.pigments) { @secret.gives(tank.bed.pigments) }
 
   @curtain = min(@curtain + seconds / curtain_seconds, 1.0)
-  if @curtain < 1.0 { return }
+  if @curtain < 1.0 { return true }
 
   for _ in 0..(seconds * hidden_ticks_per_second).to_int_clamped(1, 10) {
     @secret.throw_next(edit tank)
     tank.step()
   }
 
-  if not @secret.is_made_in(tank) { return }
+  if not @secret.is_made_in(tank) { return true }
   fair = Quiz(tank.bed, @secret.craters)
   prove every asked in fair.questions {
     if @secret.is_followed_in(tank) { is_fair(asked, tank.bed, tank.impacts) }
@@ -111,12 +132,17 @@ pub fn Challenge.prepare(edit self, edit tank: Tank, seconds: F64, edit chance: 
     stones_fell_in_order(@secret, tank, asked)
   }
 
-  if Link.of(@secret, tank.bed, fair.questions) is some(made) {
-    (@quiz, @link) = (fair, made)
-  } else {
-    @secret = Secret(craters_in(@round), edit chance)
-    tank = Tank(@secret.pour())
+  made = Link.of(@secret, tank.bed, fair.questions)
+  match @origin {
+    :class(sent) if made != sent => return false
+    :random(round) if made is none => {
+      @secret = Secret(craters_in(round), edit chance)
+      tank = Tank(@secret.pour())
+    }
+    else => (@quiz, @link) = (fair, made)
   }
+
+  true
 }
 
 pub fn Challenge.raise_curtain(edit self, seconds: F64) {

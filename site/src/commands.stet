@@ -1,11 +1,12 @@
 // Everything that a person can do to the world.
 import extra/gestures
-import ./challenge { was_dug_before }
+import ./challenge { Challenge, was_dug_before }
 import ./draft { Adjustment }
 import ./evidence { Crater }
 import ./film { Pace }
 import ./journey
 import ./layers { Layers, Pattern }
+import ./link { Link }
 import ./pigment { Pigment }
 import ./places { Point }
 import ./plan { Span }
@@ -38,6 +39,7 @@ pub type Command =
   | adjust(Adjustment)
   | try_plan
   | edit_plan
+  | open_link(code: Text)
 
 spec fn paints(command: Command, world: World) -> Bool {
   match command {
@@ -65,10 +67,24 @@ pub fn obey(edit world: World, command: Command) {
     }
   }
 
-  claim if command is not :enter(_) | :next_round { world.keeps_evidence_of(old world) }
+  claim if command is not :enter(_) | :open_link(_) | :next_round {
+    world.keeps_evidence_of(old world)
+  }
 
-  // Choosing a tab opens it, and nothing else does.
-  claim world.mode() == if command is :enter(chosen) { chosen } else { old world.mode() }
+  // Choosing a tab opens it, and nothing else but a link does.
+  claim if command is not :open_link(_) {
+    world.mode() == if command is :enter(chosen) { chosen } else { old world.mode() }
+  }
+
+  // A link begins its own challenge behind the curtain, or else is refused. There's no demo.
+  claim if command is :open_link(code) {
+    world.demo is none
+      and if Link.read(code) is some(sent) {
+        world.challenge == Challenge.linked(sent) and world.tank.throws() == 0
+      } else {
+        world.is_link_refused and world.mode() == :throwing
+      }
+  }
 
   // Painting isn't refused.
   claim if command is :choose_pattern(pattern) and world.mode() == :painting {
@@ -88,13 +104,13 @@ pub fn obey(edit world: World, command: Command) {
 
   claim if not may_recolor(command, old world)
       and not replans(command, old world)
-      and command is not :enter(_) | :next_round {
+      and command is not :enter(_) | :open_link(_) | :next_round {
     world.tank.bed.pigments == old world.tank.bed.pigments
   }
 
-  // Changing tabs doesn't disturb their tank, or what they can undo, and nor does anything that's
-  // done in a challenge or under Set.
-  claim if command is :enter(_) or old world.mode() is :challenge | :setting {
+  // Changing tabs doesn't disturb their tank, or what they can undo, and nor does opening a link,
+  // or anything that's done in a challenge or under Set.
+  claim if command is :enter(_) | :open_link(_) or old world.mode() is :challenge | :setting {
     identical(world.own_tank(), old world.own_tank())
       and identical(world.own_last_throw(), old world.own_last_throw())
       and identical(world.own_checkpoint(), old world.own_checkpoint())
@@ -102,13 +118,19 @@ pub fn obey(edit world: World, command: Command) {
 
   // Under Throw, nothing disturbs a person's tank unless Undo can bring it back.
   claim if old (world.mode() == :throwing and not paints(command, world)) {
-    command is :undo | :replay | :enter(_)
+    command is :undo | :replay | :enter(_) | :open_link(_)
       or identical(world.tank, old world.tank)
       or identical(world.tank_before_step(), some(old world.tank))
   }
 
   // Only another step takes that way back from them.
-  claim if command is not :release | :smooth | :demonstrate(true) | :undo | :replay | :enter(_) {
+  claim if command is not :release
+      | :smooth
+      | :demonstrate(true)
+      | :undo
+      | :replay
+      | :enter(_)
+      | :open_link(_) {
     old (world.mode() != :throwing or paints(command, world))
       or identical(world.tank_before_step(), old world.tank_before_step())
   }
@@ -128,16 +150,28 @@ pub fn obey(edit world: World, command: Command) {
       and identical(saved.tank, old world.tank)
   }
 
-  claim if old world.is_in_run() and command is not :release | :smooth | :undo | :enter(_) {
+  claim if old world.is_in_run()
+      and command is not :release | :smooth | :undo | :enter(_) | :open_link(_) {
     identical(world.checkpoint, old world.checkpoint)
   }
 
-  if command is :press(_) | :replay | :undo | :smooth | :enter(_) | :move_camera(_) | :zoom_by(_) {
+  if command is :press(_)
+      | :replay
+      | :undo
+      | :smooth
+      | :enter(_)
+      | :open_link(_)
+      | :move_camera(_)
+      | :zoom_by(_) {
     world.demo = none
   }
 
+  if command is :press(_) | :enter(_) | :open_link(_) { world.is_link_refused = false }
+
   // A stroke that's still held, by the keyboard or another finger, is over before the next step.
-  if command is :release | :press(_) | :choose_pattern(_) | :undo | :enter(_) { world.end_stroke() }
+  if command is :release | :press(_) | :choose_pattern(_) | :undo | :enter(_) | :open_link(_) {
+    world.end_stroke()
+  }
 
   match command {
     :press(pixel) => press(edit world, pixel)
@@ -167,6 +201,7 @@ pub fn obey(edit world: World, command: Command) {
     :adjust(adjustment) => world.adjust(adjustment)
     :try_plan => world.try_plan()
     :edit_plan => world.edit_plan()
+    :open_link(code) => world.open_link(code)
   }
 }
 

@@ -215,6 +215,7 @@ fn any_command(world: World, edit chance: random.Rng) -> Command {
     :choose_pattern(Pattern.all[chance.below(4)]),
     :try_plan,
     :edit_plan,
+    :open_link(if chance.below(3) == 0 { "damaged" } else { helpers.first_code }),
     :move_on,
     :next_round,
     :choose_paint(Pigment.all[chance.below(9)]),
@@ -276,7 +277,7 @@ test "whatever a pupil does, the evidence for each question stays in the picture
     }
 
     command = any_command(world, edit chance)
-    if command is :enter(_) | :next_round and chance.below(5) > 0 { continue }
+    if command is :enter(_) | :next_round | :open_link(_) and chance.below(5) > 0 { continue }
     obey(edit world, command)
     expect_rules(world)
     for _ in 0..chance.below(6) { world.advance(0.05) }

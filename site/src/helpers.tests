@@ -8,6 +8,9 @@ import ./stone { Stone, Weight }
 import ./tank { Tank }
 import ./world { World }
 
+// Medium craters at 320, 500 and 140 mm. Links that were handed out stop opening if this changes.
+pub const first_code = "317ee42234ec327034416b2894bf278b17977e5e"
+
 // A tank of rainbow layers, once these stones have struck and the sand has stopped.
 pub fn tank_after(stones: [Stone]) -> Tank {
   var tank = Tank(Layers.of(:rainbow).pour())

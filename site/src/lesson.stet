@@ -22,7 +22,24 @@ pub spec fn World.keeps_evidence_of(self, was: World) -> Bool {
 pub fn World.start_round(edit self) {
   proved require @set_aside?.layers == @layers
 
-  next = Challenge((@challenge?.round else 0) + 1, edit @chance)
+  next = Challenge(@challenge?.next_round() else 1, edit @chance)
+  @begin(next)
+}
+
+pub fn World.open_link(edit self, code: Str) {
+  sent = Link.read(code) else return @refuse_link()
+  @leave_tab()
+  @begin(Challenge.linked(sent))
+}
+
+fn World.refuse_link(edit self) {
+  @enter(:throwing)
+  @is_link_refused = true
+}
+
+fn World.begin(edit self, next: Challenge) {
+  proved require @set_aside?.layers == @layers and next.is_hidden()
+
   @show(Tank(next.secret.pour()), next)
   @settings.spotlight = none
   @set_pace(:normal)
@@ -38,7 +55,7 @@ fn World.advance_round(edit self, seconds: F64) {
   }
 
   planned = copy round.secret
-  round.prepare(edit @tank, seconds, edit @chance)
+  if not round.prepare(edit @tank, seconds, edit @chance) { return @refuse_link() }
 
   // Craters that give too few questions are planned again, in a bed of other colors.
   if round.secret != planned { (@stock, @settings.spotlight) = (@tank.bed.stock(), none) }

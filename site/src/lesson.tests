@@ -2,7 +2,8 @@ import random
 import extra/gestures
 import ./commands { obey }
 import ./captions
-import ./helpers { expect_question_in_view, run_for, tap }
+import ./helpers { expect_question_in_view, first_code, place, run_for, tap, try_out }
+import ./plan { Span }
 import ./readout { Readout }
 
 fn wait_for_curtain(edit world: World) {
@@ -162,4 +163,58 @@ test "wherever a pupil has moved the view, the next question is brought into it"
     run_for(edit world, 3)
     expect_question_in_view(world)
   }
+}
+
+test "a link puts every grain where the teacher's try did, at any frame rate" {
+  set_time_limit(120s)
+  var teacher = World(), pupil = World(7, layers: Layers.of(:moon))
+  place(edit teacher, [(:medium, 320), (:medium, 500), (:medium, 140)])
+  try_out(edit teacher)
+  expect teacher.trial?.link?.code() == first_code
+
+  frame = each(0.004, 0.05)
+  obey(edit pupil, :demonstrate(true))
+  obey(edit pupil, :open_link(first_code))
+  while pupil.is_hidden() {
+    expect pupil.tank.is_still() or pupil.challenge?.curtain == 1.0
+    pupil.advance(frame)
+  }
+
+  expect pupil.tank.bed == teacher.tank.bed
+  expect pupil.challenge?.quiz?.questions == teacher.trial?.answers?.questions
+}
+
+test "any plan that gives a link opens as it was tried, and any other is refused" {
+  set_time_limit(240s)
+  var teacher = World(), pupil = World(), chance = random.new(each(0..8))
+  var sites = [120, 320, 520].map(x => (Span.all[chance.below(3)], x + chance.between(-20, 20)))
+  chance.shuffle(edit sites)
+  place(edit teacher, sites)
+  try_out(edit teacher)
+  tried = teacher.trial else panic("no try")
+  obey(
+    edit pupil,
+    :open_link((tried.link else Link { secret: tried.secret, fingerprint: 0 }).code()),
+  )
+  wait_for_curtain(edit pupil)
+  expect pupil.is_link_refused == (tried.link is none)
+  expect pupil.tank.bed == if tried.link is none { World().tank.bed } else { teacher.tank.bed }
+  expect tried.link is none or pupil.challenge?.quiz?.questions == tried.answers?.questions
+}
+
+// That's how a link from a version of the page with other physics would look.
+test "a link whose sand comes out otherwise is refused, and the person's own tank comes back" {
+  var world = World()
+  tap(edit world, 200.0, 220.0)
+  run_for(edit world, 6)
+  own = copy world.tank.bed
+  sent = Link.read(first_code) else panic("no link")
+  obey(edit world, :open_link(Link { ..sent, fingerprint: sent.fingerprint ^ 1 }.code()))
+  while world.is_hidden() {
+    expect world.challenge?.secret == sent.secret
+    world.advance(0.05)
+  }
+
+  expect world.is_link_refused and world.mode() == :throwing
+  expect world.tank.bed == own and world.can_undo() and world.take_chosen() is none
 }

@@ -29,6 +29,7 @@ pub data Readout {
   challenge: Challenge? = none,
   sketch: Sketch? = none,
   trial: Trial? = none,
+  is_link_refused: Bool = false,
   is_demonstrating: Bool = false,
   has_stones: Bool = false,
   can_undo: Bool = false,
@@ -59,6 +60,7 @@ pub fn Readout.of(world: World) -> Readout {
     challenge: world.challenge,
     sketch: if world.is_planning() { sketch_of(world.draft) } else { none },
     trial: world.trial,
+    is_link_refused: world.is_link_refused,
     is_demonstrating: world.demo is not none,
     has_stones: not world.film.after.stones.is_empty(),
     can_undo: world.can_undo(),

@@ -2,6 +2,7 @@
 import browser
 import gpu
 import graphics
+import router
 import storage
 import ./commands { Command }
 import ./demo { Demo }
@@ -20,6 +21,20 @@ pub live is_keeping_refused = @kept.has_failed
 
 pub fn send(command: Command) {
   if @has_gpu == true { @waiting.push(command) }
+}
+
+// A link may be put into a tab that's open. Unlike a press, it waits until there's a GPU.
+task follow_link {
+  restart on router.url
+
+  code = router.fragment()
+  if not code.is_empty() { @waiting.push(:open_link(code)) }
+}
+
+// A browser does nothing with a link that's already its address, so this one is taken out.
+pub fn next_round() {
+  send(:next_round)
+  if not router.fragment().is_empty() { router.replace("/") }
 }
 
 // A browser may take its GPU away, as after a long sleep, and then have none for a while.

@@ -12,6 +12,7 @@ import ./film { Film, Pace }
 import ./grain { Grain, bed_depth }
 import ./journey { Journey }
 import ./layers { Layers, Pattern }
+import ./link { Link }
 import ./pigment { Pigment }
 import ./places { Point, point }
 import ./plan { Change, Site, Span }
@@ -90,6 +91,7 @@ pub type World {
   pub readonly draft: Draft = Draft(),
   is_setting: Bool = false,
   pub readonly trial: Trial? = none,
+  pub is_link_refused: Bool = false,
   pub demo: Demo? = none,
   pub chance: random.Rng,
 }
@@ -140,14 +142,25 @@ pub fn World.new(seed: Int = 1, take layers: Layers = Layers.of(:rainbow)) -> Wo
 
 pub fn World.advance(edit self, seconds: F64) {
   claim @keeps_evidence_of(old self)
-  claim identical(@set_aside, old @set_aside)
+
+  // Time only changes the tab to refuse a link, and then the person has their own tank back.
+  claim if @mode() == old @mode() {
+    identical(@set_aside, old @set_aside)
+  } else {
+    old (@is_hidden() and @challenge?.origin is some(:class(_)))
+      and @is_link_refused
+      and @mode() == :throwing
+      and identical(@tank, old @own_tank())
+      and identical(@last_throw, old @own_last_throw())
+      and identical(@checkpoint, old @own_checkpoint())
+  }
 
   // Neither the demo nor a challenge gives the page layers to keep.
   claim @chosen == old @chosen
 
   // However long the demo runs, the way back stays the same. Without it, so does the latest stone.
-  claim identical(@checkpoint, old @checkpoint)
-  claim if old @demo is none { identical(@last_throw, old @last_throw) }
+  claim if @mode() == old @mode() { identical(@checkpoint, old @checkpoint) }
+  claim if @mode() == old @mode() and old @demo is none { identical(@last_throw, old @last_throw) }
 
   // Time only brings other colors when the demo, or a hidden challenge, pours a fresh bed.
   claim if old (@demo is none and not @is_hidden()) { @tank.bed.pigments == old @tank.bed.pigments }
@@ -268,6 +281,16 @@ pub fn World.pointer_depth(self) -> Int? {
 // The person's craters come back when they do, unless they've painted other layers meanwhile.
 pub fn World.enter(edit self, mode: Mode) {
   if mode == @mode() { return }
+  @leave_tab()
+  match mode {
+    :throwing => @bring_back_own()
+    :painting => @show(Tank(@layers.pour()))
+    :challenge => @start_round()
+    :setting => @show_plan()
+  }
+}
+
+fn World.leave_tab(edit self) {
   if @set_aside?.layers != @layers {
     checkpoint = @checkpoint.take()
     @set_aside = SetAside { layers: @layers, tank: @tank, last_throw: @last_throw, checkpoint }
@@ -275,12 +298,6 @@ pub fn World.enter(edit self, mode: Mode) {
 
   (@grip, @before_press, @settings.spotlight, @earlier_layers) = (:open, none, none, [])
   @camera.pull_back()
-  match mode {
-    :throwing => @bring_back_own()
-    :painting => @show(Tank(@layers.pour()))
-    :challenge => @start_round()
-    :setting => @show_plan()
-  }
 }
 
 fn World.bring_back_own(edit self) {

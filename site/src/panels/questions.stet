@@ -12,14 +12,14 @@ pub view Questions() {
   if round.quiz is some(open) {
     <p class="prompt" role="status">{prompt(open, round.secret)}</p>
     match (open.question(), open.mark()) {
-      (none, _) => <button class="primary" autofocus on.click={send(:next_round)}>
+      (none, _) => <button class="primary" autofocus on.click={session.next_round()}>
         "Next round"
       </button>
       (some(asked), none) => <Choices asked={asked} plan={round.secret}/>
       else => <button class="primary" autofocus on.click={send(:move_on)}>"Go on"</button>
     }
     <span class="progress">
-      "Round {round.round}"
+      if round.origin is :random(number) { "Round {number}" } else { "Class challenge" }
       for index in 0..open.questions.size {
         <i
           class.right={open.marks.get(index) == true}

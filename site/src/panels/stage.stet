@@ -80,6 +80,9 @@ view Heading() {
       if session.shown.sketch?.refusal is some(refusal) {
         <p class="refusal" role="alert">{refusal.reason}</p>
       }
+      if session.shown.is_link_refused {
+        <p class="refusal" role="alert">"This link can't be opened. Ask for a new one."</p>
+      }
     </hgroup>
     if session.shown.caption is some(caption) {
       <div class="caption">
