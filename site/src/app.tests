@@ -1034,3 +1034,27 @@ test "a link that's damaged or has too few questions is refused, and the page op
   click(tab, "Challenge")
   expect tab.count(css(".refusal")) == 0
 }
+
+test "a class challenge keeps its marks through a throw in another tab, but not through a reload" {
+  set_time_limit(240s)
+  tab = open_page(address: "/#{first_code}")
+  wait_for_question(tab)
+  click(tab, "Crater A")
+  verdict = tab.texts(css(".prompt"))
+  for label in ["Throw", "Boulder"] { click(tab, label) }
+  touch(tab, 320.0, 280.0)
+  wait(6s)
+  click(tab, "Challenge")
+  expect tab.texts(css(".prompt")) == verdict and verdict[0].starts_with("Not quite.")
+  expect tab.count(css(".progress .wrong")) == 1 and tally_of(tab) == first_tally
+
+  click(tab, "Throw")
+  wait(3s)
+  look(tab, () => expect (hue_at(tab, 320.0, 135.0), hue_at(tab, 20.0, 143.0)) == (:dark, :red))
+  click(tab, "Undo")
+  expect tab.is_disabled("Smooth")
+
+  reload(tab)
+  wait_for_question(tab)
+  expect choices(tab) == ["Crater A", "Crater B"] and tab.count(css(".progress .wrong")) == 0
+}

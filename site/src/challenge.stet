@@ -88,6 +88,8 @@ fn craters_in(round: Size) -> CraterCount {
   if round <= 1 { 3 } else { 4 + round % 2 }
 }
 
+pub fn Challenge.is_class(self) -> Bool { @origin is :class(_) }
+
 pub fn Challenge.is_hidden(self) -> Bool { @quiz is none }
 
 pub fn Challenge.question(self) -> Question? { (try @quiz).question() }
@@ -103,7 +105,7 @@ pub fn Challenge.prepare(
   edit chance: random.Rng,
 ) -> Bool {
   require @is_hidden()
-  claim @origin == old @origin and (result or (@origin is :class(_) and @is_hidden()))
+  claim @origin == old @origin and (result or (@is_class() and @is_hidden()))
 
   // This is the only place where a challenge gets its questions.
   claim if @quiz is some(made) {

@@ -86,6 +86,12 @@ pub fn obey(edit world: World, command: Command) {
       }
   }
 
+  // A class challenge keeps its marks and every grain through changes of tab, and whatever is done
+  // in the others.
+  claim if command is :enter(_) or (old world.challenge is none and command is not :open_link(_)) {
+    identical(world.class_round(), old world.class_round())
+  }
+
   // Painting isn't refused.
   claim if command is :choose_pattern(pattern) and world.mode() == :painting {
     world.layers == Layers.of(pattern) and world.chosen == Layers.of(pattern)

@@ -19,6 +19,15 @@ pub spec fn World.keeps_evidence_of(self, was: World) -> Bool {
   }
 }
 
+// The class challenge and its tank, whether or not they're on show.
+pub spec fn World.class_round(self) -> Parked? {
+  if @challenge is some(round) and round.is_class() {
+    Parked { round, tank: @tank }
+  } else {
+    @parked
+  }
+}
+
 pub fn World.start_round(edit self) {
   proved require @set_aside?.layers == @layers
 
@@ -32,9 +41,10 @@ pub fn World.open_link(edit self, code: Str) {
   @begin(Challenge.linked(sent))
 }
 
+// An earlier link's challenge is dropped too, or it might be taken for this one's.
 fn World.refuse_link(edit self) {
   @enter(:throwing)
-  @is_link_refused = true
+  (@is_link_refused, @parked) = (true, none)
 }
 
 fn World.begin(edit self, next: Challenge) {
@@ -44,6 +54,18 @@ fn World.begin(edit self, next: Challenge) {
   @settings.spotlight = none
   @set_pace(:normal)
   @camera.pull_back()
+}
+
+// There's no glide, since no grain may move while a question is asked.
+fn World.resume_round(edit self) {
+  proved require @set_aside?.layers == @layers
+
+  Parked { round, tank } = @parked.take() else panic("a round was parked")
+  (@film, @stock) = (Film(tank), tank.bed.stock())
+  (@tank, @challenge, @last_throw, @traced) = (tank, round, none, none)
+  (@is_setting, @trial) = (false, none)
+  @set_pace(:normal)
+  @frame_question()
 }
 
 fn World.advance_round(edit self, seconds: F64) {

@@ -218,3 +218,52 @@ test "a link whose sand comes out otherwise is refused, and the person's own tan
   expect world.is_link_refused and world.mode() == :throwing
   expect world.tank.bed == own and world.can_undo() and world.take_chosen() is none
 }
+
+test "wherever a pupil leaves a class challenge, it goes on from there to the same end" {
+  set_time_limit(240s)
+  var steady = World(), world = World(), chance = random.new(each(0..2))
+  obey(edit steady, :open_link(first_code))
+  wait_for_curtain(edit steady)
+
+  obey(edit world, :open_link(first_code))
+  while not (world.challenge?.is_over() == true
+      and world.tank.stones.size == 3
+      and world.tank.is_still()) {
+    run_for(edit world, 1)
+    if world.challenge?.question() is some(asked) {
+      expect world.tank.bed == steady.tank.bed
+      obey(
+        edit world,
+        if world.challenge?.quiz?.mark() is none { :answer(asked.younger) } else { :move_on },
+      )
+    }
+
+    (round, tank) = (copy world.challenge, copy world.tank)
+    obey(edit world, :enter([Mode.throwing, :painting, :setting][chance.below(3)]))
+    obey(edit world, :choose_pace(:paused))
+    run_for(edit world, 1)
+    obey(edit world, :enter(:challenge))
+    expect world.challenge == round and world.tank == tank
+  }
+
+  expect world.challenge?.quiz?.marks == [false, false] and world.tank.bed == steady.tank.bed
+}
+
+test "leaving a class challenge gives no glimpse of the craters behind its curtain" {
+  var world = World()
+  obey(edit world, :open_link(first_code))
+  run_for(edit world, 2)
+  for mode in [Mode.throwing, :challenge, :throwing] {
+    obey(edit world, :enter(mode))
+    expect world.challenge?.curtain == 1.0 or world.film.before == World().film.before
+  }
+}
+
+test "a class challenge is gone after Next round, or once another link is refused" {
+  var world = World()
+  obey(edit world, :open_link(first_code))
+  wait_for_curtain(edit world)
+  obey(edit world, each(commands.Command.next_round, :open_link("damaged")))
+  for mode in [Mode.throwing, :challenge] { obey(edit world, :enter(mode)) }
+  expect world.challenge?.origin == :random(1)
+}

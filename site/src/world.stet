@@ -67,6 +67,9 @@ pub data Checkpoint { layers: Layers, tank: Tank, is_before_demo: Bool }
 // The person's own tank while another is on show, and the layers that it was poured in.
 pub data SetAside { layers: Layers, tank: Tank, last_throw: LastThrow?, checkpoint: Checkpoint? }
 
+// A class challenge and its tank, while another tab is open.
+pub data Parked { round: Challenge, tank: Tank }
+
 // `stock` is counted again whenever the sand stops. `pointer` is in the window's pixels.
 // `earlier_layers` has those from before each step since Paint was opened. `chosen` has the layers
 // that the person has just chosen there, until the page takes them to keep.
@@ -87,6 +90,7 @@ pub type World {
   pub readonly checkpoint: Checkpoint? = none,
   is_replaying: Bool = false,
   pub readonly challenge: Challenge? = none,
+  pub readonly parked: Parked? = none,
   pub readonly set_aside: SetAside? = none,
   pub readonly draft: Draft = Draft(),
   is_setting: Bool = false,
@@ -120,6 +124,12 @@ pub type World {
   claim bed.is_stock_of(@stock, @tank.bed.pigments)
   // For as long as a question is asked, the sand on show is still, and the question is fair in it.
   claim if @challenge is some(round) { round.is_staged_in(@tank) and @last_throw is none }
+  claim if @parked is some(away) {
+    @challenge is none
+      and away.round.is_class()
+      and away.round.is_staged_in(away.tank)
+      and away.round.secret.gives(away.tank.bed.pigments)
+  }
   // A try is of the plan as it is now, and its answer key is fair in the sand on show.
   claim if @trial is some(tried) {
     @is_setting and tried.secret.craters == @draft.plan.craters() and tried.is_staged_in(@tank)
@@ -147,13 +157,16 @@ pub fn World.advance(edit self, seconds: F64) {
   claim if @mode() == old @mode() {
     identical(@set_aside, old @set_aside)
   } else {
-    old (@is_hidden() and @challenge?.origin is some(:class(_)))
+    old (@is_hidden() and @challenge?.is_class() == true)
       and @is_link_refused
       and @mode() == :throwing
       and identical(@tank, old @own_tank())
       and identical(@last_throw, old @own_last_throw())
       and identical(@checkpoint, old @own_checkpoint())
   }
+
+  // A class challenge waits just as it was, for as long as another tab is open.
+  claim identical(@parked, old @parked)
 
   // Neither the demo nor a challenge gives the page layers to keep.
   claim @chosen == old @chosen
@@ -254,7 +267,15 @@ fn World.show(edit self, take tank: Tank, take round: Challenge? = none, is_plan
     @layers.give(tank.bed.pigments)
   }
 
-  @film.glide_to(tank)
+  // A pupil can come back to a class challenge, so a glide mustn't show its craters half made.
+  is_secret = @is_hidden() and @challenge?.is_class() == true
+  if round is not none {
+    @parked = none
+  } else if @challenge is some(left) and left.is_class() {
+    @parked = Parked { round: left, tank: @tank }
+  }
+
+  if is_secret { @film = Film(tank) } else { @film.glide_to(tank) }
   @stock = tank.bed.stock()
   (@tank, @challenge, @last_throw, @traced) = (tank, round, none, none)
   (@is_setting, @trial) = (is_plan, none)
@@ -285,7 +306,7 @@ pub fn World.enter(edit self, mode: Mode) {
   match mode {
     :throwing => @bring_back_own()
     :painting => @show(Tank(@layers.pour()))
-    :challenge => @start_round()
+    :challenge => if @parked is none { @start_round() } else { @resume_round() }
     :setting => @show_plan()
   }
 }
