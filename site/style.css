@@ -8,7 +8,11 @@ main { display: grid; grid-template: minmax(0, 1fr) auto / minmax(0, 1fr); heigh
 canvas { position: absolute; inset: 0; width: 100%; height: 100%; touch-action: none; cursor: crosshair; }
 .notice { position: absolute; inset: 40% 1rem auto; text-align: center; }
 .pin { position: absolute; translate: -50% -50%; pointer-events: none; }
-.ruler { font-size: 0.7rem; color: #9a9cb5; }
+
+/* A number may lie over the sand, so it has its own ground and its own tick. */
+.ruler { translate: -11px -50%; min-width: 22px; border-radius: 3px; background: #0e0f1acc; font-size: 11px; line-height: 14px; text-align: center; white-space: pre; color: #d5d6e6; }
+.ruler small { padding-right: 3px; font-size: inherit; color: inherit; }
+.ruler::after { content: ""; position: absolute; top: 50%; left: 100%; width: 5px; height: 1px; background: #d5d6e6; box-shadow: 0 0 0 1px #0e0f1a99; }
 
 /* The keyboard's pointer shows only while the keyboard has the tank. */
 .crosshair {
@@ -32,9 +36,10 @@ canvas:focus-visible + .crosshair { display: block; }
   .letter:has(small) { flex-wrap: wrap; justify-content: center; gap: 0 0.2rem; width: 2.5rem; padding: 0.15rem 0; border-radius: 0.6rem; font-size: 0.9rem; line-height: 1.1; translate: -50% -95%; }
 }
 
-/* The heading stays between the tank's walls, whichever way the window limits the tank's size. */
+/* The heading stays between the tank's walls, whichever way the window limits the tank's size, and
+   clear of the ruler. */
 .stage > header {
-  position: absolute; inset: 1rem max(1rem, 5.2%, 50% - 103cqh) auto; pointer-events: none;
+  position: absolute; inset: 1rem max(1rem, 5.2%, 50% - 103cqh) auto max(62px, 5.2%, 50% - 103cqh); pointer-events: none;
   display: flex; flex-wrap: wrap; justify-content: space-between; align-items: start; gap: 0.6rem 2rem;
 }
 .caption { padding: 0.55rem 0.85rem; border: 1px solid #ffffff22; border-radius: 0.6rem; background: #12131fcc; color: #f4ead5; }
@@ -66,6 +71,7 @@ hgroup .refusal { width: fit-content; padding: 0.3rem 0.7rem; border-radius: 0.5
 .answers ul { display: flex; flex-wrap: wrap; gap: 0.1rem 1.2rem; margin: 0; padding: 0; list-style: none; }
 .answers li { margin: 0; }
 .share { display: flex; flex-wrap: wrap; align-items: center; gap: 0.3rem 0.5rem; }
+.share:has(input) { flex: 1 1 16rem; }
 .share input { flex: 1 1 9rem; width: 9rem; }
 .actions { display: flex; flex-wrap: wrap; }
 
@@ -82,7 +88,6 @@ hgroup .refusal { width: fit-content; padding: 0.3rem 0.7rem; border-radius: 0.5
 
 /* On a small screen the dock gives up what room it can, and the colors scroll sideways. */
 @media (max-width: 40rem), (max-height: 30rem) {
-  .ruler { display: none; }
   hgroup p, .caption { font-size: 0.8rem; }
   .dock { gap: 0.3rem; padding-block: 0.4rem; }
   .controls, [role="tabpanel"], .tally { gap: 0.3rem 0.4rem; }

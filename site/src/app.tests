@@ -579,15 +579,18 @@ test "the keyboard aims, traces and paints just as the mouse does" {
 test "the crosshair pans at the window's edge, and Escape takes back a stroke" {
   set_time_limit(180s)
   tab = open_page()
-  click(tab, "Paint")
+  click(tab, "Set")
+  touch(tab, 320.0, 140.0)
   click(tab, "Zoom in")
   wait(2s)
-  ruler_before = tab.bounding_box(css(".ruler", text: "50")).x
+  letter_before = tab.bounding_box(css(".letter")).x
   tab.focus(css("canvas"))
   for _ in 0..40 { tab.press("left") }
   wait(50ms)
-  expect (tab.bounding_box(css(".ruler", text: "50")).x - ruler_before - 60.0).abs() < 1.0
+  expect (tab.bounding_box(css(".letter")).x - letter_before - 60.0).abs() < 1.0
 
+  click(tab, "Paint")
+  tab.focus(css("canvas"))
   counts = tab.texts(css(".colors button"))
   tab.key_down("enter")
   for _ in 0..20 { tab.press("down") }
@@ -959,6 +962,8 @@ test "a link plays on a phone as the class challenge, and leaves Throw and Set a
   expect tally_of(tab) == first_tally and tab.texts(css(".progress")) == ["Class challenge"]
   for offered in ["Crater A or Crater B", "Crater B or Crater C"] {
     expect choices(tab).join(" or ") == offered
+    wait(2s)
+    expect_ruler_in_sight(tab)
     click(tab, "Crater B")
     expect tab.has_text(css(".prompt"), "Right!")
     click(tab, "Go on")
@@ -1057,4 +1062,39 @@ test "a class challenge keeps its marks through a throw in another tab, but not 
   reload(tab)
   wait_for_question(tab)
   expect choices(tab) == ["Crater A", "Crater B"] and tab.count(css(".progress .wrong")) == 0
+}
+
+fn expect_ruler_in_sight(tab: BrowserTab) {
+  (numbers, canvas) = (tab.bounding_boxes(css(".ruler")), tab.bounding_box(css("canvas")))
+  expect numbers.size >= 3 and tab.texts(css(".ruler"))[0].ends_with(" mm")
+  others = tab.bounding_boxes(css("button, hgroup, .caption"))
+  for box in numbers {
+    expect 0.0 <= box.x < canvas.width - box.width and 0.0 <= box.y <= canvas.height - box.height
+    expect not others.any(other => other.overlaps(box))
+  }
+}
+
+test "the ruler is in sight, in millimeters and clear of the buttons, at every zoom" {
+  set_time_limit(240s)
+  (width, height) = each((1280, 720), (390, 844), (800, 390))
+  tab = open_page(width, height)
+  expect tab.texts(css(".ruler")) == ["0 mm", "50", "100", "150"]
+  for _ in 0..4 {
+    expect_ruler_in_sight(tab)
+    click(tab, "Zoom in")
+    wait(1s)
+  }
+
+  // Two fingers pan up into the air, by steps that are too short to pinch.
+  fingers = [(1, 20.0), (2, 370.0)]
+  for (finger, x) in fingers { tab.finger_down(css("canvas"), x, 5.0, finger: finger) }
+  for step in 1..=6 {
+    for (finger, x) in fingers {
+      tab.finger_move(css("canvas"), x, F64(step * height / 10), finger: finger)
+    }
+  }
+
+  wait(50ms)
+  expect tab.texts(css(".ruler"))[0].starts_with("+")
+  expect_ruler_in_sight(tab)
 }

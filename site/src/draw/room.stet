@@ -37,9 +37,10 @@ fn graph_paper(at: Vec2, pixel: F32) -> F32 {
   (fine * 0.16 + bold * 0.3) * smoothstep(380, 150, at.y)
 }
 
-// Marks beside the glass measure depth from the surface as it was poured.
+// Marks beside the glass measure depth from the surface as it was poured. There are none on the
+// right, where the zoom buttons would cover them.
 fn ruler(at: Vec2, outside: F32, pixel: F32) -> F32 {
-  if at.y > bed_depth + 1 or outside < 4 or outside > 10 { return 0 }
+  if at.x > 0 or at.y > bed_depth + 1 or outside < 4 or outside > 10 { return 0 }
   line_every(if outside < 7 { 10 } else { 50 }, at.y, pixel)
 }
 

@@ -3,6 +3,7 @@ import ../evidence { Crater, Question }
 import ../grain { bed_depth }
 import ../places { Point, point }
 import ../pockets
+import ../ruler
 import ../session
 import ./swatch { Swatch }
 
@@ -12,11 +13,7 @@ pub view Labels() {
   if session.shown.challenge is some(round) and (round.is_hidden() or round.curtain > 0.3) {
     return
   }
-  for depth in [0, 50, 100] {
-    <Pin place={point(-18.0, F64(bed_depth - depth))} class="ruler" aria-hidden="true">
-      "{depth}"
-    </Pin>
-  }
+  <Ruler/>
   if session.shown.challenge is some(round) {
     <Letters craters={round.secret.craters} asked={round.question()} has_turns={round.is_over()}/>
   }
@@ -24,6 +21,21 @@ pub view Labels() {
     <Letters craters={sketch.craters} chosen={sketch.chosen}/>
   }
   if session.shown.trial is some(tried) { <Letters craters={tried.secret.craters}/> }
+}
+
+// Only the top number has the unit, so that the others cover little sand.
+view Ruler() {
+  for index, notch in ruler.notches(session.shown.camera) {
+    <span
+      class="pin ruler"
+      aria-hidden="true"
+      style.left="{notch.at.x}px"
+      style.top="{notch.at.y}px"
+    >
+      {notch.number()}
+      if index == 0 { <small>" mm"</small> }
+    </span>
+  }
 }
 
 // The craters are listed oldest first.
