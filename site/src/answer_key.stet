@@ -18,6 +18,8 @@ pub data AnswerKey { questions: List<Question>, omissions: List<Omission>, settl
 
 // The craters are listed oldest first.
 pub fn AnswerKey.of(bed: Bed, craters: [Crater]) -> AnswerKey {
+  claim result.questions == Quiz(bed, craters).questions
+
   questions = Quiz(bed, craters).questions
   row = craters.sorted_by(it => it.middle)
   var omissions = List<Omission>()

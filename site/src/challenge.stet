@@ -61,7 +61,7 @@ pub spec fn Challenge.is_staged_in(self, tank: Tank) -> Bool {
     }
 }
 
-proof fn stones_fell_in_order(secret: Secret, tank: Tank, asked: Question) {
+pub proof fn stones_fell_in_order(secret: Secret, tank: Tank, asked: Question) {
   require secret.is_followed_in(tank), secret.is_made_in(tank), asked.follows(secret.craters)
   claim was_dug_before(asked.older, asked.younger, tank.impacts)
 

@@ -1,6 +1,6 @@
 // Everything that a person can do to the world.
 import extra/gestures
-import ./challenge { Challenge, was_dug_before }
+import ./challenge { was_dug_before }
 import ./draft { Adjustment }
 import ./evidence { Crater }
 import ./film { Pace }
@@ -80,7 +80,7 @@ pub fn obey(edit world: World, command: Command) {
   claim if command is :open_link(code) {
     world.demo is none
       and if Link.read(code) is some(sent) {
-        world.challenge == Challenge.linked(sent) and world.tank.throws() == 0
+        world.challenge?.origin == :class(sent) and world.is_hidden() and world.tank.throws() == 0
       } else {
         world.is_link_refused and world.mode() == :throwing
       }
@@ -90,6 +90,16 @@ pub fn obey(edit world: World, command: Command) {
   // in the others.
   claim if command is :enter(_) or (old world.challenge is none and command is not :open_link(_)) {
     identical(world.class_round(), old world.class_round())
+  }
+
+  // The plan only changes under Set, so it outlasts a change of tab, and a link doesn't fill it in.
+  claim if old world.mode() != :setting or command is :enter(_) | :open_link(_) {
+    world.draft.plan == old world.draft.plan
+  }
+
+  // Opening a link leaves the layers alone, and keeps none unless it ends a stroke.
+  claim if command is :open_link(_) and old world.grip is not :painting(_) {
+    world.layers == old world.layers and world.chosen == old world.chosen
   }
 
   // Painting isn't refused.

@@ -36,6 +36,13 @@ pub fn World.start_round(edit self) {
 }
 
 pub fn World.open_link(edit self, code: Str) {
+  claim @keeps_own_of(old self) and identical(@demo, old @demo) and @draft.plan == old @draft.plan
+  claim if Link.read(code) is some(sent) {
+    @challenge?.origin == :class(sent) and @is_hidden() and @tank.throws() == 0
+  } else {
+    @is_link_refused and @mode() == :throwing
+  }
+
   sent = Link.read(code) else return @refuse_link()
   @leave_tab()
   @begin(Challenge.linked(sent))
@@ -68,22 +75,24 @@ fn World.resume_round(edit self) {
   @frame_question()
 }
 
-fn World.advance_round(edit self, seconds: F64) {
-  edit round = @challenge else return
+// Returns false if the round came from a link that has to be refused.
+fn World.advance_round(edit self, seconds: F64) -> Bool {
+  edit round = @challenge else return true
   if not round.is_hidden() {
     round.raise_curtain(seconds)
     if round.is_over() { round.secret.throw_next(edit @tank) }
-    return
+    return true
   }
 
   planned = copy round.secret
-  if not round.prepare(edit @tank, seconds, edit @chance) { return @refuse_link() }
+  if not round.prepare(edit @tank, seconds, edit @chance) { return false }
 
   // Craters that give too few questions are planned again, in a bed of other colors.
   if round.secret != planned { (@stock, @settings.spotlight) = (@tank.bed.stock(), none) }
-  if round.is_hidden() { return }
+  if round.is_hidden() { return true }
   (@film, @stock) = (Film(@tank), @tank.bed.stock())
   @frame_question()
+  true
 }
 
 pub fn World.answer(edit self, older: Crater) {

@@ -16,6 +16,7 @@ const fewest_questions = 2
 pub data Link { secret: Secret, fingerprint: u32 }
 
 pub spec fn Link.is_of(self, secret: Secret, bed: Bed, questions: [Question]) -> Bool {
+  opaque
   @secret == secret and @fingerprint == fingerprint_of(bed, questions)
 }
 
@@ -43,31 +44,54 @@ fn fingerprint_of(bed: Bed, questions: [Question]) -> u32 {
   crc.crc32(0, bytes)
 }
 
-pub fn Link.code(self) -> Text { code_of(@secret.craters, @fingerprint) }
+pub fn Link.code(self) -> Text { codec.hex(bytes_of(@secret.craters, @fingerprint)) }
 
-fn code_of(craters: [Crater], fingerprint: u32) -> Text {
+fn bytes_of(craters: [Crater], fingerprint: u32) -> List<u8> {
+  claim result.size == 8 + 4 * craters.size and result.be32(0) == fingerprint
+  claim every turn, crater in craters {
+    result.be32(4 + 4 * turn) == pack(crater) ^ mask(fingerprint, turn)
+  }
+
   var bytes = List<u8>()
   bytes.put_be32(fingerprint)
-  for turn, crater in craters { bytes.put_be32(pack(crater) ^ mask(fingerprint, turn)) }
+  for turn, crater in craters {
+    invariant bytes.size == 4 + 4 * turn and bytes.be32(0) == fingerprint
+    invariant every done in 0..turn {
+      bytes.be32(4 + 4 * done) == pack(craters[done]) ^ mask(fingerprint, done)
+    }
+
+    bytes.put_be32(pack(crater) ^ mask(fingerprint, turn))
+  }
+
   bytes.put_be32(crc.crc32(0, bytes))
-  codec.hex(bytes)
+  bytes
 }
 
 // It's none if the code is damaged, or its craters break a limit.
 pub fn Link.read(code: Str) -> Link? {
-  // No other spelling is taken for a link.
-  claim if result is some(found) { found.code() == code }
-
   bytes = try codec.from_hex(code)
   fingerprint = try bytes.be32(0)
-  var craters = List<Crater>()
-  for turn in 0..bytes.size / 4 - 2 {
-    craters.push(try unpack((try bytes.be32(4 + 4 * turn)) ^ mask(fingerprint, turn)))
-  }
+  found = Link { secret: try Secret.of(try craters_in(bytes, fingerprint)), fingerprint }
 
   // Writing it again checks the checksum, and that nothing is left over.
-  found = Link { secret: try Secret.of(craters), fingerprint }
   if found.code() == code { found } else { none }
+}
+
+fn craters_in(bytes: [u8], fingerprint: u32) -> List<Crater>? {
+  claim if result is some(found) {
+    found.size == max(bytes.size / 4 - 2, 0)
+      and every turn, crater in found { crater_in(bytes, fingerprint, turn) == crater }
+  } else {
+    any turn in 0..bytes.size / 4 - 2 { crater_in(bytes, fingerprint, turn) is none }
+  }
+
+  var craters = List<Crater>()
+  for turn in 0..bytes.size / 4 - 2 { craters.push(try crater_in(bytes, fingerprint, turn)) }
+  craters
+}
+
+fn crater_in(bytes: [u8], fingerprint: u32, turn: Size) -> Crater? {
+  unpack((try bytes.be32(4 + 4 * turn)) ^ mask(fingerprint, turn))
 }
 
 fn pack(crater: Crater) -> u32 {
@@ -87,5 +111,23 @@ fn mask(fingerprint: u32, turn: Size) -> u32 {
   u32.wrap(splitmix.mix((u64(fingerprint) << 32) +% u64(turn)))
 }
 
-// A link's code gives back the same craters, in the same order, and the same fingerprint.
-pub proof fn reads_back(sent: Link) { claim Link.read(sent.code()) == sent }
+proof fn unpacks(crater: Crater, scrambler: u32) {
+  claim unpack((pack(crater) ^ scrambler) ^ scrambler) == crater
+
+  prove (pack(crater) ^ scrambler) ^ scrambler == pack(crater)
+}
+
+// A link's code gives back the same craters, in the same order, and no other text does.
+pub proof fn reads_back(sent: Link, code: Str) {
+  claim if sent.code() returns written { (Link.read(code) == sent) == (code == written) }
+
+  if bytes_of(sent.secret.craters, sent.fingerprint) returns bytes {
+    prove every turn, crater in sent.secret.craters {
+      crater_in(bytes, sent.fingerprint, turn) == crater
+    } by {
+      unpacks(crater, mask(sent.fingerprint, turn))
+    }
+
+    prove craters_in(bytes, sent.fingerprint) == sent.secret.craters
+  }
+}

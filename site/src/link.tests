@@ -7,6 +7,11 @@ const craters: List<Crater> = [
   Crater { pigment: :coral, middle: 140, radius: 60 },
 ]
 
+// It's well formed, whatever the craters are.
+fn code_of(any_craters: [Crater], fingerprint: u32) -> Text {
+  codec.hex(bytes_of(any_craters, fingerprint))
+}
+
 test "any round's code reads back" (count: CraterCount, seed: Int, fingerprint: u32) {
   var chance = random.new(seed)
   sent = Link { secret: Secret(count, edit chance), fingerprint }

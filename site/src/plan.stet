@@ -82,6 +82,10 @@ pub fn Plan.turn_at(self, x: F64) -> Size? {
 
 // The craters, oldest first. Their colors run from left to right, so they say nothing of age.
 pub fn Plan.craters(self) -> List<Crater> {
+  claim result.size == @sites.size and every turn, site in @sites {
+    result[turn].middle == site.middle and result[turn].radius == site.span.radius
+  }
+
   @sites.map(site => Crater {
     pigment: pockets.colors[@sites.count(other => other.middle < site.middle)],
     middle: site.middle,

@@ -51,6 +51,16 @@ pub fn Readout.of(world: World) -> Readout {
       and world.film.rests_on(world.tank.bed)
   }
 
+  // So is each question of an answer key, and the key's link is of that sand and those questions.
+  claim if result.trial is some(tried) { tried.is_staged_in(world.tank) }
+
+  // While a class challenge asks a question, its craters, sand and questions are its link's.
+  claim if result.challenge is some(round) and round.origin is :class(sent) {
+    if round.quiz is some(open) and open.question() is not none {
+      sent.is_of(round.secret, world.tank.bed, open.questions)
+    }
+  }
+
   Readout {
     mode: world.mode(),
     settings: world.settings,

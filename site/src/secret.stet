@@ -51,6 +51,8 @@ pub fn Secret.new(count: CraterCount, edit chance: random.Rng) -> Secret {
     invariant craters.size == place
     invariant every at, one in craters {
       one.pigment == pigments[at]
+        and 44 <= one.radius <= 76
+        and one.radius <= one.middle <= 640 - one.radius
         and one.middle + one.radius < (tank_width + (2 * place - count) * spacing) / 2
         and every earlier in 0..at { are_apart(craters[earlier], one) }
     }

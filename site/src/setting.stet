@@ -4,6 +4,12 @@ part of world
 // A press that moves fewer pixels than this is a tap.
 const shortest_drag = 4.0
 
+// Nothing has changed but the plan, its try and its bed, and those only if Set was open.
+pub spec fn World.only_set_differs_from(self, was: World) -> Bool {
+  if not was.is_setting { return identical(self, was) }
+  @is_setting and @keeps_own_of(was) and identical(@parked, was.parked)
+}
+
 pub fn World.is_planning(self) -> Bool { @is_setting and @trial is none }
 
 pub fn World.choose_span(edit self, span: Span) { @draft.span = span }
@@ -34,16 +40,22 @@ pub fn World.held_change(self) -> Change? {
 }
 
 pub fn World.change_plan(edit self, change: Change) {
+  claim @only_set_differs_from(old self)
+
   var changed = copy @draft
   changed.make(change)
   @redraft(changed)
 }
 
 pub fn World.adjust(edit self, adjustment: Adjustment) {
+  claim @only_set_differs_from(old self)
+
   @change_plan(@draft.change_for(adjustment) else return)
 }
 
 fn World.take_back_change(edit self) {
+  claim @only_set_differs_from(old self)
+
   var earlier = copy @draft
   earlier.undo()
   @redraft(earlier)
@@ -67,6 +79,8 @@ fn World.show_plan(edit self) {
 }
 
 pub fn World.try_plan(edit self) {
+  claim @only_set_differs_from(old self) and identical(@tank, old @tank)
+
   if not @is_planning() { return }
   secret = @draft.plan.secret() else return
   (@trial, @grip) = (Trial(secret), :open)
@@ -75,6 +89,8 @@ pub fn World.try_plan(edit self) {
 }
 
 pub fn World.edit_plan(edit self) {
+  claim @only_set_differs_from(old self) and @tank.bed.pigments == old @tank.bed.pigments
+
   if @trial is none { return }
   @show_plan()
   @grip = :open

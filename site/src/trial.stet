@@ -32,5 +32,11 @@ pub fn Trial.advance(edit self, edit tank: Tank) {
   @secret.throw_next(edit tank)
   if not @secret.is_made_in(tank) { return }
   made = AnswerKey.of(tank.bed, @secret.craters)
+  prove every asked in made.questions {
+    if @secret.is_followed_in(tank) { is_fair(asked, tank.bed, tank.impacts) }
+  } by {
+    challenge.stones_fell_in_order(@secret, tank, asked)
+  }
+
   (@link, @answers) = (Link.of(@secret, tank.bed, made.questions), made)
 }

@@ -165,8 +165,8 @@ pub fn World.advance(edit self, seconds: F64) {
       and identical(@checkpoint, old @own_checkpoint())
   }
 
-  // A class challenge waits just as it was, for as long as another tab is open.
-  claim identical(@parked, old @parked)
+  // The plan waits just as it was, and so does a class challenge while another tab is open.
+  claim @draft.plan == old @draft.plan and identical(@parked, old @parked)
 
   // Neither the demo nor a challenge gives the page layers to keep.
   claim @chosen == old @chosen
@@ -185,7 +185,7 @@ pub fn World.advance(edit self, seconds: F64) {
 
   @camera.ease(seconds)
   demo.advance(edit self, seconds)
-  @advance_round(seconds)
+  if not @advance_round(seconds) { return @refuse_link() }
   if edit @trial is some(tried) { tried.advance(edit @tank) }
   if @is_hidden() and not @film.is_gliding { return }
 
@@ -231,6 +231,15 @@ pub spec fn World.own_last_throw(self) -> LastThrow? {
 
 pub spec fn World.own_checkpoint(self) -> Checkpoint? {
   if @set_aside is some(own) and own.layers == @layers { own.checkpoint } else { @checkpoint }
+}
+
+// The person's tank, what they can undo in it, and their layers are all just as they were.
+pub spec fn World.keeps_own_of(self, was: World) -> Bool {
+  identical(@own_tank(), was.own_tank())
+    and identical(@own_last_throw(), was.own_last_throw())
+    and identical(@own_checkpoint(), was.own_checkpoint())
+    and @layers == was.layers
+    and @chosen == was.chosen
 }
 
 // The stone that letting go would throw.
@@ -301,6 +310,9 @@ pub fn World.pointer_depth(self) -> Int? {
 
 // The person's craters come back when they do, unless they've painted other layers meanwhile.
 pub fn World.enter(edit self, mode: Mode) {
+  claim @mode() == mode and @keeps_own_of(old self) and @draft.plan == old @draft.plan
+  claim identical(@class_round(), old @class_round())
+
   if mode == @mode() { return }
   @leave_tab()
   match mode {
