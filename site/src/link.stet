@@ -113,8 +113,6 @@ fn mask(fingerprint: u32, turn: Size) -> u32 {
 
 proof fn unpacks(crater: Crater, scrambler: u32) {
   claim unpack((pack(crater) ^ scrambler) ^ scrambler) == crater
-
-  prove (pack(crater) ^ scrambler) ^ scrambler == pack(crater)
 }
 
 // A link's code gives back the same craters, in the same order, and no other text does.
