@@ -1098,3 +1098,21 @@ test "the ruler is in sight, in millimeters and clear of the buttons, at every z
   expect tab.texts(css(".ruler"))[0].starts_with("+")
   expect_ruler_in_sight(tab)
 }
+
+test "a link that's put into a teacher's own tab opens each time, and leaves their work alone" {
+  set_time_limit(240s)
+  tab = open_page()
+  touch(tab, 320.0, 160.0)
+  click(tab, "Set")
+  place(tab, "Small", [100])
+  for _ in 0..2 {
+    tab.visit("/#{first_code}")
+    wait(50ms)
+    expect open_mode(tab) == "Challenge" and tally_of(tab) == first_tally
+    click(tab, "Set")
+    expect letter_places(tab) == [100.0]
+  }
+
+  click(tab, "Throw")
+  expect not tab.is_disabled("Undo") and not tab.is_disabled("Replay")
+}

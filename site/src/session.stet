@@ -23,18 +23,24 @@ pub fn send(command: Command) {
   if @has_gpu == true { @waiting.push(command) }
 }
 
-// A link may be put into a tab that's open. Unlike a press, it waits until there's a GPU.
+// A link may be put into a tab that's open, even if it's the address already, which `router.url`
+// wouldn't show. Unlike a press, it waits until there's a GPU.
 task follow_link {
-  restart on router.url
-
-  code = router.fragment()
-  if not code.is_empty() { @waiting.push(:open_link(code)) }
+  loop {
+    if link_code() is some(code) { @waiting.push(:open_link(code)) }
+    await Window.wait_for(["popstate"])
+  }
 }
 
-// A browser does nothing with a link that's already its address, so this one is taken out.
+fn link_code() -> Text? {
+  code = try Window.address().cut('#').1
+  if code.is_empty() { none } else { code }
+}
+
+// The address stops being a link once the round on show isn't that link's.
 pub fn next_round() {
   send(:next_round)
-  if not router.fragment().is_empty() { router.replace("/") }
+  if link_code() is not none { router.replace("/") }
 }
 
 // A browser may take its GPU away, as after a long sleep, and then have none for a while.
