@@ -846,6 +846,21 @@ fn letter_places(tab: BrowserTab) -> List<F64> {
   tab.bounding_boxes(css(".letter")).map(box => (box.x + box.width / 2.0 - 26.0).round())
 }
 
+test "a finger places a crater and drags it, and a pinch does neither" {
+  set_time_limit(120s)
+  tab = open_page()
+  click(tab, "Set")
+  for (from, to) in [(200.0, 200.0), (230.0, 281.0)] {
+    tab.finger_down(css("canvas"), pixel_of(tab, from, 0.0).0, 200.0)
+    tab.finger_move(css("canvas"), pixel_of(tab, to, 0.0).0, 200.0)
+    tab.finger_up()
+    wait(50ms)
+  }
+
+  pinch(tab, 60.0)
+  expect letter_places(tab) == [250.0]
+}
+
 test "a plan can be made and changed with only the keyboard" {
   set_time_limit(120s)
   tab = open_page()

@@ -12,7 +12,7 @@ pub type Draft {
   history: undo.History<Plan> = undo.History<Plan>.new(max_steps: Size.largest()),
   pub span: Span = :medium,
   pub readonly chosen: Int? = none,
-  pub readonly refusal: Refusal? = none,
+  pub refusal: Refusal? = none,
 }
 
 pub fn Draft.new() -> Draft { Draft {} }

@@ -76,6 +76,7 @@ fn World.show_plan(edit self) {
   proved require @set_aside?.layers == @layers
 
   @show(Tank(pockets.pour(@draft.plan.craters())), is_plan: true)
+  @draft.refusal = none
 }
 
 pub fn World.try_plan(edit self) {

@@ -20,6 +20,14 @@ test "a refused change gives its reason, and isn't a step" {
   expect world.draft.refusal is none and middles(world) == [320, 190]
 }
 
+test "an old refusal isn't given again on coming back to the plan" {
+  var world = World()
+  place(edit world, [(:medium, 10)])
+  expect world.draft.refusal == :past_wall
+  for mode in [Mode.throwing, :setting] { obey(edit world, :enter(mode)) }
+  expect world.draft.refusal is none
+}
+
 test "a crater is dragged by any part of it, and a shaky tap only chooses it" {
   var world = World()
   world.camera.resize(390.0, 600.0)
