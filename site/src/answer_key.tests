@@ -1,4 +1,7 @@
-import ./helpers { place, try_out }
+import random
+import ./commands { obey }
+import ./grain { Column }
+import ./helpers { expect_question_in_view, place, run_for, try_out }
 import ./plan { Span }
 import ./world { World }
 
@@ -45,4 +48,73 @@ test "the order is settled just when no other order agrees with the answers" {
   questions =
     asked.map(((a, b)) => Question { older: craters[a], younger: craters[b], from: 0, to: 10 })
   expect settles_order(questions, craters) == (orders == 1)
+}
+
+// Whether a column outside both rims has three grains or more of each, with all of `lower`'s
+// beneath.
+fn shows(bed: Bed, column: Int, lower: Crater, upper: Crater) -> Bool {
+  if [lower, upper].any(it => (column - it.middle).abs() <= it.radius) { return false }
+  colors = bed.columns[column]
+    .map(it => bed.pigments[it])
+    .filter(color => color == lower.pigment or color == upper.pigment)
+  beneath = colors.count(color => color == lower.pigment)
+  3 <= beneath <= colors.size - 3 and colors[..beneath].all(color => color == lower.pigment)
+}
+
+// The reason that a pair isn't asked about, or none if it is.
+fn plain_reason(bed: Bed, older: Crater, younger: Crater) -> Reason? {
+  if List.filled_by(640, column => shows(bed, column, younger, older)).has(true) {
+    return :wrong_way_up
+  }
+
+  marks = List.filled_by(640, column => if shows(bed, column, older, younger) { "x" } else { " " })
+  if marks.join("").contains("x".repeat(10)) { return none }
+  is_close = (older.middle - younger.middle).abs() <= older.radius + younger.radius + 10
+  if is_close { :rims_close } else { :little_overlap }
+}
+
+// Returns how many of the questions are about craters that aren't neighbors.
+fn expect_plain_key(craters: [Crater], bed: Bed, made: AnswerKey) -> Int {
+  var asked = List<(Column, Column)>(), left_out = List<(Int, Int, Reason)>(), distant = 0
+  for turn, younger in craters {
+    for older in craters[..turn] {
+      (left, right) = (min(older.middle, younger.middle), max(older.middle, younger.middle))
+      are_neighbors = not craters.any(it => left < it.middle < right)
+      if plain_reason(bed, older, younger) is some(reason) {
+        if are_neighbors { left_out.push((left, right, reason)) }
+      } else {
+        asked.push((older.middle, younger.middle))
+        if not are_neighbors { distant += 1 }
+      }
+    }
+  }
+
+  expect made.questions.map(it => (it.older.middle, it.younger.middle)).sorted() == asked.sorted()
+  expect omitted(made) == left_out.sorted_by(it => it.0)
+  distant
+}
+
+test "any plan's key agrees with a plain reading of the sand, and a phone shows each question" {
+  set_time_limit(300s)
+  var chance = random.new(5), distant = 0
+  for _ in 0..12 {
+    var world = World()
+    world.camera.resize(390.0, 640.0)
+    place(edit world, List.filled_by(30, _ => (Span.all[chance.below(3)], chance.between(40, 600))))
+    try_out(edit world)
+    tried = copy (world.trial else panic("no try"))
+    made = tried.answers else panic("no key")
+    distant += expect_plain_key(tried.secret.craters, world.tank.bed, made)
+
+    obey(edit world, :open_link(tried.link?.code() else continue))
+    while world.is_hidden() { world.advance(0.05) }
+    for asked in made.questions {
+      run_for(edit world, 3)
+      expect world.challenge?.question() == asked
+      expect_question_in_view(world)
+      for command in [commands.Command.answer(asked.older), :move_on] { obey(edit world, command) }
+    }
+  }
+
+  expect distant > 0
 }

@@ -96,6 +96,8 @@ fn World.advance_round(edit self, seconds: F64) -> Bool {
 }
 
 pub fn World.answer(edit self, older: Crater) {
+  claim @keeps_evidence_of(old self)
+
   if edit @challenge is some(round) { round.answer(older) }
   (@traced, @settings.spotlight) = (none, none)
   @frame_question()
@@ -103,6 +105,8 @@ pub fn World.answer(edit self, older: Crater) {
 
 // After the last question, the bed is smoothed, and the stones are thrown again in plain sight.
 pub fn World.move_on(edit self) {
+  claim @keeps_evidence_of(old self)
+
   edit round = @challenge else return
   round.move_on()
   if round.is_over() {
