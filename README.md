@@ -10,7 +10,7 @@ A glass tank holds 96,000 grains in colored layers, seen from the side. Throw a 
 - **Undo** under Throw goes back one step: a stone, a Smooth, or a run of the demo that you started, with the layers that it replaced. A run lasts through stopping, restarting, Replay and changes of tab, until you throw or smooth. In the demo that the page opens with, Undo takes back just the latest stone. Painting other layers drops the step along with the craters. This Undo doesn't change the layers that are kept.
 - **Trace.** Touch any grain to draw its journey from its original depth. To catch one in the air under Throw, slow down or pause first. Choose a color in the tally to see where all of it went.
 - **Paint** your own layers, or pour a pattern. Paint shows a level bed, and each stroke pours a fresh one. Undo takes back a whole stroke or a pattern at each press, as far as when you opened Paint. One that changed nothing isn't a step. Your craters come back if you leave the layers as they were.
-- **Your layers are kept** in this browser, as you last chose them under Paint, and the page opens on a level bed of them. Craters, challenges and the demo's patterns aren't kept. With nothing kept, or something damaged, it opens on Rainbow. If the browser won't save them, Paint says so. With several tabs open, the latest choice in any of them is the one that's kept.
+- **Your layers are kept** in this browser, as you last chose them under Paint, and the page opens on a level bed of them. Craters, plans, challenges and the demo's patterns aren't kept. With nothing kept, or something damaged, it opens on Rainbow. If the browser won't save them, Paint says so. With several tabs open, the latest choice in any of them is the one that's kept.
 - **Challenge.** Three to five stones fall behind a curtain, each onto a pocket of its own color. Say which of two craters is older from how their blankets lie, and then watch what really happened. Craters whose debris doesn't meet aren't asked about, so the answers may settle only part of the order.
 - **Set** a challenge of your own. Choose Small, Medium or Large, a radius of 45, 60 or 75 mm, and tap above or in the bed to place a crater at the nearest 10 mm. A tap between a crater's rims chooses it instead, and a drag moves it. The buttons move the chosen crater by 10 mm, make it a turn earlier or later, or remove it. Letters and colors run from left to right. A change is refused if there would be six craters, a rim would pass a wall, or two rims would touch or cross, and the first of those reasons is given. A rim may just reach a wall. The plan and its Undo outlast a change of tab, but not a reload.
 - **Try it** throws three or more stones in plain sight, and then gives the answer key: each pair that will be asked about, why any neighbors won't be, and whether the answers settle the whole order. With two questions or more it gives the link. Edit or a change of tab ends the try, and puts its key and link away. Any round under Challenge offers its link too, once its curtain is up.
@@ -24,16 +24,21 @@ A glass tank holds 96,000 grains in colored layers, seen from the side. Throw a 
 These are proved. The rules about what's on show are claims on `World` itself, so they hold after any command and any frame, including commands that are added later.
 
 - **No grain is lost or doubled.** Each is in exactly one place, at rest or moving. The tally that the page is given always comes to 96,000, and has one line for each color in the tank, with as many grains as were poured (bed.stet, readout.stet).
-- **A grain keeps its color,** which is the one that was poured at its home. Nothing that moves sand changes it, and nor does replay or smoothing. Painting, the demo and a challenge pour fresh beds, and Undo brings back an earlier bed with its own colors (world.stet, commands.stet).
-- **Changing tabs leaves your own tank just as it was,** along with the step that you can undo, and so does anything that you do in a challenge. Under Paint, choosing a pattern always gives its layers (commands.stet).
+- **A grain keeps its color,** which is the one that was poured at its home. Nothing that moves sand changes it, and nor does replay or smoothing. Painting, the demo, a challenge and a change to a plan pour fresh beds, and Undo brings back an earlier bed with its own colors (world.stet, commands.stet).
+- **Changing tabs leaves your own tank just as it was,** along with the step that you can undo, and so does opening a link, having it refused, or anything that you do in a challenge or under Set. Under Paint, choosing a pattern always gives its layers (commands.stet).
 - **Undo under Throw gives back the very tank that was there** before your stone or Smooth, however long you wait, with each grain's color, place and record of trips, and stops the demo. That a Replay in between changes nothing is only tested. Pressing Demo saves the tank and its layers, unless a run has already begun, and nothing that the demo does changes what was saved (commands.stet, world.stet).
-- **Only what's done under Paint gives the page layers to keep.** The demo and a challenge never do, and nor does canceling a stroke (world.stet, commands.stet).
+- **Only what's done under Paint gives the page layers to keep.** The demo, a challenge and Set never do, and nor does canceling a stroke. A link ends a stroke that's still held, as a change of tab does, and otherwise keeps nothing (world.stet, commands.stet).
 - **A grain keeps its original position.** Its number is that position, and a new bed has every grain there (grain.stet, bed.stet).
 - **A journey begins at its grain's original position, and ends where the grain is now,** for as long as it's on show. There's none while a challenge's craters are being made. Tracing a place inside a resting grain finds that grain (journey.stet, world.stet).
 - **The latest snapshot for drawing has each grain's own color and place,** except while a challenge's craters are being made. A place is right to a sixteenth of a millimeter, if it's between 0 and 1,000 mm (snapshot.stet, world.stet).
 - **A challenge asks about two craters only while their deposits visibly overlap.** That means ten columns in a row, outside both rims, each with at least three grains of the younger crater's color, all of them above at least three of the older's. Those columns may be inside a third crater. For as long as a question is asked, no grain moves, and the snapshots for drawing are of that bed alone (evidence.stet, lesson.stet, readout.stet).
 - **No such stack lies the other way up** in any column, or the pair isn't asked about. This doesn't cover the two bowls, or places where the colors are mixed.
 - **Of a question's two craters, the one that's marked right is the one whose stone really struck first,** and the other is marked wrong. Only the first answer counts (challenge.stet, quiz.stet, commands.stet).
+- **The last three rules hold for a linked challenge,** and each question of an answer key has such an overlap, no stack the other way up, and the right crater as older (trial.stet, readout.stet).
+- **A plan never has six craters, rims that meet, or a rim past a wall,** and a change is refused only if it would. It changes only under Set. Any plan of three craters or more is fit to be tried. A try is of the plan as it is now, and once it has a key, it has a link just if there are two questions or more (plan.stet, world.stet, trial.stet, commands.stet).
+- **A link's code reads back as the same craters in the same order,** with the same fingerprint, and no other text does. Whatever is read has three to five craters of different pocket colors, with radii of 44 to 76 mm, clear of each other and within the walls. Anything else is refused, on Throw (link.stet, secret.stet, commands.stet).
+- **A class challenge only ever has its link's craters.** While it asks a question, the sand and the questions have the link's fingerprint, which is a 32-bit checksum of every grain's place and color and of each question and its answer. That the same craters give the same sand isn't proved: it's checked by that fingerprint each time a link is opened (challenge.stet, readout.stet).
+- **A class challenge keeps its marks and every grain** through changes of tab, and through all that's done in the other tabs (commands.stet, world.stet).
 
 The proofs stop at the values that the views and the shaders are given, and say nothing of where the camera looks. These are only tested.
 
@@ -47,6 +52,11 @@ The proofs stop at the values that the views and the shaders are given, and say 
 - Most neighboring craters do overlap enough to be asked about, so a round does get its quiz. The colored debris that a question rests on came from those two craters.
 - As each question comes up, the view comes to rest with both craters' middles and their overlap in the window.
 - The curtain is down before a stone falls, and rises as the first question is asked.
+- Taps, drags, keys and buttons make the changes to a plan that they should, with the right reason for a refusal, and Undo goes back through each. Letters and colors run from left to right. setting.tests compares these with a plain model.
+- An answer key leaves out no pair that could be asked about, gives the first reason for each pair of neighbors that isn't, and is right about whether the order is settled.
+- A link does open, with the sand and the questions of its try or its round, at any frame rate. One link is written out in the tests, and comes out the same in native code and in Chromium. No other browser has been tried. A code that's cut short, or has any one character changed, is refused. A fingerprint changes when a grain moves or an answer changes.
+- The page follows a link in its address, and copies one or says that it can't.
+- The ruler has three numbers or more in any view, each at its own depth, and clear of the buttons and the heading.
 - Smoothing puts the grains back, and a replay puts every grain in the same place again and isn't a step. world.tests compares both kinds of Undo with plain models.
 
 commands.tests also gives random commands, and checks the questions, the journeys and the counts against the snapshot after each. Indexes, sums, and a few sizes and preconditions are checked as the page runs, wherever they aren't proved.
@@ -59,6 +69,7 @@ The impact is a model, and grains don't collide. Underground, sand follows a flo
 - **Dozens of boulders can raise brief spires,** which then slide down into heaps. While other sand is flying, the view doesn't follow one unless you pause, and nothing is drawn above 1,024 mm.
 - **A slide is drawn as a straight line** in a journey. That's within 5 mm after one boulder, but after a second on the same spot it misses by 5 to 35 mm for a tenth of the grains that moved.
 - **Older debris gets mixed into a bowl,** as it slides or is thrown again. In about one question in ten it lies over the younger color in ten columns or more. Such a question is still asked, since the blankets that it rests on are in the right order.
+- **A link lasts only as long as the physics.** If a later version of the page moves the sand differently, older links are refused. The test with a link written out then fails, as a warning.
 
 ## The code
 
@@ -70,9 +81,11 @@ It's all in site/src.
 | The physics | tank, and then impact, flow, stone and settling |
 | Journeys | journal, journey |
 | The challenge | evidence, secret, quiz, challenge, and lesson, which is a part of world |
+| Setting a challenge | plan, draft, pockets, trial, answer_key, and setting, which is a part of world |
+| Links | link, copying, and session |
 | Time and input | world, commands, film, camera, demo |
 | Steps and Undo | throwing and painting, which are parts of world |
-| The picture | draw/, from scene |
+| The picture | draw/, from scene, and ruler |
 | The page | app, session, panels/ |
 
-The page uses Stet's look, tabs, tooltips, icons, gestures and zoom buttons. It leaves out extra/zoomable's frame, which would enlarge the canvas's pixels and take the drag that aims a stone. It leaves out extra/data_table because the tally is a row of buttons, and extra/sortable because sorting all the craters would ask about pairs that don't overlap.
+The page uses Stet's look, tabs, tooltips, icons, gestures, zoom buttons, and extra/undo for a plan. It leaves out extra/zoomable's frame, which would enlarge the canvas's pixels and take the drag that aims a stone. It leaves out extra/data_table because the tally is a row of buttons, and extra/sortable because sorting all the craters would ask about pairs that don't overlap, and because under Set a crater moves one turn at a time. It leaves out toasts, which would cover the buttons on a phone, and gives its refusals in the heading.
