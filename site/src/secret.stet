@@ -25,7 +25,7 @@ pub spec fn are_within_limits(craters: [Crater]) -> Bool {
   }
 }
 
-fn are_apart(one: Crater, other: Crater) -> Bool {
+spec fn are_apart(one: Crater, other: Crater) -> Bool {
   one.pigment != other.pigment and (one.middle - other.middle).abs() > one.radius + other.radius
 }
 
@@ -77,7 +77,10 @@ pub fn Secret.of(take craters: List<Crater>) -> Secret? {
   for turn, one in craters {
     if not pockets.colors.has(one.pigment) or one.radius is not 44..=76 { return none }
     if one.middle < one.radius or one.middle + one.radius > tank_width { return none }
-    if not craters[..turn].all(other => are_apart(one, other)) { return none }
+    for other in craters[..turn] {
+      gap = (one.middle - other.middle).abs() - one.radius - other.radius
+      if gap <= 0 or one.pigment == other.pigment { return none }
+    }
   }
 
   Secret { craters }
@@ -85,7 +88,11 @@ pub fn Secret.of(take craters: List<Crater>) -> Secret? {
 
 pub spec fn Secret.gives(self, pigments: [Pigment]) -> Bool { pockets.give(@craters, pigments) }
 
-pub fn Secret.pour(self) -> Bed { pockets.pour(@craters) }
+pub fn Secret.pour(self) -> Bed {
+  claim @gives(result.pigments)
+
+  pockets.pour(@craters)
+}
 
 // Throws the next stone, once the sand from the last has stopped.
 pub fn Secret.throw_next(self, edit tank: Tank) {
