@@ -12,9 +12,10 @@ A glass tank holds 96,000 grains in colored layers, seen from the side. Throw a 
 - **Paint** your own layers, or pour a pattern. Paint shows a level bed, and each stroke pours a fresh one. Undo takes back a whole stroke or a pattern at each press, as far as when you opened Paint. One that changed nothing isn't a step. Your craters come back if you leave the layers as they were.
 - **Your layers are kept** in this browser, as you last chose them under Paint, and the page opens on a level bed of them. Craters, plans, challenges and the demo's patterns aren't kept. With nothing kept, or something damaged, it opens on Rainbow. If the browser won't save them, Paint says so. With several tabs open, the latest choice in any of them is the one that's kept.
 - **Challenge.** Three to five stones fall behind a curtain, each onto a pocket of its own color. Say which of two craters is older from how their blankets lie, and then watch what really happened. Craters whose debris doesn't meet aren't asked about, so the answers may settle only part of the order.
+- **The last question,** after the pairs, is "Which crater is the oldest of all?" It has a button for each crater, from left to right, and the view pulls back to the whole tank. It has a mark of its own and counts in the score, in random rounds and class challenges alike. It isn't one of the two questions that a link needs, and it doesn't change a link. **It's only asked if the pairs settle it,** which is when every crater but one is the younger in some pair. Otherwise it would ask pupils to choose between craters whose deposits don't show which is older, so the round ends after its last pair.
 - **Set** a challenge of your own. Choose Small, Medium or Large, a radius of 45, 60 or 75 mm, and tap above or in the bed to place a crater at the nearest 10 mm. A tap between a crater's rims chooses it instead, and a drag moves it. The buttons move the chosen crater by 10 mm, make it a turn earlier or later, or remove it. Letters and colors run from left to right. A change is refused if there would be six craters, a rim would pass a wall, or two rims would touch or cross, and the first of those reasons is given. A rim may just reach a wall. The plan and its Undo outlast a change of tab, but not a reload.
-- **Try it** throws three or more stones in plain sight, and then gives the answer key: each pair that will be asked about, why any neighbors won't be, and whether the answers settle the whole order. With two questions or more it gives the link. Edit or a change of tab ends the try, and puts its key and link away. Any round under Challenge offers its link too, once its curtain is up.
-- **A link** opens on Challenge as the "Class challenge", and needs no server. It keeps its marks through changes of tab until Next round, which also takes it out of the address bar, or until another link is opened. A reload starts it afresh. A link that's damaged, breaks a limit of the craters, gives fewer than two questions, or doesn't put every grain where its sender saw it, is refused, and the page opens on Throw with no demo. The last two are only found once the stones have fallen behind the curtain. The order is scrambled, but it isn't a secret: **a determined pupil could decode it.**
+- **Try it** throws three or more stones in plain sight, and then gives the answer key: each pair that will be asked about, why any neighbors won't be, the oldest crater or that it won't be asked for, and whether the answers settle the whole order. With two pairs or more it gives the link. Edit or a change of tab ends the try, and puts its key and link away. Any round under Challenge offers its link too, once its curtain is up.
+- **A link** opens on Challenge as the "Class challenge", and needs no server. It keeps its marks through changes of tab until Next round, which also takes it out of the address bar, or until another link is opened. A reload starts it afresh. A link that's damaged, breaks a limit of the craters, gives fewer than two pairs, or doesn't put every grain where its sender saw it, is refused, and the page opens on Throw with no demo. The last two are only found once the stones have fallen behind the curtain. The order is scrambled, but it isn't a secret: **a determined pupil could decode it.**
 - **The ruler** gives depths in millimeters below the level surface. It stands beside the glass, or at the window's left edge when the glass is out of view, and gets finer as you zoom in. High in the air, it gives heights with a plus sign. Only the curtain hides it.
 - **Look closer** with the wheel, a pinch or the buttons. Pan with two fingers or the right mouse button. A pinch takes back whatever its first finger painted or traced. If a heap outgrows the window, the widest view widens to show it once the sand has landed or is paused, and goes back when the sand fits again.
 - **By keyboard,** Tab to the tank. The arrows move a crosshair, finely with Shift, and pan at the window's edge. Space or Enter touches, or drags while it's held, and Escape takes that back.
