@@ -14,7 +14,13 @@ pub table Reason | words: Str {
 // Two neighbors that aren't asked about.
 pub data Omission { left: Crater, right: Crater, reason: Reason }
 
-pub data AnswerKey { questions: List<Question>, omissions: List<Omission>, settles_order: Bool }
+// `oldest` is the answer to the last question, if that will be asked.
+pub data AnswerKey {
+  questions: List<Question>,
+  omissions: List<Omission>,
+  oldest: Crater?,
+  settles_order: Bool,
+}
 
 // The craters are listed oldest first.
 pub fn AnswerKey.of(bed: Bed, craters: [Crater]) -> AnswerKey {
@@ -31,7 +37,8 @@ pub fn AnswerKey.of(bed: Bed, craters: [Crater]) -> AnswerKey {
     omissions.push(Omission { left, right, reason: reason_for(bed, older, younger) })
   }
 
-  AnswerKey { omissions, settles_order: settles_order(questions, craters), questions }
+  oldest = evidence.settled_oldest(questions, craters)
+  AnswerKey { omissions, oldest, settles_order: settles_order(questions, craters), questions }
 }
 
 fn asks_about(questions: [Question], older: Crater, younger: Crater) -> Bool {

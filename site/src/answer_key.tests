@@ -31,23 +31,28 @@ test "craters that are packed together have their rims too close" {
 }
 
 // Four craters have six pairs, and any of those may be asked about.
-test "the order is settled just when no other order agrees with the answers" {
+test "the order, or the oldest, is settled just when no other agrees with the answers" {
   craters = [100, 200, 300, 400].map(middle => Crater { pigment: :coral, middle, radius: 45 })
   pairs = [(0, 1), (0, 2), (0, 3), (1, 2), (1, 3), (2, 3)]
   subset = each(0..64)
-  var asked = List<(Int, Int)>(), orders = 0
+  var asked = List<(Int, Int)>(), orders = 0, firsts = Set<Int?>()
   for bit, pair in pairs {
     if (subset >> bit) & 1 == 1 { asked.push(pair) }
   }
 
   for digits in 0..256 {
     turns = [digits % 4, digits / 4 % 4, digits / 16 % 4, digits / 64]
-    if Set.of(turns).size == 4 and asked.all(((a, b)) => turns[a] < turns[b]) { orders += 1 }
+    if Set.of(turns).size == 4 and asked.all(((a, b)) => turns[a] < turns[b]) {
+      orders += 1
+      firsts.add(turns.find(0))
+    }
   }
 
   questions =
     asked.map(((a, b)) => Question { older: craters[a], younger: craters[b], from: 0, to: 10 })
   expect settles_order(questions, craters) == (orders == 1)
+  expect evidence.settled_oldest(questions, craters)
+    == if firsts.size == 1 { craters[0] } else { none }
 }
 
 // Whether a column outside both rims has three grains or more of each, with all of `lower`'s

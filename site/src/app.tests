@@ -903,7 +903,12 @@ test "a try gives the answer key and a link, and a change gives others until it'
   click(tab, "Set")
   place(tab, "Medium", [320, 500, 140])
   first = try_it(tab)
-  expect first == ["B is older than A.", "B is older than C.", "The whole order isn't settled."]
+  expect first == [
+    "B is older than A.",
+    "B is older than C.",
+    "B is the oldest.",
+    "The whole order isn't settled.",
+  ]
   expect tab.texts(css(".letter")) == ["A 3rd", "B 1st", "C 2nd"] and tally_of(tab) == first_tally
   link = tab.value("Link")
   click(tab, "Copy link")
@@ -916,7 +921,12 @@ test "a try gives the answer key and a link, and a change gives others until it'
 
   for label in ["Edit", "Choose crater A", "Earlier", "Earlier"] { click(tab, label) }
   expect tab.count(css(".answers, .share")) == 0
-  expect try_it(tab) == ["A is older than B.", "B is older than C.", "The whole order is settled."]
+  expect try_it(tab) == [
+    "A is older than B.",
+    "B is older than C.",
+    "A is the oldest.",
+    "The whole order is settled.",
+  ]
   expect tab.value("Link") != link
 
   for label in ["Edit", "Undo", "Undo"] { click(tab, label) }
@@ -932,6 +942,7 @@ test "the answer key says why two neighbors aren't asked about" {
   expect try_it(tab) == [
     "A is older than B.",
     "B and C aren't asked about: their blankets lie the wrong way up somewhere.",
+    "The oldest isn't asked for: the pairs don't settle it.",
     "The whole order isn't settled.",
     "Two questions are needed for a link.",
   ]

@@ -62,6 +62,14 @@ pub fn questions(bed: Bed, craters: [Crater]) -> List<Question> {
   found
 }
 
+// The oldest of these craters, which are listed oldest first, if the questions rule out every
+// other. Otherwise it could only be picked by comparing craters whose deposits don't show which is
+// older.
+pub fn settled_oldest(pairs: [Question], craters: [Crater]) -> Crater? {
+  first = try craters.first()
+  if craters[1..].all(crater => pairs.any(asked => asked.younger == crater)) { first } else { none }
+}
+
 fn question_about(bed: Bed, older: Crater, younger: Crater) -> Question? {
   claim if result is some(asked) {
     asked.older == older

@@ -17,6 +17,11 @@ pub view Answers(trial: Trial) {
           names = "{secret.letter_of(pair.left)} and {secret.letter_of(pair.right)}"
           <li class="muted">"{names} aren't asked about: {pair.reason.words}."</li>
         }
+        if made.oldest is some(first) {
+          <li>"{secret.letter_of(first)} is the oldest."</li>
+        } else {
+          <li class="muted">"The oldest isn't asked for: the pairs don't settle it."</li>
+        }
         <li>"The whole order {if made.settles_order { "is" } else { "isn't" }} settled."</li>
         if trial.link is none {
           <li class="warning">"Two questions are needed for a link."</li>
