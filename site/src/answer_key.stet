@@ -26,7 +26,8 @@ pub data AnswerKey {
 pub fn AnswerKey.of(bed: Bed, craters: [Crater]) -> AnswerKey {
   claim result.questions == Quiz(bed, craters).questions
 
-  questions = Quiz(bed, craters).questions
+  quiz = Quiz(bed, craters)
+  (questions, oldest) = (quiz.questions, quiz.oldest)
   row = craters.sorted_by(it => it.middle)
   var omissions = List<Omission>()
   for place in 1..row.size {
@@ -37,7 +38,6 @@ pub fn AnswerKey.of(bed: Bed, craters: [Crater]) -> AnswerKey {
     omissions.push(Omission { left, right, reason: reason_for(bed, older, younger) })
   }
 
-  oldest = evidence.settled_oldest(questions, craters)
   AnswerKey { omissions, oldest, settles_order: settles_order(questions, craters), questions }
 }
 

@@ -383,9 +383,9 @@ test "a pupil who reads the picture is marked right, and one who reads it upside
   click(tab, "Go on")
   click(tab, if is_left_older[1] { "Crater C" } else { "Crater B" })
   expect tab.has_text(css(".prompt"), "Not quite.")
-  click(tab, "Go on")
+  for label in ["Go on", "Crater B", "Go on"] { click(tab, label) }
   expect tab.texts(css(".prompt"))
-    == ["You read 1 of 2 right. The stones fell in the order B, C, A."]
+    == ["You read 2 of 3 right. The stones fell in the order B, C, A."]
   expect tab.texts(css(".letter")) == ["A 3rd", "B 1st", "C 2nd"]
 }
 
@@ -777,7 +777,7 @@ test "Undo after Demo stops it, and brings back the layers and the crater from b
   look(tab, () => expect (hue_at(tab, 150.0, 135.0), hue_at(tab, 500.0, 143.0)) == (:dark, :red))
 }
 
-test "in rounds 1 to 3, both letters that a question offers are in the window" {
+test "in rounds 1 to 3, each letter that a question offers is in the window" {
   set_time_limit(480s)
   (width, height) = each((1280, 720), (390, 844))
   tab = open_page(width, height)
@@ -974,6 +974,16 @@ fn wait_for_question(tab: BrowserTab) {
 
 fn choices(tab: BrowserTab) -> List<Text> { tab.texts(css("[role=tabpanel] > button")) }
 
+// A + for each right answer, a - for each wrong one, and a dot for each that's still to come.
+fn marks(tab: BrowserTab) -> Text {
+  List
+    .filled_by(tab.count(css(".progress i")), at => {
+      if tab.count(css(".progress i:nth-of-type({at + 1}).right")) == 1 { return "+" }
+      if tab.count(css(".progress i:nth-of-type({at + 1}).wrong")) == 1 { "-" } else { "." }
+    })
+    .join("")
+}
+
 fn open_mode(tab: BrowserTab) -> Text { tab.texts(css("[aria-selected=true]"))[0] }
 
 test "a link plays on a phone as the class challenge, and leaves Throw and Set alone" {
@@ -986,8 +996,9 @@ test "a link plays on a phone as the class challenge, and leaves Throw and Set a
   expect open_mode(tab) == "Challenge" and tab.is_visible("Stones are falling behind the curtain…")
   wait_for_question(tab)
   expect tally_of(tab) == first_tally and tab.texts(css(".progress")) == ["Class challenge"]
-  for offered in ["Crater A or Crater B", "Crater B or Crater C"] {
-    expect choices(tab).join(" or ") == offered
+  expect marks(tab) == "..."
+  for offered in ["A B", "B C", "A B C"] {
+    expect choices(tab) == offered.words().list().map(letter => "Crater {letter}")
     wait(2s)
     expect_ruler_in_sight(tab)
     click(tab, "Crater B")
@@ -995,7 +1006,7 @@ test "a link plays on a phone as the class challenge, and leaves Throw and Set a
     click(tab, "Go on")
   }
 
-  expect tab.is_visible("You read 2 of 2 right. The stones fell in the order B, C, A.")
+  expect tab.is_visible("You read 3 of 3 right. The stones fell in the order B, C, A.")
   click(tab, "Throw")
   wait(3s)
   expect coral_and_cobalt(tab) == ["Coral 11,520", "Cobalt 3,840"]
@@ -1044,7 +1055,7 @@ test "a random round's link gives the same round, and another link can follow it
 
   tab.visit("/#{first_code}")
   wait(50ms)
-  expect transcript(tab).has("You read 1 of 2 right. The stones fell in the order B, C, A.")
+  expect transcript(tab).has("You read 1 of 3 right. The stones fell in the order B, C, A.")
   expect tally_of(tab) == first_tally
 }
 
@@ -1141,4 +1152,125 @@ test "a link that's put into a teacher's own tab opens each time, and leaves the
 
   click(tab, "Throw")
   expect not tab.is_disabled("Undo") and not tab.is_disabled("Replay")
+}
+
+fn prompt(tab: BrowserTab) -> Text { tab.texts(css(".prompt"))[0] }
+
+// Gives these answers to a round's pairs, and goes on from each.
+fn answer_pairs(tab: BrowserTab, letters: Str) {
+  wait_for_question(tab)
+  for letter in letters.words() {
+    expect prompt(tab) == "Which crater is older?"
+    for label in ["Crater {letter}", "Go on"] { click(tab, label) }
+  }
+}
+
+test "the last question has a button for each crater, a mark of its own and a place in the score" {
+  set_time_limit(240s)
+  (pairs, last, verdict, earned, score) =
+    each(("B B", "B", "Right!", "+++", 3), ("A B", "C", "Not quite.", "-+-", 1))
+  tab = open_page(address: "/#{first_code}")
+  answer_pairs(tab, pairs)
+  wait(3s)
+  expect prompt(tab) == "Which crater is the oldest of all?" and marks(tab) == "{earned[..2]}."
+  expect choices(tab) == ["Crater A", "Crater B", "Crater C"]
+  expect letter_places(tab) == [140.0, 320.0, 500.0]
+    and tab.texts(css(".letter")) == ["A", "B", "C"]
+  expect tab.count(css(".letter.aside")) == 0
+  for at, color in ["238, 90, 64", "251, 184, 41", "34, 179, 154"] {
+    swatch = css("[role=tabpanel] > button:nth-of-type({at + 1}) .swatch")
+    expect tab.attribute(swatch, "style") == "background-color: rgb({color});"
+  }
+
+  click(tab, "Crater {last}")
+  expect prompt(tab) == "{verdict} B is the oldest." and marks(tab) == earned
+  expect choices(tab) == ["Go on"] and tab.texts(css(".letter")) == ["A", "B", "C"]
+  click(tab, "Go on")
+  expect prompt(tab) == "You read {score} of 3 right. The stones fell in the order B, C, A."
+  expect tab.texts(css(".letter")) == ["A 3rd", "B 1st", "C 2nd"]
+}
+
+// Tabs to a control, and presses Enter on it.
+fn choose_by_keys(tab: BrowserTab, label: Str) {
+  for _ in 0..30 {
+    if not tab.is_focused(label) { tab.press("tab") }
+  }
+
+  expect tab.is_focused(label)
+  tab.press("enter")
+  wait(50ms)
+}
+
+test "a plan's key names the oldest, its link is as it was, and the keyboard alone can answer it" {
+  set_time_limit(360s)
+  code = "2bd0f9dc39e168fd83d31db5d07f95705ad9838a"
+  teacher = open_page()
+  click(teacher, "Set")
+  place(teacher, "Medium", [500, 320, 140])
+  expect try_it(teacher) == [
+    "B is older than A.",
+    "C is older than B.",
+    "C is the oldest.",
+    "The whole order is settled.",
+  ]
+  expect teacher.value("Link").ends_with("/#{code}")
+  teacher.close()
+
+  tab = open_page(browser: "pupil", address: "/#{code}")
+  wait_for_question(tab)
+  for letter in ["B", "C", "C"] {
+    for label in ["Crater {letter}", "Go on"] { choose_by_keys(tab, label) }
+  }
+
+  expect prompt(tab) == "You read 3 of 3 right. The stones fell in the order C, B, A."
+}
+
+test "a grain can be traced at the last question, which outlasts a change of tab with its mark" {
+  set_time_limit(240s)
+  tab = open_page(address: "/#{first_code}")
+  answer_pairs(tab, "B B")
+  wait(3s)
+  touch(tab, 230.0, 156.0)
+  story = tab.texts(css(".caption > *"))
+  expect story[1].starts_with("Thrown")
+
+  for label in ["Throw", "Boulder"] { click(tab, label) }
+  touch(tab, 320.0, 280.0)
+  wait(3s)
+  click(tab, "Challenge")
+  expect prompt(tab) == "Which crater is the oldest of all?" and marks(tab) == "++."
+  wait(1s)
+  touch(tab, 230.0, 156.0)
+  expect tab.texts(css(".caption > *")) == story and tab.has_text(css(".total"), " 0 moving")
+
+  for label in ["Crater A", "Paint", "Challenge"] { click(tab, label) }
+  expect prompt(tab) == "Not quite. B is the oldest." and marks(tab) == "++-"
+}
+
+// It has Medium craters at 140, 500 and 320 mm. A and C are both older than B, and don't overlap.
+test "a round whose pairs don't settle the oldest ends without asking for it" {
+  set_time_limit(240s)
+  tab = open_page(address: "/#c03e4ecd94cec13ccc1d4887b63be9fc4c26d150")
+  answer_pairs(tab, "A C")
+  expect prompt(tab) == "You read 2 of 2 right. The stones fell in the order A, C, B."
+  expect marks(tab) == "++"
+}
+
+test "a random round ends by asking for the oldest, and its link asks the same in another browser" {
+  set_time_limit(480s)
+  sender = open_page()
+  var sent = List<Text>()
+  while not sent.any(line => line.ends_with("in the order A, B, C.")) {
+    for label in ["Throw", "Challenge"] { click(sender, label) }
+    sent = transcript(sender)
+  }
+
+  expect sent.filter(line => line.starts_with("Crater ")).join(" ").replace("Crater ", "")
+    == "A B B C A B C"
+  expect sent.has("Right! A is the oldest.")
+    and prompt(sender).starts_with("You read 3 of 3 right.")
+  click(sender, "Copy link")
+  code = (sender.copied() else "").cut('#').1 else panic("no code")
+  sender.close()
+  expect transcript(open_page(browser: "pupil", address: "/#{code}")) == sent
 }

@@ -53,7 +53,7 @@ pub spec fn is_fair(asked: Question, bed: Bed, impacts: [Impact]) -> Bool {
 // is of just that sand and those questions.
 pub spec fn Challenge.is_staged_in(self, tank: Tank) -> Bool {
   @secret.is_followed_in(tank)
-    and if @quiz is some(open) and open.question() is not none {
+    and if @quiz is some(open) and not open.is_over() {
       tank.is_still()
         and (every asked in open.questions { is_fair(asked, tank.bed, tank.impacts) })
         and @link is some(sent)
@@ -94,7 +94,9 @@ pub fn Challenge.is_hidden(self) -> Bool { @quiz is none }
 
 pub fn Challenge.question(self) -> Question? { (try @quiz).question() }
 
-pub fn Challenge.is_over(self) -> Bool { not @is_hidden() and @question() is none }
+pub fn Challenge.is_asking(self) -> Bool { @quiz?.is_over() == false }
+
+pub fn Challenge.is_over(self) -> Bool { @quiz?.is_over() == true }
 
 // Lowers the curtain, and once it's down, makes the craters as fast as a frame allows. Returns
 // false if they're a link's, and don't give the challenge that it was copied from.

@@ -220,7 +220,11 @@ fn any_command(world: World, edit chance: random.Rng) -> Command {
     :next_round,
     :choose_paint(Pigment.all[chance.below(9)]),
     :move_camera(gestures.Motion { x: pixel.x, y: pixel.y, dx: 40.0, scale: 0.5 + chance.float() }),
-    if world.challenge?.question() is some(asked) { :answer(asked.younger) } else { :leave },
+    if world.challenge is some(round) {
+      :answer(round.question()?.younger else round.secret.craters[chance.below(3)])
+    } else {
+      :leave
+    },
   ]
   choices[chance.below(choices.size)]
 }
@@ -271,7 +275,7 @@ test "whatever a pupil does, the evidence for each question stays in the picture
   seed = each(0..4)
   var world = World(seed), chance = random.new(seed), checked = 0
   for _ in 0..300 {
-    if world.challenge?.question() is none and chance.below(8) == 0 {
+    if world.challenge?.is_asking() != true and chance.below(8) == 0 {
       obey(edit world, if world.challenge is none { :enter(:challenge) } else { :next_round })
       while world.is_hidden() { world.advance(0.05) }
     }
@@ -308,8 +312,14 @@ fn expect_rules(world: World) {
     expect (journey.end() - point(F64(drawn.x), F64(drawn.y))).length() < 0.1
   }
 
-  if shown.challenge?.question() is some(asked) {
+  if shown.challenge?.is_asking() == true {
     expect shown.tally.moving == 0 and world.film.before.grains == words
+    if shown.challenge?.quiz?.oldest is some(first) {
+      expect world.tank.impacts[0].x == F64(first.middle)
+    }
+  }
+
+  if shown.challenge?.question() is some(asked) {
     expect_overlap(words, asked)
     middles = [asked.older, asked.younger].map(crater => F64(crater.middle))
     expect world.tank.impacts.map(it => it.x).filter(x => middles.has(x)) == middles

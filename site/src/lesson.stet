@@ -14,8 +14,9 @@ pub spec fn World.keeps_evidence_of(self, was: World) -> Bool {
       and round.secret == before.secret
       and round.quiz is some(now)
       and now.questions == open.questions
+      and now.oldest == open.oldest
       and open.marks.is_prefix_of(now.marks)
-      and if round.question() is not none { identical(@tank.bed, was.tank.bed) }
+      and if round.is_asking() { identical(@tank.bed, was.tank.bed) }
   }
 }
 
@@ -117,7 +118,7 @@ pub fn World.move_on(edit self) {
   @frame_question()
 }
 
-// Shows both craters, and the place where their debris overlaps.
+// Shows a pair's craters and the place where their debris overlaps, or else the whole tank.
 fn World.frame_question(edit self) {
   asked = @challenge?.question() else return @camera.pull_back()
   var left = asked.from, right = asked.to

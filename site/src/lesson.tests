@@ -2,7 +2,7 @@ import random
 import extra/gestures
 import ./commands { obey }
 import ./captions
-import ./helpers { expect_question_in_view, first_code, place, run_for, tap, try_out }
+import ./helpers { expect_question_in_view, first_code, is_in_window, place, run_for, tap, try_out }
 import ./plan { Span }
 import ./readout { Readout }
 
@@ -11,10 +11,24 @@ fn wait_for_curtain(edit world: World) {
   run_for(edit world, 1)
 }
 
-fn answer_all(edit world: World) {
+fn answer_pairs(edit world: World) {
   while world.challenge?.question() is some(asked) {
     obey(edit world, :answer(asked.older))
     obey(edit world, :move_on)
+  }
+}
+
+fn answer_all(edit world: World) {
+  answer_pairs(edit world)
+  if world.challenge?.quiz?.oldest is some(first) {
+    obey(edit world, :answer(first))
+    obey(edit world, :move_on)
+  }
+}
+
+fn expect_whole_tank_in_view(world: World) {
+  for x in [0.0, 640.0] {
+    for y in [0, world.tank.bed.peak()] { expect is_in_window(world.camera, point(x, F64(y))) }
   }
 }
 
@@ -158,6 +172,12 @@ test "wherever a pupil has moved the view, the next question is brought into it"
     (x, y) = (chance.float() * world.camera.width, chance.float() * world.camera.height)
     obey(edit world, :move_camera(gestures.Motion { x, y, scale: 1.0 + chance.float() * 8.0 }))
     obey(edit world, :move_on)
+    if world.challenge?.quiz?.asks_for_oldest() == true {
+      run_for(edit world, 3)
+      expect_whole_tank_in_view(world)
+      answer_all(edit world)
+    }
+
     if world.challenge?.is_over() == true { obey(edit world, :next_round) }
     while world.is_hidden() { world.advance(0.05) }
     run_for(edit world, 3)
@@ -230,12 +250,10 @@ test "wherever a pupil leaves a class challenge, it goes on from there to the sa
       and world.tank.stones.size == 3
       and world.tank.is_still()) {
     run_for(edit world, 1)
-    if world.challenge?.question() is some(asked) {
+    if world.challenge is some(asking) and asking.is_asking() {
       expect world.tank.bed == steady.tank.bed
-      obey(
-        edit world,
-        if world.challenge?.quiz?.mark() is none { :answer(asked.younger) } else { :move_on },
-      )
+      wrong = asking.question()?.younger else asking.secret.craters[1]
+      obey(edit world, if asking.quiz?.mark() is none { :answer(wrong) } else { :move_on })
     }
 
     (round, tank) = (copy world.challenge, copy world.tank)
@@ -246,7 +264,7 @@ test "wherever a pupil leaves a class challenge, it goes on from there to the sa
     expect world.challenge == round and world.tank == tank
   }
 
-  expect world.challenge?.quiz?.marks == [false, false] and world.tank.bed == steady.tank.bed
+  expect world.challenge?.quiz?.marks == [false, false, false] and world.tank.bed == steady.tank.bed
 }
 
 test "leaving a class challenge gives no glimpse of the craters behind its curtain" {
@@ -266,4 +284,52 @@ test "a class challenge is gone after Next round, or once another link is refuse
   obey(edit world, each(commands.Command.next_round, :open_link("damaged")))
   for mode in [Mode.throwing, :challenge] { obey(edit world, :enter(mode)) }
   expect world.challenge?.origin == :random(1)
+}
+
+test "the last question shows the whole tank, moves no grain, and takes only its first answer" {
+  set_time_limit(120s)
+  var world = World()
+  obey(edit world, :open_link(first_code))
+  wait_for_curtain(edit world)
+  bed = copy world.tank.bed
+  craters = copy (world.challenge?.secret.craters else panic("no round"))
+  answer_pairs(edit world)
+  for command in [commands.Command.move_on, :smooth, :undo, :replay] { obey(edit world, command) }
+  run_for(edit world, 3)
+  expect_whole_tank_in_view(world)
+
+  chosen = craters[each(0..3)]
+  for crater in [chosen, craters[0], craters[1]] { obey(edit world, :answer(crater)) }
+  run_for(edit world, 3)
+  expect world.challenge?.quiz?.marks == [true, true, chosen.middle == 320]
+  expect world.tank.bed == bed and world.challenge?.is_over() == false
+
+  obey(edit world, :move_on)
+  expect world.challenge?.is_over() == true and world.tank.stones.is_empty()
+}
+
+test "a random round asks for the oldest just if one crater was never a pair's younger" {
+  set_time_limit(240s)
+  var world = World(3), kinds = Set<Bool>()
+  obey(edit world, :enter(:challenge))
+  for _ in 0..12 {
+    wait_for_curtain(edit world)
+    var left = world.tank.impacts.map(it => it.x)
+    while world.challenge?.question() is some(asked) {
+      left.retain(x => x != F64(asked.younger.middle))
+      for command in [commands.Command.answer(asked.older), :move_on] { obey(edit world, command) }
+    }
+
+    round = copy (world.challenge else panic("no round"))
+    expect round.is_over() == (left.size > 1)
+    kinds.add(round.is_over())
+    if not round.is_over() {
+      obey(edit world, :answer(round.secret.craters.filter(it => F64(it.middle) == left[0])[0]))
+      expect world.challenge?.quiz?.mark() == true and world.tank.impacts[0].x == left[0]
+    }
+
+    obey(edit world, :next_round)
+  }
+
+  expect kinds.size == 2
 }

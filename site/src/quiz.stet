@@ -2,14 +2,16 @@
 import ./bed { Bed }
 import ./evidence { Crater, Question }
 
-// `marks` says which answers were right. A question stays `current` after it's answered, so that
-// the pupil can see why.
+// The `questions` about pairs come first, and then one that asks for the `oldest`, if they settle
+// it. `marks` says which answers were right. A question stays `current` after it's answered, so
+// that the pupil can see why.
 pub type Quiz {
   pub readonly questions: List<Question>,
+  pub readonly oldest: Crater?,
   pub readonly marks: List<Bool> = [],
   pub readonly current: Size = 0,
 }
-  claim @current <= @marks.size <= min(@current + 1, @questions.size)
+  claim @current <= @marks.size <= min(@current + 1, @size())
 
 // The craters are listed oldest first, but the questions go from left to right.
 pub fn Quiz.new(bed: Bed, craters: [Crater]) -> Quiz {
@@ -20,34 +22,42 @@ pub fn Quiz.new(bed: Bed, craters: [Crater]) -> Quiz {
   claim every asked in result.questions { asked.follows(craters) }
   claim result.marks.is_empty()
 
-  Quiz {
-    questions: evidence.questions(bed, craters)
-      .sorted_by(it => it.older.middle + it.younger.middle),
-  }
+  questions = evidence.questions(bed, craters).sorted_by(it => it.older.middle + it.younger.middle)
+  Quiz { oldest: evidence.settled_oldest(questions, craters), questions }
 }
 
-// It's none once the quiz is over.
+// How many marks there are to earn.
+pub fn Quiz.size(self) -> Int {
+  @questions.size + if @oldest is none { 0 } else { 1 }
+}
+
+// It's none once the pairs are over.
 pub fn Quiz.question(self) -> Question? { @questions.get(@current) }
+
+pub fn Quiz.asks_for_oldest(self) -> Bool { @oldest is not none and @current == @questions.size }
+
+pub fn Quiz.is_over(self) -> Bool { @current == @size() }
 
 // Whether the current question was answered rightly, if it has been answered.
 pub fn Quiz.mark(self) -> Bool? { @marks.get(@current) }
 
 // Only the first answer to a question counts.
 pub fn Quiz.answer(edit self, older: Crater) {
-  claim @questions == old @questions
+  claim @questions == old @questions and @oldest == old @oldest
   claim if old @question() is some(asked) and old @mark() is none {
     @marks == old @marks + [older == asked.older]
+  } else if old (@asks_for_oldest() and @mark() is none) {
+    @marks == old @marks + [older == @oldest]
   } else {
     @marks == old @marks
   }
 
-  if @marks.size == @current and @current < @questions.size {
-    @marks.push(older == @questions[@current].older)
-  }
+  if @is_over() or @mark() is not none { return }
+  @marks.push(if @question() is some(asked) { older == asked.older } else { older == @oldest })
 }
 
 pub fn Quiz.move_on(edit self) {
-  claim @questions == old @questions and @marks == old @marks
+  claim @questions == old @questions and @oldest == old @oldest and @marks == old @marks
 
   @current = @marks.size
 }

@@ -56,7 +56,7 @@ pub fn Readout.of(world: World) -> Readout {
 
   // While a class challenge asks a question, its craters, sand and questions are its link's.
   claim if result.challenge is some(round) and round.origin is :class(sent) {
-    if round.quiz is some(open) and open.question() is not none {
+    if round.quiz is some(open) and not open.is_over() {
       sent.is_of(round.secret, world.tank.bed, open.questions)
     }
   }

@@ -139,7 +139,7 @@ pub type World {
   // The picture is of this bed, unless the craters are being made in secret. While a question is
   // asked, it has nothing of any other bed in it.
   claim @challenge?.is_hidden() == true or @film.after.shows(@tank.bed)
-  claim if @challenge?.question() is not none { @film.rests_on(@tank.bed) }
+  claim if @challenge?.is_asking() == true { @film.rests_on(@tank.bed) }
   // The journey on show is up to date, and there's none while the craters are being made in secret.
   claim if @traced is some(traced) {
     traced.journey.runs_from_home_to(@tank.bed) and @challenge?.is_hidden() != true
@@ -263,7 +263,7 @@ pub fn World.throw(edit self, stone: Stone) {
 fn World.show(edit self, take tank: Tank, take round: Challenge? = none, is_plan: Bool = false) {
   proved require if round is some(staged) {
     staged.is_staged_in(tank)
-      and staged.question() is none
+      and not staged.is_asking()
       and staged.secret.gives(tank.bed.pigments)
       and @set_aside?.layers == @layers
       and not is_plan

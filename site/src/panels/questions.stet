@@ -1,5 +1,5 @@
 // A challenge's questions, their answers and the score.
-import ../evidence { Question }
+import ../evidence { Crater }
 import ../quiz { Quiz }
 import ../secret { Secret }
 import ../session { send }
@@ -11,16 +11,18 @@ pub view Questions() {
 
   if round.quiz is some(open) {
     <p class="prompt" role="status">{prompt(open, round.secret)}</p>
-    match (open.question(), open.mark()) {
-      (none, _) => <button class="primary" autofocus on.click={session.next_round()}>
-        "Next round"
-      </button>
-      (some(asked), none) => <Choices asked={asked} plan={round.secret}/>
-      else => <button class="primary" autofocus on.click={send(:move_on)}>"Go on"</button>
+    if open.is_over() {
+      <button class="primary" autofocus on.click={session.next_round()}>"Next round"</button>
+    } else if open.mark() is not none {
+      <button class="primary" autofocus on.click={send(:move_on)}>"Go on"</button>
+    } else if open.question() is some(asked) {
+      <Choices craters={[asked.older, asked.younger]} plan={round.secret}/>
+    } else {
+      <Choices craters={round.secret.craters} plan={round.secret}/>
     }
     <span class="progress">
       if round.origin is :random(number) { "Round {number}" } else { "Class challenge" }
-      for index in 0..open.questions.size {
+      for index in 0..open.size() {
         <i
           class.right={open.marks.get(index) == true}
           class.wrong={open.marks.get(index) == false}
@@ -33,9 +35,9 @@ pub view Questions() {
   }
 }
 
-// The left crater is always offered first, so that the order gives nothing away.
-view Choices(asked: Question, plan: Secret) {
-  for crater in [asked.older, asked.younger].sorted_by(it => it.middle) key crater.middle {
+// They're always offered from left to right, so that the order gives nothing away.
+view Choices(craters: [Crater], plan: Secret) {
+  for crater in craters.sorted_by(it => it.middle) key crater.middle {
     <button on.click={send(:answer(crater))}>
       <Swatch pigment={crater.pigment}/>"Crater {plan.letter_of(crater)}"
     </button>
@@ -43,6 +45,11 @@ view Choices(asked: Question, plan: Secret) {
 }
 
 fn prompt(open: Quiz, plan: Secret) -> Text {
+  if open.asks_for_oldest() and open.oldest is some(first) {
+    is_right = open.mark() else return "Which crater is the oldest of all?"
+    return "{verdict(is_right)} {plan.letter_of(first)} is the oldest."
+  }
+
   asked = open.question() else {
     order = plan.craters.map(crater => plan.letter_of(crater)).join(", ")
     return "You read {open.marks.count(it => it)} of {open.marks.size} right. The stones fell in the order {order}."
@@ -50,5 +57,9 @@ fn prompt(open: Quiz, plan: Secret) -> Text {
 
   is_right = open.mark() else return "Which crater is older?"
   reason = "{asked.younger.pigment.label} lies on {asked.older.pigment.name} in the frame"
-  "{if is_right { "Right!" } else { "Not quite." }} {reason}, so {plan.letter_of(asked.older)} is older."
+  "{verdict(is_right)} {reason}, so {plan.letter_of(asked.older)} is older."
+}
+
+fn verdict(is_right: Bool) -> Str {
+  if is_right { "Right!" } else { "Not quite." }
 }
