@@ -31,9 +31,11 @@ canvas:focus-visible + .crosshair { display: block; }
 .letter.aside { opacity: 0.35; }
 .letter.chosen { border-color: #f4ead5; box-shadow: 0 0 0 1px #f4ead5; }
 
-/* In a small tank, neighbors' letters only fit with their turns beneath them. */
+/* When all of a small tank is on show, the letters only clear each other, the craters and the ruler
+   if they're small and raised, with any turns beneath them. */
 @container (max-width: 40rem) or (max-height: 16rem) {
-  .letter:has(small) { flex-wrap: wrap; justify-content: center; gap: 0 0.2rem; width: 2.5rem; padding: 0.15rem 0; border-radius: 0.6rem; font-size: 0.9rem; line-height: 1.1; translate: -50% -95%; }
+  .letter.overview { flex-wrap: wrap; justify-content: center; gap: 0 0.2rem; width: 2.5rem; padding: 0.15rem 0; border-radius: 0.6rem; font-size: 0.9rem; line-height: 1.1; translate: -50% -95%; }
+  .letter.overview:not(:has(small)) { translate: -50% -110%; }
 }
 
 /* The heading stays between the tank's walls, whichever way the window limits the tank's size, and

@@ -1274,3 +1274,30 @@ test "a random round ends by asking for the oldest, and its link asks the same i
   sender.close()
   expect transcript(open_page(browser: "pupil", address: "/#{code}")) == sent
 }
+
+// It has Small craters at 60, 190, 320, 450 and 580 mm.
+test "on a phone, the last question's five buttons, five letters and ruler are all in sight" {
+  set_time_limit(360s)
+  (width, height) = each((390, 844), (800, 390), (320, 568))
+  tab = open_page(
+    width,
+    height,
+    address: "/#afa25172ca012508a5d3c60c7faef89c19d3cc3df01a663580b4839d",
+  )
+  answer_pairs(tab, "A B C D")
+  wait(3s)
+  expect tab.texts(css(".letter")) == ["A", "B", "C", "D", "E"]
+  expect choices(tab) == tab.texts(css(".letter")).map(letter => "Crater {letter}")
+  expect_ruler_in_sight(tab)
+  boxes = tab.bounding_boxes(css("[role=tabpanel] > button, .letter, .ruler, .progress"))
+  for box in boxes {
+    expect 0.0 <= box.x <= F64(width) - box.width and 0.0 <= box.y <= F64(height) - box.height
+    expect boxes.count(other => other.overlaps(box)) == 1
+  }
+
+  tab.tap("Crater A")
+  wait(50ms)
+  expect prompt(tab) == "Right! A is the oldest."
+  click(tab, "Go on")
+  expect prompt(tab) == "You read 5 of 5 right. The stones fell in the order A, B, C, D, E."
+}

@@ -50,6 +50,7 @@ view Letters(
       place={point(F64(crater.middle), bed_depth + 14)}
       class="letter"
       class.aside={asked is some(pair) and crater != pair.older and crater != pair.younger}
+      class.overview={asked is none}
       class.chosen={crater.middle == chosen}
     >
       <Swatch pigment={crater.pigment}/>
