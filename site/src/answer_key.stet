@@ -25,6 +25,7 @@ pub data AnswerKey {
 // The craters are listed oldest first.
 pub fn AnswerKey.of(bed: Bed, craters: [Crater]) -> AnswerKey {
   claim result.questions == Quiz(bed, craters).questions
+  claim result.oldest == Quiz(bed, craters).oldest
 
   quiz = Quiz(bed, craters)
   (questions, oldest) = (quiz.questions, quiz.oldest)

@@ -37,6 +37,11 @@ pub spec fn was_dug_before(first: Crater, second: Crater, impacts: [Impact]) -> 
     }
 }
 
+// The very first stone struck inside its rim.
+pub spec fn was_dug_first(crater: Crater, impacts: [Impact]) -> Bool {
+  impacts.first() is some(first) and is_inside(first, crater)
+}
+
 spec fn is_inside(impact: Impact, crater: Crater) -> Bool {
   F64(crater.middle - crater.radius) <= impact.x <= F64(crater.middle + crater.radius)
 }
@@ -49,6 +54,24 @@ pub spec fn is_fair(asked: Question, bed: Bed, impacts: [Impact]) -> Bool {
     and was_dug_before(asked.older, asked.younger, impacts)
 }
 
+// The oldest is asked for just if the pairs rule out every crater but the one that was dug first,
+// and that one is the answer.
+pub spec fn ends_fairly(
+  pairs: [Question],
+  oldest: Crater?,
+  craters: [Crater],
+  impacts: [Impact],
+) -> Bool {
+  opaque
+  if oldest is some(first) {
+    craters.has(first)
+      and evidence.leave_only(pairs, first, craters)
+      and every crater in craters { was_dug_first(crater, impacts) == (crater == first) }
+  } else {
+    craters.any(it => was_dug_first(it, impacts) and not evidence.leave_only(pairs, it, craters))
+  }
+}
+
 // Until the last question is left behind, the sand is still, every question is fair, and the link
 // is of just that sand and those questions.
 pub spec fn Challenge.is_staged_in(self, tank: Tank) -> Bool {
@@ -56,6 +79,7 @@ pub spec fn Challenge.is_staged_in(self, tank: Tank) -> Bool {
     and if @quiz is some(open) and not open.is_over() {
       tank.is_still()
         and (every asked in open.questions { is_fair(asked, tank.bed, tank.impacts) })
+        and ends_fairly(open.questions, open.oldest, @secret.craters, tank.impacts)
         and @link is some(sent)
         and sent.is_of(@secret, tank.bed, open.questions)
     }
@@ -68,6 +92,23 @@ pub proof fn stones_fell_in_order(secret: Secret, tank: Tank, asked: Question) {
   prove every turn, impact in tank.impacts { impact.x == F64(secret.craters[turn].middle) }
   prove every turn, impact in tank.impacts {
     every other, crater in secret.craters { is_inside(impact, crater) == (turn == other) }
+  }
+}
+
+pub proof fn first_stone_dug_oldest(
+  secret: Secret,
+  tank: Tank,
+  pairs: [Question],
+  oldest: Crater?,
+) {
+  require secret.is_made_in(tank), oldest == evidence.settled_oldest(pairs, secret.craters)
+  claim if secret.is_followed_in(tank) { ends_fairly(pairs, oldest, secret.craters, tank.impacts) }
+
+  if secret.is_followed_in(tank) {
+    prove tank.impacts[0].x == F64(secret.craters[0].middle)
+    prove every turn, crater in secret.craters {
+      was_dug_first(crater, tank.impacts) == (turn == 0)
+    }
   }
 }
 
@@ -136,6 +177,7 @@ pub fn Challenge.prepare(
     stones_fell_in_order(@secret, tank, asked)
   }
 
+  proof first_stone_dug_oldest(@secret, tank, fair.questions, fair.oldest)
   made = Link.of(@secret, tank.bed, fair.questions)
   match @origin {
     :class(sent) if made != sent => return false

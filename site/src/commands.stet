@@ -1,6 +1,6 @@
 // Everything that a person can do to the world.
 import extra/gestures
-import ./challenge { was_dug_before }
+import ./challenge { was_dug_before, was_dug_first }
 import ./draft { Adjustment }
 import ./evidence { Crater }
 import ./film { Pace }
@@ -64,6 +64,13 @@ pub fn obey(edit world: World, command: Command) {
     if chosen == asked.older or chosen == asked.younger {
       other = if chosen == asked.older { asked.younger } else { asked.older }
       world.challenge?.quiz?.mark() == was_dug_before(chosen, other, world.tank.impacts)
+    }
+  }
+
+  // Any of the round's craters is marked right as the oldest just if the very first stone dug it.
+  claim if command is :answer(chosen) and old world.awaits_oldest() {
+    if world.challenge is some(round) and round.secret.craters.has(chosen) {
+      round.quiz?.mark() == was_dug_first(chosen, world.tank.impacts)
     }
   }
 

@@ -46,6 +46,21 @@ pub spec fn Question.follows(self, craters: [Crater]) -> Bool {
   any later in 0..craters.size { craters[later] == @younger and craters[..later].has(@older) }
 }
 
+// Every crater but this one is the younger of some pair.
+pub spec fn leave_only(pairs: [Question], oldest: Crater, craters: [Crater]) -> Bool {
+  every crater in craters {
+    crater == oldest or pairs.any(asked => asked.younger == crater)
+  }
+}
+
+// A pupil who has read the pairs never has to guess: any order that fits them has the same oldest.
+pub proof fn needs_no_guess(pairs: [Question], oldest: Crater, order: [Crater]) {
+  require leave_only(pairs, oldest, order)
+  require order.size > 0 and not order[1..].has(order[0])
+  require every asked in pairs { asked.follows(order) }
+  claim order[0] == oldest
+}
+
 // The questions that are fair to ask about these craters, which are listed oldest first.
 pub fn questions(bed: Bed, craters: [Crater]) -> List<Question> {
   claim every asked in result { asked.is_visible_in(bed) }
@@ -66,8 +81,12 @@ pub fn questions(bed: Bed, craters: [Crater]) -> List<Question> {
 // other. Otherwise it could only be picked by comparing craters whose deposits don't show which is
 // older.
 pub fn settled_oldest(pairs: [Question], craters: [Crater]) -> Crater? {
+  claim result
+    == if craters.first() is some(it) and leave_only(pairs, it, craters) { it } else { none }
+
   first = try craters.first()
-  if craters[1..].all(crater => pairs.any(asked => asked.younger == crater)) { first } else { none }
+  is_settled = craters.all(crater => crater == first or pairs.any(asked => asked.younger == crater))
+  if is_settled { first } else { none }
 }
 
 fn question_about(bed: Bed, older: Crater, younger: Crater) -> Question? {

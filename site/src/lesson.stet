@@ -1,10 +1,15 @@
 // Stages a challenge in the world: which tank is on show, and where the camera looks.
 part of world
 
-// The question that's waiting for its first answer.
+// The pair that's waiting for its first answer.
 pub spec fn World.open_question(self) -> Question? {
   open = try @challenge?.quiz
   if open.mark() is none { open.question() } else { none }
+}
+
+// The last question is waiting for its first answer.
+pub spec fn World.awaits_oldest(self) -> Bool {
+  @challenge?.quiz is some(open) and open.asks_for_oldest() and open.mark() is none
 }
 
 // A round keeps its craters, questions and marks, and no grain moves while a question is asked.

@@ -20,6 +20,7 @@ pub fn Quiz.new(bed: Bed, craters: [Crater]) -> Quiz {
   }
 
   claim every asked in result.questions { asked.follows(craters) }
+  claim result.oldest == evidence.settled_oldest(result.questions, craters)
   claim result.marks.is_empty()
 
   questions = evidence.questions(bed, craters).sorted_by(it => it.older.middle + it.younger.middle)

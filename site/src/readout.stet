@@ -51,6 +51,13 @@ pub fn Readout.of(world: World) -> Readout {
       and world.film.rests_on(world.tank.bed)
   }
 
+  // So is the last question, which follows just if the pairs settle it.
+  claim if result.challenge is some(round) and round.quiz is some(open) and not open.is_over() {
+    challenge.ends_fairly(open.questions, open.oldest, round.secret.craters, world.tank.impacts)
+      and world.tank.is_still()
+      and world.film.rests_on(world.tank.bed)
+  }
+
   // So is each question of an answer key, and the key's link is of that sand and those questions.
   claim if result.trial is some(tried) { tried.is_staged_in(world.tank) }
 

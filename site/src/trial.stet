@@ -1,6 +1,6 @@
 // A teacher's try of a plan: its stones are thrown in plain sight, and then it has an answer key.
 import ./answer_key { AnswerKey }
-import ./challenge { is_fair }
+import ./challenge { ends_fairly, is_fair }
 import ./link { Link }
 import ./secret { Secret }
 import ./tank { Tank }
@@ -18,6 +18,7 @@ pub spec fn Trial.is_staged_in(self, tank: Tank) -> Bool {
     and if @answers is some(made) {
       tank.is_still()
         and (every asked in made.questions { is_fair(asked, tank.bed, tank.impacts) })
+        and ends_fairly(made.questions, made.oldest, @secret.craters, tank.impacts)
         and if @link is some(sent) { sent.is_of(@secret, tank.bed, made.questions) }
     }
 }
@@ -38,5 +39,6 @@ pub fn Trial.advance(edit self, edit tank: Tank) {
     challenge.stones_fell_in_order(@secret, tank, asked)
   }
 
+  proof challenge.first_stone_dug_oldest(@secret, tank, made.questions, made.oldest)
   (@link, @answers) = (Link.of(@secret, tank.bed, made.questions), made)
 }
