@@ -37,7 +37,14 @@ pub fn Quiz.question(self) -> Question? { @questions.get(@current) }
 
 pub fn Quiz.asks_for_oldest(self) -> Bool { @oldest is not none and @current == @questions.size }
 
-pub fn Quiz.is_over(self) -> Bool { @current == @size() }
+pub fn Quiz.is_over(self) -> Bool {
+  claim result == (@question() is none and not @asks_for_oldest())
+  claim if result {
+    @marks.size == @questions.size + if @oldest is none { 0 } else { 1 }
+  }
+
+  @current == @size()
+}
 
 // Whether the current question was answered rightly, if it has been answered.
 pub fn Quiz.mark(self) -> Bool? { @marks.get(@current) }
