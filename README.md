@@ -2,6 +2,8 @@
 
 A glass tank holds 96,000 grains in colored layers, seen from the side. Throw a stone at it, and the sand opens into a bowl, flies out in a curtain, and folds over the rim with its layers reversed. The page gives a demonstration until you take over. It's written in Stet, and needs a browser that has WebGPU.
 
+**A question for the owner: should more rounds ask for the oldest crater?** SPEC.md allows asking which crater is older only where deposits visibly overlap, so a round whose pairs leave two craters that could each be the oldest doesn't ask. Of 40 random rounds each, it was asked in 28 with three craters, 13 with four, and 3 with five. To ask it every time, random rounds could be dealt so that their pairs settle it, or "Can't tell" could be an answer.
+
     stet run      # serves it at http://127.0.0.1:8080
     stet prove    # proves the claims
     stet test     # runs the tests, some of them in Chromium
@@ -32,13 +34,15 @@ These are proved. The rules about what's on show are claims on `World` itself, s
 - **A grain keeps its original position.** Its number is that position, and a new bed has every grain there (grain.stet, bed.stet).
 - **A journey begins at its grain's original position, and ends where the grain is now,** for as long as it's on show. There's none while a challenge's craters are being made. Tracing a place inside a resting grain finds that grain (journey.stet, world.stet).
 - **The latest snapshot for drawing has each grain's own color and place,** except while a challenge's craters are being made. A place is right to a sixteenth of a millimeter, if it's between 0 and 1,000 mm (snapshot.stet, world.stet).
-- **A challenge asks about two craters only while their deposits visibly overlap.** That means ten columns in a row, outside both rims, each with at least three grains of the younger crater's color, all of them above at least three of the older's. Those columns may be inside a third crater. For as long as a question is asked, no grain moves, and the snapshots for drawing are of that bed alone (evidence.stet, lesson.stet, readout.stet).
+- **A challenge asks about two craters only while their deposits visibly overlap.** That means ten columns in a row, outside both rims, each with at least three grains of the younger crater's color, all of them above at least three of the older's. Those columns may be inside a third crater. For as long as any question is asked, no grain moves, and the snapshots for drawing are of that bed alone (evidence.stet, lesson.stet, readout.stet).
 - **No such stack lies the other way up** in any column, or the pair isn't asked about. This doesn't cover the two bowls, or places where the colors are mixed.
-- **Of a question's two craters, the one that's marked right is the one whose stone really struck first,** and the other is marked wrong. Only the first answer counts (challenge.stet, quiz.stet, commands.stet).
-- **The last three rules hold for a linked challenge,** and each question of an answer key has such an overlap, no stack the other way up, and the right crater as older (trial.stet, readout.stet).
-- **A plan never has six craters, rims that meet, or a rim past a wall,** and a change is refused only if it would. It changes only under Set. Any plan of three craters or more is fit to be tried. A try is of the plan as it is now, and once it has a key, it has a link just if there are two questions or more (plan.stet, world.stet, trial.stet, commands.stet).
+- **Of a pair's two craters, the one that's marked right is the one whose stone really struck first,** and the other is marked wrong. Only the first answer counts (challenge.stet, quiz.stet, commands.stet).
+- **The crater that's marked right as the oldest is the one that the very first stone dug,** and each of the others is marked wrong. Only the first answer counts, and no grain moves until the pupil goes on from it (challenge.stet, quiz.stet, commands.stet).
+- **The oldest is asked for just when every other crater is the younger of a pair that was asked about.** Any order that fits those pairs then has the same oldest, so nobody has to guess. The round isn't over until that question has its mark (evidence.stet, quiz.stet, readout.stet).
+- **The last five rules hold for a linked challenge.** Each pair of an answer key has such an overlap, no stack the other way up, and the right crater as older, and the key has the right oldest just when its pairs settle that (trial.stet, readout.stet).
+- **A plan never has six craters, rims that meet, or a rim past a wall,** and a change is refused only if it would. It changes only under Set. Any plan of three craters or more is fit to be tried. A try is of the plan as it is now, and once it has a key, it has a link just if there are two pairs or more (plan.stet, world.stet, trial.stet, commands.stet).
 - **A link's code reads back as the same craters in the same order,** with the same fingerprint, and no other text does. Whatever is read has three to five craters of different pocket colors, with radii of 44 to 76 mm, clear of each other and within the walls. Anything else is refused, on Throw (link.stet, secret.stet, commands.stet).
-- **A class challenge only ever has its link's craters.** While it asks a question, the sand and the questions have the link's fingerprint, which is a 32-bit checksum of every grain's place and color and of each question and its answer. That the same craters give the same sand isn't proved: it's checked by that fingerprint each time a link is opened (challenge.stet, readout.stet).
+- **A class challenge only ever has its link's craters.** While it asks a question, the sand and the pairs have the link's fingerprint, which is a 32-bit checksum of every grain's place and color and of each pair and its answer. That the same craters give the same sand isn't proved: it's checked by that fingerprint each time a link is opened (challenge.stet, readout.stet).
 - **A class challenge keeps its marks and every grain** through changes of tab, and through all that's done in the other tabs (commands.stet, world.stet).
 
 The proofs stop at the values that the views and the shaders are given, and say nothing of where the camera looks. These are only tested.
@@ -51,11 +55,12 @@ The proofs stop at the values that the views and the shaders are given, and say 
 - The layers that Paint leaves are saved, and a new page opens on them.
 - Between its ends, a journey has the grain's real place at each tick that it flowed or flew, underground too. It leaves out a jostle of under 2 mm that puts the grain back in its cell. Slides aren't recorded, so one straight line joins the end of a trip to the start of the next, or to where the grain is now.
 - Most neighboring craters do overlap enough to be asked about, so a round does get its quiz. The colored debris that a question rests on came from those two craters.
-- As each question comes up, the view comes to rest with both craters' middles and their overlap in the window.
+- As each pair comes up, the view comes to rest with both craters' middles and their overlap in the window. At the last question it shows the whole tank, the letters have no turns, and on a phone five buttons, five letters and the ruler are in sight and clear of each other.
+- The page shows a mark for each question, and the score counts them all. A round goes without its last question only if another crater really could be the oldest, going by its pairs.
 - The curtain is down before a stone falls, and rises as the first question is asked.
 - Taps, drags, keys and buttons make the changes to a plan that they should, with the right reason for a refusal, and Undo goes back through each. Letters and colors run from left to right. setting.tests compares these with a plain model.
 - An answer key leaves out no pair that could be asked about, gives the first reason for each pair of neighbors that isn't, and is right about whether the order is settled.
-- A link does open, with the sand and the questions of its try or its round, at any frame rate. One link is written out in the tests, and comes out the same in native code and in Chromium. No other browser has been tried. A code that's cut short, or has any one character changed, is refused. A fingerprint changes when a grain moves or an answer changes.
+- A link does open, with the sand and the questions of its try or its round, at any frame rate. Four links that open are written out in the tests, and one of them is tried both in native code and in Chromium. No other browser has been tried. A code that's cut short, or has any one character changed, is refused. A fingerprint changes when a grain moves or an answer changes.
 - The page follows a link in its address, and copies one or says that it can't.
 - The ruler has three numbers or more in any view, each at its own depth, and clear of the buttons and the heading.
 - Smoothing puts the grains back, and a replay puts every grain in the same place again and isn't a step. world.tests compares both kinds of Undo with plain models.
@@ -70,7 +75,7 @@ The impact is a model, and grains don't collide. Underground, sand follows a flo
 - **Dozens of boulders can raise brief spires,** which then slide down into heaps. While other sand is flying, the view doesn't follow one unless you pause, and nothing is drawn above 1,024 mm.
 - **A slide is drawn as a straight line** in a journey. That's within 5 mm after one boulder, but after a second on the same spot it misses by 5 to 35 mm for a tenth of the grains that moved.
 - **Older debris gets mixed into a bowl,** as it slides or is thrown again. In about one question in ten it lies over the younger color in ten columns or more. Such a question is still asked, since the blankets that it rests on are in the right order.
-- **A link lasts only as long as the physics.** If a later version of the page moves the sand differently, older links are refused. The test with a link written out then fails, as a warning.
+- **A link lasts only as long as the physics.** If a later version of the page moves the sand differently, older links are refused. The tests with a link written out then fail, as a warning.
 
 ## The code
 
