@@ -24,30 +24,42 @@ A glass tank holds 96,000 grains in colored layers, seen from the side. Throw a 
 
 ## The rules
 
-These are proved. The rules about what's on show are claims on `World` itself, so they hold after any command and any frame, including commands that are added later.
+These are proved, for anything that a person does and however long they wait. The proofs are about the tank and the values that the page is given to show. They don't cover the picture, the words, the buttons or where the camera looks.
 
-- **No grain is lost or doubled.** Each is in exactly one place, at rest or moving. The tally that the page is given always comes to 96,000, and has one line for each color in the tank, with as many grains as were poured (bed.stet, readout.stet).
-- **A grain keeps its color,** which is the one that was poured at its home. Nothing that moves sand changes it, and nor does replay or smoothing. Painting, the demo, a challenge and a change to a plan pour fresh beds, and Undo brings back an earlier bed with its own colors (world.stet, commands.stet).
-- **Changing tabs leaves your own tank just as it was,** along with the step that you can undo, and so does opening a link, having it refused, or anything that you do in a challenge or under Set. Under Paint, choosing a pattern always gives its layers (commands.stet).
-- **Undo under Throw gives back the very tank that was there** before your stone or Smooth, however long you wait, with each grain's color, place and record of trips, and stops the demo. That a Replay in between changes nothing is only tested. Pressing Demo saves the tank and its layers, unless a run has already begun, and nothing that the demo does changes what was saved (commands.stet, world.stet).
-- **Only what's done under Paint gives the page layers to keep.** The demo, a challenge and Set never do, and nor does canceling a stroke. A link ends a stroke that's still held, as a change of tab does, and otherwise keeps nothing (world.stet, commands.stet).
+**The grains**
+
+- **No grain is lost or doubled.** Each is in exactly one place, at rest or moving. The tally always comes to 96,000, and has one line for each color in the tank, with as many grains as were poured (bed.stet, readout.stet).
+- **A grain keeps the color that it was poured in.** Nothing that moves sand changes it, and nor does Replay or Smooth. Painting, the demo, a challenge and a change to a plan pour fresh beds, and Undo brings back an earlier bed with its own colors (world.stet, commands.stet).
 - **A grain keeps its original position.** Its number is that position, and a new bed has every grain there (grain.stet, bed.stet).
-- **A journey begins at its grain's original position, and ends where the grain is now,** for as long as it's on show. There's none while a challenge's craters are being made. Tracing a place inside a resting grain finds that grain (journey.stet, world.stet).
-- **The latest snapshot for drawing has each grain's own color and place,** except while a challenge's craters are being made. A place is right to a sixteenth of a millimeter, if it's between 0 and 1,000 mm (snapshot.stet, world.stet).
-- **A challenge asks about two craters only while their deposits visibly overlap.** That means ten columns in a row, outside both rims, each with at least three grains of the younger crater's color, all of them above at least three of the older's. Those columns may be inside a third crater. For as long as any question is asked, no grain moves, and the snapshots for drawing are of that bed alone (evidence.stet, lesson.stet, readout.stet).
-- **No such stack lies the other way up** in any column, or the pair isn't asked about. This doesn't cover the two bowls, or places where the colors are mixed.
-- **Of a pair's two craters, the one that's marked right is the one whose stone really struck first,** and the other is marked wrong. Only the first answer counts (challenge.stet, quiz.stet, commands.stet).
-- **The crater that's marked right as the oldest is the one that the very first stone dug,** and each of the others is marked wrong. Only the first answer counts, and no grain moves until the pupil goes on from it (challenge.stet, quiz.stet, commands.stet).
-- **The oldest is asked for just when every other crater is the younger of a pair that was asked about.** Any order that fits those pairs then has the same oldest, so nobody has to guess. The round isn't over until that question has its mark (evidence.stet, quiz.stet, readout.stet).
-- **The last five rules hold for a linked challenge.** Each pair of an answer key has such an overlap, no stack the other way up, and the right crater as older, and the key has the right oldest just when its pairs settle that (trial.stet, readout.stet).
-- **A plan never has six craters, rims that meet, or a rim past a wall,** and a change is refused only if it would. It changes only under Set. Any plan of three craters or more is fit to be tried. A try is of the plan as it is now, and once it has a key, it has a link just if there are two pairs or more (plan.stet, world.stet, trial.stet, commands.stet).
-- **A link's code reads back as the same craters in the same order,** with the same fingerprint, and no other text does. Whatever is read has three to five craters of different pocket colors, with radii of 44 to 76 mm, clear of each other and within the walls. Anything else is refused, on Throw (link.stet, secret.stet, commands.stet).
-- **A class challenge only ever has its link's craters.** While it asks a question, the sand and the pairs have the link's fingerprint, which is a 32-bit checksum of every grain's place and color and of each pair and its answer. That the same craters give the same sand isn't proved: it's checked by that fingerprint each time a link is opened (challenge.stet, readout.stet).
-- **A class challenge keeps its marks and every grain** through changes of tab, and through all that's done in the other tabs (commands.stet, world.stet).
+- **A journey begins at its grain's original position, and ends where the grain is now.** There's none behind the curtain. In a challenge or a try, touching a resting grain traces that grain. That a touch does so under Throw is only tested (journey.stet, world.stet, commands.stet).
+- **Each grain is handed over for drawing with its own color and place,** except behind the curtain. A place is right to a sixteenth of a millimeter, if it's between 0 and 1,000 mm (snapshot.stet, world.stet).
 
-The proofs stop at the values that the views and the shaders are given, and say nothing of where the camera looks. These are only tested.
+**Your own work**
 
-- The picture and the page's words match those values, including a crater's letter and the button for it. A frame is drawn between the last two snapshots, so it's up to a tick behind unless it's paused, or is gliding from one bed to another. app.tests reads it in a tab with a GPU, which is drawn in software. The page hasn't been run on a real GPU.
+- **Changing tabs leaves your own tank just as it was,** along with the step that you can undo. So does opening a link, even one that's refused, and anything that you do in a challenge or under Set. That covers the sand and the stones, but not Pause: after a challenge or a try, a paused tank plays on (commands.stet, world.stet).
+- **Undo under Throw gives back the very tank that was there** before your stone or Smooth, with each grain's color, place and journey, and stops the demo. After a run of the demo that you started, it gives back the tank and the layers from before the run. It's only tested that your stone stops the demo, whose next stone would otherwise be the one undone, and that a Replay in between changes nothing (commands.stet, world.stet).
+- **Only what you do under Paint changes the layers that are kept.** The demo, a challenge, Set and a canceled stroke never do. Nor does a link, though it finishes a stroke that's still held. Choosing a pattern always gives its layers (world.stet, commands.stet).
+
+**Challenges,** whether they're random or come from a link
+
+- **A challenge asks about two craters only while their deposits visibly overlap.** That means ten columns in a row, outside both rims, each with at least three grains of the younger crater's color, all of them above at least three of the older's. Those columns may be inside a third crater (evidence.stet, readout.stet).
+- **It doesn't ask if any column has such a stack the other way up.** This doesn't cover the two bowls, or places where the colors are mixed, and those can point to the wrong answer.
+- **Of a pair's two craters, the one that's marked right is the one whose stone really struck first,** and the other is marked wrong (challenge.stet, commands.stet).
+- **The crater that's marked right as the oldest is the one that the very first stone dug,** and each of the others is marked wrong (challenge.stet, commands.stet).
+- **The oldest is asked for just when the pairs settle it,** which is when every other crater is the younger of some pair. So nobody has to guess. If it's asked, the round isn't over until it has its mark (evidence.stet, quiz.stet, readout.stet).
+- **Only the first answer to a question counts, and no grain moves** from the first question until the pupil goes on from the last (quiz.stet, lesson.stet, commands.stet).
+
+**Plans and links**
+
+- **A plan never has six craters, rims that meet, or a rim past a wall,** and a change is refused only if it would. It changes only under Set, and any plan of three craters or more is fit to be tried (plan.stet, commands.stet).
+- **An answer key is for the plan as it is now, and follows the rules of a challenge.** Each of its pairs overlaps as above and has the right crater as older, and it names the right oldest just when the pairs settle that. It comes with a link just when there are two pairs or more (trial.stet, world.stet, readout.stet).
+- **A link gives back the same craters in the same order,** and no other text reads as that link. It's refused, on Throw, unless it has three to five craters of different pocket colors, with radii of 44 to 76 mm, clear of each other and within the walls (link.stet, secret.stet, commands.stet).
+- **A class challenge only ever has its link's craters.** That they give the same sand and pairs as the sender saw isn't proved. It's checked each time a link is opened, by a 32-bit checksum called the fingerprint, and no question is asked unless that matches (challenge.stet, readout.stet).
+- **A class challenge keeps its marks and every grain** through changes of tab, and all that's done in the other tabs. Opening any link ends it, even one that's refused. A random round ends when you change tab (commands.stet, world.stet).
+
+These are only tested.
+
+- The picture and the page's words match the values that it's given, including a crater's letter and the button for it. A frame is drawn between the last two snapshots of the sand, so it's up to a tick behind unless it's paused, or is gliding from one bed to another. app.tests reads it in a tab with a GPU, which is drawn in software. The page hasn't been run on a real GPU.
 - A stone opens a bowl, raises a rim, throws a curtain and reverses the layers beside it, and the sand then comes to rest. A few of the hardest throws send no grain out of the range that a snapshot keeps.
 - Whenever the sand has all landed or is paused, the widest view shows every resting grain, and zooming and panning reach the highest and the lowest, where a touch traces them. Under Paint a touch paints instead. While the sand fits, the view is that of a new page.
 - A touch is turned into the right place in the tank, and finds a grain that's moving or that it just misses. The keyboard does the same.
