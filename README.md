@@ -2,8 +2,6 @@
 
 A glass tank holds 96,000 grains in colored layers, seen from the side. Throw a stone at it, and the sand opens into a bowl, flies out in a curtain, and folds over the rim with its layers reversed. The page gives a demonstration until you take over. It's written in Stet, and needs a browser that has WebGPU.
 
-**A question for the owner: should more rounds ask for the oldest crater?** SPEC.md allows asking which crater is older only where deposits visibly overlap, so a round whose pairs leave two craters that could each be the oldest doesn't ask. Of 40 random rounds each, it was asked in 28 with three craters, 13 with four, and 3 with five. To ask it every time, random rounds could be dealt so that their pairs settle it, or "Can't tell" could be an answer.
-
     stet run      # serves it at http://127.0.0.1:8080
     stet prove    # proves the claims
     stet test     # runs the tests, some of them in Chromium
@@ -87,6 +85,7 @@ The impact is a model, and grains don't collide. Underground, sand follows a flo
 - **Dozens of boulders can raise brief spires,** which then slide down into heaps. While other sand is flying, the view doesn't follow one unless you pause, and nothing is drawn above 1,024 mm.
 - **A slide is drawn as a straight line** in a journey. That's within 5 mm after one boulder, but after a second on the same spot it misses by 5 to 35 mm for a tenth of the grains that moved.
 - **Older debris gets mixed into a bowl,** as it slides or is thrown again. In about one question in ten it lies over the younger color in ten columns or more. Such a question is still asked, since the blankets that it rests on are in the right order.
+- **Many rounds don't ask for the oldest crater,** since their pairs leave two craters that could each be it. Of 40 random rounds each, it was asked in 28 with three craters, 13 with four, and 3 with five.
 - **A link lasts only as long as the physics.** If a later version of the page moves the sand differently, older links are refused. The tests with a link written out then fail, as a warning.
 
 ## The code
