@@ -1,9 +1,14 @@
 import random
-import test_tabs { BrowserTab, TestColor, becomes_true, css, open_blank_tab, open_tab, wait }
+import test_tabs {
+  BoundingBox, BrowserTab, TestColor, becomes_true, css, open_blank_tab, open_tab, wait,
+}
+import ./camera { Camera }
 import ./helpers { first_code, tank_after }
 import ./journey { Journey }
 import ./link { Link }
+import ./places { Point, point }
 import ./stone { Stone }
+import ./tank { Tank }
 
 with test_tabs
 
@@ -1276,14 +1281,12 @@ test "a random round ends by asking for the oldest, and its link asks the same i
 }
 
 // It has Small craters at 60, 190, 320, 450 and 580 mm.
+const five_code = "afa25172ca012508a5d3c60c7faef89c19d3cc3df01a663580b4839d"
+
 test "on a phone, the last question's five buttons, five letters and ruler are all in sight" {
   set_time_limit(360s)
   (width, height) = each((390, 844), (800, 390), (320, 568))
-  tab = open_page(
-    width,
-    height,
-    address: "/#afa25172ca012508a5d3c60c7faef89c19d3cc3df01a663580b4839d",
-  )
+  tab = open_page(width, height, address: "/#{five_code}")
   answer_pairs(tab, "A B C D")
   wait(3s)
   expect tab.texts(css(".letter")) == ["A", "B", "C", "D", "E"]
@@ -1300,4 +1303,111 @@ test "on a phone, the last question's five buttons, five letters and ruler are a
   expect prompt(tab) == "Right! A is the oldest."
   click(tab, "Go on")
   expect prompt(tab) == "You read 5 of 5 right. The stones fell in the order A, B, C, D, E."
+}
+
+// The craters' middles from left to right, and the height of the sand in each column.
+data Terrain { middles: List<Int>, heights: List<F64> }
+
+fn terrain_of(code: Str) -> Terrain {
+  secret = Link.read(code)?.secret else panic("no link")
+  var tank = Tank(secret.pour())
+  while not secret.is_made_in(tank) {
+    secret.throw_next(edit tank)
+    tank.step()
+  }
+
+  Terrain { middles: secret.craters.map(it => it.middle).sorted(), heights: tank.surface }
+}
+
+fn level_terrain(take middles: List<Int>) -> Terrain {
+  Terrain { middles, heights: List.filled(640, 150.0) }
+}
+
+// The part of the window that each column of sand fills, going by the letters and the ruler.
+fn sand_boxes(tab: BrowserTab, terrain: Terrain) -> List<BoundingBox> {
+  letters = tab.bounding_boxes(css(".letter")).map(box => box.x + box.width / 2.0)
+  scale = (letters[1] - letters[0]) / F64(terrain.middles[1] - terrain.middles[0])
+  number = tab.bounding_boxes(css(".ruler"))[0]
+  depth = tab.texts(css(".ruler"))[0].replace(" mm", "").replace("+", "-").to_float()
+    else panic("no depth")
+  floor = number.y + number.height / 2.0 + (150.0 - depth) * scale
+  canvas = tab.bounding_box(css("canvas"))
+  List.filled_by(640, column => {
+    x = letters[0] + F64(column - terrain.middles[0]) * scale
+    y = max(floor - terrain.heights[column] * scale, canvas.y)
+    BoundingBox { x, y, width: scale, height: canvas.y + canvas.height - y }
+  })
+}
+
+// Whatever the heading says is all in the window, and lies over nothing but air.
+fn expect_words_clear(tab: BrowserTab, terrain: Terrain) {
+  page = tab.bounding_box(css("main"))
+  words = tab.bounding_boxes(css("h1, hgroup p, .caption"))
+  others =
+    tab.bounding_boxes(css(".letter, .ruler, .dock, .stage button")) + sand_boxes(tab, terrain)
+  for box in words {
+    expect 0.0 <= box.x <= page.width - box.width and 0.0 <= box.y <= page.height - box.height
+    expect others.filter(other => other.overlaps(box)) == []
+    expect words.count(other => other.overlaps(box)) == 1
+  }
+
+  expect not tab.overflows_horizontally(css(".stage > header"))
+}
+
+// Touches the sand just under the surface, near the middle of the window.
+fn touch_blanket(tab: BrowserTab, terrain: Terrain) {
+  canvas = tab.bounding_box(css("canvas"))
+  column =
+    sand_boxes(tab, terrain).first_where(box => box.x > canvas.width / 2.0) else panic("no sand")
+  tab.point_at(css("canvas"), column.x, column.y - canvas.y + 2.0 * column.width)
+  tab.pointer_down()
+  tab.pointer_up()
+  wait(50ms)
+  expect tab.count(css(".caption > *")) == 2
+}
+
+test "on a phone, no words cover a question's craters, before or after a grain is touched" {
+  set_time_limit(480s)
+  (width, height) = each((667, 320), (800, 390), (844, 340), (390, 844))
+  terrain = terrain_of(five_code)
+  tab = open_page(width, height, address: "/#{five_code}")
+  wait_for_question(tab)
+  for letter in ["A", "B", "C", "D", "A"] {
+    wait(2s)
+    expect_words_clear(tab, terrain)
+    touch_blanket(tab, terrain)
+    expect_words_clear(tab, terrain)
+    for label in ["Crater {letter}", "Go on"] { click(tab, label) }
+  }
+
+  expect prompt(tab).starts_with("You read 5 of 5 right.")
+}
+
+// Presses a place in the whole tank's view, in any window, and slips to the right before letting
+// go.
+fn press_and_slip(tab: BrowserTab, place: Point, pixels: F64 = 0.0) {
+  canvas = tab.bounding_box(css("canvas"))
+  var whole = Camera()
+  whole.resize(canvas.width.round(), canvas.height.round())
+  at = whole.to_window(place)
+  tab.finger_down(css("canvas"), at.x, at.y)
+  tab.finger_move(css("canvas"), at.x + pixels, at.y)
+  tab.finger_up()
+  wait(50ms)
+}
+
+test "on a phone held sideways, neither the hint nor a refusal covers a plan's letters" {
+  set_time_limit(120s)
+  terrain = level_terrain([130, 320, 510])
+  tab = open_page(667, 320)
+  for label in ["Set", "Small"] { click(tab, label) }
+  for x in [320.0, 130.0, 510.0] { press_and_slip(tab, point(x, 140.0)) }
+  expect tab.texts(css(".letter")) == ["A 2nd", "B 1st", "C 3rd"]
+  expect_words_clear(tab, terrain)
+
+  letters = tab.bounding_boxes(css(".letter"))
+  press_and_slip(tab, point(380.0, 140.0))
+  expect tab.texts(css(".refusal")) == ["Two rims would touch or cross."]
+  expect tab.bounding_boxes(css(".letter")) == letters
+  expect_words_clear(tab, terrain)
 }
