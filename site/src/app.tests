@@ -793,7 +793,8 @@ test "in rounds 1 to 3, each letter that a question offers is in the window" {
       canvas = tab.bounding_box(css("canvas"))
       for choice in tab.texts(css("[role=tabpanel] > button")) {
         pin = tab.bounding_box(css(".letter", text: choice.replace("Crater ", "")))
-        expect 0.0 < pin.x < canvas.width - pin.width and 0.0 < pin.y < canvas.height - pin.height
+        expect 0.0 < pin.x < canvas.width - pin.width
+        expect 0.0 < pin.y - canvas.y < canvas.height - pin.height
       }
     })
 
@@ -1111,7 +1112,8 @@ fn expect_ruler_in_sight(tab: BrowserTab) {
   expect numbers.size >= 3 and tab.texts(css(".ruler"))[0].ends_with(" mm")
   others = tab.bounding_boxes(css("button, hgroup, .caption"))
   for box in numbers {
-    expect 0.0 <= box.x < canvas.width - box.width and 0.0 <= box.y <= canvas.height - box.height
+    expect 0.0 <= box.x < canvas.width - box.width
+    expect 0.0 <= box.y - canvas.y <= canvas.height - box.height
     expect not others.any(other => other.overlaps(box))
   }
 }
@@ -1354,11 +1356,11 @@ fn expect_words_clear(tab: BrowserTab, terrain: Terrain) {
   expect not tab.overflows_horizontally(css(".stage > header"))
 }
 
-// Touches the sand just under the surface, near the middle of the window.
+// Touches the highest sand in the middle half of the window, just under its surface.
 fn touch_blanket(tab: BrowserTab, terrain: Terrain) {
   canvas = tab.bounding_box(css("canvas"))
-  column =
-    sand_boxes(tab, terrain).first_where(box => box.x > canvas.width / 2.0) else panic("no sand")
+  central = sand_boxes(tab, terrain).filter(box => 0.25 < box.x / canvas.width < 0.75)
+  column = central.min_by(box => box.y) else panic("no sand")
   tab.point_at(css("canvas"), column.x, column.y - canvas.y + 2.0 * column.width)
   tab.pointer_down()
   tab.pointer_up()
@@ -1371,6 +1373,7 @@ test "on a phone, no words cover a question's craters, before or after a grain i
   (width, height) = each((667, 320), (800, 390), (844, 340), (390, 844))
   terrain = terrain_of(five_code)
   tab = open_page(width, height, address: "/#{five_code}")
+  tab.set_frame_rate(20)
   wait_for_question(tab)
   for letter in ["A", "B", "C", "D", "A"] {
     wait(2s)
@@ -1410,4 +1413,96 @@ test "on a phone held sideways, neither the hint nor a refusal covers a plan's l
   expect tab.texts(css(".refusal")) == ["Two rims would touch or cross."]
   expect tab.bounding_boxes(css(".letter")) == letters
   expect_words_clear(tab, terrain)
+}
+
+// The smallest windows that are promised, and then some of every shape, which are mostly short.
+fn some_windows(seed: Int) -> List<(Int, Int)> {
+  var chance = random.new(seed), windows: List<(Int, Int)> = [(667, 320), (2560, 320), (320, 568)]
+  for _ in 0..2 {
+    windows.push((chance.between(667, 1100), chance.between(320, 700)))
+    windows.push((chance.between(1100, 2560), chance.between(320, 900)))
+    windows.push((chance.between(320, 440), chance.between(568, 900)))
+  }
+
+  windows
+}
+
+// The keyboard's crosshair has a hint of its own, and a caption mustn't move what was touched.
+fn expect_words_clear_through_touch(tab: BrowserTab, terrain: Terrain) {
+  wait(2s)
+  tab.press_in(css("canvas"), "escape")
+  expect_words_clear(tab, terrain)
+  if tab.is_visible(css(".crosshair small")) {
+    tip = tab.bounding_box(css(".crosshair small"))
+    craters = tab.bounding_boxes(css(".letter, .ruler")) + sand_boxes(tab, terrain)
+    expect not craters.any(box => box.overlaps(tip))
+  }
+
+  canvas = tab.bounding_box(css("canvas"))
+  touch_blanket(tab, terrain)
+  expect_words_clear(tab, terrain)
+  expect tab.bounding_box(css("canvas")) == canvas
+}
+
+// Its craters are Large, Large, Small and Large, and their blankets are as high as any that was
+// seen.
+const high_code = "63413dfb45617e6c1af1b6e293963756a689e27e0351f924"
+
+test "in any window, no words cover a round's letters, ruler or sand, from its first question on" {
+  set_time_limit(600s)
+  (seed, code) = each((1, five_code), (2, high_code))
+  terrain = terrain_of(code)
+  tab = open_page(address: "/#{code}")
+  tab.set_frame_rate(20)
+  wait_for_question(tab)
+  while not tab.is_visible("Next round") {
+    for (width, height) in some_windows(seed * 10 + tab.count(css(".right, .wrong"))) {
+      // Coming back to the question has the page choose its view for this window.
+      tab.resize(width, height)
+      for label in ["Paint", "Challenge"] { click(tab, label) }
+      expect_words_clear_through_touch(tab, terrain)
+    }
+
+    click(tab, choices(tab)[0])
+    click(tab, "Go on")
+  }
+}
+
+test "in any window, no words cover a plan or its try, even beside a long answer key" {
+  set_time_limit(600s)
+  terrain = terrain_of("473e5974e108b5e300e827455c91abedcd221774390d515e5729c691")
+  tab = open_page()
+  click(tab, "Set")
+  for (span, middles) in [("Small", [50, 160, 390]), ("Medium", [280]), ("Large", [530])] {
+    place(tab, span, middles)
+  }
+
+  tab.set_frame_rate(20)
+  for (width, height) in some_windows(1) + some_windows(2) {
+    tab.resize(width, height)
+    wait(50ms)
+    expect_words_clear(tab, level_terrain(terrain.middles))
+    canvas = tab.bounding_box(css("canvas"))
+    press_and_slip(tab, point(630.0, 140.0))
+    click(tab, "Saffron 1,570")
+    expect tab.count(css(".refusal, .caption")) == 2 and tab.bounding_box(css("canvas")) == canvas
+    expect_words_clear(tab, level_terrain(terrain.middles))
+    for label in ["Saffron 1,570", "Choose crater A"] { click(tab, label) }
+  }
+
+  expect try_it(tab).count(line => line.contains("aren't asked about")) == 3
+  tab.set_frame_rate(20)
+  for (width, height) in some_windows(3) + some_windows(4) {
+    tab.resize(width, height)
+    expect_words_clear_through_touch(tab, terrain)
+    for _ in 0..2 { click(tab, "Saffron 1,570") }
+  }
+}
+
+test "where there's room, a caption takes the place of neither the title nor the hint" {
+  set_time_limit(120s)
+  (width, height) = each((1280, 720), (390, 844))
+  tab = open_page(width, height)
+  for label in ["Set", "Chalk 640"] { click(tab, label) }
+  expect tab.count(css("h1, hgroup p, .caption")) == 3
 }

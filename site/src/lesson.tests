@@ -138,10 +138,10 @@ test "going straight from a question to Paint ends the round, and a stroke then 
   expect world.tank.bed.count(:clay) == 3 * 640
 }
 
-// These are the canvases in windows of 1280 by 720 and 390 by 844.
+// These are the canvases in windows of 1280 by 720, 390 by 844 and 932 by 320.
 test "in rounds 1 to 3, the view comes to rest on each question's craters and their overlap" {
   set_time_limit(240s)
-  (width, height) = each((1280.0, 602.0), (390.0, 674.0))
+  (width, height) = each((1280.0, 602.0), (390.0, 674.0), (932.0, 190.0))
   var world = World(each(0..3))
   world.camera.resize(width, height)
   obey(edit world, :enter(:challenge))
