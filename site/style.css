@@ -4,7 +4,8 @@
 html, body { height: 100%; margin: 0; overflow: hidden; background: #0e0f1a; }
 main { display: grid; grid-template: minmax(0, 1fr) auto / minmax(0, 1fr); height: 100dvh; }
 
-.stage { position: relative; overflow: hidden; user-select: none; container-type: size; }
+.stage { position: relative; display: flex; flex-direction: column-reverse; overflow: hidden; user-select: none; container: stage / size; }
+.picture { position: relative; flex: 1; overflow: hidden; container-type: size; }
 canvas { position: absolute; inset: 0; width: 100%; height: 100%; touch-action: none; cursor: crosshair; }
 .notice { position: absolute; inset: 40% 1rem auto; text-align: center; }
 .pin { position: absolute; translate: -50% -50%; pointer-events: none; }
@@ -54,6 +55,25 @@ hgroup h1 { margin: 0; font: 500 clamp(1.25rem, 2.2vw, 1.9rem)/1.2 Georgia, "Iow
 hgroup p { margin: 0.3rem 0 0; font-size: 0.9rem; color: #b4b6cf; }
 hgroup .refusal { width: fit-content; padding: 0.3rem 0.7rem; border-radius: 0.5rem; background: #6b1d14; color: #fff; text-shadow: none; }
 
+/* Under Challenge and Set, the heading mustn't reach the letters or the sand. Where the air over
+   them is low, a caption or a refusal takes the place of the title and the hint. */
+@container stage (max-height: 31rem) or (min-aspect-ratio: 7/2) {
+  .lettered > header:has(.caption, .refusal) :is(h1, .hint), .lettered > header:has(.caption) hgroup:not(:has(.refusal)) { display: none; }
+}
+
+/* Where it's lower still, or a wide view enlarges the rims, the heading has a strip above the picture.
+   That's as high as its longest words, or a caption would move the grain that's being touched. */
+@container stage (max-height: 22rem) or (min-aspect-ratio: 7/2) {
+  .lettered > header { position: static; flex: none; min-height: 1.5rem; padding: 0 0.75rem; background: #12131f; }
+  .lettered > header, .lettered hgroup, .lettered .caption { display: flex; flex-wrap: wrap; place-content: center; align-items: center; gap: 0 0.6rem; }
+  .lettered > header :is(p, .caption) { margin: 0; padding-block: 0; border: 0; font-size: 0.8rem; }
+  .lettered .caption { padding: 0; }
+  .lettered h1 { font-size: 1rem; }
+  .lettered .crosshair small { display: none; }
+  @media (orientation: portrait) { .lettered > header { min-height: 3.75rem; } }
+  @media (orientation: landscape) and (max-width: 48rem) { .lettered h1 { display: none; } }
+}
+
 .dock { display: grid; grid-template-columns: minmax(0, 1fr); gap: 0.55rem; padding: 0.7rem max(0.75rem, 3.6%); background: #12131f; color: #e6e3ee; }
 .controls, [role="tabpanel"] { display: flex; flex-wrap: wrap; align-items: center; gap: 0.5rem 1rem; }
 
@@ -69,7 +89,8 @@ hgroup .refusal { width: fit-content; padding: 0.3rem 0.7rem; border-radius: 0.5
 .progress .wrong { background: #ee5a40; }
 .progress .right::after { content: "✓"; }
 .progress .wrong::after { content: "×"; }
-.answers { flex: 1 1 18rem; }
+/* A long key scrolls, or it would leave the tank no room for its letters. */
+.answers { flex: 1 1 18rem; max-height: calc(100dvh - 21rem); overflow-y: auto; }
 .answers ul { display: flex; flex-wrap: wrap; gap: 0.1rem 1.2rem; margin: 0; padding: 0; list-style: none; }
 .answers li { margin: 0; }
 .share { display: flex; flex-wrap: wrap; align-items: center; gap: 0.3rem 0.5rem; }
@@ -96,7 +117,7 @@ hgroup .refusal { width: fit-content; padding: 0.3rem 0.7rem; border-radius: 0.5
   .segmented button, .actions button { padding-inline: 0.45rem; font-size: 0.8rem; }
   .paints button { font-size: 1.5rem; }
   .prompt { min-width: 18rem; font-size: 0.95rem; }
-  .answers { font-size: 0.8rem; }
+  .answers { max-height: max(100dvh - 13.5rem, 2.5rem); font-size: 0.8rem; }
   .tally { display: flex; flex-wrap: wrap; justify-content: end; }
   .colors { display: flex; flex: 1 1 18rem; overflow-x: auto; scrollbar-width: none; }
   .colors button { flex: none; padding-inline: 0.55rem; }

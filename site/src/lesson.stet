@@ -126,11 +126,15 @@ pub fn World.move_on(edit self) {
 // Shows a pair's craters and the place where their debris overlaps, or else the whole tank.
 fn World.frame_question(edit self) {
   asked = @challenge?.question() else return @camera.pull_back()
-  var left = asked.from, right = asked.to
+  var left = asked.from, right = asked.to, floor: Int = bed_depth
   for crater in [asked.older, asked.younger] {
     left = min(left, crater.middle - crater.radius)
     right = max(right, crater.middle + crater.radius)
+    floor = min(floor, @tank.bed.height(crater.middle))
   }
 
-  @camera.frame(point(F64(left + right) / 2.0, bed_depth + 15), F64(right - left + 60))
+  // A low window shows more across, or it would cut off the bowls.
+  middle = point(F64(left + right) / 2.0, bed_depth + 15)
+  height = 2.0 * (middle.y - F64(floor - 3))
+  @camera.frame(middle, max(F64(right - left + 60), height * @camera.width / @camera.height))
 }

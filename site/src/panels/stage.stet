@@ -1,4 +1,4 @@
-// The canvas, and the words that lie over it.
+// The canvas, and the words that lie over it or above it.
 import browser
 import extra/gestures
 import extra/zoomable/buttons
@@ -10,16 +10,18 @@ import ./labels { Labels }
 import ./swatch { Swatch }
 
 pub view Stage() {
-  <div class="stage">
-    <Glass/>
-    <Crosshair/>
-    <Labels/>
+  <div class="stage" class.lettered={session.shown.mode is :challenge | :setting}>
+    <div class="picture">
+      <Glass/>
+      <Crosshair/>
+      <Labels/>
+      <buttons.Buttons
+        can_zoom_in={session.shown.camera.can_zoom_in()}
+        can_zoom_out={session.shown.camera.is_zoomed_in()}
+        on.zoom={send(:zoom_by(value))}
+      />
+    </div>
     <Heading/>
-    <buttons.Buttons
-      can_zoom_in={session.shown.camera.can_zoom_in()}
-      can_zoom_out={session.shown.camera.is_zoomed_in()}
-      on.zoom={send(:zoom_by(value))}
-    />
     if session.has_gpu == false {
       <p class="notice" role="alert">"This page needs a browser with WebGPU."</p>
     }
@@ -73,7 +75,7 @@ view Heading() {
   <header>
     <hgroup>
       <h1>"Craters in Colored Sand"</h1>
-      <p>{session.shown.hint}</p>
+      <p class="hint">{session.shown.hint}</p>
       if session.is_keeping_refused and session.shown.mode == :painting {
         <p role="status">"This browser won't keep your layers after a reload."</p>
       }
