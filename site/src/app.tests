@@ -1506,3 +1506,19 @@ test "where there's room, a caption takes the place of neither the title nor the
   for label in ["Set", "Chalk 640"] { click(tab, label) }
   expect tab.count(css("h1, hgroup p, .caption")) == 3
 }
+
+test "on a phone, a finger that slips still drops its stone where it came down" {
+  set_time_limit(240s)
+  var counts = List<Text>()
+  for slip in [0.0, 4.0, 9.0] {
+    tab = open_page(390, 844)
+    tab.set_frame_rate(20)
+    press_and_slip(tab, point(320.0, 280.0), slip)
+    wait(5s)
+    click(tab, "Coral 5,120")
+    counts += tab.texts(css(".caption p"))
+    tab.close()
+  }
+
+  expect counts == [counts[0], counts[0], counts[0]] and not counts[0].starts_with("0 ")
+}

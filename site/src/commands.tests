@@ -2,7 +2,7 @@ import random
 import ./captions
 import ./evidence { Question }
 import ./grain { Grain }
-import ./helpers { drag, run_for, tap }
+import ./helpers { drag, on_phone, run_for, slip, tap }
 import ./places { point }
 import ./readout { Readout }
 import ./snapshot { Snapshot }
@@ -22,6 +22,18 @@ test "a drag throws the stone its way" {
   drag(edit world, point(200.0, 250.0), point(280.0, 190.0))
   run_for(edit world, 1)
   expect 300.0 < world.tank.impacts[0].x < 334.0
+}
+
+fn strike_after(pixels: F64) -> F64 {
+  var world = on_phone()
+  slip(edit world, point(320.0, 280.0), pixels)
+  run_for(edit world, 2)
+  world.tank.impacts[0].x
+}
+
+test "on a phone, a tap that slips drops its stone, and a drag of 12 pixels throws it" {
+  expect [4.0, 9.0].map(pixels => strike_after(pixels).round()) == [320.0, 320.0]
+  expect 575.0 < strike_after(12.0) < 585.0
 }
 
 test "a pause holds a stone in the air, and slow motion lets it creep" {

@@ -33,6 +33,21 @@ pub fn drag(edit world: World, from: Point, to: Point) {
 
 pub fn tap(edit world: World, x: F64, y: F64) { drag(edit world, point(x, y), point(x, y)) }
 
+// Presses a place, and lets go this many pixels to the right of it.
+pub fn slip(edit world: World, place: Point, pixels: F64) {
+  from = world.camera.to_window(place)
+  obey(edit world, :press(from))
+  obey(edit world, :point_at(from + point(pixels, 0.0)))
+  obey(edit world, :release)
+}
+
+// This is the canvas in a window of 390 by 844.
+pub fn on_phone() -> World {
+  var world = World()
+  world.camera.resize(390.0, 674.0)
+  world
+}
+
 // Opens Set, and taps for each crater in turn.
 pub fn place(edit world: World, sites: [(Span, Int)]) {
   obey(edit world, :enter(:setting))
