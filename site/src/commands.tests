@@ -1,8 +1,9 @@
 import random
+import ./aim
 import ./captions
 import ./evidence { Question }
 import ./grain { Grain }
-import ./helpers { drag, on_phone, run_for, slip, tap }
+import ./helpers { drag, on_phone, place, run_for, slip, tap }
 import ./places { point }
 import ./readout { Readout }
 import ./snapshot { Snapshot }
@@ -202,6 +203,47 @@ test "new layers aren't left dimmed for a color that they don't have" {
 
 fn any_pixel(edit chance: random.Rng) -> Point {
   point(chance.float() * 1100.0 - 70.0, chance.float() * 600.0 - 50.0)
+}
+
+fn after_press(take world: World, from: Point, path: [Point]) -> World {
+  obey(edit world, :press(from))
+  for pixel in path { obey(edit world, :point_at(pixel)) }
+  obey(edit world, :release)
+  world
+}
+
+// The plan's craters leave room for more, so that some presses place one and some move one.
+test "in any view, a press is a tap where it began just if it's let go under 10 pixels from there" {
+  set_time_limit(180s)
+  mode = each(Mode.throwing, :setting)
+  var start = World(), chance = random.new(each(0..3))
+  place(edit start, [(:small, 100), (:medium, 330)])
+  obey(edit start, :enter(mode))
+  for _ in 0..100 {
+    var world = copy start
+    (width, height) = (chance.between(300, 1400), chance.between(120, 900))
+    world.camera.resize(F64(width), F64(height))
+    zoom = [1.0, 1.0 + chance.float() * 11.0][chance.below(2)]
+    world.camera.follow(gestures.Motion { x: F64(chance.below(width)), y: 0.0, scale: zoom })
+    from = point(F64(chance.below(width)), F64(chance.below(height / 3)))
+    (right, down) = (chance.between(-12, 12), chance.between(-12, 12))
+    to = from + point(F64(right), F64(down))
+    (began, ended) = (world.camera.to_tank(from), world.camera.to_tank(to))
+
+    pressed = after_press(world, from, [any_pixel(edit chance), to])
+    if right * right + down * down < 100 {
+      tapped = after_press(world, from, [])
+      expect pressed.tank.incoming == tapped.tank.incoming and pressed.draft == tapped.draft
+    } else if mode == :throwing {
+      expect pressed.tank.incoming == [aim.stone_for(:cobble, began, ended)]
+    } else if world.draft.plan.turn_at(began.x) is some(turn) {
+      moved = if right.abs() < 4 { 0.0 } else { ended.x - began.x }
+      wanted = F64(world.draft.plan.sites[turn].middle) + moved
+      expect (F64(pressed.draft.plan.sites[turn].middle) - wanted).abs() < 5.001
+    } else if pressed.draft.refusal is none {
+      expect (F64(pressed.draft.plan.sites[2].middle) - ended.x).abs() < 5.001
+    }
+  }
 }
 
 fn any_command(world: World, edit chance: random.Rng) -> Command {
