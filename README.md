@@ -7,6 +7,7 @@ A glass tank holds 96,000 grains in colored layers, seen from the side. Throw a 
     stet test     # runs the tests, some of them in Chromium
 
 - **Throw.** Tap the air to drop a stone, or drag to aim one. Slow it down, pause, replay, or smooth the bed to send every grain home. A bed takes 100 stones.
+- **A tap may slip.** When you drop a stone, or place or choose a crater, a press that's let go under 10 pixels from where it began is a tap where it began, in any window and at any zoom.
 - **Undo** under Throw goes back one step: a stone, a Smooth, or a run of the demo that you started, with the layers that it replaced. A run lasts through stopping, restarting, Replay and changes of tab, until you throw or smooth. In the demo that the page opens with, Undo takes back just the latest stone. Painting other layers drops the step along with the craters. This Undo doesn't change the layers that are kept.
 - **Trace.** Touch any grain to draw its journey from its original depth. To catch one in the air under Throw, slow down or pause first. Choose a color in the tally to see where all of it went.
 - **Paint** your own layers, or pour a pattern. Paint shows a level bed, and each stroke pours a fresh one. Undo takes back a whole stroke or a pattern at each press, as far as when you opened Paint. One that changed nothing isn't a step. Your craters come back if you leave the layers as they were.
@@ -61,7 +62,7 @@ These are only tested.
 - The picture and the page's words match the values that it's given, including a crater's letter and the button for it. A frame is drawn between the last two snapshots of the sand, so it's up to a tick behind unless it's paused, or is gliding from one bed to another. app.tests reads it in a tab with a GPU, which is drawn in software. The page hasn't been run on a real GPU.
 - A stone opens a bowl, raises a rim, throws a curtain and reverses the layers beside it, and the sand then comes to rest. A few of the hardest throws send no grain out of the range that a snapshot keeps.
 - Whenever the sand has all landed or is paused, the widest view shows every resting grain, and zooming and panning reach the highest and the lowest, where a touch traces them. Under Paint a touch paints instead. While the sand fits, the view is that of a new page.
-- A touch is turned into the right place in the tank, and finds a grain that's moving or that it just misses. The keyboard does the same.
+- A touch is turned into the right place in the tank, and finds a grain that's moving or that it just misses. A tap that slips does just what a still one does. The keyboard does the same.
 - A stroke paints the depths that it crosses, and Paint's Undo goes back through each change. A stroke that's still held ends at another press, a pattern, Undo or a change of tab. A press that's canceled, by a pinch, Escape or a lost GPU, leaves the layers, the craters and the journey as they were.
 - The layers that Paint leaves are saved, and a new page opens on them.
 - Between its ends, a journey has the grain's real place at each tick that it flowed or flew, underground too. It leaves out a jostle of under 2 mm that puts the grain back in its cell. Slides aren't recorded, so one straight line joins the end of a trip to the start of the next, or to where the grain is now.

@@ -3,8 +3,8 @@ import ./grain { tank_width }
 import ./places { Point }
 import ./stone { Stone, Weight }
 
-// A drag that's shorter than this many millimeters is a tap, and a longer one than this is no
-// stronger.
+// A drag that's shorter than this many millimeters only drops its stone, and a longer one than this
+// is no stronger.
 const shortest_drag = 6.0
 const longest_drag = 110.0
 

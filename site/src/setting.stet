@@ -1,8 +1,8 @@
 // The steps that a teacher takes under Set. The bed on show is always the plan's.
 part of world
 
-// A press that moves fewer pixels than this is a tap.
-const shortest_drag = 4.0
+// A drag that goes fewer pixels than this sideways leaves its crater where it is.
+const shortest_move = 4.0
 
 // Nothing has changed but the plan, its try and its bed, and those only if Set was open.
 pub spec fn World.only_set_differs_from(self, was: World) -> Bool {
@@ -21,17 +21,19 @@ pub fn World.choose_crater(edit self, middle: Int) {
 // The plan only changes when the press is let go, so a pinch has nothing to take back.
 pub fn World.grip_plan(edit self, pixel: Point) {
   turn = @draft.plan.turn_at(@camera.to_tank(pixel).x)
-  @grip = if turn is some(held) { :moving(held, pixel) } else { :placing }
+  @grip = if turn is some(held) { :moving(held, pixel) } else { :placing(pixel) }
 }
 
 // The change that letting go would ask for.
 pub fn World.held_change(self) -> Change? {
-  pixel = try @pointer
   match @grip {
-    :placing =>
-      :place(Site { middle: plan.nearest_middle(@camera.to_tank(pixel).x), span: @draft.span })
+    :placing(from) => {
+      place = @camera.to_tank(try @end_of_press(from))
+      :place(Site { middle: plan.nearest_middle(place.x), span: @draft.span })
+    }
     :moving(turn, from) => {
-      dragged = if (pixel.x - from.x).abs() < shortest_drag { 0.0 } else { pixel.x - from.x }
+      pixel = try @end_of_press(from)
+      dragged = if (pixel.x - from.x).abs() < shortest_move { 0.0 } else { pixel.x - from.x }
       start = F64(@draft.plan.sites[turn].middle)
       :move(turn, plan.nearest_middle(start + dragged / @camera.scale()))
     }

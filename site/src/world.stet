@@ -33,13 +33,16 @@ pub table Mode | label: Str {
   setting      | "Set"
 }
 
+// A press that's let go fewer pixels than this from where it began is a tap, since fingers slip.
+const shortest_drag = 10.0
+
 // What a press is doing, for as long as it's held. `from` is in the window's pixels.
 pub type Grip =
   | open
   | aiming(from: Point)
   | tracing
   | painting(depth: Int)
-  | placing
+  | placing(from: Point)
   | moving(turn: Size, from: Point)
 
 // What a press that's held may have changed, for putting back if it's canceled.
@@ -242,10 +245,16 @@ pub spec fn World.keeps_own_of(self, was: World) -> Bool {
     and @chosen == was.chosen
 }
 
+// Where a press would end if it were let go now. A tap ends where it began.
+fn World.end_of_press(self, from: Point) -> Point? {
+  pixel = try @pointer
+  if (pixel - from).length() < shortest_drag { from } else { pixel }
+}
+
 // The stone that letting go would throw.
 pub fn World.held_stone(self) -> Stone? {
   :aiming(from) = @grip else return none
-  aim.stone_for(@settings.weight, @camera.to_tank(from), @camera.to_tank(try @pointer))
+  aim.stone_for(@settings.weight, @camera.to_tank(from), @camera.to_tank(try @end_of_press(from)))
 }
 
 pub fn World.set_pace(edit self, pace: Pace) { (@settings.pace, @is_replaying) = (pace, false) }
