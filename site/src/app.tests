@@ -1522,3 +1522,40 @@ test "on a phone, a finger that slips still drops its stone where it came down" 
 
   expect counts == [counts[0], counts[0], counts[0]] and not counts[0].starts_with("0 ")
 }
+
+fn press_keys(tab: BrowserTab, keys: Str) {
+  for key in keys.words() {
+    tab.press(key)
+    wait(50ms)
+  }
+}
+
+fn expect_class_score(tab: BrowserTab) {
+  expect prompt(tab) == "You read 3 of 3 right. The stones fell in the order B, C, A."
+  expect tab.address() == "/#{first_code}"
+}
+
+test "a second Enter on the last Go on keeps the score, and Tab and Enter begin a random round" {
+  set_time_limit(240s)
+  tab = open_page(address: "/#{first_code}")
+  answer_pairs(tab, "B B")
+  click(tab, "Crater B")
+  expect tab.is_focused("Go on")
+  press_keys(tab, "enter enter")
+  expect_class_score(tab)
+
+  press_keys(tab, "tab enter")
+  wait_for_question(tab)
+  expect tab.texts(css(".progress")) == ["Round 1"] and tab.address() == "/"
+}
+
+test "arrowing onto Challenge and pressing Enter keeps the score, and the next arrow opens Set" {
+  set_time_limit(240s)
+  tab = open_page(address: "/#{first_code}")
+  answer_pairs(tab, "B B")
+  for label in ["Crater B", "Go on", "Throw"] { click(tab, label) }
+  press_keys(tab, "right right enter")
+  expect_class_score(tab)
+  press_keys(tab, "right")
+  expect open_mode(tab) == "Set"
+}
