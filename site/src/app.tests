@@ -1559,3 +1559,42 @@ test "arrowing onto Challenge and pressing Enter keeps the score, and the next a
   press_keys(tab, "right")
   expect open_mode(tab) == "Set"
 }
+
+// Goes all the way round the tabs from Challenge, in each direction, with an Enter on each.
+fn expect_arrows_keep_focus(tab: BrowserTab) {
+  click(tab, "Challenge")
+  before = tab.texts(css(".prompt")) + [marks(tab), tab.address()]
+  for (key, labels) in [
+    ("right", "Set Throw Paint Challenge"),
+    ("left", "Paint Throw Set Challenge"),
+  ] {
+    for label in labels.words() {
+      press_keys(tab, "{key} enter")
+      expect open_mode(tab) == label and tab.is_focused(label)
+    }
+  }
+
+  expect tab.texts(css(".prompt")) + [marks(tab), tab.address()] == before
+}
+
+test "at every step of a round, only an answer moves the focus to a button, and that's Go on" {
+  set_time_limit(360s)
+  code = each(first_code, "c03e4ecd94cec13ccc1d4887b63be9fc4c26d150")
+  tab = open_page(address: "/#{code}")
+  tab.set_frame_rate(20)
+  tab.focus("Challenge")
+  wait_for_question(tab)
+  expect tab.is_focused("Challenge")
+  while not tab.is_visible("Next round") {
+    expect_arrows_keep_focus(tab)
+    choose_by_keys(tab, choices(tab)[0])
+    expect tab.is_focused("Go on")
+    expect_arrows_keep_focus(tab)
+    choose_by_keys(tab, "Go on")
+    expect tab.count(css("button:focus")) == 0
+  }
+
+  press_keys(tab, "tab")
+  expect tab.is_focused("Next round")
+  expect_arrows_keep_focus(tab)
+}
