@@ -20,7 +20,7 @@ A glass tank holds 96,000 grains in colored layers, seen from the side. Throw a 
 - **The ruler** gives depths in millimeters below the level surface. It stands beside the glass, or at the window's left edge when the glass is out of view, and gets finer as you zoom in. High in the air, it gives heights with a plus sign. Only the curtain hides it.
 - **Words keep off the craters** under Challenge and Set. In a low window, a caption or a refusal takes the place of the title and the hint. In a lower or a very wide one they all go in a strip above the picture, the title is left out if it doesn't fit, and a long answer key scrolls.
 - **Look closer** with the wheel, a pinch or the buttons. Pan with two fingers or the right mouse button. A pinch takes back whatever its first finger painted or traced. If a heap outgrows the window, the widest view widens to show it once the sand has landed or is paused, and goes back when the sand fits again.
-- **By keyboard,** Tab to the tank. The arrows move a crosshair, finely with Shift, and pan at the window's edge. Space or Enter touches, or drags while it's held, and Escape takes that back.
+- **By keyboard,** Tab to the tank. The arrows move a crosshair, finely with Shift, and pan at the window's edge. Space or Enter touches, or drags while it's held, and Escape takes that back. Moving along the tabs by the arrows leaves the focus on them. Go on takes the focus just after an answer. Next round never does, and is one Tab away when a round ends.
 
 ## The rules
 
@@ -70,6 +70,7 @@ These are only tested.
 - As each pair comes up, the view comes to rest with both craters' middles and their overlap in the window. At the last question it shows the whole tank, the letters have no turns, and on a phone five buttons, five letters and the ruler are in sight and clear of each other.
 - Under Challenge and Set, in the view that the page chooses, no title, hint, caption or refusal covers a letter, the ruler, a bowl or a blanket, and a caption or a refusal can be read in full. That's for windows of 667 by 320 or more, and upright phones.
 - The page shows a mark for each question, and the score counts them all. A round goes without its last question only if another crater really could be the oldest, going by its pairs.
+- No button takes the focus but Go on, just after an answer, so a stray Enter can't throw a score away.
 - The curtain is down before a stone falls, and rises as the first question is asked.
 - Taps, drags, keys and buttons make the changes to a plan that they should, with the right reason for a refusal, and Undo goes back through each. Letters and colors run from left to right. setting.tests compares these with a plain model.
 - An answer key leaves out no pair that could be asked about, gives the first reason for each pair of neighbors that isn't, and is right about whether the order is settled.

@@ -7,18 +7,27 @@ import ./share { Share }
 import ./swatch { Swatch }
 
 pub view Questions() {
+  // It's false on coming back to this tab, when Go on mustn't take the focus from the tabs.
+  var has_answered = false
+
+  fn answer(crater: Crater) {
+    @has_answered = true
+    send(:answer(crater))
+  }
+
   round = session.shown.challenge else return
 
   if round.quiz is some(open) {
     <p class="prompt" role="status">{prompt(open, round.secret)}</p>
     if open.is_over() {
-      <button class="primary" autofocus on.click={session.next_round()}>"Next round"</button>
+      // It never takes the focus, since one Enter too many would throw the score away.
+      <button class="primary" on.click={session.next_round()}>"Next round"</button>
     } else if open.mark() is not none {
-      <button class="primary" autofocus on.click={send(:move_on)}>"Go on"</button>
+      <button class="primary" autofocus={@has_answered} on.click={send(:move_on)}>"Go on"</button>
     } else if open.question() is some(asked) {
-      <Choices craters={[asked.older, asked.younger]} plan={round.secret}/>
+      <Choices craters={[asked.older, asked.younger]} plan={round.secret} on.choose={answer(value)}/>
     } else {
-      <Choices craters={round.secret.craters} plan={round.secret}/>
+      <Choices craters={round.secret.craters} plan={round.secret} on.choose={answer(value)}/>
     }
     <span class="progress">
       if round.origin is :random(number) { "Round {number}" } else { "Class challenge" }
@@ -36,9 +45,9 @@ pub view Questions() {
 }
 
 // They're always offered from left to right, so that the order gives nothing away.
-view Choices(craters: [Crater], plan: Secret) {
+view Choices(craters: [Crater], plan: Secret, on.choose: Crater) {
   for crater in craters.sorted_by(it => it.middle) key crater.middle {
-    <button on.click={send(:answer(crater))}>
+    <button on.click={on.choose(crater)}>
       <Swatch pigment={crater.pigment}/>"Crater {plan.letter_of(crater)}"
     </button>
   }
