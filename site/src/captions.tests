@@ -1,3 +1,5 @@
+import ./commands { obey }
+import ./helpers { tap }
 import ./places { point }
 
 fn story(x: F64, y: F64, thrown_by: List<Int>) -> Text {
@@ -16,4 +18,31 @@ test "the spotlight counts just its own color above the surface" {
   for _ in 0..5 { bed.tip(0, 9) }
   expect for_spotlight(:chalk, bed).story == "4 grains lie above the original surface."
   expect for_spotlight(:coral, bed).story == "1 grain lies above the original surface."
+}
+
+fn count_on_show(world: World) -> Int {
+  story = for_world(world)?.story else panic("no caption")
+  story.replace(",", "").cut(' ').0.to_int() else panic("no count")
+}
+
+test "coral is counted in a boulder's curtain, and a second boulder never lowers the count" {
+  set_time_limit(120s)
+  var world = World()
+  for command in [commands.Command.choose_weight(:boulder), :spotlight(:coral)] {
+    obey(edit world, command)
+  }
+
+  tap(edit world, 320.0, 280.0)
+  for _ in 0..72 { world.advance(1.0 / 60.0) }
+  expect world.tank.bed.tally().moving == 25_258 and 1100 <= count_on_show(world) <= 1250
+  while not world.tank.is_still() { world.advance(0.05) }
+  expect count_on_show(world) == 1201
+
+  tap(edit world, 480.0, 280.0)
+  while not world.tank.is_still() {
+    world.advance(1.0 / 60.0)
+    expect count_on_show(world) >= 1201
+  }
+
+  expect count_on_show(world) == 1652
 }
