@@ -144,6 +144,17 @@ pub fn Bed.count(self, pigment: Pigment) -> Int {
     + @loose.count(it => @pigments[it.grain] == pigment)
 }
 
+// Counts the grains of one color that are above the original surface.
+pub fn Bed.count_raised(self, pigment: Pigment) -> Int {
+  // Of all that were poured, it leaves out just those that rest or move below the surface.
+  claim result
+    == @pigments.count_of(pigment)
+      - @columns.sum(stack => stack[..min(150, stack.size)].count(it => @pigments[it] == pigment))
+      - @loose.count(it => @pigments[it.grain] == pigment and not (it.motion.y >= 150.0))
+
+  @columns.sum(stack => stack[min(bed_depth, stack.size)..].count(it => @pigments[it] == pigment))
+}
+
 pub data Stock { key pigment: Pigment, grains: Int }
 
 // There's one line for each of these colors, with its true count, and no other line.

@@ -1,6 +1,6 @@
 // Puts what a person is looking at into words.
 import ./bed { Bed }
-import ./grain { bed_depth }
+import ./grain
 import ./journey { Journey }
 import ./pigment { Pigment }
 import ./world { World }
@@ -35,9 +35,7 @@ pub fn for_world(world: World) -> Caption? {
 }
 
 fn for_spotlight(pigment: Pigment, bed: Bed) -> Caption {
-  raised = bed.columns.sum(
-    stack => stack[min(bed_depth, stack.size)..].count(it => bed.pigments[it] == pigment)
-  )
+  raised = bed.count_raised(pigment)
   Caption {
     pigment,
     title: "Where the {pigment.name} went",

@@ -1,6 +1,8 @@
+import random
 import ./commands { obey }
-import ./helpers { tap }
+import ./helpers { tap, wild_throw }
 import ./places { point }
+import ./snapshot
 
 fn story(x: F64, y: F64, thrown_by: List<Int>) -> Text {
   story_of(Journey { grain: 0, path: [point(50.0, 50.0), point(x, y)], thrown_by })
@@ -45,4 +47,19 @@ test "coral is counted in a boulder's curtain, and a second boulder never lowers
   }
 
   expect count_on_show(world) == 1652
+}
+
+test "whatever is thrown, each color's count is of the grains that are drawn above the surface" {
+  set_time_limit(120s)
+  var world = World(), chance = random.new(each(0..3))
+  for _ in 0..3 { world.throw(wild_throw(edit chance)) }
+  while not world.tank.is_still() {
+    for _ in 0..chance.between(1, 6) { world.advance(0.05) }
+    raised = world.film.after.grains.filter(word => snapshot.place_in(word).y >= 150.0)
+    for line in copy world.stock {
+      obey(edit world, :spotlight(line.pigment))
+      expect count_on_show(world)
+        == raised.count(word => Pigment.all[snapshot.pigment_in(word)] == line.pigment)
+    }
+  }
 }
