@@ -9,7 +9,7 @@ A glass tank holds 96,000 grains in colored layers, seen from the side. Throw a 
 - **Throw.** Tap the air to drop a stone, or drag to aim one. Slow it down, pause, replay, or smooth the bed to send every grain home. A bed takes 100 stones.
 - **A tap may slip.** When you drop a stone, or place or choose a crater, a press that's let go under 10 pixels from where it began is a tap where it began, in any window and at any zoom.
 - **Undo** under Throw goes back one step: a stone, a Smooth, or a run of the demo that you started, with the layers that it replaced. A run lasts through stopping, restarting, Replay and changes of tab, until you throw or smooth. In the demo that the page opens with, Undo takes back just the latest stone. Painting other layers drops the step along with the craters. This Undo doesn't change the layers that are kept.
-- **Trace.** Touch any grain to draw its journey from its original depth. To catch one in the air under Throw, slow down or pause first. Choose a color in the tally to see where all of it went.
+- **Trace.** Touch any grain to draw its journey from its original depth. To catch one in the air under Throw, slow down or pause first. Choose a color in the tally to see where all of it went, and how many of its grains are above the original surface.
 - **Paint** your own layers, or pour a pattern. Paint shows a level bed, and each stroke pours a fresh one. Undo takes back a whole stroke or a pattern at each press, as far as when you opened Paint. One that changed nothing isn't a step. Your craters come back if you leave the layers as they were.
 - **Your layers are kept** in this browser, as you last chose them under Paint, and the page opens on a level bed of them. Craters, plans, challenges and the demo's patterns aren't kept. With nothing kept, or something damaged, it opens on Rainbow. If the browser won't save them, Paint says so. With several tabs open, the latest choice in any of them is the one that's kept.
 - **Challenge.** Three to five stones fall behind a curtain, each onto a pocket of its own color. Say which of two craters is older from how their blankets lie, and then watch what really happened. Craters whose debris doesn't meet aren't asked about, so the answers may settle only part of the order.
@@ -29,6 +29,7 @@ These are proved, for anything that a person does and however long they wait. Th
 **The grains**
 
 - **No grain is lost or doubled.** Each is in exactly one place, at rest or moving. The tally always comes to 96,000, and has one line for each color in the tank, with as many grains as were poured (bed.stet, readout.stet).
+- **A color's count is of all its grains above the original surface,** at rest or moving. That the caption gives this count is only tested (bed.stet).
 - **A grain keeps the color that it was poured in.** Nothing that moves sand changes it, and nor does Replay or Smooth. Painting, the demo, a challenge and a change to a plan pour fresh beds, and Undo brings back an earlier bed with its own colors (world.stet, commands.stet).
 - **A grain keeps its original position.** Its number is that position, and a new bed has every grain there (grain.stet, bed.stet).
 - **A journey begins at its grain's original position, and ends where the grain is now.** There's none behind the curtain. In a challenge or a try, touching a resting grain traces that grain. That a touch does so under Throw is only tested (journey.stet, world.stet, commands.stet).

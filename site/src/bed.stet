@@ -144,7 +144,7 @@ pub fn Bed.count(self, pigment: Pigment) -> Int {
     + @loose.count(it => @pigments[it.grain] == pigment)
 }
 
-// Counts the grains of one color that are above the original surface.
+// Counts the grains of one color that are above the original surface, at rest or moving.
 pub fn Bed.count_raised(self, pigment: Pigment) -> Int {
   // Of all that were poured, it leaves out just those that rest or move below the surface.
   claim result
@@ -152,7 +152,20 @@ pub fn Bed.count_raised(self, pigment: Pigment) -> Int {
       - @columns.sum(stack => stack[..min(150, stack.size)].count(it => @pigments[it] == pigment))
       - @loose.count(it => @pigments[it.grain] == pigment and not (it.motion.y >= 150.0))
 
+  prove every stack in @columns {
+    stack.count(it => @pigments[it] == pigment)
+      == stack[..min(150, stack.size)].count(it => @pigments[it] == pigment)
+        + stack[min(150, stack.size)..].count(it => @pigments[it] == pigment)
+  }
+
+  prove @columns.sum(stack => stack.count(it => @pigments[it] == pigment))
+    == @columns.sum(stack => stack[..min(150, stack.size)].count(it => @pigments[it] == pigment))
+      + @columns.sum(stack => stack[min(150, stack.size)..].count(it => @pigments[it] == pigment))
+  prove @loose.count(it => @pigments[it.grain] == pigment)
+    == @loose.count(it => @pigments[it.grain] == pigment and not (it.motion.y >= 150.0))
+      + @loose.count(it => @pigments[it.grain] == pigment and it.motion.y >= 150.0)
   @columns.sum(stack => stack[min(bed_depth, stack.size)..].count(it => @pigments[it] == pigment))
+    + @loose.count(it => @pigments[it.grain] == pigment and it.motion.y >= bed_depth)
 }
 
 pub data Stock { key pigment: Pigment, grains: Int }
