@@ -1598,3 +1598,32 @@ test "at every step of a round, only an answer moves the focus to a button, and 
   expect tab.is_focused("Next round")
   expect_arrows_keep_focus(tab)
 }
+
+fn speed(tab: BrowserTab) -> List<Text> { tab.texts(css("[aria-label=Speed] [aria-pressed=true]")) }
+
+test "a paused curtain still hangs there after a challenge, a try and a link, and Slow lasts too" {
+  set_time_limit(480s)
+  pace = each("Pause", "Slow")
+  tab = open_page()
+  click(tab, "Boulder")
+  touch(tab, 320.0, 280.0)
+  wait(950ms)
+  click(tab, pace)
+  hanging: List<Text> = ["70,742 at rest + 25,258 moving = 96,000 grains"]
+  expect tab.texts(css(".total")) == hanging
+  tab.set_frame_rate(20)
+  for errand in ["Challenge", "Set", first_code, "damaged"] {
+    if errand is "Challenge" | "Set" { click(tab, errand) } else { tab.visit("/#{errand}") }
+    if errand == "Set" {
+      place(tab, "Medium", [320, 500, 140])
+      expect try_it(tab).has("B is the oldest.")
+    } else if errand != "damaged" {
+      wait_for_question(tab)
+    }
+
+    click(tab, "Throw")
+    wait(3s)
+    expect speed(tab) == [pace]
+    if pace == "Pause" { expect tab.texts(css(".total")) == hanging }
+  }
+}
