@@ -139,6 +139,13 @@ pub fn obey(edit world: World, command: Command) {
       and identical(world.own_checkpoint(), old world.own_checkpoint())
   }
 
+  // Nor does any of that change its speed, though a change of tab ends a replay's slow motion.
+  claim if command is :enter(_) | :open_link(_) or old world.mode() is :challenge | :setting {
+    command is :choose_pace(_) or world.own_pace() == old world.own_pace()
+  }
+
+  claim if world.mode() != old world.mode() { world.settings.pace == old world.own_pace() }
+
   // Under Throw, nothing disturbs a person's tank unless Undo can bring it back.
   claim if old (world.mode() == :throwing and not paints(command, world)) {
     command is :undo | :replay | :enter(_) | :open_link(_)

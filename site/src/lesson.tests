@@ -333,3 +333,48 @@ test "a random round asks for the oldest just if one crater was never a pair's y
 
   expect kinds.size == 2
 }
+
+// The sand that's on show after each second of a link's round, the same round thrown again, and a
+// try.
+fn errands(edit world: World) -> List<bed.Tally> {
+  var tallies = List<bed.Tally>()
+  obey(edit world, :open_link(first_code))
+  for stage in 0..3 {
+    if stage == 1 { answer_all(edit world) }
+    if stage == 2 {
+      place(edit world, [(:medium, 320), (:medium, 500), (:medium, 140)])
+      obey(edit world, :try_plan)
+    }
+
+    for _ in 0..5 {
+      run_for(edit world, 1)
+      tallies.push(world.tank.bed.tally())
+    }
+  }
+
+  tallies
+}
+
+test "a challenge and a try run at full speed, whatever the speed of the person's own tank" {
+  set_time_limit(120s)
+  pace = each(Pace.paused, :slow)
+  var world = World(), playing = World()
+  obey(edit world, :choose_pace(pace))
+  expect errands(edit world) == errands(edit playing)
+  obey(edit world, :enter(:throwing))
+  expect world.settings.pace == pace
+}
+
+test "a replay's slow motion ends at any change of tab, but a pause during it lasts" {
+  (mode, is_paused) = (each(Mode.painting, :challenge, :setting), each(false, true))
+  var world = World()
+  for command in [commands.Command.open_link(first_code), :enter(:throwing)] {
+    obey(edit world, command)
+  }
+
+  tap(edit world, 320.0, 200.0)
+  obey(edit world, :replay)
+  if is_paused { obey(edit world, :choose_pace(:paused)) }
+  for next in [mode, :throwing] { obey(edit world, :enter(next)) }
+  expect world.settings.pace == if is_paused { :paused } else { :normal }
+}

@@ -168,6 +168,9 @@ pub fn World.advance(edit self, seconds: F64) {
       and identical(@checkpoint, old @own_checkpoint())
   }
 
+  // Time doesn't change the speed of their tank, except to end a replay.
+  claim @own_pace() == old @own_pace()
+
   // The plan waits just as it was, and so does a class challenge while another tab is open.
   claim @draft.plan == old @draft.plan and identical(@parked, old @parked)
 
@@ -236,11 +239,17 @@ pub spec fn World.own_checkpoint(self) -> Checkpoint? {
   if @set_aside is some(own) and own.layers == @layers { own.checkpoint } else { @checkpoint }
 }
 
-// The person's tank, what they can undo in it, and their layers are all just as they were.
+// The speed of their tank, once any replay is over.
+pub spec fn World.own_pace(self) -> Pace {
+  if @is_replaying { :normal } else { @settings.pace }
+}
+
+// The person's tank, its speed, what they can undo in it, and their layers are all as they were.
 pub spec fn World.keeps_own_of(self, was: World) -> Bool {
   identical(@own_tank(), was.own_tank())
     and identical(@own_last_throw(), was.own_last_throw())
     and identical(@own_checkpoint(), was.own_checkpoint())
+    and @own_pace() == was.own_pace()
     and @layers == was.layers
     and @chosen == was.chosen
 }
