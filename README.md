@@ -6,7 +6,7 @@ A glass tank holds 96,000 grains in colored layers, seen from the side. Throw a 
     stet prove    # proves the claims
     stet test     # runs the tests, some of them in Chromium
 
-- **Throw.** Tap the air to drop a stone, or drag to aim one. Slow it down, pause, replay, or smooth the bed to send every grain home. A bed takes 100 stones.
+- **Throw.** Tap the air to drop a stone, or drag to aim one. Slow it down, pause, replay, or smooth the bed to send every grain home. A bed takes 100 stones. Your tank keeps its Pause, Slow or Play through a challenge, a try or a link, which themselves run at full speed.
 - **A tap may slip.** When you drop a stone, or place or choose a crater, a press that's let go under 10 pixels from where it began is a tap where it began, in any window and at any zoom.
 - **Undo** under Throw goes back one step: a stone, a Smooth, or a run of the demo that you started, with the layers that it replaced. A run lasts through stopping, restarting, Replay and changes of tab, until you throw or smooth. In the demo that the page opens with, Undo takes back just the latest stone. Painting other layers drops the step along with the craters. This Undo doesn't change the layers that are kept.
 - **Trace.** Touch any grain to draw its journey from its original depth. To catch one in the air under Throw, slow down or pause first. Choose a color in the tally to see where all of it went, and how many of its grains are above the original surface.
@@ -37,7 +37,7 @@ These are proved, for anything that a person does and however long they wait. Th
 
 **Your own work**
 
-- **Changing tabs leaves your own tank just as it was,** along with the step that you can undo. So does opening a link, even one that's refused, and anything that you do in a challenge or under Set. That covers the sand and the stones, but not Pause: after a challenge or a try, a paused tank plays on (commands.stet, world.stet).
+- **Changing tabs leaves your own tank just as it was, its speed included,** along with the step that you can undo. So does opening a link, even one that's refused, and anything that you do in a challenge or under Set. A replay's slow motion isn't the tank's own speed, and ends at a change of tab (commands.stet, world.stet).
 - **Undo under Throw gives back the very tank that was there** before your stone or Smooth, with each grain's color, place and journey, and stops the demo. After a run of the demo that you started, it gives back the tank and the layers from before the run. It's only tested that your stone stops the demo, whose next stone would otherwise be the one undone, and that a Replay in between changes nothing (commands.stet, world.stet).
 - **Only what you do under Paint changes the layers that are kept.** The demo, a challenge, Set and a canceled stroke never do. Nor does a link, though it finishes a stroke that's still held. Choosing a pattern always gives its layers (world.stet, commands.stet).
 
@@ -72,10 +72,11 @@ These are only tested.
 - Under Challenge and Set, in the view that the page chooses, no title, hint, caption or refusal covers a letter, the ruler, a bowl or a blanket, and a caption or a refusal can be read in full. That's for windows of 667 by 320 or more, and upright phones.
 - The page shows a mark for each question, and the score counts them all. A round goes without its last question only if another crater really could be the oldest, going by its pairs.
 - No button takes the focus but Go on, just after an answer, so a stray Enter can't throw a score away.
+- A challenge and a try run at full speed, even if your own tank is paused or slow.
 - The curtain is down before a stone falls, and rises as the first question is asked.
 - Taps, drags, keys and buttons make the changes to a plan that they should, with the right reason for a refusal, and Undo goes back through each. Letters and colors run from left to right. setting.tests compares these with a plain model.
 - An answer key leaves out no pair that could be asked about, gives the first reason for each pair of neighbors that isn't, and is right about whether the order is settled.
-- A link does open, with the sand and the questions of its try or its round, at any frame rate. Four links that open are written out in the tests, and one of them is tried both in native code and in Chromium. No other browser has been tried. A code that's cut short, or has any one character changed, is refused. A fingerprint changes when a grain moves or an answer changes.
+- A link does open, with the sand and the questions of its try or its round, at any frame rate. Five links that open are written out in the tests, and one of them is tried both in native code and in Chromium. No other browser has been tried. A code that's cut short, or has any one character changed, is refused. A fingerprint changes when a grain moves or an answer changes.
 - The page follows a link in its address, and copies one or says that it can't.
 - The ruler has three numbers or more in any view, each at its own depth, and clear of the buttons and the heading.
 - Smoothing puts the grains back, and a replay puts every grain in the same place again and isn't a step. world.tests compares both kinds of Undo with plain models.

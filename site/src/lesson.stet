@@ -65,7 +65,6 @@ fn World.begin(edit self, next: Challenge) {
 
   @show(Tank(next.secret.pour()), next)
   @settings.spotlight = none
-  @set_pace(:normal)
   @camera.pull_back()
 }
 
@@ -77,7 +76,7 @@ fn World.resume_round(edit self) {
   (@film, @stock) = (Film(tank), tank.bed.stock())
   (@tank, @challenge, @last_throw, @traced) = (tank, round, none, none)
   (@is_setting, @trial) = (false, none)
-  @set_pace(:normal)
+  @end_replay()
   @frame_question()
 }
 

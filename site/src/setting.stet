@@ -87,7 +87,6 @@ pub fn World.try_plan(edit self) {
   if not @is_planning() { return }
   secret = @draft.plan.secret() else return
   (@trial, @grip) = (Trial(secret), :open)
-  @set_pace(:normal)
   @camera.pull_back()
 }
 

@@ -185,7 +185,7 @@ pub fn World.advance(edit self, seconds: F64) {
   claim if old (@demo is none and not @is_hidden()) { @tank.bed.pigments == old @tank.bed.pigments }
 
   // The view holds steady through an impact, but not through the long slide that may follow it.
-  if @tank.bed.loose.is_empty() or @settings.pace == :paused {
+  if @tank.bed.loose.is_empty() or @pace() == :paused {
     @camera.make_room_for(F64(@tank.bed.peak()))
   }
 
@@ -195,7 +195,7 @@ pub fn World.advance(edit self, seconds: F64) {
   if edit @trial is some(tried) { tried.advance(edit @tank) }
   if @is_hidden() and not @film.is_gliding { return }
 
-  has_moved = @film.roll(edit @tank, seconds, @settings.pace)
+  has_moved = @film.roll(edit @tank, seconds, @pace())
   if edit @traced is some(traced) {
     traced.seconds += seconds
     if has_moved { traced.journey = Journey.of(traced.journey.grain, @tank) }
@@ -203,7 +203,7 @@ pub fn World.advance(edit self, seconds: F64) {
 
   if has_moved and @tank.is_still() {
     @stock = @tank.bed.stock()
-    if @is_replaying { @set_pace(:normal) }
+    @end_replay()
   }
 }
 
@@ -266,7 +266,16 @@ pub fn World.held_stone(self) -> Stone? {
   aim.stone_for(@settings.weight, @camera.to_tank(from), @camera.to_tank(try @end_of_press(from)))
 }
 
+// The speed of the tank on show. The one in `settings` is only for the person's own.
+fn World.pace(self) -> Pace {
+  if @shows_pockets() { :normal } else { @settings.pace }
+}
+
 pub fn World.set_pace(edit self, pace: Pace) { (@settings.pace, @is_replaying) = (pace, false) }
+
+fn World.end_replay(edit self) {
+  if @is_replaying { @set_pace(:normal) }
+}
 
 // Only the page may move a challenge's or a plan's sand, so this does nothing there. Nor do
 // `smooth` and `pour`.
@@ -306,7 +315,7 @@ fn World.show(edit self, take tank: Tank, take round: Challenge? = none, is_plan
   @stock = tank.bed.stock()
   (@tank, @challenge, @last_throw, @traced) = (tank, round, none, none)
   (@is_setting, @trial) = (is_plan, none)
-  if @is_replaying { @set_pace(:normal) }
+  @end_replay()
 }
 
 pub fn World.smooth(edit self) {
