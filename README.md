@@ -63,7 +63,7 @@ These are only tested.
 - The picture and the page's words match the values that it's given, including a crater's letter and the button for it. A frame is drawn between the last two snapshots of the sand, so it's up to a tick behind unless it's paused, or is gliding from one bed to another. app.tests reads it in a tab with a GPU, which is drawn in software. The page hasn't been run on a real GPU.
 - A stone opens a bowl, raises a rim, throws a curtain and reverses the layers beside it, and the sand then comes to rest. A few of the hardest throws send no grain out of the range that a snapshot keeps.
 - Whenever the sand has all landed or is paused, the widest view shows every resting grain, and zooming and panning reach the highest and the lowest, where a touch traces them. Under Paint a touch paints instead. While the sand fits, the view is that of a new page.
-- A touch is turned into the right place in the tank, and finds a grain that's moving or that it just misses. A tap that slips does just what a still one does. The keyboard does the same.
+- A touch is turned into the right place in the tank, and finds a grain that's moving or that it just misses. The keyboard does the same. A tap that slips drops, places or chooses just as a still one does.
 - A stroke paints the depths that it crosses, and Paint's Undo goes back through each change. A stroke that's still held ends at another press, a pattern, Undo or a change of tab. A press that's canceled, by a pinch, Escape or a lost GPU, leaves the layers, the craters and the journey as they were.
 - The layers that Paint leaves are saved, and a new page opens on them.
 - Between its ends, a journey has the grain's real place at each tick that it flowed or flew, underground too. It leaves out a jostle of under 2 mm that puts the grain back in its cell. Slides aren't recorded, so one straight line joins the end of a trip to the start of the next, or to where the grain is now.
@@ -71,7 +71,7 @@ These are only tested.
 - As each pair comes up, the view comes to rest with both craters' middles and their overlap in the window. At the last question it shows the whole tank, the letters have no turns, and on a phone five buttons, five letters and the ruler are in sight and clear of each other.
 - Under Challenge and Set, in the view that the page chooses, no title, hint, caption or refusal covers a letter, the ruler, a bowl or a blanket, and a caption or a refusal can be read in full. That's for windows of 667 by 320 or more, and upright phones.
 - The page shows a mark for each question, and the score counts them all. A round goes without its last question only if another crater really could be the oldest, going by its pairs.
-- No button takes the focus but Go on, just after an answer, so a stray Enter can't throw a score away.
+- No button takes the focus by itself but Go on, just after an answer, so a stray Enter can't throw a score away.
 - A challenge and a try run at full speed, even if your own tank is paused or slow.
 - The curtain is down before a stone falls, and rises as the first question is asked.
 - Taps, drags, keys and buttons make the changes to a plan that they should, with the right reason for a refusal, and Undo goes back through each. Letters and colors run from left to right. setting.tests compares these with a plain model.

@@ -25,7 +25,11 @@ pub view Questions() {
     } else if open.mark() is not none {
       <button class="primary" autofocus={@has_answered} on.click={send(:move_on)}>"Go on"</button>
     } else if open.question() is some(asked) {
-      <Choices craters={[asked.older, asked.younger]} plan={round.secret} on.choose={answer(value)}/>
+      <Choices
+        craters={[asked.older, asked.younger]}
+        plan={round.secret}
+        on.choose={answer(value)}
+      />
     } else {
       <Choices craters={round.secret.craters} plan={round.secret} on.choose={answer(value)}/>
     }
