@@ -18,7 +18,7 @@ A glass tank holds 96,000 grains in colored layers, seen from the side. Throw a 
 - **Try it** throws three or more stones in plain sight, and then gives the answer key: each pair that will be asked about, why any neighbors won't be, the oldest crater or that it won't be asked for, and whether the answers settle the whole order. With two pairs or more it gives the link. Edit or a change of tab ends the try, and puts its key and link away. Any round under Challenge offers its link too, once its curtain is up.
 - **A link** opens on Challenge as the "Class challenge", and needs no server. It keeps its marks through changes of tab until Next round, which also takes it out of the address bar, or until another link is opened. A reload starts it afresh. A link that's damaged, breaks a limit of the craters, gives fewer than two pairs, or doesn't put every grain where its sender saw it, is refused, and the page opens on Throw with no demo. The last two are only found once the stones have fallen behind the curtain. The order is scrambled, but it isn't a secret: **a determined pupil could decode it.**
 - **The ruler** gives depths in millimeters below the level surface. It stands beside the glass, or at the window's left edge when the glass is out of view, and gets finer as you zoom in. High in the air, it gives heights with a plus sign. Only the curtain hides it.
-- **Words keep off the craters** under Challenge and Set. In a low window, a caption or a refusal takes the place of the title and the hint. In a lower or a very wide one they all go in a strip above the picture, the title is left out if it doesn't fit, and a long answer key scrolls.
+- **Words keep off the craters** under Challenge and Set. In a low window, a caption or a refusal takes the place of the title and the hint. In a lower or a very wide one they all go in a strip above the picture, the title is left out if it doesn't fit, and a long answer key or a crowded set of controls scrolls.
 - **Look closer** with the wheel, a pinch or the buttons. Pan with two fingers or the right mouse button. A pinch takes back whatever its first finger painted or traced. If a heap outgrows the window, the widest view widens to show it once the sand has landed or is paused, and goes back when the sand fits again.
 - **By keyboard,** Tab to the tank. The arrows move a crosshair, finely with Shift, and pan at the window's edge. Space or Enter touches, or drags while it's held, and Escape takes that back. Moving along the tabs by the arrows leaves the focus on them. Go on takes the focus just after an answer. Next round never does, and is one Tab away when a round ends.
 

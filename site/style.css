@@ -75,6 +75,9 @@ hgroup .refusal { width: fit-content; padding: 0.3rem 0.7rem; border-radius: 0.5
 }
 
 .dock { display: grid; grid-template-columns: minmax(0, 1fr); gap: 0.55rem; padding: 0.7rem max(0.75rem, 3.6%); background: #12131f; color: #e6e3ee; }
+/* However much the dock has to say, the tank keeps room for its letters. */
+main:has(.lettered) { grid-template-rows: minmax(min(7.5rem, 40dvh), 1fr) auto; }
+.lettered + .dock { overflow-y: auto; }
 .controls, [role="tabpanel"] { display: flex; flex-wrap: wrap; align-items: center; gap: 0.5rem 1rem; }
 
 [role="tablist"] { flex: none; margin: 0 0.75rem 0 0; }
@@ -89,7 +92,7 @@ hgroup .refusal { width: fit-content; padding: 0.3rem 0.7rem; border-radius: 0.5
 .progress .wrong { background: #ee5a40; }
 .progress .right::after { content: "✓"; }
 .progress .wrong::after { content: "×"; }
-/* A long key scrolls, or it would leave the tank no room for its letters. */
+/* A long key scrolls by itself, so that its link and buttons stay in sight. */
 .answers { flex: 1 1 18rem; max-height: calc(100dvh - 21rem); overflow-y: auto; }
 .answers ul { display: flex; flex-wrap: wrap; gap: 0.1rem 1.2rem; margin: 0; padding: 0; list-style: none; }
 .answers li { margin: 0; }

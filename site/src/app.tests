@@ -1499,6 +1499,20 @@ test "in any window, no words cover a plan or its try, even beside a long answer
   }
 }
 
+test "no words cover the letters when a link that can't be copied crowds a low window"
+    with Copying = NoClipboard {} {
+  set_time_limit(240s)
+  terrain = terrain_of(five_code)
+  tab = open_page(667, 320, address: "/#{five_code}")
+  tab.set_frame_rate(20)
+  answer_pairs(tab, "A B C D")
+  click(tab, "Copy link")
+  expect tab.is_visible("Link")
+  expect_words_clear_through_touch(tab, terrain)
+  for label in ["Crater A", "Go on"] { click(tab, label) }
+  expect_words_clear(tab, level_terrain(terrain.middles))
+}
+
 test "where there's room, a caption takes the place of neither the title nor the hint" {
   set_time_limit(120s)
   (width, height) = each((1280, 720), (390, 844))
