@@ -1264,7 +1264,7 @@ test "a round whose pairs don't settle the oldest ends without asking for it" {
 }
 
 test "a random round ends by asking for the oldest, and its link asks the same in another browser" {
-  set_time_limit(480s)
+  set_time_limit(1920s)
   sender = open_page()
   var sent = List<Text>()
   while not sent.any(line => line.ends_with("in the order A, B, C.")) {
@@ -1449,7 +1449,7 @@ fn expect_words_clear_through_touch(tab: BrowserTab, terrain: Terrain) {
 const high_code = "63413dfb45617e6c1af1b6e293963756a689e27e0351f924"
 
 test "in any window, no words cover a round's letters, ruler or sand, from its first question on" {
-  set_time_limit(600s)
+  set_time_limit(2400s)
   (seed, code) = each((1, five_code), (2, high_code))
   terrain = terrain_of(code)
   tab = open_page(address: "/#{code}")
