@@ -94,6 +94,15 @@ The impact is a model, and grains don't collide. Underground, sand follows a flo
 - **Many rounds don't ask for the oldest crater,** since their pairs leave two craters that could each be it. Of 40 random rounds each, it was asked in 28 with three craters, 13 with four, and 3 with five.
 - **A link lasts only as long as the physics.** If a later version of the page moves the sand differently, older links are refused. The tests with a link written out then fail, as a warning.
 
+These faults are known, and haven't been mended.
+
+- The number of empty marks can give a round's answers away. In 90 first rounds, the answers were A and then C whenever there were two marks, and B was the oldest whenever there were four.
+- A crater that's dragged by keyboard is left behind when the view pans, so it doesn't land under the crosshair.
+- In forced colors, such as a Windows contrast theme, the crosshair and the swatches are blank.
+- Undoing a stroke on a pattern that the demo poured keeps that pattern, in place of the layers that you last chose.
+- After 100 boulders, a journey can have an upright line of hundreds of millimeters.
+- Back and then Forward starts a class challenge afresh, without its marks.
+
 ## The code
 
 It's all in site/src.
