@@ -1,7 +1,7 @@
 import random
 import ./commands { obey }
 import ./grain { Column }
-import ./helpers { expect_question_in_view, place, run_for, try_out }
+import ./helpers { expect_question_in_view, place, run_for, try_out, wait_for_craters }
 import ./plan { Span }
 import ./world { World }
 
@@ -112,7 +112,7 @@ test "any plan's key agrees with a plain reading of the sand, and a phone shows 
     distant += expect_plain_key(tried.secret.craters, world.tank.bed, made)
 
     obey(edit world, :open_link(tried.link?.code() else continue))
-    while world.is_hidden() { world.advance(0.05) }
+    wait_for_craters(edit world)
     for asked in made.questions {
       run_for(edit world, 3)
       expect world.challenge?.question() == asked

@@ -3,12 +3,15 @@ import test_tabs {
   BoundingBox, BrowserTab, TestColor, becomes_true, css, open_blank_tab, open_tab, wait,
 }
 import ./camera { Camera }
-import ./helpers { first_code, tank_after }
+import ./codes {
+  first_code, five_code, high_code, long_key_code, one_pair_code, right_to_left_code,
+  unsettled_code,
+}
+import ./helpers { tank_after, tank_with }
 import ./journey { Journey }
 import ./link { Link }
 import ./places { Point, point }
 import ./stone { Stone }
-import ./tank { Tank }
 
 with test_tabs
 
@@ -1065,15 +1068,9 @@ test "a random round's link gives the same round, and another link can follow it
   expect tally_of(tab) == first_tally
 }
 
-// The last is well formed, and has Medium craters at 140 and 320 mm and a Large one at 500.
 test "a link that's damaged or has too few questions is refused, and the page opens on Throw" {
   set_time_limit(240s)
-  code = each(
-    "{first_code[..39]}",
-    first_code.replace("ec", "eC"),
-    "%e0%",
-    "f0ac92c1f8868df6a650a68b26f6591400bceed8",
-  )
+  code = each("{first_code[..39]}", first_code.replace("ec", "eC"), "%e0%", one_pair_code)
   tab = open_page(address: "/#{code}")
   expect becomes_true(60s, () => tab.is_visible("This link can't be opened. Ask for a new one."))
   wait(3s)
@@ -1210,7 +1207,6 @@ fn choose_by_keys(tab: BrowserTab, label: Str) {
 
 test "a plan's key names the oldest, its link is as it was, and the keyboard alone can answer it" {
   set_time_limit(360s)
-  code = "2bd0f9dc39e168fd83d31db5d07f95705ad9838a"
   teacher = open_page()
   click(teacher, "Set")
   place(teacher, "Medium", [500, 320, 140])
@@ -1220,10 +1216,10 @@ test "a plan's key names the oldest, its link is as it was, and the keyboard alo
     "C is the oldest.",
     "The whole order is settled.",
   ]
-  expect teacher.value("Link").ends_with("/#{code}")
+  expect teacher.value("Link").ends_with("/#{right_to_left_code}")
   teacher.close()
 
-  tab = open_page(browser: "pupil", address: "/#{code}")
+  tab = open_page(browser: "pupil", address: "/#{right_to_left_code}")
   wait_for_question(tab)
   for letter in ["B", "C", "C"] {
     for label in ["Crater {letter}", "Go on"] { choose_by_keys(tab, label) }
@@ -1254,10 +1250,9 @@ test "a grain can be traced at the last question, which outlasts a change of tab
   expect prompt(tab) == "Not quite. B is the oldest." and marks(tab) == "++-"
 }
 
-// It has Medium craters at 140, 500 and 320 mm. A and C are both older than B, and don't overlap.
 test "a round whose pairs don't settle the oldest ends without asking for it" {
   set_time_limit(240s)
-  tab = open_page(address: "/#c03e4ecd94cec13ccc1d4887b63be9fc4c26d150")
+  tab = open_page(address: "/#{unsettled_code}")
   answer_pairs(tab, "A C")
   expect prompt(tab) == "You read 2 of 2 right. The stones fell in the order A, C, B."
   expect marks(tab) == "++"
@@ -1281,9 +1276,6 @@ test "a random round ends by asking for the oldest, and its link asks the same i
   sender.close()
   expect transcript(open_page(browser: "pupil", address: "/#{code}")) == sent
 }
-
-// It has Small craters at 60, 190, 320, 450 and 580 mm.
-const five_code = "afa25172ca012508a5d3c60c7faef89c19d3cc3df01a663580b4839d"
 
 test "on a phone, the last question's five buttons, five letters and ruler are all in sight" {
   set_time_limit(360s)
@@ -1312,13 +1304,8 @@ data Terrain { middles: List<Int>, heights: List<F64> }
 
 fn terrain_of(code: Str) -> Terrain {
   secret = Link.read(code)?.secret else panic("no link")
-  var tank = Tank(secret.pour())
-  while not secret.is_made_in(tank) {
-    secret.throw_next(edit tank)
-    tank.step()
-  }
-
-  Terrain { middles: secret.craters.map(it => it.middle).sorted(), heights: tank.surface }
+  middles = secret.craters.map(it => it.middle).sorted()
+  Terrain { middles, heights: tank_with(secret).surface }
 }
 
 fn level_terrain(take middles: List<Int>) -> Terrain {
@@ -1444,10 +1431,6 @@ fn expect_words_clear_through_touch(tab: BrowserTab, terrain: Terrain) {
   expect tab.bounding_box(css("canvas")) == canvas
 }
 
-// Its craters are Large, Large, Small and Large, and their blankets are as high as any that was
-// seen.
-const high_code = "63413dfb45617e6c1af1b6e293963756a689e27e0351f924"
-
 test "in any window, no words cover a round's letters, ruler or sand, from its first question on" {
   set_time_limit(2400s)
   (seed, code) = each((1, five_code), (2, high_code))
@@ -1470,7 +1453,7 @@ test "in any window, no words cover a round's letters, ruler or sand, from its f
 
 test "in any window, no words cover a plan or its try, even beside a long answer key" {
   set_time_limit(600s)
-  terrain = terrain_of("473e5974e108b5e300e827455c91abedcd221774390d515e5729c691")
+  terrain = terrain_of(long_key_code)
   tab = open_page()
   click(tab, "Set")
   for (span, middles) in [("Small", [50, 160, 390]), ("Medium", [280]), ("Large", [530])] {
@@ -1593,7 +1576,7 @@ fn expect_arrows_keep_focus(tab: BrowserTab) {
 
 test "at every step of a round, only an answer moves the focus to a button, and that's Go on" {
   set_time_limit(360s)
-  code = each(first_code, "c03e4ecd94cec13ccc1d4887b63be9fc4c26d150")
+  code = each(first_code, unsettled_code)
   tab = open_page(address: "/#{code}")
   tab.set_frame_rate(20)
   tab.focus("Challenge")

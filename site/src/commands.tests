@@ -1,9 +1,10 @@
 import random
 import ./aim
 import ./captions
+import ./codes { first_code }
 import ./evidence { Question }
 import ./grain { Grain }
-import ./helpers { drag, on_phone, place, run_for, slip, tap }
+import ./helpers { drag, on_phone, place, run_for, slip, tap, wait_for_craters }
 import ./places { point }
 import ./readout { Readout }
 import ./snapshot { Snapshot }
@@ -269,7 +270,7 @@ fn any_command(world: World, edit chance: random.Rng) -> Command {
     :choose_pattern(Pattern.all[chance.below(4)]),
     :try_plan,
     :edit_plan,
-    :open_link(if chance.below(3) == 0 { "damaged" } else { helpers.first_code }),
+    :open_link(if chance.below(3) == 0 { "damaged" } else { first_code }),
     :move_on,
     :next_round,
     :choose_paint(Pigment.all[chance.below(9)]),
@@ -302,7 +303,7 @@ test "wherever a press goes, canceling it leaves the layers, the craters and the
   tap(edit start, 300.0, 200.0)
   run_for(edit start, 1)
   for command in [Command.choose_pace(pace), :enter(mode)] { obey(edit start, command) }
-  while start.is_hidden() { start.advance(0.05) }
+  wait_for_craters(edit start)
 
   for _ in 0..20 {
     var world = copy start
@@ -331,7 +332,7 @@ test "whatever a pupil does, the evidence for each question stays in the picture
   for _ in 0..300 {
     if world.challenge?.is_asking() != true and chance.below(8) == 0 {
       obey(edit world, if world.challenge is none { :enter(:challenge) } else { :next_round })
-      while world.is_hidden() { world.advance(0.05) }
+      wait_for_craters(edit world)
     }
 
     command = any_command(world, edit chance)

@@ -1,15 +1,14 @@
+// What the tests of the tank and the world share.
 import random
 import ./camera { Camera }
 import ./commands { obey }
 import ./layers { Layers }
 import ./places { Point, point }
 import ./plan { Span }
+import ./secret { Secret }
 import ./stone { Stone, Weight }
 import ./tank { Tank }
 import ./world { World }
-
-// Medium craters at 320, 500 and 140 mm. Links that were handed out stop opening if this changes.
-pub const first_code = "317ee42234ec327034416b2894bf278b17977e5e"
 
 // A tank of rainbow layers, once these stones have struck and the sand has stopped.
 pub fn tank_after(stones: [Stone]) -> Tank {
@@ -17,6 +16,17 @@ pub fn tank_after(stones: [Stone]) -> Tank {
   for stone in stones { tank.throw(stone) }
   for _ in 0..600 * (stones.size + 1) { tank.step() }
   expect tank.is_still()
+  tank
+}
+
+// The tank once all of these craters are made in it.
+pub fn tank_with(secret: Secret) -> Tank {
+  var tank = Tank(secret.pour())
+  while not secret.is_made_in(tank) {
+    secret.throw_next(edit tank)
+    tank.step()
+  }
+
   tank
 }
 
@@ -48,6 +58,13 @@ pub fn on_phone() -> World {
   world
 }
 
+// This is the canvas in a window of 1280 by 720.
+pub fn on_laptop() -> World {
+  var world = World()
+  world.camera.resize(1280.0, 602.0)
+  world
+}
+
 // Opens Set, and taps for each crater in turn.
 pub fn place(edit world: World, sites: [(Span, Int)]) {
   obey(edit world, :enter(:setting))
@@ -65,6 +82,11 @@ pub fn try_out(edit world: World) {
 
 pub fn run_for(edit world: World, seconds: Int) {
   for _ in 0..seconds * 20 { world.advance(0.05) }
+}
+
+// Waits until a round's craters are made, which is when its curtain starts to rise.
+pub fn wait_for_craters(edit world: World) {
+  while world.is_hidden() { world.advance(0.05) }
 }
 
 pub fn is_in_window(camera: Camera, place: Point) -> Bool {

@@ -2,12 +2,15 @@ import random
 import extra/gestures
 import ./commands { obey }
 import ./captions
-import ./helpers { expect_question_in_view, first_code, is_in_window, place, run_for, tap, try_out }
+import ./codes { first_code }
+import ./helpers {
+  expect_question_in_view, is_in_window, place, run_for, tap, try_out, wait_for_craters,
+}
 import ./plan { Span }
 import ./readout { Readout }
 
 fn wait_for_curtain(edit world: World) {
-  while world.is_hidden() { world.advance(0.05) }
+  wait_for_craters(edit world)
   run_for(edit world, 1)
 }
 
@@ -146,7 +149,7 @@ test "in rounds 1 to 3, the view comes to rest on each question's craters and th
   world.camera.resize(width, height)
   obey(edit world, :enter(:challenge))
   for _ in 1..=3 {
-    while world.is_hidden() { world.advance(0.05) }
+    wait_for_craters(edit world)
     while world.challenge?.question() is some(asked) {
       for _ in 0..2 {
         run_for(edit world, 3)
@@ -179,7 +182,7 @@ test "wherever a pupil has moved the view, the next question is brought into it"
     }
 
     if world.challenge?.is_over() == true { obey(edit world, :next_round) }
-    while world.is_hidden() { world.advance(0.05) }
+    wait_for_craters(edit world)
     run_for(edit world, 3)
     expect_question_in_view(world)
   }

@@ -1,16 +1,11 @@
+import ./helpers { tank_with }
 import ./journey { Journey }
 import ./quiz { Quiz }
 
 fn made(count: CraterCount, seed: Int) -> (Secret, Tank) {
   var chance = random.new(seed)
   secret = Secret(count, edit chance)
-  var tank = Tank(secret.pour())
-  while not secret.is_made_in(tank) {
-    secret.throw_next(edit tank)
-    tank.step()
-  }
-
-  (secret, tank)
+  (secret, tank_with(secret))
 }
 
 test "most neighbors can be asked about, and the debris that's cited really came from them" {

@@ -2,7 +2,7 @@ import random
 import extra/gestures
 import ./commands { obey }
 import ./demo { Cue }
-import ./helpers { drag, is_in_window, run_for, tap }
+import ./helpers { drag, is_in_window, on_laptop, run_for, tap }
 import ./layers { Pattern }
 import ./readout { Readout }
 
@@ -171,13 +171,6 @@ test "in the demo that the page opens with, Undo takes back just the latest ston
   while world.tank.stones.size < 2 { world.advance(0.05) }
   obey(edit world, :undo)
   expect world.tank.stones.size == 1 and not Readout.of(world).can_undo
-}
-
-// This is the canvas in a window of 1280 by 720.
-fn on_laptop() -> World {
-  var world = World()
-  world.camera.resize(1280.0, 602.0)
-  world
 }
 
 fn highest_place(world: World) -> Point {
