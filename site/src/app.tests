@@ -140,10 +140,10 @@ test "a brush that's let go while the GPU is lost paints no more" {
   click(tab, "Paint")
   hover(tab, 300.0, 120.0)
   let_go_without_gpu(tab)
-  counts = tab.texts(css(".colors button"))
+  counts = tally_of(tab)
   hover(tab, 300.0, 20.0)
   wait(50ms)
-  expect tab.texts(css(".colors button")) == counts
+  expect tally_of(tab) == counts
 }
 
 test "no kind of press outlasts a lost GPU" {
@@ -222,7 +222,7 @@ test "touching a grain draws its journey from its original depth, and tells of i
 test "the tally counts each color, and choosing one dims the rest" {
   set_time_limit(120s)
   tab = open_page()
-  expect tab.texts(css(".colors button")) == [
+  expect tally_of(tab) == [
     "Chalk 3,840", "Coral 5,120", "Saffron 5,760", "Jade 7,040", "Cobalt 7,680", "Orchid 7,680",
     "Plum 26,880", "Slate 32,000",
   ]
@@ -238,18 +238,18 @@ test "the tally counts each color, and choosing one dims the rest" {
 test "each color's count lasts through a throw, a replay, an undo and a visit to the challenge" {
   set_time_limit(240s)
   tab = open_page()
-  counts = tab.texts(css(".colors button"))
+  counts = tally_of(tab)
   touch(tab, 320.0, 160.0)
   for label in ["Replay", "Undo", "Challenge"] {
     wait(300ms)
-    expect tab.texts(css(".colors button")) == counts
+    expect tally_of(tab) == counts
     click(tab, label)
   }
 
   // A first round has chalk, clay and slate, and a color for each of its three craters.
-  expect (counts.size, tab.count(css(".colors button"))) == (8, 6)
+  expect (counts.size, tally_of(tab).size) == (8, 6)
   click(tab, "Throw")
-  expect tab.texts(css(".colors button")) == counts
+  expect tally_of(tab) == counts
   wait(1200ms)
   look(tab, () => {
     expect [143.0, 136.0, 128.0].map(y => hue_at(tab, 320.0, y)) == [:red, :yellow, :green]
@@ -308,7 +308,7 @@ test "a level stroke in a new color paints one thin layer, on a laptop's screen"
   tab.point_at(css("canvas"), 300.0, 500.0)
   tab.pointer_up()
   wait(50ms)
-  expect tab.texts(css(".colors button")).filter(it => it.starts_with("Clay")) == ["Clay 1,920"]
+  expect tally_of(tab).filter(it => it.starts_with("Clay")) == ["Clay 1,920"]
 }
 
 test "zooming in thickens the layers, and a pinch throws no stone" {
@@ -381,7 +381,7 @@ test "a pupil who reads the picture is marked right, and one who reads it upside
   })
 
   expect tab.texts(css(".prompt")) == ["Which crater is older?"]
-  expect tab.texts(css("[role=tabpanel] > button")) == ["Crater A", "Crater B"]
+  expect choices(tab) == ["Crater A", "Crater B"]
   click(tab, if is_left_older[0] { "Crater A" } else { "Crater B" })
   expect tab.texts(css(".prompt")) == ["Right! Orchid lies on saffron in the frame, so B is older."]
   click(tab, "Show all")
@@ -457,9 +457,9 @@ test "at any width, the tank stays put whatever the tally says" {
   click(tab, "Paint with clay")
   with_eight_colors = canvas_heights(tab)
   touch(tab, 320.0, 60.0)
-  expect tab.count(css(".colors button")) == 9 and canvas_heights(tab) == with_eight_colors
+  expect tally_of(tab).size == 9 and canvas_heights(tab) == with_eight_colors
   click(tab, "Pinstripes")
-  expect tab.count(css(".colors button")) == 3 and canvas_heights(tab) == with_eight_colors
+  expect tally_of(tab).size == 3 and canvas_heights(tab) == with_eight_colors
 }
 
 test "a falling stone is drawn on its way down" {
@@ -519,9 +519,9 @@ test "a pinch keeps the journey that's on show, and paints nothing" {
   expect tab.texts(css(".caption strong")) == ["Jade grain, from 21 mm down"]
 
   click(tab, "Paint")
-  counts = tab.texts(css(".colors button"))
+  counts = tally_of(tab)
   pinch(tab, 60.0)
-  expect tab.texts(css(".colors button")) == counts
+  expect tally_of(tab) == counts
 }
 
 test "a stone can be dropped with only the keyboard" {
@@ -599,15 +599,15 @@ test "the crosshair pans at the window's edge, and Escape takes back a stroke" {
 
   click(tab, "Paint")
   tab.focus(css("canvas"))
-  counts = tab.texts(css(".colors button"))
+  counts = tally_of(tab)
   tab.key_down("enter")
   for _ in 0..20 { tab.press("down") }
   wait(50ms)
-  expect tab.texts(css(".colors button")) != counts
+  expect tally_of(tab) != counts
   tab.press("escape")
   tab.key_up("enter")
   wait(50ms)
-  expect tab.texts(css(".colors button")) == counts
+  expect tally_of(tab) == counts
 }
 
 // It covers all of Rainbow's cobalt.
@@ -620,7 +620,7 @@ fn paint_coral_band(tab: BrowserTab) {
 }
 
 fn coral_and_cobalt(tab: BrowserTab) -> List<Text> {
-  tab.texts(css(".colors button")).filter(it => it.starts_with("Co"))
+  tally_of(tab).filter(it => it.starts_with("Co"))
 }
 
 test "Paint's Undo takes back a pattern, and then the stroke that it replaced" {
@@ -647,14 +647,29 @@ fn reload(tab: BrowserTab) {
   wait(50ms)
 }
 
-// Takes the left-hand answer to each question, after running `check`.
-fn play_round(tab: BrowserTab, check: fn()) {
-  expect becomes_true(60s, () => tab.is_visible("Which crater is older?"))
+// Gives an answer and goes on, and returns what the page said of it.
+fn answer(tab: BrowserTab, choice: Str) -> ignorable Text {
+  click(tab, choice)
+  verdict = prompt(tab)
+  click(tab, "Go on")
+  verdict
+}
+
+fn check_nothing() {}
+
+// Takes the left-hand answer to each question, after running `check`. Returns all that the round
+// showed, from its first question to its end.
+fn play_round(tab: BrowserTab, check: fn() = check_nothing) -> ignorable List<Text> {
+  wait_for_question(tab)
+  wait(1s)  // The letters appear as the curtain rises.
+  var lines = tally_of(tab)
   while not tab.is_visible("Next round") {
     check()
-    click(tab, tab.texts(css("[role=tabpanel] > button"))[0])
-    click(tab, "Go on")
+    lines += choices(tab)
+    lines.push(answer(tab, choices(tab)[0]))
   }
+
+  lines + tab.texts(css(".prompt, .letter"))
 }
 
 test "a painting outlasts a challenge and a reload, unless what's kept is damaged" {
@@ -663,7 +678,7 @@ test "a painting outlasts a challenge and a reload, unless what's kept is damage
   click(tab, "Paint")
   paint_coral_band(tab)
   click(tab, "Challenge")
-  play_round(tab, () => {})
+  play_round(tab)
   reload(tab)
   expect coral_and_cobalt(tab) == ["Coral 19,840"]
   expect tab.is_disabled("Smooth") and tab.is_disabled("Undo")
@@ -794,7 +809,7 @@ test "in rounds 1 to 3, each letter that a question offers is in the window" {
     play_round(tab, () => {
       wait(3s)
       canvas = tab.bounding_box(css("canvas"))
-      for choice in tab.texts(css("[role=tabpanel] > button")) {
+      for choice in choices(tab) {
         pin = tab.bounding_box(css(".letter", text: choice.replace("Crater ", "")))
         expect 0.0 < pin.x < canvas.width - pin.width
         expect 0.0 < pin.y - canvas.y < canvas.height - pin.height
@@ -1010,9 +1025,7 @@ test "a link plays on a phone as the class challenge, and leaves Throw and Set a
     expect choices(tab) == offered.words().list().map(letter => "Crater {letter}")
     wait(2s)
     expect_ruler_in_sight(tab)
-    click(tab, "Crater B")
-    expect tab.has_text(css(".prompt"), "Right!")
-    click(tab, "Go on")
+    expect answer(tab, "Crater B").starts_with("Right!")
   }
 
   expect tab.is_visible("You read 3 of 3 right. The stones fell in the order B, C, A.")
@@ -1024,38 +1037,23 @@ test "a link plays on a phone as the class challenge, and leaves Throw and Set a
   expect tab.count(css(".letter")) == 0
 }
 
-// All that a round shows, from its first question to its end, for one who takes the left answer.
-fn transcript(tab: BrowserTab) -> List<Text> {
-  wait_for_question(tab)
-  wait(1s)  // The letters appear as the curtain rises.
-  var lines = tally_of(tab)
-  while not tab.is_visible("Next round") {
-    lines += choices(tab)
-    click(tab, choices(tab)[0])
-    lines += tab.texts(css(".prompt"))
-    click(tab, "Go on")
-  }
-
-  lines + tab.texts(css(".prompt, .letter"))
-}
-
 test "a random round's link gives the same round, and another link can follow it in that tab" {
   set_time_limit(480s)
   sender = open_page()
   click(sender, "Challenge")
   for _ in 1..=2 {
-    play_round(sender, () => {})
+    play_round(sender)
     click(sender, "Next round")
   }
 
-  sent = transcript(sender)
+  sent = play_round(sender)
   expect sender.texts(css(".progress")) == ["Round 3"] and sender.count(css(".letter")) == 5
   click(sender, "Copy link")
   code = (sender.copied() else "").cut('#').1 else panic("no code")
   sender.close()
 
   tab = open_page(browser: "pupil", address: "/#{code}")
-  expect transcript(tab) == sent
+  expect play_round(tab) == sent
   click(tab, "Next round")
   wait_for_question(tab)
   wait(1s)
@@ -1064,7 +1062,7 @@ test "a random round's link gives the same round, and another link can follow it
 
   tab.visit("/#{first_code}")
   wait(50ms)
-  expect transcript(tab).has("You read 1 of 3 right. The stones fell in the order B, C, A.")
+  expect play_round(tab).has("You read 1 of 3 right. The stones fell in the order B, C, A.")
   expect tally_of(tab) == first_tally
 }
 
@@ -1165,7 +1163,7 @@ fn answer_pairs(tab: BrowserTab, letters: Str) {
   wait_for_question(tab)
   for letter in letters.words() {
     expect prompt(tab) == "Which crater is older?"
-    for label in ["Crater {letter}", "Go on"] { click(tab, label) }
+    answer(tab, "Crater {letter}")
   }
 }
 
@@ -1264,7 +1262,7 @@ test "a random round ends by asking for the oldest, and its link asks the same i
   var sent = List<Text>()
   while not sent.any(line => line.ends_with("in the order A, B, C.")) {
     for label in ["Throw", "Challenge"] { click(sender, label) }
-    sent = transcript(sender)
+    sent = play_round(sender)
   }
 
   expect sent.filter(line => line.starts_with("Crater ")).join(" ").replace("Crater ", "")
@@ -1274,7 +1272,7 @@ test "a random round ends by asking for the oldest, and its link asks the same i
   click(sender, "Copy link")
   code = (sender.copied() else "").cut('#').1 else panic("no code")
   sender.close()
-  expect transcript(open_page(browser: "pupil", address: "/#{code}")) == sent
+  expect play_round(open_page(browser: "pupil", address: "/#{code}")) == sent
 }
 
 test "on a phone, the last question's five buttons, five letters and ruler are all in sight" {
@@ -1367,7 +1365,7 @@ test "on a phone, no words cover a question's craters, before or after a grain i
     expect_words_clear(tab, terrain)
     touch_blanket(tab, terrain)
     expect_words_clear(tab, terrain)
-    for label in ["Crater {letter}", "Go on"] { click(tab, label) }
+    answer(tab, "Crater {letter}")
   }
 
   expect prompt(tab).starts_with("You read 5 of 5 right.")
@@ -1437,18 +1435,14 @@ test "in any window, no words cover a round's letters, ruler or sand, from its f
   terrain = terrain_of(code)
   tab = open_page(address: "/#{code}")
   tab.set_frame_rate(20)
-  wait_for_question(tab)
-  while not tab.is_visible("Next round") {
+  play_round(tab, () => {
     for (width, height) in some_windows(seed * 10 + tab.count(css(".right, .wrong"))) {
       // Coming back to the question has the page choose its view for this window.
       tab.resize(width, height)
       for label in ["Paint", "Challenge"] { click(tab, label) }
       expect_words_clear_through_touch(tab, terrain)
     }
-
-    click(tab, choices(tab)[0])
-    click(tab, "Go on")
-  }
+  })
 }
 
 test "in any window, no words cover a plan or its try, even beside a long answer key" {
@@ -1492,7 +1486,7 @@ test "no words cover the letters when a link that can't be copied crowds a low w
   click(tab, "Copy link")
   expect tab.is_visible("Link")
   expect_words_clear_through_touch(tab, terrain)
-  for label in ["Crater A", "Go on"] { click(tab, label) }
+  answer(tab, "Crater A")
   expect_words_clear(tab, level_terrain(terrain.middles))
 }
 
