@@ -1,8 +1,5 @@
 import random
-import test_tabs {
-  BoundingBox, BrowserTab, TestColor, becomes_true, css, open_blank_tab, open_tab, wait,
-}
-import ./camera { Camera }
+import test_tabs { BoundingBox, BrowserTab, becomes_true, css, open_tab, wait }
 import ./codes {
   first_code, five_code, high_code, long_key_code, one_pair_code, right_to_left_code,
   unsettled_code,
@@ -10,85 +7,16 @@ import ./codes {
 import ./helpers { tank_after, tank_with }
 import ./journey { Journey }
 import ./link { Link }
-import ./places { Point, point }
+import ./page/browsing {
+  Hue, NoClipboard, answer, answer_pairs, choices, click, color_at, coral_and_cobalt,
+  expect_ruler_in_sight, first_tally, hover, hue_at, hues_up, letter_places, look, marks, open_mode,
+  open_page, pinch, pixel_of, place, play_round, press_and_slip, prompt, reload, tally_of, touch,
+  try_it, wait_for_pattern, wait_for_question,
+}
+import ./places { point }
 import ./stone { Stone }
 
 with test_tabs
-
-// At this width a pixel is a millimeter, and the tank's left wall is 26 pixels in.
-fn open_page(
-  width: Int = 692,
-  height: Int = 560,
-  has_demo: Bool = false,
-  browser: Str = "tab",
-  address: Str = "/",
-) -> BrowserTab {
-  tab = open_blank_tab(browser: browser)
-  tab.add_gpu()
-  tab.resize(width, height)
-  tab.visit(address)
-  tab.set_gpu_drawing(false)
-  wait(50ms)
-  if not has_demo and address == "/" { click(tab, "Demo") }
-  tab
-}
-
-// Drawing in software is slow, so it's only turned on while `check` runs.
-fn look(tab: BrowserTab, check: fn()) {
-  tab.set_gpu_drawing(true)
-  wait(35ms)
-  check()
-  tab.set_gpu_drawing(false)
-}
-
-// The pixel of the canvas that shows a place in the tank, whose floor is 14 pixels up.
-fn pixel_of(tab: BrowserTab, x: F64, y: F64) -> (F64, F64) {
-  (x + 26.0, tab.bounding_box(css("canvas")).height - 14.0 - y)
-}
-
-// The page answers a click on its next frame.
-fn click(tab: BrowserTab, label: Str) {
-  tab.click(label)
-  wait(50ms)
-}
-
-fn hover(tab: BrowserTab, x: F64, y: F64) {
-  (across, down) = pixel_of(tab, x, y)
-  tab.point_at(css("canvas"), across, down)
-}
-
-fn touch(tab: BrowserTab, x: F64, y: F64) {
-  hover(tab, x, y)
-  tab.pointer_down()
-  tab.pointer_up()
-  wait(50ms)
-}
-
-fn color_at(tab: BrowserTab, x: F64, y: F64) -> TestColor {
-  (across, down) = pixel_of(tab, x, y)
-  tab.color_at(css("canvas"), across, down)
-}
-
-type Hue = dark | gray | white | red | yellow | green | blue | purple
-
-// What a person would call the color at a place in the tank.
-fn hue_at(tab: BrowserTab, x: F64, y: F64) -> Hue {
-  TestColor { r, g, b, .. } = color_at(tab, x, y)
-  (most, least) = (max(r, max(g, b)), min(r, min(g, b)))
-  if r < 62 and g < 62 and b < 90 { return :dark }
-  if (most - least) * 10 < most * 3 {
-    return if most > 180 { :white } else { :gray }
-  }
-
-  if g == most { return :green }
-  if g == least and b > g + 25 { return :purple }
-  if b == most { return :blue }
-  if g - b > r - g { :yellow } else { :red }
-}
-
-fn hues_up(tab: BrowserTab, x: F64, from: Int, to: Int) -> List<Hue> {
-  List.filled_by(to - from, step => hue_at(tab, x, F64(from + step)))
-}
 
 test "the bed is drawn in its layers" {
   set_time_limit(120s)
@@ -500,17 +428,6 @@ test "the arrow keys pass through Paint on the way to the challenge, and the cra
   expect not tab.is_disabled("Smooth") and not tab.is_disabled("Replay")
 }
 
-fn pinch(tab: BrowserTab, y: F64) {
-  for (finger, x) in [(1, 300.0), (2, 400.0)] {
-    (across, down) = pixel_of(tab, x, y)
-    tab.finger_down(css("canvas"), across, down, finger: finger)
-    wait(50ms)
-  }
-
-  for finger in [1, 2] { tab.finger_up(finger: finger) }
-  wait(50ms)
-}
-
 test "a pinch keeps the journey that's on show, and paints nothing" {
   set_time_limit(120s)
   tab = open_page()
@@ -619,10 +536,6 @@ fn paint_coral_band(tab: BrowserTab) {
   wait(50ms)
 }
 
-fn coral_and_cobalt(tab: BrowserTab) -> List<Text> {
-  tally_of(tab).filter(it => it.starts_with("Co"))
-}
-
 test "Paint's Undo takes back a pattern, and then the stroke that it replaced" {
   set_time_limit(120s)
   tab = open_page()
@@ -638,38 +551,6 @@ test "Paint's Undo takes back a pattern, and then the stroke that it replaced" {
   look(tab, () => expect hue_at(tab, 320.0, 118.0) == :red)
   click(tab, "Undo")
   expect coral_and_cobalt(tab) == ["Coral 5,120", "Cobalt 7,680"] and tab.is_disabled("Undo")
-}
-
-// The demo starts again with the page, but waits most of a second before it throws.
-fn reload(tab: BrowserTab) {
-  tab.reload()
-  tab.set_gpu_drawing(false)
-  wait(50ms)
-}
-
-// Gives an answer and goes on, and returns what the page said of it.
-fn answer(tab: BrowserTab, choice: Str) -> ignorable Text {
-  click(tab, choice)
-  verdict = prompt(tab)
-  click(tab, "Go on")
-  verdict
-}
-
-fn check_nothing() {}
-
-// Takes the left-hand answer to each question, after running `check`. Returns all that the round
-// showed, from its first question to its end.
-fn play_round(tab: BrowserTab, check: fn() = check_nothing) -> ignorable List<Text> {
-  wait_for_question(tab)
-  wait(1s)  // The letters appear as the curtain rises.
-  var lines = tally_of(tab)
-  while not tab.is_visible("Next round") {
-    check()
-    lines += choices(tab)
-    lines.push(answer(tab, choices(tab)[0]))
-  }
-
-  lines + tab.texts(css(".prompt, .letter"))
 }
 
 test "a painting outlasts a challenge and a reload, unless what's kept is damaged" {
@@ -693,8 +574,6 @@ test "a painting outlasts a challenge and a reload, unless what's kept is damage
     expect coral_and_cobalt(tab) == ["Coral 5,120", "Cobalt 7,680"]
   }
 }
-
-fn tally_of(tab: BrowserTab) -> List<Text> { tab.texts(css(".colors button")) }
 
 // It asks a second tab, so that the first can go on.
 fn kept_tally() -> List<Text> {
@@ -730,13 +609,6 @@ test "whatever is done under Paint, a new page opens on the layers that it left"
     click(tab, "Paint")
     expect kept_tally() == tally_of(tab)
   }
-}
-
-// The demo pours its next pattern after five stones, which takes under a minute.
-fn wait_for_pattern(tab: BrowserTab, coral: Str) {
-  tab.set_frame_rate(20)
-  expect becomes_true(90s, () => tab.is_visible(coral))
-  tab.set_frame_rate(60)
 }
 
 test "the demo's pattern isn't kept" {
@@ -820,15 +692,6 @@ test "in rounds 1 to 3, each letter that a question offers is in the window" {
   }
 }
 
-fn place(tab: BrowserTab, span: Str, middles: [Int]) {
-  click(tab, span)
-  for middle in middles { touch(tab, F64(middle), 140.0) }
-}
-
-const first_tally: List<Text> = [
-  "Chalk 640", "Coral 2,800", "Saffron 2,800", "Jade 2,800", "Clay 14,292", "Slate 72,668",
-]
-
 test "Set shows each crater's pocket and turn, which outlast a change of tab but not a reload" {
   set_time_limit(120s)
   tab = open_page()
@@ -864,10 +727,6 @@ test "Set says why it refuses a change" {
   expect letter_places(tab) == [190.0, 320.0, 560.0]
   click(tab, "Undo")
   expect letter_places(tab) == [190.0, 320.0]
-}
-
-fn letter_places(tab: BrowserTab) -> List<F64> {
-  tab.bounding_boxes(css(".letter")).map(box => (box.x + box.width / 2.0 - 26.0).round())
 }
 
 test "a finger places a crater and drags it, and a pinch does neither" {
@@ -908,17 +767,6 @@ test "a plan can be made and changed with only the keyboard" {
   tab.press_in("Remove", "enter")
   wait(50ms)
   expect letter_places(tab) == [210.0] and tab.is_disabled("Remove")
-}
-
-// Returns the lines of the answer key.
-fn try_it(tab: BrowserTab) -> List<Text> {
-  click(tab, "Try it")
-  expect tab.is_visible("The stones are falling…")
-  tab.set_frame_rate(20)
-  expect becomes_true(60s, () => tab.count(css(".answers li")) > 0)
-  tab.set_frame_rate(60)
-  wait(50ms)
-  tab.texts(css(".answers li"))
 }
 
 test "a try gives the answer key and a link, and a change gives others until it's undone" {
@@ -973,12 +821,6 @@ test "the answer key says why two neighbors aren't asked about" {
   expect tab.count(css(".share")) == 0
 }
 
-type NoClipboard {}
-
-NoClipboard is Copying {
-  fn write(self, _text: Str) -> Copying.write { :refused }
-}
-
 test "if the browser won't copy a round's link, it's shown to be copied by hand"
     with Copying = NoClipboard {} {
   set_time_limit(240s)
@@ -991,24 +833,6 @@ test "if the browser won't copy a round's link, it's shown to be copied by hand"
   expect tab.is_visible("This browser won't copy the link. Select it, and copy it by hand.")
   expect Link.read(tab.value("Link").cut('#').1 else "")?.secret.craters.size == 3
 }
-
-fn wait_for_question(tab: BrowserTab) {
-  expect becomes_true(60s, () => tab.is_visible("Which crater is older?"))
-}
-
-fn choices(tab: BrowserTab) -> List<Text> { tab.texts(css("[role=tabpanel] > button")) }
-
-// A + for each right answer, a - for each wrong one, and a dot for each that's still to come.
-fn marks(tab: BrowserTab) -> Text {
-  List
-    .filled_by(tab.count(css(".progress i")), at => {
-      if tab.count(css(".progress i:nth-of-type({at + 1}).right")) == 1 { return "+" }
-      if tab.count(css(".progress i:nth-of-type({at + 1}).wrong")) == 1 { "-" } else { "." }
-    })
-    .join("")
-}
-
-fn open_mode(tab: BrowserTab) -> Text { tab.texts(css("[aria-selected=true]"))[0] }
 
 test "a link plays on a phone as the class challenge, and leaves Throw and Set alone" {
   set_time_limit(240s)
@@ -1102,17 +926,6 @@ test "a class challenge keeps its marks through a throw in another tab, but not 
   expect choices(tab) == ["Crater A", "Crater B"] and tab.count(css(".progress .wrong")) == 0
 }
 
-fn expect_ruler_in_sight(tab: BrowserTab) {
-  (numbers, canvas) = (tab.bounding_boxes(css(".ruler")), tab.bounding_box(css("canvas")))
-  expect numbers.size >= 3 and tab.texts(css(".ruler"))[0].ends_with(" mm")
-  others = tab.bounding_boxes(css("button, hgroup, .caption"))
-  for box in numbers {
-    expect 0.0 <= box.x < canvas.width - box.width
-    expect 0.0 <= box.y - canvas.y <= canvas.height - box.height
-    expect not others.any(other => other.overlaps(box))
-  }
-}
-
 test "the ruler is in sight, in millimeters and clear of the buttons, at every zoom" {
   set_time_limit(240s)
   (width, height) = each((1280, 720), (390, 844), (800, 390))
@@ -1154,17 +967,6 @@ test "a link that's put into a teacher's own tab opens each time, and leaves the
 
   click(tab, "Throw")
   expect not tab.is_disabled("Undo") and not tab.is_disabled("Replay")
-}
-
-fn prompt(tab: BrowserTab) -> Text { tab.texts(css(".prompt"))[0] }
-
-// Gives these answers to a round's pairs, and goes on from each.
-fn answer_pairs(tab: BrowserTab, letters: Str) {
-  wait_for_question(tab)
-  for letter in letters.words() {
-    expect prompt(tab) == "Which crater is older?"
-    answer(tab, "Crater {letter}")
-  }
 }
 
 test "the last question has a button for each crater, a mark of its own and a place in the score" {
@@ -1369,19 +1171,6 @@ test "on a phone, no words cover a question's craters, before or after a grain i
   }
 
   expect prompt(tab).starts_with("You read 5 of 5 right.")
-}
-
-// Presses a place in the whole tank's view, in any window, and slips to the right before letting
-// go.
-fn press_and_slip(tab: BrowserTab, place: Point, pixels: F64 = 0.0) {
-  canvas = tab.bounding_box(css("canvas"))
-  var whole = Camera()
-  whole.resize(canvas.width.round(), canvas.height.round())
-  at = whole.to_window(place)
-  tab.finger_down(css("canvas"), at.x, at.y)
-  tab.finger_move(css("canvas"), at.x + pixels, at.y)
-  tab.finger_up()
-  wait(50ms)
 }
 
 test "on a phone held sideways, neither the hint nor a refusal covers a plan's letters" {
