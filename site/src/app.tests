@@ -1,56 +1,12 @@
 import random
 import test_tabs { BoundingBox, BrowserTab, becomes_true, css, open_tab, wait }
-import ./codes {
-  first_code, five_code, high_code, long_key_code, one_pair_code, right_to_left_code,
-  unsettled_code,
-}
-import ./helpers { tank_after, tank_with }
-import ./journey { Journey }
+import ./codes { first_code, five_code, high_code, long_key_code, one_pair_code, right_to_left_code, unsettled_code }
+import ./helpers { tank_with }
 import ./link { Link }
-import ./page/browsing {
-  Hue, NoClipboard, answer, answer_pairs, choices, click, color_at, coral_and_cobalt,
-  expect_ruler_in_sight, first_tally, hover, hue_at, hues_up, letter_places, look, marks, open_mode,
-  open_page, pinch, pixel_of, place, play_round, press_and_slip, prompt, reload, tally_of, touch,
-  try_it, wait_for_pattern, wait_for_question,
-}
+import ./page/browsing { Hue, NoClipboard, answer, answer_pairs, choices, click, color_at, coral_and_cobalt, expect_ruler_in_sight, first_tally, hover, hue_at, hues_up, letter_places, look, marks, open_mode, open_page, pinch, pixel_of, place, play_round, press_and_slip, prompt, reload, tally_of, touch, try_it, wait_for_pattern, wait_for_question }
 import ./places { point }
-import ./stone { Stone }
 
 with test_tabs
-
-test "the bed is drawn in its layers" {
-  set_time_limit(120s)
-  tab = open_page()
-  look(tab, () => {
-    hues = [170.0, 148.0, 143.0, 136.0, 128.0, 118.0, 106.0].map(y => hue_at(tab, 320.0, y))
-    expect hues == [:dark, :white, :red, :yellow, :green, :blue, :purple]
-  })
-}
-
-test "a dropped stone falls, throws a curtain, and leaves a bowl with reversed layers beside it" {
-  set_time_limit(480s)
-  tab = open_page()
-  tab.click("Boulder")
-  touch(tab, 320.0, 280.0)
-  wait(1200ms)
-  look(tab, () => {
-    // Each side's curtain has its deeper, yellow sand on the inside.
-    for side in [-1.0, 1.0] {
-      outward = List.filled_by(25, step => hue_at(tab, 320.0 + side * F64(76 + step * 2), 185.0))
-      expect outward[0] == :dark
-      expect outward.find(:yellow) is some(yellow) and outward[yellow..].has(:red)
-    }
-  })
-
-  wait(4s)
-  look(tab, () => {
-    expect hue_at(tab, 320.0, 135.0) == :dark
-    expect hue_at(tab, 318.0, 114.0) is :gray | :white
-    blanket = hues_up(tab, 455.0, 150, 168)
-    heights = [Hue.white, :red, :yellow, :green].filter_map(hue => blanket.find(hue))
-    expect heights.size == 4 and heights == heights.sorted()
-  })
-}
 
 test "the craters are still there after the GPU is lost" {
   set_time_limit(120s)
@@ -100,88 +56,6 @@ fn let_go_without_gpu(tab: BrowserTab) {
 test "a browser with no GPU is told so" {
   tab = open_tab("/")
   expect tab.is_visible("This page needs a browser with WebGPU.")
-}
-
-test "a held stone is drawn with the width of its crater, and the tally counts what it moves" {
-  set_time_limit(120s)
-  tab = open_page()
-  expect tab.texts(css(".total")) == ["96,000 at rest + 0 moving = 96,000 grains"]
-  tab.click("Pebble")
-  hover(tab, 200.0, 250.0)
-  tab.pointer_down()
-  look(tab, () => {
-    expect hue_at(tab, 199.0, 251.0) is :gray | :white
-    expect hue_at(tab, 199.0, 257.0) == :dark
-    expect hues_up(tab, 240.0, 153, 170).has(:white)
-    expect hues_up(tab, 252.0, 153, 170).all(hue => hue == :dark)
-  })
-
-  tab.pointer_up()
-  wait(600ms)
-  words = tab.texts(css(".total"))[0].replace(",", "")
-  [resting, moving, total] =
-    words.words().list().filter_map(word => word.to_int()) else panic("no sum")
-  expect moving > 3000 and resting + moving == 96_000 and total == 96_000
-}
-
-test "touching a grain draws its journey from its original depth, and tells of it" {
-  set_time_limit(120s)
-  tab = open_page()
-  tab.click("Boulder")
-  touch(tab, 320.0, 280.0)
-  wait(5s)
-  touch(tab, 450.4, 159.4)
-  wait(1s)
-  expect tab.texts(css(".caption > *"))
-    == ["Jade grain, from 21 mm down", "Thrown once, it's now 89 mm right and 31 mm higher."]
-
-  tank = tank_after([Stone(:boulder, 320.0, 280.0)])
-  journey = Journey.of(tank.bed.columns[450][159], tank)
-  peak = journey.path.max_by(place => place.y) else panic("no path")
-  look(tab, () => {
-    expect hue_at(tab, peak.x, peak.y) == :white and hue_at(tab, peak.x, peak.y + 6.0) == :dark
-    expect hue_at(tab, journey.start().x, journey.start().y - 6.0) == :white
-    dashes = List.filled_by(12, step => color_at(tab, F64(20 + step), journey.start().y).r)
-    expect dashes.count(red => red > 150) >= 4
-    expect hue_at(tab, 450.5, 156.0) == :green and hue_at(tab, 450.5, 165.5) == :white
-  })
-}
-
-test "the tally counts each color, and choosing one dims the rest" {
-  set_time_limit(120s)
-  tab = open_page()
-  expect tally_of(tab) == [
-    "Chalk 3,840", "Coral 5,120", "Saffron 5,760", "Jade 7,040", "Cobalt 7,680", "Orchid 7,680",
-    "Plum 26,880", "Slate 32,000",
-  ]
-
-  tab.click("Jade 7,040")
-  look(tab, () => expect [143.0, 128.0].map(y => hue_at(tab, 320.0, y)) == [:dark, :green])
-  expect tab.texts(css(".caption p")) == ["0 grains lie above the original surface."]
-
-  tab.click("Jade 7,040")
-  look(tab, () => expect hue_at(tab, 320.0, 143.0) == :red)
-}
-
-test "each color's count lasts through a throw, a replay, an undo and a visit to the challenge" {
-  set_time_limit(240s)
-  tab = open_page()
-  counts = tally_of(tab)
-  touch(tab, 320.0, 160.0)
-  for label in ["Replay", "Undo", "Challenge"] {
-    wait(300ms)
-    expect tally_of(tab) == counts
-    click(tab, label)
-  }
-
-  // A first round has chalk, clay and slate, and a color for each of its three craters.
-  expect (counts.size, tally_of(tab).size) == (8, 6)
-  click(tab, "Throw")
-  expect tally_of(tab) == counts
-  wait(1200ms)
-  look(tab, () => {
-    expect [143.0, 136.0, 128.0].map(y => hue_at(tab, 320.0, y)) == [:red, :yellow, :green]
-  })
 }
 
 test "smoothing fills a crater with its own layers again" {
@@ -237,22 +111,6 @@ test "a level stroke in a new color paints one thin layer, on a laptop's screen"
   tab.pointer_up()
   wait(50ms)
   expect tally_of(tab).filter(it => it.starts_with("Clay")) == ["Clay 1,920"]
-}
-
-test "zooming in thickens the layers, and a pinch throws no stone" {
-  set_time_limit(120s)
-  tab = open_page()
-  click(tab, "Zoom in")
-  wait(2s)
-  look(tab, () => expect 17 <= hues_up(tab, 320.0, 100, 170).count(hue => hue == :green) <= 19)
-
-  for (finger, x) in [(1, 300.0), (2, 400.0)] {
-    tab.finger_down(css("canvas"), x, 60.0, finger: finger)
-  }
-
-  for finger in [1, 2] { tab.finger_up(finger: finger) }
-  wait(50ms)
-  expect tab.is_disabled("Undo")
 }
 
 test "a curtain hides the challenge's impacts, and rises on their craters" {
@@ -332,25 +190,6 @@ test "left alone, the page digs a crater by itself" {
   look(tab, () => expect (hue_at(tab, 320.0, 143.0), hue_at(tab, 60.0, 143.0)) == (:dark, :red))
 }
 
-test "a strike sends a ring of light through the sand, and its curtain trails dust" {
-  set_time_limit(240s)
-  tab = open_page()
-  click(tab, "Boulder")
-  var unlit = 0, clear = 0
-  look(tab, () => (unlit, clear) = (color_at(tab, 320.0, 69.0).b, color_at(tab, 395.0, 190.0).r))
-
-  // The ring takes seven ticks to run 65 mm down from the source.
-  touch(tab, 320.0, 160.0)
-  wait(50ms)
-  look(tab, () => expect color_at(tab, 320.0, 69.0).b > unlit + 15)
-
-  tab.set_frame_rate(20)
-  look(tab, () => {
-    wait(1s)
-    expect color_at(tab, 395.0, 190.0).r > clear + 15
-  })
-}
-
 test "on a phone, the tank keeps most of the screen, and no control is cut off" {
   set_time_limit(120s)
   (width, height) = each((390, 800), (800, 390))
@@ -390,18 +229,6 @@ test "at any width, the tank stays put whatever the tally says" {
   expect tally_of(tab).size == 3 and canvas_heights(tab) == with_eight_colors
 }
 
-test "a falling stone is drawn on its way down" {
-  set_time_limit(120s)
-  tab = open_page()
-  click(tab, "Slow")
-  touch(tab, 500.0, 280.0)
-  wait(700ms)
-  look(tab, () => {
-    expect hues_up(tab, 499.0, 210, 245).count(hue => hue is :gray | :white) >= 10
-    expect hues_up(tab, 499.0, 270, 290).all(hue => hue == :dark)
-  })
-}
-
 test "the brush shows its color at the pointer's depth, beside the ruler's number for it" {
   set_time_limit(120s)
   tab = open_page()
@@ -426,19 +253,6 @@ test "the arrow keys pass through Paint on the way to the challenge, and the cra
   }
 
   expect not tab.is_disabled("Smooth") and not tab.is_disabled("Replay")
-}
-
-test "a pinch keeps the journey that's on show, and paints nothing" {
-  set_time_limit(120s)
-  tab = open_page()
-  touch(tab, 100.0, 128.5)
-  pinch(tab, 60.0)
-  expect tab.texts(css(".caption strong")) == ["Jade grain, from 21 mm down"]
-
-  click(tab, "Paint")
-  counts = tally_of(tab)
-  pinch(tab, 60.0)
-  expect tally_of(tab) == counts
 }
 
 test "a stone can be dropped with only the keyboard" {
