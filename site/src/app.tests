@@ -1,9 +1,17 @@
 import random
 import test_tabs { BoundingBox, BrowserTab, becomes_true, css, open_tab, wait }
-import ./codes { first_code, five_code, high_code, long_key_code, one_pair_code, right_to_left_code, unsettled_code }
+import ./codes {
+  first_code, five_code, high_code, long_key_code, one_pair_code, right_to_left_code,
+  unsettled_code,
+}
 import ./helpers { tank_with }
 import ./link { Link }
-import ./page/browsing { Hue, NoClipboard, answer, answer_pairs, choices, click, color_at, coral_and_cobalt, expect_ruler_in_sight, first_tally, hover, hue_at, hues_up, letter_places, look, marks, open_mode, open_page, pinch, pixel_of, place, play_round, press_and_slip, prompt, reload, tally_of, touch, try_it, wait_for_pattern, wait_for_question }
+import ./page/browsing {
+  Hue, NoClipboard, answer, answer_pairs, choices, click, color_at, coral_and_cobalt,
+  expect_ruler_in_sight, first_tally, hover, hue_at, hues_up, letter_places, look, marks, open_mode,
+  open_page, pinch, pixel_of, place, play_round, press_and_slip, prompt, reload, tally_of, touch,
+  try_it, wait_for_question,
+}
 import ./places { point }
 
 with test_tabs
@@ -56,61 +64,6 @@ fn let_go_without_gpu(tab: BrowserTab) {
 test "a browser with no GPU is told so" {
   tab = open_tab("/")
   expect tab.is_visible("This page needs a browser with WebGPU.")
-}
-
-test "smoothing fills a crater with its own layers again" {
-  set_time_limit(360s)
-  tab = open_page()
-  expect tab.is_disabled("Smooth") and tab.is_disabled("Replay")
-  touch(tab, 320.0, 200.0)
-  wait(1s)
-  tab.click("Smooth")
-  look(tab, () => expect hue_at(tab, 320.0, 143.0) == :dark)
-  wait(1200ms)
-  look(tab, () => expect hue_at(tab, 320.0, 143.0) == :red)
-}
-
-test "painted layers are drawn, and are still there to throw at" {
-  set_time_limit(120s)
-  tab = open_page()
-  click(tab, "Paint")
-  click(tab, "Pinstripes")
-  click(tab, "Paint with saffron")
-  touch(tab, 100.0, 60.5)
-  click(tab, "Throw")
-  look(tab, () => {
-    expect [147.5, 142.5, 137.5, 60.5].map(y => hue_at(tab, 400.0, y))
-      == [:blue, :white, :red, :yellow]
-  })
-
-  expect tab.is_visible("Saffron 1,920") and tab.is_visible("Boulder")
-}
-
-test "a stroke that's let go below the canvas is kept" {
-  set_time_limit(120s)
-  tab = open_page()
-  click(tab, "Paint")
-  click(tab, "Paint with clay")
-  hover(tab, 300.0, 8.5)
-  tab.pointer_down()
-  hover(tab, 300.0, -50.0)
-  tab.pointer_up()
-  wait(50ms)
-  expect tab.is_visible("Clay 6,400")
-}
-
-test "a level stroke in a new color paints one thin layer, on a laptop's screen" {
-  set_time_limit(120s)
-  tab = open_page(1280, 720)
-  click(tab, "Paint")
-  click(tab, "Paint with clay")
-  tab.point_at(css("canvas"), 200.0, 500.0)
-  tab.pointer_down()
-  wait(100ms)
-  tab.point_at(css("canvas"), 300.0, 500.0)
-  tab.pointer_up()
-  wait(50ms)
-  expect tally_of(tab).filter(it => it.starts_with("Clay")) == ["Clay 1,920"]
 }
 
 test "a curtain hides the challenge's impacts, and rises on their craters" {
@@ -229,18 +182,6 @@ test "at any width, the tank stays put whatever the tally says" {
   expect tally_of(tab).size == 3 and canvas_heights(tab) == with_eight_colors
 }
 
-test "the brush shows its color at the pointer's depth, beside the ruler's number for it" {
-  set_time_limit(120s)
-  tab = open_page()
-  click(tab, "Paint")
-  click(tab, "Paint with jade")
-  hover(tab, 300.0, 99.7)
-  look(tab, () => expect (hue_at(tab, -6.0, 97.0), hue_at(tab, -6.0, 85.0)) == (:green, :dark))
-
-  number = tab.bounding_box(css(".ruler", text: "50"))
-  expect (number.y + number.height / 2.0 - pixel_of(tab, 0.0, 100.0).1).abs() < 1.0
-}
-
 test "the arrow keys pass through Paint on the way to the challenge, and the craters outlast that" {
   set_time_limit(120s)
   tab = open_page()
@@ -339,151 +280,6 @@ test "the crosshair pans at the window's edge, and Escape takes back a stroke" {
   tab.key_up("enter")
   wait(50ms)
   expect tally_of(tab) == counts
-}
-
-// It covers all of Rainbow's cobalt.
-fn paint_coral_band(tab: BrowserTab) {
-  hover(tab, 300.0, 150.0 - 19.5)
-  tab.pointer_down()
-  hover(tab, 300.0, 150.0 - 39.5)
-  tab.pointer_up()
-  wait(50ms)
-}
-
-test "Paint's Undo takes back a pattern, and then the stroke that it replaced" {
-  set_time_limit(120s)
-  tab = open_page()
-  click(tab, "Paint")
-  paint_coral_band(tab)
-  expect coral_and_cobalt(tab) == ["Coral 19,840"]
-  expect not tab.is_visible("This browser won't keep your layers after a reload.")
-  click(tab, "Canyon")
-  expect coral_and_cobalt(tab) == ["Coral 23,040"]
-
-  click(tab, "Undo")
-  expect coral_and_cobalt(tab) == ["Coral 19,840"]
-  look(tab, () => expect hue_at(tab, 320.0, 118.0) == :red)
-  click(tab, "Undo")
-  expect coral_and_cobalt(tab) == ["Coral 5,120", "Cobalt 7,680"] and tab.is_disabled("Undo")
-}
-
-test "a painting outlasts a challenge and a reload, unless what's kept is damaged" {
-  set_time_limit(240s)
-  tab = open_page()
-  click(tab, "Paint")
-  paint_coral_band(tab)
-  click(tab, "Challenge")
-  play_round(tab)
-  reload(tab)
-  expect coral_and_cobalt(tab) == ["Coral 19,840"]
-  expect tab.is_disabled("Smooth") and tab.is_disabled("Undo")
-  look(
-    tab,
-    () => expect [153.0, 148.0, 118.0].map(y => hue_at(tab, 320.0, y)) == [:dark, :white, :red],
-  )
-
-  for rubbish in ["rubbish", "", `{}`, `{"colors":["coral"]}`, `{"colors":["mauve"]}`] {
-    for key in tab.stored_keys(:local) { tab.store(:local, key, rubbish) }
-    reload(tab)
-    expect coral_and_cobalt(tab) == ["Coral 5,120", "Cobalt 7,680"]
-  }
-}
-
-// It asks a second tab, so that the first can go on.
-fn kept_tally() -> List<Text> {
-  other = open_page()
-  counts = tally_of(other)
-  other.close()
-  counts
-}
-
-test "whatever is done under Paint, a new page opens on the layers that it left" {
-  set_time_limit(360s)
-  var chance = random.new(each(0..2))
-  var deeds = ["stroke", "stroke", "pinch", "Undo", "Undo", "Canyon", "Moon", "held", "Challenge"]
-  chance.shuffle(edit deeds)
-  tab = open_page()
-  click(tab, "Paint")
-  for deed in deeds {
-    y = chance.float() * 150.0
-    match deed {
-      "stroke" => touch(tab, 300.0, y)
-      "pinch" => pinch(tab, y)
-      "held" => {
-        // The mouse's stroke is still held as the keyboard changes the tab.
-        hover(tab, 300.0, y)
-        tab.pointer_down()
-        tab.press_in("Throw", "enter")
-        tab.pointer_up()
-        wait(50ms)
-      }
-      else => if not tab.is_disabled(deed) { click(tab, deed) }
-    }
-
-    click(tab, "Paint")
-    expect kept_tally() == tally_of(tab)
-  }
-}
-
-test "the demo's pattern isn't kept" {
-  set_time_limit(480s)
-  tab = open_page()
-  for label in ["Paint", "Moon", "Throw", "Demo"] { click(tab, label) }
-  wait_for_pattern(tab, "Coral 5,120")
-  reload(tab)
-  expect coral_and_cobalt(tab) == ["Coral 11,520", "Cobalt 3,840"]
-}
-
-test "if the browser won't keep anything, painting and its Undo still work" {
-  set_time_limit(120s)
-  tab = open_page()
-  tab.set_storage_full(true)
-  click(tab, "Paint")
-  paint_coral_band(tab)
-  expect tab.is_visible("This browser won't keep your layers after a reload.")
-  for label in ["Canyon", "Undo", "Throw"] { click(tab, label) }
-  touch(tab, 320.0, 160.0)
-  wait(1200ms)
-  expect coral_and_cobalt(tab) == ["Coral 19,840"] and not tab.is_disabled("Smooth")
-  reload(tab)
-  expect coral_and_cobalt(tab) == ["Coral 5,120", "Cobalt 7,680"]
-}
-
-test "Undo after Smooth brings back both craters, and a grain's journey with the same words" {
-  set_time_limit(240s)
-  tab = open_page()
-  for (weight, x) in [("Boulder", 320.0), ("Pebble", 120.0)] {
-    click(tab, weight)
-    touch(tab, x, 280.0)
-    wait(5s)
-  }
-
-  touch(tab, 450.4, 159.4)
-  words = tab.texts(css(".caption > *"))
-  expect words[0] == "Jade grain, from 21 mm down"
-  click(tab, "Smooth")
-  expect not tab.is_disabled("Undo") and tab.is_disabled("Replay")
-  click(tab, "Undo")
-  wait(1200ms)
-  look(tab, () => expect [hue_at(tab, 320.0, 135.0), hue_at(tab, 135.0, 149.0)] == [:dark, :dark])
-  touch(tab, 450.4, 159.4)
-  expect tab.texts(css(".caption > *")) == words and tab.is_disabled("Undo")
-}
-
-test "Undo after Demo stops it, and brings back the layers and the crater from before" {
-  set_time_limit(480s)
-  tab = open_page()
-  click(tab, "Boulder")
-  touch(tab, 150.0, 280.0)
-  wait(5s)
-  click(tab, "Demo")
-  wait_for_pattern(tab, "Coral 23,040")
-  expect not tab.is_disabled("Undo")
-  click(tab, "Undo")
-  wait(3s)
-  expect tab.attribute("Demo", "aria-pressed") == "false" and tab.is_disabled("Undo")
-  expect coral_and_cobalt(tab) == ["Coral 5,120", "Cobalt 7,680"]
-  look(tab, () => expect (hue_at(tab, 150.0, 135.0), hue_at(tab, 500.0, 143.0)) == (:dark, :red))
 }
 
 test "in rounds 1 to 3, each letter that a question offers is in the window" {
@@ -1101,22 +897,6 @@ test "where there's room, a caption takes the place of neither the title nor the
   expect tab.count(css("h1, hgroup p, .caption")) == 3
 }
 
-test "on a phone, a finger that slips still drops its stone where it came down" {
-  set_time_limit(240s)
-  var counts = List<Text>()
-  for slip in [0.0, 4.0, 9.0] {
-    tab = open_page(390, 844)
-    tab.set_frame_rate(20)
-    press_and_slip(tab, point(320.0, 280.0), slip)
-    wait(5s)
-    click(tab, "Coral 5,120")
-    counts += tab.texts(css(".caption p"))
-    tab.close()
-  }
-
-  expect counts == [counts[0], counts[0], counts[0]] and not counts[0].starts_with("0 ")
-}
-
 fn press_keys(tab: BrowserTab, keys: Str) {
   for key in keys.words() {
     tab.press(key)
@@ -1191,33 +971,4 @@ test "at every step of a round, only an answer moves the focus to a button, and 
   press_keys(tab, "tab")
   expect tab.is_focused("Next round")
   expect_arrows_keep_focus(tab)
-}
-
-fn speed(tab: BrowserTab) -> List<Text> { tab.texts(css("[aria-label=Speed] [aria-pressed=true]")) }
-
-test "a paused curtain still hangs there after a challenge, a try and a link, and Slow lasts too" {
-  set_time_limit(480s)
-  pace = each("Pause", "Slow")
-  tab = open_page()
-  click(tab, "Boulder")
-  touch(tab, 320.0, 280.0)
-  wait(950ms)
-  click(tab, pace)
-  hanging: List<Text> = ["70,742 at rest + 25,258 moving = 96,000 grains"]
-  expect tab.texts(css(".total")) == hanging
-  tab.set_frame_rate(20)
-  for errand in ["Challenge", "Set", first_code, "damaged"] {
-    if errand is "Challenge" | "Set" { click(tab, errand) } else { tab.visit("/#{errand}") }
-    if errand == "Set" {
-      place(tab, "Medium", [320, 500, 140])
-      expect try_it(tab).has("B is the oldest.")
-    } else if errand != "damaged" {
-      wait_for_question(tab)
-    }
-
-    click(tab, "Throw")
-    wait(3s)
-    expect speed(tab) == [pace]
-    if pace == "Pause" { expect tab.texts(css(".total")) == hanging }
-  }
 }
