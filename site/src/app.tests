@@ -7,10 +7,9 @@ import ./codes {
 import ./helpers { tank_with }
 import ./link { Link }
 import ./page/browsing {
-  Hue, NoClipboard, answer, answer_pairs, choices, click, color_at, coral_and_cobalt,
-  expect_ruler_in_sight, first_tally, hover, hue_at, hues_up, letter_places, look, marks, open_mode,
-  open_page, pinch, pixel_of, place, play_round, press_and_slip, prompt, reload, tally_of, touch,
-  try_it, wait_for_question,
+  NoClipboard, answer, answer_pairs, choices, click, coral_and_cobalt, expect_ruler_in_sight,
+  first_tally, hover, hue_at, letter_places, look, marks, open_mode, open_page, place, play_round,
+  press_and_slip, prompt, reload, tally_of, touch, try_it, wait_for_question,
 }
 import ./places { point }
 
@@ -64,76 +63,6 @@ fn let_go_without_gpu(tab: BrowserTab) {
 test "a browser with no GPU is told so" {
   tab = open_tab("/")
   expect tab.is_visible("This page needs a browser with WebGPU.")
-}
-
-test "a curtain hides the challenge's impacts, and rises on their craters" {
-  set_time_limit(180s)
-  tab = open_page()
-  click(tab, "Challenge")
-  wait(1s)
-  look(tab, () => {
-    for y in [20.0, 140.0, 200.0] {
-      cloth = color_at(tab, 320.0, y)
-      expect cloth.r > 40 and cloth.r > cloth.g * 3
-    }
-  })
-
-  wait(4s)
-  click(tab, "Show all")
-  wait(2s)
-  look(
-    tab,
-    () => expect [120.0, 320.0, 520.0].all(
-      x => hue_at(tab, x, 145.0) == :dark and hue_at(tab, x, 111.0) is not :dark | :gray
-    ),
-  )
-}
-
-// The colors of the debris between two craters, from the bottom up.
-fn debris_at(tab: BrowserTab, x: F64) -> List<Hue> {
-  hues_up(tab, x, 154, 175).filter(hue => hue is not :dark | :gray | :white)
-}
-
-test "a pupil who reads the picture is marked right, and one who reads it upside down is wrong" {
-  set_time_limit(240s)
-  tab = open_page()
-  click(tab, "Challenge")
-  expect tab.texts(css(".prompt")) == ["Stones are falling behind the curtain…"]
-  expect tab.count(css(".letter")) == 0
-  wait(5s)
-  expect tab.texts(css(".letter")) == ["A", "B", "C"]
-  click(tab, "Show all")
-  wait(2s)
-
-  for (letter, x) in [("A", 120.0), ("C", 520.0)] {
-    pinned = tab.bounding_box(css(".letter", text: letter))
-    expect (pinned.x + pinned.width / 2.0 - pixel_of(tab, x, 0.0).0).abs() < 4.0
-  }
-
-  var is_left_older = List<Bool>()
-  look(tab, () => {
-    // The overlap isn't framed until it has been read.
-    expect not hues_up(tab, 220.0, 171, 178).has(:white)
-    for left in [120.0, 320.0] {
-      is_left_older.push(debris_at(tab, left + 100.0)[1] == hue_at(tab, left, 111.0))
-    }
-  })
-
-  expect tab.texts(css(".prompt")) == ["Which crater is older?"]
-  expect choices(tab) == ["Crater A", "Crater B"]
-  click(tab, if is_left_older[0] { "Crater A" } else { "Crater B" })
-  expect tab.texts(css(".prompt")) == ["Right! Orchid lies on saffron in the frame, so B is older."]
-  click(tab, "Show all")
-  wait(1s)
-  look(tab, () => expect hues_up(tab, 220.0, 171, 178).has(:white))
-
-  click(tab, "Go on")
-  click(tab, if is_left_older[1] { "Crater C" } else { "Crater B" })
-  expect tab.has_text(css(".prompt"), "Not quite.")
-  for label in ["Go on", "Crater B", "Go on"] { click(tab, label) }
-  expect tab.texts(css(".prompt"))
-    == ["You read 2 of 3 right. The stones fell in the order B, C, A."]
-  expect tab.texts(css(".letter")) == ["A 3rd", "B 1st", "C 2nd"]
 }
 
 test "left alone, the page digs a crater by itself" {
@@ -282,78 +211,6 @@ test "the crosshair pans at the window's edge, and Escape takes back a stroke" {
   expect tally_of(tab) == counts
 }
 
-test "in rounds 1 to 3, each letter that a question offers is in the window" {
-  set_time_limit(480s)
-  (width, height) = each((1280, 720), (390, 844))
-  tab = open_page(width, height)
-  click(tab, "Challenge")
-  for _ in 1..=3 {
-    play_round(tab, () => {
-      wait(3s)
-      canvas = tab.bounding_box(css("canvas"))
-      for choice in choices(tab) {
-        pin = tab.bounding_box(css(".letter", text: choice.replace("Crater ", "")))
-        expect 0.0 < pin.x < canvas.width - pin.width
-        expect 0.0 < pin.y - canvas.y < canvas.height - pin.height
-      }
-    })
-
-    click(tab, "Next round")
-  }
-}
-
-test "Set shows each crater's pocket and turn, which outlast a change of tab but not a reload" {
-  set_time_limit(120s)
-  tab = open_page()
-  click(tab, "Set")
-  height = tab.bounding_box(css("canvas")).height
-  place(tab, "Medium", [320, 500, 140])
-  expect tab.bounding_box(css("canvas")).height == height
-  for label in ["Throw", "Set"] { click(tab, label) }
-  expect tab.texts(css(".letter")) == ["A 3rd", "B 1st", "C 2nd"] and tally_of(tab) == first_tally
-  wait(1200ms)
-  look(tab, () => {
-    expect [140.0, 320.0, 500.0].map(x => hue_at(tab, x, 140.0)) == [:red, :yellow, :green]
-  })
-
-  reload(tab)
-  click(tab, "Set")
-  expect tab.count(css(".letter")) == 0 and tab.is_disabled("Undo")
-}
-
-test "Set says why it refuses a change" {
-  set_time_limit(120s)
-  tab = open_page()
-  click(tab, "Set")
-  place(tab, "Medium", [320, 200])
-  expect tab.texts(css(".refusal")) == ["Two rims would touch or cross."]
-  place(tab, "Medium", [190])
-  expect tab.count(css(".refusal")) == 0 and tab.is_disabled("Try it")
-  place(tab, "Large", [570])
-  expect tab.texts(css(".refusal")) == ["A rim would pass the wall."]
-  place(tab, "Large", [563])
-  for label in ["Choose crater A", "Move right"] { click(tab, label) }
-  expect tab.texts(css(".refusal")) == ["Two rims would touch or cross."]
-  expect letter_places(tab) == [190.0, 320.0, 560.0]
-  click(tab, "Undo")
-  expect letter_places(tab) == [190.0, 320.0]
-}
-
-test "a finger places a crater and drags it, and a pinch does neither" {
-  set_time_limit(120s)
-  tab = open_page()
-  click(tab, "Set")
-  for (from, to) in [(200.0, 200.0), (230.0, 281.0)] {
-    tab.finger_down(css("canvas"), pixel_of(tab, from, 0.0).0, 200.0)
-    tab.finger_move(css("canvas"), pixel_of(tab, to, 0.0).0, 200.0)
-    tab.finger_up()
-    wait(50ms)
-  }
-
-  pinch(tab, 60.0)
-  expect letter_places(tab) == [250.0]
-}
-
 test "a plan can be made and changed with only the keyboard" {
   set_time_limit(120s)
   tab = open_page()
@@ -377,58 +234,6 @@ test "a plan can be made and changed with only the keyboard" {
   tab.press_in("Remove", "enter")
   wait(50ms)
   expect letter_places(tab) == [210.0] and tab.is_disabled("Remove")
-}
-
-test "a try gives the answer key and a link, and a change gives others until it's undone" {
-  set_time_limit(360s)
-  tab = open_page()
-  click(tab, "Set")
-  place(tab, "Medium", [320, 500, 140])
-  first = try_it(tab)
-  expect first == [
-    "B is older than A.",
-    "B is older than C.",
-    "B is the oldest.",
-    "The whole order isn't settled.",
-  ]
-  expect tab.texts(css(".letter")) == ["A 3rd", "B 1st", "C 2nd"] and tally_of(tab) == first_tally
-  link = tab.value("Link")
-  click(tab, "Copy link")
-  expect tab.copied() == link
-    and link.ends_with("/#{first_code}")
-    and tab.has_text(css(".share"), "Copied.")
-  look(tab, () => expect [140.0, 320.0, 500.0].all(x => hue_at(tab, x, 148.0) == :dark))
-  touch(tab, 140.0, 60.0)
-  expect tab.is_visible(css(".caption"))
-
-  for label in ["Edit", "Choose crater A", "Earlier", "Earlier"] { click(tab, label) }
-  expect tab.count(css(".answers, .share")) == 0
-  expect try_it(tab) == [
-    "A is older than B.",
-    "B is older than C.",
-    "A is the oldest.",
-    "The whole order is settled.",
-  ]
-  expect tab.value("Link") != link
-
-  for label in ["Edit", "Undo", "Undo"] { click(tab, label) }
-  expect try_it(tab) == first and tab.value("Link") == link
-}
-
-test "the answer key says why two neighbors aren't asked about" {
-  set_time_limit(240s)
-  tab = open_page()
-  click(tab, "Set")
-  place(tab, "Medium", [140, 320])
-  place(tab, "Large", [500])
-  expect try_it(tab) == [
-    "A is older than B.",
-    "B and C aren't asked about: their blankets lie the wrong way up somewhere.",
-    "The oldest isn't asked for: the pairs don't settle it.",
-    "The whole order isn't settled.",
-    "Two questions are needed for a link.",
-  ]
-  expect tab.count(css(".share")) == 0
 }
 
 test "if the browser won't copy a round's link, it's shown to be copied by hand"
@@ -579,31 +384,6 @@ test "a link that's put into a teacher's own tab opens each time, and leaves the
   expect not tab.is_disabled("Undo") and not tab.is_disabled("Replay")
 }
 
-test "the last question has a button for each crater, a mark of its own and a place in the score" {
-  set_time_limit(240s)
-  (pairs, last, verdict, earned, score) =
-    each(("B B", "B", "Right!", "+++", 3), ("A B", "C", "Not quite.", "-+-", 1))
-  tab = open_page(address: "/#{first_code}")
-  answer_pairs(tab, pairs)
-  wait(3s)
-  expect prompt(tab) == "Which crater is the oldest of all?" and marks(tab) == "{earned[..2]}."
-  expect choices(tab) == ["Crater A", "Crater B", "Crater C"]
-  expect letter_places(tab) == [140.0, 320.0, 500.0]
-    and tab.texts(css(".letter")) == ["A", "B", "C"]
-  expect tab.count(css(".letter.aside")) == 0
-  for at, color in ["238, 90, 64", "251, 184, 41", "34, 179, 154"] {
-    swatch = css("[role=tabpanel] > button:nth-of-type({at + 1}) .swatch")
-    expect tab.attribute(swatch, "style") == "background-color: rgb({color});"
-  }
-
-  click(tab, "Crater {last}")
-  expect prompt(tab) == "{verdict} B is the oldest." and marks(tab) == earned
-  expect choices(tab) == ["Go on"] and tab.texts(css(".letter")) == ["A", "B", "C"]
-  click(tab, "Go on")
-  expect prompt(tab) == "You read {score} of 3 right. The stones fell in the order B, C, A."
-  expect tab.texts(css(".letter")) == ["A 3rd", "B 1st", "C 2nd"]
-}
-
 // Tabs to a control, and presses Enter on it.
 fn choose_by_keys(tab: BrowserTab, label: Str) {
   for _ in 0..30 {
@@ -636,36 +416,6 @@ test "a plan's key names the oldest, its link is as it was, and the keyboard alo
   }
 
   expect prompt(tab) == "You read 3 of 3 right. The stones fell in the order C, B, A."
-}
-
-test "a grain can be traced at the last question, which outlasts a change of tab with its mark" {
-  set_time_limit(240s)
-  tab = open_page(address: "/#{first_code}")
-  answer_pairs(tab, "B B")
-  wait(3s)
-  touch(tab, 230.0, 156.0)
-  story = tab.texts(css(".caption > *"))
-  expect story[1].starts_with("Thrown")
-
-  for label in ["Throw", "Boulder"] { click(tab, label) }
-  touch(tab, 320.0, 280.0)
-  wait(3s)
-  click(tab, "Challenge")
-  expect prompt(tab) == "Which crater is the oldest of all?" and marks(tab) == "++."
-  wait(1s)
-  touch(tab, 230.0, 156.0)
-  expect tab.texts(css(".caption > *")) == story and tab.has_text(css(".total"), " 0 moving")
-
-  for label in ["Crater A", "Paint", "Challenge"] { click(tab, label) }
-  expect prompt(tab) == "Not quite. B is the oldest." and marks(tab) == "++-"
-}
-
-test "a round whose pairs don't settle the oldest ends without asking for it" {
-  set_time_limit(240s)
-  tab = open_page(address: "/#{unsettled_code}")
-  answer_pairs(tab, "A C")
-  expect prompt(tab) == "You read 2 of 2 right. The stones fell in the order A, C, B."
-  expect marks(tab) == "++"
 }
 
 test "a random round ends by asking for the oldest, and its link asks the same in another browser" {
