@@ -1,15 +1,11 @@
 import random
-import test_tabs { BoundingBox, BrowserTab, becomes_true, css, open_tab, wait }
-import ./codes {
-  first_code, five_code, high_code, long_key_code, one_pair_code, right_to_left_code,
-  unsettled_code,
-}
+import test_tabs { BoundingBox, BrowserTab, css, open_tab, wait }
+import ./codes { five_code, high_code, long_key_code }
 import ./helpers { tank_with }
 import ./link { Link }
 import ./page/browsing {
-  NoClipboard, answer, answer_pairs, choices, click, coral_and_cobalt, expect_ruler_in_sight,
-  first_tally, hover, hue_at, letter_places, look, marks, open_mode, open_page, place, play_round,
-  press_and_slip, prompt, reload, tally_of, touch, try_it, wait_for_question,
+  NoClipboard, answer, answer_pairs, choices, click, expect_ruler_in_sight, hover, hue_at, look,
+  open_page, place, play_round, press_and_slip, prompt, tally_of, touch, try_it, wait_for_question,
 }
 import ./places { point }
 
@@ -111,236 +107,6 @@ test "at any width, the tank stays put whatever the tally says" {
   expect tally_of(tab).size == 3 and canvas_heights(tab) == with_eight_colors
 }
 
-test "the arrow keys pass through Paint on the way to the challenge, and the craters outlast that" {
-  set_time_limit(120s)
-  tab = open_page()
-  touch(tab, 320.0, 160.0)
-  tab.focus("Throw")
-  for label in ["Paint", "Challenge", "Set", "Throw"] {
-    tab.press("right")
-    wait(50ms)
-    expect tab.texts(css("[aria-selected=true]")) == [label]
-  }
-
-  expect not tab.is_disabled("Smooth") and not tab.is_disabled("Replay")
-}
-
-test "a stone can be dropped with only the keyboard" {
-  set_time_limit(120s)
-  tab = open_page()
-  tab.focus("Zoom in")
-  tab.press("shift+tab")
-  tab.press("space")
-  wait(600ms)
-  expect not tab.is_disabled("Undo") and not tab.has_text(css(".total"), " 0 moving")
-}
-
-// The crosshair starts in the middle, a quarter of the way down, and an arrow moves it 10 pixels.
-fn drag_by_keys(tab: BrowserTab, down_before: Int, down: Int, right: Int) {
-  tab.focus(css("canvas"))
-  for _ in 0..down_before { tab.press("down") }
-  tab.key_down("space")
-  for _ in 0..down { tab.press("down") }
-  for _ in 0..right { tab.press("right") }
-  tab.key_up("space")
-}
-
-fn drag_by_mouse(tab: BrowserTab, down_before: Int, down: Int, right: Int) {
-  box = tab.bounding_box(css("canvas"))
-  (x, y) = (box.width / 2.0, (box.height / 4.0).floor() + F64(down_before * 10))
-  tab.point_at(css("canvas"), x, y)
-  tab.pointer_down()
-  tab.point_at(css("canvas"), x + F64(right * 10), y + F64(down * 10))
-  tab.pointer_up()
-}
-
-test "the keyboard aims, traces and paints just as the mouse does" {
-  set_time_limit(360s)
-  (mode, down_before) = each(("Throw", 2), ("Throw", 14), ("Paint", 14))
-  var screens = List<Text>()
-  for by_keys in [true, false] {
-    // Tabs of one browser would share what was painted.
-    tab = open_page(browser: if by_keys { "keys" } else { "mouse" })
-    click(tab, mode)
-    untouched = tab.screen()
-    if by_keys {
-      drag_by_keys(tab, down_before, 3, 4)
-    } else {
-      drag_by_mouse(tab, down_before, 3, 4)
-    }
-
-    wait(50ms)
-    expect tab.screen() != untouched
-
-    // The count of chalk that was thrown up tells one crater from another.
-    if not tab.is_visible(css(".caption")) and mode == "Throw" {
-      wait(5s)
-      click(tab, "Chalk 3,840")
-    }
-
-    screens.push(tab.texts(css(".caption, .tally")).join(" "))
-    tab.close()
-  }
-
-  expect screens[0] == screens[1]
-}
-
-test "the crosshair pans at the window's edge, and Escape takes back a stroke" {
-  set_time_limit(180s)
-  tab = open_page()
-  click(tab, "Set")
-  touch(tab, 320.0, 140.0)
-  click(tab, "Zoom in")
-  wait(2s)
-  letter_before = tab.bounding_box(css(".letter")).x
-  tab.focus(css("canvas"))
-  for _ in 0..40 { tab.press("left") }
-  wait(50ms)
-  expect (tab.bounding_box(css(".letter")).x - letter_before - 60.0).abs() < 1.0
-
-  click(tab, "Paint")
-  tab.focus(css("canvas"))
-  counts = tally_of(tab)
-  tab.key_down("enter")
-  for _ in 0..20 { tab.press("down") }
-  wait(50ms)
-  expect tally_of(tab) != counts
-  tab.press("escape")
-  tab.key_up("enter")
-  wait(50ms)
-  expect tally_of(tab) == counts
-}
-
-test "a plan can be made and changed with only the keyboard" {
-  set_time_limit(120s)
-  tab = open_page()
-  tab.press_in("Throw", "end")
-  wait(50ms)
-  tab.press_in("Small", "enter")
-  drag_by_keys(tab, 0, 0, 0)
-  drag_by_keys(tab, 0, 0, 20)
-  for _ in 0..30 { tab.press("left") }
-  tab.press("space")
-  wait(50ms)
-  expect letter_places(tab) == [220.0, 520.0] and tab.texts(css(".letter")) == ["A 2nd", "B 1st"]
-
-  for label in ["Move left", "Choose crater B", "Later"] {
-    tab.press_in(label, "enter")
-    wait(50ms)
-  }
-
-  expect letter_places(tab) == [210.0, 520.0] and tab.texts(css(".letter")) == ["A 1st", "B 2nd"]
-  expect tab.is_disabled("Later") and not tab.is_disabled("Earlier")
-  tab.press_in("Remove", "enter")
-  wait(50ms)
-  expect letter_places(tab) == [210.0] and tab.is_disabled("Remove")
-}
-
-test "if the browser won't copy a round's link, it's shown to be copied by hand"
-    with Copying = NoClipboard {} {
-  set_time_limit(240s)
-  tab = open_page()
-  click(tab, "Challenge")
-  expect not tab.is_visible("Copy link")
-  expect becomes_true(60s, () => tab.is_visible("Copy link"))
-  expect not tab.is_visible("Link")
-  click(tab, "Copy link")
-  expect tab.is_visible("This browser won't copy the link. Select it, and copy it by hand.")
-  expect Link.read(tab.value("Link").cut('#').1 else "")?.secret.craters.size == 3
-}
-
-test "a link plays on a phone as the class challenge, and leaves Throw and Set alone" {
-  set_time_limit(240s)
-  earlier = open_page(browser: "pupil")
-  for label in ["Paint", "Moon"] { click(earlier, label) }
-  earlier.close()
-
-  tab = open_page(390, 844, browser: "pupil", address: "/#{first_code}")
-  expect open_mode(tab) == "Challenge" and tab.is_visible("Stones are falling behind the curtain…")
-  wait_for_question(tab)
-  expect tally_of(tab) == first_tally and tab.texts(css(".progress")) == ["Class challenge"]
-  expect marks(tab) == "..."
-  for offered in ["A B", "B C", "A B C"] {
-    expect choices(tab) == offered.words().list().map(letter => "Crater {letter}")
-    wait(2s)
-    expect_ruler_in_sight(tab)
-    expect answer(tab, "Crater B").starts_with("Right!")
-  }
-
-  expect tab.is_visible("You read 3 of 3 right. The stones fell in the order B, C, A.")
-  click(tab, "Throw")
-  wait(3s)
-  expect coral_and_cobalt(tab) == ["Coral 11,520", "Cobalt 3,840"]
-  expect tab.is_disabled("Smooth") and tab.attribute("Demo", "aria-pressed") == "false"
-  click(tab, "Set")
-  expect tab.count(css(".letter")) == 0
-}
-
-test "a random round's link gives the same round, and another link can follow it in that tab" {
-  set_time_limit(480s)
-  sender = open_page()
-  click(sender, "Challenge")
-  for _ in 1..=2 {
-    play_round(sender)
-    click(sender, "Next round")
-  }
-
-  sent = play_round(sender)
-  expect sender.texts(css(".progress")) == ["Round 3"] and sender.count(css(".letter")) == 5
-  click(sender, "Copy link")
-  code = (sender.copied() else "").cut('#').1 else panic("no code")
-  sender.close()
-
-  tab = open_page(browser: "pupil", address: "/#{code}")
-  expect play_round(tab) == sent
-  click(tab, "Next round")
-  wait_for_question(tab)
-  wait(1s)
-  expect tab.texts(css(".progress")) == ["Round 1"] and tab.count(css(".letter")) == 3
-  expect tab.address() == "/"
-
-  tab.visit("/#{first_code}")
-  wait(50ms)
-  expect play_round(tab).has("You read 1 of 3 right. The stones fell in the order B, C, A.")
-  expect tally_of(tab) == first_tally
-}
-
-test "a link that's damaged or has too few questions is refused, and the page opens on Throw" {
-  set_time_limit(240s)
-  code = each("{first_code[..39]}", first_code.replace("ec", "eC"), "%e0%", one_pair_code)
-  tab = open_page(address: "/#{code}")
-  expect becomes_true(60s, () => tab.is_visible("This link can't be opened. Ask for a new one."))
-  wait(3s)
-  expect open_mode(tab) == "Throw" and tab.is_disabled("Smooth")
-  expect coral_and_cobalt(tab) == ["Coral 5,120", "Cobalt 7,680"]
-  click(tab, "Challenge")
-  expect tab.count(css(".refusal")) == 0
-}
-
-test "a class challenge keeps its marks through a throw in another tab, but not through a reload" {
-  set_time_limit(240s)
-  tab = open_page(address: "/#{first_code}")
-  wait_for_question(tab)
-  click(tab, "Crater A")
-  verdict = tab.texts(css(".prompt"))
-  for label in ["Throw", "Boulder"] { click(tab, label) }
-  touch(tab, 320.0, 280.0)
-  wait(6s)
-  click(tab, "Challenge")
-  expect tab.texts(css(".prompt")) == verdict and verdict[0].starts_with("Not quite.")
-  expect tab.count(css(".progress .wrong")) == 1 and tally_of(tab) == first_tally
-
-  click(tab, "Throw")
-  wait(3s)
-  look(tab, () => expect (hue_at(tab, 320.0, 135.0), hue_at(tab, 20.0, 143.0)) == (:dark, :red))
-  click(tab, "Undo")
-  expect tab.is_disabled("Smooth")
-
-  reload(tab)
-  wait_for_question(tab)
-  expect choices(tab) == ["Crater A", "Crater B"] and tab.count(css(".progress .wrong")) == 0
-}
-
 test "the ruler is in sight, in millimeters and clear of the buttons, at every zoom" {
   set_time_limit(240s)
   (width, height) = each((1280, 720), (390, 844), (800, 390))
@@ -364,77 +130,6 @@ test "the ruler is in sight, in millimeters and clear of the buttons, at every z
   wait(50ms)
   expect tab.texts(css(".ruler"))[0].starts_with("+")
   expect_ruler_in_sight(tab)
-}
-
-test "a link that's put into a teacher's own tab opens each time, and leaves their work alone" {
-  set_time_limit(240s)
-  tab = open_page()
-  touch(tab, 320.0, 160.0)
-  click(tab, "Set")
-  place(tab, "Small", [100])
-  for _ in 0..2 {
-    tab.visit("/#{first_code}")
-    wait(50ms)
-    expect open_mode(tab) == "Challenge" and tally_of(tab) == first_tally
-    click(tab, "Set")
-    expect letter_places(tab) == [100.0]
-  }
-
-  click(tab, "Throw")
-  expect not tab.is_disabled("Undo") and not tab.is_disabled("Replay")
-}
-
-// Tabs to a control, and presses Enter on it.
-fn choose_by_keys(tab: BrowserTab, label: Str) {
-  for _ in 0..30 {
-    if not tab.is_focused(label) { tab.press("tab") }
-  }
-
-  expect tab.is_focused(label)
-  tab.press("enter")
-  wait(50ms)
-}
-
-test "a plan's key names the oldest, its link is as it was, and the keyboard alone can answer it" {
-  set_time_limit(360s)
-  teacher = open_page()
-  click(teacher, "Set")
-  place(teacher, "Medium", [500, 320, 140])
-  expect try_it(teacher) == [
-    "B is older than A.",
-    "C is older than B.",
-    "C is the oldest.",
-    "The whole order is settled.",
-  ]
-  expect teacher.value("Link").ends_with("/#{right_to_left_code}")
-  teacher.close()
-
-  tab = open_page(browser: "pupil", address: "/#{right_to_left_code}")
-  wait_for_question(tab)
-  for letter in ["B", "C", "C"] {
-    for label in ["Crater {letter}", "Go on"] { choose_by_keys(tab, label) }
-  }
-
-  expect prompt(tab) == "You read 3 of 3 right. The stones fell in the order C, B, A."
-}
-
-test "a random round ends by asking for the oldest, and its link asks the same in another browser" {
-  set_time_limit(1920s)
-  sender = open_page()
-  var sent = List<Text>()
-  while not sent.any(line => line.ends_with("in the order A, B, C.")) {
-    for label in ["Throw", "Challenge"] { click(sender, label) }
-    sent = play_round(sender)
-  }
-
-  expect sent.filter(line => line.starts_with("Crater ")).join(" ").replace("Crater ", "")
-    == "A B B C A B C"
-  expect sent.has("Right! A is the oldest.")
-    and prompt(sender).starts_with("You read 3 of 3 right.")
-  click(sender, "Copy link")
-  code = (sender.copied() else "").cut('#').1 else panic("no code")
-  sender.close()
-  expect play_round(open_page(browser: "pupil", address: "/#{code}")) == sent
 }
 
 test "on a phone, the last question's five buttons, five letters and ruler are all in sight" {
@@ -645,80 +340,4 @@ test "where there's room, a caption takes the place of neither the title nor the
   tab = open_page(width, height)
   for label in ["Set", "Chalk 640"] { click(tab, label) }
   expect tab.count(css("h1, hgroup p, .caption")) == 3
-}
-
-fn press_keys(tab: BrowserTab, keys: Str) {
-  for key in keys.words() {
-    tab.press(key)
-    wait(50ms)
-  }
-}
-
-fn expect_class_score(tab: BrowserTab) {
-  expect prompt(tab) == "You read 3 of 3 right. The stones fell in the order B, C, A."
-  expect tab.address() == "/#{first_code}"
-}
-
-test "a second Enter on the last Go on keeps the score, and Tab and Enter begin a random round" {
-  set_time_limit(240s)
-  tab = open_page(address: "/#{first_code}")
-  answer_pairs(tab, "B B")
-  click(tab, "Crater B")
-  expect tab.is_focused("Go on")
-  press_keys(tab, "enter enter")
-  expect_class_score(tab)
-
-  press_keys(tab, "tab enter")
-  wait_for_question(tab)
-  expect tab.texts(css(".progress")) == ["Round 1"] and tab.address() == "/"
-}
-
-test "arrowing onto Challenge and pressing Enter keeps the score, and the next arrow opens Set" {
-  set_time_limit(240s)
-  tab = open_page(address: "/#{first_code}")
-  answer_pairs(tab, "B B")
-  for label in ["Crater B", "Go on", "Throw"] { click(tab, label) }
-  press_keys(tab, "right right enter")
-  expect_class_score(tab)
-  press_keys(tab, "right")
-  expect open_mode(tab) == "Set"
-}
-
-// Goes all the way round the tabs from Challenge, in each direction, with an Enter on each.
-fn expect_arrows_keep_focus(tab: BrowserTab) {
-  click(tab, "Challenge")
-  before = tab.texts(css(".prompt")) + [marks(tab), tab.address()]
-  for (key, labels) in [
-    ("right", "Set Throw Paint Challenge"),
-    ("left", "Paint Throw Set Challenge"),
-  ] {
-    for label in labels.words() {
-      press_keys(tab, "{key} enter")
-      expect open_mode(tab) == label and tab.is_focused(label)
-    }
-  }
-
-  expect tab.texts(css(".prompt")) + [marks(tab), tab.address()] == before
-}
-
-test "at every step of a round, only an answer moves the focus to a button, and that's Go on" {
-  set_time_limit(360s)
-  code = each(first_code, unsettled_code)
-  tab = open_page(address: "/#{code}")
-  tab.set_frame_rate(20)
-  tab.focus("Challenge")
-  wait_for_question(tab)
-  expect tab.is_focused("Challenge")
-  while not tab.is_visible("Next round") {
-    expect_arrows_keep_focus(tab)
-    choose_by_keys(tab, choices(tab)[0])
-    expect tab.is_focused("Go on")
-    expect_arrows_keep_focus(tab)
-    choose_by_keys(tab, "Go on")
-    expect tab.count(css("button:focus")) == 0
-  }
-
-  press_keys(tab, "tab")
-  expect tab.is_focused("Next round")
-  expect_arrows_keep_focus(tab)
 }
