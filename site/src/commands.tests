@@ -26,16 +26,23 @@ test "a drag throws the stone its way" {
   expect 300.0 < world.tank.impacts[0].x < 334.0
 }
 
-fn strike_after(pixels: F64) -> F64 {
-  var world = on_phone()
+fn strike_after(take world: World, pixels: F64) -> F64 {
   slip(edit world, point(320.0, 280.0), pixels)
   run_for(edit world, 2)
   world.tank.impacts[0].x
 }
 
 test "on a phone, a tap that slips drops its stone, and a drag of 12 pixels throws it" {
-  expect [4.0, 9.0].map(pixels => strike_after(pixels).round()) == [320.0, 320.0]
-  expect 575.0 < strike_after(12.0) < 585.0
+  expect [4.0, 9.0].map(pixels => strike_after(on_phone(), pixels).round()) == [320.0, 320.0]
+  expect 575.0 < strike_after(on_phone(), 12.0) < 585.0
+}
+
+// This is the canvas in a window of 1384 by 900.
+test "where a millimeter is two pixels, a drag of 11 only drops its stone, and one of 13 throws it" {
+  var world = World()
+  world.camera.resize(1384.0, 782.0)
+  expect world.camera.scale() == 2.0
+  expect [11.0, 13.0].map(pixels => strike_after(world, pixels).round()) == [320.0, 523.0]
 }
 
 test "a pause holds a stone in the air, and slow motion lets it creep" {

@@ -43,11 +43,11 @@ pub fn drag(edit world: World, from: Point, to: Point) {
 
 pub fn tap(edit world: World, x: F64, y: F64) { drag(edit world, point(x, y), point(x, y)) }
 
-// Presses a place, and lets go this many pixels to the right of it.
-pub fn slip(edit world: World, place: Point, pixels: F64) {
+// Presses a place, and lets go this many pixels to the right of it and below it.
+pub fn slip(edit world: World, place: Point, right: F64, down: F64 = 0.0) {
   from = world.camera.to_window(place)
   obey(edit world, :press(from))
-  obey(edit world, :point_at(from + point(pixels, 0.0)))
+  obey(edit world, :point_at(from + point(right, down)))
   obey(edit world, :release)
 }
 

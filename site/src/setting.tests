@@ -53,6 +53,15 @@ test "on a phone, a tap that slips places a crater or chooses it, and a longer d
   expect middles(world) == [350]
 }
 
+test "on a phone, a crater that's dragged down only moves if it also goes 4 pixels sideways" {
+  var world = on_phone()
+  place(edit world, [(:medium, 320)])
+  slip(edit world, point(320.0, 140.0), 3.0, down: 30.0)
+  expect middles(world) == [320]
+  slip(edit world, point(320.0, 140.0), 5.0, down: 30.0)
+  expect middles(world) == [330]
+}
+
 test "a crater that's removed while another finger holds it stays removed" {
   var world = World()
   place(edit world, [(:small, 100), (:small, 300)])

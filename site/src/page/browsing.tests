@@ -124,6 +124,13 @@ pub fn hues_up(tab: BrowserTab, x: F64, from: Int, to: Int) -> List<Hue> {
 
 pub fn open_mode(tab: BrowserTab) -> Text { tab.texts(css("[aria-selected=true]"))[0] }
 
+pub fn is_pressed(tab: BrowserTab, label: Str) -> Bool {
+  tab.attribute(label, "aria-pressed") == "true"
+}
+
+// Its title and its story, or nothing if there's none.
+pub fn caption(tab: BrowserTab) -> List<Text> { tab.texts(css(".caption > *")) }
+
 pub fn tally_of(tab: BrowserTab) -> List<Text> { tab.texts(css(".colors button")) }
 
 pub fn coral_and_cobalt(tab: BrowserTab) -> List<Text> {

@@ -2,7 +2,7 @@
 import test_tabs { BrowserTab, css, wait }
 import ../codes { first_code, unsettled_code }
 import ./browsing {
-  Hue, answer_pairs, choices, click, color_at, hue_at, hues_up, letter_places, look, marks,
+  caption, Hue, answer_pairs, choices, click, color_at, hue_at, hues_up, letter_places, look, marks,
   open_page, pixel_of, play_round, prompt, touch,
 }
 
@@ -129,7 +129,7 @@ test "a grain can be traced at the last question, which outlasts a change of tab
   answer_pairs(tab, "B B")
   wait(3s)
   touch(tab, 230.0, 156.0)
-  story = tab.texts(css(".caption > *"))
+  story = caption(tab)
   expect story[1].starts_with("Thrown")
 
   for label in ["Throw", "Boulder"] { click(tab, label) }
@@ -139,7 +139,7 @@ test "a grain can be traced at the last question, which outlasts a change of tab
   expect prompt(tab) == "Which crater is the oldest of all?" and marks(tab) == "++."
   wait(1s)
   touch(tab, 230.0, 156.0)
-  expect tab.texts(css(".caption > *")) == story and tab.has_text(css(".total"), " 0 moving")
+  expect caption(tab) == story and tab.has_text(css(".total"), " 0 moving")
 
   for label in ["Crater A", "Paint", "Challenge"] { click(tab, label) }
   expect prompt(tab) == "Not quite. B is the oldest." and marks(tab) == "++-"

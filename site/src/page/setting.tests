@@ -46,6 +46,17 @@ test "Set says why it refuses a change" {
   expect letter_places(tab) == [190.0, 320.0]
 }
 
+test "where a change has two faults, Set gives the first of six craters, a wall and a rim" {
+  set_time_limit(120s)
+  tab = open_page()
+  click(tab, "Set")
+  place(tab, "Small", [500])
+  place(tab, "Large", [600])
+  expect tab.texts(css(".refusal")) == ["A rim would pass the wall."]
+  place(tab, "Small", [100, 200, 300, 400, 620])
+  expect tab.texts(css(".refusal")) == ["There can't be six craters."]
+}
+
 test "a finger places a crater and drags it, and a pinch does neither" {
   set_time_limit(120s)
   tab = open_page()

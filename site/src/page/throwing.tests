@@ -3,7 +3,7 @@ import test_tabs { BrowserTab, css, wait }
 import ../codes { first_code }
 import ../places { point }
 import ./browsing {
-  click, coral_and_cobalt, hue_at, look, open_page, place, press_and_slip, touch, try_it,
+  caption, click, coral_and_cobalt, hue_at, look, open_page, place, press_and_slip, touch, try_it,
   wait_for_pattern, wait_for_question,
 }
 
@@ -49,7 +49,7 @@ test "Undo after Smooth brings back both craters, and a grain's journey with the
   }
 
   touch(tab, 450.4, 159.4)
-  words = tab.texts(css(".caption > *"))
+  words = caption(tab)
   expect words[0] == "Jade grain, from 21 mm down"
   click(tab, "Smooth")
   expect not tab.is_disabled("Undo") and tab.is_disabled("Replay")
@@ -57,7 +57,7 @@ test "Undo after Smooth brings back both craters, and a grain's journey with the
   wait(1200ms)
   look(tab, () => expect [hue_at(tab, 320.0, 135.0), hue_at(tab, 135.0, 149.0)] == [:dark, :dark])
   touch(tab, 450.4, 159.4)
-  expect tab.texts(css(".caption > *")) == words and tab.is_disabled("Undo")
+  expect caption(tab) == words and tab.is_disabled("Undo")
 }
 
 test "Undo after Demo stops it, and brings back the layers and the crater from before" {
@@ -74,6 +74,25 @@ test "Undo after Demo stops it, and brings back the layers and the crater from b
   expect tab.attribute("Demo", "aria-pressed") == "false" and tab.is_disabled("Undo")
   expect coral_and_cobalt(tab) == ["Coral 5,120", "Cobalt 7,680"]
   look(tab, () => expect (hue_at(tab, 150.0, 135.0), hue_at(tab, 500.0, 143.0)) == (:dark, :red))
+}
+
+test "a stone ends a pause or a replay's slow motion, but not Slow" {
+  set_time_limit(240s)
+  tab = open_page()
+  tab.set_frame_rate(20)
+  click(tab, "Pause")
+  touch(tab, 320.0, 280.0)
+  expect speed(tab) == ["Play"]
+  wait(6s)
+  expect tab.has_text(css(".total"), " 0 moving")
+
+  click(tab, "Slow")
+  touch(tab, 100.0, 280.0)
+  expect speed(tab) == ["Slow"]
+  click(tab, "Replay")
+  expect speed(tab) == ["Slow"]
+  touch(tab, 550.0, 280.0)
+  expect speed(tab) == ["Play"]
 }
 
 test "a paused curtain still hangs there after a challenge, a try and a link, and Slow lasts too" {

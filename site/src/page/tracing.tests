@@ -1,11 +1,16 @@
 // Tracing a grain, and following a color from the tally.
-import test_tabs { css, wait }
+import test_tabs { BrowserTab, css, wait }
+import ../codes { first_code }
 import ../helpers { tank_after }
 import ../journey { Journey }
 import ../stone { Stone }
-import ./browsing { click, color_at, hue_at, look, open_page, pinch, tally_of, touch }
+import ./browsing {
+  caption, click, color_at, hue_at, look, open_page, pinch, tally_of, touch, wait_for_question,
+}
 
 with test_tabs
+
+fn chosen_colors(tab: BrowserTab) -> List<Text> { tab.texts(css(".colors [aria-pressed=true]")) }
 
 test "touching a grain draws its journey from its original depth, and tells of it" {
   set_time_limit(120s)
@@ -15,7 +20,7 @@ test "touching a grain draws its journey from its original depth, and tells of i
   wait(5s)
   touch(tab, 450.4, 159.4)
   wait(1s)
-  expect tab.texts(css(".caption > *"))
+  expect caption(tab)
     == ["Jade grain, from 21 mm down", "Thrown once, it's now 89 mm right and 31 mm higher."]
 
   tank = tank_after([Stone(:boulder, 320.0, 280.0)])
@@ -78,4 +83,29 @@ test "each color's count lasts through a throw, a replay, an undo and a visit to
   look(tab, () => {
     expect [143.0, 136.0, 128.0].map(y => hue_at(tab, 320.0, y)) == [:red, :yellow, :green]
   })
+}
+
+test "the caption is of the grain or the color that was chosen last, until a change of tab" {
+  set_time_limit(120s)
+  tab = open_page()
+  of_grain: List<Text> = ["Chalk grain, from the surface", "It lies where it was poured."]
+  touch(tab, 100.5, 149.5)
+  expect caption(tab) == of_grain
+  click(tab, "Jade 7,040")
+  expect caption(tab)[0] == "Where the jade went"
+  touch(tab, 100.5, 149.5)
+  expect caption(tab) == of_grain and chosen_colors(tab) == ["Jade 7,040"]
+
+  for label in ["Paint", "Throw"] { click(tab, label) }
+  expect caption(tab) == [] and chosen_colors(tab) == []
+}
+
+test "a color can be followed at a question, until the answer" {
+  set_time_limit(120s)
+  tab = open_page(address: "/#{first_code}")
+  wait_for_question(tab)
+  click(tab, "Coral 2,800")
+  expect caption(tab) == ["Where the coral went", "1,072 grains lie above the original surface."]
+  click(tab, "Crater B")
+  expect caption(tab) == [] and chosen_colors(tab) == []
 }
