@@ -54,7 +54,7 @@ These are proved, for anything that a person does and however long they wait. Th
 
 - **A plan never has six craters, rims that meet, or a rim past a wall,** and a change is refused only if it would. It changes only under Set, and any plan of three craters or more is fit to be tried (plan.stet, commands.stet).
 - **An answer key is for the plan as it is now, and follows the rules of a challenge.** Each of its pairs overlaps as above and has the right crater as older, and it names the right oldest just when the pairs settle that. It comes with a link just when there are two pairs or more (trial.stet, world.stet, readout.stet).
-- **A link gives back the same craters in the same order,** and no other text reads as that link. It's refused, on Throw, unless it has three to five craters of different pocket colors, with radii of 44 to 76 mm, clear of each other and within the walls (link.stet, secret.stet, commands.stet).
+- **A link gives back the same craters in the same order,** and no other text reads as that link. It's refused, on Throw, unless it has three to five craters of different pocket colors, with radii of 44 to 76 mm, clear of each other and within the walls (link.stet, lineup.stet, commands.stet).
 - **A class challenge only ever has its link's craters.** That they give the same sand and pairs as the sender saw isn't proved. It's checked each time a link is opened, by a 32-bit checksum called the fingerprint, and no question is asked unless that matches (challenge.stet, readout.stet).
 - **A class challenge keeps its marks and every grain** through changes of tab, and all that's done in the other tabs. Opening any link ends it, even one that's refused. A random round ends when you change tab (commands.stet, world.stet).
 
@@ -112,7 +112,7 @@ It's all in site/src.
 | The record of the grains | grain, bed, layers |
 | The physics | tank, and then impact, flow, stone and settling |
 | Journeys | journal, journey |
-| The challenge | evidence, secret, quiz, challenge, and lesson, which is a part of world |
+| The challenge | evidence, lineup, quiz, challenge, and lesson, which is a part of world |
 | Setting a challenge | plan, draft, pockets, trial, answer_key, and setting, which is a part of world |
 | Links | link, copying, and session |
 | Time and input | world, commands, film, camera, demo |

@@ -109,7 +109,7 @@ test "any plan's key agrees with a plain reading of the sand, and a phone shows 
     try_out(edit world)
     tried = copy (world.trial else panic("no try"))
     made = tried.answers else panic("no key")
-    distant += expect_plain_key(tried.secret.craters, world.tank.bed, made)
+    distant += expect_plain_key(tried.lineup.craters, world.tank.bed, made)
 
     obey(edit world, :open_link(tried.link?.code() else continue))
     wait_for_craters(edit world)

@@ -5,7 +5,7 @@ import ./evidence { Crater, Question }
 import ./impact { Impact }
 import ./link { Link }
 import ./quiz { Quiz }
-import ./secret { CraterCount, Secret }
+import ./lineup { CraterCount, Lineup }
 import ./tank { Tank }
 
 const curtain_seconds = 0.7
@@ -17,14 +17,14 @@ pub type Origin = random(round: Size) | class(Link)
 // There's no `quiz` or `link` until the craters are made. `curtain` runs from 0.0, raised, to 1.0.
 pub type Challenge {
   pub readonly origin: Origin,
-  pub readonly secret: Secret,
+  pub readonly lineup: Lineup,
   pub readonly quiz: Quiz? = none,
   pub readonly link: Link? = none,
   pub readonly curtain: F64 = 0.0,
 }
   claim (@quiz is none) == (@link is none)
   // A class challenge has its link's craters, and no quiz unless it came out as its sender's did.
-  claim if @origin is :class(sent) { @secret == sent.secret and (@link is none or @link == sent) }
+  claim if @origin is :class(sent) { @lineup == sent.lineup and (@link is none or @link == sent) }
 
 // Stones have struck inside both rims, and all those in the first before any in the second.
 pub spec fn was_dug_before(first: Crater, second: Crater, impacts: [Impact]) -> Bool {
@@ -75,49 +75,49 @@ pub spec fn ends_fairly(
 // Until the last question is left behind, the sand is still, every question is fair, and the link
 // is of just that sand and those questions.
 pub spec fn Challenge.is_staged_in(self, tank: Tank) -> Bool {
-  @secret.is_followed_in(tank)
+  @lineup.is_followed_in(tank)
     and if @quiz is some(open) and not open.is_over() {
       tank.is_still()
         and (every asked in open.questions { is_fair(asked, tank.bed, tank.impacts) })
-        and ends_fairly(open.questions, open.oldest, @secret.craters, tank.impacts)
+        and ends_fairly(open.questions, open.oldest, @lineup.craters, tank.impacts)
         and @link is some(sent)
-        and sent.is_of(@secret, tank.bed, open.questions)
+        and sent.is_of(@lineup, tank.bed, open.questions)
     }
 }
 
-pub proof fn stones_fell_in_order(secret: Secret, tank: Tank, asked: Question) {
-  require secret.is_followed_in(tank), secret.is_made_in(tank), asked.follows(secret.craters)
+pub proof fn stones_fell_in_order(lineup: Lineup, tank: Tank, asked: Question) {
+  require lineup.is_followed_in(tank), lineup.is_made_in(tank), asked.follows(lineup.craters)
   claim was_dug_before(asked.older, asked.younger, tank.impacts)
 
-  prove every turn, impact in tank.impacts { impact.x == F64(secret.craters[turn].middle) }
+  prove every turn, impact in tank.impacts { impact.x == F64(lineup.craters[turn].middle) }
   prove every turn, impact in tank.impacts {
-    every other, crater in secret.craters { is_inside(impact, crater) == (turn == other) }
+    every other, crater in lineup.craters { is_inside(impact, crater) == (turn == other) }
   }
 }
 
 pub proof fn first_stone_dug_oldest(
-  secret: Secret,
+  lineup: Lineup,
   tank: Tank,
   pairs: [Question],
   oldest: Crater?,
 ) {
-  require secret.is_made_in(tank), oldest == evidence.settled_oldest(pairs, secret.craters)
-  claim if secret.is_followed_in(tank) { ends_fairly(pairs, oldest, secret.craters, tank.impacts) }
+  require lineup.is_made_in(tank), oldest == evidence.settled_oldest(pairs, lineup.craters)
+  claim if lineup.is_followed_in(tank) { ends_fairly(pairs, oldest, lineup.craters, tank.impacts) }
 
-  if secret.is_followed_in(tank) {
-    prove tank.impacts[0].x == F64(secret.craters[0].middle)
-    prove every turn, crater in secret.craters {
+  if lineup.is_followed_in(tank) {
+    prove tank.impacts[0].x == F64(lineup.craters[0].middle)
+    prove every turn, crater in lineup.craters {
       was_dug_first(crater, tank.impacts) == (turn == 0)
     }
   }
 }
 
 pub fn Challenge.new(round: Size, edit chance: random.Rng) -> Challenge {
-  Challenge { origin: :random(round), secret: Secret(craters_in(round), edit chance) }
+  Challenge { origin: :random(round), lineup: Lineup(craters_in(round), edit chance) }
 }
 
 pub fn Challenge.linked(sent: Link) -> Challenge {
-  Challenge { origin: :class(sent), secret: sent.secret }
+  Challenge { origin: :class(sent), lineup: sent.lineup }
 }
 
 pub fn Challenge.next_round(self) -> Size {
@@ -159,31 +159,31 @@ pub fn Challenge.prepare(
   }
 
   claim if old @is_staged_in(tank) { @is_staged_in(tank) }
-  claim if old @secret.gives(tank.bed.pigments) { @secret.gives(tank.bed.pigments) }
+  claim if old @lineup.gives(tank.bed.pigments) { @lineup.gives(tank.bed.pigments) }
 
   @curtain = min(@curtain + seconds / curtain_seconds, 1.0)
   if @curtain < 1.0 { return true }
 
   for _ in 0..(seconds * hidden_ticks_per_second).to_int_clamped(1, 10) {
-    @secret.throw_next(edit tank)
+    @lineup.throw_next(edit tank)
     tank.step()
   }
 
-  if not @secret.is_made_in(tank) { return true }
-  fair = Quiz(tank.bed, @secret.craters)
+  if not @lineup.is_made_in(tank) { return true }
+  fair = Quiz(tank.bed, @lineup.craters)
   prove every asked in fair.questions {
-    if @secret.is_followed_in(tank) { is_fair(asked, tank.bed, tank.impacts) }
+    if @lineup.is_followed_in(tank) { is_fair(asked, tank.bed, tank.impacts) }
   } by {
-    stones_fell_in_order(@secret, tank, asked)
+    stones_fell_in_order(@lineup, tank, asked)
   }
 
-  proof first_stone_dug_oldest(@secret, tank, fair.questions, fair.oldest)
-  made = Link.of(@secret, tank.bed, fair.questions)
+  proof first_stone_dug_oldest(@lineup, tank, fair.questions, fair.oldest)
+  made = Link.of(@lineup, tank.bed, fair.questions)
   match @origin {
     :class(sent) if made != sent => return false
     :random(round) if made is none => {
-      @secret = Secret(craters_in(round), edit chance)
-      tank = Tank(@secret.pour())
+      @lineup = Lineup(craters_in(round), edit chance)
+      tank = Tank(@lineup.pour())
     }
     else => (@quiz, @link) = (fair, made)
   }

@@ -69,7 +69,7 @@ pub fn obey(edit world: World, command: Command) {
 
   // Any of the round's craters is marked right as the oldest just if the very first stone dug it.
   claim if command is :answer(chosen) and old world.awaits_oldest() {
-    if world.challenge is some(round) and round.secret.craters.has(chosen) {
+    if world.challenge is some(round) and round.lineup.craters.has(chosen) {
       round.quiz?.mark() == was_dug_first(chosen, world.tank.impacts)
     }
   }

@@ -283,7 +283,7 @@ fn any_command(world: World, edit chance: random.Rng) -> Command {
     :choose_paint(Pigment.all[chance.below(9)]),
     :move_camera(gestures.Motion { x: pixel.x, y: pixel.y, dx: 40.0, scale: 0.5 + chance.float() }),
     if world.challenge is some(round) {
-      :answer(round.question()?.younger else round.secret.craters[chance.below(3)])
+      :answer(round.question()?.younger else round.lineup.craters[chance.below(3)])
     } else {
       :leave
     },

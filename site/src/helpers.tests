@@ -5,7 +5,7 @@ import ./commands { obey }
 import ./layers { Layers }
 import ./places { Point, point }
 import ./plan { Span }
-import ./secret { Secret }
+import ./lineup { Lineup }
 import ./stone { Stone, Weight }
 import ./tank { Tank }
 import ./world { World }
@@ -20,10 +20,10 @@ pub fn tank_after(stones: [Stone]) -> Tank {
 }
 
 // The tank once all of these craters are made in it.
-pub fn tank_with(secret: Secret) -> Tank {
-  var tank = Tank(secret.pour())
-  while not secret.is_made_in(tank) {
-    secret.throw_next(edit tank)
+pub fn tank_with(lineup: Lineup) -> Tank {
+  var tank = Tank(lineup.pour())
+  while not lineup.is_made_in(tank) {
+    lineup.throw_next(edit tank)
     tank.step()
   }
 

@@ -16,7 +16,7 @@ pub spec fn World.awaits_oldest(self) -> Bool {
 pub spec fn World.keeps_evidence_of(self, was: World) -> Bool {
   if was.challenge is some(before) and before.quiz is some(open) {
     @challenge is some(round)
-      and round.secret == before.secret
+      and round.lineup == before.lineup
       and round.quiz is some(now)
       and now.questions == open.questions
       and now.oldest == open.oldest
@@ -63,7 +63,7 @@ fn World.refuse_link(edit self) {
 fn World.begin(edit self, next: Challenge) {
   proved require @set_aside?.layers == @layers and next.is_hidden()
 
-  @show(Tank(next.secret.pour()), next)
+  @show(Tank(next.lineup.pour()), next)
   @settings.spotlight = none
   @camera.pull_back()
 }
@@ -85,15 +85,15 @@ fn World.advance_round(edit self, seconds: F64) -> Bool {
   edit round = @challenge else return true
   if not round.is_hidden() {
     round.raise_curtain(seconds)
-    if round.is_over() { round.secret.throw_next(edit @tank) }
+    if round.is_over() { round.lineup.throw_next(edit @tank) }
     return true
   }
 
-  planned = copy round.secret
+  planned = copy round.lineup
   if not round.prepare(edit @tank, seconds, edit @chance) { return false }
 
   // Craters that give too few questions are planned again, in a bed of other colors.
-  if round.secret != planned { (@stock, @settings.spotlight) = (@tank.bed.stock(), none) }
+  if round.lineup != planned { (@stock, @settings.spotlight) = (@tank.bed.stock(), none) }
   if round.is_hidden() { return true }
   (@film, @stock) = (Film(@tank), @tank.bed.stock())
   @frame_question()
@@ -116,7 +116,7 @@ pub fn World.move_on(edit self) {
   round.move_on()
   if round.is_over() {
     finished = copy round
-    @show(Tank(finished.secret.pour()), finished)
+    @show(Tank(finished.lineup.pour()), finished)
   }
 
   @frame_question()

@@ -106,9 +106,9 @@ test "rounds have more craters as they go, and leaving brings back the person's 
 test "when a bed is poured again behind the curtain, the tally is of the new one" {
   var world = World(26)
   obey(edit world, :enter(:challenge))
-  obey(edit world, :spotlight(world.challenge?.secret.craters[0].pigment))
-  first = copy world.challenge?.secret
-  while world.challenge?.secret == first {
+  obey(edit world, :spotlight(world.challenge?.lineup.craters[0].pigment))
+  first = copy world.challenge?.lineup
+  while world.challenge?.lineup == first {
     expect world.is_hidden()
     world.advance(0.05)
   }
@@ -217,7 +217,7 @@ test "any plan that gives a link opens as it was tried, and any other is refused
   tried = teacher.trial else panic("no try")
   obey(
     edit pupil,
-    :open_link((tried.link else Link { secret: tried.secret, fingerprint: 0 }).code()),
+    :open_link((tried.link else Link { lineup: tried.lineup, fingerprint: 0 }).code()),
   )
   wait_for_curtain(edit pupil)
   expect pupil.is_link_refused == (tried.link is none)
@@ -234,7 +234,7 @@ test "a link whose sand comes out otherwise is refused, and the person's own tan
   sent = Link.read(first_code) else panic("no link")
   obey(edit world, :open_link(Link { ..sent, fingerprint: sent.fingerprint ^ 1 }.code()))
   while world.is_hidden() {
-    expect world.challenge?.secret == sent.secret
+    expect world.challenge?.lineup == sent.lineup
     world.advance(0.05)
   }
 
@@ -255,7 +255,7 @@ test "wherever a pupil leaves a class challenge, it goes on from there to the sa
     run_for(edit world, 1)
     if world.challenge is some(asking) and asking.is_asking() {
       expect world.tank.bed == steady.tank.bed
-      wrong = asking.question()?.younger else asking.secret.craters[1]
+      wrong = asking.question()?.younger else asking.lineup.craters[1]
       obey(edit world, if asking.quiz?.mark() is none { :answer(wrong) } else { :move_on })
     }
 
@@ -295,7 +295,7 @@ test "the last question shows the whole tank, moves no grain, and takes only its
   obey(edit world, :open_link(first_code))
   wait_for_curtain(edit world)
   bed = copy world.tank.bed
-  craters = copy (world.challenge?.secret.craters else panic("no round"))
+  craters = copy (world.challenge?.lineup.craters else panic("no round"))
   answer_pairs(edit world)
   for command in [commands.Command.move_on, :smooth, :undo, :replay] { obey(edit world, command) }
   run_for(edit world, 3)
@@ -327,7 +327,7 @@ test "a random round asks for the oldest just if one crater was never a pair's y
     expect round.is_over() == (left.size > 1)
     kinds.add(round.is_over())
     if not round.is_over() {
-      obey(edit world, :answer(round.secret.craters.filter(it => F64(it.middle) == left[0])[0]))
+      obey(edit world, :answer(round.lineup.craters.filter(it => F64(it.middle) == left[0])[0]))
       expect world.challenge?.quiz?.mark() == true and world.tank.impacts[0].x == left[0]
     }
 

@@ -7,26 +7,26 @@ import ./bed { Bed }
 import ./evidence { Crater, Question }
 import ./grain { Column }
 import ./pigment { Pigment }
-import ./secret { Secret }
+import ./lineup { Lineup }
 
 const fewest_questions = 2
 
 // The `fingerprint` is of the sand and the questions that its sender got. Another version of the
 // page might make something else of the same craters, and can tell from this that it has.
-pub data Link { secret: Secret, fingerprint: u32 }
+pub data Link { lineup: Lineup, fingerprint: u32 }
 
-pub spec fn Link.is_of(self, secret: Secret, bed: Bed, questions: [Question]) -> Bool {
+pub spec fn Link.is_of(self, lineup: Lineup, bed: Bed, questions: [Question]) -> Bool {
   opaque
-  @secret == secret and @fingerprint == fingerprint_of(bed, questions)
+  @lineup == lineup and @fingerprint == fingerprint_of(bed, questions)
 }
 
 // The link to a challenge whose stones have all fallen, if it has enough questions.
-pub fn Link.of(secret: Secret, bed: Bed, questions: [Question]) -> Link? {
+pub fn Link.of(lineup: Lineup, bed: Bed, questions: [Question]) -> Link? {
   claim (result is not none) == (questions.size >= 2)
-  claim if result is some(made) { made.is_of(secret, bed, questions) }
+  claim if result is some(made) { made.is_of(lineup, bed, questions) }
 
   if questions.size < fewest_questions { return none }
-  Link { secret, fingerprint: fingerprint_of(bed, questions) }
+  Link { lineup, fingerprint: fingerprint_of(bed, questions) }
 }
 
 // A checksum of every resting grain's place and color, and of each question and its answer.
@@ -44,7 +44,7 @@ fn fingerprint_of(bed: Bed, questions: [Question]) -> u32 {
   crc.crc32(0, bytes)
 }
 
-pub fn Link.code(self) -> Text { codec.hex(bytes_of(@secret.craters, @fingerprint)) }
+pub fn Link.code(self) -> Text { codec.hex(bytes_of(@lineup.craters, @fingerprint)) }
 
 fn bytes_of(craters: [Crater], fingerprint: u32) -> List<u8> {
   claim result.size == 8 + 4 * craters.size and result.be32(0) == fingerprint
@@ -71,7 +71,7 @@ fn bytes_of(craters: [Crater], fingerprint: u32) -> List<u8> {
 pub fn Link.read(code: Str) -> Link? {
   bytes = try codec.from_hex(code)
   fingerprint = try bytes.be32(0)
-  found = Link { secret: try Secret.of(try craters_in(bytes, fingerprint)), fingerprint }
+  found = Link { lineup: try Lineup.of(try craters_in(bytes, fingerprint)), fingerprint }
 
   // Writing it again checks the checksum, and that nothing is left over.
   if found.code() == code { found } else { none }
@@ -119,13 +119,13 @@ proof fn unpacks(crater: Crater, scrambler: u32) {
 pub proof fn reads_back(sent: Link, code: Str) {
   claim if sent.code() returns written { (Link.read(code) == sent) == (code == written) }
 
-  if bytes_of(sent.secret.craters, sent.fingerprint) returns bytes {
-    prove every turn, crater in sent.secret.craters {
+  if bytes_of(sent.lineup.craters, sent.fingerprint) returns bytes {
+    prove every turn, crater in sent.lineup.craters {
       crater_in(bytes, sent.fingerprint, turn) == crater
     } by {
       unpacks(crater, mask(sent.fingerprint, turn))
     }
 
-    prove craters_in(bytes, sent.fingerprint) == sent.secret.craters
+    prove craters_in(bytes, sent.fingerprint) == sent.lineup.craters
   }
 }

@@ -1,5 +1,5 @@
 import random
-import ./secret { CraterCount }
+import ./lineup { CraterCount }
 
 const craters: List<Crater> = [
   Crater { pigment: :saffron, middle: 320, radius: 60 },
@@ -14,13 +14,13 @@ fn code_of(any_craters: [Crater], fingerprint: u32) -> Text {
 
 test "any round's code reads back" (count: CraterCount, seed: Int, fingerprint: u32) {
   var chance = random.new(seed)
-  sent = Link { secret: Secret(count, edit chance), fingerprint }
+  sent = Link { lineup: Lineup(count, edit chance), fingerprint }
   expect Link.read(sent.code()) == sent
 }
 
 test "a code that's cut short, added to, or has any one character changed is refused" {
   code = code_of(craters, each(0, 0x1234_abcd))
-  expect Link.read(code)?.secret.craters == craters
+  expect Link.read(code)?.lineup.craters == craters
   for at in 0..code.size {
     expect Link.read(code[..at]) is none and Link.read(code[at + 1..]) is none
     for byte in 0..=255 {
@@ -57,7 +57,7 @@ test "a well-formed code is refused unless it has three to five craters" {
 }
 
 test "a fingerprint changes if one grain moves, or an answer does" {
-  bed = (Secret.of(craters) else panic("no secret")).pour()
+  bed = (Lineup.of(craters) else panic("no lineup")).pour()
   asked = Question { older: craters[0], younger: craters[1], from: 400, to: 420 }
   var moved = copy bed
   moved.tip(7, 8)

@@ -2,7 +2,7 @@
 import ./evidence { Crater }
 import ./grain { Column, tank_width }
 import ./pockets
-import ./secret { Secret }
+import ./lineup { Lineup }
 
 pub table Span | label: Str | radius: Column {
   small        | "Small"    | 45
@@ -93,8 +93,8 @@ pub fn Plan.craters(self) -> List<Crater> {
   })
 }
 
-pub fn Plan.secret(self) -> Secret? {
+pub fn Plan.lineup(self) -> Lineup? {
   claim (result is not none) == (@sites.size >= 3)
 
-  Secret.of(@craters())
+  Lineup.of(@craters())
 }

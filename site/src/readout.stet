@@ -53,7 +53,7 @@ pub fn Readout.of(world: World) -> Readout {
 
   // So is the last question, which follows just if the pairs settle it.
   claim if result.challenge is some(round) and round.quiz is some(open) and not open.is_over() {
-    challenge.ends_fairly(open.questions, open.oldest, round.secret.craters, world.tank.impacts)
+    challenge.ends_fairly(open.questions, open.oldest, round.lineup.craters, world.tank.impacts)
       and world.tank.is_still()
       and world.film.rests_on(world.tank.bed)
   }
@@ -64,7 +64,7 @@ pub fn Readout.of(world: World) -> Readout {
   // While a class challenge asks a question, its craters, sand and questions are its link's.
   claim if result.challenge is some(round) and round.origin is :class(sent) {
     if round.quiz is some(open) and not open.is_over() {
-      sent.is_of(round.secret, world.tank.bed, open.questions)
+      sent.is_of(round.lineup, world.tank.bed, open.questions)
     }
   }
 
@@ -94,6 +94,6 @@ fn sketch_of(draft: Draft) -> Sketch {
     chosen: draft.chosen,
     adjustments: Adjustment.all.filter(it => draft.change_for(it) is not none),
     refusal: draft.refusal,
-    can_try: draft.plan.secret() is not none,
+    can_try: draft.plan.lineup() is not none,
   }
 }

@@ -85,8 +85,8 @@ pub fn World.try_plan(edit self) {
   claim @only_set_differs_from(old self) and identical(@tank, old @tank)
 
   if not @is_planning() { return }
-  secret = @draft.plan.secret() else return
-  (@trial, @grip) = (Trial(secret), :open)
+  lineup = @draft.plan.lineup() else return
+  (@trial, @grip) = (Trial(lineup), :open)
   @camera.pull_back()
 }
 

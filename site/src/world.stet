@@ -104,7 +104,7 @@ pub type World {
 }
   // In every tank that's on show or can come back, each grain has the color poured at its home.
   claim if @challenge is some(round) {
-    round.secret.gives(@tank.bed.pigments)
+    round.lineup.gives(@tank.bed.pigments)
   } else if @is_setting {
     pockets.give(@draft.plan.craters(), @tank.bed.pigments)
   } else {
@@ -131,11 +131,11 @@ pub type World {
     @challenge is none
       and away.round.is_class()
       and away.round.is_staged_in(away.tank)
-      and away.round.secret.gives(away.tank.bed.pigments)
+      and away.round.lineup.gives(away.tank.bed.pigments)
   }
   // A try is of the plan as it is now, and its answer key is fair in the sand on show.
   claim if @trial is some(tried) {
-    @is_setting and tried.secret.craters == @draft.plan.craters() and tried.is_staged_in(@tank)
+    @is_setting and tried.lineup.craters == @draft.plan.craters() and tried.is_staged_in(@tank)
   } else {
     not @is_setting or (@tank.throws() == 0 and @tank.is_still())
   }
@@ -291,7 +291,7 @@ fn World.show(edit self, take tank: Tank, take round: Challenge? = none, is_plan
   proved require if round is some(staged) {
     staged.is_staged_in(tank)
       and not staged.is_asking()
-      and staged.secret.gives(tank.bed.pigments)
+      and staged.lineup.gives(tank.bed.pigments)
       and @set_aside?.layers == @layers
       and not is_plan
   } else if is_plan {

@@ -150,5 +150,5 @@ test "if the browser won't copy a round's link, it's shown to be copied by hand"
   expect not tab.is_visible("Link")
   click(tab, "Copy link")
   expect tab.is_visible("This browser won't copy the link. Select it, and copy it by hand.")
-  expect Link.read(tab.value("Link").cut('#').1 else "")?.secret.craters.size == 3
+  expect Link.read(tab.value("Link").cut('#').1 else "")?.lineup.craters.size == 3
 }

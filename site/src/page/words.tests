@@ -17,9 +17,9 @@ with test_tabs
 data Terrain { middles: List<Int>, heights: List<F64> }
 
 fn terrain_of(code: Str) -> Terrain {
-  secret = Link.read(code)?.secret else panic("no link")
-  middles = secret.craters.map(it => it.middle).sorted()
-  Terrain { middles, heights: tank_with(secret).surface }
+  lineup = Link.read(code)?.lineup else panic("no link")
+  middles = lineup.craters.map(it => it.middle).sorted()
+  Terrain { middles, heights: tank_with(lineup).surface }
 }
 
 fn level_terrain(take middles: List<Int>) -> Terrain {

@@ -3,22 +3,22 @@ import ../trial { Trial }
 import ./share { Share }
 
 pub view Answers(trial: Trial) {
-  secret = trial.secret
+  lineup = trial.lineup
 
   <div class="answers" role="status">
     if trial.answers is some(made) {
       <ul aria-label="Answer key">
         for at, asked in made.questions key at {
           <li>
-            "{secret.letter_of(asked.older)} is older than {secret.letter_of(asked.younger)}."
+            "{lineup.letter_of(asked.older)} is older than {lineup.letter_of(asked.younger)}."
           </li>
         }
         for at, pair in made.omissions key at {
-          names = "{secret.letter_of(pair.left)} and {secret.letter_of(pair.right)}"
+          names = "{lineup.letter_of(pair.left)} and {lineup.letter_of(pair.right)}"
           <li class="muted">"{names} aren't asked about: {pair.reason.words}."</li>
         }
         if made.oldest is some(first) {
-          <li>"{secret.letter_of(first)} is the oldest."</li>
+          <li>"{lineup.letter_of(first)} is the oldest."</li>
         } else {
           <li class="muted">"The oldest isn't asked for: the pairs don't settle it."</li>
         }

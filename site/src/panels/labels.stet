@@ -15,12 +15,12 @@ pub view Labels() {
   }
   <Ruler/>
   if session.shown.challenge is some(round) {
-    <Letters craters={round.secret.craters} asked={round.question()} has_turns={round.is_over()}/>
+    <Letters craters={round.lineup.craters} asked={round.question()} has_turns={round.is_over()}/>
   }
   if session.shown.sketch is some(sketch) {
     <Letters craters={sketch.craters} chosen={sketch.chosen}/>
   }
-  if session.shown.trial is some(tried) { <Letters craters={tried.secret.craters}/> }
+  if session.shown.trial is some(tried) { <Letters craters={tried.lineup.craters}/> }
 }
 
 // Only the top number has the unit, so that the others cover little sand.

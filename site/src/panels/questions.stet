@@ -1,7 +1,7 @@
 // A challenge's questions, their answers and the score.
 import ../evidence { Crater }
 import ../quiz { Quiz }
-import ../secret { Secret }
+import ../lineup { Lineup }
 import ../session { send }
 import ./share { Share }
 import ./swatch { Swatch }
@@ -18,7 +18,7 @@ pub view Questions() {
   round = session.shown.challenge else return
 
   if round.quiz is some(open) {
-    <p class="prompt" role="status">{prompt(open, round.secret)}</p>
+    <p class="prompt" role="status">{prompt(open, round.lineup)}</p>
     if open.is_over() {
       // It never takes the focus, since one Enter too many would throw the score away.
       <button class="primary" on.click={session.next_round()}>"Next round"</button>
@@ -27,11 +27,11 @@ pub view Questions() {
     } else if open.question() is some(asked) {
       <Choices
         craters={[asked.older, asked.younger]}
-        plan={round.secret}
+        lineup={round.lineup}
         on.choose={answer(value)}
       />
     } else {
-      <Choices craters={round.secret.craters} plan={round.secret} on.choose={answer(value)}/>
+      <Choices craters={round.lineup.craters} lineup={round.lineup} on.choose={answer(value)}/>
     }
     <span class="progress">
       if round.origin is :random(number) { "Round {number}" } else { "Class challenge" }
@@ -49,28 +49,28 @@ pub view Questions() {
 }
 
 // They're always offered from left to right, so that the order gives nothing away.
-view Choices(craters: [Crater], plan: Secret, on.choose: Crater) {
+view Choices(craters: [Crater], lineup: Lineup, on.choose: Crater) {
   for crater in craters.sorted_by(it => it.middle) key crater.middle {
     <button on.click={on.choose(crater)}>
-      <Swatch pigment={crater.pigment}/>"Crater {plan.letter_of(crater)}"
+      <Swatch pigment={crater.pigment}/>"Crater {lineup.letter_of(crater)}"
     </button>
   }
 }
 
-fn prompt(open: Quiz, plan: Secret) -> Text {
+fn prompt(open: Quiz, lineup: Lineup) -> Text {
   if open.asks_for_oldest() and open.oldest is some(first) {
     is_right = open.mark() else return "Which crater is the oldest of all?"
-    return "{verdict(is_right)} {plan.letter_of(first)} is the oldest."
+    return "{verdict(is_right)} {lineup.letter_of(first)} is the oldest."
   }
 
   asked = open.question() else {
-    order = plan.craters.map(crater => plan.letter_of(crater)).join(", ")
+    order = lineup.craters.map(crater => lineup.letter_of(crater)).join(", ")
     return "You read {open.marks.count(it => it)} of {open.marks.size} right. The stones fell in the order {order}."
   }
 
   is_right = open.mark() else return "Which crater is older?"
   reason = "{asked.younger.pigment.label} lies on {asked.older.pigment.name} in the frame"
-  "{verdict(is_right)} {reason}, so {plan.letter_of(asked.older)} is older."
+  "{verdict(is_right)} {reason}, so {lineup.letter_of(asked.older)} is older."
 }
 
 fn verdict(is_right: Bool) -> Str {

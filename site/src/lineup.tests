@@ -2,10 +2,10 @@ import ./helpers { tank_with }
 import ./journey { Journey }
 import ./quiz { Quiz }
 
-fn made(count: CraterCount, seed: Int) -> (Secret, Tank) {
+fn made(count: CraterCount, seed: Int) -> (Lineup, Tank) {
   var chance = random.new(seed)
-  secret = Secret(count, edit chance)
-  (secret, tank_with(secret))
+  lineup = Lineup(count, edit chance)
+  (lineup, tank_with(lineup))
 }
 
 test "most neighbors can be asked about, and the debris that's cited really came from them" {
@@ -13,8 +13,8 @@ test "most neighbors can be asked about, and the debris that's cited really came
   count = each(3, 4, 5)
   var total = 0
   for seed in 0..10 {
-    (secret, tank) = made(count, seed)
-    for asked in Quiz(tank.bed, secret.craters).questions {
+    (lineup, tank) = made(count, seed)
+    for asked in Quiz(tank.bed, lineup.craters).questions {
       for column in asked.from..asked.to {
         expect first_thrower(tank, column, asked.older) < first_thrower(tank, column, asked.younger)
       }
@@ -37,9 +37,9 @@ fn first_thrower(tank: Tank, column: Int, crater: Crater) -> Int {
 test "any crater may be the oldest, and letters go from left to right" {
   var chance = random.new(1), oldest = Set<Text>()
   for _ in 0..40 {
-    secret = Secret(4, edit chance)
-    oldest.add(secret.letter_of(secret.craters[0]))
-    expect secret.craters.sorted_by(it => it.middle).map(it => secret.letter_of(it)).join("")
+    lineup = Lineup(4, edit chance)
+    oldest.add(lineup.letter_of(lineup.craters[0]))
+    expect lineup.craters.sorted_by(it => it.middle).map(it => lineup.letter_of(it)).join("")
       == "ABCD"
   }
 
@@ -47,8 +47,8 @@ test "any crater may be the oldest, and letters go from left to right" {
 }
 
 test "only a question's first answer counts, and it can't be skipped" {
-  (secret, tank) = made(3, 1)
-  var quiz = Quiz(tank.bed, secret.craters)
+  (lineup, tank) = made(3, 1)
+  var quiz = Quiz(tank.bed, lineup.craters)
   quiz.move_on()
   quiz.answer(quiz.questions[0].younger)
   quiz.answer(quiz.questions[0].older)

@@ -1,4 +1,4 @@
-// The hidden impacts of a challenge, and the bed that they're made in.
+// The craters of a round or a try, in the order that their stones fall, and the bed for them.
 import random
 import ./bed { Bed }
 import ./evidence { Crater }
@@ -11,7 +11,7 @@ import ./tank { Tank }
 pub type CraterCount = Int where 3 <= it <= 5
 
 // The craters are listed oldest first.
-pub type Secret { pub readonly craters: List<Crater> }
+pub type Lineup { pub readonly craters: List<Crater> }
   claim are_within_limits(@craters)
 
 // No two craters share a color, their rims don't meet, and none passes a wall. The radii are those
@@ -29,8 +29,8 @@ spec fn are_apart(one: Crater, other: Crater) -> Bool {
   one.pigment != other.pigment and (one.middle - other.middle).abs() > one.radius + other.radius
 }
 
-// The tank has had no stones but the secret's, each dropped on its crater's middle in its turn.
-pub spec fn Secret.is_followed_in(self, tank: Tank) -> Bool {
+// The tank has had no stones but the lineup's, each dropped on its crater's middle in its turn.
+pub spec fn Lineup.is_followed_in(self, tank: Tank) -> Bool {
   tank.has_only_drops()
     and tank.throws() <= @craters.size
     and every turn in 0..tank.throws() { tank.x_of(turn) == F64(@craters[turn].middle) }
@@ -38,7 +38,7 @@ pub spec fn Secret.is_followed_in(self, tank: Tank) -> Bool {
 
 // The craters stand in a row, near enough for each one's blanket to reach its neighbors'. Their
 // places, sizes and colors say nothing of their ages.
-pub fn Secret.new(count: CraterCount, edit chance: random.Rng) -> Secret {
+pub fn Lineup.new(count: CraterCount, edit chance: random.Rng) -> Lineup {
   var pigments = pockets.colors
   chance.shuffle(edit pigments)
   spacing = min(tank_width / count, 200)
@@ -65,11 +65,11 @@ pub fn Secret.new(count: CraterCount, edit chance: random.Rng) -> Secret {
   }
 
   chance.shuffle(edit craters)
-  Secret { craters }
+  Lineup { craters }
 }
 
 // It's none unless the craters keep to the limits.
-pub fn Secret.of(take craters: List<Crater>) -> Secret? {
+pub fn Lineup.of(take craters: List<Crater>) -> Lineup? {
   claim (result is not none) == are_within_limits(craters)
   claim if result is some(made) { made.craters == craters }
 
@@ -83,19 +83,19 @@ pub fn Secret.of(take craters: List<Crater>) -> Secret? {
     }
   }
 
-  Secret { craters }
+  Lineup { craters }
 }
 
-pub spec fn Secret.gives(self, pigments: [Pigment]) -> Bool { pockets.give(@craters, pigments) }
+pub spec fn Lineup.gives(self, pigments: [Pigment]) -> Bool { pockets.give(@craters, pigments) }
 
-pub fn Secret.pour(self) -> Bed {
+pub fn Lineup.pour(self) -> Bed {
   claim @gives(result.pigments)
 
   pockets.pour(@craters)
 }
 
 // Throws the next stone, once the sand from the last has stopped.
-pub fn Secret.throw_next(self, edit tank: Tank) {
+pub fn Lineup.throw_next(self, edit tank: Tank) {
   claim identical(tank.bed, old tank.bed)
   claim if @is_followed_in(old tank) { @is_followed_in(tank) }
 
@@ -104,8 +104,8 @@ pub fn Secret.throw_next(self, edit tank: Tank) {
   tank.throw(Stone.to_dig(F64(crater.middle), F64(crater.radius), tank.surface[crater.middle]))
 }
 
-pub fn Secret.is_made_in(self, tank: Tank) -> Bool {
+pub fn Lineup.is_made_in(self, tank: Tank) -> Bool {
   tank.stones.size == @craters.size and tank.is_still()
 }
 
-pub fn Secret.letter_of(self, crater: Crater) -> Text { pockets.letter_of(@craters, crater) }
+pub fn Lineup.letter_of(self, crater: Crater) -> Text { pockets.letter_of(@craters, crater) }
