@@ -1,6 +1,6 @@
 // What a teacher is told about a challenge: what will be asked, and what won't and why.
 import ./bed { Bed }
-import ./evidence { Crater, Question }
+import ./evidence { Crater, Pair }
 import ./quiz { Quiz }
 
 const close_rims = 10
@@ -16,7 +16,7 @@ pub data Omission { left: Crater, right: Crater, reason: Reason }
 
 // `oldest` is the answer to the last question, if that will be asked.
 pub data AnswerKey {
-  questions: List<Question>,
+  pairs: List<Pair>,
   omissions: List<Omission>,
   oldest: Crater?,
   settles_order: Bool,
@@ -24,26 +24,26 @@ pub data AnswerKey {
 
 // The craters are listed oldest first.
 pub fn AnswerKey.of(bed: Bed, craters: [Crater]) -> AnswerKey {
-  claim result.questions == Quiz(bed, craters).questions
+  claim result.pairs == Quiz(bed, craters).pairs
   claim result.oldest == Quiz(bed, craters).oldest
 
   quiz = Quiz(bed, craters)
-  (questions, oldest) = (quiz.questions, quiz.oldest)
+  (pairs, oldest) = (quiz.pairs, quiz.oldest)
   row = craters.sorted_by(it => it.middle)
   var omissions = List<Omission>()
   for place in 1..row.size {
     (left, right) = (row[place - 1], row[place])
     is_left_older = craters.first_where(it => it == left or it == right) == left
     (older, younger) = if is_left_older { (left, right) } else { (right, left) }
-    if asks_about(questions, older, younger) { continue }
+    if asks_about(pairs, older, younger) { continue }
     omissions.push(Omission { left, right, reason: reason_for(bed, older, younger) })
   }
 
-  AnswerKey { omissions, oldest, settles_order: settles_order(questions, craters), questions }
+  AnswerKey { omissions, oldest, settles_order: settles_order(pairs, craters), pairs }
 }
 
-fn asks_about(questions: [Question], older: Crater, younger: Crater) -> Bool {
-  questions.any(asked => asked.older == older and asked.younger == younger)
+fn asks_about(pairs: [Pair], older: Crater, younger: Crater) -> Bool {
+  pairs.any(asked => asked.older == older and asked.younger == younger)
 }
 
 fn reason_for(bed: Bed, older: Crater, younger: Crater) -> Reason {
@@ -56,9 +56,9 @@ fn reason_for(bed: Bed, older: Crater, younger: Crater) -> Reason {
 
 // Two stones that fell one after the other could trade turns unless they're asked about, since no
 // third stone comes between them.
-fn settles_order(questions: [Question], craters: [Crater]) -> Bool {
+fn settles_order(pairs: [Pair], craters: [Crater]) -> Bool {
   for turn in 1..craters.size {
-    if not asks_about(questions, craters[turn - 1], craters[turn]) { return false }
+    if not asks_about(pairs, craters[turn - 1], craters[turn]) { return false }
   }
 
   true

@@ -1,7 +1,7 @@
 import random
 import ./commands { obey }
 import ./grain { Column }
-import ./helpers { expect_question_in_view, place, run_for, try_out, wait_for_craters }
+import ./helpers { expect_pair_in_view, place, run_for, try_out, wait_for_craters }
 import ./plan { Span }
 import ./world { World }
 
@@ -21,22 +21,22 @@ fn omitted(made: AnswerKey) -> List<(Int, Int, Reason)> {
 test "craters that are far apart overlap too little" {
   made = key_for([(:small, 70), (:small, 320), (:small, 570)])
   expect omitted(made) == [(70, 320, :little_overlap), (320, 570, :little_overlap)]
-  expect made.questions.is_empty() and not made.settles_order
+  expect made.pairs.is_empty() and not made.settles_order
 }
 
 test "craters that are packed together have their rims too close" {
   made = key_for([50, 150, 250, 350, 450].map(middle => (Span.small, middle)))
   expect omitted(made) == [50, 150, 250, 350].map(left => (left, left + 100, Reason.rims_close))
-  expect made.questions.size < 2
+  expect made.pairs.size < 2
 }
 
 // Four craters have six pairs, and any of those may be asked about.
 test "the order, or the oldest, is settled just when no other agrees with the answers" {
   craters = [100, 200, 300, 400].map(middle => Crater { pigment: :coral, middle, radius: 45 })
-  pairs = [(0, 1), (0, 2), (0, 3), (1, 2), (1, 3), (2, 3)]
+  possible = [(0, 1), (0, 2), (0, 3), (1, 2), (1, 3), (2, 3)]
   subset = each(0..64)
   var asked = List<(Int, Int)>(), orders = 0, firsts = Set<Int?>()
-  for bit, pair in pairs {
+  for bit, pair in possible {
     if (subset >> bit) & 1 == 1 { asked.push(pair) }
   }
 
@@ -48,11 +48,9 @@ test "the order, or the oldest, is settled just when no other agrees with the an
     }
   }
 
-  questions =
-    asked.map(((a, b)) => Question { older: craters[a], younger: craters[b], from: 0, to: 10 })
-  expect settles_order(questions, craters) == (orders == 1)
-  expect evidence.settled_oldest(questions, craters)
-    == if firsts.size == 1 { craters[0] } else { none }
+  pairs = asked.map(((a, b)) => Pair { older: craters[a], younger: craters[b], from: 0, to: 10 })
+  expect settles_order(pairs, craters) == (orders == 1)
+  expect evidence.settled_oldest(pairs, craters) == if firsts.size == 1 { craters[0] } else { none }
 }
 
 // Whether a column outside both rims has three grains or more of each, with all of `lower`'s
@@ -94,7 +92,7 @@ fn expect_plain_key(craters: [Crater], bed: Bed, made: AnswerKey) -> Int {
     }
   }
 
-  expect made.questions.map(it => (it.older.middle, it.younger.middle)).sorted() == asked.sorted()
+  expect made.pairs.map(it => (it.older.middle, it.younger.middle)).sorted() == asked.sorted()
   expect omitted(made) == left_out.sorted_by(it => it.0)
   distant
 }
@@ -113,10 +111,10 @@ test "any plan's key agrees with a plain reading of the sand, and a phone shows 
 
     obey(edit world, :open_link(tried.link?.code() else continue))
     wait_for_craters(edit world)
-    for asked in made.questions {
+    for asked in made.pairs {
       run_for(edit world, 3)
-      expect world.challenge?.question() == asked
-      expect_question_in_view(world)
+      expect world.challenge?.pair() == asked
+      expect_pair_in_view(world)
       for command in [commands.Command.answer(asked.older), :move_on] { obey(edit world, command) }
     }
   }

@@ -1,7 +1,7 @@
 // One round of the challenge: a curtain falls, stones are thrown behind it, and it rises on a quiz.
 import random
 import ./bed { Bed }
-import ./evidence { Crater, Question }
+import ./evidence { Crater, Pair }
 import ./impact { Impact }
 import ./link { Link }
 import ./quiz { Quiz }
@@ -47,7 +47,7 @@ spec fn is_inside(impact: Impact, crater: Crater) -> Bool {
 }
 
 // The overlap is there to see, nothing points the other way, and the stones really fell that way.
-pub spec fn is_fair(asked: Question, bed: Bed, impacts: [Impact]) -> Bool {
+pub spec fn is_fair(asked: Pair, bed: Bed, impacts: [Impact]) -> Bool {
   opaque
   asked.is_visible_in(bed)
     and not evidence.is_misleading(bed, asked.older, asked.younger)
@@ -57,7 +57,7 @@ pub spec fn is_fair(asked: Question, bed: Bed, impacts: [Impact]) -> Bool {
 // The oldest is asked for just if the pairs rule out every crater but the one that was dug first,
 // and that one is the answer.
 pub spec fn ends_fairly(
-  pairs: [Question],
+  pairs: [Pair],
   oldest: Crater?,
   craters: [Crater],
   impacts: [Impact],
@@ -78,14 +78,14 @@ pub spec fn Challenge.is_staged_in(self, tank: Tank) -> Bool {
   @lineup.is_followed_in(tank)
     and if @quiz is some(open) and not open.is_over() {
       tank.is_still()
-        and (every asked in open.questions { is_fair(asked, tank.bed, tank.impacts) })
-        and ends_fairly(open.questions, open.oldest, @lineup.craters, tank.impacts)
+        and (every asked in open.pairs { is_fair(asked, tank.bed, tank.impacts) })
+        and ends_fairly(open.pairs, open.oldest, @lineup.craters, tank.impacts)
         and @link is some(sent)
-        and sent.is_of(@lineup, tank.bed, open.questions)
+        and sent.is_of(@lineup, tank.bed, open.pairs)
     }
 }
 
-pub proof fn stones_fell_in_order(lineup: Lineup, tank: Tank, asked: Question) {
+pub proof fn stones_fell_in_order(lineup: Lineup, tank: Tank, asked: Pair) {
   require lineup.is_followed_in(tank), lineup.is_made_in(tank), asked.follows(lineup.craters)
   claim was_dug_before(asked.older, asked.younger, tank.impacts)
 
@@ -95,12 +95,7 @@ pub proof fn stones_fell_in_order(lineup: Lineup, tank: Tank, asked: Question) {
   }
 }
 
-pub proof fn first_stone_dug_oldest(
-  lineup: Lineup,
-  tank: Tank,
-  pairs: [Question],
-  oldest: Crater?,
-) {
+pub proof fn first_stone_dug_oldest(lineup: Lineup, tank: Tank, pairs: [Pair], oldest: Crater?) {
   require lineup.is_made_in(tank), oldest == evidence.settled_oldest(pairs, lineup.craters)
   claim if lineup.is_followed_in(tank) { ends_fairly(pairs, oldest, lineup.craters, tank.impacts) }
 
@@ -133,7 +128,7 @@ pub fn Challenge.is_class(self) -> Bool { @origin is :class(_) }
 
 pub fn Challenge.is_hidden(self) -> Bool { @quiz is none }
 
-pub fn Challenge.question(self) -> Question? { (try @quiz).question() }
+pub fn Challenge.pair(self) -> Pair? { (try @quiz).pair() }
 
 pub fn Challenge.is_asking(self) -> Bool { @quiz?.is_over() == false }
 
@@ -152,7 +147,7 @@ pub fn Challenge.prepare(
 
   // This is the only place where a challenge gets its questions.
   claim if @quiz is some(made) {
-    made.questions.size >= 2 and made.marks.is_empty() and every asked in made.questions {
+    made.pairs.size >= 2 and made.marks.is_empty() and every asked in made.pairs {
       asked.is_visible_in(tank.bed)
         and not evidence.is_misleading(tank.bed, asked.older, asked.younger)
     }
@@ -171,14 +166,14 @@ pub fn Challenge.prepare(
 
   if not @lineup.is_made_in(tank) { return true }
   fair = Quiz(tank.bed, @lineup.craters)
-  prove every asked in fair.questions {
+  prove every asked in fair.pairs {
     if @lineup.is_followed_in(tank) { is_fair(asked, tank.bed, tank.impacts) }
   } by {
     stones_fell_in_order(@lineup, tank, asked)
   }
 
-  proof first_stone_dug_oldest(@lineup, tank, fair.questions, fair.oldest)
-  made = Link.of(@lineup, tank.bed, fair.questions)
+  proof first_stone_dug_oldest(@lineup, tank, fair.pairs, fair.oldest)
+  made = Link.of(@lineup, tank.bed, fair.pairs)
   match @origin {
     :class(sent) if made != sent => return false
     :random(round) if made is none => {

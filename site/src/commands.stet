@@ -60,7 +60,7 @@ spec fn may_recolor(command: Command, world: World) -> Bool {
 
 pub fn obey(edit world: World, command: Command) {
   // Either answer that's offered is marked right just if that crater's stone really fell first.
-  claim if command is :answer(chosen) and old world.open_question() is some(asked) {
+  claim if command is :answer(chosen) and old world.open_pair() is some(asked) {
     if chosen == asked.older or chosen == asked.younger {
       other = if chosen == asked.older { asked.younger } else { asked.older }
       world.challenge?.quiz?.mark() == was_dug_before(chosen, other, world.tank.impacts)

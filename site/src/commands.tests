@@ -2,7 +2,7 @@ import random
 import ./aim
 import ./captions
 import ./codes { first_code }
-import ./evidence { Question }
+import ./evidence { Pair }
 import ./grain { Grain }
 import ./helpers { drag, on_phone, place, run_for, slip, tap, wait_for_craters }
 import ./places { point }
@@ -283,7 +283,7 @@ fn any_command(world: World, edit chance: random.Rng) -> Command {
     :choose_paint(Pigment.all[chance.below(9)]),
     :move_camera(gestures.Motion { x: pixel.x, y: pixel.y, dx: 40.0, scale: 0.5 + chance.float() }),
     if world.challenge is some(round) {
-      :answer(round.question()?.younger else round.lineup.craters[chance.below(3)])
+      :answer(round.pair()?.younger else round.lineup.craters[chance.below(3)])
     } else {
       :leave
     },
@@ -348,7 +348,7 @@ test "whatever a pupil does, the evidence for each question stays in the picture
     expect_rules(world)
     for _ in 0..chance.below(6) { world.advance(0.05) }
     expect_rules(world)
-    if world.challenge?.question() is not none { checked += 1 }
+    if world.challenge?.pair() is not none { checked += 1 }
   }
 
   expect checked > 100
@@ -381,14 +381,14 @@ fn expect_rules(world: World) {
     }
   }
 
-  if shown.challenge?.question() is some(asked) {
+  if shown.challenge?.pair() is some(asked) {
     expect_overlap(words, asked)
     middles = [asked.older, asked.younger].map(crater => F64(crater.middle))
     expect world.tank.impacts.map(it => it.x).filter(x => middles.has(x)) == middles
   }
 }
 
-fn expect_overlap(words: [u32], asked: Question) {
+fn expect_overlap(words: [u32], asked: Pair) {
   expect asked.to - asked.from >= 10
   for crater in [asked.older, asked.younger] {
     expect asked.to <= crater.middle - crater.radius or asked.from > crater.middle + crater.radius

@@ -11,8 +11,8 @@ const least_width = 10
 // A crater's debris is the sand of its color that lies outside its rim.
 pub data Crater { pigment: Pigment, middle: Column, radius: Column }
 
-// The younger crater's debris lies on the older's in all of the columns `from..to`.
-pub data Question { older: Crater, younger: Crater, from: Int, to: Int }
+// Two craters to ask about. The younger's debris lies on the older's in all the columns `from..to`.
+pub data Pair { older: Crater, younger: Crater, from: Int, to: Int }
 
 // This column is outside both rims, and has at least three grains of each crater's color, with all
 // of `lower`'s beneath all of `upper`'s.
@@ -30,7 +30,7 @@ pub spec fn is_stacked(bed: Bed, column: Column, lower: Crater, upper: Crater) -
 }
 
 // The deposits overlap for at least ten columns in a row.
-pub spec fn Question.is_visible_in(self, bed: Bed) -> Bool {
+pub spec fn Pair.is_visible_in(self, bed: Bed) -> Bool {
   0 <= @from
     and @from + 10 <= @to <= tank_width
     and every column in @from..@to { is_stacked(bed, column, @older, @younger) }
@@ -42,45 +42,44 @@ pub spec fn is_misleading(bed: Bed, older: Crater, younger: Crater) -> Bool {
 }
 
 // Its older crater comes before its younger one in this list.
-pub spec fn Question.follows(self, craters: [Crater]) -> Bool {
+pub spec fn Pair.follows(self, craters: [Crater]) -> Bool {
   any later in 0..craters.size { craters[later] == @younger and craters[..later].has(@older) }
 }
 
 // Every crater but this one is the younger of some pair.
-pub spec fn leave_only(pairs: [Question], oldest: Crater, craters: [Crater]) -> Bool {
+pub spec fn leave_only(pairs: [Pair], oldest: Crater, craters: [Crater]) -> Bool {
   every crater in craters {
     crater == oldest or pairs.any(asked => asked.younger == crater)
   }
 }
 
 // A pupil who has read the pairs never has to guess: any order that fits them has the same oldest.
-pub proof fn needs_no_guess(pairs: [Question], oldest: Crater, order: [Crater]) {
+pub proof fn needs_no_guess(pairs: [Pair], oldest: Crater, order: [Crater]) {
   require leave_only(pairs, oldest, order)
   require order.size > 0 and not order[1..].has(order[0])
   require every asked in pairs { asked.follows(order) }
   claim order[0] == oldest
 }
 
-// The questions that are fair to ask about these craters, which are listed oldest first.
-pub fn questions(bed: Bed, craters: [Crater]) -> List<Question> {
+// The pairs that are fair to ask about among these craters, which are listed oldest first.
+pub fn fair_pairs(bed: Bed, craters: [Crater]) -> List<Pair> {
   claim every asked in result { asked.is_visible_in(bed) }
   claim every asked in result { not is_misleading(bed, asked.older, asked.younger) }
   claim every asked in result { asked.follows(craters) }
 
-  var found = List<Question>()
+  var found = List<Pair>()
   for later in 0..craters.size {
     for earlier in 0..later {
-      if question_about(bed, craters[earlier], craters[later]) is some(fair) { found.push(fair) }
+      if fair_pair(bed, craters[earlier], craters[later]) is some(fair) { found.push(fair) }
     }
   }
 
   found
 }
 
-// The oldest of these craters, which are listed oldest first, if the questions rule out every
-// other. Otherwise it could only be picked by comparing craters whose deposits don't show which is
-// older.
-pub fn settled_oldest(pairs: [Question], craters: [Crater]) -> Crater? {
+// The oldest of these craters, which are listed oldest first, if the pairs rule out every other.
+// Otherwise it could only be picked by comparing craters whose deposits don't show which is older.
+pub fn settled_oldest(pairs: [Pair], craters: [Crater]) -> Crater? {
   claim result
     == if craters.first() is some(it) and leave_only(pairs, it, craters) { it } else { none }
 
@@ -89,7 +88,7 @@ pub fn settled_oldest(pairs: [Question], craters: [Crater]) -> Crater? {
   if is_settled { first } else { none }
 }
 
-fn question_about(bed: Bed, older: Crater, younger: Crater) -> Question? {
+fn fair_pair(bed: Bed, older: Crater, younger: Crater) -> Pair? {
   claim if result is some(asked) {
     asked.older == older
       and asked.younger == younger
@@ -106,7 +105,7 @@ fn question_about(bed: Bed, older: Crater, younger: Crater) -> Question? {
 
   if lies_wrong_way_up(bed, older, younger) { return none }
   (from, to) = try first_wide_run(stacked_columns(bed, older, younger))
-  Question { older, younger, from, to }
+  Pair { older, younger, from, to }
 }
 
 pub fn lies_wrong_way_up(bed: Bed, older: Crater, younger: Crater) -> Bool {

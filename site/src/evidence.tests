@@ -20,29 +20,29 @@ fn carry(edit bed: Bed, from: Column, to: Column, grains: Int) {
 }
 
 test "an overlap that's just thick and wide enough is asked about" {
-  expect questions(bed_with([(red, 3), (blue, 3)], 10), [red, blue])
-    == [Question { older: red, younger: blue, from: 300, to: 310 }]
+  expect fair_pairs(bed_with([(red, 3), (blue, 3)], 10), [red, blue])
+    == [Pair { older: red, younger: blue, from: 300, to: 310 }]
 }
 
 test "an overlap that's too narrow, too thin or jumbled isn't" {
-  expect questions(bed_with([(red, 3), (blue, 3)], 9), [red, blue]).is_empty()
-  expect questions(bed_with([(red, 2), (blue, 9)], 30), [red, blue]).is_empty()
-  expect questions(bed_with([(red, 9), (blue, 2)], 30), [red, blue]).is_empty()
-  expect questions(bed_with([(red, 3), (blue, 3), (red, 1)], 30), [red, blue]).is_empty()
-  expect questions(bed_with([], 0), [red, blue]).is_empty()
+  expect fair_pairs(bed_with([(red, 3), (blue, 3)], 9), [red, blue]).is_empty()
+  expect fair_pairs(bed_with([(red, 2), (blue, 9)], 30), [red, blue]).is_empty()
+  expect fair_pairs(bed_with([(red, 9), (blue, 2)], 30), [red, blue]).is_empty()
+  expect fair_pairs(bed_with([(red, 3), (blue, 3), (red, 1)], 30), [red, blue]).is_empty()
+  expect fair_pairs(bed_with([], 0), [red, blue]).is_empty()
 }
 
 test "nor is a pair whose debris lies the wrong way up anywhere" {
   var bed = bed_with([(red, 5), (blue, 5)], 30)
-  expect questions(bed, [blue, red]).is_empty()
+  expect fair_pairs(bed, [blue, red]).is_empty()
 
   carry(edit bed, blue.middle, 400, 3)
   carry(edit bed, red.middle, 400, 3)
-  expect questions(bed, [red, blue]).is_empty()
+  expect fair_pairs(bed, [red, blue]).is_empty()
 }
 
 test "one crater, no craters, or two of the same color give no question" {
   bed = bed_with([(red, 5), (blue, 5)], 30)
-  expect questions(bed, []).is_empty() and questions(bed, [red]).is_empty()
-  expect questions(bed, [red, red]).is_empty()
+  expect fair_pairs(bed, []).is_empty() and fair_pairs(bed, [red]).is_empty()
+  expect fair_pairs(bed, [red, red]).is_empty()
 }

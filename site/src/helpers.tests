@@ -95,8 +95,8 @@ pub fn is_in_window(camera: Camera, place: Point) -> Bool {
 }
 
 // Each crater's middle, from its floor up to its letter, and every grain of the overlap.
-pub fn expect_question_in_view(world: World) {
-  asked = world.challenge?.question() else panic("no question")
+pub fn expect_pair_in_view(world: World) {
+  asked = world.challenge?.pair() else panic("no pair")
   bed = world.tank.bed
   for crater in [asked.older, asked.younger] {
     for y in [bed.height(crater.middle), 165] {

@@ -2,9 +2,9 @@
 part of world
 
 // The pair that's waiting for its first answer.
-pub spec fn World.open_question(self) -> Question? {
+pub spec fn World.open_pair(self) -> Pair? {
   open = try @challenge?.quiz
-  if open.mark() is none { open.question() } else { none }
+  if open.mark() is none { open.pair() } else { none }
 }
 
 // The last question is waiting for its first answer.
@@ -18,7 +18,7 @@ pub spec fn World.keeps_evidence_of(self, was: World) -> Bool {
     @challenge is some(round)
       and round.lineup == before.lineup
       and round.quiz is some(now)
-      and now.questions == open.questions
+      and now.pairs == open.pairs
       and now.oldest == open.oldest
       and open.marks.is_prefix_of(now.marks)
       and if round.is_asking() { identical(@tank.bed, was.tank.bed) }
@@ -92,7 +92,7 @@ fn World.advance_round(edit self, seconds: F64) -> Bool {
   planned = copy round.lineup
   if not round.prepare(edit @tank, seconds, edit @chance) { return false }
 
-  // Craters that give too few questions are planned again, in a bed of other colors.
+  // Craters that give too few pairs are planned again, in a bed of other colors.
   if round.lineup != planned { (@stock, @settings.spotlight) = (@tank.bed.stock(), none) }
   if round.is_hidden() { return true }
   (@film, @stock) = (Film(@tank), @tank.bed.stock())
@@ -124,7 +124,7 @@ pub fn World.move_on(edit self) {
 
 // Shows a pair's craters and the place where their debris overlaps, or else the whole tank.
 fn World.frame_question(edit self) {
-  asked = @challenge?.question() else return @camera.pull_back()
+  asked = @challenge?.pair() else return @camera.pull_back()
   var left = asked.from, right = asked.to, floor: Int = bed_depth
   for crater in [asked.older, asked.younger] {
     left = min(left, crater.middle - crater.radius)

@@ -4,7 +4,7 @@ import ./commands { obey }
 import ./captions
 import ./codes { first_code }
 import ./helpers {
-  expect_question_in_view, is_in_window, place, run_for, tap, try_out, wait_for_craters,
+  expect_pair_in_view, is_in_window, place, run_for, tap, try_out, wait_for_craters,
 }
 import ./plan { Span }
 import ./readout { Readout }
@@ -15,7 +15,7 @@ fn wait_for_curtain(edit world: World) {
 }
 
 fn answer_pairs(edit world: World) {
-  while world.challenge?.question() is some(asked) {
+  while world.challenge?.pair() is some(asked) {
     obey(edit world, :answer(asked.older))
     obey(edit world, :move_on)
   }
@@ -150,10 +150,10 @@ test "in rounds 1 to 3, the view comes to rest on each question's craters and th
   obey(edit world, :enter(:challenge))
   for _ in 1..=3 {
     wait_for_craters(edit world)
-    while world.challenge?.question() is some(asked) {
+    while world.challenge?.pair() is some(asked) {
       for _ in 0..2 {
         run_for(edit world, 3)
-        expect_question_in_view(world)
+        expect_pair_in_view(world)
       }
 
       obey(edit world, :answer(asked.younger))
@@ -171,7 +171,7 @@ test "wherever a pupil has moved the view, the next question is brought into it"
   world.camera.resize(F64(chance.between(320, 1920)), F64(chance.between(400, 1100)))
   obey(edit world, :enter(:challenge))
   for _ in 0..8 {
-    if world.challenge?.question() is some(asked) { obey(edit world, :answer(asked.older)) }
+    if world.challenge?.pair() is some(asked) { obey(edit world, :answer(asked.older)) }
     (x, y) = (chance.float() * world.camera.width, chance.float() * world.camera.height)
     obey(edit world, :move_camera(gestures.Motion { x, y, scale: 1.0 + chance.float() * 8.0 }))
     obey(edit world, :move_on)
@@ -184,7 +184,7 @@ test "wherever a pupil has moved the view, the next question is brought into it"
     if world.challenge?.is_over() == true { obey(edit world, :next_round) }
     wait_for_craters(edit world)
     run_for(edit world, 3)
-    expect_question_in_view(world)
+    expect_pair_in_view(world)
   }
 }
 
@@ -204,7 +204,7 @@ test "a link puts every grain where the teacher's try did, at any frame rate" {
   }
 
   expect pupil.tank.bed == teacher.tank.bed
-  expect pupil.challenge?.quiz?.questions == teacher.trial?.answers?.questions
+  expect pupil.challenge?.quiz?.pairs == teacher.trial?.answers?.pairs
 }
 
 test "any plan that gives a link opens as it was tried, and any other is refused" {
@@ -222,7 +222,7 @@ test "any plan that gives a link opens as it was tried, and any other is refused
   wait_for_curtain(edit pupil)
   expect pupil.is_link_refused == (tried.link is none)
   expect pupil.tank.bed == if tried.link is none { World().tank.bed } else { teacher.tank.bed }
-  expect tried.link is none or pupil.challenge?.quiz?.questions == tried.answers?.questions
+  expect tried.link is none or pupil.challenge?.quiz?.pairs == tried.answers?.pairs
 }
 
 // That's how a link from a version of the page with other physics would look.
@@ -255,7 +255,7 @@ test "wherever a pupil leaves a class challenge, it goes on from there to the sa
     run_for(edit world, 1)
     if world.challenge is some(asking) and asking.is_asking() {
       expect world.tank.bed == steady.tank.bed
-      wrong = asking.question()?.younger else asking.lineup.craters[1]
+      wrong = asking.pair()?.younger else asking.lineup.craters[1]
       obey(edit world, if asking.quiz?.mark() is none { :answer(wrong) } else { :move_on })
     }
 
@@ -318,7 +318,7 @@ test "a random round asks for the oldest just if one crater was never a pair's y
   for _ in 0..12 {
     wait_for_curtain(edit world)
     var left = world.tank.impacts.map(it => it.x)
-    while world.challenge?.question() is some(asked) {
+    while world.challenge?.pair() is some(asked) {
       left.retain(x => x != F64(asked.younger.middle))
       for command in [commands.Command.answer(asked.older), :move_on] { obey(edit world, command) }
     }

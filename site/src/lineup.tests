@@ -14,7 +14,7 @@ test "most neighbors can be asked about, and the debris that's cited really came
   var total = 0
   for seed in 0..10 {
     (lineup, tank) = made(count, seed)
-    for asked in Quiz(tank.bed, lineup.craters).questions {
+    for asked in Quiz(tank.bed, lineup.craters).pairs {
       for column in asked.from..asked.to {
         expect first_thrower(tank, column, asked.older) < first_thrower(tank, column, asked.younger)
       }
@@ -50,10 +50,10 @@ test "only a question's first answer counts, and it can't be skipped" {
   (lineup, tank) = made(3, 1)
   var quiz = Quiz(tank.bed, lineup.craters)
   quiz.move_on()
-  quiz.answer(quiz.questions[0].younger)
-  quiz.answer(quiz.questions[0].older)
+  quiz.answer(quiz.pairs[0].younger)
+  quiz.answer(quiz.pairs[0].older)
   quiz.move_on()
-  quiz.answer(quiz.questions[1].older)
+  quiz.answer(quiz.pairs[1].older)
   quiz.move_on()
-  expect quiz.marks == [false, true] and quiz.question() is none
+  expect quiz.marks == [false, true] and quiz.pair() is none
 }

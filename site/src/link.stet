@@ -4,40 +4,40 @@ import codec
 import crc
 import splitmix
 import ./bed { Bed }
-import ./evidence { Crater, Question }
+import ./evidence { Crater, Pair }
 import ./grain { Column }
 import ./pigment { Pigment }
 import ./lineup { Lineup }
 
-const fewest_questions = 2
+const fewest_pairs = 2
 
-// The `fingerprint` is of the sand and the questions that its sender got. Another version of the
+// The `fingerprint` is of the sand and the pairs that its sender got. Another version of the
 // page might make something else of the same craters, and can tell from this that it has.
 pub data Link { lineup: Lineup, fingerprint: u32 }
 
-pub spec fn Link.is_of(self, lineup: Lineup, bed: Bed, questions: [Question]) -> Bool {
+pub spec fn Link.is_of(self, lineup: Lineup, bed: Bed, pairs: [Pair]) -> Bool {
   opaque
-  @lineup == lineup and @fingerprint == fingerprint_of(bed, questions)
+  @lineup == lineup and @fingerprint == fingerprint_of(bed, pairs)
 }
 
-// The link to a challenge whose stones have all fallen, if it has enough questions.
-pub fn Link.of(lineup: Lineup, bed: Bed, questions: [Question]) -> Link? {
-  claim (result is not none) == (questions.size >= 2)
-  claim if result is some(made) { made.is_of(lineup, bed, questions) }
+// The link to a challenge whose stones have all fallen, if it has enough pairs.
+pub fn Link.of(lineup: Lineup, bed: Bed, pairs: [Pair]) -> Link? {
+  claim (result is not none) == (pairs.size >= 2)
+  claim if result is some(made) { made.is_of(lineup, bed, pairs) }
 
-  if questions.size < fewest_questions { return none }
-  Link { lineup, fingerprint: fingerprint_of(bed, questions) }
+  if pairs.size < fewest_pairs { return none }
+  Link { lineup, fingerprint: fingerprint_of(bed, pairs) }
 }
 
-// A checksum of every resting grain's place and color, and of each question and its answer.
-fn fingerprint_of(bed: Bed, questions: [Question]) -> u32 {
+// A checksum of every resting grain's place and color, and of each pair and its answer.
+fn fingerprint_of(bed: Bed, pairs: [Pair]) -> u32 {
   var bytes = List<u8>()
   for stack in bed.columns {
     bytes.put_be32(u32(stack.size))
     for it in stack { bytes.put_be32(u32(it * 16 + Int(bed.pigments[it]))) }
   }
 
-  for asked in questions {
+  for asked in pairs {
     bytes.extend("{asked.older.middle} {asked.younger.middle} {asked.from} {asked.to};")
   }
 

@@ -58,14 +58,14 @@ test "a well-formed code is refused unless it has three to five craters" {
 
 test "a fingerprint changes if one grain moves, or an answer does" {
   bed = (Lineup.of(craters) else panic("no lineup")).pour()
-  asked = Question { older: craters[0], younger: craters[1], from: 400, to: 420 }
+  asked = Pair { older: craters[0], younger: craters[1], from: 400, to: 420 }
   var moved = copy bed
   moved.tip(7, 8)
   prints = [
     fingerprint_of(bed, [asked]),
     fingerprint_of(moved, [asked]),
     fingerprint_of(bed, []),
-    fingerprint_of(bed, [Question { ..asked, older: craters[1], younger: craters[0] }]),
+    fingerprint_of(bed, [Pair { ..asked, older: craters[1], younger: craters[0] }]),
   ]
   expect Set.of(prints).size == 4
 }

@@ -43,8 +43,8 @@ pub fn Readout.of(world: World) -> Readout {
   claim result.tally.moving == world.tank.bed.loose.size
   claim bed.is_stock_of(result.stock, world.tank.bed.pigments)
 
-  // The question that the page is given is fair in the sand that it's given to draw.
-  claim if result.challenge?.question() is some(asked) {
+  // The pair that the page is given is fair in the sand that it's given to draw.
+  claim if result.challenge?.pair() is some(asked) {
     challenge.is_fair(asked, world.tank.bed, world.tank.impacts)
       and world.tank.is_still()
       and result.tally.moving == 0
@@ -53,18 +53,18 @@ pub fn Readout.of(world: World) -> Readout {
 
   // So is the last question, which follows just if the pairs settle it.
   claim if result.challenge is some(round) and round.quiz is some(open) and not open.is_over() {
-    challenge.ends_fairly(open.questions, open.oldest, round.lineup.craters, world.tank.impacts)
+    challenge.ends_fairly(open.pairs, open.oldest, round.lineup.craters, world.tank.impacts)
       and world.tank.is_still()
       and world.film.rests_on(world.tank.bed)
   }
 
-  // So is each question of an answer key, and the key's link is of that sand and those questions.
+  // So is each pair of an answer key, and the key's link is of that sand and those pairs.
   claim if result.trial is some(tried) { tried.is_staged_in(world.tank) }
 
-  // While a class challenge asks a question, its craters, sand and questions are its link's.
+  // While a class challenge asks a question, its craters, sand and pairs are its link's.
   claim if result.challenge is some(round) and round.origin is :class(sent) {
     if round.quiz is some(open) and not open.is_over() {
-      sent.is_of(round.lineup, world.tank.bed, open.questions)
+      sent.is_of(round.lineup, world.tank.bed, open.pairs)
     }
   }
 

@@ -11,15 +11,15 @@ pub type Trial {
   pub readonly answers: AnswerKey? = none,
   pub readonly link: Link? = none,
 }
-  claim (@link is not none) == (@answers is some(made) and made.questions.size >= 2)
+  claim (@link is not none) == (@answers is some(made) and made.pairs.size >= 2)
 
 pub spec fn Trial.is_staged_in(self, tank: Tank) -> Bool {
   @lineup.is_followed_in(tank)
     and if @answers is some(made) {
       tank.is_still()
-        and (every asked in made.questions { is_fair(asked, tank.bed, tank.impacts) })
-        and ends_fairly(made.questions, made.oldest, @lineup.craters, tank.impacts)
-        and if @link is some(sent) { sent.is_of(@lineup, tank.bed, made.questions) }
+        and (every asked in made.pairs { is_fair(asked, tank.bed, tank.impacts) })
+        and ends_fairly(made.pairs, made.oldest, @lineup.craters, tank.impacts)
+        and if @link is some(sent) { sent.is_of(@lineup, tank.bed, made.pairs) }
     }
 }
 
@@ -33,12 +33,12 @@ pub fn Trial.advance(edit self, edit tank: Tank) {
   @lineup.throw_next(edit tank)
   if not @lineup.is_made_in(tank) { return }
   made = AnswerKey.of(tank.bed, @lineup.craters)
-  prove every asked in made.questions {
+  prove every asked in made.pairs {
     if @lineup.is_followed_in(tank) { is_fair(asked, tank.bed, tank.impacts) }
   } by {
     challenge.stones_fell_in_order(@lineup, tank, asked)
   }
 
-  proof challenge.first_stone_dug_oldest(@lineup, tank, made.questions, made.oldest)
-  (@link, @answers) = (Link.of(@lineup, tank.bed, made.questions), made)
+  proof challenge.first_stone_dug_oldest(@lineup, tank, made.pairs, made.oldest)
+  (@link, @answers) = (Link.of(@lineup, tank.bed, made.pairs), made)
 }

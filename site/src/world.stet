@@ -7,7 +7,7 @@ import ./camera { Camera }
 import ./challenge { Challenge }
 import ./demo { Demo }
 import ./draft { Adjustment, Draft }
-import ./evidence { Crater, Question }
+import ./evidence { Crater, Pair }
 import ./film { Film, Pace }
 import ./grain { Grain, bed_depth }
 import ./journey { Journey }

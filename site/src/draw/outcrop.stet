@@ -5,7 +5,7 @@ import ./marks { Mark }
 
 pub fn marks_for(world: World) -> List<Mark> {
   open = world.challenge?.quiz else return []
-  asked = open.question() else return []
+  asked = open.pair() else return []
   if open.mark() is none { return [] }
 
   bed = world.tank.bed

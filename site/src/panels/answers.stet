@@ -8,7 +8,7 @@ pub view Answers(trial: Trial) {
   <div class="answers" role="status">
     if trial.answers is some(made) {
       <ul aria-label="Answer key">
-        for at, asked in made.questions key at {
+        for at, asked in made.pairs key at {
           <li>
             "{lineup.letter_of(asked.older)} is older than {lineup.letter_of(asked.younger)}."
           </li>

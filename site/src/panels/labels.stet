@@ -1,5 +1,5 @@
 // Words that are pinned to places in the tank: the ruler's depths, and the craters' letters.
-import ../evidence { Crater, Question }
+import ../evidence { Crater, Pair }
 import ../grain { bed_depth }
 import ../places { Point, point }
 import ../pockets
@@ -15,7 +15,7 @@ pub view Labels() {
   }
   <Ruler/>
   if session.shown.challenge is some(round) {
-    <Letters craters={round.lineup.craters} asked={round.question()} has_turns={round.is_over()}/>
+    <Letters craters={round.lineup.craters} asked={round.pair()} has_turns={round.is_over()}/>
   }
   if session.shown.sketch is some(sketch) {
     <Letters craters={sketch.craters} chosen={sketch.chosen}/>
@@ -39,12 +39,7 @@ view Ruler() {
 }
 
 // The craters are listed oldest first.
-view Letters(
-  craters: [Crater],
-  asked: Question? = none,
-  chosen: Int? = none,
-  has_turns: Bool = true,
-) {
+view Letters(craters: [Crater], asked: Pair? = none, chosen: Int? = none, has_turns: Bool = true) {
   for crater in craters.sorted_by(it => it.middle) key crater.middle {
     <Pin
       place={point(F64(crater.middle), bed_depth + 14)}

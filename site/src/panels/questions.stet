@@ -24,7 +24,7 @@ pub view Questions() {
       <button class="primary" on.click={session.next_round()}>"Next round"</button>
     } else if open.mark() is not none {
       <button class="primary" autofocus={@has_answered} on.click={send(:move_on)}>"Go on"</button>
-    } else if open.question() is some(asked) {
+    } else if open.pair() is some(asked) {
       <Choices
         craters={[asked.older, asked.younger]}
         lineup={round.lineup}
@@ -63,7 +63,7 @@ fn prompt(open: Quiz, lineup: Lineup) -> Text {
     return "{verdict(is_right)} {lineup.letter_of(first)} is the oldest."
   }
 
-  asked = open.question() else {
+  asked = open.pair() else {
     order = lineup.craters.map(crater => lineup.letter_of(crater)).join(", ")
     return "You read {open.marks.count(it => it)} of {open.marks.size} right. The stones fell in the order {order}."
   }
