@@ -146,7 +146,9 @@ pub fn Bed.count(self, pigment: Pigment) -> Int {
 
 // Counts the grains of one color that are above the original surface, at rest or moving.
 pub fn Bed.count_raised(self, pigment: Pigment) -> Int {
-  // Of all that were poured, it leaves out just those that rest or move below the surface.
+  // Of all that were poured, it leaves out just those that rest or move below the surface. The
+  // claim and its proof say 150 where the code says `bed_depth`, so that the constant is checked
+  // too.
   claim result
     == @pigments.count_of(pigment)
       - @columns.sum(stack => stack[..min(150, stack.size)].count(it => @pigments[it] == pigment))

@@ -11,13 +11,18 @@ pub table Pace | label: Str | ticks_per_second: F64 {
 
 const glide_seconds = 1.1
 
+// At 60 or 120 frames a second, frames would fall right on the ticks if the film began at 0.0, and
+// the least jitter would give one frame no tick and the next one two. This keeps them between
+// ticks.
+const first_blend = 0.25
+
 // A frame shows things `blend` of the way from `before` to `after`, which are a tick apart.
 // While it `is_gliding`, they're of two different tanks, and the tank waits. `ticks_rolled`
 // is how much the latest frame has aged the dust, which a glide hurries away.
 pub type Film {
   pub readonly before: Snapshot,
   pub readonly after: Snapshot,
-  pub readonly blend: F64 = 0.25,
+  pub readonly blend: F64 = first_blend,
   pub readonly is_gliding: Bool = false,
   pub readonly ticks_rolled: F64 = 0.0,
 }

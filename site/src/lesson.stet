@@ -1,6 +1,15 @@
 // Stages a challenge in the world: which tank is on show, and where the camera looks.
 part of world
 
+// A pair's view is centered this many millimeters above the level surface, which is about where
+// its letters and its blankets are.
+const eye_level = 15
+
+// It shows this much sand under the deeper bowl, so that the floor isn't on the window's edge, and
+// this much beyond each outer rim, so that it's plain where each crater ends.
+const floor_margin = 3
+const side_margin = 30
+
 // The pair that's waiting for its first answer.
 pub spec fn World.open_pair(self) -> Pair? {
   open = try @challenge?.quiz
@@ -133,7 +142,8 @@ fn World.frame_question(edit self) {
   }
 
   // A low window shows more across, or it would cut off the bowls.
-  middle = point(F64(left + right) / 2.0, bed_depth + 15)
-  height = 2.0 * (middle.y - F64(floor - 3))
-  @camera.frame(middle, max(F64(right - left + 60), height * @camera.width / @camera.height))
+  middle = point(F64(left + right) / 2.0, bed_depth + eye_level)
+  height = 2.0 * (middle.y - F64(floor - floor_margin))
+  width = F64(right - left + 2 * side_margin)
+  @camera.frame(middle, max(width, height * @camera.width / @camera.height))
 }
