@@ -1,7 +1,7 @@
 // What a teacher is told about a challenge: what will be asked, and what won't and why.
 import ./bed { Bed }
 import ./evidence { Crater, Pair }
-import ./quiz { Quiz }
+import ./findings { Findings }
 
 const close_rims = 10
 
@@ -14,32 +14,23 @@ pub table Reason | words: Str {
 // Two neighbors that aren't asked about.
 pub data Omission { left: Crater, right: Crater, reason: Reason }
 
-// `oldest` is the answer to the last question, if that will be asked.
-pub data AnswerKey {
-  pairs: List<Pair>,
-  omissions: List<Omission>,
-  oldest: Crater?,
-  settles_order: Bool,
-}
+pub data AnswerKey { findings: Findings, omissions: List<Omission>, settles_order: Bool }
 
 // The craters are listed oldest first.
-pub fn AnswerKey.of(bed: Bed, craters: [Crater]) -> AnswerKey {
-  claim result.pairs == Quiz(bed, craters).pairs
-  claim result.oldest == Quiz(bed, craters).oldest
+pub fn AnswerKey.of(take findings: Findings, bed: Bed, craters: [Crater]) -> AnswerKey {
+  claim result.findings == findings
 
-  quiz = Quiz(bed, craters)
-  (pairs, oldest) = (quiz.pairs, quiz.oldest)
   row = craters.sorted_by(it => it.middle)
   var omissions = List<Omission>()
   for place in 1..row.size {
     (left, right) = (row[place - 1], row[place])
     is_left_older = craters.first_where(it => it == left or it == right) == left
     (older, younger) = if is_left_older { (left, right) } else { (right, left) }
-    if asks_about(pairs, older, younger) { continue }
+    if asks_about(findings.pairs, older, younger) { continue }
     omissions.push(Omission { left, right, reason: reason_for(bed, older, younger) })
   }
 
-  AnswerKey { omissions, oldest, settles_order: settles_order(pairs, craters), pairs }
+  AnswerKey { omissions, settles_order: settles_order(findings.pairs, craters), findings }
 }
 
 fn asks_about(pairs: [Pair], older: Crater, younger: Crater) -> Bool {

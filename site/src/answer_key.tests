@@ -10,7 +10,7 @@ fn key_for(sites: [(Span, Int)]) -> AnswerKey {
   var world = World()
   place(edit world, sites)
   try_out(edit world)
-  expect world.trial?.link is none
+  expect world.trial?.answers?.findings.link is none
   world.trial?.answers else panic("no key")
 }
 
@@ -21,13 +21,13 @@ fn omitted(made: AnswerKey) -> List<(Int, Int, Reason)> {
 test "craters that are far apart overlap too little" {
   made = key_for([(:small, 70), (:small, 320), (:small, 570)])
   expect omitted(made) == [(70, 320, :little_overlap), (320, 570, :little_overlap)]
-  expect made.pairs.is_empty() and not made.settles_order
+  expect made.findings.pairs.is_empty() and not made.settles_order
 }
 
 test "craters that are packed together have their rims too close" {
   made = key_for([50, 150, 250, 350, 450].map(middle => (Span.small, middle)))
   expect omitted(made) == [50, 150, 250, 350].map(left => (left, left + 100, Reason.rims_close))
-  expect made.pairs.size < 2
+  expect made.findings.pairs.size < 2
 }
 
 // Four craters have six pairs, and any of those may be asked about.
@@ -92,7 +92,8 @@ fn expect_plain_key(craters: [Crater], bed: Bed, made: AnswerKey) -> Int {
     }
   }
 
-  expect made.pairs.map(it => (it.older.middle, it.younger.middle)).sorted() == asked.sorted()
+  expect made.findings.pairs.map(it => (it.older.middle, it.younger.middle)).sorted()
+    == asked.sorted()
   expect omitted(made) == left_out.sorted_by(it => it.0)
   distant
 }
@@ -109,9 +110,9 @@ test "any plan's key agrees with a plain reading of the sand, and a phone shows 
     made = tried.answers else panic("no key")
     distant += expect_plain_key(tried.lineup.craters, world.tank.bed, made)
 
-    obey(edit world, :open_link(tried.link?.code() else continue))
+    obey(edit world, :open_link(made.findings.link?.code() else continue))
     wait_for_craters(edit world)
-    for asked in made.pairs {
+    for asked in made.findings.pairs {
       run_for(edit world, 3)
       expect world.challenge?.pair() == asked
       expect_pair_in_view(world)

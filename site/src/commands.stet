@@ -1,9 +1,9 @@
 // Everything that a person can do to the world.
 import extra/gestures
-import ./challenge { was_dug_before, was_dug_first }
 import ./draft { Adjustment }
 import ./evidence { Crater }
 import ./film { Pace }
+import ./findings { was_dug_before, was_dug_first }
 import ./journey
 import ./layers { Layers, Pattern }
 import ./link { Link }

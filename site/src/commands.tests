@@ -376,7 +376,7 @@ fn expect_rules(world: World) {
 
   if shown.challenge?.is_asking() == true {
     expect shown.tally.moving == 0 and world.film.before.grains == words
-    if shown.challenge?.quiz?.oldest is some(first) {
+    if shown.challenge?.quiz?.findings.oldest is some(first) {
       expect world.tank.impacts[0].x == F64(first.middle)
     }
   }

@@ -27,8 +27,7 @@ pub spec fn World.keeps_evidence_of(self, was: World) -> Bool {
     @challenge is some(round)
       and round.lineup == before.lineup
       and round.quiz is some(now)
-      and now.pairs == open.pairs
-      and now.oldest == open.oldest
+      and now.findings == open.findings
       and open.marks.is_prefix_of(now.marks)
       and if round.is_asking() { identical(@tank.bed, was.tank.bed) }
   }

@@ -23,7 +23,7 @@ fn answer_pairs(edit world: World) {
 
 fn answer_all(edit world: World) {
   answer_pairs(edit world)
-  if world.challenge?.quiz?.oldest is some(first) {
+  if world.challenge?.quiz?.findings.oldest is some(first) {
     obey(edit world, :answer(first))
     obey(edit world, :move_on)
   }
@@ -193,7 +193,7 @@ test "a link puts every grain where the teacher's try did, at any frame rate" {
   var teacher = World(), pupil = World(7, layers: Layers.of(:moon))
   place(edit teacher, [(:medium, 320), (:medium, 500), (:medium, 140)])
   try_out(edit teacher)
-  expect teacher.trial?.link?.code() == first_code
+  expect teacher.trial?.answers?.findings.link?.code() == first_code
 
   frame = each(0.004, 0.05)
   obey(edit pupil, :demonstrate(true))
@@ -204,7 +204,7 @@ test "a link puts every grain where the teacher's try did, at any frame rate" {
   }
 
   expect pupil.tank.bed == teacher.tank.bed
-  expect pupil.challenge?.quiz?.pairs == teacher.trial?.answers?.pairs
+  expect pupil.challenge?.quiz?.findings.pairs == teacher.trial?.answers?.findings.pairs
 }
 
 test "any plan that gives a link opens as it was tried, and any other is refused" {
@@ -215,14 +215,15 @@ test "any plan that gives a link opens as it was tried, and any other is refused
   place(edit teacher, sites)
   try_out(edit teacher)
   tried = teacher.trial else panic("no try")
+  found = tried.answers?.findings else panic("no key")
   obey(
     edit pupil,
-    :open_link((tried.link else Link { lineup: tried.lineup, fingerprint: 0 }).code()),
+    :open_link((found.link else Link { lineup: tried.lineup, fingerprint: 0 }).code()),
   )
   wait_for_curtain(edit pupil)
-  expect pupil.is_link_refused == (tried.link is none)
-  expect pupil.tank.bed == if tried.link is none { World().tank.bed } else { teacher.tank.bed }
-  expect tried.link is none or pupil.challenge?.quiz?.pairs == tried.answers?.pairs
+  expect pupil.is_link_refused == (found.link is none)
+  expect pupil.tank.bed == if found.link is none { World().tank.bed } else { teacher.tank.bed }
+  expect found.link is none or pupil.challenge?.quiz?.findings.pairs == found.pairs
 }
 
 // That's how a link from a version of the page with other physics would look.

@@ -1,3 +1,4 @@
+import ./findings { Findings }
 import ./helpers { tank_with }
 import ./journey { Journey }
 import ./quiz { Quiz }
@@ -14,7 +15,7 @@ test "most neighbors can be asked about, and the debris that's cited really came
   var total = 0
   for seed in 0..10 {
     (lineup, tank) = made(count, seed)
-    for asked in Quiz(tank.bed, lineup.craters).pairs {
+    for asked in Findings.of(lineup, tank).pairs {
       for column in asked.from..asked.to {
         expect first_thrower(tank, column, asked.older) < first_thrower(tank, column, asked.younger)
       }
@@ -48,12 +49,12 @@ test "any crater may be the oldest, and letters go from left to right" {
 
 test "only a question's first answer counts, and it can't be skipped" {
   (lineup, tank) = made(3, 1)
-  var quiz = Quiz(tank.bed, lineup.craters)
+  var quiz = Quiz(Findings.of(lineup, tank))
   quiz.move_on()
-  quiz.answer(quiz.pairs[0].younger)
-  quiz.answer(quiz.pairs[0].older)
+  quiz.answer(quiz.findings.pairs[0].younger)
+  quiz.answer(quiz.findings.pairs[0].older)
   quiz.move_on()
-  quiz.answer(quiz.pairs[1].older)
+  quiz.answer(quiz.findings.pairs[1].older)
   quiz.move_on()
   expect quiz.marks == [false, true] and quiz.pair() is none
 }

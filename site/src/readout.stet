@@ -5,6 +5,7 @@ import ./captions { Caption }
 import ./challenge { Challenge }
 import ./draft { Adjustment, Draft }
 import ./evidence { Crater }
+import ./findings
 import ./grain { grain_count }
 import ./plan { Refusal, Span }
 import ./trial { Trial }
@@ -45,7 +46,7 @@ pub fn Readout.of(world: World) -> Readout {
 
   // The pair that the page is given is fair in the sand that it's given to draw.
   claim if result.challenge?.pair() is some(asked) {
-    challenge.is_fair(asked, world.tank.bed, world.tank.impacts)
+    findings.is_fair(asked, world.tank.bed, world.tank.impacts)
       and world.tank.is_still()
       and result.tally.moving == 0
       and world.film.rests_on(world.tank.bed)
@@ -53,7 +54,9 @@ pub fn Readout.of(world: World) -> Readout {
 
   // So is the last question, which follows just if the pairs settle it.
   claim if result.challenge is some(round) and round.quiz is some(open) and not open.is_over() {
-    challenge.ends_fairly(open.pairs, open.oldest, round.lineup.craters, world.tank.impacts)
+    findings.ends_fairly(
+      open.findings.pairs, open.findings.oldest, round.lineup.craters, world.tank.impacts,
+    )
       and world.tank.is_still()
       and world.film.rests_on(world.tank.bed)
   }
@@ -64,7 +67,7 @@ pub fn Readout.of(world: World) -> Readout {
   // While a class challenge asks a question, its craters, sand and pairs are its link's.
   claim if result.challenge is some(round) and round.origin is :class(sent) {
     if round.quiz is some(open) and not open.is_over() {
-      sent.is_of(round.lineup, world.tank.bed, open.pairs)
+      sent.is_of(round.lineup, world.tank.bed, open.findings.pairs)
     }
   }
 

@@ -42,7 +42,7 @@ pub view Questions() {
         ></i>
       }
     </span>
-    if round.link is some(sent) { <Share link={sent} key={sent.fingerprint}/> }
+    if open.findings.link is some(sent) { <Share link={sent} key={sent.fingerprint}/> }
   } else {
     <p class="prompt">"Stones are falling behind the curtain…"</p>
   }
@@ -58,7 +58,7 @@ view Choices(craters: [Crater], lineup: Lineup, on.choose: Crater) {
 }
 
 fn prompt(open: Quiz, lineup: Lineup) -> Text {
-  if open.asks_for_oldest() and open.oldest is some(first) {
+  if open.asks_for_oldest() and open.findings.oldest is some(first) {
     is_right = open.mark() else return "Which crater is the oldest of all?"
     return "{verdict(is_right)} {lineup.letter_of(first)} is the oldest."
   }
