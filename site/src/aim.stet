@@ -1,23 +1,25 @@
-// Turns a tap or a drag into a throw.
+// The stone that's dropped or thrown from a place, and the way that it will fly.
 import ./grain { tank_width }
 import ./places { Point }
 import ./stone { Stone, Weight }
 
-// A drag that's shorter than this many millimeters only drops its stone, and a longer one than this
-// is no stronger.
-const shortest_drag = 6.0
+// A drag of more millimeters than this is no stronger.
 const longest_drag = 110.0
 
-// A stone is thrown from where the drag began, toward where it has got to.
-pub fn stone_for(weight: Weight, from: Point, toward: Point) -> Stone {
-  x = from.x.clamp(weight.radius, tank_width - weight.radius)
-  drag = toward - from
-  if drag.length() < shortest_drag { return Stone(weight, x, from.y) }
+pub fn dropped(weight: Weight, from: Point) -> Stone {
+  Stone(weight, within_walls(weight, from.x), from.y)
+}
 
+// A stone is thrown from where the drag began, and the way that it went.
+pub fn thrown(weight: Weight, from: Point, drag: Point) -> Stone {
   velocity = drag.normalize_or_zero() * (2.5 + 6.0 * min(drag.length() / longest_drag, 1.0))
 
   // A hard throw upward would be out of sight for several seconds.
-  Stone(weight, x, from.y, velocity.x, min(velocity.y, 1.5))
+  Stone(weight, within_walls(weight, from.x), from.y, velocity.x, min(velocity.y, 1.5))
+}
+
+fn within_walls(weight: Weight, x: F64) -> F64 {
+  x.clamp(weight.radius, tank_width - weight.radius)
 }
 
 // The stone at each tick, up to the one at which it would strike.

@@ -4,14 +4,13 @@ import ./draft { Adjustment }
 import ./evidence { Crater }
 import ./film { Pace }
 import ./findings { was_dug_before, was_dug_first }
-import ./journey
 import ./layers { Layers, Pattern }
 import ./link { Link }
 import ./pigment { Pigment }
 import ./places { Point }
 import ./plan { Span }
 import ./stone { Weight }
-import ./world { BeforePress, Mode, World }
+import ./world { Mode, World }
 
 // Points are in the window's pixels. `leave` cancels any press, as when it turns into a pinch.
 pub type Command =
@@ -199,15 +198,15 @@ pub fn obey(edit world: World, command: Command) {
   if command is :press(_) | :enter(_) | :open_link(_) { world.is_link_refused = false }
 
   // A stroke that's still held, by the keyboard or another finger, is over before the next step.
-  if command is :release | :press(_) | :choose_pattern(_) | :undo | :enter(_) | :open_link(_) {
+  if command is :press(_) | :choose_pattern(_) | :undo | :enter(_) | :open_link(_) {
     world.end_stroke()
   }
 
   match command {
-    :press(pixel) => press(edit world, pixel)
-    :point_at(pixel) => point_at(edit world, pixel)
-    :release => release(edit world)
-    :leave => leave(edit world)
+    :press(pixel) => world.press(pixel)
+    :point_at(pixel) => world.point_at(pixel)
+    :release => world.release()
+    :leave => world.leave()
     :move_camera(gesture) => world.camera.follow(gesture)
     :zoom_by(factor) => world.camera.zoom_by(factor)
     :choose_weight(weight) => world.settings.weight = weight
@@ -233,55 +232,4 @@ pub fn obey(edit world: World, command: Command) {
     :edit_plan => world.edit_plan()
     :open_link(code) => world.open_link(code)
   }
-}
-
-fn press(edit world: World, pixel: Point) {
-  // In a try, and once a challenge's curtain is up, a touch always traces the grain that's there.
-  claim if old (world.trial is not none or (world.mode() == :challenge and not world.is_hidden())) {
-    world.traced?.journey.grain == old journey.grain_near(world.camera.to_tank(pixel), world.tank)
-  }
-
-  place = world.camera.to_tank(pixel)
-  world.pointer = pixel
-  world.before_press = BeforePress { layers: world.layers, traced: world.traced?.journey.grain }
-  if world.is_hidden() { return }
-  if world.mode() == :painting { return paint(edit world) }
-  if world.is_planning() { return world.grip_plan(pixel) }
-
-  // At full speed, a grain that happens to be flying past mustn't spoil a throw.
-  can_throw = world.mode() == :throwing and world.tank.is_air_at(place)
-  world.stop_tracing()
-  if (not can_throw or world.settings.pace != :normal) and world.trace_at(place) {
-    world.grip = :tracing
-  } else if can_throw {
-    world.grip = :aiming(pixel)
-  }
-}
-
-fn point_at(edit world: World, pixel: Point) {
-  world.pointer = pixel
-  if world.grip == :tracing { world.trace_at(world.camera.to_tank(pixel)) }
-  if world.grip is :painting(_) { paint(edit world) }
-}
-
-fn paint(edit world: World) {
-  depth = world.pointer_depth() else return
-  from = if world.grip is :painting(last) { last } else { depth }
-  world.pour(world.layers.painted(from, depth, world.settings.paint))
-  world.grip = :painting(depth)
-}
-
-fn release(edit world: World) {
-  if world.held_stone() is some(stone) { world.throw_own(stone) }
-  if world.held_change() is some(change) { world.change_plan(change) }
-  (world.grip, world.before_press) = (:open, none)
-}
-
-fn leave(edit world: World) {
-  if world.before_press.take() is some(before) {
-    if world.grip is :painting(_) { world.pour(before.layers) }
-    if before.traced is some(it) { world.trace(it) } else { world.stop_tracing() }
-  }
-
-  (world.pointer, world.grip) = (none, :open)
 }

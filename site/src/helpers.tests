@@ -51,6 +51,11 @@ pub fn slip(edit world: World, place: Point, right: F64, down: F64 = 0.0) {
   obey(edit world, :release)
 }
 
+// It may be outside the window.
+pub fn any_pixel(edit chance: random.Rng) -> Point {
+  point(chance.float() * 1100.0 - 70.0, chance.float() * 600.0 - 50.0)
+}
+
 // This is the canvas in a window of 390 by 844.
 pub fn on_phone() -> World {
   var world = World()
@@ -73,6 +78,9 @@ pub fn place(edit world: World, sites: [(Span, Int)]) {
     tap(edit world, F64(x), 140.0)
   }
 }
+
+// The plan's craters, oldest first.
+pub fn middles(world: World) -> List<Int> { world.draft.plan.sites.map(site => site.middle) }
 
 // Tries the plan, and waits for its answer key.
 pub fn try_out(edit world: World) {

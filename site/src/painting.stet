@@ -1,13 +1,10 @@
 // The steps that a person takes under Paint, each of which is a whole stroke or a pattern.
 part of world
 
-// A stroke pours its layers as it goes, and only becomes a step here.
-pub fn World.end_stroke(edit self) {
-  if @mode() != :painting or @grip is not :painting(_) { return }
-  @grip = :open
-  before = @before_press.take() else return
-  if before.layers == @layers { return }
-  @earlier_layers.push(before.layers)
+// A stroke has ended, which began on these layers.
+fn World.record_stroke(edit self, before: Layers) {
+  if before == @layers { return }
+  @earlier_layers.push(before)
   @chosen = @layers
 }
 

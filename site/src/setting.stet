@@ -1,9 +1,6 @@
 // The steps that a teacher takes under Set. The bed on show is always the plan's.
 part of world
 
-// A drag that goes fewer pixels than this sideways leaves its crater where it is.
-const shortest_move = 4.0
-
 // Nothing has changed but the plan, its try and its bed, and those only if Set was open.
 pub spec fn World.only_set_differs_from(self, was: World) -> Bool {
   if not was.is_setting { return identical(self, was) }
@@ -18,30 +15,7 @@ pub fn World.choose_crater(edit self, middle: Int) {
   if @is_planning() { @draft.choose(middle) }
 }
 
-// The plan only changes when the press is let go, so a pinch has nothing to take back.
-pub fn World.grip_plan(edit self, pixel: Point) {
-  turn = @draft.plan.turn_at(@camera.to_tank(pixel).x)
-  @grip = if turn is some(held) { :moving(held, pixel) } else { :placing(pixel) }
-}
-
-// The change that letting go would ask for.
-pub fn World.held_change(self) -> Change? {
-  match @grip {
-    :placing(from) => {
-      place = @camera.to_tank(try @end_of_press(from))
-      :place(Site { middle: plan.nearest_middle(place.x), span: @draft.span })
-    }
-    :moving(turn, from) => {
-      pixel = try @end_of_press(from)
-      dragged = if (pixel.x - from.x).abs() < shortest_move { 0.0 } else { pixel.x - from.x }
-      start = F64(@draft.plan.sites[turn].middle)
-      :move(turn, plan.nearest_middle(start + dragged / @camera.scale()))
-    }
-    else => none
-  }
-}
-
-pub fn World.change_plan(edit self, change: Change) {
+fn World.change_plan(edit self, change: Change) {
   claim @only_set_differs_from(old self)
 
   var changed = copy @draft

@@ -1,9 +1,7 @@
 import ./commands { Command, obey }
-import ./helpers { drag, on_phone, place, run_for, slip, tap, try_out }
+import ./helpers { drag, middles, place, run_for, tap, try_out }
 import ./plan { Plan }
 import ./readout { Readout }
-
-fn middles(world: World) -> List<Int> { world.draft.plan.sites.map(site => site.middle) }
 
 test "a refused change gives its reason, and isn't a step" {
   var world = World()
@@ -36,30 +34,6 @@ test "a crater is dragged by any part of it, and a shaky tap only chooses it" {
   expect middles(world) == [200, 500] and world.draft.chosen == 200
   drag(edit world, point(260.0, 140.0), point(301.0, 20.0))
   expect middles(world) == [240, 500] and world.draft.chosen == 240
-}
-
-test "on a phone, a tap that slips places a crater or chooses it, and a longer drag moves it" {
-  var world = on_phone()
-  obey(edit world, :enter(:setting))
-  for _ in 0..2 {
-    slip(edit world, point(320.0, 140.0), 9.0)
-    expect world.draft.plan.sites == [Site { middle: 320, span: :medium }]
-    expect world.draft.chosen == 320
-  }
-
-  obey(edit world, :undo)
-  expect middles(world) == []
-  for pixels in [9.0, 17.0] { slip(edit world, point(320.0, 140.0), pixels) }
-  expect middles(world) == [350]
-}
-
-test "on a phone, a crater that's dragged down only moves if it also goes 4 pixels sideways" {
-  var world = on_phone()
-  place(edit world, [(:medium, 320)])
-  slip(edit world, point(320.0, 140.0), 3.0, down: 30.0)
-  expect middles(world) == [320]
-  slip(edit world, point(320.0, 140.0), 5.0, down: 30.0)
-  expect middles(world) == [330]
 }
 
 test "a crater that's removed while another finger holds it stays removed" {

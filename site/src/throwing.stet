@@ -10,7 +10,7 @@ pub spec fn World.tank_before_step(self) -> Tank? {
 // The latest step is a run of the demo, whether or not it's still going.
 pub fn World.is_in_run(self) -> Bool { @checkpoint?.is_before_demo == true }
 
-pub fn World.throw_own(edit self, stone: Stone) {
+fn World.throw_own(edit self, stone: Stone) {
   if @tank.is_full() { return }
   (@checkpoint, @demo) = (none, none)
   @throw(stone)

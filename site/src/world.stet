@@ -23,6 +23,7 @@ import ./trial { Trial }
 
 part lesson
 part painting
+part pressing
 part setting
 part throwing
 
@@ -32,21 +33,6 @@ pub table Mode | label: Str {
   challenge    | "Challenge"
   setting      | "Set"
 }
-
-// A press that's let go fewer pixels than this from where it began is a tap, since fingers slip.
-const shortest_drag = 10.0
-
-// What a press is doing, for as long as it's held. `from` is in the window's pixels.
-pub type Grip =
-  | open
-  | aiming(from: Point)
-  | tracing
-  | painting(depth: Int)
-  | placing(from: Point)
-  | moving(turn: Size, from: Point)
-
-// What a press that's held may have changed, for putting back if it's canceled.
-pub data BeforePress { layers: Layers, traced: Grain? }
 
 // The journey of the grain that was last touched, and how long it has been on show.
 pub data Trace { journey: Journey, seconds: F64 = 0.0 }
@@ -85,9 +71,9 @@ pub type World {
   pub readonly stock: List<Stock>,
   pub camera: Camera = Camera(),
   pub settings: Settings = Settings {},
-  pub pointer: Point? = none,
-  pub grip: Grip = :open,
-  pub before_press: BeforePress? = none,
+  pointer: Point? = none,
+  pub readonly grip: Grip = :open,
+  before_press: BeforePress? = none,
   pub readonly traced: Trace? = none,
   pub readonly last_throw: LastThrow? = none,
   pub readonly checkpoint: Checkpoint? = none,
@@ -254,18 +240,6 @@ pub spec fn World.keeps_own_of(self, was: World) -> Bool {
     and @chosen == was.chosen
 }
 
-// Where a press would end if it were let go now. A tap ends where it began.
-fn World.end_of_press(self, from: Point) -> Point? {
-  pixel = try @pointer
-  if (pixel - from).length() < shortest_drag { from } else { pixel }
-}
-
-// The stone that letting go would throw.
-pub fn World.held_stone(self) -> Stone? {
-  :aiming(from) = @grip else return none
-  aim.stone_for(@settings.weight, @camera.to_tank(from), @camera.to_tank(try @end_of_press(from)))
-}
-
 // The speed of the tank on show. The one in `settings` is only for the person's own.
 fn World.pace(self) -> Pace {
   if @shows_pockets() { :normal } else { @settings.pace }
@@ -328,11 +302,6 @@ pub fn World.pour(edit self, take layers: Layers) {
   (@layers, @settings.spotlight) = (layers, none)
   (@tank, @last_throw, @traced) = (Tank(@layers.pour()), none, none)
   (@film, @stock) = (Film(@tank), @tank.bed.stock())
-}
-
-// How far the pointer is below the surface of a level bed.
-pub fn World.pointer_depth(self) -> Int? {
-  (bed_depth - @camera.to_tank(try @pointer).y).floor().to_int_clamped(-1000, 1000)
 }
 
 // The person's craters come back when they do, unless they've painted other layers meanwhile.
