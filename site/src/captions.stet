@@ -30,8 +30,8 @@ pub data Caption { pigment: Pigment, title: Text, story: Text }
 
 pub fn for_world(world: World) -> Caption? {
   if world.is_hidden() { return none }
-  if world.traced is some(traced) { return for_journey(traced.journey, world) }
-  for_spotlight(try world.settings.spotlight, world.tank.bed)
+  if world.display.traced is some(traced) { return for_journey(traced.journey, world) }
+  for_spotlight(try world.display.spotlight, world.tank.bed)
 }
 
 fn for_spotlight(pigment: Pigment, bed: Bed) -> Caption {

@@ -55,8 +55,8 @@ test "whatever is thrown, each color's count is of the grains that are drawn abo
   for _ in 0..3 { world.throw(wild_throw(edit chance)) }
   while not world.tank.is_still() {
     for _ in 0..chance.between(1, 6) { world.advance(0.05) }
-    raised = world.film.after.grains.filter(word => snapshot.place_in(word).y >= 150.0)
-    for line in copy world.stock {
+    raised = world.display.film.after.grains.filter(word => snapshot.place_in(word).y >= 150.0)
+    for line in copy world.display.stock {
       obey(edit world, :spotlight(line.pigment))
       expect count_on_show(world)
         == raised.count(word => Pigment.all[snapshot.pigment_in(word)] == line.pigment)

@@ -211,10 +211,7 @@ pub fn obey(edit world: World, command: Command) {
     :zoom_by(factor) => world.camera.zoom_by(factor)
     :choose_weight(weight) => world.settings.weight = weight
     :choose_pace(pace) => world.set_pace(pace)
-    :spotlight(pigment) => {
-      world.settings.spotlight = pigment
-      world.stop_tracing()
-    }
+    :spotlight(pigment) => world.light(pigment)
     :replay => world.replay()
     :undo => world.undo()
     :smooth => world.smooth_own()

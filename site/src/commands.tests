@@ -24,7 +24,7 @@ test "a drag through the sand traces the grain where it ends, and a hover doesn'
   var world = World()
   drag(edit world, point(100.5, 140.5), point(300.5, 100.5))
   obey(edit world, :point_at(world.camera.to_window(point(20.0, 20.0))))
-  expect world.traced?.journey.start() == point(300.5, 100.5)
+  expect world.display.traced?.journey.start() == point(300.5, 100.5)
 }
 
 test "a flying grain that's touched during a pause is followed until it lands" {
@@ -36,13 +36,15 @@ test "a flying grain that's touched during a pause is followed until it lands" {
   tap(edit world, flying.motion.x, flying.motion.y)
   obey(edit world, :choose_pace(:normal))
   run_for(edit world, 5)
-  expect world.tank.stones.size == 1 and world.traced?.journey.grain == flying.grain
-  expect flying.motion.y > 200.0 and world.traced is some(traced) and traced.journey.end().y < 170.0
+  expect world.tank.stones.size == 1 and world.display.traced?.journey.grain == flying.grain
+  expect flying.motion.y > 200.0
+    and world.display.traced is some(traced)
+    and traced.journey.end().y < 170.0
 }
 
 // Where the shader puts a grain in this frame.
 fn drawn_place(world: World, it: Grain) -> Point {
-  film = world.film
+  film = world.display.film
   (from, to) = (snapshot.place_in(film.before.grains[it]), snapshot.place_in(film.after.grains[it]))
   place = from.mix(to, F32(film.blend))
   point(F64(place.x), F64(place.y))
@@ -58,7 +60,7 @@ test "during a pause, a flying grain is traced by touching it where it's drawn" 
     else panic("no curtain"))
   drawn = drawn_place(world, flying.grain)
   tap(edit world, drawn.x, drawn.y)
-  expect world.traced?.journey.grain == flying.grain
+  expect world.display.traced?.journey.grain == flying.grain
 }
 
 test "whenever the sand is paused, a touch traces the grain that's drawn there, and marks it there" {
@@ -74,7 +76,7 @@ test "whenever the sand is paused, a touch traces the grain that's drawn there, 
       touch =
         drawn_place(world, world.tank.bed.loose[chance.below(world.tank.bed.loose.size)].grain)
       tap(edit world, touch.x, touch.y)
-      traced = world.traced?.journey else panic("nothing was traced")
+      traced = world.display.traced?.journey else panic("nothing was traced")
       expect (drawn_place(world, traced.grain) - touch).length() < 0.75
       expect (drawn_place(world, traced.grain) - traced.end()).length() < 0.1
     }
@@ -86,14 +88,14 @@ test "a replay is slow, keeps its traced grain, and puts every grain in the same
   tap(edit world, 300.0, 200.0)
   run_for(edit world, 6)
   tap(edit world, 400.0, 153.0)
-  (columns, traced) = (copy world.tank.bed.columns, copy world.traced)
+  (columns, traced) = (copy world.tank.bed.columns, copy world.display.traced)
 
   obey(edit world, :replay)
   run_for(edit world, 6)
   expect not world.tank.is_still()
   run_for(edit world, 20)
   expect world.tank.bed.columns == columns and world.settings.pace == :normal
-  expect traced is not none and world.traced?.journey == traced?.journey
+  expect traced is not none and world.display.traced?.journey == traced?.journey
 }
 
 test "undo takes back one stone, and smoothing takes back all" {
@@ -154,7 +156,7 @@ test "new layers aren't left dimmed for a color that they don't have" {
     obey(edit world, command)
   }
 
-  expect world.settings.spotlight is none
+  expect world.display.spotlight is none
 }
 
 fn any_command(world: World, edit chance: random.Rng) -> Command {
@@ -200,7 +202,7 @@ test "whatever a person does, nothing panics, and the picture is of the tank as 
   for _ in 0..150 {
     obey(edit world, any_command(world, edit chance))
     for _ in 0..chance.below(12) { world.advance(0.05) }
-    expect world.is_hidden() or world.film.after.grains == Snapshot.of(world.tank).grains
+    expect world.is_hidden() or world.display.film.after.grains == Snapshot.of(world.tank).grains
     expect Readout.of(world).stock.sum(line => line.grains) == 96_000
     expect_rules(world)
   }
@@ -233,24 +235,24 @@ test "whatever a pupil does, the evidence for each question stays in the picture
 fn expect_rules(world: World) {
   shown = Readout.of(world)
   if world.is_hidden() {
-    expect world.traced is none
+    expect world.display.traced is none
       and (world.tank.stones.is_empty() or shown.challenge?.curtain == 1.0)
     return
   }
 
-  words = world.film.after.grains
+  words = world.display.film.after.grains
   var counts = List.filled(Pigment.all.size, 0)
   for word in words { counts[snapshot.pigment_in(word)] += 1 }
   expect shown.stock.all(line => line.grains == counts[Int(line.pigment)])
 
-  if world.traced?.journey is some(journey) {
+  if world.display.traced?.journey is some(journey) {
     expect journey.start() == point(F64(journey.grain % 640) + 0.5, F64(journey.grain / 640) + 0.5)
     drawn = snapshot.place_in(words[journey.grain])
     expect (journey.end() - point(F64(drawn.x), F64(drawn.y))).length() < 0.1
   }
 
   if shown.challenge?.is_asking() == true {
-    expect shown.tally.moving == 0 and world.film.before.grains == words
+    expect shown.tally.moving == 0 and world.display.film.before.grains == words
     if shown.challenge?.quiz?.findings.oldest is some(first) {
       expect world.tank.impacts[0].x == F64(first.middle)
     }

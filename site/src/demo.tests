@@ -10,7 +10,7 @@ fn demonstrating() -> World {
 test "the demo throws a stone, and traces a grain that it threw" {
   var world = demonstrating()
   run_for(edit world, 7)
-  expect world.traced?.journey.thrown_by == [0]
+  expect world.display.traced?.journey.thrown_by == [0]
 }
 
 test "it goes on to another pattern, unless a person painted the layers" {

@@ -71,18 +71,16 @@ fn World.refuse_link(edit self) {
 fn World.begin(edit self, next: Challenge) {
   proved require @set_aside?.layers == @layers and next.is_hidden()
 
-  @show(Tank(next.lineup.pour()), next)
-  @settings.spotlight = none
+  @show(Tank(next.lineup.pour()), :visit, next)
   @camera.pull_back()
 }
 
-// There's no glide, since no grain may move while a question is asked.
 fn World.resume_round(edit self) {
   proved require @set_aside?.layers == @layers
 
   Parked { round, tank } = @parked.take() else panic("a round was parked")
-  (@film, @stock) = (Film(tank), tank.bed.stock())
-  (@tank, @challenge, @last_throw, @traced) = (tank, round, none, none)
+  @display.change_to(tank, :class_visit)
+  (@tank, @challenge, @last_throw) = (tank, round, none)
   (@is_setting, @trial) = (false, none)
   @end_replay()
   @frame_question()
@@ -101,9 +99,9 @@ fn World.advance_round(edit self, seconds: F64) -> Bool {
   if not round.prepare(edit @tank, seconds, edit @chance) { return false }
 
   // Craters that give too few pairs are planned again, in a bed of other colors.
-  if round.lineup != planned { (@stock, @settings.spotlight) = (@tank.bed.stock(), none) }
+  if round.lineup != planned { @display.change_to(@tank, :hidden_pour) }
   if round.is_hidden() { return true }
-  (@film, @stock) = (Film(@tank), @tank.bed.stock())
+  @display.change_to(@tank, :unveiling)
   @frame_question()
   true
 }
@@ -112,7 +110,7 @@ pub fn World.answer(edit self, older: Crater) {
   claim @keeps_evidence_of(old self)
 
   if edit @challenge is some(round) { round.answer(older) }
-  (@traced, @settings.spotlight) = (none, none)
+  @display.light(none)
   @frame_question()
 }
 
@@ -124,7 +122,7 @@ pub fn World.move_on(edit self) {
   round.move_on()
   if round.is_over() {
     finished = copy round
-    @show(Tank(finished.lineup.pour()), finished)
+    @show(Tank(finished.lineup.pour()), :rewind, finished)
   }
 
   @frame_question()

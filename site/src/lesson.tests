@@ -8,6 +8,7 @@ import ./helpers {
 }
 import ./plan { Span }
 import ./readout { Readout }
+import ./bed
 
 fn wait_for_curtain(edit world: World) {
   wait_for_craters(edit world)
@@ -60,7 +61,7 @@ test "a pupil can trace grains, but can't disturb the evidence" {
   tap(edit world, 320.0, 220.0)
   tap(edit world, 320.0, 50.0)
   run_for(edit world, 3)
-  expect world.tank.bed == bed and world.traced is not none
+  expect world.tank.bed == bed and world.display.traced is not none
 }
 
 test "after the last answer, the same craters are made again in the open" {
@@ -82,7 +83,7 @@ test "as the stones are thrown again, a grain can be caught in the air" {
   while not world.tank.bed.loose.any(it => it.motion.y > 200.0) { world.advance(0.05) }
   flying = copy (world.tank.bed.loose.max_by(it => it.motion.y) else panic("no curtain"))
   tap(edit world, flying.motion.x, flying.motion.y)
-  expect world.traced?.journey.grain == flying.grain
+  expect world.display.traced?.journey.grain == flying.grain
 }
 
 test "rounds have more craters as they go, and leaving brings back the person's own" {
@@ -114,7 +115,7 @@ test "when a bed is poured again behind the curtain, the tally is of the new one
   }
 
   expect Readout.of(world).stock == world.tank.bed.stock()
-  expect world.settings.spotlight is none
+  expect world.display.spotlight is none
 }
 
 test "a finger that's still down when the next round starts traces nothing behind its curtain" {
@@ -122,11 +123,11 @@ test "a finger that's still down when the next round starts traces nothing behin
   obey(edit world, :enter(:challenge))
   wait_for_curtain(edit world)
   obey(edit world, :press(world.camera.to_window(point(320.0, 50.0))))
-  expect world.traced is not none
+  expect world.display.traced is not none
 
   obey(edit world, :next_round)
   obey(edit world, :point_at(world.camera.to_window(point(320.0, 140.0))))
-  expect world.traced is none
+  expect world.display.traced is none
 }
 
 test "going straight from a question to Paint ends the round, and a stroke then paints" {
@@ -277,7 +278,8 @@ test "leaving a class challenge gives no glimpse of the craters behind its curta
   run_for(edit world, 2)
   for mode in [Mode.throwing, :challenge, :throwing] {
     obey(edit world, :enter(mode))
-    expect world.challenge?.curtain == 1.0 or world.film.before == World().film.before
+    expect world.challenge?.curtain == 1.0
+      or world.display.film.before == World().display.film.before
   }
 }
 

@@ -30,11 +30,11 @@ data BeforePress { layers: Layers, traced: Grain? }
 pub fn World.press(edit self, pixel: Point) {
   // In a try, and once a challenge's curtain is up, a touch always traces the grain that's there.
   claim if old (@trial is not none or (@mode() == :challenge and not @is_hidden())) {
-    @traced?.journey.grain == old journey.grain_near(@camera.to_tank(pixel), @tank)
+    @display.traced?.journey.grain == old journey.grain_near(@camera.to_tank(pixel), @tank)
   }
 
   @pointer = pixel
-  @before_press = BeforePress { layers: @layers, traced: @traced?.journey.grain }
+  @before_press = BeforePress { layers: @layers, traced: @display.traced?.journey.grain }
   if @is_hidden() { return }
   if @mode() == :painting { return @paint() }
   if @is_planning() { @grip_plan(pixel) } else { @grip_sand(pixel) }

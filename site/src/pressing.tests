@@ -145,7 +145,7 @@ test "wherever a press goes, canceling it leaves the layers, the craters and the
     for _ in 0..chance.below(3) { obey(edit world, :point_at(any_pixel(edit chance))) }
     for command in [Command.leave, :release] { obey(edit world, command) }
     expect world.layers == untouched.layers and world.draft.plan == untouched.draft.plan
-    expect world.traced?.journey == untouched.traced?.journey
+    expect world.display.traced?.journey == untouched.display.traced?.journey
 
     obey(edit world, :enter(:throwing))
     obey(edit untouched, :enter(:throwing))

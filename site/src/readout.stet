@@ -7,6 +7,7 @@ import ./draft { Adjustment, Draft }
 import ./evidence { Crater }
 import ./findings
 import ./grain { grain_count }
+import ./pigment { Pigment }
 import ./plan { Refusal, Span }
 import ./trial { Trial }
 import ./world { Mode, Settings, World }
@@ -26,6 +27,7 @@ pub data Readout {
   settings: Settings = Settings {},
   tally: Tally = Tally { resting: grain_count, moving: 0 },
   stock: List<Stock> = [],
+  spotlight: Pigment? = none,
   camera: Camera = Camera(),
   challenge: Challenge? = none,
   sketch: Sketch? = none,
@@ -49,7 +51,7 @@ pub fn Readout.of(world: World) -> Readout {
     findings.is_fair(asked, world.tank.bed, world.tank.impacts)
       and world.tank.is_still()
       and result.tally.moving == 0
-      and world.film.rests_on(world.tank.bed)
+      and world.display.film.rests_on(world.tank.bed)
   }
 
   // So is the last question, which follows just if the pairs settle it.
@@ -58,7 +60,7 @@ pub fn Readout.of(world: World) -> Readout {
       open.findings.pairs, open.findings.oldest, round.lineup.craters, world.tank.impacts,
     )
       and world.tank.is_still()
-      and world.film.rests_on(world.tank.bed)
+      and world.display.film.rests_on(world.tank.bed)
   }
 
   // So is each pair of an answer key, and the key's link is of that sand and those pairs.
@@ -75,14 +77,15 @@ pub fn Readout.of(world: World) -> Readout {
     mode: world.mode(),
     settings: world.settings,
     tally: world.tank.bed.tally(),
-    stock: world.stock,
+    stock: world.display.stock,
+    spotlight: world.display.spotlight,
     camera: world.camera,
     challenge: world.challenge,
     sketch: if world.is_planning() { sketch_of(world.draft) } else { none },
     trial: world.trial,
     is_link_refused: world.is_link_refused,
     is_demonstrating: world.demo is not none,
-    has_stones: not world.film.after.stones.is_empty(),
+    has_stones: not world.display.film.after.stones.is_empty(),
     can_undo: world.can_undo(),
     can_replay: world.last_throw is not none,
     hint: captions.hint(world),

@@ -41,17 +41,17 @@ fn World.take_back_change(edit self) {
 fn World.redraft(edit self, take next: Draft) {
   if not @is_planning() { return }
   if next.plan != @draft.plan {
-    (@tank, @traced, @settings.spotlight) = (Tank(pockets.pour(next.plan.craters())), none, none)
-    (@film, @stock) = (Film(@tank), @tank.bed.stock())
+    @tank = Tank(pockets.pour(next.plan.craters()))
+    @display.change_to(@tank, :pour)
   }
 
   (@draft, @grip) = (next, :open)
 }
 
-fn World.show_plan(edit self) {
-  proved require @set_aside?.layers == @layers
+fn World.show_plan(edit self, entrance: Entrance) {
+  proved require entrance != :hidden_pour and @set_aside?.layers == @layers
 
-  @show(Tank(pockets.pour(@draft.plan.craters())), is_plan: true)
+  @show(Tank(pockets.pour(@draft.plan.craters())), entrance, is_plan: true)
   @draft.refusal = none
 }
 
@@ -68,6 +68,6 @@ pub fn World.edit_plan(edit self) {
   claim @only_set_differs_from(old self) and @tank.bed.pigments == old @tank.bed.pigments
 
   if @trial is none { return }
-  @show_plan()
+  @show_plan(:rewind)
   @grip = :open
 }

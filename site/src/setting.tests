@@ -68,7 +68,7 @@ test "a try runs though Throw was paused, can't be disturbed, and ends at Edit o
   tap(edit world, 230.0, 153.0)
   run_for(edit world, 2)
   expect world.tank.bed == bed and world.trial == tried and middles(world) == [320, 500, 140]
-  expect world.traced?.journey.thrown_by.is_empty() == false
+  expect world.display.traced?.journey.thrown_by.is_empty() == false
 
   obey(edit world, each(Command.edit_plan, :enter(:challenge)))
   obey(edit world, :enter(:setting))

@@ -47,8 +47,8 @@ fn World.take_back_stone(edit self) {
 fn World.go_back_to(edit self, take tank: Tank) {
   proved require @layers.give(tank.bed.pigments)
 
-  followed = @traced?.journey.grain
-  @show(tank)
+  followed = @display.traced?.journey.grain
+  @show(tank, :rewind)
   if followed is some(it) { @trace(it) }
 }
 

@@ -2,15 +2,15 @@
 // losing the GPU loses nothing.
 import random
 import ./aim
-import ./bed { Stock }
 import ./camera { Camera }
 import ./challenge { Challenge }
 import ./demo { Demo }
+import ./display { Display, Entrance }
 import ./draft { Adjustment, Draft }
 import ./evidence { Crater, Pair }
-import ./film { Film, Pace }
+import ./film { Pace }
 import ./grain { Grain, bed_depth }
-import ./journey { Journey }
+import ./journey
 import ./layers { Layers, Pattern }
 import ./link { Link }
 import ./pigment { Pigment }
@@ -20,6 +20,7 @@ import ./pockets
 import ./stone { Stone, Weight }
 import ./tank { Tank }
 import ./trial { Trial }
+import ./bed
 
 part lesson
 part painting
@@ -34,17 +35,8 @@ pub table Mode | label: Str {
   setting      | "Set"
 }
 
-// The journey of the grain that was last touched, and how long it has been on show.
-pub data Trace { journey: Journey, seconds: F64 = 0.0 }
-
-// The choices that a person makes with the page's buttons. A color in the `spotlight` is lit, while
-// the others are dimmed.
-pub data Settings {
-  weight: Weight = :cobble,
-  pace: Pace = :normal,
-  spotlight: Pigment? = none,
-  paint: Pigment = :coral,
-}
+// The choices that a person makes with the page's buttons.
+pub data Settings { weight: Weight = :cobble, pace: Pace = :normal, paint: Pigment = :coral }
 
 // The latest stone, and the tank as it was before.
 pub data LastThrow { tank: Tank, stone: Stone }
@@ -59,7 +51,7 @@ pub data SetAside { layers: Layers, tank: Tank, last_throw: LastThrow?, checkpoi
 // A class challenge and its tank, while another tab is open.
 pub data Parked { round: Challenge, tank: Tank }
 
-// `stock` is counted again whenever the sand stops. `pointer` is in the window's pixels.
+// `pointer` is in the window's pixels.
 // `earlier_layers` has those from before each step since Paint was opened. `chosen` has the layers
 // that the person has just chosen there, until the page takes them to keep.
 pub type World {
@@ -67,14 +59,12 @@ pub type World {
   earlier_layers: List<Layers> = [],
   pub readonly chosen: Layers? = none,
   pub readonly tank: Tank,
-  pub readonly film: Film,
-  pub readonly stock: List<Stock>,
+  pub readonly display: Display,
   pub camera: Camera = Camera(),
   pub settings: Settings = Settings {},
   pointer: Point? = none,
   pub readonly grip: Grip = :open,
   before_press: BeforePress? = none,
-  pub readonly traced: Trace? = none,
   pub readonly last_throw: LastThrow? = none,
   pub readonly checkpoint: Checkpoint? = none,
   is_replaying: Bool = false,
@@ -110,7 +100,7 @@ pub type World {
     @set_aside?.layers == @layers and @last_throw is none
   }
   claim @challenge is none or not @is_setting
-  claim bed.is_stock_of(@stock, @tank.bed.pigments)
+  claim bed.is_stock_of(@display.stock, @tank.bed.pigments)
   // For as long as a question is asked, the sand on show is still, and the question is fair in it.
   claim if @challenge is some(round) { round.is_staged_in(@tank) and @last_throw is none }
   claim if @parked is some(away) {
@@ -127,16 +117,16 @@ pub type World {
   }
   // The picture is of this bed, unless the craters are being made in secret. While a question is
   // asked, it has nothing of any other bed in it.
-  claim @challenge?.is_hidden() == true or @film.after.shows(@tank.bed)
-  claim if @challenge?.is_asking() == true { @film.rests_on(@tank.bed) }
+  claim @challenge?.is_hidden() == true or @display.film.after.shows(@tank.bed)
+  claim if @challenge?.is_asking() == true { @display.film.rests_on(@tank.bed) }
   // The journey on show is up to date, and there's none while the craters are being made in secret.
-  claim if @traced is some(traced) {
+  claim if @display.traced is some(traced) {
     traced.journey.runs_from_home_to(@tank.bed) and @challenge?.is_hidden() != true
   }
 
 pub fn World.new(seed: Int = 1, take layers: Layers = Layers.of(:rainbow)) -> World {
   tank = Tank(layers.pour())
-  World { layers, film: Film(tank), stock: tank.bed.stock(), tank, chance: random.new(seed) }
+  World { layers, display: Display(tank), tank, chance: random.new(seed) }
 }
 
 pub fn World.advance(edit self, seconds: F64) {
@@ -179,18 +169,8 @@ pub fn World.advance(edit self, seconds: F64) {
   demo.advance(edit self, seconds)
   if not @advance_round(seconds) { return @refuse_link() }
   if edit @trial is some(tried) { tried.advance(edit @tank) }
-  if @is_hidden() and not @film.is_gliding { return }
-
-  has_moved = @film.roll(edit @tank, seconds, @pace())
-  if edit @traced is some(traced) {
-    traced.seconds += seconds
-    if has_moved { traced.journey = Journey.of(traced.journey.grain, @tank) }
-  }
-
-  if has_moved and @tank.is_still() {
-    @stock = @tank.bed.stock()
-    @end_replay()
-  }
+  if @is_hidden() and not @display.film.is_gliding { return }
+  if @display.roll(edit @tank, seconds, @pace()) { @end_replay() }
 }
 
 pub fn World.is_hidden(self) -> Bool { @challenge?.is_hidden() == true }
@@ -261,7 +241,14 @@ pub fn World.throw(edit self, stone: Stone) {
 }
 
 // Puts another tank on show, which is a round's, the plan's or else the person's own.
-fn World.show(edit self, take tank: Tank, take round: Challenge? = none, is_plan: Bool = false) {
+fn World.show(
+  edit self,
+  take tank: Tank,
+  entrance: Entrance,
+  take round: Challenge? = none,
+  is_plan: Bool = false,
+) {
+  proved require entrance != :hidden_pour
   proved require if round is some(staged) {
     staged.is_staged_in(tank)
       and not staged.is_asking()
@@ -277,7 +264,6 @@ fn World.show(edit self, take tank: Tank, take round: Challenge? = none, is_plan
     @layers.give(tank.bed.pigments)
   }
 
-  // A pupil can come back to a class challenge, so a glide mustn't show its craters half made.
   is_secret = @is_hidden() and @challenge?.is_class() == true
   if round is not none {
     @parked = none
@@ -285,23 +271,21 @@ fn World.show(edit self, take tank: Tank, take round: Challenge? = none, is_plan
     @parked = Parked { round: left, tank: @tank }
   }
 
-  if is_secret { @film = Film(tank) } else { @film.glide_to(tank) }
-  @stock = tank.bed.stock()
-  (@tank, @challenge, @last_throw, @traced) = (tank, round, none, none)
+  @display.change_to(tank, if is_secret { :class_visit } else { entrance })
+  (@tank, @challenge, @last_throw) = (tank, round, none)
   (@is_setting, @trial) = (is_plan, none)
   @end_replay()
 }
 
 pub fn World.smooth(edit self) {
-  if not @shows_pockets() { @show(Tank(@layers.pour())) }
+  if not @shows_pockets() { @show(Tank(@layers.pour()), :rewind) }
 }
 
 // Painting never recolors a grain. It pours a fresh bed.
 pub fn World.pour(edit self, take layers: Layers) {
   if @shows_pockets() or layers == @layers { return }
-  (@layers, @settings.spotlight) = (layers, none)
-  (@tank, @last_throw, @traced) = (Tank(@layers.pour()), none, none)
-  (@film, @stock) = (Film(@tank), @tank.bed.stock())
+  (@tank, @layers, @last_throw) = (Tank(layers.pour()), layers, none)
+  @display.change_to(@tank, :pour)
 }
 
 // The person's craters come back when they do, unless they've painted other layers meanwhile.
@@ -313,9 +297,9 @@ pub fn World.enter(edit self, mode: Mode) {
   @leave_tab()
   match mode {
     :throwing => @bring_back_own()
-    :painting => @show(Tank(@layers.pour()))
+    :painting => @show(Tank(@layers.pour()), :visit)
     :challenge => if @parked is none { @start_round() } else { @resume_round() }
-    :setting => @show_plan()
+    :setting => @show_plan(:visit)
   }
 }
 
@@ -325,7 +309,7 @@ fn World.leave_tab(edit self) {
     @set_aside = SetAside { layers: @layers, tank: @tank, last_throw: @last_throw, checkpoint }
   }
 
-  (@grip, @before_press, @settings.spotlight, @earlier_layers) = (:open, none, none, [])
+  (@grip, @before_press, @earlier_layers) = (:open, none, [])
   @camera.pull_back()
 }
 
@@ -333,7 +317,7 @@ fn World.bring_back_own(edit self) {
   proved require @set_aside?.layers == @layers
 
   own = copy (@set_aside else panic("a tank was set aside"))
-  @show(own.tank)
+  @show(own.tank, :visit)
   (@set_aside, @last_throw, @checkpoint) = (none, own.last_throw, own.checkpoint)
 }
 
@@ -359,8 +343,9 @@ pub fn World.trace_at(edit self, place: Point) -> ignorable Bool {
 
 // Nothing is traced behind the curtain.
 pub fn World.trace(edit self, traveler: Grain) {
-  if @is_hidden() { return }
-  @traced = Trace { journey: Journey.of(traveler, @tank), seconds: @traced?.seconds else 0.0 }
+  if not @is_hidden() { @display.trace(traveler, @tank) }
 }
 
-pub fn World.stop_tracing(edit self) { @traced = none }
+pub fn World.stop_tracing(edit self) { @display.stop_tracing() }
+
+pub fn World.light(edit self, pigment: Pigment?) { @display.light(pigment) }

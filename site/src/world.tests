@@ -183,7 +183,7 @@ fn highest_place(world: World) -> Point {
 fn expect_traceable(edit world: World, place: Point) {
   expect is_in_window(world.camera, place)
   tap(edit world, place.x, place.y)
-  expect world.traced?.journey.end() == place
+  expect world.display.traced?.journey.end() == place
 }
 
 test "the top of sixty boulders' heap is in the widest view, and Smooth gives a new page's view" {
@@ -218,7 +218,7 @@ fn raise(edit world: World, spire: Spire) {
     bed.tip((spire.column + 1 + taken % 600) % 640, spire.column)
   }
 
-  world.show(Tank(bed))
+  world.show(Tank(bed), :rewind)
 }
 
 fn expect_all_in_view(edit world: World) {

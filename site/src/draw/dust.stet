@@ -12,7 +12,7 @@ const covered = Camera2d { top_left: vec2(0, 480), size: vec2(tank_width, -480) 
 data Puff { at: Vec2, color: Rgb }
 
 pub fn stir(edit frame: g.Frame, world: World) -> g.Texture {
-  ticks = F32(world.film.ticks_rolled)
+  ticks = F32(world.display.film.ticks_rolled)
   frame.render_to_persistent_texture(0, 320, 240, (edit pass, before) => {
     pass.camera = covered
     pass.fill(fragment => {
@@ -33,7 +33,7 @@ pub fn stir(edit frame: g.Frame, world: World) -> g.Texture {
 
 // Hidden impacts raise no dust, or it would still hang over the youngest crater.
 fn puffs(world: World) -> List<Puff> {
-  if world.is_hidden() or world.film.is_gliding { return [] }
+  if world.is_hidden() or world.display.film.is_gliding { return [] }
   bed = world.tank.bed
   bed.loose.filter_map(it => {
     if it.motion.phase != :flying or it.grain % 7 != 0 { return none }

@@ -19,10 +19,10 @@ data Exposure { blend: F32, is_gliding: Bool, pixel: F32, wave: Shock }
 data Corner { at: Vec2, spot: Vec2, color: Rgb }
 
 pub fn draw(edit pass: g.RenderPass, world: World, pixel: F32) {
-  film = world.film
+  film = world.display.film
   camera = pass.camera
   (before, after) = (gpu.Buffer.of(film.before.grains), gpu.Buffer.of(film.after.grains))
-  palette = gpu.Buffer.of(Pigment.all.map(pigment => color_of(pigment, world.settings.spotlight)))
+  palette = gpu.Buffer.of(Pigment.all.map(pigment => color_of(pigment, world.display.spotlight)))
   exposure = Exposure {
     blend: F32(film.blend),
     is_gliding: film.is_gliding,

@@ -10,8 +10,15 @@ data Rock { center: Vec2, radius: F32, turn: F32, seed: F32 }
 
 pub fn draw(edit pass: g.RenderPass, world: World, pixel: F32) {
   var rocks = List<Rock>()
-  for index, now in world.film.after.stones {
-    rocks.push(between(world.film.before.stones.get(index) else now, now, world.film.blend, index))
+  for index, now in world.display.film.after.stones {
+    rocks.push(
+      between(
+        world.display.film.before.stones.get(index) else now,
+        now,
+        world.display.film.blend,
+        index,
+      )
+    )
   }
 
   if world.held_stone() is some(held) { rocks.push(between(held, held, 0.0, rocks.size)) }

@@ -8,7 +8,7 @@ const seconds_to_draw = 0.6
 const seconds_per_lap = 3.0
 
 pub fn marks_for(world: World) -> List<Mark> {
-  traced = world.traced else return []
+  traced = world.display.traced else return []
   journey = traced.journey
   color = srgb(world.tank.bed.pigments[journey.grain].hex).opaque()
   path = journey.path[..=index_along(journey.path, traced.seconds / seconds_to_draw)]

@@ -9,7 +9,7 @@ pub view Tally() {
   <div class="tally">
     <div class="colors" role="group" aria-label="Follow a color">
       for line in session.shown.stock {
-        is_lit = session.shown.settings.spotlight == line.pigment
+        is_lit = session.shown.spotlight == line.pigment
         <button
           class="ghost small"
           aria-pressed={is_lit}
