@@ -10,8 +10,8 @@ fn key_for(sites: [(Span, Int)]) -> AnswerKey {
   var world = World()
   place(edit world, sites)
   try_out(edit world)
-  expect world.trial?.answers?.findings.link is none
-  world.trial?.answers else panic("no key")
+  expect world.trial()?.answers?.findings.link is none
+  world.trial()?.answers else panic("no key")
 }
 
 fn omitted(made: AnswerKey) -> List<(Int, Int, Reason)> {
@@ -106,15 +106,15 @@ test "any plan's key agrees with a plain reading of the sand, and a phone shows 
     world.camera.resize(390.0, 640.0)
     place(edit world, List.filled_by(30, _ => (Span.all[chance.below(3)], chance.between(40, 600))))
     try_out(edit world)
-    tried = copy (world.trial else panic("no try"))
+    tried = copy (world.trial() else panic("no try"))
     made = tried.answers else panic("no key")
-    distant += expect_plain_key(tried.lineup.craters, world.tank.bed, made)
+    distant += expect_plain_key(tried.lineup.craters, world.tank().bed, made)
 
     obey(edit world, :open_link(made.findings.link?.code() else continue))
     wait_for_craters(edit world)
     for asked in made.findings.pairs {
       run_for(edit world, 3)
-      expect world.challenge?.pair() == asked
+      expect world.challenge()?.pair() == asked
       expect_pair_in_view(world)
       for command in [commands.Command.answer(asked.older), :move_on] { obey(edit world, command) }
     }

@@ -19,7 +19,7 @@ pub fn hint(world: World) -> Text {
     return "Each crater threw out a color of its own. Touch any grain to see where it came from."
   }
 
-  if world.tank.is_full() {
+  if world.tank().is_full() {
     return "That's all the stones. Smooth the bed to get them back."
   }
 
@@ -31,7 +31,7 @@ pub data Caption { pigment: Pigment, title: Text, story: Text }
 pub fn for_world(world: World) -> Caption? {
   if world.is_hidden() { return none }
   if world.display.traced is some(traced) { return for_journey(traced.journey, world) }
-  for_spotlight(try world.display.spotlight, world.tank.bed)
+  for_spotlight(try world.display.spotlight, world.tank().bed)
 }
 
 fn for_spotlight(pigment: Pigment, bed: Bed) -> Caption {
@@ -44,7 +44,7 @@ fn for_spotlight(pigment: Pigment, bed: Bed) -> Caption {
 }
 
 fn for_journey(journey: Journey, world: World) -> Caption {
-  pigment = world.tank.bed.pigments[journey.grain]
+  pigment = world.tank().bed.pigments[journey.grain]
   depth = grain.home_depth(journey.grain)
   Caption {
     pigment,

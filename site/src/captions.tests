@@ -16,7 +16,7 @@ test story {
 }
 
 test "the spotlight counts just its own color above the surface" {
-  var bed = World().tank.bed
+  var bed = copy World().tank().bed
   for _ in 0..5 { bed.tip(0, 9) }
   expect for_spotlight(:chalk, bed).story == "4 grains lie above the original surface."
   expect for_spotlight(:coral, bed).story == "1 grain lies above the original surface."
@@ -36,12 +36,12 @@ test "coral is counted in a boulder's curtain, and a second boulder never lowers
 
   tap(edit world, 320.0, 280.0)
   for _ in 0..72 { world.advance(1.0 / 60.0) }
-  expect world.tank.bed.tally().moving == 25_258 and 1100 <= count_on_show(world) <= 1250
-  while not world.tank.is_still() { world.advance(0.05) }
+  expect world.tank().bed.tally().moving == 25_258 and 1100 <= count_on_show(world) <= 1250
+  while not world.tank().is_still() { world.advance(0.05) }
   expect count_on_show(world) == 1201
 
   tap(edit world, 480.0, 280.0)
-  while not world.tank.is_still() {
+  while not world.tank().is_still() {
     world.advance(1.0 / 60.0)
     expect count_on_show(world) >= 1201
   }
@@ -53,7 +53,7 @@ test "whatever is thrown, each color's count is of the grains that are drawn abo
   set_time_limit(120s)
   var world = World(), chance = random.new(each(0..3))
   for _ in 0..3 { world.throw(wild_throw(edit chance)) }
-  while not world.tank.is_still() {
+  while not world.tank().is_still() {
     for _ in 0..chance.between(1, 6) { world.advance(0.05) }
     raised = world.display.film.after.grains.filter(word => snapshot.place_in(word).y >= 150.0)
     for line in copy world.display.stock {

@@ -54,7 +54,10 @@ spec fn replans(command: Command, world: World) -> Bool {
 
 spec fn may_recolor(command: Command, world: World) -> Bool {
   paints(command, world)
-    or (command is :undo and world.checkpoint is some(saved) and saved.layers != world.layers)
+    or (command is :undo
+      and world.mode() == :throwing
+      and world.own.checkpoint is some(saved)
+      and saved.layers != world.layers())
 }
 
 pub fn obey(edit world: World, command: Command) {
@@ -62,14 +65,14 @@ pub fn obey(edit world: World, command: Command) {
   claim if command is :answer(chosen) and old world.open_pair() is some(asked) {
     if chosen == asked.older or chosen == asked.younger {
       other = if chosen == asked.older { asked.younger } else { asked.older }
-      world.challenge?.quiz?.mark() == was_dug_before(chosen, other, world.tank.impacts)
+      world.challenge()?.quiz?.mark() == was_dug_before(chosen, other, world.tank().impacts)
     }
   }
 
   // Any of the round's craters is marked right as the oldest just if the very first stone dug it.
   claim if command is :answer(chosen) and old world.awaits_oldest() {
-    if world.challenge is some(round) and round.lineup.craters.has(chosen) {
-      round.quiz?.mark() == was_dug_first(chosen, world.tank.impacts)
+    if world.challenge() is some(round) and round.lineup.craters.has(chosen) {
+      round.quiz?.mark() == was_dug_first(chosen, world.tank().impacts)
     }
   }
 
@@ -86,7 +89,9 @@ pub fn obey(edit world: World, command: Command) {
   claim if command is :open_link(code) {
     world.demo is none
       and if Link.read(code) is some(sent) {
-        world.challenge?.origin == :class(sent) and world.is_hidden() and world.tank.throws() == 0
+        world.challenge()?.origin == :class(sent)
+          and world.is_hidden()
+          and world.tank().throws() == 0
       } else {
         world.is_link_refused and world.mode() == :throwing
       }
@@ -94,8 +99,9 @@ pub fn obey(edit world: World, command: Command) {
 
   // A class challenge keeps its marks and every grain through changes of tab, and whatever is done
   // in the others.
-  claim if command is :enter(_) or (old world.challenge is none and command is not :open_link(_)) {
-    identical(world.class_round(), old world.class_round())
+  claim if command is :enter(_)
+      or (old world.challenge() is none and command is not :open_link(_)) {
+    identical(world.class_lesson(), old world.class_lesson())
   }
 
   // The plan only changes under Set, so it outlasts a change of tab, and a link doesn't fill it in.
@@ -105,12 +111,12 @@ pub fn obey(edit world: World, command: Command) {
 
   // Opening a link leaves the layers alone, and keeps none unless it ends a stroke.
   claim if command is :open_link(_) and old world.grip is not :painting(_) {
-    world.layers == old world.layers and world.chosen == old world.chosen
+    world.layers() == old world.layers() and world.chosen == old world.chosen
   }
 
   // Painting isn't refused.
   claim if command is :choose_pattern(pattern) and world.mode() == :painting {
-    world.layers == Layers.of(pattern) and world.chosen == Layers.of(pattern)
+    world.layers() == Layers.of(pattern) and world.chosen == Layers.of(pattern)
   }
 
   // Only what's done under Paint is kept, and a stroke isn't while it goes on or if it's canceled.
@@ -121,21 +127,19 @@ pub fn obey(edit world: World, command: Command) {
   // Only painting changes the person's colors, or Undo as it brings theirs back from the demo's. A
   // challenge's are only on show during it.
   claim if not may_recolor(command, old world) {
-    world.own_tank().bed.pigments == old world.own_tank().bed.pigments
+    world.own_work().tank.bed.pigments == old world.own_work().tank.bed.pigments
   }
 
   claim if not may_recolor(command, old world)
       and not replans(command, old world)
       and command is not :enter(_) | :open_link(_) | :next_round {
-    world.tank.bed.pigments == old world.tank.bed.pigments
+    world.tank().bed.pigments == old world.tank().bed.pigments
   }
 
   // Changing tabs doesn't disturb their tank, or what they can undo, and nor does opening a link,
   // or anything that's done in a challenge or under Set.
   claim if command is :enter(_) | :open_link(_) or old world.mode() is :challenge | :setting {
-    identical(world.own_tank(), old world.own_tank())
-      and identical(world.own_last_throw(), old world.own_last_throw())
-      and identical(world.own_checkpoint(), old world.own_checkpoint())
+    identical(world.own_work(), old world.own_work())
   }
 
   // Nor does any of that change its speed, though a change of tab ends a replay's slow motion.
@@ -148,8 +152,8 @@ pub fn obey(edit world: World, command: Command) {
   // Under Throw, nothing disturbs a person's tank unless Undo can bring it back.
   claim if old (world.mode() == :throwing and not paints(command, world)) {
     command is :undo | :replay | :enter(_) | :open_link(_)
-      or identical(world.tank, old world.tank)
-      or identical(world.tank_before_step(), some(old world.tank))
+      or identical(world.tank(), old world.tank())
+      or identical(world.own.before_step(), some(old world.tank()))
   }
 
   // Only another step takes that way back from them.
@@ -161,27 +165,27 @@ pub fn obey(edit world: World, command: Command) {
       | :enter(_)
       | :open_link(_) {
     old (world.mode() != :throwing or paints(command, world))
-      or identical(world.tank_before_step(), old world.tank_before_step())
+      or identical(world.own.before_step(), old world.own.before_step())
   }
 
   claim if command is :undo and world.mode() == :throwing {
-    identical(world.tank, old (world.tank_before_step() else world.tank))
-      and world.layers == old (world.checkpoint?.layers else world.layers)
+    identical(world.tank(), old (world.own.before_step() else world.tank()))
+      and world.layers() == old (world.own.checkpoint?.layers else world.layers())
       and world.demo is none
   }
 
   // A run of the demo begins with what's there, and lasts until the person takes another step.
   claim if command is :demonstrate(true)
-      and old (world.mode() == :throwing and not world.is_in_run()) {
-    world.checkpoint is some(saved)
+      and old (world.mode() == :throwing and not world.own.is_in_run()) {
+    world.own.checkpoint is some(saved)
       and saved.is_before_demo
-      and saved.layers == old world.layers
-      and identical(saved.tank, old world.tank)
+      and saved.layers == old world.layers()
+      and identical(saved.tank, old world.tank())
   }
 
-  claim if old world.is_in_run()
+  claim if old world.own.is_in_run()
       and command is not :release | :smooth | :undo | :enter(_) | :open_link(_) {
-    identical(world.checkpoint, old world.checkpoint)
+    identical(world.own.checkpoint, old world.own.checkpoint)
   }
 
   if command is :press(_)
@@ -221,7 +225,7 @@ pub fn obey(edit world: World, command: Command) {
     :choose_pattern(pattern) => world.choose_pattern(pattern)
     :answer(older) => world.answer(older)
     :move_on => world.move_on()
-    :next_round => if world.challenge is not none { world.start_round() }
+    :next_round => if world.challenge() is not none { world.start_round() }
     :choose_span(span) => world.choose_span(span)
     :choose_crater(middle) => world.choose_crater(middle)
     :adjust(adjustment) => world.adjust(adjustment)

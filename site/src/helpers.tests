@@ -85,7 +85,7 @@ pub fn middles(world: World) -> List<Int> { world.draft.plan.sites.map(site => s
 // Tries the plan, and waits for its answer key.
 pub fn try_out(edit world: World) {
   obey(edit world, :try_plan)
-  while world.trial is some(tried) and tried.answers is none { world.advance(0.05) }
+  while world.trial() is some(tried) and tried.answers is none { world.advance(0.05) }
 }
 
 pub fn run_for(edit world: World, seconds: Int) {
@@ -104,8 +104,8 @@ pub fn is_in_window(camera: Camera, place: Point) -> Bool {
 
 // Each crater's middle, from its floor up to its letter, and every grain of the overlap.
 pub fn expect_pair_in_view(world: World) {
-  asked = world.challenge?.pair() else panic("no pair")
-  bed = world.tank.bed
+  asked = world.challenge()?.pair() else panic("no pair")
+  bed = world.tank().bed
   for crater in [asked.older, asked.younger] {
     for y in [bed.height(crater.middle), 165] {
       expect is_in_window(world.camera, point(F64(crater.middle), F64(y)))

@@ -10,55 +10,56 @@ const eye_level = 15
 const floor_margin = 3
 const side_margin = 30
 
+// A round, and the tank that its craters are made in.
+pub type Lesson { pub readonly round: Challenge, pub readonly tank: Tank }
+  claim @round.lineup.gives(@tank.bed.pigments)
+  // For as long as a question is asked, the sand is still, and the question is fair in it.
+  claim @round.is_staged_in(@tank)
+
 // The pair that's waiting for its first answer.
 pub spec fn World.open_pair(self) -> Pair? {
-  open = try @challenge?.quiz
+  open = try @challenge()?.quiz
   if open.mark() is none { open.pair() } else { none }
 }
 
 // The last question is waiting for its first answer.
 pub spec fn World.awaits_oldest(self) -> Bool {
-  @challenge?.quiz is some(open) and open.asks_for_oldest() and open.mark() is none
+  @challenge()?.quiz is some(open) and open.asks_for_oldest() and open.mark() is none
 }
 
 // A round keeps its craters, questions and marks, and no grain moves while a question is asked.
 pub spec fn World.keeps_evidence_of(self, was: World) -> Bool {
-  if was.challenge is some(before) and before.quiz is some(open) {
-    @challenge is some(round)
+  if was.challenge() is some(before) and before.quiz is some(open) {
+    @challenge() is some(round)
       and round.lineup == before.lineup
       and round.quiz is some(now)
       and now.findings == open.findings
       and open.marks.is_prefix_of(now.marks)
-      and if round.is_asking() { identical(@tank.bed, was.tank.bed) }
+      and if round.is_asking() { identical(@tank().bed, was.tank().bed) }
   }
 }
 
 // The class challenge and its tank, whether or not they're on show.
-pub spec fn World.class_round(self) -> Parked? {
-  if @challenge is some(round) and round.is_class() {
-    Parked { round, tank: @tank }
-  } else {
-    @parked
-  }
+pub spec fn World.class_lesson(self) -> Lesson? {
+  if @tab is :challenge(lesson) and lesson.round.is_class() { lesson } else { @parked }
 }
 
 pub fn World.start_round(edit self) {
-  proved require @set_aside?.layers == @layers
-
-  next = Challenge(@challenge?.next_round() else 1, edit @chance)
+  next = Challenge(@challenge()?.next_round() else 1, edit @chance)
   @begin(next)
 }
 
 pub fn World.open_link(edit self, code: Str) {
-  claim @keeps_own_of(old self) and identical(@demo, old @demo) and @draft.plan == old @draft.plan
+  claim @keeps_own_of(old self) and identical(@demo, old @demo)
+  claim @chosen == old @chosen and @draft.plan == old @draft.plan
   claim if Link.read(code) is some(sent) {
-    @challenge?.origin == :class(sent) and @is_hidden() and @tank.throws() == 0
+    @challenge()?.origin == :class(sent) and @is_hidden() and @tank().throws() == 0
   } else {
     @is_link_refused and @mode() == :throwing
   }
 
   sent = Link.read(code) else return @refuse_link()
-  @leave_tab()
+  @drop_press()
   @begin(Challenge.linked(sent))
 }
 
@@ -68,40 +69,33 @@ fn World.refuse_link(edit self) {
   (@is_link_refused, @parked) = (true, none)
 }
 
-fn World.begin(edit self, next: Challenge) {
-  proved require @set_aside?.layers == @layers and next.is_hidden()
+fn World.begin(edit self, take round: Challenge) {
+  proved require round.is_hidden()
 
-  @show(Tank(next.lineup.pour()), :visit, next)
-  @camera.pull_back()
+  @open(:challenge(Lesson { tank: Tank(round.lineup.pour()), round }))
 }
 
-fn World.resume_round(edit self) {
-  proved require @set_aside?.layers == @layers
-
-  Parked { round, tank } = @parked.take() else panic("a round was parked")
-  @display.change_to(tank, :class_visit)
-  (@tank, @challenge, @last_throw) = (tank, round, none)
-  (@is_setting, @trial) = (false, none)
-  @end_replay()
+fn World.resume_round(edit self, take lesson: Lesson) {
+  @open(:challenge(lesson), entrance: :class_visit)
   @frame_question()
 }
 
 // Returns false if the round came from a link that has to be refused.
 fn World.advance_round(edit self, seconds: F64) -> Bool {
-  edit round = @challenge else return true
+  :challenge(Lesson { round, tank }) = edit @tab else return true
   if not round.is_hidden() {
     round.raise_curtain(seconds)
-    if round.is_over() { round.lineup.throw_next(edit @tank) }
+    if round.is_over() { round.lineup.throw_next(edit tank) }
     return true
   }
 
   planned = copy round.lineup
-  if not round.prepare(edit @tank, seconds, edit @chance) { return false }
+  if not round.prepare(edit tank, seconds, edit @chance) { return false }
 
   // Craters that give too few pairs are planned again, in a bed of other colors.
-  if round.lineup != planned { @display.change_to(@tank, :hidden_pour) }
+  if round.lineup != planned { @display.change_to(tank, :hidden_pour) }
   if round.is_hidden() { return true }
-  @display.change_to(@tank, :unveiling)
+  @display.change_to(tank, :unveiling)
   @frame_question()
   true
 }
@@ -109,7 +103,7 @@ fn World.advance_round(edit self, seconds: F64) -> Bool {
 pub fn World.answer(edit self, older: Crater) {
   claim @keeps_evidence_of(old self)
 
-  if edit @challenge is some(round) { round.answer(older) }
+  if edit @tab is :challenge(lesson) { lesson.round.answer(older) }
   @display.light(none)
   @frame_question()
 }
@@ -118,11 +112,11 @@ pub fn World.answer(edit self, older: Crater) {
 pub fn World.move_on(edit self) {
   claim @keeps_evidence_of(old self)
 
-  edit round = @challenge else return
+  :challenge(Lesson { round, tank }) = edit @tab else return
   round.move_on()
   if round.is_over() {
-    finished = copy round
-    @show(Tank(finished.lineup.pour()), :rewind, finished)
+    tank = Tank(round.lineup.pour())
+    @display.change_to(tank, :rewind)
   }
 
   @frame_question()
@@ -130,12 +124,12 @@ pub fn World.move_on(edit self) {
 
 // Shows a pair's craters and the place where their debris overlaps, or else the whole tank.
 fn World.frame_question(edit self) {
-  asked = @challenge?.pair() else return @camera.pull_back()
+  asked = @challenge()?.pair() else return @camera.pull_back()
   var left = asked.from, right = asked.to, floor: Int = bed_depth
   for crater in [asked.older, asked.younger] {
     left = min(left, crater.middle - crater.radius)
     right = max(right, crater.middle + crater.radius)
-    floor = min(floor, @tank.bed.height(crater.middle))
+    floor = min(floor, @tank().bed.height(crater.middle))
   }
 
   // A low window shows more across, or it would cut off the bowls.

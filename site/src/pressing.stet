@@ -29,12 +29,12 @@ data BeforePress { layers: Layers, traced: Grain? }
 
 pub fn World.press(edit self, pixel: Point) {
   // In a try, and once a challenge's curtain is up, a touch always traces the grain that's there.
-  claim if old (@trial is not none or (@mode() == :challenge and not @is_hidden())) {
-    @display.traced?.journey.grain == old journey.grain_near(@camera.to_tank(pixel), @tank)
+  claim if old (@trial() is not none or (@mode() == :challenge and not @is_hidden())) {
+    @display.traced?.journey.grain == old journey.grain_near(@camera.to_tank(pixel), @tank())
   }
 
   @pointer = pixel
-  @before_press = BeforePress { layers: @layers, traced: @display.traced?.journey.grain }
+  @before_press = BeforePress { layers: @layers(), traced: @display.traced?.journey.grain }
   if @is_hidden() { return }
   if @mode() == :painting { return @paint() }
   if @is_planning() { @grip_plan(pixel) } else { @grip_sand(pixel) }
@@ -49,7 +49,7 @@ fn World.grip_plan(edit self, pixel: Point) {
 // At full speed, a grain that happens to be flying past mustn't spoil a throw.
 fn World.grip_sand(edit self, pixel: Point) {
   place = @camera.to_tank(pixel)
-  can_throw = @mode() == :throwing and @tank.is_air_at(place)
+  can_throw = @mode() == :throwing and @tank().is_air_at(place)
   @stop_tracing()
   if (not can_throw or @settings.pace != :normal) and @trace_at(place) {
     @grip = :tracing
@@ -67,7 +67,7 @@ pub fn World.point_at(edit self, pixel: Point) {
 fn World.paint(edit self) {
   depth = @pointer_depth() else return
   from = if @grip is :painting(last) { last } else { depth }
-  @pour(@layers.painted(from, depth, @settings.paint))
+  @repaint(@layers().painted(from, depth, @settings.paint))
   @grip = :painting(depth)
 }
 
@@ -112,7 +112,7 @@ pub fn World.release(edit self) {
   @end_stroke()
   if @held_stone() is some(stone) { @throw_own(stone) }
   if @held_change() is some(change) { @change_plan(change) }
-  (@grip, @before_press) = (:open, none)
+  @drop_press()
 }
 
 // A stroke pours its layers as it goes, and only becomes a step here.
@@ -125,9 +125,12 @@ pub fn World.end_stroke(edit self) {
 // The pointer has gone, so any press is canceled.
 pub fn World.leave(edit self) {
   if @before_press.take() is some(before) {
-    if @grip is :painting(_) { @pour(before.layers) }
+    if @grip is :painting(_) { @repaint(before.layers) }
     if before.traced is some(it) { @trace(it) } else { @stop_tracing() }
   }
 
   (@pointer, @grip) = (none, :open)
 }
+
+// Ends a press without acting on it or taking anything back.
+fn World.drop_press(edit self) { (@grip, @before_press) = (:open, none) }

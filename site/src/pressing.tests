@@ -5,7 +5,7 @@ import ./helpers { any_pixel, drag, middles, on_phone, place, run_for, slip, tap
 fn strike_after(take world: World, pixels: F64) -> F64 {
   slip(edit world, point(320.0, 280.0), pixels)
   run_for(edit world, 2)
-  world.tank.impacts[0].x
+  world.tank().impacts[0].x
 }
 
 fn after_press(take world: World, from: Point, path: [Point]) -> World {
@@ -21,7 +21,7 @@ test "a tap in the air drops the chosen stone there, and a tap in the sand drops
   tap(edit world, 400.0, 100.0)
   tap(edit world, 200.0, 250.0)
   run_for(edit world, 1)
-  expect world.tank.stones.map(stone => (stone.weight, stone.motion.x.round()))
+  expect world.tank().stones.map(stone => (stone.weight, stone.motion.x.round()))
     == [(:pebble, 200.0)]
 }
 
@@ -29,7 +29,7 @@ test "a drag throws the stone its way" {
   var world = World()
   drag(edit world, point(200.0, 250.0), point(280.0, 190.0))
   run_for(edit world, 1)
-  expect 300.0 < world.tank.impacts[0].x < 334.0
+  expect 300.0 < world.tank().impacts[0].x < 334.0
 }
 
 test "a tap drops a stone straight, even while the camera is moving" {
@@ -38,7 +38,7 @@ test "a tap drops a stone straight, even while the camera is moving" {
   obey(edit world, :press(point(100.0, 50.0)))
   world.advance(0.05)
   obey(edit world, :release)
-  expect world.tank.incoming[0].motion.vx == 0.0
+  expect world.tank().incoming[0].motion.vx == 0.0
 }
 
 test "on a phone, a tap that slips drops its stone, and a drag of 12 pixels throws it" {
@@ -99,7 +99,7 @@ test "in any view, a press is a tap where it began just if it's let go under 10 
     pressed = after_press(world, from, [any_pixel(edit chance), to])
     if right * right + down * down < 100 {
       tapped = after_press(world, from, [])
-      expect pressed.tank.incoming == tapped.tank.incoming and pressed.draft == tapped.draft
+      expect pressed.tank().incoming == tapped.tank().incoming and pressed.draft == tapped.draft
     } else if mode == :throwing {
       drawn = ended - began
       stone = if drawn.length() < 6.0 {
@@ -108,7 +108,7 @@ test "in any view, a press is a tap where it began just if it's let go under 10 
         aim.thrown(:cobble, began, drawn)
       }
 
-      expect pressed.tank.incoming == [stone]
+      expect pressed.tank().incoming == [stone]
     } else if world.draft.plan.turn_at(began.x) is some(turn) {
       moved = if right.abs() < 4 { 0.0 } else { ended.x - began.x }
       wanted = F64(world.draft.plan.sites[turn].middle) + moved
@@ -122,7 +122,7 @@ test "in any view, a press is a tap where it began just if it's let go under 10 
 test "a press that's canceled throws nothing" {
   var world = World()
   for command in [Command.press(point(400.0, 50.0)), :leave, :release] { obey(edit world, command) }
-  expect world.tank.is_still()
+  expect world.tank().is_still()
 }
 
 test "wherever a press goes, canceling it leaves the layers, the craters and the journey alone" {
@@ -144,11 +144,11 @@ test "wherever a press goes, canceling it leaves the layers, the craters and the
     obey(edit world, :press(any_pixel(edit chance)))
     for _ in 0..chance.below(3) { obey(edit world, :point_at(any_pixel(edit chance))) }
     for command in [Command.leave, :release] { obey(edit world, command) }
-    expect world.layers == untouched.layers and world.draft.plan == untouched.draft.plan
+    expect world.layers() == untouched.layers() and world.draft.plan == untouched.draft.plan
     expect world.display.traced?.journey == untouched.display.traced?.journey
 
     obey(edit world, :enter(:throwing))
     obey(edit untouched, :enter(:throwing))
-    expect world.tank == untouched.tank
+    expect world.tank() == untouched.tank()
   }
 }

@@ -1,13 +1,36 @@
-// The steps that a teacher takes under Set. The bed on show is always the plan's.
+// The steps that a teacher takes under Set.
 part of world
+
+// A plan's bed, and its try if there is one.
+pub type Bench { pub readonly tank: Tank, pub readonly trial: Trial? = none }
+
+// The bed is this plan's, and is untouched until a try. A try is of the plan as it is now, and its
+// answer key is fair in the sand on show.
+spec fn Bench.is_for(self, planned: Plan) -> Bool {
+  pockets.give(planned.craters(), @tank.bed.pigments)
+    and if @trial is some(tried) {
+      tried.lineup.craters == planned.craters() and tried.is_staged_in(@tank)
+    } else {
+      @tank.throws() == 0 and @tank.is_still()
+    }
+}
+
+fn Bench.new(planned: Plan) -> Bench { Bench { tank: Tank(pockets.pour(planned.craters())) } }
 
 // Nothing has changed but the plan, its try and its bed, and those only if Set was open.
 pub spec fn World.only_set_differs_from(self, was: World) -> Bool {
-  if not was.is_setting { return identical(self, was) }
-  @is_setting and @keeps_own_of(was) and identical(@parked, was.parked)
+  if was.mode() != :setting { return identical(self, was) }
+  @mode() == :setting
+    and @keeps_own_of(was)
+    and @chosen == was.chosen
+    and identical(@parked, was.parked)
 }
 
-pub fn World.is_planning(self) -> Bool { @is_setting and @trial is none }
+pub fn World.trial(self) -> read Trial? {
+  if @tab is :setting(bench) and bench.trial is some(tried) { tried } else { none }
+}
+
+pub fn World.is_planning(self) -> Bool { @tab is :setting(bench) and bench.trial is none }
 
 pub fn World.choose_span(edit self, span: Span) { @draft.span = span }
 
@@ -39,35 +62,37 @@ fn World.take_back_change(edit self) {
 
 // A press that another finger still holds is dropped, since its crater may have gone.
 fn World.redraft(edit self, take next: Draft) {
-  if not @is_planning() { return }
+  :setting(bench) = edit @tab else return
+  if bench.trial is not none { return }
   if next.plan != @draft.plan {
-    @tank = Tank(pockets.pour(next.plan.craters()))
-    @display.change_to(@tank, :pour)
+    bench = Bench(next.plan)
+    @display.change_to(bench.tank, :pour)
   }
 
   (@draft, @grip) = (next, :open)
 }
 
-fn World.show_plan(edit self, entrance: Entrance) {
-  proved require entrance != :hidden_pour and @set_aside?.layers == @layers
-
-  @show(Tank(pockets.pour(@draft.plan.craters())), entrance, is_plan: true)
-  @draft.refusal = none
-}
-
 pub fn World.try_plan(edit self) {
-  claim @only_set_differs_from(old self) and identical(@tank, old @tank)
+  claim @only_set_differs_from(old self) and identical(@tank(), old @tank())
 
-  if not @is_planning() { return }
+  :setting(bench) = edit @tab else return
+  if bench.trial is not none { return }
   lineup = @draft.plan.lineup() else return
-  (@trial, @grip) = (Trial(lineup), :open)
+  (bench.trial, @grip) = (Trial(lineup), :open)
   @camera.pull_back()
 }
 
-pub fn World.edit_plan(edit self) {
-  claim @only_set_differs_from(old self) and @tank.bed.pigments == old @tank.bed.pigments
+fn World.advance_trial(edit self) {
+  :setting(bench) = edit @tab else return
+  if edit bench.trial is some(tried) { tried.advance(edit bench.tank) }
+}
 
-  if @trial is none { return }
-  @show_plan(:rewind)
-  @grip = :open
+pub fn World.edit_plan(edit self) {
+  claim @only_set_differs_from(old self) and @tank().bed.pigments == old @tank().bed.pigments
+
+  :setting(bench) = edit @tab else return
+  if bench.trial is none { return }
+  bench = Bench(@draft.plan)
+  @display.change_to(bench.tank, :rewind)
+  (@draft.refusal, @grip) = (none, :open)
 }

@@ -58,21 +58,21 @@ test "a try runs though Throw was paused, can't be disturbed, and ends at Edit o
   var world = World()
   obey(edit world, :choose_pace(:paused))
   place(edit world, [(:medium, 320), (:medium, 500), (:medium, 140)])
-  level = copy world.tank
+  level = copy world.tank()
   try_out(edit world)
-  (bed, tried) = (copy world.tank.bed, copy world.trial)
+  (bed, tried) = (copy world.tank().bed, copy world.trial())
   for command in [Command.undo, :adjust(:remove), :smooth, :replay, :demonstrate(true), :try_plan] {
     obey(edit world, command)
   }
 
   tap(edit world, 230.0, 153.0)
   run_for(edit world, 2)
-  expect world.tank.bed == bed and world.trial == tried and middles(world) == [320, 500, 140]
+  expect world.tank().bed == bed and world.trial() == tried and middles(world) == [320, 500, 140]
   expect world.display.traced?.journey.thrown_by.is_empty() == false
 
   obey(edit world, each(Command.edit_plan, :enter(:challenge)))
   obey(edit world, :enter(:setting))
-  expect world.is_planning() and world.tank == level
+  expect world.is_planning() and world.tank() == level
 }
 
 type Tens = Int where 0 <= it <= 64
@@ -137,7 +137,7 @@ test "whatever is done under Set, the plan agrees with a plain list of its chang
     expect world.draft.plan.sites == history[history.size - 1]
     expect Readout.of(world).can_undo == (history.size > 1)
     for rank, middle in middles(world).sorted() {
-      expect world.tank.bed.pigments[grain.poured_at(middle, 10)].name
+      expect world.tank().bed.pigments[grain.poured_at(middle, 10)].name
         == ["coral", "saffron", "jade", "cobalt", "orchid"][rank]
     }
   }

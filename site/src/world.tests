@@ -60,7 +60,7 @@ test "whatever is painted, Undo goes back through each change since Paint was op
     if painted != latest { history.push(painted) }
     if work == :undo and history.size > 1 { history.truncate(history.size - 1) }
     if work is :reopen(_) { history = [latest] }
-    expect world.layers == history[history.size - 1]
+    expect world.layers() == history[history.size - 1]
     if work is not :held(_) { expect Readout.of(world).can_undo == (history.size > 1) }
   }
 }
@@ -70,14 +70,14 @@ test "strokes that are all taken back leave the crater, and its stone can still 
   obey(edit world, :choose_weight(:boulder))
   tap(edit world, 300.0, 200.0)
   run_for(edit world, 5)
-  cratered = copy world.tank
+  cratered = copy world.tank()
   obey(edit world, :enter(:painting))
   for y in [130.0, 60.0] { drag(edit world, point(50.0, y), point(50.0, y - 10.0)) }
   for command in [commands.Command.undo, :undo, :enter(:throwing)] { obey(edit world, command) }
-  expect world.tank == cratered
+  expect world.tank() == cratered
 
   obey(edit world, :undo)
-  expect world.tank == World().tank
+  expect world.tank() == World().tank()
 }
 
 test "layers that the demo poured are kept only once the person chooses them" {
@@ -95,7 +95,7 @@ test "layers that the demo poured are kept only once the person chooses them" {
 
 data Scene { layers: Layers, tank: Tank }
 
-fn scene_of(world: World) -> Scene { Scene { layers: world.layers, tank: world.tank } }
+fn scene_of(world: World) -> Scene { Scene { layers: world.layers(), tank: world.tank() } }
 
 type Deed = stone | smooth | start_demo | stop_demo | hurry_demo | replay | visit | wait | undo
 
@@ -123,7 +123,7 @@ test "whatever is done under Throw, Undo gives back all that was there before th
       :stop_demo => obey(edit world, :demonstrate(false))
       :hurry_demo => for cue in Cue.all[..=chance.below(4)] {
         if world.demo is none { break }
-        while not world.tank.is_still() { world.advance(0.05) }
+        while not world.tank().is_still() { world.advance(0.05) }
         world.demo = Demo { cue, pause: 0.0 }
         world.advance(0.05)
       }
@@ -162,19 +162,19 @@ test "a stone that a full tank refuses isn't a step" {
   obey(edit world, :demonstrate(true))
   tap(edit world, 300.0, 200.0)
   obey(edit world, :undo)
-  expect world.tank.incoming.size == 100
+  expect world.tank().incoming.size == 100
 }
 
 test "in the demo that the page opens with, Undo takes back just the latest stone" {
   var world = World()
   world.demo = Demo {}
-  while world.tank.stones.size < 2 { world.advance(0.05) }
+  while world.tank().stones.size < 2 { world.advance(0.05) }
   obey(edit world, :undo)
-  expect world.tank.stones.size == 1 and not Readout.of(world).can_undo
+  expect world.tank().stones.size == 1 and not Readout.of(world).can_undo
 }
 
 fn highest_place(world: World) -> Point {
-  columns = world.tank.bed.columns
+  columns = world.tank().bed.columns
   top = columns.map(stack => stack.size).max() else panic("no columns")
   column = columns.find_where(stack => stack.size == top) else panic("one is the highest")
   point(F64(column) + 0.5, F64(top) - 0.5)
@@ -192,11 +192,11 @@ test "the top of sixty boulders' heap is in the widest view, and Smooth gives a 
   obey(edit world, :choose_weight(:boulder))
   for turn in 0..60 {
     tap(edit world, F64(20 + turn % 10 * 60), world.camera.to_tank(point(0.0, 1.0)).y)
-    while not world.tank.is_still() { world.advance(0.05) }
+    while not world.tank().is_still() { world.advance(0.05) }
   }
 
   run_for(edit world, 3)
-  expect world.tank.stones.size == 60 and not world.camera.is_zoomed_in()
+  expect world.tank().stones.size == 60 and not world.camera.is_zoomed_in()
   expect not is_in_window(on_laptop().camera, highest_place(world))
   expect_traceable(edit world, highest_place(world))
 
@@ -213,12 +213,12 @@ data Spire { column: grain.Column, top: Int } where 151 <= top <= 1000
 
 // A tank that's left alone doesn't slide, so this stands for a heap of any height.
 fn raise(edit world: World, spire: Spire) {
-  var bed = world.layers.pour()
+  var bed = world.layers().pour()
   for taken in 0..spire.top - bed_depth {
     bed.tip((spire.column + 1 + taken % 600) % 640, spire.column)
   }
 
-  world.show(Tank(bed), :rewind)
+  world.rewind_to(Tank(bed))
 }
 
 fn expect_all_in_view(edit world: World) {
@@ -299,13 +299,13 @@ test "a heap that's still sliding is in view, since the tally counts its grains 
   var world = on_laptop()
   obey(edit world, :choose_weight(:boulder))
   for turn in 0..10 {
-    while not world.tank.is_still() { world.advance(0.05) }
+    while not world.tank().is_still() { world.advance(0.05) }
     tap(edit world, F64(20 + turn * 60), 310.0)
   }
 
   run_for(edit world, 2)
   while Readout.of(world).tally.moving > 0 { world.advance(0.05) }
   run_for(edit world, 1)
-  expect not world.tank.is_still() and not is_in_window(on_laptop().camera, highest_place(world))
+  expect not world.tank().is_still() and not is_in_window(on_laptop().camera, highest_place(world))
   expect_traceable(edit world, highest_place(world))
 }

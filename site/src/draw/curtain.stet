@@ -4,12 +4,12 @@ import shading { Rgba, Vec2, black, exp, mix, noise, rgb, sin, smoothstep, vec2 
 import ../world { World }
 
 pub fn draw(edit pass: g.RenderPass, world: World) {
-  lowered = F32(world.challenge?.curtain else 0.0)
+  lowered = F32(world.challenge()?.curtain else 0.0)
   if lowered == 0 { return }
 
   // It shudders at each strike.
-  since_strike = F32(world.tank.ticks_since_strike)
-  shudder = if world.tank.stones.is_empty() {
+  since_strike = F32(world.tank().ticks_since_strike)
+  shudder = if world.tank().stones.is_empty() {
     0
   } else {
     sin(since_strike / 9) * exp(-since_strike / 60)

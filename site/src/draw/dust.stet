@@ -34,7 +34,7 @@ pub fn stir(edit frame: g.Frame, world: World) -> g.Texture {
 // Hidden impacts raise no dust, or it would still hang over the youngest crater.
 fn puffs(world: World) -> List<Puff> {
   if world.is_hidden() or world.display.film.is_gliding { return [] }
-  bed = world.tank.bed
+  bed = world.tank().bed
   bed.loose.filter_map(it => {
     if it.motion.phase != :flying or it.grain % 7 != 0 { return none }
     Puff { at: it.motion.place().to_f32(), color: tint_of(bed.pigments[it.grain]) }

@@ -4,11 +4,11 @@ import ../world { World }
 import ./marks { Mark }
 
 pub fn marks_for(world: World) -> List<Mark> {
-  open = world.challenge?.quiz else return []
+  open = world.challenge()?.quiz else return []
   asked = open.pair() else return []
   if open.mark() is none { return [] }
 
-  bed = world.tank.bed
+  bed = world.tank().bed
   stacks = bed.columns[asked.from..asked.to]
   bases =
     stacks.filter_map(stack => stack.find_where(it => bed.pigments[it] == asked.older.pigment))

@@ -8,8 +8,8 @@ pub type Shock { center: Vec2 = Vec2.zero(), radius: F32 = 0, strength: F32 = 0 
 const millimeters_per_tick = 9.0
 
 pub fn Shock.of(world: World) -> Shock {
-  latest = world.tank.impacts.last() else return Shock {}
-  ticks = F64(world.tank.ticks_since_strike) + world.display.film.blend
+  latest = world.tank().impacts.last() else return Shock {}
+  ticks = F64(world.tank().ticks_since_strike) + world.display.film.blend
   Shock {
     center: point(latest.x, latest.y).to_f32(),
     radius: F32(ticks * millimeters_per_tick),

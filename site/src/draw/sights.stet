@@ -27,12 +27,12 @@ fn brush(world: World) -> List<Mark> {
 
 fn aim_of_stone(world: World) -> List<Mark> {
   held = world.held_stone() else return []
-  flight = aim.flight_of(held, world.tank.surface)
+  flight = aim.flight_of(held, world.tank().surface)
   var drawn = List<Mark>()
   for tick in 2..flight.size by 2 { drawn.push(dot(flight[tick].motion.place(), 4, chalk)) }
 
   striking = flight[flight.size - 1]
-  radius = striking.impact_on(world.tank.surface).radius
+  radius = striking.impact_on(world.tank().surface).radius
   drawn + bracket(striking.motion.place() + point(0.0, 8.0), radius, chalk)
 }
 

@@ -10,7 +10,7 @@ const seconds_per_lap = 3.0
 pub fn marks_for(world: World) -> List<Mark> {
   traced = world.display.traced else return []
   journey = traced.journey
-  color = srgb(world.tank.bed.pigments[journey.grain].hex).opaque()
+  color = srgb(world.tank().bed.pigments[journey.grain].hex).opaque()
   path = journey.path[..=index_along(journey.path, traced.seconds / seconds_to_draw)]
   var drawn = depth_line(journey.start()) + marks.outlined_path(path)
 
