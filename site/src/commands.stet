@@ -3,14 +3,14 @@ import extra/gestures
 import ./draft { Adjustment }
 import ./evidence { Crater }
 import ./film { Pace }
-import ./findings { was_dug_before, was_dug_first }
 import ./layers { Layers, Pattern }
-import ./link { Link }
 import ./pigment { Pigment }
 import ./places { Point }
 import ./plan { Span }
 import ./stone { Weight }
 import ./world { Mode, World }
+
+part rules
 
 // Points are in the window's pixels. `leave` cancels any press, as when it turns into a pinch.
 pub type Command =
@@ -40,171 +40,35 @@ pub type Command =
   | edit_plan
   | open_link(code: Text)
 
-spec fn paints(command: Command, world: World) -> Bool {
-  match command {
-    :press(_) | :choose_pattern(_) | :undo => world.mode() == :painting
-    :point_at(_) | :leave => world.grip is :painting(_)
-    else => false
-  }
-}
+// These are the commands that can open another tab.
+fn Command.picks_tab(self) -> Bool { self is :enter(_) | :open_link(_) }
 
-spec fn replans(command: Command, world: World) -> Bool {
-  world.mode() == :setting and command is :release | :adjust(_) | :undo
-}
-
-spec fn may_recolor(command: Command, world: World) -> Bool {
-  paints(command, world)
-    or (command is :undo
-      and world.mode() == :throwing
-      and world.own.checkpoint is some(saved)
-      and saved.layers != world.layers())
-}
-
+// Its claims are spelled out in rules.stet.
 pub fn obey(edit world: World, command: Command) {
-  // Either answer that's offered is marked right just if that crater's stone really fell first.
-  claim if command is :answer(chosen) and old world.open_pair() is some(asked) {
-    if chosen == asked.older or chosen == asked.younger {
-      other = if chosen == asked.older { asked.younger } else { asked.older }
-      world.challenge()?.quiz?.mark() == was_dug_before(chosen, other, world.tank().impacts)
-    }
-  }
+  claim keeps_colors(command, old world, world)
 
-  // Any of the round's craters is marked right as the oldest just if the very first stone dug it.
-  claim if command is :answer(chosen) and old world.awaits_oldest() {
-    if world.challenge() is some(round) and round.lineup.craters.has(chosen) {
-      round.quiz?.mark() == was_dug_first(chosen, world.tank().impacts)
-    }
-  }
+  claim changes_tab_as_asked(command, old world, world)
+  claim keeps_own_tank(command, old world, world)
+  claim leaves_a_way_back(command, old world, world)
+  claim undoes_one_step(command, old world, world)
+  claim counts_a_run_as_one_step(command, old world, world)
+  claim keeps_only_chosen_layers(command, old world, world)
 
-  claim if command is not :enter(_) | :open_link(_) | :next_round {
-    world.keeps_evidence_of(old world)
-  }
+  claim marks_answers_truly(command, old world, world)
+  claim keeps_evidence(command, old world, world)
 
-  // Choosing a tab opens it, and nothing else but a link does.
-  claim if command is not :open_link(_) {
-    world.mode() == if command is :enter(chosen) { chosen } else { old world.mode() }
-  }
+  claim keeps_plan(command, old world, world)
+  claim follows_links(command, world)
+  claim keeps_class_challenge(command, old world, world)
 
-  // A link begins its own challenge behind the curtain, or else is refused. There's no demo.
-  claim if command is :open_link(code) {
-    world.demo is none
-      and if Link.read(code) is some(sent) {
-        world.challenge()?.origin == :class(sent)
-          and world.is_hidden()
-          and world.tank().throws() == 0
-      } else {
-        world.is_link_refused and world.mode() == :throwing
-      }
-  }
-
-  // A class challenge keeps its marks and every grain through changes of tab, and whatever is done
-  // in the others.
-  claim if command is :enter(_)
-      or (old world.challenge() is none and command is not :open_link(_)) {
-    identical(world.class_lesson(), old world.class_lesson())
-  }
-
-  // The plan only changes under Set, so it outlasts a change of tab, and a link doesn't fill it in.
-  claim if old world.mode() != :setting or command is :enter(_) | :open_link(_) {
-    world.draft.plan == old world.draft.plan
-  }
-
-  // Opening a link leaves the layers alone, and keeps none unless it ends a stroke.
-  claim if command is :open_link(_) and old world.grip is not :painting(_) {
-    world.layers() == old world.layers() and world.chosen == old world.chosen
-  }
-
-  // Painting isn't refused.
-  claim if command is :choose_pattern(pattern) and world.mode() == :painting {
-    world.layers() == Layers.of(pattern) and world.chosen == Layers.of(pattern)
-  }
-
-  // Only what's done under Paint is kept, and a stroke isn't while it goes on or if it's canceled.
-  claim if old world.mode() != :painting or command is :point_at(_) | :leave {
-    world.chosen == old world.chosen
-  }
-
-  // Only painting changes the person's colors, or Undo as it brings theirs back from the demo's. A
-  // challenge's are only on show during it.
-  claim if not may_recolor(command, old world) {
-    world.own_work().tank.bed.pigments == old world.own_work().tank.bed.pigments
-  }
-
-  claim if not may_recolor(command, old world)
-      and not replans(command, old world)
-      and command is not :enter(_) | :open_link(_) | :next_round {
-    world.tank().bed.pigments == old world.tank().bed.pigments
-  }
-
-  // Changing tabs doesn't disturb their tank, or what they can undo, and nor does opening a link,
-  // or anything that's done in a challenge or under Set.
-  claim if command is :enter(_) | :open_link(_) or old world.mode() is :challenge | :setting {
-    identical(world.own_work(), old world.own_work())
-  }
-
-  // Nor does any of that change its speed, though a change of tab ends a replay's slow motion.
-  claim if command is :enter(_) | :open_link(_) or old world.mode() is :challenge | :setting {
-    command is :choose_pace(_) or world.own_pace() == old world.own_pace()
-  }
-
-  claim if world.mode() != old world.mode() { world.settings.pace == old world.own_pace() }
-
-  // Under Throw, nothing disturbs a person's tank unless Undo can bring it back.
-  claim if old (world.mode() == :throwing and not paints(command, world)) {
-    command is :undo | :replay | :enter(_) | :open_link(_)
-      or identical(world.tank(), old world.tank())
-      or identical(world.own.before_step(), some(old world.tank()))
-  }
-
-  // Only another step takes that way back from them.
-  claim if command is not :release
-      | :smooth
-      | :demonstrate(true)
-      | :undo
-      | :replay
-      | :enter(_)
-      | :open_link(_) {
-    old (world.mode() != :throwing or paints(command, world))
-      or identical(world.own.before_step(), old world.own.before_step())
-  }
-
-  claim if command is :undo and world.mode() == :throwing {
-    identical(world.tank(), old (world.own.before_step() else world.tank()))
-      and world.layers() == old (world.own.checkpoint?.layers else world.layers())
-      and world.demo is none
-  }
-
-  // A run of the demo begins with what's there, and lasts until the person takes another step.
-  claim if command is :demonstrate(true)
-      and old (world.mode() == :throwing and not world.own.is_in_run()) {
-    world.own.checkpoint is some(saved)
-      and saved.is_before_demo
-      and saved.layers == old world.layers()
-      and identical(saved.tank, old world.tank())
-  }
-
-  claim if old world.own.is_in_run()
-      and command is not :release | :smooth | :undo | :enter(_) | :open_link(_) {
-    identical(world.own.checkpoint, old world.own.checkpoint)
-  }
-
-  if command is :press(_)
-      | :replay
-      | :undo
-      | :smooth
-      | :enter(_)
-      | :open_link(_)
-      | :move_camera(_)
-      | :zoom_by(_) {
+  starts_afresh = command.picks_tab() or command is :press(_)
+  if starts_afresh { world.is_link_refused = false }
+  if starts_afresh or command is :replay | :undo | :smooth | :move_camera(_) | :zoom_by(_) {
     world.demo = none
   }
 
-  if command is :press(_) | :enter(_) | :open_link(_) { world.is_link_refused = false }
-
   // A stroke that's still held, by the keyboard or another finger, is over before the next step.
-  if command is :press(_) | :choose_pattern(_) | :undo | :enter(_) | :open_link(_) {
-    world.end_stroke()
-  }
+  if starts_afresh or command is :choose_pattern(_) | :undo { world.end_stroke() }
 
   match command {
     :press(pixel) => world.press(pixel)

@@ -1,4 +1,4 @@
-// Stages a challenge in the world: which tank is on show, and where the camera looks.
+// Stages a round under Challenge: which tank is on show, and where the camera looks.
 part of world
 
 // A pair's view is centered this many millimeters above the level surface, which is about where
@@ -16,15 +16,23 @@ pub type Lesson { pub readonly round: Challenge, pub readonly tank: Tank }
   // For as long as a question is asked, the sand is still, and the question is fair in it.
   claim @round.is_staged_in(@tank)
 
-// The pair that's waiting for its first answer.
-pub spec fn World.open_pair(self) -> Pair? {
-  open = try @challenge()?.quiz
-  if open.mark() is none { open.pair() } else { none }
-}
+// If a question was waiting for its first answer, that's marked by how the stones really fell.
+// Either of a pair is right just if its stone fell first, and any of the round's craters is right
+// as the oldest just if the very first stone dug it.
+pub spec fn World.has_marked(self, chosen: Crater, was: World) -> Bool {
+  round = was.challenge() else return true
+  open = round.quiz else return true
+  if open.mark() is not none { return true }
 
-// The last question is waiting for its first answer.
-pub spec fn World.awaits_oldest(self) -> Bool {
-  @challenge()?.quiz is some(open) and open.asks_for_oldest() and open.mark() is none
+  mark = @challenge()?.quiz?.mark()
+  if open.pair() is some(asked) {
+    if chosen == asked.older or chosen == asked.younger {
+      other = if chosen == asked.older { asked.younger } else { asked.older }
+      mark == was_dug_before(chosen, other, @tank().impacts)
+    }
+  } else if open.asks_for_oldest() and round.lineup.craters.has(chosen) {
+    mark == was_dug_first(chosen, @tank().impacts)
+  }
 }
 
 // A round keeps its craters, questions and marks, and no grain moves while a question is asked.
@@ -44,19 +52,24 @@ pub spec fn World.class_lesson(self) -> Lesson? {
   if @tab is :challenge(lesson) and lesson.round.is_class() { lesson } else { @parked }
 }
 
+// A link has begun its own challenge behind the curtain, or else has been refused.
+pub spec fn World.has_followed(self, code: Str) -> Bool {
+  if Link.read(code) is some(sent) {
+    @challenge()?.origin == :class(sent) and @is_hidden() and @tank().throws() == 0
+  } else {
+    @is_link_refused and @mode() == :throwing
+  }
+}
+
 pub fn World.start_round(edit self) {
+  claim @mode() == :challenge and @keeps_work_of(old self)
+
   next = Challenge(@challenge()?.next_round() else 1, edit @chance)
   @begin(next)
 }
 
 pub fn World.open_link(edit self, code: Str) {
-  claim @keeps_own_of(old self) and identical(@demo, old @demo)
-  claim @chosen == old @chosen and @draft.plan == old @draft.plan
-  claim if Link.read(code) is some(sent) {
-    @challenge()?.origin == :class(sent) and @is_hidden() and @tank().throws() == 0
-  } else {
-    @is_link_refused and @mode() == :throwing
-  }
+  claim @has_followed(code) and @keeps_work_of(old self) and identical(@demo, old @demo)
 
   sent = Link.read(code) else return @refuse_link()
   @drop_press()
@@ -82,6 +95,10 @@ fn World.resume_round(edit self, take lesson: Lesson) {
 
 // Returns false if the round came from a link that has to be refused.
 fn World.advance_round(edit self, seconds: F64) -> Bool {
+  claim @changes_only(:challenge, old self) and @keeps_evidence_of(old self)
+  claim result or old (@is_hidden() and @challenge()?.is_class() == true)
+  claim old @is_hidden() or @tank().bed.pigments == old @tank().bed.pigments
+
   :challenge(Lesson { round, tank }) = edit @tab else return true
   if not round.is_hidden() {
     round.raise_curtain(seconds)
@@ -101,7 +118,9 @@ fn World.advance_round(edit self, seconds: F64) -> Bool {
 }
 
 pub fn World.answer(edit self, older: Crater) {
-  claim @keeps_evidence_of(old self)
+  claim @has_marked(older, old self) and @keeps_evidence_of(old self)
+  claim @changes_only(@mode(), old self) and @keeps_work_of(old self)
+  claim identical(@tank(), old @tank())
 
   if edit @tab is :challenge(lesson) { lesson.round.answer(older) }
   @display.light(none)
@@ -111,6 +130,7 @@ pub fn World.answer(edit self, older: Crater) {
 // After the last question, the bed is smoothed, and the stones are thrown again in plain sight.
 pub fn World.move_on(edit self) {
   claim @keeps_evidence_of(old self)
+  claim @changes_only(:challenge, old self) and @tank().bed.pigments == old @tank().bed.pigments
 
   :challenge(Lesson { round, tank }) = edit @tab else return
   round.move_on()
@@ -124,6 +144,8 @@ pub fn World.move_on(edit self) {
 
 // Shows a pair's craters and the place where their debris overlaps, or else the whole tank.
 fn World.frame_question(edit self) {
+  claim identical(self, World { ..old self, camera: @camera })
+
   asked = @challenge()?.pair() else return @camera.pull_back()
   var left = asked.from, right = asked.to, floor: Int = bed_depth
   for crater in [asked.older, asked.younger] {

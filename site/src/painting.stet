@@ -23,6 +23,8 @@ fn World.record_stroke(edit self, before: Layers) {
 
 // A pattern that's already on show isn't a step, but it's kept, since the demo may have poured it.
 pub fn World.choose_pattern(edit self, pattern: Pattern) {
+  claim @changes_only(:painting, old self)
+
   :painting(easel) = edit @tab else return
   layers = Layers.of(pattern)
   if layers != easel.layers { easel.earlier.push(easel.layers) }
@@ -30,6 +32,8 @@ pub fn World.choose_pattern(edit self, pattern: Pattern) {
 }
 
 fn World.take_back_paint(edit self) {
+  claim @changes_only(:painting, old self)
+
   :painting(easel) = edit @tab else return
   layers = easel.earlier.pop() else return
   @choose(layers)

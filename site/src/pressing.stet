@@ -117,6 +117,8 @@ pub fn World.release(edit self) {
 
 // A stroke pours its layers as it goes, and only becomes a step here.
 pub fn World.end_stroke(edit self) {
+  claim @changes_only(:painting, old self) and identical(@own_work(), old @own_work())
+
   if @mode() != :painting or @grip is not :painting(_) { return }
   @grip = :open
   if @before_press.take() is some(before) { @record_stroke(before.layers) }

@@ -17,15 +17,6 @@ spec fn Bench.is_for(self, planned: Plan) -> Bool {
 
 fn Bench.new(planned: Plan) -> Bench { Bench { tank: Tank(pockets.pour(planned.craters())) } }
 
-// Nothing has changed but the plan, its try and its bed, and those only if Set was open.
-pub spec fn World.only_set_differs_from(self, was: World) -> Bool {
-  if was.mode() != :setting { return identical(self, was) }
-  @mode() == :setting
-    and @keeps_own_of(was)
-    and @chosen == was.chosen
-    and identical(@parked, was.parked)
-}
-
 pub fn World.trial(self) -> read Trial? {
   if @tab is :setting(bench) and bench.trial is some(tried) { tried } else { none }
 }
@@ -39,7 +30,7 @@ pub fn World.choose_crater(edit self, middle: Int) {
 }
 
 fn World.change_plan(edit self, change: Change) {
-  claim @only_set_differs_from(old self)
+  claim @changes_only(:setting, old self)
 
   var changed = copy @draft
   changed.make(change)
@@ -47,13 +38,13 @@ fn World.change_plan(edit self, change: Change) {
 }
 
 pub fn World.adjust(edit self, adjustment: Adjustment) {
-  claim @only_set_differs_from(old self)
+  claim @changes_only(:setting, old self)
 
   @change_plan(@draft.change_for(adjustment) else return)
 }
 
 fn World.take_back_change(edit self) {
-  claim @only_set_differs_from(old self)
+  claim @changes_only(:setting, old self)
 
   var earlier = copy @draft
   earlier.undo()
@@ -73,7 +64,7 @@ fn World.redraft(edit self, take next: Draft) {
 }
 
 pub fn World.try_plan(edit self) {
-  claim @only_set_differs_from(old self) and identical(@tank(), old @tank())
+  claim @changes_only(:setting, old self) and identical(@tank(), old @tank())
 
   :setting(bench) = edit @tab else return
   if bench.trial is not none { return }
@@ -83,12 +74,15 @@ pub fn World.try_plan(edit self) {
 }
 
 fn World.advance_trial(edit self) {
+  claim @changes_only(:setting, old self) and @draft.plan == old @draft.plan
+  claim identical(@tank().bed, old @tank().bed)
+
   :setting(bench) = edit @tab else return
   if edit bench.trial is some(tried) { tried.advance(edit bench.tank) }
 }
 
 pub fn World.edit_plan(edit self) {
-  claim @only_set_differs_from(old self) and @tank().bed.pigments == old @tank().bed.pigments
+  claim @changes_only(:setting, old self) and @tank().bed.pigments == old @tank().bed.pigments
 
   :setting(bench) = edit @tab else return
   if bench.trial is none { return }

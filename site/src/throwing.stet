@@ -33,6 +33,12 @@ fn OwnTank.save(edit self, is_before_demo: Bool) {
   @checkpoint = Checkpoint { layers: @layers, tank: @tank, is_before_demo }
 }
 
+// The tank and the layers are those from before the latest step, if there was one.
+pub spec fn World.has_undone(self, was: World) -> Bool {
+  identical(@own.tank, was.own.before_step() else was.own.tank)
+    and @own.layers == (was.own.checkpoint?.layers else was.own.layers)
+}
+
 pub fn World.throw(edit self, stone: Stone) {
   if @mode() != :throwing or @own.tank.is_full() { return }
   @own.last_throw = LastThrow { tank: @own.tank, stone }
@@ -60,6 +66,8 @@ fn World.rewind_to(edit self, take tank: Tank) {
 }
 
 fn World.throw_own(edit self, stone: Stone) {
+  claim @changes_only(:throwing, old self) and @own.tank.bed.pigments == old @own.tank.bed.pigments
+
   if @mode() != :throwing or @own.tank.is_full() { return }
   (@own.checkpoint, @demo) = (none, none)
   @throw(stone)
@@ -67,6 +75,8 @@ fn World.throw_own(edit self, stone: Stone) {
 
 // A second press finds nothing to smooth, and mustn't take the place of the first.
 pub fn World.smooth_own(edit self) {
+  claim @changes_only(:throwing, old self) and @own.tank.bed.pigments == old @own.tank.bed.pigments
+
   if @mode() != :throwing { return }
   if @own.tank.stones.is_empty() and @own.tank.incoming.is_empty() { return }
   @own.save(false)
@@ -81,6 +91,8 @@ pub fn World.start_demo(edit self) {
 
 fn World.take_back_step(edit self) {
   proved require @mode() == :throwing
+  claim @changes_only(:throwing, old self) and identical(@demo, old @demo) and @has_undone(old self)
+  claim if @own.layers == old @own.layers { @own.tank.bed.pigments == old @own.tank.bed.pigments }
 
   saved = @own.checkpoint.take() else return @take_back_stone()
   @pour(saved.layers)
@@ -107,6 +119,8 @@ pub fn World.can_replay(self) -> Bool { @mode() == :throwing and @own.last_throw
 
 // Throws the last stone again, in slow motion until the sand stops.
 pub fn World.replay(edit self) {
+  claim @changes_only(:throwing, old self) and @own.tank.bed.pigments == old @own.tank.bed.pigments
+
   if @mode() != :throwing { return }
   stone = @own.last_throw?.stone else return
   @take_back_stone()

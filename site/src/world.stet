@@ -10,6 +10,7 @@ import ./display { Display, Entrance }
 import ./draft { Adjustment, Draft }
 import ./evidence { Crater, Pair }
 import ./film { Pace }
+import ./findings { was_dug_before, was_dug_first }
 import ./grain { Grain, bed_depth }
 import ./journey
 import ./layers { Layers, Pattern }
@@ -142,6 +143,21 @@ pub spec fn World.keeps_own_of(self, was: World) -> Bool {
   identical(@own_work(), was.own_work()) and @own_pace() == was.own_pace()
 }
 
+// So are their plan, and any layers that are waiting to be kept.
+pub spec fn World.keeps_work_of(self, was: World) -> Bool {
+  @keeps_own_of(was) and @draft.plan == was.draft.plan and @chosen == was.chosen
+}
+
+// Nothing has changed but what belongs to one tab, and that only if it was open.
+pub spec fn World.changes_only(self, mode: Mode, was: World) -> Bool {
+  if was.mode() != mode { return identical(self, was) }
+  @mode() == mode
+    and identical(@parked, was.parked)
+    and (mode == :throwing or (identical(@own, was.own) and @own_pace() == was.own_pace()))
+    and (mode == :painting or @chosen == was.chosen)
+    and (mode == :setting or @draft.plan == was.draft.plan)
+}
+
 pub fn World.advance(edit self, seconds: F64) {
   claim @keeps_evidence_of(old self)
 
@@ -180,7 +196,12 @@ pub fn World.advance(edit self, seconds: F64) {
   demo.advance(edit self, seconds)
   if not @advance_round(seconds) { return @refuse_link() }
   @advance_trial()
-  if @is_hidden() and not @display.film.is_gliding { return }
+  prove @keeps_evidence_of(old self)
+  if not @is_hidden() or @display.film.is_gliding { @roll(seconds) }
+}
+
+fn World.roll(edit self, seconds: F64) {
+  claim @changes_only(@mode(), old self) and @keeps_evidence_of(old self)
 
   pace = @pace()
   edit tank = @tab.tank() else @own.tank
@@ -199,8 +220,7 @@ fn World.end_replay(edit self) {
 }
 
 pub fn World.enter(edit self, mode: Mode) {
-  claim @mode() == mode and @keeps_own_of(old self)
-  claim @chosen == old @chosen and @draft.plan == old @draft.plan
+  claim @mode() == mode and @keeps_work_of(old self)
   claim identical(@class_lesson(), old @class_lesson())
 
   if mode == @mode() { return }
@@ -248,6 +268,8 @@ pub fn World.can_undo(self) -> Bool {
 }
 
 pub fn World.undo(edit self) {
+  claim @changes_only(@mode(), old self) and @keeps_evidence_of(old self)
+
   match @mode() {
     :throwing => @take_back_step()
     :painting => @take_back_paint()
