@@ -52,12 +52,14 @@ pub fn obey(edit world: World, command: Command) {
   claim leaves_a_way_back(command, old world, world)
   claim undoes_one_step(command, old world, world)
   claim counts_a_run_as_one_step(command, old world, world)
+
   claim keeps_only_chosen_layers(command, old world, world)
 
   claim marks_answers_truly(command, old world, world)
   claim keeps_evidence(command, old world, world)
 
   claim keeps_plan(command, old world, world)
+
   claim follows_links(command, world)
   claim keeps_class_challenge(command, old world, world)
 

@@ -52,13 +52,15 @@ pub spec fn World.class_lesson(self) -> Lesson? {
   if @tab is :challenge(lesson) and lesson.round.is_class() { lesson } else { @parked }
 }
 
-// A link has begun its own challenge behind the curtain, or else has been refused.
+// A link has begun its own challenge behind the curtain, or else has been refused. Either way, any
+// earlier link's challenge is gone.
 pub spec fn World.has_followed(self, code: Str) -> Bool {
-  if Link.read(code) is some(sent) {
-    @challenge()?.origin == :class(sent) and @is_hidden() and @tank().throws() == 0
-  } else {
-    @is_link_refused and @mode() == :throwing
-  }
+  @parked is none
+    and if Link.read(code) is some(sent) {
+      @challenge()?.origin == :class(sent) and @is_hidden() and @tank().throws() == 0
+    } else {
+      @is_link_refused and @mode() == :throwing
+    }
 }
 
 pub fn World.start_round(edit self) {

@@ -1,5 +1,5 @@
 // The rules that every command keeps, which `obey` claims. Each compares the world as it `was`
-// before the command with how it is `now`. They're in the order that README.md gives them.
+// before the command with how it is `now`. They go under the headings of README.md.
 part of commands
 
 // The grains.
@@ -34,7 +34,7 @@ spec fn replans(command: Command, world: World) -> Bool {
   world.mode() == :setting and command is :release | :adjust(_) | :undo
 }
 
-// The person's own work.
+// Throw.
 
 // Choosing a tab opens it, and nothing else but a link does. That ends a replay's slow motion.
 spec fn changes_tab_as_asked(command: Command, was: World, now: World) -> Bool {
@@ -77,6 +77,8 @@ spec fn counts_a_run_as_one_step(command: Command, was: World, now: World) -> Bo
   }
 }
 
+// Paint.
+
 // Only what's done under Paint is kept, and a pattern always is. A stroke isn't while it goes on or
 // if it's canceled, and a link keeps nothing unless it ends a stroke.
 spec fn keeps_only_chosen_layers(command: Command, was: World, now: World) -> Bool {
@@ -90,7 +92,7 @@ spec fn keeps_only_chosen_layers(command: Command, was: World, now: World) -> Bo
   }
 }
 
-// Challenges.
+// Challenge.
 
 spec fn marks_answers_truly(command: Command, was: World, now: World) -> Bool {
   if command is :answer(chosen) { now.has_marked(chosen, was) }
@@ -101,12 +103,14 @@ spec fn keeps_evidence(command: Command, was: World, now: World) -> Bool {
   command.picks_tab() or command is :next_round or now.keeps_evidence_of(was)
 }
 
-// Plans and links.
+// Set.
 
 // The plan only changes under Set, so it outlasts a change of tab, and a link doesn't fill it in.
 spec fn keeps_plan(command: Command, was: World, now: World) -> Bool {
   if was.mode() != :setting or command.picks_tab() { now.draft.plan == was.draft.plan }
 }
+
+// Links.
 
 // There's no demo after a link, whether it opens or is refused.
 spec fn follows_links(command: Command, now: World) -> Bool {
