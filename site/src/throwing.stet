@@ -29,7 +29,7 @@ pub spec fn OwnTank.before_step(self) -> Tank? {
 // The latest step is a run of the demo, whether or not it's still going.
 pub fn OwnTank.is_in_run(self) -> Bool { @checkpoint?.is_before_demo == true }
 
-fn OwnTank.save(edit self, is_before_demo: Bool) {
+fn OwnTank.set_checkpoint(edit self, is_before_demo: Bool = false) {
   @checkpoint = Checkpoint { layers: @layers, tank: @tank, is_before_demo }
 }
 
@@ -79,13 +79,13 @@ pub fn World.smooth_own(edit self) {
 
   if @mode() != :throwing { return }
   if @own.tank.stones.is_empty() and @own.tank.incoming.is_empty() { return }
-  @own.save(false)
+  @own.set_checkpoint()
   @smooth()
 }
 
 pub fn World.start_demo(edit self) {
   if @mode() != :throwing { return }
-  if not @own.is_in_run() { @own.save(true) }
+  if not @own.is_in_run() { @own.set_checkpoint(is_before_demo: true) }
   @demo = Demo {}
 }
 
